@@ -1,0 +1,8 @@
+// Short ways to write dates and events in tests.
+
+import time { Date }
+import ./history { Event, Kind }
+
+pub fn date(text: Str) -> Date { Date.parse(text) else panic("a test's date is valid") }
+
+pub fn event(on: Str, kind: Kind) -> Event { Event { on: date(on), kind } }

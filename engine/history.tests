@@ -1,0 +1,61 @@
+import ./dates { date, event }
+
+fn span(first: Str, last: Str) -> Span { Span { first: date(first), last: date(last) } }
+
+// The conflict in these events, if they all happen on one day.
+fn conflict_in(kinds: [Kind]) -> Conflict? {
+  :contradictory(found) = standing_of(kinds.map(kind => event("2020-01-01", kind))) else return none
+  found.conflict
+}
+
+test conflict_in {
+  []                                       => none
+  [:closed]                                => none
+  [:opened, :closed, :complaint, :reopened, :closed] => none
+  [:hold_placed("a"), :opened]             => none
+  [:hold_placed("a"), :hold_released("a"), :hold_placed("a")] => none
+  [:opened, :opened]                       => :already_in_use
+  [:complaint, :opened]                    => :already_in_use
+  [:closed, :opened]                       => :already_in_use
+  [:closed, :other("repaid"), :closed]     => :already_closed
+  [:reopened]                              => :not_closed
+  [:closed, :reopened, :reopened]          => :not_closed
+  [:hold_placed("a"), :hold_placed("a")]   => :already_held
+  [:hold_placed("a"), :hold_released("b")] => :not_held
+}
+
+test "the first contradiction is the one that's reported, even under a hold" {
+  first = event("2020-02-01", :reopened)
+  events = [event("2020-01-01", :hold_placed("a")), first, event("2020-03-01", :opened)]
+  expect standing_of(events)
+    == :contradictory(Contradiction { event: first, conflict: :not_closed })
+}
+
+test "releasing one hold leaves the others open" {
+  events = [
+    event("2020-01-01", :hold_placed("tax")),
+    event("2020-02-01", :hold_placed("suit")),
+    event("2020-03-01", :hold_placed("audit")),
+    event("2020-04-01", :hold_released("tax")),
+  ]
+
+  suit = Hold { name: "suit", since: date("2020-02-01") }
+  audit = Hold { name: "audit", since: date("2020-03-01") }
+  expect standing_of(events) == :held([suit, audit])
+}
+
+test "holds that share a day make one span" {
+  events = [
+    event("2020-01-01", :hold_placed("a")),
+    event("2020-01-05", :hold_placed("b")),
+    event("2020-01-10", :hold_released("a")),
+    event("2020-01-20", :hold_released("b")),
+    event("2020-01-20", :hold_placed("c")),
+    event("2020-01-25", :hold_released("c")),
+    event("2020-06-01", :hold_placed("a")),
+    event("2020-06-01", :hold_released("a")),
+  ]
+
+  spans = [span("2020-01-01", "2020-01-25"), span("2020-06-01", "2020-06-01")]
+  expect standing_of(events) == :clear(copy spans[..])
+}
