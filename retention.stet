@@ -3,9 +3,17 @@
 pub module
 
 import ./engine/history
+import ./engine/rules
+import ./engine/vocabulary
 
 pub type Event = history.Event
 pub type Kind = history.Kind
 pub type Hold = history.Hold
 pub type Contradiction = history.Contradiction
 pub type Conflict = history.Conflict
+pub type UnknownName = vocabulary.UnknownName
+
+pub type Rule = rules.Rule
+pub type Period = rules.Period
+pub type BadRule = rules.BadRule
+pub type Flaw = rules.Flaw
