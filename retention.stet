@@ -4,6 +4,7 @@ pub module
 
 import ./engine/history
 import ./engine/rules
+import ./engine/verdict
 import ./engine/vocabulary
 
 pub type Event = history.Event
@@ -17,3 +18,8 @@ pub type Rule = rules.Rule
 pub type Period = rules.Period
 pub type BadRule = rules.BadRule
 pub type Flaw = rules.Flaw
+
+pub type Verdict = verdict.Verdict
+pub type Disposal = verdict.Disposal
+pub type Wait = verdict.Wait
+pub type Problem = verdict.Problem

@@ -1,0 +1,69 @@
+import ./dates { date, event }
+import ./history { Conflict }
+
+fn disposal() -> Disposal {
+  Disposal {
+    on: date("2026-03-16"),
+    rule: "Loans",
+    keep: :years(6),
+    start: event("2020-03-15", :closed),
+    suspended_days: 0,
+    hold_released: none,
+  }
+}
+
+test "a date's reason has its rule, its period and the event that started it" {
+  verdict = Verdict.dispose(disposal())
+  expect verdict.date() == date("2026-03-16")
+  expect "{verdict}"
+    == `May be destroyed from 2026-03-16: rule "Loans" keeps it for 6 years `
+      + "from closure on 2020-03-15."
+}
+
+test "a date's reason says what holds did to it" {
+  held = Disposal {
+    ..disposal(),
+    keep: :months(1),
+    start: event("2020-03-15", :other("repaid")),
+    suspended_days: 40,
+    hold_released: date("2026-03-15"),
+  }
+
+  expect grounds(held)
+    == `rule "Loans" keeps it for 1 month from "repaid" on 2020-03-15, `
+      + "plus 40 days on hold, and it was on hold through 2026-03-15"
+}
+
+fn reason_without_date(verdict: Verdict) -> Text {
+  if verdict.date() is not none { panic("only a disposal has a date") }
+  "{verdict}"
+}
+
+fn hold(name: Str) -> Hold { Hold { name, since: date("2020-01-01") } }
+
+test reason_without_date {
+  :held([hold("a"), hold("b")]) => `On hold: "a" since 2020-01-01, "b" since 2020-01-01.`
+  :permanent("Deeds")           => `Keep: rule "Deeds" keeps it forever.`
+  :review(:no_rule)             => "Review: no rule applies to it."
+  :review(:past_calendar)       => "Review: its date would be after the year 9999."
+}
+
+test "a waiting file's reason says what it's waiting for" {
+  verdict = Verdict.waiting(Wait { rule: "Loans", starts_on: [:closed, :complaint] })
+  expect reason_without_date(verdict)
+    == `Keep: rule "Loans" is waiting for closure or a complaint to start its period.`
+}
+
+fn complaint_about(kind: Kind, conflict: Conflict) -> Text {
+  words =
+    problem_words(:contradiction(Contradiction { event: event("2020-01-01", kind), conflict }))
+  words.trim_prefix("its history has ").replace(" on 2020-01-01", "")
+}
+
+test complaint_about {
+  :opened, :already_in_use         => "opening, when the file was already in use"
+  :closed, :already_closed         => "closure, when the file was already closed"
+  :reopened, :not_closed           => "reopening, when the file wasn't closed"
+  :hold_placed("a"), :already_held => `the placing of hold "a", when that hold was already open`
+  :hold_released("a"), :not_held   => `the release of hold "a", when that hold wasn't open`
+}
