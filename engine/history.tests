@@ -1,4 +1,4 @@
-import ./dates { date, event }
+import ../tests/dates { date, event }
 
 fn span(first: Str, last: Str) -> Span { Span { first: date(first), last: date(last) } }
 

@@ -1,4 +1,4 @@
-import ./dates { date, event }
+import ../tests/dates { date, event }
 import ./history { Conflict }
 
 fn disposal() -> Disposal {

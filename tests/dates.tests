@@ -1,7 +1,7 @@
 // Short ways to write dates and events in tests.
 
+import retention { Event, Kind }
 import time { Date }
-import ./history { Event, Kind }
 
 pub fn date(text: Str) -> Date { Date.parse(text) else panic("a test's date is valid") }
 

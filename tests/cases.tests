@@ -1,0 +1,124 @@
+// Worked examples, with dates that were counted by hand.
+
+import retention { Event, Period, Rule, Verdict }
+import ./dates { date, event }
+import ./plain
+
+const loans = Rule { name: "Loans", classes: ["loan"], keep: :years(6), restarts_on: [:complaint] }
+
+fn judge(policy: [Rule], events: [Event]) -> Verdict { plain.verdict(policy, "loan", events) }
+
+// The disposal date, or else the reason that there's none.
+fn outcome(policy: [Rule], events: [Event]) -> Text {
+  verdict = judge(policy, events)
+  if verdict.date() is some(day) { "{day}" } else { "{verdict}" }
+}
+
+fn after_closure(on: Str, keep: Period) -> Text {
+  outcome([Rule { ..loans, keep }], [event(on, :closed)])
+}
+
+const too_late = "Review: its date would be after the year 9999."
+
+test after_closure {
+  "2020-03-15", :years(6)        => "2026-03-16"
+  "2020-03-15", :days(0)         => "2020-03-16"
+  "2020-02-01", :days(30)        => "2020-03-03"
+  "2020-02-29", :years(1)        => "2021-03-01"
+  "2020-02-29", :years(4)        => "2024-03-01"
+  "2020-02-28", :years(4)        => "2024-02-29"
+  "2096-02-29", :years(4)        => "2100-03-01"
+  "2021-01-31", :months(1)       => "2021-03-01"
+  "2021-12-31", :months(12)      => "2023-01-01"
+  "0000-01-01", :days(0)         => "0000-01-02"
+  "9998-12-30", :years(1)        => "9999-12-31"
+  "9998-12-31", :years(1)        => too_late
+  "9999-12-31", :years(10_000)   => too_late
+  "9999-12-31", :days(3_652_425) => too_late
+  "2020-03-15", :forever         => `Keep: rule "Loans" keeps it forever.`
+}
+
+// A file that was closed on 2020-01-10 and is kept for ten days, so through the 20th.
+fn with_hold(placed: Str, released: Str, is_suspended_by_holds: Bool) -> Text {
+  hold = [event(placed, :hold_placed("a")), event(released, :hold_released("a"))]
+  rule = Rule { ..loans, keep: :days(10), is_suspended_by_holds }
+  outcome([rule], [event("2020-01-10", :closed), hold[0], hold[1]])
+}
+
+test with_hold {
+  "2020-01-01", "2020-01-10", true  => "2020-01-21"
+  "2020-01-01", "2020-01-11", true  => "2020-01-22"
+  "2020-01-12", "2020-01-14", true  => "2020-01-24"
+  "2020-01-20", "2020-01-25", true  => "2020-01-27"
+  "2020-01-21", "2020-01-25", true  => "2020-01-26"
+  "2020-01-12", "2020-01-14", false => "2020-01-21"
+  "2020-01-12", "2020-01-21", false => "2020-01-22"
+  "2020-01-21", "9999-12-31", false => too_late
+}
+
+test "an open hold keeps a file, though another was released and its period is long over" {
+  events = [
+    event("1990-01-01", :closed),
+    event("2020-01-01", :hold_placed("tax")),
+    event("2020-02-01", :hold_placed("suit")),
+    event("2020-03-01", :hold_released("suit")),
+  ]
+
+  expect outcome([loans], events) == `On hold: "tax" since 2020-01-01.`
+}
+
+test "days under two holds count once" {
+  events = [
+    event("2020-03-15", :closed),
+    event("2021-01-01", :hold_placed("tax")),
+    event("2021-01-05", :hold_placed("suit")),
+    event("2021-01-07", :hold_released("tax")),
+    event("2021-01-10", :hold_released("suit")),
+  ]
+
+  expect "{judge([loans], events)}"
+    == `May be destroyed from 2026-03-26: rule "Loans" keeps it `
+      + "for 6 years from closure on 2020-03-15, plus 10 days on hold."
+}
+
+test "a complaint restarts the period, in whatever order the events are listed" {
+  events = [event("2022-05-01", :complaint), event("2010-03-15", :closed)]
+  expect outcome([loans], events) == "2028-05-02"
+}
+
+test "events of one day happen in the order that they're listed" {
+  (closed, reopened) = (event("2020-03-15", :closed), event("2020-03-15", :reopened))
+  expect judge([loans], [closed, reopened]) is :waiting(_)
+  expect judge([loans], [reopened, closed]) is :review(:contradiction(_))
+}
+
+test "the latest date wins, and the first rule that gives it is the reason" {
+  policy = [
+    loans,
+    Rule { ..loans, name: "Tax", keep: :years(7) },
+    Rule { ..loans, keep: :months(84) },
+  ]
+  expect judge(policy, [event("2020-03-15", :closed)]) is :dispose(disposal)
+    and disposal.on == date("2027-03-16")
+    and disposal.rule == "Tax"
+}
+
+test "a rule that's still waiting keeps a file that another would let go" {
+  repaid = Rule { ..loans, name: "Repaid", starts_on: [:other("repaid")] }
+  expect outcome([loans, repaid], [event("1990-01-01", :closed)])
+    == `Keep: rule "Repaid" is waiting for "repaid" to start its period.`
+}
+
+test "a file that no rule applies to goes to review" {
+  closed = [event("1990-01-01", :closed)]
+  expect judge([], closed) == :review(:no_rule)
+  expect judge([Rule { ..loans, classes: ["card"] }], closed) == :review(:no_rule)
+  expect judge([Rule { ..loans, only_if: [:complaint] }], closed) == :review(:no_rule)
+}
+
+test "a file with no events waits" { expect judge([loans], []) is :waiting(_) }
+
+test "a contradiction goes to review" {
+  expect outcome([loans], [event("1990-01-01", :closed), event("1991-01-01", :opened)])
+    == "Review: its history has opening on 1991-01-01, when the file was already in use."
+}

@@ -1,0 +1,123 @@
+// The plain version, which the package has to match: one file and one rule at a time, with the
+// standard library's calendar. It uses the package's types and none of its code, and must stay so.
+
+import retention { Conflict, Contradiction, Disposal, Event, Hold, Rule, Verdict, Wait }
+import time { Date }
+
+pub fn verdict(policy: [Rule], class: Str, history: [Event]) -> Verdict {
+  events = history.sorted_by(event => event.on)
+  for at, event in events {
+    if conflict_with(events[..at], event) is some(conflict) {
+      return :review(:contradiction(Contradiction { event, conflict }))
+    }
+  }
+
+  holds = holds_in(events)
+  open = holds.filter_map(((hold, released)) => if released is none { hold } else { none })
+  if not open.is_empty() {
+    return :held(open.sorted_by(hold => (hold.since, hold.name[..])))
+  }
+
+  rules = policy.filter(rule => applies(rule, class, events))
+  if rules.is_empty() { return :review(:no_rule) }
+  if rules.first_where(rule => rule.keep is :forever) is some(rule) { return :permanent(rule.name) }
+
+  var disposals = List<Disposal?>()
+  for rule in rules {
+    start = start_of(rule, events)
+      else return :waiting(Wait { rule: rule.name, starts_on: rule.starts_on })
+    disposals.push(disposal_under(rule, start, holds))
+  }
+
+  latest_of(disposals, holds.filter_map(((_, released)) => released).max())
+}
+
+fn latest_of(disposals: [Disposal?], last_release: Date?) -> Verdict {
+  var winner: Disposal? = none
+  for each in disposals {
+    disposal = each else return :review(:past_calendar)
+    if winner is some(best) and best.on >= disposal.on { continue }
+    winner = disposal
+  }
+
+  latest = winner else panic("at least one rule applies")
+  if last_release is some(day) and day >= latest.on {
+    on = day.plus_days(1) else return :review(:past_calendar)
+    return :dispose(Disposal { ..latest, on, hold_released: day })
+  }
+
+  :dispose(latest)
+}
+
+fn conflict_with(earlier: [Event], event: Event) -> Conflict? {
+  match event.kind {
+    :opened if earlier.any(each => each.kind is not (:hold_placed(_) | :hold_released(_))) =>
+      :already_in_use
+    :closed if is_closed(earlier) => :already_closed
+    :reopened if not is_closed(earlier) => :not_closed
+    :hold_placed(name) if is_held(earlier, name) => :already_held
+    :hold_released(name) if not is_held(earlier, name) => :not_held
+    else => none
+  }
+}
+
+fn is_closed(events: [Event]) -> Bool {
+  events.count(event => event.kind is :closed) > events.count(event => event.kind is :reopened)
+}
+
+fn is_held(events: [Event], name: Str) -> Bool {
+  placed = events.count(event => event.kind is :hold_placed(each) and each == name)
+  placed > events.count(event => event.kind is :hold_released(each) and each == name)
+}
+
+// Each hold in the order that they were placed, with the date of its release.
+fn holds_in(events: [Event]) -> List<(Hold, Date?)> {
+  var holds = List<(Hold, Date?)>()
+  for at, event in events {
+    :hold_placed(name) = event.kind else continue
+    release = events[at..].first_where(later => later.kind is :hold_released(each) and each == name)
+    holds.push((Hold { name, since: event.on }, release?.on))
+  }
+
+  holds
+}
+
+fn applies(rule: Rule, class: Str, events: [Event]) -> Bool {
+  rule.classes.has(class)
+    and (rule.only_if.is_empty() or events.any(event => rule.only_if.has(event.kind)))
+}
+
+fn start_of(rule: Rule, events: [Event]) -> Event? {
+  var start: Event? = none
+  for event in events {
+    if rule.starts_on.has(event.kind) { start = event }
+    if rule.restarts_on.has(event.kind) and start is not none { start = event }
+    if rule.stops_on.has(event.kind) { start = none }
+    if event.kind is :reopened and rule.starts_on.has(:closed) { start = none }
+  }
+
+  start
+}
+
+// Returns none if the date is past the end of the calendar.
+fn disposal_under(rule: Rule, start: Event, holds: [(Hold, Date?)]) -> Disposal? {
+  end = try match rule.keep {
+    :days(count) => start.on.plus_days(count)
+    :months(count) => start.on.plus_months(count)
+    :years(count) => start.on.plus_months(count * 12)
+    :forever => panic("a file that's kept forever has no disposal")
+  }
+
+  var suspended_days = 0, counted_through: Int = start.on.day_number()
+  for (hold, released) in holds {
+    first = max(hold.since.day_number(), counted_through + 1)
+    last = (released else panic("no hold is open")).day_number()
+    if rule.is_suspended_by_holds and first <= last and first <= end.day_number() + suspended_days {
+      suspended_days += last - first + 1
+      counted_through = last
+    }
+  }
+
+  on = try end.plus_days(suspended_days + 1)
+  Disposal { on, rule: rule.name, keep: rule.keep, start, suspended_days, hold_released: none }
+}
