@@ -5,6 +5,7 @@
 // byte. That byte holds the next state, and the bit `starts` if the period now runs from this
 // event.
 
+import ./calendar { Days, Length, Months }
 import ./history { Kind }
 import ./rules { BadRule, Flaw, Period, Rule }
 import ./vocabulary { UnknownName, Vocabulary }
@@ -13,12 +14,6 @@ internal const starts: u32 = 1
 internal const applies: u32 = 8
 internal const running: u32 = 16
 internal const state_bits: u32 = applies | running
-
-// No period is longer than the calendar, which keeps every deadline well within a lane's 32 bits.
-internal type Months = u32 where it <= 120_000
-internal type Days = u32 where it <= 3_652_425
-
-internal data Length { months: Months = 0, days: Days = 0 }
 
 internal data Machine {
   rule: u32,  // Its position in the policy.
