@@ -2,11 +2,13 @@
 
 pub module
 
+import ./engine/archive
 import ./engine/history
 import ./engine/rules
 import ./engine/verdict
 import ./engine/vocabulary
 
+pub type Archive = archive.Archive
 pub type Event = history.Event
 pub type Kind = history.Kind
 pub type Hold = history.Hold

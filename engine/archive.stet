@@ -1,0 +1,113 @@
+// Files' histories, checked and packed once so that any number of policies can be replayed on them.
+//
+// A file that's on hold or contradicts itself is set aside and gets no lane, so no rule can give it
+// a date.
+
+import ./block { Block, Row, Shape, lanes }
+import ./calendar
+import ./history { Contradiction, Event, Hold, Span }
+import ./vocabulary { UnknownName, Vocabulary }
+
+// Slot n is lane n % 16 of block n / 16.
+internal type Place = slot(Size) | held(Size) | contradictory(Size)
+
+type Packed { kind: u32, stamp: calendar.Stamp }
+
+pub type Archive {
+  internal readonly known: Vocabulary,
+  internal readonly places: List<Place> = [],  // One for each file.
+  internal readonly blocks: List<Block> = [],
+  internal readonly rows: List<Row> = [],
+  internal readonly open_holds: List<List<Hold>> = [],
+  internal readonly contradictions: List<Contradiction> = [],
+  // For each shape. It's a multiple of 16 if that shape has no block with room.
+  next_slots: Map<Shape, Size> = Map(),
+  packed: List<Packed> = [],  // Scratch space for the file that's being added.
+}
+
+// Takes every class that a file or a rule may have, and every name that `:other` may have.
+pub fn Archive.new(classes: [Text], other_events: [Text] = []) -> Archive {
+  Archive { known: Vocabulary.new(classes, other_events) }
+}
+
+pub fn Archive.size(self) -> Size { @places.size }
+
+// Adds a file with its whole history, and returns its number. Files are numbered from 0.
+//
+// The events may be in any order, but those of one day are taken to have happened as they're
+// listed. A file that's refused isn't added.
+pub fn Archive.add(edit self, class: Str, events: [Event]) -> Size fails UnknownName {
+  place = if is_in_order(events) {
+    @store(class, events)
+  } else {
+    @store(class, events.sorted_by(event => event.on))
+  }
+
+  @places.push(place)
+  @places.size - 1
+}
+
+fn is_in_order(events: [Event]) -> Bool {
+  for at in 1..events.size {
+    if events[at].on < events[at - 1].on { return false }
+  }
+
+  true
+}
+
+fn Archive.store(edit self, class_name: Str, events: [Event]) -> Place {
+  class = @known.class_code(class_name)
+  @packed.clear()
+  for event in events {
+    kind = @known.kind_code(event.kind) else continue
+    @packed.push(Packed { kind, stamp: calendar.stamp_of(event.on) })
+  }
+
+  match take history.standing_of(events) {
+    :clear(spans) => :slot(@fill_lane(class, spans))
+    :held(holds) => {
+      @open_holds.push(holds)
+      :held(@open_holds.size - 1)
+    }
+    :contradictory(found) => {
+      @contradictions.push(found)
+      :contradictory(@contradictions.size - 1)
+    }
+  }
+}
+
+// Writes the packed events and these spans to a free slot, and returns it.
+fn Archive.fill_lane(edit self, class: Size, spans: [Span]) -> Size {
+  slot = @take_slot(Shape { class, events: @packed.size, spans: spans.size })
+  (block, lane) = (@blocks[slot / lanes], slot % lanes)
+  for at, event in @packed {
+    @rows[block.event_row(at)][lane] = event.kind
+    @rows[block.event_row(at) + 1][lane] = event.stamp
+  }
+
+  for at, span in spans {
+    @rows[block.span_row(at)][lane] = calendar.day_of(span.first)
+    @rows[block.span_row(at) + 1][lane] = calendar.day_of(span.last)
+  }
+
+  slot
+}
+
+fn Archive.take_slot(edit self, shape: Shape) -> Size {
+  edit next = @next_slots.get_or_insert(shape, 0)
+  if next % lanes == 0 {
+    next = @blocks.size * lanes
+    block = Block { shape, first_row: @rows.size }
+    @rows.grow_to(block.end_row(), [0; lanes])
+    @blocks.push(block)
+  }
+
+  next += 1
+  next - 1
+}
+
+// Reads back the event at this position in a slot's history, not counting holds.
+internal fn Archive.event(self, slot: Size, at: Size) -> Event {
+  (row, lane) = (@blocks[slot / lanes].event_row(at), slot % lanes)
+  Event { on: calendar.date_of_stamp(@rows[row + 1][lane]), kind: @known.kinds[@rows[row][lane]] }
+}
