@@ -5,6 +5,7 @@ pub module
 import ./engine/archive
 import ./engine/history
 import ./engine/rules
+import ./engine/schedule
 import ./engine/verdict
 import ./engine/vocabulary
 
@@ -21,6 +22,7 @@ pub type Period = rules.Period
 pub type BadRule = rules.BadRule
 pub type Flaw = rules.Flaw
 
+pub type Schedule = schedule.Schedule
 pub type Verdict = verdict.Verdict
 pub type Disposal = verdict.Disposal
 pub type Wait = verdict.Wait

@@ -1,12 +1,21 @@
 // Worked examples, with dates that were counted by hand.
 
-import retention { Event, Period, Rule, Verdict }
+import retention { Archive, Event, Period, Rule, Schedule, Verdict }
 import ./dates { date, event }
 import ./plain
 
 const loans = Rule { name: "Loans", classes: ["loan"], keep: :years(6), restarts_on: [:complaint] }
 
-fn judge(policy: [Rule], events: [Event]) -> Verdict { plain.verdict(policy, "loan", events) }
+// Both versions have to give each answer.
+fn judge(policy: [Rule], events: [Event]) -> Verdict {
+  var archive = Archive.new(["loan", "card"], ["repaid"])
+  file = archive.add("loan", events)
+  schedule = Schedule.new(archive, policy)
+  verdict = schedule.verdict(file)
+  expect verdict == plain.verdict(policy, "loan", events)
+  expect schedule.date(file) == verdict.date()
+  verdict
+}
 
 // The disposal date, or else the reason that there's none.
 fn outcome(policy: [Rule], events: [Event]) -> Text {
@@ -121,4 +130,21 @@ test "a file with no events waits" { expect judge([loans], []) is :waiting(_) }
 test "a contradiction goes to review" {
   expect outcome([loans], [event("1990-01-01", :closed), event("1991-01-01", :opened)])
     == "Review: its history has opening on 1991-01-01, when the file was already in use."
+}
+
+test "a file is eligible from its date on, and not the day before" {
+  var archive = Archive.new(["loan"])
+  for on in ["2020-03-16", "2020-03-15", "2020-03-14"] {
+    _ = archive.add("loan", [event(on, :closed)])
+  }
+
+  _ = archive.add("loan", [event("1990-01-01", :closed), event("2030-01-01", :hold_placed("a"))])
+  schedule = Schedule.new(archive, [loans])
+  expect schedule.eligible(date("2026-03-16")) == [1, 2]
+  expect schedule.eligible(date("9999-12-31")) == [0, 1, 2]
+}
+
+test "an empty archive has nothing eligible" {
+  archive = Archive.new(["loan"])
+  expect Schedule.new(archive, [loans]).eligible(date("9999-12-31")).is_empty()
 }

@@ -1,0 +1,92 @@
+// The result of replaying an archive under a policy: a date or none for each file, and its reason.
+
+import parallel
+import time { Date }
+import ./archive { Archive }
+import ./block { lanes }
+import ./calendar { Day }
+import ./kernel { Outcomes }
+import ./machine
+import ./rules { BadRule, Rule }
+import ./verdict { Disposal, Verdict, Wait }
+
+// It borrows its archive. Verdicts are put together only when they're asked for, since they hold
+// text.
+pub type Schedule { archive: read Archive, policy: List<Rule>, outcomes: List<Outcomes> }
+
+// Replays every file's history through the policy's rules, on all cores.
+pub fn Schedule.new(archive: Archive, policy: [Rule]) -> Schedule fails BadRule {
+  from archive
+
+  machines = machine.compile(policy, archive.known)
+  outcomes = parallel.map(archive.blocks, block => {
+    kernel.replay(block, archive.rows, machines[block.shape.class])
+  })
+
+  Schedule { archive, policy: copy policy, outcomes }
+}
+
+// The first day on which a file may be destroyed, if it has one.
+pub fn Schedule.date(self, file: Size) -> Date? {
+  require file < @archive.size()
+
+  calendar.date_of_day(try @due(file))
+}
+
+// The numbers of the files that may be destroyed on this day, in order.
+pub fn Schedule.eligible(self, on: Date) -> List<Size> {
+  today = calendar.day_of(on)
+  var files = List<Size>()
+  for file in 0..@archive.size() {
+    if @due(file) is some(day) and day <= today { files.push(file) }
+  }
+
+  files
+}
+
+fn Schedule.due(self, file: Size) -> Day? {
+  :slot(slot) = @archive.places[file] else return none
+  day = @outcomes[slot / lanes].due[slot % lanes]
+  if kernel.no_rule < day < kernel.past_calendar { day } else { none }
+}
+
+// What may be done with a file. It prints as the reason.
+pub fn Schedule.verdict(self, file: Size) -> Verdict {
+  require file < @archive.size()
+
+  match @archive.places[file] {
+    :slot(slot) => @verdict_in(slot)
+    :held(at) => :held(@archive.open_holds[at])
+    :contradictory(at) => :review(:contradiction(@archive.contradictions[at]))
+  }
+}
+
+fn Schedule.verdict_in(self, slot: Size) -> Verdict {
+  outcomes = @outcomes[slot / lanes]
+  lane = slot % lanes
+  due = outcomes.due[lane]
+  if due == kernel.no_rule { return :review(:no_rule) }
+  if due == kernel.past_calendar { return :review(:past_calendar) }
+
+  rule = @policy[outcomes.rule[lane]]
+  if due == kernel.permanent { return :permanent(rule.name) }
+  if due == kernel.waiting {
+    return :waiting(Wait { rule: rule.name, starts_on: rule.starts_on })
+  }
+
+  start = @archive.event(slot, outcomes.start[lane])
+  hold_released = if outcomes.is_after_hold[lane] != 0 {
+    calendar.date_of_day(due - 1)
+  } else {
+    none
+  }
+
+  :dispose(Disposal {
+    on: calendar.date_of_day(due),
+    rule: rule.name,
+    keep: rule.keep,
+    start,
+    suspended_days: outcomes.suspended_days[lane],
+    hold_released,
+  })
+}
