@@ -1,0 +1,121 @@
+// Random policies and histories that are made to collide: short periods, events a few days apart,
+// overlapping holds, and dates around leap days and the calendar's two ends.
+
+import random { Rng }
+import retention { Archive, Event, Kind, Period, Rule }
+import time { Date }
+
+pub data File { class: Text, events: List<Event> }
+
+const classes: List<Text> = ["loan", "card", "deed"]
+const hold_names: List<Text> = ["tax", "suit", "audit"]
+
+// The unused names come first, so that the used ones have codes that no small table could hold.
+const other_events: List<Text> = List.filled_by(300, n => "unused {n}") + ["repaid", "sold"]
+
+const kinds: List<Kind> = [
+  :opened,
+  :closed,
+  :reopened,
+  :complaint,
+  :other("repaid"),
+  :other("sold"),
+]
+
+const eras: List<Text> = ["0000-01-01", "1900-01-20", "2000-02-20", "2023-12-20", "9999-11-10"]
+
+pub fn archive_of(files: [File]) -> Archive {
+  var archive = Archive.new(classes, other_events)
+  for file in files { _ = archive.add(file.class, file.events) }
+  archive
+}
+
+pub fn policy(edit rng: Rng) -> List<Rule> {
+  var rules = List<Rule>()
+  for n in 0..1 + rng.below(5) { rules.push(rule(edit rng, "rule {n}")) }
+  rules
+}
+
+fn rule(edit rng: Rng, name: Str) -> Rule {
+  starts_on: List<Kind> = if rng.chance(0.7) {
+    [:closed]
+  } else {
+    rng.sample(kinds, 1 + rng.below(2))
+  }
+
+  restarts_on = rng.sample(kinds, rng.below(3))
+  stops_on = rng.sample(kinds, rng.below(2))
+  can_start = kinds.filter(kind => kind is not :reopened or not starts_on.has(:closed))
+  Rule {
+    name,
+    classes: rng.sample(classes, 1 + rng.below(3)),
+    keep: period(edit rng),
+    starts_on: starts_on.filter(kind => can_start.has(kind)),
+    restarts_on: restarts_on.filter(kind => can_start.has(kind)),
+    stops_on: stops_on.filter(kind => not starts_on.has(kind) and not restarts_on.has(kind)),
+    only_if: if rng.chance(0.3) { rng.sample(kinds, 1 + rng.below(2)) } else { [] },
+    is_suspended_by_holds: rng.chance(0.7),
+  }
+}
+
+fn period(edit rng: Rng) -> Period {
+  match rng.below(40) {
+    0..=1 => :forever
+    2 => :years(rng.below(10_001))
+    3 => :days(rng.below(3_652_426))
+    4..=7 => :years(rng.below(5))
+    8..=17 => :months(rng.below(3))
+    else => :days(rng.below(32))
+  }
+}
+
+pub fn files(edit rng: Rng, count: Size) -> List<File> {
+  var made = List<File>()
+  for _ in 0..count {
+    made.push(File { class: pick(edit rng, classes), events: history(edit rng) })
+  }
+
+  made
+}
+
+// Most histories make sense and end with no open hold, so that they reach the lanes.
+fn history(edit rng: Rng) -> List<Event> {
+  var on = Date.parse(pick(edit rng, eras)) else panic("an era is a date")
+  var events = List<Event>(), is_closed = false, holds = Set<Text>()
+  if rng.chance(0.7) { events.push(Event { on, kind: :opened }) }
+  for _ in 0..rng.below(if rng.chance(0.05) { 40 } else { 9 }) {
+    on = later(edit rng, on)
+    name = pick(edit rng, hold_names)
+    kind: Kind = match rng.below(100) {
+      0 => pick(edit rng, kinds + [:hold_placed(name), :hold_released(name)])
+      1..=35 => if holds.has(name) { :hold_released(name) } else { :hold_placed(name) }
+      36..=70 if not is_closed => :closed
+      36..=45 => :reopened
+      else => pick(edit rng, kinds[3..])
+    }
+
+    match kind {
+      :closed | :reopened => is_closed = kind is :closed
+      :hold_placed(_) => holds.add(name)
+      :hold_released(_) => _ = holds.swap_remove(name)
+      else => {}
+    }
+
+    events.push(Event { on, kind })
+  }
+
+  for name in holds {
+    on = later(edit rng, on)
+    if rng.chance(0.9) { events.push(Event { on, kind: :hold_released(name) }) }
+  }
+
+  if rng.chance(0.2) { rng.shuffle(edit events) }
+  events
+}
+
+// A history that reaches the calendar's last day stays on it.
+fn later(edit rng: Rng, on: Date) -> Date {
+  on.plus_days(rng.below(12)) else Date { year: 9999, month: 12, day: 31 }
+}
+
+fn pick<T: Copy>(edit rng: Rng, items: [T]) -> T { rng.choice(items) else panic("there are items") }

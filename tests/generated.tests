@@ -1,0 +1,109 @@
+// The package against the plain version, and against harms that are stated without either's method.
+
+import random
+import retention { Disposal, Event, Rule, Schedule, Verdict }
+import time { Date }
+import ./awkward
+import ./dates { date }
+import ./plain
+
+// Calls `inspect` on each of a few hundred files under a random policy.
+fn each_verdict(seed: u64, inspect: fn([Rule], awkward.File, Verdict)) {
+  var rng = random.new(seed)
+  policy = awkward.policy(edit rng)
+  files = awkward.files(edit rng, 300)
+  archive = awkward.archive_of(files)
+  schedule = Schedule.new(archive, policy)
+  for number, file in files { inspect(policy, file, schedule.verdict(number)) }
+}
+
+test "dates and reasons match the plain version" (seed: u64) {
+  each_verdict(seed, (policy, file, verdict) => {
+    expected = plain.verdict(policy, file.class, file.events)
+    expect verdict == expected
+    expect "{verdict}" == "{expected}"
+  })
+}
+
+test "the generated files reach every kind of verdict" {
+  var seen = Set<Text>()
+  for seed in 0..20 {
+    each_verdict(u64(seed), (_, _, verdict) => {
+      seen.add(match verdict {
+        :dispose(it) =>
+          "suspended {it.suspended_days > 0}, outlasted {it.hold_released is not none}"
+        :held(_) => "held"
+        :permanent(_) => "permanent"
+        :waiting(_) => "waiting"
+        :review(:contradiction(found)) => "{found.conflict}"
+        :review(problem) => "{problem}"
+      })
+    })
+  }
+
+  expect seen.size == 4 + 3 + 5 + 2
+}
+
+test "the eligible files are those whose date has come" (seed: u64) {
+  var rng = random.new(seed)
+  archive = awkward.archive_of(awkward.files(edit rng, 300))
+  schedule = Schedule.new(archive, awkward.policy(edit rng))
+  today = date("2024-02-01")
+  expected = List
+    .filled_by(300, file => file)
+    .filter(file => schedule.verdict(file).date() is some(day) and day <= today)
+  expect schedule.eligible(today) == expected
+}
+
+fn is_on_hold(events: [Event], day: Date) -> Bool {
+  placed = events.count(event => event.kind is :hold_placed(_) and event.on <= day)
+  placed > events.count(event => event.kind is :hold_released(_) and event.on < day)
+}
+
+test "no file is on hold on its date, or on any later day" (seed: u64) {
+  each_verdict(seed, (_, file, verdict) => {
+    if verdict.date() is some(day) {
+      expect not is_on_hold(file.events, day)
+      expect file.events.all(event => event.on < day or not is_on_hold(file.events, event.on))
+    }
+  })
+}
+
+// Walks through a period a day at a time, and returns its last day.
+fn served_through(disposal: Disposal, days: Int, events: [Event]) -> Date {
+  var day = disposal.start.on, served = 0
+  while served < days {
+    day = day.plus_days(1) else panic("the period ends before its file's date")
+    if not is_on_hold(events, day) { served += 1 }
+  }
+
+  day
+}
+
+test "a suspended period is served in full, on days with no hold" (seed: u64, days: u8) {
+  var rng = random.new(seed)
+  files = awkward.files(edit rng, 100)
+  archive = awkward.archive_of(files)
+  rule = Rule { name: "Loans", classes: ["loan"], keep: :days(days), restarts_on: [:complaint] }
+  schedule = Schedule.new(archive, [rule])
+  for number, file in files {
+    :dispose(disposal) = schedule.verdict(number) else continue
+    end = served_through(disposal, days, file.events)
+    expect disposal.on == max(end, disposal.hold_released else end).plus_days(1)
+  }
+}
+
+test "no one rule would keep a file longer than the whole policy does" (seed: u64) {
+  var rng = random.new(seed)
+  policy = awkward.policy(edit rng)
+  archive = awkward.archive_of(awkward.files(edit rng, 200))
+  whole = Schedule.new(archive, policy)
+  for rule in policy {
+    alone = Schedule.new(archive, [rule])
+    for file in 0..archive.size() {
+      day = whole.date(file) else continue
+      expect alone.verdict(file) == :review(:no_rule)
+        or (alone.date(file) is some(own) and own <= day)
+    }
+  }
+}
