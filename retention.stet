@@ -27,3 +27,6 @@ pub type Verdict = verdict.Verdict
 pub type Disposal = verdict.Disposal
 pub type Wait = verdict.Wait
 pub type Problem = verdict.Problem
+
+pub type Comparison = schedule.Comparison
+pub type Move = schedule.Move

@@ -90,3 +90,31 @@ fn Schedule.verdict_in(self, slot: Size) -> Verdict {
     hold_released,
   })
 }
+
+// A file whose date a proposed policy would change. It has no date on a side that's none.
+pub data Move { file: Size, current: Date?, proposed: Date? }
+
+// Whether the file could go sooner, which includes getting a date when it had none.
+pub fn Move.is_earlier(self) -> Bool {
+  proposed = @proposed else return false
+  current = @current else return true
+  proposed < current
+}
+
+// The moves are in order of file. The proposed schedule has the reasons for their new dates.
+pub data Comparison { proposed: Schedule, moves: List<Move> }
+
+// Replays the same archive under a proposed policy, and finds the files whose dates would move.
+pub fn Schedule.compare(self, policy: [Rule]) -> Comparison fails BadRule {
+  from self
+
+  proposed = Schedule.new(@archive, policy)
+  var moves = List<Move>()
+  for file in 0..@archive.size() {
+    if @due(file) != proposed.due(file) {
+      moves.push(Move { file, current: @date(file), proposed: proposed.date(file) })
+    }
+  }
+
+  Comparison { proposed, moves }
+}

@@ -1,6 +1,6 @@
 // Worked examples, with dates that were counted by hand.
 
-import retention { Archive, Event, Period, Rule, Schedule, Verdict }
+import retention { Archive, BadRule, Event, Move, Period, Rule, Schedule, Verdict }
 import ./dates { date, event }
 import ./plain
 
@@ -147,4 +147,36 @@ test "a file is eligible from its date on, and not the day before" {
 test "an empty archive has nothing eligible" {
   archive = Archive.new(["loan"])
   expect Schedule.new(archive, [loans]).eligible(date("9999-12-31")).is_empty()
+}
+
+test "a proposal lists the dates that move, appear or vanish, and not a change of reason" {
+  var archive = Archive.new(["loan", "card", "deed", "memo"])
+  closed = event("2020-03-15", :closed)
+  for class in ["loan", "card", "deed", "memo"] { _ = archive.add(class, [closed]) }
+  _ = archive.add("loan", [closed, event("2021-01-01", :hold_placed("a"))])
+
+  schedule = Schedule.new(archive, [Rule { ..loans, classes: ["loan", "card", "deed"] }])
+  comparison = schedule.compare([
+    Rule { name: "Shorter", classes: ["loan", "memo"], keep: :years(5) },
+    Rule { name: "Renamed", classes: ["card"], keep: :months(72) },
+    Rule { name: "Deeds", classes: ["deed"], keep: :forever },
+  ])
+
+  (five_years, six_years) = (date("2025-03-16"), date("2026-03-16"))
+  expect comparison.moves == [
+    Move { file: 0, current: six_years, proposed: five_years },
+    Move { file: 2, current: six_years, proposed: none },
+    Move { file: 3, current: none, proposed: five_years },
+  ]
+
+  expect comparison.moves.map(move => move.is_earlier()) == [true, false, true]
+  expect not Move { file: 0, current: five_years, proposed: six_years }.is_earlier()
+  expect comparison.proposed.verdict(2) == :permanent("Deeds")
+}
+
+test "a bad rule is refused, in a policy or a proposal" {
+  archive = Archive.new(["loan"])
+  misspelled = Rule { ..loans, classes: ["lone"] }
+  expect Schedule.new(archive, [misspelled]) fails BadRule { rule: "Loans", .. }
+  expect Schedule.new(archive, [loans]).compare([misspelled]) fails BadRule { rule: "Loans", .. }
 }

@@ -1,7 +1,7 @@
 // The package against the plain version, and against harms that are stated without either's method.
 
 import random
-import retention { Disposal, Event, Rule, Schedule, Verdict }
+import retention { Disposal, Event, Move, Rule, Schedule, Verdict }
 import time { Date }
 import ./awkward
 import ./dates { date }
@@ -53,6 +53,22 @@ test "the eligible files are those whose date has come" (seed: u64) {
     .filled_by(300, file => file)
     .filter(file => schedule.verdict(file).date() is some(day) and day <= today)
   expect schedule.eligible(today) == expected
+}
+
+test "a proposal moves just the files that the plain version dates differently" (seed: u64) {
+  var rng = random.new(seed)
+  policy = awkward.policy(edit rng)
+  proposal = policy[1..] + awkward.policy(edit rng)[..1]
+  files = awkward.files(edit rng, 300)
+  var expected = List<Move>()
+  for number, file in files {
+    current = plain.verdict(policy, file.class, file.events).date()
+    proposed = plain.verdict(proposal, file.class, file.events).date()
+    if current != proposed { expected.push(Move { file: number, current, proposed }) }
+  }
+
+  archive = awkward.archive_of(files)
+  expect Schedule.new(archive, policy).compare(proposal).moves == expected
 }
 
 fn is_on_hold(events: [Event], day: Date) -> Bool {
