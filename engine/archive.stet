@@ -3,7 +3,7 @@
 // A file that's on hold or contradicts itself is set aside and gets no lane, so no rule can give it
 // a date.
 
-import ./block { Block, Row, Shape, lanes }
+import ./block { Block, EventRow, Shape, SpanRow, lanes }
 import ./calendar
 import ./history { Contradiction, Event, Hold, Span }
 import ./vocabulary { UnknownName, Vocabulary }
@@ -17,7 +17,8 @@ pub type Archive {
   internal readonly known: Vocabulary,
   internal readonly places: List<Place> = [],  // One for each file.
   internal readonly blocks: List<Block> = [],
-  internal readonly rows: List<Row> = [],
+  event_rows: List<EventRow> = [],
+  span_rows: List<SpanRow> = [],
   internal readonly open_holds: List<List<Hold>> = [],
   internal readonly contradictions: List<Contradiction> = [],
   // For each shape. It's a multiple of 16 if that shape has no block with room.
@@ -81,13 +82,15 @@ fn Archive.fill_lane(edit self, class: Size, spans: [Span]) -> Size {
   slot = @take_slot(Shape { class, events: @packed.size, spans: spans.size })
   (block, lane) = (@blocks[slot / lanes], slot % lanes)
   for at, event in @packed {
-    @rows[block.event_row(at)][lane] = event.kind
-    @rows[block.event_row(at) + 1][lane] = event.stamp
+    edit row = @event_rows[block.first_event + at]
+    row.kinds[lane] = event.kind
+    row.stamps[lane] = event.stamp
   }
 
   for at, span in spans {
-    @rows[block.span_row(at)][lane] = calendar.day_of(span.first)
-    @rows[block.span_row(at) + 1][lane] = calendar.day_of(span.last)
+    edit row = @span_rows[block.first_span + at]
+    row.firsts[lane] = calendar.day_of(span.first)
+    row.lasts[lane] = calendar.day_of(span.last)
   }
 
   slot
@@ -97,17 +100,30 @@ fn Archive.take_slot(edit self, shape: Shape) -> Size {
   edit next = @next_slots.get_or_insert(shape, 0)
   if next % lanes == 0 {
     next = @blocks.size * lanes
-    block = Block { shape, first_row: @rows.size }
-    @rows.grow_to(block.end_row(), [0; lanes])
-    @blocks.push(block)
+    @blocks.push(Block { shape, first_event: @event_rows.size, first_span: @span_rows.size })
+    @event_rows.grow_by(shape.events, EventRow {})
+    @span_rows.grow_by(shape.spans, SpanRow {})
   }
 
   next += 1
   next - 1
 }
 
+internal fn Archive.events_in(self, block: Block) -> [EventRow] {
+  from self
+
+  @event_rows[block.first_event..block.first_event + block.shape.events]
+}
+
+internal fn Archive.spans_in(self, block: Block) -> [SpanRow] {
+  from self
+
+  @span_rows[block.first_span..block.first_span + block.shape.spans]
+}
+
 // Reads back the event at this position in a slot's history, not counting holds.
 internal fn Archive.event(self, slot: Size, at: Size) -> Event {
-  (row, lane) = (@blocks[slot / lanes].event_row(at), slot % lanes)
-  Event { on: calendar.date_of_stamp(@rows[row + 1][lane]), kind: @known.kinds[@rows[row][lane]] }
+  row = @events_in(@blocks[slot / lanes])[at]
+  lane = slot % lanes
+  Event { on: calendar.date_of_stamp(row.stamps[lane]), kind: @known.kinds[row.kinds[lane]] }
 }

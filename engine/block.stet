@@ -3,19 +3,19 @@
 // Its files all have one shape, so they run the same machines for the same number of steps, and no
 // lane waits for another. A lane with no file holds zeros, and its answer is never read.
 
+import ./calendar { Day, Stamp }
+
 internal const lanes = 16
 
 internal type Row = [u32; lanes]
 
+// One event of each file, and one span on hold of each file. The ranges of a Stamp and a Day are
+// what let the kernel do its arithmetic with no tests for overflow.
+internal data EventRow { kinds: Row = [0; lanes], stamps: [Stamp; lanes] = [0; lanes] }
+internal data SpanRow { firsts: [Day; lanes] = [0; lanes], lasts: [Day; lanes] = [0; lanes] }
+
 // `events` doesn't count the placing and release of holds, which are kept as `spans`.
 internal data Shape { class: Size, events: Size, spans: Size }
 
-// Each event has a row of kinds and then a row of stamps. After those, each span has a row of first
-// days and then a row of last days.
-internal data Block { shape: Shape, first_row: Size }
-
-internal fn Block.event_row(self, at: Int) -> Int { @first_row + 2 * at }
-
-internal fn Block.span_row(self, at: Int) -> Int { @event_row(@shape.events + at) }
-
-internal fn Block.end_row(self) -> Int { @span_row(@shape.spans) }
+// Says where a block's rows start in its archive.
+internal data Block { shape: Shape, first_event: Size, first_span: Size }

@@ -5,11 +5,11 @@
 
 import time { Date }
 
-// A count of days. It has room for a date past the end of the calendar.
-internal type Day = u32
+// A count of days, which 22 bits can hold for any date.
+internal type Day = u32 where it < 1 << 22
 
 // A date as its count of months, followed by five bits for its day of the month, from 0.
-internal type Stamp = u32
+internal type Stamp = u32 where it < 1 << 22
 
 // No period is longer than the calendar, which keeps every deadline well within a lane's 32 bits.
 internal type Months = u32 where it <= 120_000
@@ -24,7 +24,7 @@ internal const last_day: Day = day_of(Date { year: 9999, month: 12, day: 31 })
 
 internal fn day_of(date: Date) -> Day { u32(date.day_number() + day_of_1970) }
 
-internal fn date_of_day(day: Day) -> Date { Date.from_day_number(Int(day) - day_of_1970) }
+internal fn date_of_day(day: u32) -> Date { Date.from_day_number(Int(day) - day_of_1970) }
 
 internal fn stamp_of(date: Date) -> Stamp {
   u32((months_before_year_0 + date.year * 12 + date.month - 1) * 32 + date.day - 1)
@@ -35,14 +35,22 @@ internal fn date_of_stamp(stamp: Stamp) -> Date {
   Date { year: months / 12, month: months % 12 + 1, day: Int(stamp & 31) + 1 }
 }
 
-// The last day of a period that runs from `start`. With no length, that's the day of `start`
-// itself.
-internal inline fn period_end(start: Stamp, length: Length) -> Day {
-  month = (start >> 5) + length.months
-  min(first_day_of(month) + (start & 31), first_day_of(month + 1) - 1) + length.days
-}
+// The last day of a period that runs from `start`, which may be past the end of the calendar. With
+// no length, it's the day of `start` itself.
+//
+// Each multiplication and shift is a division by 12, 100 or 5. Written with `/`, they would need 64
+// bits in each lane.
+internal inline fn period_end(start: Stamp, length: Length) -> u32 {
+  months = (start >> 5) + length.months
+  year = ((months >> 2) * 43_691) >> 17
+  month = months - year * 12
+  century = (year * 5243) >> 19
+  days_before_year = year * 365 + (year >> 2) - century + (century >> 2)
+  days_before_month = (month * 979 + 18) >> 5
 
-inline fn first_day_of(month: u32) -> Day {
-  year = month / 12
-  year * 365 + year / 4 - year / 100 + year / 400 + (month % 12 * 153 + 2) / 5
+  // Of the years that end a century, only one in four has a leap day.
+  is_leap = (if year - century * 100 == 99 { century } else { year }) & 3 == 3
+  days_in_year: u32 = if is_leap { 366 } else { 365 }
+  days_through_month = min((month * 979 + 997) >> 5, days_in_year)
+  days_before_year + min(days_before_month + (start & 31), days_through_month - 1) + length.days
 }

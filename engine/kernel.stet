@@ -1,8 +1,8 @@
 // Runs a class's machines over one block. Each `for k in 0..lanes` becomes vector instructions.
 
 import cpu/simd
-import ./block { Block, Row, lanes }
-import ./calendar { Day, Length }
+import ./block { EventRow, Row, SpanRow, lanes }
+import ./calendar { Day, Length, Stamp }
 import ./machine { Machine, applies, running, starts, state_bits }
 
 // What a rule says of a file is one number, and the greatest wins. It's the first day on which the
@@ -23,13 +23,11 @@ internal data Outcomes {
 
 // One machine's state in each lane, with the position and the stamp of the event that last started
 // it.
-data Clocks { state: Row, start: Row, stamp: Row }
+data Clocks { state: Row, start: Row, stamp: [Stamp; lanes] }
 
-internal simd fn replay(block: Block, rows: [Row], machines: [Machine]) -> Outcomes {
+internal simd fn replay(events: [EventRow], spans: [SpanRow], machines: [Machine]) -> Outcomes {
   simd.enable_gathers()
 
-  events = rows[block.event_row(0)..block.span_row(0)]
-  spans = rows[block.span_row(0)..block.end_row()]
   var best = Outcomes {}
   for machine in machines {
     clocks = advance(machine, events)
@@ -57,10 +55,10 @@ internal simd fn replay(block: Block, rows: [Row], machines: [Machine]) -> Outco
   }
 
   // Whatever the rules say, a file can't go until the day after its last hold was released.
-  if spans.last() is some(released) {
+  if spans.last() is some(span) {
     for k in 0..lanes {
-      outlasts = (best.due[k] != no_rule) & (released[k] >= best.due[k])
-      best.due[k] = if outlasts { released[k] + 1 } else { best.due[k] }
+      outlasts = (best.due[k] != no_rule) & (span.lasts[k] >= best.due[k])
+      best.due[k] = if outlasts { span.lasts[k] + 1 } else { best.due[k] }
       best.is_after_hold[k] = if outlasts { 1 } else { 0 }
     }
   }
@@ -68,16 +66,20 @@ internal simd fn replay(block: Block, rows: [Row], machines: [Machine]) -> Outco
   best
 }
 
-inline fn advance(machine: Machine, events: [Row]) -> Clocks {
+inline fn advance(machine: Machine, events: [EventRow]) -> Clocks {
   steps = machine.steps[..]
-  var state: Row = [machine.first_state; lanes], start: Row = [0; lanes], stamp: Row = [0; lanes]
-  for at in 0..events.size / 2 {
-    (kinds, stamps, position) = (events[2 * at], events[2 * at + 1], u32(at))
+  var state: Row = [machine.first_state; lanes], start: Row = [0; lanes]
+  var stamp: [Stamp; lanes] = [0; lanes]
+  for at, row in events {
+    position = u32(at)
     var step: Row = [0; lanes]
-    for k in 0..lanes { step[k] = steps[Int(kinds[k])] >> Int(state[k] & state_bits) }
+    for k in 0..lanes {
+      step[k] = steps[Int(row.kinds[k])] >> Int(state[k] & state_bits)
+    }
+
     for k in 0..lanes {
       start[k] = if step[k] & starts != 0 { position } else { start[k] }
-      stamp[k] = if step[k] & starts != 0 { stamps[k] } else { stamp[k] }
+      stamp[k] = if step[k] & starts != 0 { row.stamps[k] } else { stamp[k] }
     }
 
     state = step
@@ -88,17 +90,16 @@ inline fn advance(machine: Machine, events: [Row]) -> Clocks {
 
 // Counts the days on hold after each lane's period started. A span counts only if it began by the
 // period's end, as the earlier spans have moved it.
-inline fn days_on_hold(stamp: Row, end: Row, spans: [Row]) -> Row {
+inline fn days_on_hold(stamp: [Stamp; lanes], end: Row, spans: [SpanRow]) -> Row {
   var first_counted: Row = [0; lanes], days: Row = [0; lanes]
   for k in 0..lanes {
     first_counted[k] = calendar.period_end(stamp[k], Length {}) + 1
   }
 
-  for at in 0..spans.size / 2 {
-    (firsts, lasts) = (spans[2 * at], spans[2 * at + 1])
+  for span in spans {
     for k in 0..lanes {
-      first = max(firsts[k], first_counted[k])
-      after = max(lasts[k] + 1, first)
+      first = max(span.firsts[k], first_counted[k])
+      after = max(span.lasts[k] + 1, first)
       days[k] += if first <= end[k] + days[k] { after - first } else { 0 }
     }
   }

@@ -20,7 +20,7 @@ pub fn Schedule.new(archive: Archive, policy: [Rule]) -> Schedule fails BadRule 
 
   machines = machine.compile(policy, archive.known)
   outcomes = parallel.map(archive.blocks, block => {
-    kernel.replay(block, archive.rows, machines[block.shape.class])
+    kernel.replay(archive.events_in(block), archive.spans_in(block), machines[block.shape.class])
   })
 
   Schedule { archive, policy: copy policy, outcomes }
