@@ -12,14 +12,13 @@ internal const past_calendar: Day = calendar.last_day + 1
 internal const waiting: Day = past_calendar + 1
 internal const permanent: Day = waiting + 1
 
-// The answers for a block's files. The rule is the first of those that keep the file longest.
-internal data Outcomes {
-  due: Row = [no_rule; lanes],
-  rule: Row = [0; lanes],
-  start: Row = [0; lanes],  // The position of the event that its period runs from.
-  suspended_days: Row = [0; lanes],
-  is_after_hold: Row = [0; lanes],  // 1 if the last hold outlasted that period.
-}
+// The answer for each of a block's files, and the position of the first machine that keeps it
+// longest.
+internal data Outcomes { due: Row, winner: Row }
+
+// What one machine says of each file. `start` is the position of the event that its period runs
+// from.
+internal data Findings { due: Row, start: Row, suspended_days: Row }
 
 // One machine's state in each lane, with the position and the stamp of the event that last started
 // it.
@@ -28,42 +27,54 @@ data Clocks { state: Row, start: Row, stamp: [Stamp; lanes] }
 internal simd fn replay(events: [EventRow], spans: [SpanRow], machines: [Machine]) -> Outcomes {
   simd.enable_gathers()
 
-  var best = Outcomes {}
-  for machine in machines {
-    clocks = advance(machine, events)
-    var due: Row = [permanent; lanes], suspended_days: Row = [0; lanes]
-    if machine.length is some(length) {
-      var end: Row = [0; lanes]
-      for k in 0..lanes { end[k] = calendar.period_end(clocks.stamp[k], length) }
-      if machine.is_suspended_by_holds and not spans.is_empty() {
-        suspended_days = days_on_hold(clocks.stamp, end, spans)
-      }
-
-      for k in 0..lanes {
-        day = min(end[k] + suspended_days[k] + 1, past_calendar)
-        due[k] = if clocks.state[k] & running != 0 { day } else { waiting }
-      }
-    }
-
+  var due: Row = [no_rule; lanes], winner: Row = [0; lanes]
+  for at, machine in machines {
+    (found, position) = (run(machine, events, spans), u32(at))
     for k in 0..lanes {
-      wins = (clocks.state[k] & applies != 0) & (due[k] > best.due[k])
-      best.due[k] = if wins { due[k] } else { best.due[k] }
-      best.rule[k] = if wins { machine.rule } else { best.rule[k] }
-      best.start[k] = if wins { clocks.start[k] } else { best.start[k] }
-      best.suspended_days[k] = if wins { suspended_days[k] } else { best.suspended_days[k] }
+      winner[k] = if found.due[k] > due[k] { position } else { winner[k] }
+      due[k] = max(due[k], found.due[k])
     }
   }
 
   // Whatever the rules say, a file can't go until the day after its last hold was released.
   if spans.last() is some(span) {
     for k in 0..lanes {
-      outlasts = (best.due[k] != no_rule) & (span.lasts[k] >= best.due[k])
-      best.due[k] = if outlasts { span.lasts[k] + 1 } else { best.due[k] }
-      best.is_after_hold[k] = if outlasts { 1 } else { 0 }
+      due[k] = if due[k] == no_rule { no_rule } else { max(due[k], span.lasts[k] + 1) }
     }
   }
 
-  best
+  Outcomes { due, winner }
+}
+
+// Runs one machine again for the details of a reason, which would take longer to store for every
+// file than the replay itself does.
+internal simd fn explain(events: [EventRow], spans: [SpanRow], machine: Machine) -> Findings {
+  simd.enable_gathers()
+
+  run(machine, events, spans)
+}
+
+inline fn run(machine: Machine, events: [EventRow], spans: [SpanRow]) -> Findings {
+  clocks = advance(machine, events)
+  var due: Row = [permanent; lanes], suspended_days: Row = [0; lanes]
+  if machine.length is some(length) {
+    var end: Row = [0; lanes]
+    for k in 0..lanes { end[k] = calendar.period_end(clocks.stamp[k], length) }
+    if machine.is_suspended_by_holds and not spans.is_empty() {
+      suspended_days = days_on_hold(clocks.stamp, end, spans)
+    }
+
+    for k in 0..lanes {
+      day = min(end[k] + suspended_days[k] + 1, past_calendar)
+      due[k] = if clocks.state[k] & running != 0 { day } else { waiting }
+    }
+  }
+
+  for k in 0..lanes {
+    due[k] = if clocks.state[k] & applies != 0 { due[k] } else { no_rule }
+  }
+
+  Findings { due, start: clocks.start, suspended_days }
 }
 
 inline fn advance(machine: Machine, events: [EventRow]) -> Clocks {

@@ -16,7 +16,7 @@ internal const running: u32 = 16
 internal const state_bits: u32 = applies | running
 
 internal data Machine {
-  rule: u32,  // Its position in the policy.
+  rule: Size,  // Its position in the policy.
   first_state: u32,
   steps: List<u32>,  // The word for each kind's code.
   length: Length?,   // This is none for a rule that keeps a file forever.
@@ -28,7 +28,7 @@ internal fn compile(policy: [Rule], known: Vocabulary) -> List<List<Machine>> fa
   var by_class = List.filled(known.class_count(), List<Machine>())
   for position, rule in policy {
     {
-      machine = machine_for(rule, u32(position), known)
+      machine = machine_for(rule, position, known)
       for class in rule.classes { by_class[known.class_code(class)].push(machine) }
     } catch e {
       flaw: Flaw = match e {
@@ -43,7 +43,7 @@ internal fn compile(policy: [Rule], known: Vocabulary) -> List<List<Machine>> fa
   by_class
 }
 
-fn machine_for(rule: Rule, position: u32, known: Vocabulary) -> Machine {
+fn machine_for(rule: Rule, position: Size, known: Vocabulary) -> Machine {
   // An empty list could be meant as "all of them", and the rule would then keep nothing.
   if rule.classes.is_empty() { fail Flaw.no_classes }
   if rule.starts_on.is_empty() { fail Flaw.no_start }

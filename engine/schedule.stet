@@ -6,13 +6,18 @@ import ./archive { Archive }
 import ./block { lanes }
 import ./calendar { Day }
 import ./kernel { Outcomes }
-import ./machine
+import ./machine { Machine }
 import ./rules { BadRule, Rule }
 import ./verdict { Disposal, Verdict, Wait }
 
 // It borrows its archive. Verdicts are put together only when they're asked for, since they hold
 // text.
-pub type Schedule { archive: read Archive, policy: List<Rule>, outcomes: List<Outcomes> }
+pub type Schedule {
+  archive: read Archive,
+  policy: List<Rule>,
+  machines: List<List<Machine>>,  // For each class.
+  outcomes: List<Outcomes>,       // For each block.
+}
 
 // Replays every file's history through the policy's rules, on all cores.
 pub fn Schedule.new(archive: Archive, policy: [Rule]) -> Schedule fails BadRule {
@@ -23,7 +28,7 @@ pub fn Schedule.new(archive: Archive, policy: [Rule]) -> Schedule fails BadRule 
     kernel.replay(archive.events_in(block), archive.spans_in(block), machines[block.shape.class])
   })
 
-  Schedule { archive, policy: copy policy, outcomes }
+  Schedule { archive, policy: copy policy, machines, outcomes }
 }
 
 // The first day on which a file may be destroyed, if it has one.
@@ -62,32 +67,27 @@ pub fn Schedule.verdict(self, file: Size) -> Verdict {
 }
 
 fn Schedule.verdict_in(self, slot: Size) -> Verdict {
+  (block, lane) = (@archive.blocks[slot / lanes], slot % lanes)
   outcomes = @outcomes[slot / lanes]
-  lane = slot % lanes
   due = outcomes.due[lane]
   if due == kernel.no_rule { return :review(:no_rule) }
   if due == kernel.past_calendar { return :review(:past_calendar) }
 
-  rule = @policy[outcomes.rule[lane]]
+  winner = @machines[block.shape.class][outcomes.winner[lane]]
+  rule = @policy[winner.rule]
   if due == kernel.permanent { return :permanent(rule.name) }
   if due == kernel.waiting {
     return :waiting(Wait { rule: rule.name, starts_on: rule.starts_on })
   }
 
-  start = @archive.event(slot, outcomes.start[lane])
-  hold_released = if outcomes.is_after_hold[lane] != 0 {
-    calendar.date_of_day(due - 1)
-  } else {
-    none
-  }
-
+  found = kernel.explain(@archive.events_in(block), @archive.spans_in(block), winner)
   :dispose(Disposal {
     on: calendar.date_of_day(due),
     rule: rule.name,
     keep: rule.keep,
-    start,
-    suspended_days: outcomes.suspended_days[lane],
-    hold_released,
+    start: @archive.event(slot, found.start[lane]),
+    suspended_days: found.suspended_days[lane],
+    hold_released: if found.due[lane] < due { calendar.date_of_day(due - 1) } else { none },
   })
 }
 
