@@ -4,10 +4,11 @@ import parallel
 import time { Date }
 import ./archive { Archive }
 import ./block { lanes }
-import ./calendar { Day }
+import ./calendar
 import ./kernel { Outcomes }
 import ./machine { Machine }
 import ./rules { BadRule, Rule }
+import ./selection { files_where }
 import ./verdict { Disposal, Verdict, Wait }
 
 // It borrows its archive. Verdicts are put together only when they're asked for, since they hold
@@ -35,24 +36,23 @@ pub fn Schedule.new(archive: Archive, policy: [Rule]) -> Schedule fails BadRule 
 pub fn Schedule.date(self, file: Size) -> Date? {
   require file < @archive.size()
 
-  calendar.date_of_day(try @due(file))
+  due = @due(file)
+  if due == undated { none } else { calendar.date_of_day(due) }
 }
 
 // The numbers of the files that may be destroyed on this day, in order.
 pub fn Schedule.eligible(self, on: Date) -> List<Size> {
   today = calendar.day_of(on)
-  var files = List<Size>()
-  for file in 0..@archive.size() {
-    if @due(file) is some(day) and day <= today { files.push(file) }
-  }
-
-  files
+  files_where(@archive.size(), file => @due(file) <= today)
 }
 
-fn Schedule.due(self, file: Size) -> Day? {
-  :slot(slot) = @archive.places[file] else return none
-  day = @outcomes[slot / lanes].due[slot % lanes]
-  if kernel.no_rule < day < kernel.past_calendar { day } else { none }
+// This is later than any date, so a file that has it is never eligible.
+const undated = kernel.past_calendar
+
+fn Schedule.due(self, file: Size) -> u32 {
+  :slot(slot) = @archive.places[file] else return undated
+  due = @outcomes[slot / lanes].due[slot % lanes]
+  if due == kernel.no_rule { undated } else { min(due, undated) }
 }
 
 // What may be done with a file. It prints as the reason.
@@ -109,12 +109,9 @@ pub fn Schedule.compare(self, policy: [Rule]) -> Comparison fails BadRule {
   from self
 
   proposed = Schedule.new(@archive, policy)
-  var moves = List<Move>()
-  for file in 0..@archive.size() {
-    if @due(file) != proposed.due(file) {
-      moves.push(Move { file, current: @date(file), proposed: proposed.date(file) })
-    }
-  }
+  moved = files_where(@archive.size(), file => @due(file) != proposed.due(file))
+  moves =
+    parallel.map(moved, file => Move { file, current: @date(file), proposed: proposed.date(file) })
 
   Comparison { proposed, moves }
 }
