@@ -1,0 +1,93 @@
+// Compares built code with the plain version at full size. Tests run vector code a lane at a time
+// and on one thread, so only this reaches the real instructions and the other cores.
+
+import random
+import retention { Archive, Event, Move, Rule, Schedule }
+import time { Date }
+import ../tests/awkward { File }
+import ../tests/bank
+import ../tests/plain
+
+data Mismatch { file: Int, found: Text, expected: Text }
+
+const today = Date { year: 2027, month: 1, day: 9 }
+
+// `next` gives the archive's files again, in order.
+fn check(archive: Archive, policy: [Rule], proposal: [Rule], next: fn() -> File) {
+  schedule = Schedule.new(archive, policy)
+  var eligible = List<Size>(), moves = List<Move>()
+  for number in 0..archive.size() {
+    file = next()
+    (found, expected) = (schedule.verdict(number), plain.verdict(policy, file.class, file.events))
+    if found != expected or schedule.date(number) != expected.date() {
+      fail Mismatch { file: number, found: "{found}", expected: "{expected}" }
+    }
+
+    (current, proposed) = (expected.date(), plain.verdict(proposal, file.class, file.events).date())
+    if current is some(day) and day <= today { eligible.push(number) }
+    if current != proposed { moves.push(Move { file: number, current, proposed }) }
+  }
+
+  if schedule.eligible(today) != eligible { panic("the wrong files are eligible") }
+  if schedule.compare(proposal).moves != moves { panic("the wrong files move") }
+}
+
+fn check_bank() {
+  var rng = random.new(1), archive = bank.empty_archive()
+  for _ in 0..3_000_000 {
+    file = bank.file(edit rng)
+    _ = archive.add(file.class, file.events)
+  }
+
+  rng = random.new(1)
+  check(archive, bank.policy, bank.proposal, () => bank.file(edit rng))
+}
+
+fn check_awkward_files() {
+  var rng = random.new(2)
+  for _ in 0..500 {
+    var files = awkward.files(edit rng, 1000)
+    (policy, proposal) = (awkward.policy(edit rng), awkward.policy(edit rng))
+    archive = awkward.archive_of(files)
+    files.reverse()
+    check(archive, policy, proposal, () => files.pop() else panic("there's one for each file"))
+  }
+}
+
+// One file is closed on each day of the calendar.
+fn check_every_day() {
+  days = Date { year: 0, month: 1, day: 1 }.through(Date { year: 9999, month: 12, day: 31 })
+  var archive = bank.empty_archive(), at = 0
+  for on in days { _ = archive.add("loan", [Event { on, kind: :closed }]) }
+  short = Rule { name: "Short", classes: ["loan"], keep: :months(1) }
+  check(archive, [short], [Rule { ..short, keep: :months(1201) }], () => {
+    at += 1
+    File { class: "loan", events: [Event { on: days[at - 1], kind: :closed }] }
+  })
+}
+
+// One file has a million events, with 250,000 holds open at once. That's too long for the plain
+// version, which takes quadratic time.
+fn check_long_history() {
+  closed = Date { year: 2000, month: 1, day: 1 }
+  (placed, released) = (Date { ..closed, day: 11 }, Date { ..closed, day: 20 })
+  var events: List<Event> = [Event { on: closed, kind: :closed }]
+  for n in 0..250_000 {
+    events.push(Event { on: placed, kind: :hold_placed("case {n}") })
+    events.grow_by(2, Event { on: closed, kind: :complaint })
+    events.push(Event { on: released, kind: :hold_released("case {n}") })
+  }
+
+  var archive = bank.empty_archive()
+  (clear, held) = (archive.add("loan", events), archive.add("loan", events[..events.size - 1]))
+  schedule = Schedule.new(archive, bank.policy)
+  if schedule.date(clear) != Date.of(2006, 1, 12) { panic("the long history has the wrong date") }
+  if schedule.verdict(held) is not :held([_]) { panic("the last of many holds was lost") }
+}
+
+fn main() {
+  check_bank()
+  check_awkward_files()
+  check_every_day()
+  check_long_history()
+}
