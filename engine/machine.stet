@@ -18,8 +18,8 @@ internal const state_bits: u32 = applies | running
 internal data Machine {
   rule: Size,  // Its position in the policy.
   first_state: u32,
-  steps: List<u32>,  // The word for each kind's code.
-  length: Length?,   // This is none for a rule that keeps a file forever.
+  steps: Frozen<List<u32>>,  // The word for each kind's code. The rule's classes all share it.
+  length: Length?,           // This is none for a rule that keeps a file forever.
   is_suspended_by_holds: Bool,
 }
 
@@ -58,7 +58,7 @@ fn machine_for(rule: Rule, position: Size, known: Vocabulary) -> Machine {
   Machine {
     rule: position,
     first_state: if rule.only_if.is_empty() { applies } else { 0 },
-    steps: known.kinds.map(kind => word_for(rule, kind)),
+    steps: Frozen.of(known.kinds.map(kind => word_for(rule, kind))),
     length: length_of(rule.keep),
     is_suspended_by_holds: rule.is_suspended_by_holds,
   }

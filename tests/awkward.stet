@@ -87,7 +87,7 @@ fn history(edit rng: Rng) -> List<Event> {
     on = later(edit rng, on)
     name = pick(edit rng, hold_names)
     kind: Kind = match rng.below(100) {
-      0 => pick(edit rng, kinds + [:hold_placed(name), :hold_released(name)])
+      0 => pick(edit rng, copy kinds + [:hold_placed(name), :hold_released(name)])
       1..=35 => if holds.has(name) { :hold_released(name) } else { :hold_placed(name) }
       36..=70 if not is_closed => :closed
       36..=45 => :reopened
