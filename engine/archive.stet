@@ -33,11 +33,21 @@ pub fn Archive.new(classes: [Text], other_events: [Text] = []) -> Archive {
 
 pub fn Archive.size(self) -> Size { @places.size }
 
+pub spec fn Archive.has_lane(self, file: Int) -> Bool { @places.get(file) is some(:slot(_)) }
+
 // Adds a file with its whole history, and returns its number. Files are numbered from 0.
 //
 // The events may be in any order, but those of one day are taken to have happened as they're
 // listed. A file that's refused isn't added.
 pub fn Archive.add(edit self, class: Str, events: [Event]) -> Size fails UnknownName {
+  // A file gets a lane only if each of its holds was released.
+  claim if succeeds and @has_lane(result) {
+    every name: Text { history.unreleased(events, name) == 0 }
+  }
+
+  claim if succeeds { result == old @places.size and @places.size == result + 1 }
+  claim if succeeds { @places[..result] == old @places } else { @places == old @places }
+
   place = if is_in_order(events) {
     @store(class, events)
   } else {
@@ -57,6 +67,12 @@ fn is_in_order(events: [Event]) -> Bool {
 }
 
 fn Archive.store(edit self, class_name: Str, events: [Event]) -> Place {
+  claim if succeeds and result is :slot(_) {
+    every name: Text { history.unreleased(events, name) == 0 }
+  }
+
+  claim @places == old @places
+
   class = @known.class_code(class_name)
   @packed.clear()
   for event in events {

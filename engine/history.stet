@@ -27,11 +27,24 @@ internal data Span { first: Date, last: Date }
 // The spans of a clear file are in order, and no two share a day.
 internal type Standing = contradictory(Contradiction) | held(List<Hold>) | clear(List<Span>)
 
+// How many more times a hold was placed than it was released. The order of the events plays no
+// part.
+pub spec fn unreleased(events: [Event], name: Text) -> Int {
+  events.count(event => event.kind == :hold_placed(name))
+    - events.count(event => event.kind == :hold_released(name))
+}
+
 // Returns the first contradiction, or else the open holds, oldest first, or else the days on hold.
 // The events have to be in order of date.
 internal fn standing_of(events: [Event]) -> Standing {
+  claim if result is :clear(_) {
+    every name: Text { unreleased(events, name) == 0 }
+  }
+
   var life = Life.unused, holds = Holds {}
-  for event in events {
+  for at, event in events {
+    invariant every name: Text { unreleased(events[..at], name) == Int(holds.open.has(name)) }
+
     conflict = match event.kind {
       :hold_placed(name) => holds.place(name, event.on)
       :hold_released(name) => holds.release(name, event.on)

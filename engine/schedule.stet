@@ -35,6 +35,7 @@ pub fn Schedule.new(archive: Archive, policy: [Rule]) -> Schedule fails BadRule 
 // The first day on which a file may be destroyed, if it has one.
 pub fn Schedule.date(self, file: Size) -> Date? {
   require file < @archive.size()
+  claim if result is not none { @archive.has_lane(file) }
 
   due = @due(file)
   if due == undated { none } else { calendar.date_of_day(due) }
@@ -42,6 +43,8 @@ pub fn Schedule.date(self, file: Size) -> Date? {
 
 // The numbers of the files that may be destroyed on this day, in order.
 pub fn Schedule.eligible(self, on: Date) -> List<Size> {
+  claim every file in result { @archive.has_lane(file) }
+
   today = calendar.day_of(on)
   files_where(@archive.size(), file => @due(file) <= today)
 }
@@ -58,6 +61,7 @@ fn Schedule.due(self, file: Size) -> u32 {
 // What may be done with a file. It prints as the reason.
 pub fn Schedule.verdict(self, file: Size) -> Verdict {
   require file < @archive.size()
+  claim if result is :dispose(_) { @archive.has_lane(file) }
 
   match @archive.places[file] {
     :slot(slot) => @verdict_in(slot)
