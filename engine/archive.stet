@@ -33,7 +33,7 @@ pub fn Archive.new(classes: [Text], other_events: [Text] = []) -> Archive {
 
 pub fn Archive.size(self) -> Size { @places.size }
 
-pub spec fn Archive.has_lane(self, file: Int) -> Bool { @places.get(file) is some(:slot(_)) }
+internal spec fn Archive.has_lane(self, file: Int) -> Bool { @places.get(file) is some(:slot(_)) }
 
 // Adds a file with its whole history, and returns its number. Files are numbered from 0.
 //

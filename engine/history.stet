@@ -29,7 +29,7 @@ internal type Standing = contradictory(Contradiction) | held(List<Hold>) | clear
 
 // How many more times a hold was placed than it was released. The order of the events plays no
 // part.
-pub spec fn unreleased(events: [Event], name: Text) -> Int {
+internal spec fn unreleased(events: [Event], name: Text) -> Int {
   events.count(event => event.kind == :hold_placed(name))
     - events.count(event => event.kind == :hold_released(name))
 }

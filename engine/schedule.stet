@@ -23,6 +23,7 @@ pub type Schedule {
 // Replays every file's history through the policy's rules, on all cores.
 pub fn Schedule.new(archive: Archive, policy: [Rule]) -> Schedule fails BadRule {
   from archive
+  claim if succeeds { identical(result.archive, archive) }
 
   machines = machine.compile(policy, archive.known)
   outcomes = parallel.map(archive.blocks, block => {
@@ -111,6 +112,21 @@ pub data Comparison { proposed: Schedule, moves: List<Move> }
 // Replays the same archive under a proposed policy, and finds the files whose dates would move.
 pub fn Schedule.compare(self, policy: [Rule]) -> Comparison fails BadRule {
   from self
+  claim if succeeds {
+    every move in result.moves {
+      move.current == @date(move.file)
+        and move.proposed == result.proposed.date(move.file)
+        and move.current != move.proposed
+    }
+  }
+
+  claim if succeeds {
+    every file in 0..@archive.size() {
+      if @date(file) != result.proposed.date(file) {
+        any move in result.moves { move.file == file }
+      }
+    }
+  }
 
   proposed = Schedule.new(@archive, policy)
   moved = files_where(@archive.size(), file => @due(file) != proposed.due(file))
