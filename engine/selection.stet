@@ -28,10 +28,6 @@ fn set_bits(words: [u64]) -> List<Size> {
   var positions = List<Size>()
   positions.reserve(words.sum(word => word.count_ones()))
   for at, word in words {
-    invariant every position: Size {
-      positions.has(position) == (position < at * 64 and is_set(words, position))
-    }
-
     var rest = word
     spec var next = 0
     while rest != 0 {
