@@ -1,4 +1,107 @@
 # retention
 
-Works out which of a bank's files may be destroyed, and what a change of rules would alter.
-SPEC.md describes it, and NOTES.md has the rules that it must keep.
+A Stet package that replays millions of files' histories through retention rules. It gives each file
+its earliest disposal date and a reason, and lists the files whose dates a proposed policy would move.
+
+Add it to a program with `stet add PATH/TO/THIS/FOLDER records/retention`.
+
+```stet
+import records/retention { Archive, Event, Rule, Schedule }
+import time { Date }
+
+fn main() {
+  var archive = Archive.new(classes: ["loan"])
+  file = archive.add("loan", [
+    Event { on: Date { year: 2019, month: 6, day: 30 }, kind: :closed },
+    Event { on: Date { year: 2021, month: 11, day: 2 }, kind: :complaint },
+  ])
+
+  claims = Rule { name: "Claims", classes: ["loan"], keep: :years(6), restarts_on: [:complaint] }
+  schedule = Schedule.new(archive, [claims])
+  Console.print("{schedule.verdict(file)}")
+
+  comparison = schedule.compare([Rule { ..claims, keep: :years(5) }])
+  for move in comparison.moves { Console.print("{comparison.proposed.verdict(move.file)}") }
+}
+```
+```text
+May be destroyed from 2027-11-03: rule "Claims" keeps it for 6 years from a complaint on 2021-11-02.
+May be destroyed from 2026-11-03: rule "Claims" keeps it for 5 years from a complaint on 2021-11-02.
+```
+
+demo/main.stet has more, with holds and a contradictory history:
+
+    stet build demo/main.stet -o tmp/demo && tmp/demo
+
+## Calls
+| Call | What it does |
+|-|-|
+| `Archive.new(classes, other_events)` | Declares the classes of file and your own kinds of event. Any other name in a file or a rule is refused, so a misspelling can't let a file go early. |
+| `archive.add(class, events)` | Adds a file with its **whole** history, and returns its number, from 0. |
+| `Schedule.new(archive, rules)` | Replays every file. One archive can serve any number of policies. |
+| `schedule.date(file)` | The first day on which the file may be destroyed, or none. |
+| `schedule.verdict(file)` | `:dispose`, `:held`, `:permanent`, `:waiting` or `:review`, with the details. It prints as the reason. |
+| `schedule.eligible(day)` | The files that may be destroyed on that day. |
+| `schedule.compare(rules)` | The schedule under proposed rules, and each file whose date moves, appears or vanishes. |
+
+An archive is a snapshot. It knows nothing of a hold that's placed after you add the file, so build
+it afresh before you destroy anything.
+
+## Events
+An event is `:opened`, `:closed`, `:reopened`, `:complaint`, `:other("your name")`,
+`:hold_placed("its name")` or `:hold_released("its name")`. List them in any order, except that those
+of one day are taken to have happened as they're listed.
+
+A file goes to review if it's opened when already in use, closed when already closed or reopened when
+not closed, or if a hold is placed when already open or released when not open.
+
+## Rules
+| Field | Meaning | Default |
+|-|-|-|
+| `name` | What reasons call it | |
+| `classes` | The classes of file that it covers | |
+| `keep` | `:days(n)`, `:months(n)`, `:years(n)` or `:forever` | |
+| `starts_on` | The period runs from the latest of these events | `[:closed]` |
+| `restarts_on` | These start it over, if it has started | `[]` |
+| `stops_on` | These cancel it until it's next started. So does reopening, if it starts on closure | `[]` |
+| `only_if` | If there are any, the rule applies only to files that have had one | `[]` |
+| `is_suspended_by_holds` | Whether days on hold are added to the period | `true` |
+
+A file may go on the day after its longest period ends, and never before the day after its last hold
+is released. A period that would end on a missing day, such as February 30, ends with that month.
+
+A rule whose period isn't running keeps the file. So one that starts on a complaint needs
+`only_if: [:complaint]`, or it will keep every file that never had one. `stops_on` doesn't count or
+pair events, so record matters that can overlap as holds.
+
+## Speed
+Files of one class with equally long histories share a block, one in each of 16 lanes. Each rule
+becomes a machine of four states, which takes one step for the whole block at a time, and the blocks
+are shared among the cores.
+
+    stet build bench/main.stet -o tmp/bench && tmp/bench
+
+These times are for 5 million files with 20 million events and four rules, on a Xeon with AVX-512.
+
+| Job | One core | Four cores |
+|-|-:|-:|
+| The plain version, for each policy | 2,700 ms | |
+| Adding the files, once | 650 ms | |
+| Replaying a policy | 70 ms | 25 ms |
+| Listing 3.9 million eligible files | 45 ms | 35 ms |
+| Comparing a proposal that moves a million dates | 165 ms | 60 ms |
+| Writing out every reason | 870 ms | |
+
+## What's proved and what's tested
+Proved, of calls that return:
+- If a file has a hold that was placed more often than it was released, it gets no date, no verdict to
+  dispose of it and no place among the eligible files, whatever the rules and its other holds.
+- A comparison lists a file exactly when its dates in the two schedules differ, and gives those dates.
+
+The rest is only tested: the dates themselves, that the latest wins, that a date falls after every
+released hold, finding contradictions, the reasons, and which dated files are eligible on a day. The
+tests compare the package with a plain version, tests/plain.stet, on worked examples and generated
+histories. test/millions.sh does so on the built vector code, with and without AVX-512, for 3.5 million
+made-up files and a closure on every day from the year 0 to 9999.
+
+Indexes and sums are checked at run time, and asking about a file that the archive doesn't have panics.

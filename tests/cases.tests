@@ -95,6 +95,19 @@ test "a complaint restarts the period, in whatever order the events are listed" 
   expect outcome([loans], events) == "2028-05-02"
 }
 
+test "a restart drops the old period, even if a leap day made that one a day longer" {
+  rule = Rule { ..loans, keep: :years(1) }
+  var events: List<Event> = [
+    event("2020-01-01", :closed),
+    event("2020-01-02", :hold_placed("a")),
+    event("2020-06-30", :hold_released("a")),
+  ]
+
+  expect outcome([rule], events) == "2021-07-02"
+  events.push(event("2020-06-30", :complaint))
+  expect outcome([rule], events) == "2021-07-01"
+}
+
 test "events of one day happen in the order that they're listed" {
   (closed, reopened) = (event("2020-03-15", :closed), event("2020-03-15", :reopened))
   expect judge([loans], [closed, reopened]) is :waiting(_)
