@@ -1,57 +1,66 @@
-// Times the package on five million made-up files, beside the plain version.
+// Times a large bank's whole run. The reasons go to standard output, and the times to standard
+// error. An argument sets the number of files.
 
 import random
-import retention { Schedule }
+import retention { Archive, Schedule }
 import time { Date }
-import ../tests/bank
-import ../tests/plain
+import ../tests/large_bank
 
-const file_count = 5_000_000
 const batch_size = 1000
 const today = Date { year: 2027, month: 1, day: 9 }
 
-fn report(job: Str, time: Duration, result: Str) {
-  each = F64(time.micros()) * 1000.0 / F64(file_count)
-  Console.print(
-    "{job.pad_end(10)} {"{time.ms()}".pad_start(6)} ms {each.to_fixed(1).pad_start(7)} ns a file   {result}"
-  )
+type Times { total: Duration = 0s }
+
+fn Times.report(edit self, job: LogLine, time: Duration, count: Int, things: LogLine) {
+  @total += time
+  Log.line("{job}: {time.ms()} ms for {count} {things}")
 }
 
-fn main() {
-  // The files are made a batch at a time, as if they were being read, and that isn't timed.
-  var rng = random.new(1), archive = bank.empty_archive()
-  var adding = 0s, plainly = 0s, events = 0, plain_eligible = 0
-  for _ in 0..file_count / batch_size {
-    batch = List.filled_by(batch_size, _ => bank.file(edit rng))
+// The files are made a batch at a time, as if they were being read, and that isn't timed.
+fn add_files(count: Int, edit times: Times) -> Archive {
+  var rng = random.new(1), archive = large_bank.empty_archive(), adding = 0s, events = 0
+  while archive.size() < count {
+    batch = List.filled_by(min(batch_size, count - archive.size()), _ => large_bank.file(edit rng))
     events += batch.sum(file => file.events.size)
     start = Clock.monotonic()
     for file in batch { _ = archive.add(file.class, file.events) }
-    added = Clock.monotonic()
-    plain_eligible += batch.count(file => {
-      plain.verdict(bank.policy, file.class, file.events).date() is some(day) and day <= today
-    })
-
-    adding += added - start
-    plainly += Clock.monotonic() - added
+    adding += Clock.monotonic() - start
   }
 
-  report("plain", plainly, "{plain_eligible.with_commas()} eligible")
-  report("add", adding, "{events.with_commas()} events")
+  times.report("add", adding, events, "events")
+  archive
+}
+
+fn main() {
+  count = Env.args().first()?.to_int() else 10_000_000
+  policy = large_bank.policy()
+  var times = Times {}
+  archive = add_files(count, edit times)
 
   var start = Clock.monotonic()
-  schedule = Schedule.new(archive, bank.policy)
-  report("replay", Clock.monotonic() - start, "{bank.policy.size} rules")
+  schedule = Schedule.new(archive, policy)
+  times.report("replay", Clock.monotonic() - start, policy.size, "rules")
 
   start = Clock.monotonic()
-  eligible = schedule.eligible(today)
-  report("eligible", Clock.monotonic() - start, "{eligible.size.with_commas()} eligible")
+  eligible = schedule.eligible(today).size
+  times.report("eligible", Clock.monotonic() - start, eligible, "files")
 
   start = Clock.monotonic()
-  comparison = schedule.compare(bank.proposal)
-  report("compare", Clock.monotonic() - start, "{comparison.moves.size.with_commas()} moves")
+  for file in 0..count { Console.print("{schedule.verdict(file)}") }
+  times.report("reasons", Clock.monotonic() - start, count, "files")
 
-  start = Clock.monotonic()
-  var bytes = 0
-  for file in 0..file_count { bytes += "{schedule.verdict(file)}".size }
-  report("reasons", Clock.monotonic() - start, "{bytes.with_commas()} bytes")
+  var comparing = 0s, explaining = 0s, moves = 0
+  for proposal in large_bank.proposals(policy) {
+    start = Clock.monotonic()
+    comparison = schedule.compare(proposal)
+    compared = Clock.monotonic()
+    for move in comparison.moves { Console.print("{comparison.proposed.verdict(move.file)}") }
+    comparing += compared - start
+    explaining += Clock.monotonic() - compared
+    moves += comparison.moves.size
+  }
+
+  times.report("compare", comparing, 10, "proposals")
+  times.report("new reasons", explaining, moves, "moves")
+  Log.line("in all: {times.total.ms()} ms")
 }
