@@ -1,6 +1,7 @@
 // What may be done with a file, and why. A verdict prints as a sentence for a person to read.
 
 import time { Date }
+import ./digits { add_count, add_date }
 import ./history { Contradiction, Event, Hold, Kind }
 import ./rules { Period }
 
@@ -29,71 +30,108 @@ pub fn Verdict.date(self) -> Date? {
   if self is :dispose(disposal) { disposal.on } else { none }
 }
 
+// A run writes millions of these, so each is written straight into one Text that seldom has to
+// grow.
 pub Verdict is Shown {
   fn text(self) -> Text {
+    var out = ""
+    out.reserve(usual_size)
     match self {
-      :dispose(disposal) => "May be destroyed from {disposal.on}: {grounds(disposal)}."
-      :held(holds) => "On hold: {holds.map(hold_words).join(", ")}."
-      :permanent(rule) => "Keep: rule \"{rule}\" keeps it forever."
-      :waiting(wait) => {
-        events = wait.starts_on.map(kind_words).join(" or ")
-        "Keep: rule \"{wait.rule}\" is waiting for {events} to start its period."
-      }
-      :review(problem) => "Review: {problem_words(problem)}."
+      :dispose(disposal) => add_disposal(edit out, disposal)
+      :held(holds) => add_holds(edit out, holds)
+      :permanent(rule) => out.add("Keep: rule \"{rule}\" keeps it forever")
+      :waiting(wait) => add_wait(edit out, wait)
+      :review(problem) => add_problem(edit out, problem)
     }
+
+    out.push('.')
+    out
   }
 }
 
-fn grounds(disposal: Disposal) -> Text {
-  var words = "rule \"{disposal.rule}\" keeps it {period_words(disposal.keep)}"
-  words.add(" from {event_words(disposal.start)}")
+const usual_size = 192
+
+inline fn add_disposal(edit out: Text, disposal: Disposal) {
+  out.add("May be destroyed from ")
+  add_date(edit out, disposal.on)
+  out.add(": rule \"{disposal.rule}\" keeps it ")
+  add_period(edit out, disposal.keep)
+  out.add(" from ")
+  add_event(edit out, disposal.start)
   if disposal.suspended_days > 0 {
-    words.add(", plus {disposal.suspended_days.with_noun("day", "days")} on hold")
+    out.add(", plus ")
+    add_count(edit out, disposal.suspended_days, " day")
+    out.add(" on hold")
   }
 
-  if disposal.hold_released is some(day) { words.add(", and it was on hold through {day}") }
-  words
+  if disposal.hold_released is some(day) {
+    out.add(", and it was on hold through ")
+    add_date(edit out, day)
+  }
 }
 
-fn problem_words(problem: Problem) -> Text {
-  match problem {
-    :no_rule => "no rule applies to it"
-    :past_calendar => "its date would be after the year 9999"
-    :contradiction(found) => {
-      state = match found.conflict {
-        :already_in_use => "the file was already in use"
-        :already_closed => "the file was already closed"
-        :not_closed => "the file wasn't closed"
-        :already_held => "that hold was already open"
-        :not_held => "that hold wasn't open"
-      }
+inline fn add_holds(edit out: Text, holds: [Hold]) {
+  out.add("On hold: ")
+  for at, hold in holds {
+    if at > 0 { out.add(", ") }
+    out.add("\"{hold.name}\" since ")
+    add_date(edit out, hold.since)
+  }
+}
 
-      "its history has {event_words(found.event)}, when {state}"
+inline fn add_wait(edit out: Text, wait: Wait) {
+  out.add("Keep: rule \"{wait.rule}\" is waiting for ")
+  for at, kind in wait.starts_on {
+    if at > 0 { out.add(" or ") }
+    add_kind(edit out, kind)
+  }
+
+  out.add(" to start its period")
+}
+
+inline fn add_problem(edit out: Text, problem: Problem) {
+  out.add("Review: ")
+  match problem {
+    :no_rule => out.add("no rule applies to it")
+    :past_calendar => out.add("its date would be after the year 9999")
+    :contradiction(found) => {
+      out.add("its history has ")
+      add_event(edit out, found.event)
+      out.add(match found.conflict {
+        :already_in_use => ", when the file was already in use"
+        :already_closed => ", when the file was already closed"
+        :not_closed => ", when the file wasn't closed"
+        :already_held => ", when that hold was already open"
+        :not_held => ", when that hold wasn't open"
+      })
     }
   }
 }
 
-fn period_words(period: Period) -> Text {
+inline fn add_period(edit out: Text, period: Period) {
+  if period is not :forever { out.add("for ") }
   match period {
-    :days(count) => "for {count.with_noun("day", "days")}"
-    :months(count) => "for {count.with_noun("month", "months")}"
-    :years(count) => "for {count.with_noun("year", "years")}"
-    :forever => "forever"
+    :days(count) => add_count(edit out, count, " day")
+    :months(count) => add_count(edit out, count, " month")
+    :years(count) => add_count(edit out, count, " year")
+    :forever => out.add("forever")
   }
 }
 
-fn hold_words(hold: Hold) -> Text { "\"{hold.name}\" since {hold.since}" }
+inline fn add_event(edit out: Text, event: Event) {
+  add_kind(edit out, event.kind)
+  out.add(" on ")
+  add_date(edit out, event.on)
+}
 
-fn event_words(event: Event) -> Text { "{kind_words(event.kind)} on {event.on}" }
-
-fn kind_words(kind: Kind) -> Text {
+inline fn add_kind(edit out: Text, kind: Kind) {
   match kind {
-    :opened => "opening"
-    :closed => "closure"
-    :reopened => "reopening"
-    :complaint => "a complaint"
-    :other(name) => "\"{name}\""
-    :hold_placed(name) => "the placing of hold \"{name}\""
-    :hold_released(name) => "the release of hold \"{name}\""
+    :opened => out.add("opening")
+    :closed => out.add("closure")
+    :reopened => out.add("reopening")
+    :complaint => out.add("a complaint")
+    :other(name) => out.add("\"{name}\"")
+    :hold_placed(name) => out.add("the placing of hold \"{name}\"")
+    :hold_released(name) => out.add("the release of hold \"{name}\"")
   }
 }

@@ -1,4 +1,5 @@
 import ../tests/dates { date, event }
+import ../tests/plain_words
 import ./history { Conflict }
 
 fn disposal() -> Disposal {
@@ -29,9 +30,9 @@ test "a date's reason says what holds did to it" {
     hold_released: date("2026-03-15"),
   }
 
-  expect grounds(held)
-    == `rule "Loans" keeps it for 1 month from "repaid" on 2020-03-15, `
-      + "plus 40 days on hold, and it was on hold through 2026-03-15"
+  expect "{Verdict.dispose(held)}"
+    == `May be destroyed from 2026-03-16: rule "Loans" keeps it for 1 month from "repaid" on `
+      + "2020-03-15, plus 40 days on hold, and it was on hold through 2026-03-15."
 }
 
 fn reason_without_date(verdict: Verdict) -> Text {
@@ -55,9 +56,9 @@ test "a waiting file's reason says what it's waiting for" {
 }
 
 fn complaint_about(kind: Kind, conflict: Conflict) -> Text {
-  words =
-    problem_words(:contradiction(Contradiction { event: event("2020-01-01", kind), conflict }))
-  words.trim_prefix("its history has ").replace(" on 2020-01-01", "")
+  found = Contradiction { event: event("2020-01-01", kind), conflict }
+  words = "{Verdict.review(:contradiction(found))}"
+  words.trim_prefix("Review: its history has ").trim_suffix(".").replace(" on 2020-01-01", "")
 }
 
 test complaint_about {
@@ -66,4 +67,8 @@ test complaint_about {
   :reopened, :not_closed           => "reopening, when the file wasn't closed"
   :hold_placed("a"), :already_held => `the placing of hold "a", when that hold was already open`
   :hold_released("a"), :not_held   => `the release of hold "a", when that hold wasn't open`
+}
+
+test "any verdict reads as it does in the plain wording" (verdict: Verdict) {
+  expect "{verdict}" == plain_words.reason(verdict)
 }

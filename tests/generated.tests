@@ -6,6 +6,7 @@ import time { Date }
 import ./awkward
 import ./dates { date }
 import ./plain
+import ./plain_words
 
 // Calls `inspect` on each of a few hundred files under a random policy.
 fn each_verdict(seed: u64, inspect: fn([Rule], awkward.File, Verdict)) {
@@ -21,7 +22,7 @@ test "dates and reasons match the plain version" (seed: u64) {
   each_verdict(seed, (policy, file, verdict) => {
     expected = plain.verdict(policy, file.class, file.events)
     expect verdict == expected
-    expect "{verdict}" == "{expected}"
+    expect "{verdict}" == plain_words.reason(expected)
   })
 }
 

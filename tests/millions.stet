@@ -7,6 +7,7 @@ import time { Date }
 import ../tests/awkward { File }
 import ../tests/bank
 import ../tests/plain
+import ../tests/plain_words
 
 data Mismatch { file: Int, found: Text, expected: Text }
 
@@ -19,8 +20,9 @@ fn check(archive: Archive, policy: [Rule], proposal: [Rule], next: fn() -> File)
   for number in 0..archive.size() {
     file = next()
     (found, expected) = (schedule.verdict(number), plain.verdict(policy, file.class, file.events))
-    if found != expected or schedule.date(number) != expected.date() {
-      fail Mismatch { file: number, found: "{found}", expected: "{expected}" }
+    reason = plain_words.reason(expected)
+    if found != expected or "{found}" != reason or schedule.date(number) != expected.date() {
+      fail Mismatch { file: number, found: "{found}", expected: reason }
     }
 
     (current, proposed) = (expected.date(), plain.verdict(proposal, file.class, file.events).date())

@@ -1,0 +1,70 @@
+// The plain version's wording of a verdict. It uses none of the package's code, and must stay so.
+
+import retention { Disposal, Event, Hold, Kind, Period, Problem, Verdict }
+
+pub fn reason(verdict: Verdict) -> Text {
+  match verdict {
+    :dispose(disposal) => "May be destroyed from {disposal.on}: {grounds(disposal)}."
+    :held(holds) => "On hold: {holds.map(hold_words).join(", ")}."
+    :permanent(rule) => "Keep: rule \"{rule}\" keeps it forever."
+    :waiting(wait) => {
+      events = wait.starts_on.map(kind_words).join(" or ")
+      "Keep: rule \"{wait.rule}\" is waiting for {events} to start its period."
+    }
+    :review(problem) => "Review: {problem_words(problem)}."
+  }
+}
+
+fn grounds(disposal: Disposal) -> Text {
+  var words = "rule \"{disposal.rule}\" keeps it {period_words(disposal.keep)}"
+  words.add(" from {event_words(disposal.start)}")
+  if disposal.suspended_days > 0 {
+    words.add(", plus {disposal.suspended_days.with_noun("day", "days")} on hold")
+  }
+
+  if disposal.hold_released is some(day) { words.add(", and it was on hold through {day}") }
+  words
+}
+
+fn problem_words(problem: Problem) -> Text {
+  match problem {
+    :no_rule => "no rule applies to it"
+    :past_calendar => "its date would be after the year 9999"
+    :contradiction(found) => {
+      state = match found.conflict {
+        :already_in_use => "the file was already in use"
+        :already_closed => "the file was already closed"
+        :not_closed => "the file wasn't closed"
+        :already_held => "that hold was already open"
+        :not_held => "that hold wasn't open"
+      }
+
+      "its history has {event_words(found.event)}, when {state}"
+    }
+  }
+}
+
+fn period_words(period: Period) -> Text {
+  match period {
+    :days(count) => "for {count.with_noun("day", "days")}"
+    :months(count) => "for {count.with_noun("month", "months")}"
+    :years(count) => "for {count.with_noun("year", "years")}"
+    :forever => "forever"
+  }
+}
+
+fn hold_words(hold: Hold) -> Text { "\"{hold.name}\" since {hold.since}" }
+
+fn event_words(event: Event) -> Text { "{kind_words(event.kind)} on {event.on}" }
+
+fn kind_words(kind: Kind) -> Text {
+  match kind {
+    :opened => "opening"
+    :closed => "closure"
+    :reopened => "reopening"
+    :complaint => "a complaint"
+    :other(name) => "\"{name}\""
+    :hold_placed(name) => "the placing of hold \"{name}\""
+    :hold_released(name) => "the release of hold \"{name}\""
+  }
+}
