@@ -4,6 +4,7 @@
 // on "repayed" would never restart, and its files would go early.
 
 import ./history { Kind }
+import ./names { Names }
 
 pub type UnknownName = class(Text) | event(Text)
 
@@ -17,41 +18,29 @@ UnknownName is Shown {
 }
 
 // A kind's code is its position in `kinds`. Holds have none, since no state machine reads them.
-internal type Vocabulary {
-  classes: Map<Text, Size> = Map(),
-  others: Map<Text, u32> = Map(),
-  internal readonly kinds: List<Kind> = [:opened, :closed, :reopened, :complaint],
-}
+internal type Vocabulary { classes: Names, others: Names, internal readonly kinds: List<Kind> }
+
+const built_in: List<Kind> = [:opened, :closed, :reopened, :complaint]
 
 internal fn Vocabulary.new(classes: [Text], other_events: [Text]) -> Vocabulary {
-  var known = Vocabulary {}
-  for name in classes {
-    if not known.classes.has(name) { known.classes[name] = known.classes.size }
-  }
-
-  for name in other_events {
-    if known.others.has(name) { continue }
-    known.others[name] = u32(known.kinds.size)
-    known.kinds.push(:other(name))
-  }
-
-  known
+  kinds = built_in + Set.of(other_events).map(name => Kind.other(name))
+  Vocabulary { classes: Names.new(classes), others: Names.new(other_events), kinds }
 }
 
-internal fn Vocabulary.class_count(self) -> Size { @classes.size }
+internal fn Vocabulary.class_count(self) -> Size { @classes.size() }
 
-internal fn Vocabulary.class_code(self, name: Str) -> Size fails UnknownName {
-  @classes.get(name) else fail UnknownName.class(name)
+internal inline fn Vocabulary.class_code(self, name: Str) -> Size fails UnknownName {
+  @classes.number(name) else fail UnknownName.class(name)
 }
 
 // Returns none for the placing or the release of a hold.
-internal fn Vocabulary.kind_code(self, kind: Kind) -> u32? fails UnknownName {
+internal inline fn Vocabulary.kind_code(self, kind: Kind) -> u32? fails UnknownName {
   match kind {
     :opened => 0
     :closed => 1
     :reopened => 2
     :complaint => 3
-    :other(name) => @others.get(name) else fail UnknownName.event(name)
+    :other(name) => u32(built_in.size + (@others.number(name) else fail UnknownName.event(name)))
     :hold_placed(_) | :hold_released(_) => none
   }
 }
