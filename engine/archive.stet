@@ -5,13 +5,13 @@
 
 import ./block { Block, EventRow, Shape, SpanRow, lanes }
 import ./calendar
-import ./history { Contradiction, Event, Hold, Span }
+import ./draft { Draft }
+import ./history { Contradiction, Event, Hold, Kind }
+import ./standing { Span }
 import ./vocabulary { UnknownName, Vocabulary }
 
 // Slot n is lane n % 16 of block n / 16.
 internal type Place = slot(Size) | held(Size) | contradictory(Size)
-
-type Packed { kind: u32, stamp: calendar.Stamp }
 
 pub type Archive {
   internal readonly known: Vocabulary,
@@ -23,7 +23,7 @@ pub type Archive {
   internal readonly contradictions: List<Contradiction> = [],
   // For each shape. It's a multiple of 16 if that shape has no block with room.
   next_slots: Map<Shape, Size> = Map(),
-  packed: List<Packed> = [],  // Scratch space for the file that's being added.
+  draft: Draft = Draft.new(),  // Scratch space for the file that's being added.
 }
 
 // Takes every class that a file or a rule may have, and every name that `:other` may have.
@@ -35,53 +35,31 @@ pub fn Archive.size(self) -> Size { @places.size }
 
 internal spec fn Archive.has_lane(self, file: Int) -> Bool { @places.get(file) is some(:slot(_)) }
 
+// If this is the placing of a hold, how many more times that hold was placed than it was released.
+// The order of the events plays no part.
+spec fn unreleased(events: [Event], kind: Kind) -> Int {
+  :hold_placed(name) = kind else return 0
+  events.count(event => event.kind == kind)
+    - events.count(event => event.kind == :hold_released(name))
+}
+
 // Adds a file with its whole history, and returns its number. Files are numbered from 0.
 //
 // The events may be in any order, but those of one day are taken to have happened as they're
 // listed. A file that's refused isn't added.
 pub fn Archive.add(edit self, class: Str, events: [Event]) -> Size fails UnknownName {
   // A file gets a lane only if each of its holds was released.
-  claim if succeeds and @has_lane(result) {
-    every name: Text { history.unreleased(events, name) == 0 }
+  tested claim if succeeds and @has_lane(result) {
+    every event in events { unreleased(events, event.kind) == 0 }
   }
 
   claim if succeeds { result == old @places.size and @places.size == result + 1 }
   claim if succeeds { @places[..result] == old @places } else { @places == old @places }
 
-  place = if is_in_order(events) {
-    @store(class, events)
-  } else {
-    @store(class, events.sorted_by(event => event.on))
-  }
-
-  @places.push(place)
-  @places.size - 1
-}
-
-fn is_in_order(events: [Event]) -> Bool {
-  for at in 1..events.size {
-    if events[at].on < events[at - 1].on { return false }
-  }
-
-  true
-}
-
-fn Archive.store(edit self, class_name: Str, events: [Event]) -> Place {
-  claim if succeeds and result is :slot(_) {
-    every name: Text { history.unreleased(events, name) == 0 }
-  }
-
-  claim @places == old @places
-
-  class = @known.class_code(class_name)
-  @packed.clear()
-  for event in events {
-    kind = @known.kind_code(event.kind) else continue
-    @packed.push(Packed { kind, stamp: calendar.stamp_of(event.on) })
-  }
-
-  match take history.standing_of(events) {
-    :clear(spans) => :slot(@fill_lane(class, spans))
+  @draft.clear()
+  @draft.add(@known, class, events)
+  place: Place = match take @draft.standing(0, @known) {
+    :clear(count, spans) => :slot(@fill_lane(count, spans))
     :held(holds) => {
       @open_holds.push(holds)
       :held(@open_holds.size - 1)
@@ -91,22 +69,25 @@ fn Archive.store(edit self, class_name: Str, events: [Event]) -> Place {
       :contradictory(@contradictions.size - 1)
     }
   }
+
+  @places.push(place)
+  @places.size - 1
 }
 
-// Writes the packed events and these spans to a free slot, and returns it.
-fn Archive.fill_lane(edit self, class: Size, spans: [Span]) -> Size {
-  slot = @take_slot(Shape { class, events: @packed.size, spans: spans.size })
+// Writes the draft's first entries and these spans to a free slot, and returns it.
+fn Archive.fill_lane(edit self, count: Size, spans: [Span]) -> Size {
+  slot = @take_slot(Shape { class: @draft.files[0].class, events: count, spans: spans.size })
   (block, lane) = (@blocks[slot / lanes], slot % lanes)
-  for at, event in @packed {
+  for at, entry in @draft.entries[..count] {
     edit row = @event_rows[block.first_event + at]
-    row.kinds[lane] = event.kind
-    row.stamps[lane] = event.stamp
+    row.kinds[lane] = u32(entry.code())
+    row.stamps[lane] = entry.stamp()
   }
 
   for at, span in spans {
     edit row = @span_rows[block.first_span + at]
-    row.firsts[lane] = calendar.day_of(span.first)
-    row.lasts[lane] = calendar.day_of(span.last)
+    row.firsts[lane] = calendar.day_of_stamp(span.first)
+    row.lasts[lane] = calendar.day_of_stamp(span.last)
   }
 
   slot

@@ -26,6 +26,8 @@ internal fn day_of(date: Date) -> Day { u32(date.day_number() + day_of_1970) }
 
 internal fn date_of_day(day: u32) -> Date { Date.from_day_number(Int(day) - day_of_1970) }
 
+internal inline fn day_of_stamp(stamp: Stamp) -> Day { period_end(stamp, Length {}) }
+
 internal fn stamp_of(date: Date) -> Stamp {
   u32((months_before_year_0 + date.year * 12 + date.month - 1) * 32 + date.day - 1)
 }

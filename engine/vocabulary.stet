@@ -20,7 +20,7 @@ UnknownName is Shown {
 // A kind's code is its position in `kinds`. Holds have none, since no state machine reads them.
 internal type Vocabulary { classes: Names, others: Names, internal readonly kinds: List<Kind> }
 
-const built_in: List<Kind> = [:opened, :closed, :reopened, :complaint]
+internal const built_in: List<Kind> = [:opened, :closed, :reopened, :complaint]
 
 internal fn Vocabulary.new(classes: [Text], other_events: [Text]) -> Vocabulary {
   kinds = built_in + Set.of(other_events).map(name => Kind.other(name))

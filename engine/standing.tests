@@ -1,10 +1,21 @@
 import ../tests/dates { date, event }
+import ./draft { Draft }
+import ./history { Event }
 
-fn span(first: Str, last: Str) -> Span { Span { first: date(first), last: date(last) } }
+fn span(first: Str, last: Str) -> Span {
+  Span { first: calendar.stamp_of(date(first)), last: calendar.stamp_of(date(last)) }
+}
+
+fn standing_in(events: [Event]) -> Standing {
+  known = Vocabulary.new(["loan"], ["repaid"])
+  var files = Draft.new()
+  files.add(known, "loan", events) catch _ { panic("the names are known") }
+  files.standing(0, known)
+}
 
 // The conflict in these events, if they all happen on one day.
 fn conflict_in(kinds: [Kind]) -> Conflict? {
-  :contradictory(found) = standing_of(kinds.map(kind => event("2020-01-01", kind))) else return none
+  :contradictory(found) = standing_in(kinds.map(kind => event("2020-01-01", kind))) else return none
   found.conflict
 }
 
@@ -27,7 +38,7 @@ test conflict_in {
 test "the first contradiction is the one that's reported, even under a hold" {
   first = event("2020-02-01", :reopened)
   events = [event("2020-01-01", :hold_placed("a")), first, event("2020-03-01", :opened)]
-  expect standing_of(events)
+  expect standing_in(events)
     == :contradictory(Contradiction { event: first, conflict: :not_closed })
 }
 
@@ -41,7 +52,7 @@ test "releasing one hold leaves the others open" {
 
   suit = Hold { name: "suit", since: date("2020-02-01") }
   audit = Hold { name: "audit", since: date("2020-03-01") }
-  expect standing_of(events) == :held([suit, audit])
+  expect standing_in(events) == :held([suit, audit])
 }
 
 test "holds that share a day make one span" {
@@ -57,5 +68,5 @@ test "holds that share a day make one span" {
   ]
 
   spans = [span("2020-01-01", "2020-01-25"), span("2020-06-01", "2020-06-01")]
-  expect standing_of(events) == :clear(copy spans[..])
+  expect standing_in(events) == :clear(0, copy spans[..])
 }

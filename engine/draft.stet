@@ -1,0 +1,70 @@
+// Files whose names have been checked and whose events have been coded, and nothing more.
+
+import hint
+import ./calendar
+import ./entry { Entry }
+import ./history { Event }
+import ./standing { Standing }
+import ./texts { Texts }
+import ./vocabulary { UnknownName, Vocabulary }
+
+internal data DraftFile { class: Size, start: Size, size: Size }
+
+internal type Draft {
+  internal readonly files: List<DraftFile> = [],
+  internal readonly entries: List<Entry> = [],  // Those from `used` on are spare.
+  used: Size = 0,
+  hold_names: Texts = Texts.new(),
+}
+
+internal fn Draft.new() -> Draft { Draft {} }
+
+// A file that's refused isn't added.
+internal inline fn Draft.add(edit self, known: Vocabulary, class_name: Str, events: [Event])
+    fails UnknownName {
+  class = known.class_code(class_name)
+  end = @used + events.size
+  if end > @entries.size { @make_room(end) }
+  code_events(events, known, edit @entries[@used..end], edit @hold_names)
+  @files.push(DraftFile { class, start: @used, size: events.size })
+  @used = end
+}
+
+fn Draft.make_room(edit self, size: Size) {
+  hint.no_inline()
+
+  @entries.grow_to(size + min(size, 4096), Entry { bits: 0 })
+}
+
+inline fn code_events(events: [Event], known: Vocabulary, edit out: [Entry], edit hold_names: Texts)
+    fails UnknownName {
+  require out.size == events.size
+
+  for at, event in events {
+    stamp = calendar.stamp_of(event.on)
+    out[at] = match known.kind_code(event.kind) {
+      some(code) => Entry.of(stamp, code)
+      none => code_hold(event, edit hold_names)
+    }
+  }
+}
+
+fn code_hold(event: Event, edit hold_names: Texts) -> Entry {
+  hint.no_inline()
+
+  (:hold_placed(name) | :hold_released(name)) = event.kind else panic("only holds have no code")
+  Entry.of_hold(calendar.stamp_of(event.on), hold_names.push(name), event.kind is :hold_placed(_))
+}
+
+// Rearranges a file's entries, so this can be asked only once for each file.
+internal inline fn Draft.standing(edit self, file: Size, known: Vocabulary) -> Standing {
+  DraftFile { start, size, .. } = @files[file]
+  standing.standing_of(edit @entries[start..start + size], @hold_names, known)
+}
+
+// Keeps the memory, for the next files.
+internal fn Draft.clear(edit self) {
+  @files.clear()
+  @hold_names.clear()
+  @used = 0
+}
