@@ -1,39 +1,50 @@
 // Files' histories, checked and packed once so that any number of policies can be replayed on them.
 //
-// A file that's on hold or contradicts itself is set aside and gets no lane, so no rule can give it
-// a date.
+// Adding a file only checks its names and codes its events, in a draft. Once a few drafts are full,
+// each is packed into a shelf on a core of its own.
 
-import ./block { Block, EventRow, Shape, SpanRow, lanes }
-import ./calendar
+import hint
+import parallel
 import ./draft { Draft }
-import ./history { Contradiction, Event, Hold, Kind }
-import ./standing { Span }
+import ./history { Event, Kind }
+import ./shelf { Shelf }
 import ./vocabulary { UnknownName, Vocabulary }
 
-// Slot n is lane n % 16 of block n / 16.
-internal type Place = slot(Size) | held(Size) | contradictory(Size)
+// A shelf's files fill whole words of a mask, and their positions on it fit in a u16.
+internal type ShelfBits = Int where 6 <= it <= 16
+
+const drafts_packed_together = 4
 
 pub type Archive {
   internal readonly known: Vocabulary,
-  internal readonly places: List<Place> = [],  // One for each file.
-  internal readonly blocks: List<Block> = [],
-  event_rows: List<EventRow> = [],
-  span_rows: List<SpanRow> = [],
-  internal readonly open_holds: List<List<Hold>> = [],
-  internal readonly contradictions: List<Contradiction> = [],
-  // For each shape. It's a multiple of 16 if that shape has no block with room.
-  next_slots: Map<Shape, Size> = Map(),
-  draft: Draft = Draft.new(),  // Scratch space for the file that's being added.
+  // Every shelf has 2 to this power of files, and so does every draft but the last.
+  internal readonly shelf_bits: ShelfBits,
+  internal readonly shelves: List<Shelf> = [],
+  drafts: List<Draft>,  // These have the files that come after the shelves'.
+  count: Size = 0,
 }
 
 // Takes every class that a file or a rule may have, and every name that `:other` may have.
 pub fn Archive.new(classes: [Text], other_events: [Text] = []) -> Archive {
-  Archive { known: Vocabulary.new(classes, other_events) }
+  Archive.with_shelves(Vocabulary.new(classes, other_events), 16)
 }
 
-pub fn Archive.size(self) -> Size { @places.size }
+internal fn Archive.with_shelves(take known: Vocabulary, shelf_bits: ShelfBits) -> Archive {
+  Archive { known, shelf_bits, drafts: List.filled(drafts_packed_together, Draft.new()) }
+}
 
-internal spec fn Archive.has_lane(self, file: Int) -> Bool { @places.get(file) is some(:slot(_)) }
+pub fn Archive.size(self) -> Size { @count }
+
+// A file's shelf, and its position there.
+internal inline fn Archive.locate(self, file: Size) -> (Size, Size) {
+  (file >> @shelf_bits, file & ((1 << @shelf_bits) - 1))
+}
+
+internal spec fn Archive.has_lane(self, file: Size) -> Bool {
+  (number, position) = @locate(file)
+  if number < @shelves.size { return @shelves[number].has_lane(position) }
+  packed_copy(@drafts[number - @shelves.size], @known).has_lane(position)
+}
 
 // If this is the placing of a hold, how many more times that hold was placed than it was released.
 // The order of the events plays no part.
@@ -53,74 +64,31 @@ pub fn Archive.add(edit self, class: Str, events: [Event]) -> Size fails Unknown
     every event in events { unreleased(events, event.kind) == 0 }
   }
 
-  claim if succeeds { result == old @places.size and @places.size == result + 1 }
-  claim if succeeds { @places[..result] == old @places } else { @places == old @places }
+  claim if succeeds { result == old @count and @count == result + 1 } else { @count == old @count }
 
-  @draft.clear()
-  @draft.add(@known, class, events)
-  place: Place = match take @draft.standing(0, @known) {
-    :clear(count, spans) => :slot(@fill_lane(count, spans))
-    :held(holds) => {
-      @open_holds.push(holds)
-      :held(@open_holds.size - 1)
-    }
-    :contradictory(found) => {
-      @contradictions.push(found)
-      :contradictory(@contradictions.size - 1)
-    }
-  }
-
-  @places.push(place)
-  @places.size - 1
+  @drafts[(@count >> @shelf_bits) - @shelves.size].add(@known, class, events)
+  @count += 1
+  if (@count >> @shelf_bits) - @shelves.size == @drafts.size { @pack_drafts() }
+  @count - 1
 }
 
-// Writes the draft's first entries and these spans to a free slot, and returns it.
-fn Archive.fill_lane(edit self, count: Size, spans: [Span]) -> Size {
-  slot = @take_slot(Shape { class: @draft.files[0].class, events: count, spans: spans.size })
-  (block, lane) = (@blocks[slot / lanes], slot % lanes)
-  for at, entry in @draft.entries[..count] {
-    edit row = @event_rows[block.first_event + at]
-    row.kinds[lane] = u32(entry.code())
-    row.stamps[lane] = entry.stamp()
-  }
+fn Archive.pack_drafts(edit self) {
+  claim @count == old @count
 
-  for at, span in spans {
-    edit row = @span_rows[block.first_span + at]
-    row.firsts[lane] = calendar.day_of_stamp(span.first)
-    row.lasts[lane] = calendar.day_of_stamp(span.last)
-  }
-
-  slot
+  hint.no_inline()
+  one_each = List.filled_by(@drafts.size + 1, bound => bound)
+  @shelves.append(parallel.map_parts(edit @drafts, one_each, (_, edit part) => {
+    Shelf.pack(edit part[0], @known)
+  }))
 }
 
-fn Archive.take_slot(edit self, shape: Shape) -> Size {
-  edit next = @next_slots.get_or_insert(shape, 0)
-  if next % lanes == 0 {
-    next = @blocks.size * lanes
-    @blocks.push(Block { shape, first_event: @event_rows.size, first_span: @span_rows.size })
-    @event_rows.grow_by(shape.events, EventRow {})
-    @span_rows.grow_by(shape.spans, SpanRow {})
-  }
-
-  next += 1
-  next - 1
+// The shelves that come after `shelves`, for the files that are still in drafts.
+internal fn Archive.last_shelves(self) -> List<Shelf> {
+  used = @drafts.count(each => not each.files.is_empty())
+  parallel.map(@drafts[..used], each => packed_copy(each, @known))
 }
 
-internal fn Archive.events_in(self, block: Block) -> [EventRow] {
-  from self
-
-  @event_rows[block.first_event..block.first_event + block.shape.events]
-}
-
-internal fn Archive.spans_in(self, block: Block) -> [SpanRow] {
-  from self
-
-  @span_rows[block.first_span..block.first_span + block.shape.spans]
-}
-
-// Reads back the event at this position in a slot's history, not counting holds.
-internal fn Archive.event(self, slot: Size, at: Size) -> Event {
-  row = @events_in(@blocks[slot / lanes])[at]
-  lane = slot % lanes
-  Event { on: calendar.date_of_stamp(row.stamps[lane]), kind: @known.kinds[row.kinds[lane]] }
+fn packed_copy(files: Draft, known: Vocabulary) -> Shelf {
+  var spare = copy files
+  Shelf.pack(edit spare, known)
 }

@@ -1,16 +1,18 @@
 import ../tests/dates { event }
+import ./calendar
 
-fn empty() -> Archive { Archive.new(["loan", "card"], ["repaid"]) }
+fn empty() -> Archive {
+  Archive.with_shelves(Vocabulary.new(["loan", "card"], ["repaid"]), 6)
+}
 
-test "files share a block only if they have one shape, and only sixteen do" {
+test "files share a block only if they have one class, and only sixteen do, longest first" {
   var archive = empty()
   closed = event("2020-01-01", :closed)
-  _ = archive.add("loan", [closed])
-  _ = archive.add("card", [closed])
   _ = archive.add("loan", [])
+  _ = archive.add("card", [closed])
   for _ in 0..16 { _ = archive.add("loan", [closed]) }
-  expect archive.places[..4] == [:slot(0), :slot(16), :slot(32), :slot(1)]
-  expect archive.places[17..] == [:slot(15), :slot(48)]
+  blocks = archive.last_shelves()[0].blocks
+  expect blocks.map(block => (block.files[0], block.file_count)) == [(2, 16), (0, 1), (1, 1)]
 }
 
 test "a lane holds its events in order of date, without the holds" {
@@ -19,22 +21,38 @@ test "a lane holds its events in order of date, without the holds" {
   placed = event("2020-06-01", :hold_placed("a"))
   expect archive.add("loan", [closed, event("2020-07-01", :hold_released("a")), placed, repaid])
     == 0
-  expect archive.blocks[0].shape == Shape { class: 0, events: 2, spans: 1 }
-  expect archive.event(0, 0) == repaid and archive.event(0, 1) == closed
+  packed = archive.last_shelves()[0]
+  expect packed.span_rows.size == 1
+  expect packed.event_rows.map(row => {
+    Event { on: calendar.date_of_stamp(row.stamps[0]), kind: archive.known.kinds[row.kinds[0]] }
+  }) == [repaid, closed]
 }
 
 test "a file that's on hold or contradicts itself gets no lane" {
   var archive = empty()
   _ = archive.add("loan", [event("2020-01-01", :hold_placed("a"))])
   _ = archive.add("loan", [event("2020-01-01", :reopened)])
-  expect archive.places == [:held(0), :contradictory(0)] and archive.blocks.is_empty()
+  packed = archive.last_shelves()[0]
+  expect packed.held.map(each => each.file) == [0] and packed.blocks.is_empty()
+  expect packed.contradictory.map(each => each.file) == [1]
 }
 
 test "a file with an unknown name is refused, and takes no number" {
   var archive = empty()
   closed = event("2020-01-01", :closed)
+  unknown = [event("2020-01-01", :hold_placed("a")), closed, event("2020-01-01", :other("x"))]
   expect archive.add("lone", [closed]) fails :class("lone")
-  expect archive.add("loan", [closed, event("2020-01-01", :other("x"))]) fails :event("x")
+  expect archive.add("loan", unknown) fails :event("x")
   expect archive.add("loan", []) == 0 and archive.size() == 1
-  expect archive.blocks.map(block => block.shape.events) == [0]
+  expect archive.last_shelves()[0].blocks.map(block => block.event_rows) == [0]
+}
+
+test "full drafts are packed together, and the rest wait" {
+  var archive = empty()
+  for number in 0..64 * 5 + 1 {
+    expect archive.add("loan", []) == number
+    expect archive.shelves.size == if number < 64 * 4 - 1 { 0 } else { 4 }
+  }
+
+  expect archive.last_shelves().map(each => each.size) == [64, 1]
 }

@@ -1,7 +1,7 @@
 // A block holds the histories of up to sixteen files side by side, one in each lane of its rows.
 //
-// Its files all have one shape, so they run the same machines for the same number of steps, and no
-// lane waits for another. A lane with no file holds zeros, and its answer is never read.
+// Its files are of one class, so they run the same machines, and of much the same length, so few
+// lanes wait for another. A lane with no file has no events, and its answer is never read.
 
 import ./calendar { Day, Stamp }
 
@@ -11,11 +11,25 @@ internal type Row = [u32; lanes]
 
 // One event of each file, and one span on hold of each file. The ranges of a Stamp and a Day are
 // what let the kernel do its arithmetic with no tests for overflow.
-internal data EventRow { kinds: Row = [0; lanes], stamps: [Stamp; lanes] = [0; lanes] }
+//
+// The longest histories are in the first lanes, and only `width` lanes have an event in this row.
+internal data EventRow {
+  width: u32 = 0,
+  kinds: Row = [0; lanes],
+  stamps: [Stamp; lanes] = [0; lanes],
+}
+
+// A lane that has run out of spans has day 0, which is before any date.
 internal data SpanRow { firsts: [Day; lanes] = [0; lanes], lasts: [Day; lanes] = [0; lanes] }
 
-// `events` doesn't count the placing and release of holds, which are kept as `spans`.
-internal data Shape { class: Size, events: Size, spans: Size }
+// `files` has each lane's position on its shelf.
+internal data Block { files: [u16; lanes], file_count: u8, event_rows: u32, span_rows: u32 }
 
-// Says where a block's rows start in its archive.
-internal data Block { shape: Shape, first_event: Size, first_span: Size }
+// Some blocks of one class. Their rows follow each other, from the ones that are named here.
+internal data Run {
+  class: Size,
+  first_block: Size,
+  block_count: Size,
+  first_event_row: Size,
+  first_span_row: Size,
+}

@@ -24,17 +24,27 @@ internal const last_day: Day = day_of(Date { year: 9999, month: 12, day: 31 })
 
 internal fn day_of(date: Date) -> Day { u32(date.day_number() + day_of_1970) }
 
-internal fn date_of_day(day: u32) -> Date { Date.from_day_number(Int(day) - day_of_1970) }
-
 internal inline fn day_of_stamp(stamp: Stamp) -> Day { period_end(stamp, Length {}) }
 
 internal fn stamp_of(date: Date) -> Stamp {
   u32((months_before_year_0 + date.year * 12 + date.month - 1) * 32 + date.day - 1)
 }
 
-internal fn date_of_stamp(stamp: Stamp) -> Date {
+internal inline fn date_of_stamp(stamp: Stamp) -> Date {
   months = Int(stamp >> 5) - months_before_year_0
   Date { year: months / 12, month: months % 12 + 1, day: Int(stamp & 31) + 1 }
+}
+
+// Takes a day up to the year 10,000. It's counted off in centuries, years and months, in turn.
+internal inline fn stamp_of_day(day: Day) -> Stamp {
+  require day <= last_day + 366
+
+  century = (day * 4 + 3) / 146_097
+  quarter_days = (day * 4 + 3 - century * 146_097) | 3
+  year = quarter_days / 1461
+  day_of_year = (quarter_days - year * 1461) >> 2
+  month = (day_of_year * 2141 + 1305) >> 16
+  ((century * 100 + year) * 12 + month) * 32 + day_of_year - ((month * 979 + 18) >> 5)
 }
 
 // The last day of a period that runs from `start`, which may be past the end of the calendar. With

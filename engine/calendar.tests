@@ -1,7 +1,7 @@
 import ../tests/dates { date }
 
 test "a date comes back from its day and from its stamp" (on: Date) {
-  expect date_of_day(day_of(on)) == on
+  expect stamp_of_day(day_of(on)) == stamp_of(on) and day_of_stamp(stamp_of(on)) == day_of(on)
   expect date_of_stamp(stamp_of(on)) == on
 }
 
@@ -15,7 +15,9 @@ test "a period ends where the standard library says" (start: Date, length: Lengt
 
 test "every day of a 400-year cycle has the right end a month later" {
   for start in date("1900-01-01").through(date("2299-12-31")) {
-    expect date_of_day(period_end(stamp_of(start), Length { months: 1 })) == start.plus_months(1)
+    end = period_end(stamp_of(start), Length { months: 1 })
+    expect date_of_stamp(stamp_of_day(end)) == start.plus_months(1)
+    expect stamp_of_day(day_of(start)) == stamp_of(start)
   }
 }
 

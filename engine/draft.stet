@@ -12,7 +12,7 @@ internal data DraftFile { class: Size, start: Size, size: Size }
 
 internal type Draft {
   internal readonly files: List<DraftFile> = [],
-  internal readonly entries: List<Entry> = [],  // Those from `used` on are spare.
+  entries: List<Entry> = [],  // Those from `used` on are spare.
   used: Size = 0,
   hold_names: Texts = Texts.new(),
 }
@@ -25,7 +25,12 @@ internal inline fn Draft.add(edit self, known: Vocabulary, class_name: Str, even
   class = known.class_code(class_name)
   end = @used + events.size
   if end > @entries.size { @make_room(end) }
-  code_events(events, known, edit @entries[@used..end], edit @hold_names)
+  names_before = @hold_names.size()
+  code_events(events, known, edit @entries[@used..end], edit @hold_names) catch e {
+    @hold_names.truncate(names_before)
+    fail e
+  }
+
   @files.push(DraftFile { class, start: @used, size: events.size })
   @used = end
 }
@@ -56,6 +61,13 @@ fn code_hold(event: Event, edit hold_names: Texts) -> Entry {
   Entry.of_hold(calendar.stamp_of(event.on), hold_names.push(name), event.kind is :hold_placed(_))
 }
 
+internal inline fn Draft.entries_of(self, file: Size) -> [Entry] {
+  from self
+
+  DraftFile { start, size, .. } = @files[file]
+  @entries[start..start + size]
+}
+
 // Rearranges a file's entries, so this can be asked only once for each file.
 internal inline fn Draft.standing(edit self, file: Size, known: Vocabulary) -> Standing {
   DraftFile { start, size, .. } = @files[file]
@@ -65,6 +77,6 @@ internal inline fn Draft.standing(edit self, file: Size, known: Vocabulary) -> S
 // Keeps the memory, for the next files.
 internal fn Draft.clear(edit self) {
   @files.clear()
-  @hold_names.clear()
+  @hold_names.truncate(0)
   @used = 0
 }

@@ -1,62 +1,66 @@
 // Runs a class's machines over one block. Each `for k in 0..lanes` becomes vector instructions.
 
-import cpu/simd
 import ./block { EventRow, Row, SpanRow, lanes }
-import ./calendar { Day, Length, Stamp }
+import ./calendar { Day, Stamp }
 import ./machine { Machine, applies, running, starts, state_bits }
+import ./outcome
 
 // What a rule says of a file is one number, and the greatest wins. It's the first day on which the
-// file may go, or else one of these.
-internal const no_rule: Day = 0
-internal const past_calendar: Day = calendar.last_day + 1
-internal const waiting: Day = past_calendar + 1
-internal const permanent: Day = waiting + 1
+// file may go, or else one of these. The last three are the days of the outcomes with those names.
+const no_rule: Day = 0
+const past_calendar: Day = calendar.last_day + 1
+const waiting: Day = past_calendar + 1
+const permanent: Day = waiting + 1
 
-// The answer for each of a block's files, and the position of the first machine that keeps it
+// The answer for each of a block's files, with the grounds of the first machine that keeps it
 // longest.
-internal data Outcomes { due: Row, winner: Row }
+internal data Findings {
+  due: [Stamp; lanes],
+  rule: Row,
+  start_kind: Row,
+  start: [Stamp; lanes],
+  suspended_days: Row,
+  is_outlasted: Row,
+}
 
-// What one machine says of each file. `start` is the position of the event that its period runs
-// from.
-internal data Findings { due: Row, start: Row, suspended_days: Row }
+// One machine's state in each lane, with the event that last started it.
+data Clocks { state: Row, kind: Row, stamp: [Stamp; lanes] }
 
-// One machine's state in each lane, with the position and the stamp of the event that last started
-// it.
-data Clocks { state: Row, start: Row, stamp: [Stamp; lanes] }
-
-internal simd fn replay(events: [EventRow], spans: [SpanRow], machines: [Machine]) -> Outcomes {
-  simd.enable_gathers()
-
-  var due: Row = [no_rule; lanes], winner: Row = [0; lanes]
-  for at, machine in machines {
-    (found, position) = (run(machine, events, spans), u32(at))
+internal inline fn replay(events: [EventRow], spans: [SpanRow], machines: [Machine]) -> Findings {
+  var latest: [Day; lanes] = [no_rule; lanes], rule: Row = [0; lanes], start_kind: Row = [0; lanes]
+  var start: [Stamp; lanes] = [0; lanes], suspended_days: Row = [0; lanes]
+  for machine in machines {
+    clocks = advance(machine, events)
+    (due, suspended) = deadlines(machine, clocks, spans)
     for k in 0..lanes {
-      winner[k] = if found.due[k] > due[k] { position } else { winner[k] }
-      due[k] = max(due[k], found.due[k])
+      wins = due[k] > latest[k]
+      rule[k] = if wins { machine.rule } else { rule[k] }
+      start_kind[k] = if wins { clocks.kind[k] } else { start_kind[k] }
+      start[k] = if wins { clocks.stamp[k] } else { start[k] }
+      suspended_days[k] = if wins { suspended[k] } else { suspended_days[k] }
+      latest[k] = max(latest[k], due[k])
     }
   }
 
   // Whatever the rules say, a file can't go until the day after its last hold was released.
-  if spans.last() is some(span) {
-    for k in 0..lanes {
-      due[k] = if due[k] == no_rule { no_rule } else { max(due[k], span.lasts[k] + 1) }
-    }
+  var released: [Day; lanes] = [0; lanes]
+  for span in spans {
+    for k in 0..lanes { released[k] = max(released[k], span.lasts[k]) }
   }
 
-  Outcomes { due, winner }
+  var due: [Stamp; lanes] = [0; lanes], is_outlasted: Row = [0; lanes]
+  for k in 0..lanes {
+    stamp = calendar.stamp_of_day(min(max(latest[k], released[k] + 1), permanent))
+    due[k] = if latest[k] == no_rule { outcome.no_rule } else { stamp }
+    is_outlasted[k] = if latest[k] != no_rule and released[k] >= latest[k] { 1 } else { 0 }
+  }
+
+  Findings { due, rule, start_kind, start, suspended_days, is_outlasted }
 }
 
-// Runs one machine again for the details of a reason, which would take longer to store for every
-// file than the replay itself does.
-internal simd fn explain(events: [EventRow], spans: [SpanRow], machine: Machine) -> Findings {
-  simd.enable_gathers()
-
-  run(machine, events, spans)
-}
-
-inline fn run(machine: Machine, events: [EventRow], spans: [SpanRow]) -> Findings {
-  clocks = advance(machine, events)
-  var due: Row = [permanent; lanes], suspended_days: Row = [0; lanes]
+// What one machine says of each file, and how many days on hold it added.
+inline fn deadlines(machine: Machine, clocks: Clocks, spans: [SpanRow]) -> ([Day; lanes], Row) {
+  var due: [Day; lanes] = [permanent; lanes], suspended_days: Row = [0; lanes]
   if machine.length is some(length) {
     var end: Row = [0; lanes]
     for k in 0..lanes { end[k] = calendar.period_end(clocks.stamp[k], length) }
@@ -74,38 +78,36 @@ inline fn run(machine: Machine, events: [EventRow], spans: [SpanRow]) -> Finding
     due[k] = if clocks.state[k] & applies != 0 { due[k] } else { no_rule }
   }
 
-  Findings { due, start: clocks.start, suspended_days }
+  (due, suspended_days)
 }
 
 inline fn advance(machine: Machine, events: [EventRow]) -> Clocks {
   steps = machine.steps[..]
-  var state: Row = [machine.first_state; lanes], start: Row = [0; lanes]
+  var state: Row = [machine.first_state; lanes], kind: Row = [0; lanes]
   var stamp: [Stamp; lanes] = [0; lanes]
-  for at, row in events {
-    position = u32(at)
+  for row in events {
     var step: Row = [0; lanes]
     for k in 0..lanes {
-      step[k] = steps[Int(row.kinds[k])] >> Int(state[k] & state_bits)
+      next = steps[Int(row.kinds[k])] >> Int(state[k] & state_bits)
+      step[k] = if u32(k) < row.width { next } else { state[k] & state_bits }
     }
 
     for k in 0..lanes {
-      start[k] = if step[k] & starts != 0 { position } else { start[k] }
+      kind[k] = if step[k] & starts != 0 { row.kinds[k] } else { kind[k] }
       stamp[k] = if step[k] & starts != 0 { row.stamps[k] } else { stamp[k] }
     }
 
     state = step
   }
 
-  Clocks { state, start, stamp }
+  Clocks { state, kind, stamp }
 }
 
 // Counts the days on hold after each lane's period started. A span counts only if it began by the
 // period's end, as the earlier spans have moved it.
 inline fn days_on_hold(stamp: [Stamp; lanes], end: Row, spans: [SpanRow]) -> Row {
   var first_counted: Row = [0; lanes], days: Row = [0; lanes]
-  for k in 0..lanes {
-    first_counted[k] = calendar.period_end(stamp[k], Length {}) + 1
-  }
+  for k in 0..lanes { first_counted[k] = calendar.day_of_stamp(stamp[k]) + 1 }
 
   for span in spans {
     for k in 0..lanes {

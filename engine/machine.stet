@@ -16,7 +16,7 @@ internal const running: u32 = 16
 internal const state_bits: u32 = applies | running
 
 internal data Machine {
-  rule: Size,  // Its position in the policy.
+  rule: u32,  // Its position in the policy.
   first_state: u32,
   steps: Frozen<List<u32>>,  // The word for each kind's code. The rule's classes all share it.
   length: Length?,           // This is none for a rule that keeps a file forever.
@@ -56,7 +56,7 @@ fn machine_for(rule: Rule, position: Size, known: Vocabulary) -> Machine {
   }
 
   Machine {
-    rule: position,
+    rule: u32(position),
     first_state: if rule.only_if.is_empty() { applies } else { 0 },
     steps: Frozen.of(known.kinds.map(kind => word_for(rule, kind))),
     length: length_of(rule.keep),

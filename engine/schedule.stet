@@ -3,97 +3,117 @@
 import parallel
 import time { Date }
 import ./archive { Archive }
-import ./block { lanes }
 import ./calendar
-import ./kernel { Outcomes }
-import ./machine { Machine }
+import ./history { Event }
+import ./machine
+import ./outcome { Outcome, Page }
+import ./replay
 import ./rules { BadRule, Rule }
 import ./selection { files_where }
+import ./shelf { Shelf }
 import ./verdict { Disposal, Verdict, Wait }
 
 // It borrows its archive. Verdicts are put together only when they're asked for, since they hold
 // text.
 pub type Schedule {
   archive: read Archive,
+  last_shelves: Frozen<List<Shelf>>,  // These follow the archive's own.
   policy: List<Rule>,
-  machines: List<List<Machine>>,  // For each class.
-  outcomes: List<Outcomes>,       // For each block.
+  pages: List<Page>,  // For each shelf.
 }
+  tested claim every file in 0..@archive.size() {
+    if @outcome(file).due() < outcome.past_calendar { @archive.has_lane(file) }
+  }
 
 // Replays every file's history through the policy's rules, on all cores.
 pub fn Schedule.new(archive: Archive, policy: [Rule]) -> Schedule fails BadRule {
   from archive
   claim if succeeds { identical(result.archive, archive) }
 
+  replayed(archive, Frozen.of(archive.last_shelves()), policy)
+}
+
+fn replayed(archive: Archive, take last_shelves: Frozen<List<Shelf>>, policy: [Rule]) -> Schedule
+    fails BadRule {
+  from archive
+  claim if succeeds { identical(result.archive, archive) }
+
   machines = machine.compile(policy, archive.known)
-  outcomes = parallel.map(archive.blocks, block => {
-    kernel.replay(archive.events_in(block), archive.spans_in(block), machines[block.shape.class])
+  pages = parallel.filled_by(archive.shelves.size + last_shelves.size, number => {
+    replay.page_for(shelf_at(archive.shelves, last_shelves[..], number), machines)
   })
 
-  Schedule { archive, policy: copy policy, machines, outcomes }
+  Schedule { archive, last_shelves, policy: copy policy, pages }
+}
+
+fn shelf_at(first: [Shelf], last: [Shelf], number: Size) -> read Shelf {
+  from first, last
+
+  if number < first.size { first[number] } else { last[number - first.size] }
+}
+
+inline fn Schedule.outcome(self, file: Size) -> Outcome {
+  (number, position) = @archive.locate(file)
+  @pages[number].outcomes[position]
+}
+
+inline fn date_in(found: Outcome) -> Date? {
+  if found.due() < outcome.past_calendar { calendar.date_of_stamp(found.due()) } else { none }
 }
 
 // The first day on which a file may be destroyed, if it has one.
 pub fn Schedule.date(self, file: Size) -> Date? {
   require file < @archive.size()
-  claim if result is not none { @archive.has_lane(file) }
+  tested claim if result is not none { @archive.has_lane(file) }
 
-  due = @due(file)
-  if due == undated { none } else { calendar.date_of_day(due) }
+  date_in(@outcome(file))
 }
 
 // The numbers of the files that may be destroyed on this day, in order.
 pub fn Schedule.eligible(self, on: Date) -> List<Size> {
-  claim every file in result { @archive.has_lane(file) }
+  tested claim every file in result { @archive.has_lane(file) }
 
-  today = calendar.day_of(on)
-  files_where(@archive.size(), file => @due(file) <= today)
-}
-
-// This is later than any date, so a file that has it is never eligible.
-const undated = kernel.past_calendar
-
-fn Schedule.due(self, file: Size) -> u32 {
-  :slot(slot) = @archive.places[file] else return undated
-  due = @outcomes[slot / lanes].due[slot % lanes]
-  if due == kernel.no_rule { undated } else { min(due, undated) }
+  today = calendar.stamp_of(on)
+  files_where(@archive.size(), file => @outcome(file).due() <= today)
 }
 
 // What may be done with a file. It prints as the reason.
 pub fn Schedule.verdict(self, file: Size) -> Verdict {
   require file < @archive.size()
-  claim if result is :dispose(_) { @archive.has_lane(file) }
+  tested claim if result is :dispose(_) { @archive.has_lane(file) }
 
-  match @archive.places[file] {
-    :slot(slot) => @verdict_in(slot)
-    :held(at) => :held(@archive.open_holds[at])
-    :contradictory(at) => :review(:contradiction(@archive.contradictions[at]))
-  }
+  (number, position) = @archive.locate(file)
+  page = @pages[number]
+  found = page.outcomes[position]
+  if found.due() >= outcome.past_calendar { return @verdict_without_date(number, found) }
+  grounds = found.grounds(page.grounds)
+  (on, rule) = (calendar.date_of_stamp(found.due()), @policy[grounds.rule])
+  :dispose(Disposal {
+    on,
+    rule: rule.name,
+    keep: rule.keep,
+    start: Event {
+      on: calendar.date_of_stamp(grounds.start),
+      kind: @archive.known.kinds[grounds.start_kind],
+    },
+    suspended_days: grounds.suspended_days,
+    hold_released: if grounds.is_outlasted { on.plus_days(-1) } else { none },
+  })
 }
 
-fn Schedule.verdict_in(self, slot: Size) -> Verdict {
-  (block, lane) = (@archive.blocks[slot / lanes], slot % lanes)
-  outcomes = @outcomes[slot / lanes]
-  due = outcomes.due[lane]
-  if due == kernel.no_rule { return :review(:no_rule) }
-  if due == kernel.past_calendar { return :review(:past_calendar) }
-
-  winner = @machines[block.shape.class][outcomes.winner[lane]]
-  rule = @policy[winner.rule]
-  if due == kernel.permanent { return :permanent(rule.name) }
-  if due == kernel.waiting {
+inline fn Schedule.verdict_without_date(self, number: Size, found: Outcome) -> Verdict {
+  due = found.due()
+  if due == outcome.waiting or due == outcome.permanent {
+    rule = @policy[found.grounds(@pages[number].grounds).rule]
+    if due == outcome.permanent { return :permanent(rule.name) }
     return :waiting(Wait { rule: rule.name, starts_on: rule.starts_on })
   }
 
-  found = kernel.explain(@archive.events_in(block), @archive.spans_in(block), winner)
-  :dispose(Disposal {
-    on: calendar.date_of_day(due),
-    rule: rule.name,
-    keep: rule.keep,
-    start: @archive.event(slot, found.start[lane]),
-    suspended_days: found.suspended_days[lane],
-    hold_released: if found.due[lane] < due { calendar.date_of_day(due - 1) } else { none },
-  })
+  if due == outcome.no_rule { return :review(:no_rule) }
+  if due == outcome.past_calendar { return :review(:past_calendar) }
+  files = shelf_at(@archive.shelves, @last_shelves[..], number)
+  if due == outcome.held { return :held(files.held[found.position()].holds) }
+  :review(:contradiction(files.contradictory[found.position()].found))
 }
 
 // A file whose date a proposed policy would change. It has no date on a side that's none.
@@ -112,7 +132,7 @@ pub data Comparison { proposed: Schedule, moves: List<Move> }
 // Replays the same archive under a proposed policy, and finds the files whose dates would move.
 pub fn Schedule.compare(self, policy: [Rule]) -> Comparison fails BadRule {
   from self
-  claim if succeeds {
+  tested claim if succeeds {
     every move in result.moves {
       move.current == @date(move.file)
         and move.proposed == result.proposed.date(move.file)
@@ -120,7 +140,7 @@ pub fn Schedule.compare(self, policy: [Rule]) -> Comparison fails BadRule {
     }
   }
 
-  claim if succeeds {
+  tested claim if succeeds {
     every file in 0..@archive.size() {
       if @date(file) != result.proposed.date(file) {
         any move in result.moves { move.file == file }
@@ -128,8 +148,11 @@ pub fn Schedule.compare(self, policy: [Rule]) -> Comparison fails BadRule {
     }
   }
 
-  proposed = Schedule.new(@archive, policy)
-  moved = files_where(@archive.size(), file => @due(file) != proposed.due(file))
+  proposed = replayed(@archive, @last_shelves, policy)
+  moved = files_where(@archive.size(), file => {
+    @outcome(file).date_stamp() != proposed.outcome(file).date_stamp()
+  })
+
   moves =
     parallel.map(moved, file => Move { file, current: @date(file), proposed: proposed.date(file) })
 

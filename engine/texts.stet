@@ -4,6 +4,8 @@ internal type Texts { joined: Text = "", ends: List<Size> = [] }
 
 internal fn Texts.new() -> Texts { Texts {} }
 
+internal fn Texts.size(self) -> Size { @ends.size }
+
 // Returns the new text's position.
 internal fn Texts.push(edit self, text: Str) -> Size {
   @joined.add(text)
@@ -17,7 +19,8 @@ internal fn Texts.at(self, position: Size) -> Str {
   @joined[(if position == 0 { 0 } else { @ends[position - 1] })..@ends[position]]
 }
 
-internal fn Texts.clear(edit self) {
-  @joined.clear()
-  @ends.clear()
+// Keeps the first `count` of them.
+internal fn Texts.truncate(edit self, count: Size) {
+  @ends.truncate(count)
+  @joined.truncate(@ends.last() else 0)
 }

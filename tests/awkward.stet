@@ -7,11 +7,11 @@ import time { Date }
 
 pub data File { class: Text, events: List<Event> }
 
-const classes: List<Text> = ["loan", "card", "deed"]
+pub const classes: List<Text> = ["loan", "card", "deed"]
 const hold_names: List<Text> = ["tax", "suit", "audit"]
 
 // The unused names come first, so that the used ones have codes that no small table could hold.
-const other_events: List<Text> = List.filled_by(300, n => "unused {n}") + ["repaid", "sold"]
+pub const other_events: List<Text> = List.filled_by(300, n => "unused {n}") + ["repaid", "sold"]
 
 const kinds: List<Kind> = [
   :opened,

@@ -1,0 +1,55 @@
+// What a replay found for each file of a shelf: its date, and all that its reason needs.
+
+import ./calendar { Stamp }
+
+// A file that has no date has one of these in its place. They're later than any date.
+internal const past_calendar: Stamp = calendar.stamp_of_day(calendar.last_day + 1)
+internal const waiting: Stamp = past_calendar + 1
+internal const permanent: Stamp = past_calendar + 2
+internal const no_rule: Stamp = past_calendar + 3
+internal const held: Stamp = past_calendar + 4
+internal const contradictory: Stamp = past_calendar + 5
+
+// Why a file in a lane has its date. One that's waiting or permanent has only its rule.
+internal data Grounds {
+  rule: u32,
+  start_kind: u32,
+  start: Stamp,
+  suspended_days: u32 = 0,
+  is_outlasted: Bool = false,  // Whether a hold was released after the period had ended.
+}
+
+// `head` has the date's stamp and then ten bits for the rule. `tail` has the start's stamp, nine
+// bits for its kind and a 0. Or else it has a position in some list, and a 1.
+internal data Outcome { head: u32, tail: u32 }
+
+internal const brief_rules: u32 = 1024
+internal const brief_kinds: u32 = 512
+
+// Holds all the grounds, for a file whose date no hold has moved.
+internal inline fn Outcome.brief(due: Stamp, rule: u32, start_kind: u32, start: Stamp) -> Outcome {
+  Outcome {
+    head: (due << 10) | (rule % brief_rules),
+    tail: (start << 10) | ((start_kind % brief_kinds) << 1),
+  }
+}
+
+// Points to the file's grounds, or to its holds or its contradiction on its shelf.
+internal inline fn Outcome.listed(due: Stamp, position: Size) -> Outcome {
+  Outcome { head: due << 10, tail: u32(position * 2 + 1) }
+}
+
+internal inline fn Outcome.due(self) -> Stamp { @head >> 10 }
+
+// Files with no date all have the same one here.
+internal inline fn Outcome.date_stamp(self) -> Stamp { min(@due(), past_calendar) }
+
+internal inline fn Outcome.position(self) -> Size { @tail >> 1 }
+
+internal inline fn Outcome.grounds(self, listed: [Grounds]) -> Grounds {
+  if @tail & 1 != 0 { return listed[@position()] }
+  Grounds { rule: @head % brief_rules, start_kind: (@tail >> 1) % brief_kinds, start: @tail >> 10 }
+}
+
+// The outcomes are in order of file.
+internal data Page { outcomes: List<Outcome>, grounds: List<Grounds> = [] }
