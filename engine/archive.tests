@@ -1,4 +1,5 @@
 import ../tests/dates { event }
+import ./block { EventRow }
 import ./calendar
 
 fn empty() -> Archive {
@@ -23,8 +24,10 @@ test "a lane holds its events in order of date, without the holds" {
     == 0
   packed = archive.last_shelves()[0]
   expect packed.span_rows.size == 1
-  expect packed.event_rows.map(row => {
-    Event { on: calendar.date_of_stamp(row.stamps[0]), kind: archive.known.kinds[row.kinds[0]] }
+  var rows = [EventRow {}; 2], cursor = copy packed.runs[0].first_events
+  packed.events.unpack(packed.blocks[0].events, edit cursor, edit rows)
+  expect rows.map(row => {
+    Event { on: calendar.date_of_stamp(row.stamps[0]), kind: archive.known.kinds[row.kinds[0] - 1] }
   }) == [repaid, closed]
 }
 
@@ -44,7 +47,7 @@ test "a file with an unknown name is refused, and takes no number" {
   expect archive.add("lone", [closed]) fails :class("lone")
   expect archive.add("loan", unknown) fails :event("x")
   expect archive.add("loan", []) == 0 and archive.size() == 1
-  expect archive.last_shelves()[0].blocks.map(block => block.event_rows) == [0]
+  expect archive.last_shelves()[0].blocks.map(block => block.events.rows) == [0]
 }
 
 test "full drafts are packed together, and the rest wait" {

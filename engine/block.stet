@@ -4,6 +4,7 @@
 // lanes wait for another. A lane with no file has no events, and its answer is never read.
 
 import ./calendar { Day, Stamp }
+import ./event_store { Cursor, Extent }
 
 internal const lanes = 16
 
@@ -12,24 +13,21 @@ internal type Row = [u32; lanes]
 // One event of each file, and one span on hold of each file. The ranges of a Stamp and a Day are
 // what let the kernel do its arithmetic with no tests for overflow.
 //
-// The longest histories are in the first lanes, and only `width` lanes have an event in this row.
-internal data EventRow {
-  width: u32 = 0,
-  kinds: Row = [0; lanes],
-  stamps: [Stamp; lanes] = [0; lanes],
-}
+// `kinds` has lane codes. One is 0 if the lane's history has ended, and else its kind's code
+// plus 1.
+internal data EventRow { kinds: Row = [0; lanes], stamps: [Stamp; lanes] = [0; lanes] }
 
 // A lane that has run out of spans has day 0, which is before any date.
 internal data SpanRow { firsts: [Day; lanes] = [0; lanes], lasts: [Day; lanes] = [0; lanes] }
 
 // `files` has each lane's position on its shelf.
-internal data Block { files: [u16; lanes], file_count: u8, event_rows: u32, span_rows: u32 }
+internal data Block { files: [u16; lanes], file_count: u8, events: Extent, span_rows: u32 }
 
 // Some blocks of one class. Their rows follow each other, from the ones that are named here.
 internal data Run {
   class: Size,
   first_block: Size,
   block_count: Size,
-  first_event_row: Size,
+  first_events: Cursor,
   first_span_row: Size,
 }

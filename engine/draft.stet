@@ -12,7 +12,7 @@ internal data DraftFile { class: Size, start: Size, size: Size }
 
 internal type Draft {
   internal readonly files: List<DraftFile> = [],
-  entries: List<Entry> = [],  // Those from `used` on are spare.
+  internal readonly entries: List<Entry> = [],  // Those from `used` on are spare.
   used: Size = 0,
   hold_names: Texts = Texts.new(),
 }
@@ -59,13 +59,6 @@ fn code_hold(event: Event, edit hold_names: Texts) -> Entry {
 
   (:hold_placed(name) | :hold_released(name)) = event.kind else panic("only holds have no code")
   Entry.of_hold(calendar.stamp_of(event.on), hold_names.push(name), event.kind is :hold_placed(_))
-}
-
-internal inline fn Draft.entries_of(self, file: Size) -> [Entry] {
-  from self
-
-  DraftFile { start, size, .. } = @files[file]
-  @entries[start..start + size]
 }
 
 // Rearranges a file's entries, so this can be asked only once for each file.

@@ -88,8 +88,7 @@ inline fn advance(machine: Machine, events: [EventRow]) -> Clocks {
   for row in events {
     var step: Row = [0; lanes]
     for k in 0..lanes {
-      next = steps[Int(row.kinds[k])] >> Int(state[k] & state_bits)
-      step[k] = if u32(k) < row.width { next } else { state[k] & state_bits }
+      step[k] = steps[Int(row.kinds[k])] >> Int(state[k] & state_bits)
     }
 
     for k in 0..lanes {

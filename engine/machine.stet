@@ -18,7 +18,7 @@ internal const state_bits: u32 = applies | running
 internal data Machine {
   rule: u32,  // Its position in the policy.
   first_state: u32,
-  steps: Frozen<List<u32>>,  // The word for each kind's code. The rule's classes all share it.
+  steps: Frozen<List<u32>>,  // The word for each lane code. The rule's classes all share it.
   length: Length?,           // This is none for a rule that keeps a file forever.
   is_suspended_by_holds: Bool,
 }
@@ -58,7 +58,7 @@ fn machine_for(rule: Rule, position: Size, known: Vocabulary) -> Machine {
   Machine {
     rule: u32(position),
     first_state: if rule.only_if.is_empty() { applies } else { 0 },
-    steps: Frozen.of(known.kinds.map(kind => word_for(rule, kind))),
+    steps: Frozen.of([no_change] + known.kinds.map(kind => word_for(rule, kind))),
     length: length_of(rule.keep),
     is_suspended_by_holds: rule.is_suspended_by_holds,
   }
@@ -67,6 +67,9 @@ fn machine_for(rule: Rule, position: Size, known: Vocabulary) -> Machine {
 fn stops(rule: Rule, kind: Kind) -> Bool {
   rule.stops_on.has(kind) or (kind is :reopened and rule.starts_on.has(:closed))
 }
+
+// The word for a lane that has no event.
+const no_change: u32 = (applies << applies) | (running << running) | (state_bits << state_bits)
 
 fn word_for(rule: Rule, kind: Kind) -> u32 {
   var word: u32 = 0

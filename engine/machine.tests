@@ -8,7 +8,7 @@ fn run(rule: Rule, kinds: [Kind]) -> (Bool, Int?) {
   machine = machine_for(rule, 0, known())
   var state = machine.first_state, start = 0
   for position, kind in kinds {
-    step = machine.steps[known().kind_code(kind) else panic("it isn't a hold")] >> state
+    step = machine.steps[1 + (known().kind_code(kind) else panic("it isn't a hold"))] >> state
     state = step & state_bits
     if step & starts != 0 { start = position }
   }

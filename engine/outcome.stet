@@ -13,7 +13,7 @@ internal const contradictory: Stamp = past_calendar + 5
 // Why a file in a lane has its date. One that's waiting or permanent has only its rule.
 internal data Grounds {
   rule: u32,
-  start_kind: u32,
+  start_kind: u32,  // Its lane code.
   start: Stamp,
   suspended_days: u32 = 0,
   is_outlasted: Bool = false,  // Whether a hold was released after the period had ended.

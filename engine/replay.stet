@@ -2,7 +2,7 @@
 
 import masks
 import cpu/simd
-import ./block { Block, Row, Run, lanes }
+import ./block { Block, EventRow, Row, Run, lanes }
 import ./kernel { Findings }
 import ./machine { Machine }
 import ./outcome { Grounds, Outcome, Page, brief_kinds, brief_rules }
@@ -16,19 +16,30 @@ internal fn page_for(files: Shelf, machines: [List<Machine>]) -> Page {
     page.outcomes[each.file] = Outcome.listed(outcome.contradictory, at)
   }
 
-  for run in files.runs { replay_run(files, run, machines[run.class], edit page) }
+  var rows = List<EventRow>()
+  for run in files.runs {
+    replay_run(files, run, machines[run.class], edit rows, edit page)
+  }
+
   page
 }
 
-simd fn replay_run(files: Shelf, run: Run, machines: [Machine], edit page: Page) {
+// `rows` is scratch space.
+simd fn replay_run(
+  files: Shelf,
+  run: Run,
+  machines: [Machine],
+  edit rows: List<EventRow>,
+  edit page: Page,
+) {
   simd.enable_gathers()
 
-  var event_row = run.first_event_row, span_row = run.first_span_row
+  var cursor = run.first_events, span_row = run.first_span_row
   for each in files.blocks[run.first_block..run.first_block + run.block_count] {
-    events = files.event_rows[event_row..event_row + each.event_rows]
+    rows.grow_to(each.events.rows, EventRow {})
+    files.events.unpack(each.events, edit cursor, edit rows[..each.events.rows])
     spans = files.span_rows[span_row..span_row + each.span_rows]
-    record(kernel.replay(events, spans, machines), each, edit page)
-    event_row += each.event_rows
+    record(kernel.replay(rows[..each.events.rows], spans, machines), each, edit page)
     span_row += each.span_rows
   }
 }

@@ -94,7 +94,7 @@ pub fn Schedule.verdict(self, file: Size) -> Verdict {
     keep: rule.keep,
     start: Event {
       on: calendar.date_of_stamp(grounds.start),
-      kind: @archive.known.kinds[grounds.start_kind],
+      kind: @archive.known.kinds[grounds.start_kind - 1],
     },
     suspended_days: grounds.suspended_days,
     hold_released: if grounds.is_outlasted { on.plus_days(-1) } else { none },

@@ -4,9 +4,11 @@
 // A file that's on hold or contradicts itself is set aside and gets no lane, so no rule can give it
 // a date.
 
-import ./block { Block, EventRow, Run, SpanRow, lanes }
+import ./block { Block, Run, SpanRow, lanes }
 import ./calendar
 import ./draft { Draft }
+import ./entry { Entry }
+import ./event_store { EventStore }
 import ./history { Contradiction, Hold }
 import ./standing { Span }
 import ./vocabulary { Vocabulary }
@@ -18,7 +20,7 @@ internal type Shelf {
   internal readonly size: Size,
   internal readonly runs: List<Run> = [],
   internal readonly blocks: List<Block> = [],
-  internal readonly event_rows: List<EventRow> = [],
+  internal readonly events: EventStore = EventStore.new(0),
   internal readonly span_rows: List<SpanRow> = [],
   internal readonly held: List<Held> = [],
   internal readonly contradictory: List<Contradictory> = [],
@@ -29,7 +31,7 @@ internal spec fn Shelf.has_lane(self, file: Int) -> Bool {
 }
 
 // A file that gets a lane. `spans` is the position of its list of them, where list 0 is empty.
-data Clear { file: u16, spans: u32, events: u32, group: Size }
+data Clear { file: u16, spans: u32, start: Size, events: Size, group: Size }
 
 // Packs a draft's files, and leaves it empty.
 internal fn Shelf.pack(edit files: Draft, known: Vocabulary) -> Shelf {
@@ -44,7 +46,7 @@ internal fn Shelf.pack(edit files: Draft, known: Vocabulary) -> Shelf {
         group = files.files[file].class * 2 + Int(not spans.is_empty())
         list = if spans.is_empty() { 0 } else { span_lists.size }
         if list != 0 { span_lists.push(spans) }
-        clear.push(Clear { file, spans: u32(list), events: u32(events), group })
+        clear.push(Clear { file, spans: u32(list), start: files.files[file].start, events, group })
         longest = max(longest, events)
       }
       :held(holds) => shelf.held.push(Held { file, holds })
@@ -53,44 +55,42 @@ internal fn Shelf.pack(edit files: Draft, known: Vocabulary) -> Shelf {
   }
 
   clear.sort_by_int(each => each.group * (longest + 1) + longest - each.events)
-  for group in clear.chunks_by(each => each.group) { shelf.add_run(group, files, span_lists) }
+  shelf.events = EventStore.new(clear.sum(each => each.events))
+  for group in clear.chunks_by(each => each.group) {
+    shelf.add_run(group, files.entries, span_lists)
+  }
+
+  shelf.blocks.shrink_to_fit()
+  shelf.span_rows.shrink_to_fit()
   files.clear()
   shelf
 }
 
-fn Shelf.add_run(edit self, group: [Clear], files: Draft, span_lists: [List<Span>]) {
+fn Shelf.add_run(edit self, group: [Clear], entries: [Entry], span_lists: [List<Span>]) {
   @runs.push(Run {
     class: group[0].group / 2,
     first_block: @blocks.size,
     block_count: group.size.ceil_div(lanes),
-    first_event_row: @event_rows.size,
+    first_events: @events.end,
     first_span_row: @span_rows.size,
   })
 
   for members in group.chunks(lanes) {
     var positions = [u16(0); lanes]
-    for lane, member in members { positions[lane] = member.file }
-    @add_events(members, files)
+    var starts: [Size; lanes] = [0; lanes]
+    var sizes: [Size; lanes] = [0; lanes]
+    for lane, member in members {
+      (positions[lane], starts[lane], sizes[lane]) = (member.file, member.start, member.events)
+    }
+
+    events = @events.add(entries, starts, sizes)
     span_rows = if members[0].spans == 0 { 0 } else { @add_spans(members, span_lists) }
     @blocks.push(Block {
       files: positions,
       file_count: u8(members.size),
-      event_rows: members[0].events,
+      events,
       span_rows: u32(span_rows),
     })
-  }
-}
-
-fn Shelf.add_events(edit self, members: [Clear], files: Draft) {
-  first = @event_rows.size
-  @event_rows.grow_by(members[0].events, EventRow {})
-  for lane, member in members {
-    for at, entry in files.entries_of(member.file)[..member.events] {
-      edit row = @event_rows[first + at]
-      row.width += 1
-      row.kinds[lane] = u32(entry.code())
-      row.stamps[lane] = entry.stamp()
-    }
   }
 }
 
