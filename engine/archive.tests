@@ -16,19 +16,32 @@ test "files share a block only if they have one class, and only sixteen do, long
   expect blocks.map(block => (block.files[0], block.file_count)) == [(2, 16), (0, 1), (1, 1)]
 }
 
+// The events in the archive's first lane.
+fn first_history(archive: Archive) -> List<Event> {
+  packed = archive.last_shelves()[0]
+  extent = packed.blocks[0].events
+  var rows = List.filled(extent.rows, EventRow {}), cursor = copy packed.runs[0].first_events
+  packed.events.unpack(extent, edit cursor, edit rows)
+  rows.map(row => {
+    Event { on: calendar.date_of_stamp(row.stamps[0]), kind: archive.known.kinds[row.kinds[0] - 1] }
+  })
+}
+
 test "a lane holds its events in order of date, without the holds" {
   var archive = empty()
   (closed, repaid) = (event("2021-01-31", :closed), event("2020-02-29", :other("repaid")))
   placed = event("2020-06-01", :hold_placed("a"))
   expect archive.add("loan", [closed, event("2020-07-01", :hold_released("a")), placed, repaid])
     == 0
-  packed = archive.last_shelves()[0]
-  expect packed.span_rows.size == 1
-  var rows = [EventRow {}; 2], cursor = copy packed.runs[0].first_events
-  packed.events.unpack(packed.blocks[0].events, edit cursor, edit rows)
-  expect rows.map(row => {
-    Event { on: calendar.date_of_stamp(row.stamps[0]), kind: archive.known.kinds[row.kinds[0] - 1] }
-  }) == [repaid, closed]
+  expect archive.last_shelves()[0].span_rows.size == 1
+  expect first_history(archive) == [repaid, closed]
+}
+
+test "a long history keeps only the last event of each kind" {
+  var archive = empty()
+  (complaint, repaid) = (event("2020-01-01", :complaint), event("2020-01-01", :other("repaid")))
+  _ = archive.add("loan", [complaint, repaid].repeat(50) + [complaint])
+  expect first_history(archive) == [repaid, complaint]
 }
 
 test "a file that's on hold or contradicts itself gets no lane" {

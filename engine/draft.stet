@@ -67,6 +67,25 @@ internal inline fn Draft.standing(edit self, file: Size, known: Vocabulary) -> S
   standing.standing_of(edit @entries[start..start + size], @hold_names, known)
 }
 
+// Of a file's first `count` entries, keeps only the last of each kind, and returns how many that
+// is. `last_seen` is scratch space, with an item for each kind.
+//
+// No machine can tell the difference. Whether its period is running, and from which event, depends
+// only on the last start, the last restart and the last stop, and `only_if` needs just one event.
+internal fn Draft.drop_repeats(edit self, file: Size, count: Size, edit last_seen: [Size]) -> Size {
+  start = @files[file].start
+  edit events = @entries[start..start + count]
+  for at, entry in events { last_seen[entry.code()] = at }
+  var kept = 0
+  for at in 0..count {
+    entry = events[at]
+    events[kept] = entry
+    kept += Int(last_seen[entry.code()] == at)
+  }
+
+  kept
+}
+
 // Keeps the memory, for the next files.
 internal fn Draft.clear(edit self) {
   @files.clear()

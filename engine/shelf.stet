@@ -33,15 +33,25 @@ internal spec fn Shelf.has_lane(self, file: Int) -> Bool {
 // A file that gets a lane. `spans` is the position of its list of them, where list 0 is empty.
 data Clear { file: u16, spans: u32, start: Size, events: Size, group: Size }
 
+// A shorter history has too few repeats to be worth a search.
+const long_history = 16
+
 // Packs a draft's files, and leaves it empty.
 internal fn Shelf.pack(edit files: Draft, known: Vocabulary) -> Shelf {
   var shelf = Shelf { size: files.files.size }, clear = List<Clear>()
   var span_lists: List<List<Span>> = [[]], longest = 0
+  var last_seen = List.filled(known.kinds.size, Size(0))
   clear.reserve(shelf.size)
   for position in 0..shelf.size {
     file = u16(position)
     match take files.standing(file, known) {
-      :clear(events, spans) => {
+      :clear(all_events, spans) => {
+        events = if all_events > long_history {
+          files.drop_repeats(file, all_events, edit last_seen)
+        } else {
+          all_events
+        }
+
         // Files with spans are kept apart, so that the other blocks have no rows for them.
         group = files.files[file].class * 2 + Int(not spans.is_empty())
         list = if spans.is_empty() { 0 } else { span_lists.size }

@@ -78,6 +78,30 @@ pub fn files(edit rng: Rng, count: Size) -> List<File> {
   made
 }
 
+// A long history with no contradiction. Its days are listed in any order, and each has a few
+// events.
+pub fn busy_file(edit rng: Rng) -> File {
+  var on = Date { year: 2023, month: 12, day: 1 }, days = List<List<Event>>(), is_closed = false
+  for _ in 0..rng.between(5, 30) {
+    on = on.plus_days(rng.between(1, 3)) else panic("it's far from the calendar's end")
+    var events = List<Event>()
+    for _ in 0..rng.between(1, 4) {
+      var kind = pick(edit rng, kinds[2..])
+      if kind is :reopened {
+        if not is_closed { kind = :closed }
+        is_closed = not is_closed
+      }
+
+      events.push(Event { on, kind })
+    }
+
+    days.push(events)
+  }
+
+  if rng.chance(0.5) { rng.shuffle(edit days) }
+  File { class: pick(edit rng, classes), events: days.flatten() }
+}
+
 // Most histories make sense and end with no open hold, so that they reach the lanes.
 fn history(edit rng: Rng) -> List<Event> {
   var on = Date.parse(pick(edit rng, eras)) else panic("an era is a date")
