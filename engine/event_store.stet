@@ -3,7 +3,7 @@
 // An event has a byte for its lane code, and 16 bits for its stamp less the block's earliest, which
 // reach 170 years. If that isn't enough for a block, each of its events has the rest in `overflow`.
 
-import ./block { EventRow, lanes }
+import ./block { EventRow, Row, lanes }
 import ./calendar { Stamp }
 import ./entry { Entry }
 
@@ -19,7 +19,7 @@ internal type EventStore {
   kinds: List<u8> = [],
   offsets: List<u16> = [],
   // The rest of the lane code, and then a byte for the rest of the offset.
-  overflow: List<u32> = [],
+  overflow: List<Row> = [],
   internal readonly end: Cursor = Cursor {},
 }
 
@@ -64,17 +64,19 @@ internal fn EventStore.add(
   Extent { rows: u32(sizes[0]), earliest, overflows }
 }
 
-// Unlike the other lists, this has whole rows.
 fn EventStore.add_overflow(edit self, entries: [Entry], starts: [Size; lanes], earliest: Stamp) {
   for at, width in @widths[@end.row..] {
-    for start in starts[..width] {
+    var rest: Row = [0; lanes]
+    for lane, start in starts[..width] {
       entry = entries[start + at]
-      @overflow.push((u32(entry.code() + 1) & ~u32(0xff)) | ((entry.stamp() - earliest) >> 16))
+      rest[lane] = (u32(entry.code() + 1) & ~u32(0xff)) | ((entry.stamp() - earliest) >> 16)
     }
 
-    @overflow.grow_by(lanes - width, 0)
+    @overflow.push(rest)
   }
 }
+
+const lane_numbers: Row = [0, 1, 2, 3, 4, 5, 6, 7, 8, 9, 10, 11, 12, 13, 14, 15]
 
 // Reads the block at the cursor into `rows`, and moves the cursor past it.
 internal inline fn EventStore.unpack(
@@ -88,22 +90,26 @@ internal inline fn EventStore.unpack(
   for at, width in @widths[cursor.row..cursor.row + rows.size] {
     kinds = @kinds[cursor.event..cursor.event + lanes]
     offsets = @offsets[cursor.event..cursor.event + lanes]
-    var rest = [u32(0); lanes]
+    var codes: Row = [0; lanes], later: Row = [0; lanes]
+    for k in 0..lanes { codes[k] = u32(kinds[k]) }
+    for k in 0..lanes { later[k] = u32(offsets[k]) }
     if extent.overflows {
-      stored = @overflow[cursor.overflow..cursor.overflow + lanes]
-      for k in 0..lanes { rest[k] = stored[k] }
-      cursor.overflow += lanes
+      rest = @overflow[cursor.overflow]
+      for k in 0..lanes {
+        codes[k] |= rest[k] & ~u32(0xff)
+        later[k] |= (rest[k] & 0xff) << 16
+      }
+
+      cursor.overflow += 1
     }
 
-    var row = EventRow {}
     for k in 0..lanes {
-      has_event = u32(k) < u32(width)
-      code = (rest[k] & ~u32(0xff)) | u32(kinds[k])
-      offset = ((rest[k] & 0xff) << 16) | u32(offsets[k])
-      row.kinds[k] = if has_event { code } else { 0 }
-      row.stamps[k] = if has_event { extent.earliest + offset } else { 0 }
+      codes[k] = if lane_numbers[k] < u32(width) { codes[k] } else { 0 }
+      later[k] = if lane_numbers[k] < u32(width) { later[k] } else { 0 }
     }
 
+    var row = EventRow { kinds: codes }
+    for k in 0..lanes { row.stamps[k] = extent.earliest + later[k] }
     rows[at] = row
     cursor.event += width
   }

@@ -2,7 +2,7 @@
 
 import ./block { EventRow, Row, SpanRow, lanes }
 import ./calendar { Day, Stamp }
-import ./machine { Machine, applies, running, starts, state_bits }
+import ./machine { Machine, applies, begins, running, small_table, step }
 import ./outcome
 
 // What a rule says of a file is one number, and the greatest wins. It's the first day on which the
@@ -82,21 +82,26 @@ inline fn deadlines(machine: Machine, clocks: Clocks, spans: [SpanRow]) -> ([Day
 }
 
 inline fn advance(machine: Machine, events: [EventRow]) -> Clocks {
-  steps = machine.steps[..]
-  var state: Row = [machine.first_state; lanes], kind: Row = [0; lanes]
-  var stamp: [Stamp; lanes] = [0; lanes]
+  match machine.effects {
+    :small(bytes) =>
+      advance_by(machine.first_state, events, code => u32(bytes[Int(code % small_table)]))
+    :large(words) => {
+      effects = words[..]
+      advance_by(machine.first_state, events, code => effects[Int(code)])
+    }
+  }
+}
+
+inline fn advance_by(first_state: u32, events: [EventRow], effect_of: fn(u32) -> u32) -> Clocks {
+  var state: Row = [first_state; lanes], kind: Row = [0; lanes], stamp: [Stamp; lanes] = [0; lanes]
   for row in events {
-    var step: Row = [0; lanes]
+    var effect: Row = [0; lanes]
+    for k in 0..lanes { effect[k] = effect_of(row.kinds[k]) }
     for k in 0..lanes {
-      step[k] = steps[Int(row.kinds[k])] >> Int(state[k] & state_bits)
+      kind[k] = if begins(state[k], effect[k]) { row.kinds[k] } else { kind[k] }
+      stamp[k] = if begins(state[k], effect[k]) { row.stamps[k] } else { stamp[k] }
+      state[k] = step(state[k], effect[k])
     }
-
-    for k in 0..lanes {
-      kind[k] = if step[k] & starts != 0 { row.kinds[k] } else { kind[k] }
-      stamp[k] = if step[k] & starts != 0 { row.stamps[k] } else { stamp[k] }
-    }
-
-    state = step
   }
 
   Clocks { state, kind, stamp }

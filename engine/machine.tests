@@ -6,11 +6,12 @@ fn known() -> Vocabulary { Vocabulary.new(["loan", "card"], ["repaid"]) }
 // from.
 fn run(rule: Rule, kinds: [Kind]) -> (Bool, Int?) {
   machine = machine_for(rule, 0, known())
+  :small(effects) = machine.effects else panic("there are few kinds")
   var state = machine.first_state, start = 0
   for position, kind in kinds {
-    step = machine.steps[1 + (known().kind_code(kind) else panic("it isn't a hold"))] >> state
-    state = step & state_bits
-    if step & starts != 0 { start = position }
+    effect = u32(effects[1 + (known().kind_code(kind) else panic("it isn't a hold"))])
+    if begins(state, effect) { start = position }
+    state = step(state, effect)
   }
 
   (state & applies != 0, if state & running != 0 { start } else { none })

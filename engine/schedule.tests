@@ -6,8 +6,9 @@ import ../tests/dates { date }
 import ../tests/plain
 import ./vocabulary { Vocabulary }
 
-fn small_shelves(files: [File]) -> Archive {
-  var made = Archive.with_shelves(Vocabulary.new(awkward.classes, awkward.other_events), 6)
+fn small_shelves(edit rng: random.Rng, files: [File]) -> Archive {
+  var made =
+    Archive.with_shelves(Vocabulary.new(awkward.classes, awkward.other_events(edit rng)), 6)
   for file in files { _ = made.add(file.class, file.events) }
   made
 }
@@ -40,7 +41,7 @@ test "files on many shelves match the plain version" (seed: u64) {
   var rng = random.new(seed)
   files = awkward.files(edit rng, [255, 256, 257, 320, 600][rng.below(5)])
   (policy, proposal) = (awkward.policy(edit rng), awkward.policy(edit rng))
-  shelved = small_shelves(files)
+  shelved = small_shelves(edit rng, files)
   schedule = Schedule.new(shelved, policy)
   comparison = schedule.compare(proposal)
   current = expect_plain(schedule, policy, files)
@@ -51,7 +52,7 @@ test "files on many shelves match the plain version" (seed: u64) {
 test "rules and kinds whose numbers don't fit in an outcome still have their reasons" {
   var rng = random.new(1)
   files = awkward.files(edit rng, 100)
-  others = List.filled_by(600, n => "spare {n}") + awkward.other_events
+  others = List.filled_by(600, n => "spare {n}") + awkward.other_events(edit rng)
   var many = Archive.new(awkward.classes + ["spare"], others)
   for file in files { _ = many.add(file.class, file.events) }
   sold = Rule {

@@ -10,8 +10,11 @@ pub data File { class: Text, events: List<Event> }
 pub const classes: List<Text> = ["loan", "card", "deed"]
 const hold_names: List<Text> = ["tax", "suit", "audit"]
 
-// The unused names come first, so that the used ones have codes that no small table could hold.
-pub const other_events: List<Text> = List.filled_by(300, n => "unused {n}") + ["repaid", "sold"]
+// The unused names come first. With them, the used ones have the last codes that fit in a vector's
+// table, or just miss it, or have codes that don't fit in a byte.
+pub fn other_events(edit rng: Rng) -> List<Text> {
+  List.filled_by(pick(edit rng, [0, 57, 58, 300]), n => "unused {n}") + ["repaid", "sold"]
+}
 
 const kinds: List<Kind> = [
   :opened,
@@ -24,8 +27,8 @@ const kinds: List<Kind> = [
 
 const eras: List<Text> = ["0000-01-01", "1900-01-20", "2000-02-20", "2023-12-20", "9999-11-10"]
 
-pub fn archive_of(files: [File]) -> Archive {
-  var archive = Archive.new(classes, other_events)
+pub fn archive_of(edit rng: Rng, files: [File]) -> Archive {
+  var archive = Archive.new(classes, other_events(edit rng))
   for file in files { _ = archive.add(file.class, file.events) }
   archive
 }

@@ -13,7 +13,7 @@ fn each_verdict(seed: u64, inspect: fn([Rule], awkward.File, Verdict)) {
   var rng = random.new(seed)
   policy = awkward.policy(edit rng)
   files = awkward.files(edit rng, 300)
-  archive = awkward.archive_of(files)
+  archive = awkward.archive_of(edit rng, files)
   schedule = Schedule.new(archive, policy)
   for number, file in files { inspect(policy, file, schedule.verdict(number)) }
 }
@@ -30,7 +30,7 @@ test "long histories, with many events of each kind, match the plain version" (s
   var rng = random.new(seed)
   policy = awkward.policy(edit rng)
   files = List.filled_by(20, _ => awkward.busy_file(edit rng))
-  archive = awkward.archive_of(files)
+  archive = awkward.archive_of(edit rng, files)
   schedule = Schedule.new(archive, policy)
   for number, file in files {
     expect schedule.verdict(number) == plain.verdict(policy, file.class, file.events)
@@ -58,7 +58,8 @@ test "the generated files reach every kind of verdict" {
 
 test "the eligible files are those whose date has come" (seed: u64) {
   var rng = random.new(seed)
-  archive = awkward.archive_of(awkward.files(edit rng, 300))
+  files = awkward.files(edit rng, 300)
+  archive = awkward.archive_of(edit rng, files)
   schedule = Schedule.new(archive, awkward.policy(edit rng))
   today = date("2024-02-01")
   expected = List
@@ -79,7 +80,7 @@ test "a proposal moves just the files that the plain version dates differently" 
     if current != proposed { expected.push(Move { file: number, current, proposed }) }
   }
 
-  archive = awkward.archive_of(files)
+  archive = awkward.archive_of(edit rng, files)
   expect Schedule.new(archive, policy).compare(proposal).moves == expected
 }
 
@@ -111,7 +112,7 @@ fn served_through(disposal: Disposal, days: Int, events: [Event]) -> Date {
 test "a suspended period is served in full, on days with no hold" (seed: u64, days: u8) {
   var rng = random.new(seed)
   files = awkward.files(edit rng, 100)
-  archive = awkward.archive_of(files)
+  archive = awkward.archive_of(edit rng, files)
   rule = Rule { name: "Loans", classes: ["loan"], keep: :days(days), restarts_on: [:complaint] }
   schedule = Schedule.new(archive, [rule])
   for number, file in files {
@@ -124,7 +125,8 @@ test "a suspended period is served in full, on days with no hold" (seed: u64, da
 test "no one rule would keep a file longer than the whole policy does" (seed: u64) {
   var rng = random.new(seed)
   policy = awkward.policy(edit rng)
-  archive = awkward.archive_of(awkward.files(edit rng, 200))
+  files = awkward.files(edit rng, 200)
+  archive = awkward.archive_of(edit rng, files)
   whole = Schedule.new(archive, policy)
   for rule in policy {
     alone = Schedule.new(archive, [rule])

@@ -50,7 +50,7 @@ fn check_awkward_files() {
   for _ in 0..500 {
     var files = awkward.files(edit rng, 1000)
     (policy, proposal) = (awkward.policy(edit rng), awkward.policy(edit rng))
-    archive = awkward.archive_of(files)
+    archive = awkward.archive_of(edit rng, files)
     files.reverse()
     check(archive, policy, proposal, () => files.pop() else panic("there's one for each file"))
   }
