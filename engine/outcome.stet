@@ -1,6 +1,7 @@
 // What a replay found for each file of a shelf: its date, and all that its reason needs.
 
 import ./calendar { Stamp }
+import ./subset { Subset }
 
 // A file that has no date has one of these in its place. They're later than any date.
 internal const past_calendar: Stamp = calendar.stamp_of_day(calendar.last_day + 1)
@@ -53,3 +54,6 @@ internal inline fn Outcome.grounds(self, listed: [Grounds]) -> Grounds {
 
 // The outcomes are in order of file.
 internal data Page { outcomes: List<Outcome>, grounds: List<Grounds> = [] }
+
+// New outcomes for some of a shelf's files.
+internal data Patch { covered: Subset, page: Page }

@@ -2,11 +2,12 @@
 
 import masks
 import cpu/simd
-import ./block { Block, EventRow, Row, Run, lanes }
+import ./block { EventRow, Row, Run, lanes }
 import ./kernel { Findings }
 import ./machine { Machine }
-import ./outcome { Grounds, Outcome, Page, brief_kinds, brief_rules }
+import ./outcome { Grounds, Outcome, Page, Patch, brief_kinds, brief_rules }
 import ./shelf { Shelf }
+import ./subset { Subset }
 
 // `machines` has a list for each class.
 internal fn page_for(files: Shelf, machines: [List<Machine>]) -> Page {
@@ -16,43 +17,66 @@ internal fn page_for(files: Shelf, machines: [List<Machine>]) -> Page {
     page.outcomes[each.file] = Outcome.listed(outcome.contradictory, at)
   }
 
-  var rows = List<EventRow>()
-  for run in files.runs {
-    replay_run(files, run, machines[run.class], edit rows, edit page)
-  }
-
+  replay_runs(files, files.runs, machines, none, edit page)
   page
 }
 
-// `rows` is scratch space.
-simd fn replay_run(
+// Replays only the classes that are marked as changed.
+internal fn patch_for(files: Shelf, machines: [List<Machine>], is_changed: [Bool]) -> Patch {
+  runs = files.runs.filter(run => is_changed[run.class])
+  var mask = List.filled(files.size.ceil_div(64), u64(0))
+  for run in runs {
+    for each in files.blocks_in(run) {
+      for file in each.files[..each.file_count] { mask[file / 64] |= u64(1) << (file % 64) }
+    }
+  }
+
+  covered = Subset.of(mask)
+  var page = Page { outcomes: List.filled(covered.size, Outcome { head: 0, tail: 0 }) }
+  replay_runs(files, runs, machines, covered, edit page)
+  Patch { covered, page }
+}
+
+// With a subset, the page has outcomes only for the files in it.
+simd fn replay_runs(
   files: Shelf,
-  run: Run,
-  machines: [Machine],
-  edit rows: List<EventRow>,
+  runs: [Run],
+  machines: [List<Machine>],
+  subset: read Subset?,
   edit page: Page,
 ) {
   simd.enable_gathers()
 
-  var cursor = run.first_events, span_row = run.first_span_row
-  for each in files.blocks[run.first_block..run.first_block + run.block_count] {
-    rows.grow_to(each.events.rows, EventRow {})
-    files.events.unpack(each.events, edit cursor, edit rows[..each.events.rows])
-    spans = files.span_rows[span_row..span_row + each.span_rows]
-    record(kernel.replay(rows[..each.events.rows], spans, machines), each, edit page)
-    span_row += each.span_rows
+  var rows = List<EventRow>()
+  for run in runs {
+    var cursor = run.first_events, span_row = run.first_span_row
+    for each in files.blocks_in(run) {
+      rows.grow_to(each.events.rows, EventRow {})
+      files.events.unpack(each.events, edit cursor, edit rows[..each.events.rows])
+      spans = files.span_rows[span_row..span_row + each.span_rows]
+      span_row += each.span_rows
+      found = kernel.replay(rows[..each.events.rows], spans, machines[run.class])
+      var places = copy each.files
+      if subset is some(covered) {
+        for edit place in places[..each.file_count] { place = u16(covered.rank(place)) }
+      }
+
+      record(found, places[..each.file_count], edit page)
+    }
   }
 }
 
-inline fn record(found: Findings, files: Block, edit page: Page) {
+inline fn record(found: Findings, places: [u16], edit page: Page) {
+  require places.size <= lanes
+
   var heads: Row = [0; lanes], tails: Row = [0; lanes]
   for k in 0..lanes {
     brief = Outcome.brief(found.due[k], found.rule[k], found.start_kind[k], found.start[k])
     (heads[k], tails[k]) = (brief.head, brief.tail)
   }
 
-  for k in 0..Int(files.file_count) {
-    page.outcomes[files.files[k]] = Outcome { head: heads[k], tail: tails[k] }
+  for k, place in places {
+    page.outcomes[place] = Outcome { head: heads[k], tail: tails[k] }
   }
 
   too_long = masks.bitmask_x16(k => {
@@ -61,10 +85,10 @@ inline fn record(found: Findings, files: Block, edit page: Page) {
       | ((found.suspended_days[k] | found.is_outlasted[k]) != 0)
   })
 
-  var rest = u64(too_long) & ((u64(1) << files.file_count) - 1)
+  var rest = u64(too_long) & ((u64(1) << places.size) - 1)
   while rest != 0 {
     k = masks.first_set_bit(rest)
-    page.outcomes[files.files[k]] = Outcome.listed(found.due[k], page.grounds.size)
+    page.outcomes[places[k]] = Outcome.listed(found.due[k], page.grounds.size)
     page.grounds.push(Grounds {
       rule: found.rule[k],
       start_kind: found.start_kind[k],

@@ -22,6 +22,29 @@ pub data Rule {
   is_suspended_by_holds: Bool = true,
 }
 
+// Whether two rules give the same dates and reasons for a class that both cover. Every field is
+// named, so that a new one can't be forgotten.
+internal fn Rule.has_same_terms(self, other: Rule) -> Bool {
+  Rule {
+    name,
+    classes: _,
+    keep,
+    starts_on,
+    restarts_on,
+    stops_on,
+    only_if,
+    is_suspended_by_holds,
+  } = other
+
+  name == @name
+    and keep == @keep
+    and is_suspended_by_holds == @is_suspended_by_holds
+    and starts_on == @starts_on
+    and restarts_on == @restarts_on
+    and stops_on == @stops_on
+    and only_if == @only_if
+}
+
 pub data BadRule { rule: Text, flaw: Flaw }
 
 pub type Flaw =

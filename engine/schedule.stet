@@ -5,8 +5,8 @@ import time { Date }
 import ./archive { Archive }
 import ./calendar
 import ./history { Event }
-import ./machine
-import ./outcome { Outcome, Page }
+import ./machine { Machine }
+import ./outcome { Grounds, Outcome, Page, Patch }
 import ./replay
 import ./rules { BadRule, Rule }
 import ./selection { files_where }
@@ -15,35 +15,69 @@ import ./verdict { Disposal, Verdict, Wait }
 
 // It borrows its archive. Verdicts are put together only when they're asked for, since they hold
 // text.
+//
+// A proposal's schedule shares the base of the one that it was compared with. It has patches for
+// the classes whose rules differ from the base's, and their outcomes name the rules in `proposal`.
 pub type Schedule {
   archive: read Archive,
-  last_shelves: Frozen<List<Shelf>>,  // These follow the archive's own.
-  policy: List<Rule>,
-  pages: List<Page>,  // For each shelf.
+  base: Frozen<Base>,
+  proposal: List<Rule> = [],
+  patches: List<Patch> = [],  // For each shelf, or else empty.
 }
   tested claim every file in 0..@archive.size() {
     if @outcome(file).due() < outcome.past_calendar { @archive.has_lane(file) }
   }
+
+// A replay of the whole archive.
+data Base {
+  last_shelves: List<Shelf>,  // These follow the archive's own.
+  policy: List<Rule>,
+  rules_by_class: List<List<u32>>,  // Their positions in the policy.
+  pages: List<Page>,                // For each shelf.
+}
 
 // Replays every file's history through the policy's rules, on all cores.
 pub fn Schedule.new(archive: Archive, policy: [Rule]) -> Schedule fails BadRule {
   from archive
   claim if succeeds { identical(result.archive, archive) }
 
-  replayed(archive, Frozen.of(archive.last_shelves()), policy)
-}
-
-fn replayed(archive: Archive, take last_shelves: Frozen<List<Shelf>>, policy: [Rule]) -> Schedule
-    fails BadRule {
-  from archive
-  claim if succeeds { identical(result.archive, archive) }
-
   machines = machine.compile(policy, archive.known)
+  last_shelves = archive.last_shelves()
   pages = parallel.filled_by(archive.shelves.size + last_shelves.size, number => {
-    replay.page_for(shelf_at(archive.shelves, last_shelves[..], number), machines)
+    replay.page_for(shelf_at(archive.shelves, last_shelves, number), machines)
   })
 
-  Schedule { archive, last_shelves, policy: copy policy, pages }
+  rules_by_class = machines.map(list => list.map(each => each.rule))
+  Schedule {
+    archive,
+    base: Frozen.of(Base { last_shelves, policy: copy policy, rules_by_class, pages }),
+  }
+}
+
+// The schedule under another policy. Only the classes whose rules differ are replayed.
+fn Schedule.under(self, policy: [Rule]) -> Schedule fails BadRule {
+  from self
+  claim if succeeds { identical(result.archive, @archive) }
+
+  machines = machine.compile(policy, @archive.known)
+  is_changed =
+    List.filled_by(machines.size, class => not @base.has_rules(class, machines[class], policy))
+  patches = parallel.filled_by(@base.pages.size, number => {
+    replay.patch_for(@shelf(number), machines, is_changed)
+  })
+
+  Schedule { archive: @archive, base: @base, proposal: copy policy, patches }
+}
+
+// Whether a class has the rules that these machines were compiled from, in the same order.
+fn Base.has_rules(self, class: Size, machines: [Machine], policy: [Rule]) -> Bool {
+  own = @rules_by_class[class]
+  if own.size != machines.size { return false }
+  for at, each in machines {
+    if not @policy[own[at]].has_same_terms(policy[each.rule]) { return false }
+  }
+
+  true
 }
 
 fn shelf_at(first: [Shelf], last: [Shelf], number: Size) -> read Shelf {
@@ -52,9 +86,34 @@ fn shelf_at(first: [Shelf], last: [Shelf], number: Size) -> read Shelf {
   if number < first.size { first[number] } else { last[number - first.size] }
 }
 
+fn Schedule.shelf(self, number: Size) -> read Shelf {
+  from self
+
+  shelf_at(@archive.shelves, @base.last_shelves, number)
+}
+
+// A file's outcome, with the lists that it refers to.
+data Found { outcome: Outcome, grounds: [Grounds], policy: [Rule] }
+
+inline fn Schedule.find(self, number: Size, position: Size) -> Found {
+  from self
+
+  if @patches.get(number) is some(patch) and patch.covered.has(position) {
+    page = patch.page
+    return Found {
+      outcome: page.outcomes[patch.covered.rank(position)],
+      grounds: page.grounds,
+      policy: @proposal,
+    }
+  }
+
+  page = @base.pages[number]
+  Found { outcome: page.outcomes[position], grounds: page.grounds, policy: @base.policy }
+}
+
 inline fn Schedule.outcome(self, file: Size) -> Outcome {
   (number, position) = @archive.locate(file)
-  @pages[number].outcomes[position]
+  @find(number, position).outcome
 }
 
 inline fn date_in(found: Outcome) -> Date? {
@@ -83,11 +142,11 @@ pub fn Schedule.verdict(self, file: Size) -> Verdict {
   tested claim if result is :dispose(_) { @archive.has_lane(file) }
 
   (number, position) = @archive.locate(file)
-  page = @pages[number]
-  found = page.outcomes[position]
-  if found.due() >= outcome.past_calendar { return @verdict_without_date(number, found) }
-  grounds = found.grounds(page.grounds)
-  (on, rule) = (calendar.date_of_stamp(found.due()), @policy[grounds.rule])
+  found = @find(number, position)
+  due = found.outcome.due()
+  if due >= outcome.past_calendar { return @verdict_without_date(number, found) }
+  grounds = found.outcome.grounds(found.grounds)
+  (on, rule) = (calendar.date_of_stamp(due), found.policy[grounds.rule])
   :dispose(Disposal {
     on,
     rule: rule.name,
@@ -101,19 +160,19 @@ pub fn Schedule.verdict(self, file: Size) -> Verdict {
   })
 }
 
-inline fn Schedule.verdict_without_date(self, number: Size, found: Outcome) -> Verdict {
-  due = found.due()
+inline fn Schedule.verdict_without_date(self, number: Size, found: Found) -> Verdict {
+  due = found.outcome.due()
   if due == outcome.waiting or due == outcome.permanent {
-    rule = @policy[found.grounds(@pages[number].grounds).rule]
+    rule = found.policy[found.outcome.grounds(found.grounds).rule]
     if due == outcome.permanent { return :permanent(rule.name) }
     return :waiting(Wait { rule: rule.name, starts_on: rule.starts_on })
   }
 
   if due == outcome.no_rule { return :review(:no_rule) }
   if due == outcome.past_calendar { return :review(:past_calendar) }
-  files = shelf_at(@archive.shelves, @last_shelves[..], number)
-  if due == outcome.held { return :held(files.held[found.position()].holds) }
-  :review(:contradiction(files.contradictory[found.position()].found))
+  (files, at) = (@shelf(number), found.outcome.position())
+  if due == outcome.held { return :held(files.held[at].holds) }
+  :review(:contradiction(files.contradictory[at].found))
 }
 
 // A file whose date a proposed policy would change. It has no date on a side that's none.
@@ -148,7 +207,7 @@ pub fn Schedule.compare(self, policy: [Rule]) -> Comparison fails BadRule {
     }
   }
 
-  proposed = replayed(@archive, @last_shelves, policy)
+  proposed = @under(policy)
   moved = files_where(@archive.size(), file => {
     @outcome(file).date_stamp() != proposed.outcome(file).date_stamp()
   })

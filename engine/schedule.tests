@@ -49,6 +49,59 @@ test "files on many shelves match the plain version" (seed: u64) {
     == moves_between(current, expect_plain(comparison.proposed, proposal, files))
 }
 
+// Changes one thing about one rule, or adds, drops or moves a rule.
+fn amended(edit rng: random.Rng, policy: [Rule]) -> List<Rule> {
+  var rules = copy policy
+  fresh = Rule { ..awkward.policy(edit rng)[0], name: "new" }
+  if rules.is_empty() { return [fresh] }
+  at = rng.below(rules.size)
+  plain_rule = Rule { name: rules[at].name, classes: rules[at].classes, keep: rules[at].keep }
+  match rng.below(12) {
+    0 => rules.insert(at, fresh)
+    1 => rules.remove(at)
+    2 => rules.swap(at, 0)
+    3 => rules[at].name = "renamed"
+    4 => rules[at].classes = fresh.classes
+    5 => rules[at].keep = fresh.keep
+    6 => rules[at].only_if = [:other("sold")]
+    7 => rules[at].is_suspended_by_holds = not rules[at].is_suspended_by_holds
+    8 => rules[at].restarts_on = []
+    9 => rules[at].stops_on = []
+    10 => rules[at].starts_on.extend(rules[at].restarts_on.list())
+    else => rules[at] = plain_rule
+  }
+
+  rules
+}
+
+test "a small amendment, and an amendment of that, match the plain version" (seed: u64) {
+  var rng = random.new(seed)
+  files = awkward.files(edit rng, 150)
+  policy = awkward.policy(edit rng)
+  first = amended(edit rng, policy)
+  second = amended(edit rng, if rng.chance(0.5) { first } else { policy })
+  shelved = small_shelves(edit rng, files)
+  schedule = Schedule.new(shelved, policy)
+  once = schedule.compare(first)
+  twice = once.proposed.compare(second)
+  between = expect_plain(once.proposed, first, files)
+  expect once.moves == moves_between(expect_plain(schedule, policy, files), between)
+  expect twice.moves == moves_between(between, expect_plain(twice.proposed, second, files))
+}
+
+test "a proposal replays only the classes whose rules differ" {
+  closed = [Event { on: date("2020-01-01"), kind: :closed }]
+  var two = Archive.new(["loan", "card"])
+  for class in ["loan", "card", "loan"] { _ = two.add(class, closed) }
+  both = Rule { name: "Both", classes: ["loan", "card"], keep: :years(1) }
+  schedule = Schedule.new(two, [both])
+  proposal = [
+    Rule { ..both, classes: ["card"], keep: :years(2) },
+    Rule { ..both, classes: ["loan"] },
+  ]
+  expect schedule.compare(proposal).proposed.patches[0].covered.words == [0b010]
+}
+
 test "rules and kinds whose numbers don't fit in an outcome still have their reasons" {
   var rng = random.new(1)
   files = awkward.files(edit rng, 100)

@@ -30,6 +30,12 @@ internal spec fn Shelf.has_lane(self, file: Int) -> Bool {
   @blocks.any(block => block.files[..block.file_count].any(each => each == file))
 }
 
+internal inline fn Shelf.blocks_in(self, run: Run) -> [Block] {
+  from self
+
+  @blocks[run.first_block..run.first_block + run.block_count]
+}
+
 // A file that gets a lane. `spans` is the position of its list of them, where list 0 is empty.
 data Clear { file: u16, spans: u32, start: Size, events: Size, group: Size }
 
