@@ -1,5 +1,6 @@
 // The result of replaying an archive under a policy: a date or none for each file, and its reason.
 
+import masks
 import parallel
 import time { Date }
 import ./archive { Archive }
@@ -9,7 +10,7 @@ import ./machine { Machine }
 import ./outcome { Grounds, Outcome, Page, Patch }
 import ./replay
 import ./rules { BadRule, Rule }
-import ./selection { files_where }
+import ./selection { files_where, map_set_bits }
 import ./shelf { Shelf }
 import ./verdict { Disposal, Verdict, Wait }
 
@@ -208,12 +209,30 @@ pub fn Schedule.compare(self, policy: [Rule]) -> Comparison fails BadRule {
   }
 
   proposed = @under(policy)
-  moved = files_where(@archive.size(), file => {
-    @outcome(file).date_stamp() != proposed.outcome(file).date_stamp()
+  moved = parallel.filled_by(@archive.size().ceil_div(64), word => moved_in(self, proposed, word))
+  moves = map_set_bits(moved, Move { file: 0, current: none, proposed: none }, file => {
+    Move { file, current: date_in(@outcome(file)), proposed: date_in(proposed.outcome(file)) }
   })
 
-  moves =
-    parallel.map(moved, file => Move { file, current: @date(file), proposed: proposed.date(file) })
-
   Comparison { proposed, moves }
+}
+
+// A bit for each of 64 files, which is set if its dates differ. The schedules have one base, so
+// only a file that's in a patch can move.
+inline fn moved_in(current: Schedule, proposed: Schedule, word: Size) -> u64 {
+  (number, first) = current.archive.locate(word * 64)
+  var rest = current.patched(number, first / 64) | proposed.patched(number, first / 64)
+  var moved: u64 = 0
+  while rest != 0 {
+    bit = masks.first_set_bit(rest)
+    (before, after) = (current.find(number, first + bit), proposed.find(number, first + bit))
+    moved |= u64(before.outcome.date_stamp() != after.outcome.date_stamp()) << bit
+    rest = masks.clear_first_set_bit(rest)
+  }
+
+  moved
+}
+
+inline fn Schedule.patched(self, number: Size, word: Size) -> u64 {
+  if @patches.get(number) is some(patch) { patch.covered.words[word] } else { 0 }
 }

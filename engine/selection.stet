@@ -1,13 +1,13 @@
-// Picks files out of millions, on all cores.
+// Picks files out of millions, on all cores. A choice is a bit for each file, since a branch on
+// each would often be mispredicted.
 
 import masks
 import parallel
 
-// Returns the numbers below `count` that pass a test, in order. The answers are gathered as bits,
-// since a branch on each would often be mispredicted.
+// Returns the numbers below `count` that pass a test, in order.
 internal inline fn files_where(count: Size, is_wanted: pure fn(Size) -> Bool) -> List<Size> {
-  claim every file in result { file < count and is_wanted(file) }
-  claim every file in 0..count {
+  tested claim every file in result { file < count and is_wanted(file) }
+  tested claim every file in 0..count {
     if is_wanted(file) { result.has(file) }
   }
 
@@ -15,36 +15,35 @@ internal inline fn files_where(count: Size, is_wanted: pure fn(Size) -> Bool) ->
     masks.bitmask_x64(bit => at * 64 + bit < count and is_wanted(at * 64 + bit))
   })
 
-  set_bits(words)
+  map_set_bits(words, Size(0), file => file)
 }
 
-spec fn is_set(words: [u64], position: Int) -> Bool {
-  0 <= position < words.size * 64 and has_bit(words[position / 64], position % 64)
-}
+const words_in_part = 1024
 
-fn set_bits(words: [u64]) -> List<Size> {
-  claim every position: Size { result.has(position) == is_set(words, position) }
-
-  var positions = List<Size>()
-  positions.reserve(words.sum(word => word.count_ones()))
-  for at, word in words {
-    var rest = word
-    spec var next = 0
-    while rest != 0 {
-      invariant 0 <= next <= 64
-      invariant every bit in 0..64 { has_bit(rest, bit) == (bit >= next and has_bit(word, bit)) }
-      invariant every position: Size {
-        positions.has(position) == (position < at * 64 + next and is_set(words, position))
-      }
-
-      decreases rest
-
-      bit = masks.first_set_bit(rest)
-      positions.push(at * 64 + bit)
-      rest = masks.clear_first_set_bit(rest)
-      spec next = bit + 1
-    }
+// Returns an item for the position of each bit that's set, in order. Each is written once, in its
+// place. `blank` should be all zeros, so that no core has to write it first.
+internal inline fn map_set_bits<T: Plain>(
+  words: [u64],
+  blank: T,
+  item: pure fn(Size) -> T,
+) -> List<T> {
+  var bounds: List<Int> = [0]
+  for part in words.chunks(words_in_part) {
+    bounds.push(bounds[bounds.size - 1] + part.sum(word => word.count_ones()))
   }
 
-  positions
+  var items = List.filled(bounds[bounds.size - 1], blank)
+  parallel.parts(edit items, bounds, (number, edit out) => {
+    var next = 0
+    for at, word in words.chunk_up_to(number, words_in_part) {
+      var rest = word
+      while rest != 0 {
+        out[next] = item((number * words_in_part + at) * 64 + masks.first_set_bit(rest))
+        next += 1
+        rest = masks.clear_first_set_bit(rest)
+      }
+    }
+  })
+
+  items
 }
