@@ -3,6 +3,7 @@
 // Time is counted from March 1 of the year -400. That keeps every number positive, and puts each
 // leap day at the end of its year.
 
+import hint
 import time { Date }
 
 // A count of days, which 22 bits can hold for any date.
@@ -31,8 +32,20 @@ internal fn stamp_of(date: Date) -> Stamp {
 }
 
 internal inline fn date_of_stamp(stamp: Stamp) -> Date {
-  months = Int(stamp >> 5) - months_before_year_0
-  Date { year: months / 12, month: months % 12 + 1, day: Int(stamp & 31) + 1 }
+  months = (stamp >> 5) - months_before_year_0
+  (year, month, day) = (Int(months / 12), Int(months % 12) + 1, Int(stamp & 31) + 1)
+
+  // Making a Date tests its day by a jump on the month, which is seldom predicted. This test takes
+  // no such jump, and lets the compiler drop that one for every day but February 29.
+  is_long = (month + month / 8) % 2
+  if day <= 30 + is_long - 2 * Int(month == 2) { return Date { year, month, day } }
+  leap_day(year, month, day)
+}
+
+fn leap_day(year: Int, month: Int, day: Int) -> Date {
+  hint.no_inline()
+
+  Date { year, month, day }
 }
 
 // Takes a day up to the year 10,000. It's counted off in centuries, years and months, in turn.
