@@ -4,7 +4,6 @@ import hint
 import ./calendar
 import ./entry { Entry }
 import ./history { Event }
-import ./standing { Standing }
 import ./texts { Texts }
 import ./vocabulary { UnknownName, Vocabulary }
 
@@ -12,9 +11,9 @@ internal data DraftFile { class: Size, start: Size, size: Size }
 
 internal type Draft {
   internal readonly files: List<DraftFile> = [],
-  internal readonly entries: List<Entry> = [],  // Those from `used` on are spare.
+  internal entries: List<Entry> = [],  // Those from `used` on are spare.
   used: Size = 0,
-  hold_names: Texts = Texts.new(),
+  internal readonly hold_names: Texts = Texts.new(),
 }
 
 internal fn Draft.new() -> Draft { Draft {} }
@@ -59,31 +58,6 @@ fn code_hold(event: Event, edit hold_names: Texts) -> Entry {
 
   (:hold_placed(name) | :hold_released(name)) = event.kind else panic("only holds have no code")
   Entry.of_hold(calendar.stamp_of(event.on), hold_names.push(name), event.kind is :hold_placed(_))
-}
-
-// Rearranges a file's entries, so this can be asked only once for each file.
-internal inline fn Draft.standing(edit self, file: Size, known: Vocabulary) -> Standing {
-  DraftFile { start, size, .. } = @files[file]
-  standing.standing_of(edit @entries[start..start + size], @hold_names, known)
-}
-
-// Of a file's first `count` entries, keeps only the last of each kind, and returns how many that
-// is. `last_seen` is scratch space, with an item for each kind.
-//
-// No machine can tell the difference. Whether its period is running, and from which event, depends
-// only on the last start, the last restart and the last stop, and `only_if` needs just one event.
-internal fn Draft.drop_repeats(edit self, file: Size, count: Size, edit last_seen: [Size]) -> Size {
-  start = @files[file].start
-  edit events = @entries[start..start + count]
-  for at, entry in events { last_seen[entry.code()] = at }
-  var kept = 0
-  for at in 0..count {
-    entry = events[at]
-    events[kept] = entry
-    kept += Int(last_seen[entry.code()] == at)
-  }
-
-  kept
 }
 
 // Keeps the memory, for the next files.

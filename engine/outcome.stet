@@ -17,6 +17,7 @@ internal data Grounds {
   start_kind: u32,  // Its lane code.
   start: Stamp,
   suspended_days: u32 = 0,
+  place: u16 = 0,              // Its outcome's position on the page, if it's listed there.
   is_outlasted: Bool = false,  // Whether a hold was released after the period had ended.
 }
 
@@ -54,6 +55,15 @@ internal inline fn Outcome.grounds(self, listed: [Grounds]) -> Grounds {
 
 // The outcomes are in order of file.
 internal data Page { outcomes: List<Outcome>, grounds: List<Grounds> = [] }
+
+// Puts the grounds in order of file, as that's how callers read them.
+internal fn Page.sort_grounds(edit self) {
+  @grounds.sort_by_int(each => each.place)
+  @grounds.shrink_to_fit()
+  for at, each in @grounds {
+    @outcomes[each.place] = Outcome.listed(@outcomes[each.place].due(), at)
+  }
+}
 
 // New outcomes for some of a shelf's files.
 internal data Patch { covered: Subset, page: Page }

@@ -64,6 +64,8 @@ simd fn replay_runs(
       record(found, places[..each.file_count], edit page)
     }
   }
+
+  page.sort_grounds()
 }
 
 inline fn record(found: Findings, places: [u16], edit page: Page) {
@@ -90,6 +92,7 @@ inline fn record(found: Findings, places: [u16], edit page: Page) {
     k = masks.first_set_bit(rest)
     page.outcomes[places[k]] = Outcome.listed(found.due[k], page.grounds.size)
     page.grounds.push(Grounds {
+      place: places[k],
       rule: found.rule[k],
       start_kind: found.start_kind[k],
       start: found.start[k],

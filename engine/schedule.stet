@@ -138,7 +138,7 @@ pub fn Schedule.eligible(self, on: Date) -> List<Size> {
 }
 
 // What may be done with a file. It prints as the reason.
-pub fn Schedule.verdict(self, file: Size) -> Verdict {
+pub inline fn Schedule.verdict(self, file: Size) -> Verdict {
   require file < @archive.size()
   tested claim if result is :dispose(_) { @archive.has_lane(file) }
 
@@ -172,7 +172,11 @@ inline fn Schedule.verdict_without_date(self, number: Size, found: Found) -> Ver
   if due == outcome.no_rule { return :review(:no_rule) }
   if due == outcome.past_calendar { return :review(:past_calendar) }
   (files, at) = (@shelf(number), found.outcome.position())
-  if due == outcome.held { return :held(files.held[at].holds) }
+  if due == outcome.held {
+    files.prefetch_holds_after(at)
+    return :held(files.held[at].holds)
+  }
+
   :review(:contradiction(files.contradictory[at].found))
 }
 

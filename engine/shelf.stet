@@ -10,7 +10,8 @@ import ./draft { Draft }
 import ./entry { Entry }
 import ./event_store { EventStore }
 import ./history { Contradiction, Hold }
-import ./standing { Span }
+import ./standing { Reader, Span }
+import ./texts { Texts }
 import ./vocabulary { Vocabulary }
 
 internal data Held { file: u16, holds: List<Hold> }
@@ -36,53 +37,86 @@ internal inline fn Shelf.blocks_in(self, run: Run) -> [Block] {
   @blocks[run.first_block..run.first_block + run.block_count]
 }
 
-// A file that gets a lane. `spans` is the position of its list of them, where list 0 is empty.
-data Clear { file: u16, spans: u32, start: Size, events: Size, group: Size }
+// Callers mostly go through the files in order, so this fetches what the next two in `held` will
+// need.
+internal fn Shelf.prefetch_holds_after(self, at: Size) {
+  if @held.get(at + 2) is some(later) { later.holds.prefetch(0) }
+  if @held.get(at + 1) is some(next) {
+    for hold in next.holds { hold.name.bytes.prefetch(0) }
+  }
+}
 
-// A shorter history has too few repeats to be worth a search.
-const long_history = 16
+// A file that gets a lane, with its parts of the draft's entries and of the reader's spans.
+data Clear { file: u16, span_count: u32, first_span: Size, start: Size, size: Size, group: Size }
 
 // Packs a draft's files, and leaves it empty.
 internal fn Shelf.pack(edit files: Draft, known: Vocabulary) -> Shelf {
-  var shelf = Shelf { size: files.files.size }, clear = List<Clear>()
-  var span_lists: List<List<Span>> = [[]], longest = 0
-  var last_seen = List.filled(known.kinds.size, Size(0))
+  var shelf = Shelf { size: files.files.size }, reader = Reader.new(known, files.hold_names)
+  var clear = List<Clear>(), last_seen = List.filled(known.kinds.size, Size(0))
+  var longest = 0, event_count = 0
   clear.reserve(shelf.size)
-  for position in 0..shelf.size {
-    file = u16(position)
-    match take files.standing(file, known) {
-      :clear(all_events, spans) => {
-        events = if all_events > long_history {
-          files.drop_repeats(file, all_events, edit last_seen)
-        } else {
-          all_events
-        }
+  for position, drafted in files.files {
+    (file, start) = (u16(position), drafted.start)
+    edit entries = files.entries[start..start + drafted.size]
+    match take reader.standing_of(edit entries) {
+      :clear(events, spans) => {
+        size = drop_repeats(edit entries[..events], edit last_seen)
 
         // Files with spans are kept apart, so that the other blocks have no rows for them.
-        group = files.files[file].class * 2 + Int(not spans.is_empty())
-        list = if spans.is_empty() { 0 } else { span_lists.size }
-        if list != 0 { span_lists.push(spans) }
-        clear.push(Clear { file, spans: u32(list), start: files.files[file].start, events, group })
-        longest = max(longest, events)
+        group = drafted.class * 2 + Int(spans > 0)
+        first_span = reader.spans.size - spans
+        clear.push(Clear { file, span_count: u32(spans), first_span, start, size, group })
+        longest = max(longest, size)
+        event_count += size
       }
-      :held(holds) => shelf.held.push(Held { file, holds })
+      :held(placings) => shelf.add_held(file, placings, files.hold_names)
       :contradictory(found) => shelf.contradictory.push(Contradictory { file, found })
     }
   }
 
-  clear.sort_by_int(each => each.group * (longest + 1) + longest - each.events)
-  shelf.events = EventStore.new(clear.sum(each => each.events))
+  clear.sort_by_int(each => each.group * (longest + 1) + longest - each.size)
+  shelf.events = EventStore.new(event_count)
   for group in clear.chunks_by(each => each.group) {
-    shelf.add_run(group, files.entries, span_lists)
+    shelf.add_run(group, files.entries, reader.spans)
   }
 
   shelf.blocks.shrink_to_fit()
   shelf.span_rows.shrink_to_fit()
+  shelf.held.shrink_to_fit()
   files.clear()
   shelf
 }
 
-fn Shelf.add_run(edit self, group: [Clear], entries: [Entry], span_lists: [List<Span>]) {
+// A shorter history has too few repeats to be worth a search.
+const long_history = 16
+
+// Keeps only the last entry of each kind in a long history, and returns how many entries are left.
+// `last_seen` is scratch space, with an item for each kind.
+//
+// No machine can tell the difference. Whether its period is running, and from which event, depends
+// only on the last start, the last restart and the last stop, and `only_if` needs just one event.
+inline fn drop_repeats(edit entries: [Entry], edit last_seen: [Size]) -> Size {
+  if entries.size <= long_history { return entries.size }
+  for at, entry in entries { last_seen[entry.code()] = at }
+  var kept = 0
+  for at in 0..entries.size {
+    entry = entries[at]
+    entries[kept] = entry
+    kept += Int(last_seen[entry.code()] == at)
+  }
+
+  kept
+}
+
+fn Shelf.add_held(edit self, file: u16, placings: [Entry], names: Texts) {
+  holds = placings.map(entry => {
+    Hold { name: names.at(entry.code()), since: calendar.date_of_stamp(entry.stamp()) }
+  })
+
+  @held.push(Held { file, holds })
+}
+
+fn Shelf.add_run(edit self, group: [Clear], entries: [Entry], all_spans: [Span]) {
   @runs.push(Run {
     class: group[0].group / 2,
     first_block: @blocks.size,
@@ -96,11 +130,11 @@ fn Shelf.add_run(edit self, group: [Clear], entries: [Entry], span_lists: [List<
     var starts: [Size; lanes] = [0; lanes]
     var sizes: [Size; lanes] = [0; lanes]
     for lane, member in members {
-      (positions[lane], starts[lane], sizes[lane]) = (member.file, member.start, member.events)
+      (positions[lane], starts[lane], sizes[lane]) = (member.file, member.start, member.size)
     }
 
     events = @events.add(entries, starts, sizes)
-    span_rows = if members[0].spans == 0 { 0 } else { @add_spans(members, span_lists) }
+    span_rows = if members[0].span_count == 0 { 0 } else { @add_spans(members, all_spans) }
     @blocks.push(Block {
       files: positions,
       file_count: u8(members.size),
@@ -111,10 +145,10 @@ fn Shelf.add_run(edit self, group: [Clear], entries: [Entry], span_lists: [List<
 }
 
 // Returns how many rows they took.
-fn Shelf.add_spans(edit self, members: [Clear], span_lists: [List<Span>]) -> Size {
+fn Shelf.add_spans(edit self, members: [Clear], all_spans: [Span]) -> Size {
   first = @span_rows.size
   for lane, member in members {
-    spans = span_lists[member.spans]
+    spans = all_spans[member.first_span..member.first_span + member.span_count]
     @span_rows.grow_to(first + spans.size, SpanRow {})
     for at, span in spans {
       edit row = @span_rows[first + at]

@@ -4,32 +4,50 @@
 import hint
 import ./calendar { Stamp }
 import ./entry { Entry }
-import ./history { Conflict, Contradiction, Event, Hold, Kind }
+import ./history { Conflict, Contradiction, Event, Kind }
 import ./texts { Texts }
 import ./vocabulary { Vocabulary, built_in }
 
 // A run of days under at least one hold, including both ends.
 internal data Span { first: Stamp, last: Stamp }
 
-// A clear file has its number of events apart from holds, and its spans. Those are in order, and no
-// two share a day.
-internal type Standing = contradictory(Contradiction) | held(List<Hold>) | clear(Size, List<Span>)
+// A clear file has its number of events apart from holds, and how many spans it added to the
+// reader's. A held one has the entries that placed its open holds.
+internal type Standing = contradictory(Contradiction) | held(List<Entry>) | clear(Size, Size)
+
+// Reads the histories in one draft, with no allocation for each.
+internal type Reader {
+  known: read Vocabulary,
+  hold_names: read Texts,
+  matters: List<Size>,         // For each of `hold_names`, a number that equal names share.
+  is_open: List<Bool>,         // For each matter. They're all false between files.
+  placings: List<Entry> = [],  // The current file's.
+  // Those of the clear files so far. One file's are in order, and no two of them share a day.
+  internal readonly spans: List<Span> = [],
+}
+
+internal fn Reader.new(known: Vocabulary, hold_names: Texts) -> Reader {
+  from known, hold_names
+
+  var numbers = Map<Str, Size>()
+  matters = List.filled_by(hold_names.size(), at => {
+    next = numbers.size
+    Size(numbers.get_or_insert(hold_names.at(at), next))
+  })
+
+  Reader { known, hold_names, matters, is_open: List.filled(numbers.size, false) }
+}
 
 // Returns the first contradiction, or else the open holds, oldest first, or else the days on hold.
 // A clear file's events are left at the front in order of date, without the holds.
-internal inline fn standing_of(
-  edit entries: [Entry],
-  hold_names: Texts,
-  known: Vocabulary,
-) -> Standing {
+internal inline fn Reader.standing_of(edit self, edit entries: [Entry]) -> Standing {
   var glance = glance_at(entries)
   if not glance.is_in_order {
     sort_by_date(edit entries)
     glance = glance_at(entries)
   }
 
-  if glance.is_simple { return :clear(entries.size, []) }
-  read_closely(edit entries, hold_names, known)
+  if glance.is_simple { :clear(entries.size, 0) } else { @read_closely(edit entries) }
 }
 
 // A simple history has no holds and no contradiction.
@@ -63,10 +81,10 @@ fn sort_by_date(edit entries: [Entry]) {
   }
 }
 
-fn read_closely(edit entries: [Entry], hold_names: Texts, known: Vocabulary) -> Standing {
+fn Reader.read_closely(edit self, edit entries: [Entry]) -> Standing {
   hint.no_inline()
 
-  var life = Life.unused, holds = Holds {}, kept = 0
+  var life = Life.unused, holds = Holds { first_span: @spans.size }, kept = 0
   for at in 0..entries.size {
     entry = entries[at]
     conflict = if not entry.is_hold() {
@@ -74,30 +92,65 @@ fn read_closely(edit entries: [Entry], hold_names: Texts, known: Vocabulary) -> 
       kept += 1
       advance(edit life, built_in[min(entry.code(), other_use)])
     } else if entry.is_placing() {
-      holds.place(hold_names.at(entry.code()), entry.stamp())
+      @place(entry, edit holds)
     } else {
-      holds.release(hold_names.at(entry.code()), entry.stamp())
+      @release(entry, edit holds)
     }
 
     if conflict is some(found) {
-      event = event_of(entry, hold_names, known)
-      return :contradictory(Contradiction { event, conflict: found })
+      _ = @set_aside(holds)
+      return :contradictory(Contradiction { event: @event_of(entry), conflict: found })
     }
   }
 
-  if holds.open.is_empty() { return :clear(kept, take holds.spans) }
-  var open = holds.open.map((name, since) => Hold { name, since: calendar.date_of_stamp(since) })
-  open.sort_by(hold => (hold.since, hold.name[..]))
-  :held(open)
+  if holds.open > 0 { return :held(@set_aside(holds)) }
+  @placings.clear()
+  :clear(kept, @spans.size - holds.first_span)
 }
 
-fn event_of(entry: Entry, hold_names: Texts, known: Vocabulary) -> Event {
+// While a hold is open, the last span has yet to be given its end.
+data Holds { first_span: Size, open: Size = 0 }
+
+inline fn Reader.place(edit self, entry: Entry, edit holds: Holds) -> Conflict? {
+  if replace(edit @is_open[@matters[entry.code()]], true) { return :already_held }
+  on = entry.stamp()
+  is_in_span =
+    holds.open > 0 or (@spans[holds.first_span..].last() is some(span) and span.last == on)
+  if not is_in_span { @spans.push(Span { first: on, last: on }) }
+  @placings.push(entry)
+  holds.open += 1
+  none
+}
+
+inline fn Reader.release(edit self, entry: Entry, edit holds: Holds) -> Conflict? {
+  if not replace(edit @is_open[@matters[entry.code()]], false) { return :not_held }
+  @spans[@spans.size - 1].last = entry.stamp()
+  holds.open -= 1
+  none
+}
+
+// Forgets the current file, and returns the placings of its open holds, oldest first.
+fn Reader.set_aside(edit self, holds: Holds) -> List<Entry> {
+  var open = List<Entry>()
+  while @placings.pop() is some(entry) {
+    if replace(edit @is_open[@matters[entry.code()]], false) { open.push(entry) }
+  }
+
+  @spans.truncate(holds.first_span)
+  open.sort_with((a, b) => {
+    (a.stamp(), @hold_names.at(a.code())) < (b.stamp(), @hold_names.at(b.code()))
+  })
+
+  open
+}
+
+fn Reader.event_of(self, entry: Entry) -> Event {
   kind: Kind = if not entry.is_hold() {
-    known.kinds[entry.code()]
+    @known.kinds[entry.code()]
   } else if entry.is_placing() {
-    :hold_placed(hold_names.at(entry.code()))
+    :hold_placed(@hold_names.at(entry.code()))
   } else {
-    :hold_released(hold_names.at(entry.code()))
+    :hold_released(@hold_names.at(entry.code()))
   }
 
   Event { on: calendar.date_of_stamp(entry.stamp()), kind }
@@ -133,21 +186,4 @@ fn life_step(code: Size) -> u32 {
   }
 
   word
-}
-
-// While a hold is open, the last span has yet to be given its end.
-type Holds { open: Map<Text, Stamp> = Map(), spans: List<Span> = [] }
-
-fn Holds.place(edit self, name: Str, on: Stamp) -> Conflict? {
-  if @open.has(name) { return :already_held }
-  is_in_span = not @open.is_empty() or (@spans.last() is some(span) and span.last == on)
-  if not is_in_span { @spans.push(Span { first: on, last: on }) }
-  @open[name] = on
-  none
-}
-
-fn Holds.release(edit self, name: Str, on: Stamp) -> Conflict? {
-  if @open.swap_remove(name) is none { return :not_held }
-  @spans[@spans.size - 1].last = on
-  none
 }

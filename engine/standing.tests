@@ -1,17 +1,40 @@
 import ../tests/dates { date, event }
 import ./draft { Draft }
-import ./history { Event }
+import ./history { Event, Hold }
 
 fn span(first: Str, last: Str) -> Span {
   Span { first: calendar.stamp_of(date(first)), last: calendar.stamp_of(date(last)) }
 }
 
-fn standing_in(events: [Event]) -> Standing {
+// A standing, with its holds and spans looked up.
+type Reading = contradictory(Contradiction) | held(List<Hold>) | clear(List<Span>)
+
+// Reads some histories with one reader.
+fn readings(histories: [List<Event>]) -> List<Reading> {
   known = Vocabulary.new(["loan"], ["repaid"])
-  var files = Draft.new()
-  files.add(known, "loan", events) catch _ { panic("the names are known") }
-  files.standing(0, known)
+  var files = Draft.new(), found = List<Reading>()
+  for events in histories {
+    files.add(known, "loan", events) catch _ { panic("the names are known") }
+  }
+
+  var reader = Reader.new(known, files.hold_names)
+  for file in files.files {
+    found.push(match reader.standing_of(edit files.entries[file.start..file.start + file.size]) {
+      :contradictory(first) => :contradictory(first)
+      :held(placings) => :held(placings.map(entry => {
+        Hold {
+          name: files.hold_names.at(entry.code()),
+          since: calendar.date_of_stamp(entry.stamp()),
+        }
+      }))
+      :clear(_, spans) => :clear(copy reader.spans.last_items(spans))
+    })
+  }
+
+  found
 }
+
+fn standing_in(events: [Event]) -> Reading { readings([copy events])[0] }
 
 // The conflict in these events, if they all happen on one day.
 fn conflict_in(kinds: [Kind]) -> Conflict? {
@@ -68,5 +91,23 @@ test "holds that share a day make one span" {
   ]
 
   spans = [span("2020-01-01", "2020-01-25"), span("2020-06-01", "2020-06-01")]
-  expect standing_in(events) == :clear(0, copy spans[..])
+  expect standing_in(events) == :clear(copy spans[..])
+}
+
+test "a hold that's placed again dates from then" {
+  events = [
+    event("2020-01-01", :hold_placed("tax")),
+    event("2020-02-01", :hold_released("tax")),
+    event("2020-03-01", :hold_placed("tax")),
+  ]
+
+  expect standing_in(events) == :held([Hold { name: "tax", since: date("2020-03-01") }])
+}
+
+test "one file's holds and spans don't reach the next" {
+  (placed, released) =
+    (event("2020-01-01", :hold_placed("a")), event("2020-01-01", :hold_released("a")))
+  histories: List<List<Event>> = [[placed], [released], [placed, placed], [placed, released]]
+  (first, second) = (histories[each(0..4)], histories[each(0..4)])
+  expect readings([first, second])[1] == standing_in(second)
 }
