@@ -21,10 +21,12 @@ fn add_files(count: Int, edit times: Times) -> Archive {
   var rng = random.new(1), archive = large_bank.empty_archive(), adding = 0s, events = 0
   while archive.size() < count {
     batch = List.filled_by(min(batch_size, count - archive.size()), _ => large_bank.file(edit rng))
-    events += batch.sum(file => file.events.size)
     start = Clock.monotonic()
     for file in batch { _ = archive.add(file.class, file.events) }
     adding += Clock.monotonic() - start
+
+    // This is the batch's last use, so it comes after the clock, or freeing it would be timed.
+    events += batch.sum(file => file.events.size)
   }
 
   times.report("add", adding, events, "events")
