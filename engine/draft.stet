@@ -46,9 +46,12 @@ inline fn code_events(events: [Event], known: Vocabulary, edit out: [Entry], edi
 
   for at, event in events {
     stamp = calendar.stamp_of(event.on)
-    out[at] = match known.kind_code(event.kind) {
-      some(code) => Entry.of(stamp, code)
-      none => code_hold(event, edit hold_names)
+    out[at] = if event.kind is :other(name) {
+      Entry.of(stamp, known.other_code(name))
+    } else if event.kind is :hold_placed(_) | :hold_released(_) {
+      code_hold(event, edit hold_names)
+    } else {
+      Entry.of(stamp, vocabulary.built_in_code(event.kind))
     }
   }
 }

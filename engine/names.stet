@@ -1,49 +1,84 @@
 // Numbers a fixed list of names, and looks them up several times faster than a Map does.
 //
-// A name of ordinary length is read as four words, with no loop and no branch on its size. Those
-// pick one slot and are compared with what's there. Any name that misses is looked up in a Map, so
-// the slots affect only the speed.
+// A name is read as four words, with no loop and no branch on its size. Those pick one slot and are
+// compared with what's there. Any name that misses is looked up in a Map, so the slots affect only
+// the speed.
 
 import hint
 
 internal type Names {
   numbers: Map<Text, Size>,
+  listed: List<Text>,   // For each number.
   prints: List<Print>,  // For each number.
   slots: List<u32>,     // Each holds a number.
+  hash: Hash,
 }
 
-// A name's size and overlapping words that cover all its bytes, so equal prints mean equal names.
-data Print { size: Size = 0, ends: u64 = 0, first: u64 = 0, second: u64 = 0, third: u64 = 0 }
+// A name's size and some of its words, which overlap. They cover every byte of most names.
+data Print { size: Size = 0, ends: u64 = 0, first: u64 = 0, middle: u64 = 0, last: u64 = 0 }
 
-// With this many, few names share a slot.
-const slots_for_each_name = 32
+const shortest_printed = 4
+const longest_covered = 24
+
+data Hash { multiplier: u64, shift: Int where 1 <= it <= 63 }
+
+// With this many slots, and the best of this many hashes, few names share a slot.
+const slots_for_each_name = 16
+const hashes_tried = 8
 
 // Names are numbered from 0 in the order that they first appear.
 internal fn Names.new(names: [Text]) -> Names {
-  var numbers = Map<Text, Size>(), prints = List<Print>()
-  var slots = List.filled(names.size * slots_for_each_name + 1, u32(0))
+  var numbers = Map<Text, Size>()
   for name in names {
-    if numbers.has(name) { continue }
-    numbers[name] = prints.size
-    print = if has_print(name) { print_of(name) } else { Print {} }
-    if u32.of(prints.size) is some(number) { slots[slot_of(print, slots.size)] = number }
-    prints.push(print)
+    if not numbers.has(name) { numbers[name] = numbers.size }
   }
 
-  Names { numbers, prints, slots }
+  listed = numbers.keys()
+  prints = listed.map(name => if name.size >= shortest_printed { print_of(name) } else { Print {} })
+  bits = (listed.size * slots_for_each_name + 1).bit_width()
+  hash = best_hash(prints, bits)
+  var slots = List.filled(1 << bits, u32(0))
+  for number, print in prints {
+    if u32.of(number) is some(short) { slots[hash.slot_of(print)] = short }
+  }
+
+  Names { numbers, listed, prints, slots, hash }
 }
+
+fn best_hash(prints: [Print], bits: Int) -> Hash {
+  var hash = Hash { multiplier: golden_ratio, shift: 64 - bits }, best = hash, most_used = 0
+  for _ in 0..hashes_tried {
+    var is_used = List.filled(1 << bits, false)
+    used = prints.count(print => not replace(edit is_used[hash.slot_of(print)], true))
+    if used == prints.size { return hash }
+    if used > most_used { (best, most_used) = (hash, used) }
+    hash.multiplier = hash.multiplier *% golden_ratio
+  }
+
+  best
+}
+
+const golden_ratio: u64 = 0x9e37_79b9_7f4a_7c15
 
 internal fn Names.size(self) -> Size { @numbers.size }
 
 internal inline fn Names.number(self, name: Str) -> Size? {
-  if has_print(name) {
+  if name.size >= shortest_printed {
     print = print_of(name)
-    number = @slots[slot_of(print, @slots.size)]
-    if @prints.get(number) is some(known) and is_same(known, print) { return number }
+    number = @slots[@hash.slot_of(print)]
+    if @prints.get(number) is some(known) and is_same(known, print) {
+      if name.size <= longest_covered or @is_listed_as(number, name) { return number }
+    }
   }
 
   hint.cold_path()
   @number_in_map(name)
+}
+
+fn Names.is_listed_as(self, number: Size, name: Str) -> Bool {
+  hint.no_inline()
+
+  @listed[number] == name
 }
 
 fn Names.number_in_map(self, name: Str) -> Size? {
@@ -52,31 +87,29 @@ fn Names.number_in_map(self, name: Str) -> Size? {
   @numbers.get(name)
 }
 
-inline fn has_print(name: [u8]) -> Bool { 4 <= name.size <= 32 }
-
 const blank = [u8(0); 8]
 
 inline fn print_of(name: [u8]) -> Print {
-  require has_print(name)
+  require name.size >= shortest_printed
 
   // The two ends are the whole of a name that's too short for a word.
-  middle: [u8] = if name.size >= 8 { name } else { blank }
-  last = middle.size - 8
+  long: [u8] = if name.size >= 8 { name } else { blank }
+  last = long.size - 8
   Print {
     size: name.size,
     ends: u64(name.load_le32(0)) | (u64(name.load_le32(name.size - 4)) << 32),
-    first: middle.load_le64(min(4, last)),
-    second: middle.load_le64(min(12, last)),
-    third: middle.load_le64(min(20, last)),
+    first: long.load_le64(0),
+    middle: long.load_le64(last >> 1),
+    last: long.load_le64(last),
   }
 }
 
 inline fn is_same(a: Print, b: Print) -> Bool {
-  words = (a.ends ^ b.ends) | (a.first ^ b.first) | (a.second ^ b.second) | (a.third ^ b.third)
+  words = (a.ends ^ b.ends) | (a.first ^ b.first) | (a.middle ^ b.middle) | (a.last ^ b.last)
   words == 0 and a.size == b.size
 }
 
-inline fn slot_of(print: Print, slot_count: Size) -> Int {
-  mixed = print.ends +% print.first.rotate_left(21) +% (print.second +% print.third).rotate_left(42)
-  Int((mixed *% 0x9e37_79b9_7f4a_7c15).mul_high(u64(slot_count)))
+inline fn Hash.slot_of(self, print: Print) -> Int {
+  mixed = print.ends +% print.first +% print.last +% print.middle.rotate_left(29)
+  Int((mixed *% @multiplier) >> @shift)
 }

@@ -7,7 +7,7 @@ test "a name has the number of its first appearance, and any other has none" (
   for name in listed + [other] { expect names.number(name) == distinct.find(name) }
 }
 
-test "names of any size that differ in one byte have different prints and numbers" {
+test "names of any size that differ in one byte have different numbers" {
   for size in 0..40 {
     plain = "a".repeat(size)
     variants = List.filled_by(size, at => "{plain[..at]}b{plain[at + 1..]}")
@@ -16,7 +16,9 @@ test "names of any size that differ in one byte have different prints and number
     expect together.number(plain) is none
     for at, variant in variants {
       expect alone.number(variant) is none and together.number(variant) == at
-      expect not has_print(plain) or not is_same(print_of(plain), print_of(variant))
+      if shortest_printed <= size <= longest_covered {
+        expect not is_same(print_of(plain), print_of(variant))
+      }
     }
   }
 }

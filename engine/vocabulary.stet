@@ -33,14 +33,20 @@ internal inline fn Vocabulary.class_code(self, name: Str) -> Size fails UnknownN
   @classes.number(name) else fail UnknownName.class(name)
 }
 
+internal inline fn Vocabulary.other_code(self, name: Str) -> Size fails UnknownName {
+  built_in.size + (@others.number(name) else fail UnknownName.event(name))
+}
+
+// This is a sum, since a `match` would be a jump that's seldom predicted.
+internal inline fn built_in_code(kind: Kind) -> Size {
+  Int(kind is :closed) + 2 * Int(kind is :reopened) + 3 * Int(kind is :complaint)
+}
+
 // Returns none for the placing or the release of a hold.
-internal inline fn Vocabulary.kind_code(self, kind: Kind) -> u32? fails UnknownName {
+internal fn Vocabulary.kind_code(self, kind: Kind) -> u32? fails UnknownName {
   match kind {
-    :opened => 0
-    :closed => 1
-    :reopened => 2
-    :complaint => 3
-    :other(name) => u32(built_in.size + (@others.number(name) else fail UnknownName.event(name)))
+    :opened | :closed | :reopened | :complaint => u32(built_in_code(kind))
+    :other(name) => u32(@other_code(name))
     :hold_placed(_) | :hold_released(_) => none
   }
 }
