@@ -13,6 +13,8 @@ import ./vocabulary { UnknownName, Vocabulary }
 // A shelf's files fill whole words of a mask, and their positions on it fit in a u16.
 internal type ShelfBits = Int where 6 <= it <= 16
 
+// Larger shelves fall out of a core's cache, and smaller ones leave more lanes empty.
+const usual_shelf_bits = 15
 const drafts_packed_together = 4
 
 pub type Archive {
@@ -26,7 +28,7 @@ pub type Archive {
 
 // Takes every class that a file or a rule may have, and every name that `:other` may have.
 pub fn Archive.new(classes: [Text], other_events: [Text] = []) -> Archive {
-  Archive.with_shelves(Vocabulary.new(classes, other_events), 16)
+  Archive.with_shelves(Vocabulary.new(classes, other_events), usual_shelf_bits)
 }
 
 internal fn Archive.with_shelves(take known: Vocabulary, shelf_bits: ShelfBits) -> Archive {

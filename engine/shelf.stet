@@ -125,7 +125,15 @@ fn Shelf.add_run(edit self, group: [Clear], entries: [Entry], all_spans: [Span])
     first_span_row: @span_rows.size,
   })
 
-  for members in group.chunks(lanes) {
+  for first in 0..group.size by lanes {
+    members = group[first..].first_items(lanes)
+
+    // A block's histories are scattered over the draft, so the next block's are fetched meanwhile.
+    for member in group[first + members.size..].first_items(lanes) {
+      entries.prefetch(member.start)
+      entries.prefetch(member.start + member.size - 1)
+    }
+
     var positions = [u16(0); lanes]
     var starts: [Size; lanes] = [0; lanes]
     var sizes: [Size; lanes] = [0; lanes]

@@ -55,15 +55,15 @@ data Glance { is_in_order: Bool, is_simple: Bool }
 
 // This is all that most files need, and it takes no branch on an event.
 inline fn glance_at(entries: [Entry]) -> Glance {
-  var previous: Stamp = 0, steps_back = 0, holds = 0, life: u32 = 0
+  var previous = 0, gaps = 0, all = Entry { bits: 0 }, life: u32 = 0
   for entry in entries {
-    steps_back |= Int(entry.stamp() < previous)
-    holds |= Int(entry.is_hold())
+    gaps |= Int(entry.stamp()) - previous  // This stays negative once any gap is.
+    all.bits |= entry.bits
     life = (life_steps[min(entry.code(), other_use)] >> life) & spoiled
     previous = entry.stamp()
   }
 
-  Glance { is_in_order: steps_back == 0, is_simple: holds == 0 and life != spoiled }
+  Glance { is_in_order: gaps >= 0, is_simple: not all.is_hold() and life != spoiled }
 }
 
 // The events of one day stay as they were listed.
