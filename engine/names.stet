@@ -26,6 +26,9 @@ data Hash { multiplier: u64, shift: Int where 1 <= it <= 63 }
 const slots_for_each_name = 16
 const hashes_tried = 8
 
+// More slots than this wouldn't stay in a cache, and so would be no faster than the Map.
+const most_slot_bits = 18
+
 // Names are numbered from 0 in the order that they first appear.
 internal fn Names.new(names: [Text]) -> Names {
   var numbers = Map<Text, Size>()
@@ -35,7 +38,7 @@ internal fn Names.new(names: [Text]) -> Names {
 
   listed = numbers.keys()
   prints = listed.map(name => if name.size >= shortest_printed { print_of(name) } else { Print {} })
-  bits = (listed.size * slots_for_each_name + 1).bit_width()
+  bits = min((listed.size * slots_for_each_name + 1).bit_width(), most_slot_bits)
   hash = best_hash(prints, bits)
   var slots = List.filled(1 << bits, u32(0))
   for number, print in prints {
