@@ -6,6 +6,7 @@ import retention { Archive, Event, Move, Rule, Schedule }
 import time { Date }
 import ../tests/awkward { File }
 import ../tests/bank
+import ../tests/large_bank
 import ../tests/plain
 import ../tests/plain_words
 
@@ -16,22 +17,29 @@ const today = Date { year: 2027, month: 1, day: 9 }
 // `next` gives the archive's files again, in order.
 fn check(archive: Archive, policy: [Rule], proposal: [Rule], next: fn() -> File) {
   schedule = Schedule.new(archive, policy)
+  comparison = schedule.compare(proposal)
   var eligible = List<Size>(), moves = List<Move>()
   for number in 0..archive.size() {
     file = next()
-    (found, expected) = (schedule.verdict(number), plain.verdict(policy, file.class, file.events))
-    reason = plain_words.reason(expected)
-    if found != expected or "{found}" != reason or schedule.date(number) != expected.date() {
-      fail Mismatch { file: number, found: "{found}", expected: reason }
-    }
-
-    (current, proposed) = (expected.date(), plain.verdict(proposal, file.class, file.events).date())
+    current = check_file(schedule, policy, number, file)
+    proposed = check_file(comparison.proposed, proposal, number, file)
     if current is some(day) and day <= today { eligible.push(number) }
     if current != proposed { moves.push(Move { file: number, current, proposed }) }
   }
 
   if schedule.eligible(today) != eligible { panic("the wrong files are eligible") }
-  if schedule.compare(proposal).moves != moves { panic("the wrong files move") }
+  if comparison.moves != moves { panic("the wrong files move") }
+}
+
+// Returns the plain version's date.
+fn check_file(schedule: Schedule, policy: [Rule], number: Size, file: File) -> Date? {
+  (found, expected) = (schedule.verdict(number), plain.verdict(policy, file.class, file.events))
+  reason = plain_words.reason(expected)
+  if found != expected or "{found}" != reason or schedule.date(number) != expected.date() {
+    fail Mismatch { file: number, found: "{found}", expected: reason }
+  }
+
+  expected.date()
 }
 
 fn check_bank() {
@@ -43,6 +51,22 @@ fn check_bank() {
 
   rng = random.new(1)
   check(archive, bank.policy, bank.proposal, () => bank.file(edit rng))
+}
+
+// This has many classes and long histories, and proposals that leave most classes alone.
+fn check_large_bank() {
+  var rng = random.new(3), archive = large_bank.empty_archive()
+  files = List.filled_by(200_000, _ => large_bank.file(edit rng))
+  for file in files { _ = archive.add(file.class, file.events) }
+  policy = large_bank.policy()
+  proposals = large_bank.proposals(policy)
+  for proposal in [proposals[1], proposals[3], proposals[9]] {
+    var at = 0
+    check(archive, policy, proposal, () => {
+      at += 1
+      files[at - 1]
+    })
+  }
 }
 
 fn check_awkward_files() {
@@ -89,6 +113,7 @@ fn check_long_history() {
 
 fn main() {
   check_bank()
+  check_large_bank()
   check_awkward_files()
   check_every_day()
   check_long_history()
