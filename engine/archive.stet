@@ -3,7 +3,6 @@
 // Adding a file only checks its names and codes its events, in a draft. Once a few drafts are full,
 // each is packed into a shelf on a core of its own.
 
-import hint
 import parallel
 import ./draft { Draft }
 import ./history { Event, Kind }
@@ -77,7 +76,6 @@ pub fn Archive.add(edit self, class: Str, events: [Event]) -> Size fails Unknown
 fn Archive.pack_drafts(edit self) {
   claim @count == old @count
 
-  hint.no_inline()
   one_each = List.filled_by(@drafts.size + 1, bound => bound)
   @shelves.append(parallel.map_parts(edit @drafts, one_each, (_, edit part) => {
     Shelf.pack(edit part[0], @known)

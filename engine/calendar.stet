@@ -3,7 +3,6 @@
 // Time is counted from March 1 of the year -400. That keeps every number positive, and puts each
 // leap day at the end of its year.
 
-import hint
 import time { Date }
 
 // A count of days, which 22 bits can hold for any date.
@@ -39,13 +38,7 @@ internal inline fn date_of_stamp(stamp: Stamp) -> Date {
   // no such jump, and lets the compiler drop that one for every day but February 29.
   is_long = (month + month / 8) % 2
   if day <= 30 + is_long - 2 * Int(month == 2) { return Date { year, month, day } }
-  leap_day(year, month, day)
-}
-
-fn leap_day(year: Int, month: Int, day: Int) -> Date {
-  hint.no_inline()
-
-  Date { year, month, day }
+  Date.of(year, month, day) else panic("a stamp is a valid date")
 }
 
 // Takes a day up to the year 10,000. It's counted off in centuries, years and months, in turn.

@@ -1,6 +1,5 @@
 // Files whose names have been checked and whose events have been coded, and nothing more.
 
-import hint
 import ./calendar
 import ./entry { Entry }
 import ./history { Event }
@@ -23,7 +22,7 @@ internal inline fn Draft.add(edit self, known: Vocabulary, class_name: Str, even
     fails UnknownName {
   class = known.class_code(class_name)
   end = @used + events.size
-  if end > @entries.size { @make_room(end) }
+  if end > @entries.size { @entries.grow_to(end + min(end, 4096), Entry { bits: 0 }) }
   names_before = @hold_names.size()
   code_events(events, known, edit @entries[@used..end], edit @hold_names) catch e {
     @hold_names.truncate(names_before)
@@ -32,12 +31,6 @@ internal inline fn Draft.add(edit self, known: Vocabulary, class_name: Str, even
 
   @files.push(DraftFile { class, start: @used, size: events.size })
   @used = end
-}
-
-fn Draft.make_room(edit self, size: Size) {
-  hint.no_inline()
-
-  @entries.grow_to(size + min(size, 4096), Entry { bits: 0 })
 }
 
 inline fn code_events(events: [Event], known: Vocabulary, edit out: [Entry], edit hold_names: Texts)
@@ -57,8 +50,6 @@ inline fn code_events(events: [Event], known: Vocabulary, edit out: [Entry], edi
 }
 
 fn code_hold(event: Event, edit hold_names: Texts) -> Entry {
-  hint.no_inline()
-
   (:hold_placed(name) | :hold_released(name)) = event.kind else panic("only holds have no code")
   Entry.of_hold(calendar.stamp_of(event.on), hold_names.push(name), event.kind is :hold_placed(_))
 }

@@ -4,8 +4,6 @@
 // compared with what's there. Any name that misses is looked up in a Map, so the slots affect only
 // the speed.
 
-import hint
-
 internal type Names {
   numbers: Map<Text, Size>,
   listed: List<Text>,   // For each number.
@@ -70,22 +68,9 @@ internal inline fn Names.number(self, name: Str) -> Size? {
     print = print_of(name)
     number = @slots[@hash.slot_of(print)]
     if @prints.get(number) is some(known) and is_same(known, print) {
-      if name.size <= longest_covered or @is_listed_as(number, name) { return number }
+      if name.size <= longest_covered or @listed[number] == name { return number }
     }
   }
-
-  hint.cold_path()
-  @number_in_map(name)
-}
-
-fn Names.is_listed_as(self, number: Size, name: Str) -> Bool {
-  hint.no_inline()
-
-  @listed[number] == name
-}
-
-fn Names.number_in_map(self, name: Str) -> Size? {
-  hint.no_inline()
 
   @numbers.get(name)
 }

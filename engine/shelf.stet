@@ -42,7 +42,7 @@ internal inline fn Shelf.blocks_in(self, run: Run) -> [Block] {
 internal fn Shelf.prefetch_holds_after(self, at: Size) {
   if @held.get(at + 2) is some(later) { later.holds.prefetch(0) }
   if @held.get(at + 1) is some(next) {
-    for hold in next.holds { hold.name.bytes.prefetch(0) }
+    for hold in next.holds.first_items(4) { hold.name.bytes.prefetch(0) }
   }
 }
 

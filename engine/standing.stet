@@ -1,7 +1,6 @@
 // What a file's events settle whatever the rules are: whether they contradict each other, which
 // holds are open, and which days were spent under a hold.
 
-import hint
 import ./calendar { Stamp }
 import ./entry { Entry }
 import ./history { Conflict, Contradiction, Event, Kind }
@@ -82,8 +81,6 @@ fn sort_by_date(edit entries: [Entry]) {
 }
 
 fn Reader.read_closely(edit self, edit entries: [Entry]) -> Standing {
-  hint.no_inline()
-
   var life = Life.unused, holds = Holds { first_span: @spans.size }, kept = 0
   for at in 0..entries.size {
     entry = entries[at]
