@@ -50,7 +50,7 @@ internal inline fn replay(events: [EventRow], spans: [SpanRow], machines: [Machi
 
   var due: [Stamp; lanes] = [0; lanes], is_outlasted: Row = [0; lanes]
   for k in 0..lanes {
-    stamp = calendar.stamp_of_day(min(max(latest[k], released[k] + 1), permanent))
+    stamp = calendar.stamp_of_day(max(latest[k], released[k] + 1))
     due[k] = if latest[k] == no_rule { outcome.no_rule } else { stamp }
     is_outlasted[k] = if latest[k] != no_rule and released[k] >= latest[k] { 1 } else { 0 }
   }
@@ -83,6 +83,7 @@ inline fn deadlines(machine: Machine, clocks: Clocks, spans: [SpanRow]) -> ([Day
 
 inline fn advance(machine: Machine, events: [EventRow]) -> Clocks {
   match machine.effects {
+    // Every code fits. Its remainder is what lets the table be read by a shuffle.
     :small(bytes) =>
       advance_by(machine.first_state, events, code => u32(bytes[Int(code % small_table)]))
     :large(words) => {

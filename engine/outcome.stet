@@ -28,7 +28,8 @@ internal data Outcome { head: u32, tail: u32 }
 internal const brief_rules: u32 = 1024
 internal const brief_kinds: u32 = 512
 
-// Holds all the grounds, for a file whose date no hold has moved.
+// Holds all the grounds, for a file whose date no hold has moved. It's made for a whole block at
+// once, and then replaced by a listed one if the rule or the kind didn't fit.
 internal inline fn Outcome.brief(due: Stamp, rule: u32, start_kind: u32, start: Stamp) -> Outcome {
   Outcome {
     head: (due << 10) | (rule % brief_rules),

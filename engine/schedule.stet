@@ -28,6 +28,9 @@ pub type Schedule {
   tested claim every file in 0..@archive.size() {
     if @outcome(file).due() < outcome.past_calendar { @archive.has_lane(file) }
   }
+  tested claim every number in 0..@patches.size {
+    @patches[number].covered.is_below(@archive.size() - (number << @archive.shelf_bits))
+  }
 
 // A replay of the whole archive.
 data Base {
@@ -138,6 +141,9 @@ pub fn Schedule.eligible(self, on: Date) -> List<Size> {
 }
 
 // What may be done with a file. It prints as the reason.
+//
+// This is inline, and takes each text from where it's stored, so that the compiler can leave out
+// the copies for a caller that only prints it.
 pub inline fn Schedule.verdict(self, file: Size) -> Verdict {
   require file < @archive.size()
   tested claim if result is :dispose(_) { @archive.has_lane(file) }
