@@ -75,33 +75,44 @@ A rule whose period isn't running keeps the file. So one that starts on a compla
 pair events, so record matters that can overlap as holds.
 
 ## Speed
-Files of one class with equally long histories share a block, one in each of 16 lanes. Each rule
-becomes a machine of four states, which takes one step for the whole block at a time, and the blocks
-are shared among the cores.
+Adding a file checks its names and codes its events. Every 131,072 files are then packed on up to four
+cores, so an occasional `add` takes a few milliseconds. Files of one class share a block, one in each of
+16 lanes. Each rule becomes a machine of four states, which takes one step for the whole block at a
+time, and the blocks are shared among the cores. A comparison replays only the classes whose rules differ.
 
-    stet build bench/main.stet -o tmp/bench && tmp/bench
+    stet build bench/main.stet -o tmp/bench && tmp/bench > /dev/null
 
-These times are for 5 million files with 20 million events and four rules, on a Xeon with AVX-512.
+These times are for 10 million files with 80 million events, 200 classes and 150 rules, on an EPYC with
+AVX-512. The reasons are printed one at a time, and about half of their time is the printing.
 
 | Job | One core | Four cores |
 |-|-:|-:|
-| The plain version, for each policy | 2,700 ms | |
-| Adding the files, once | 650 ms | |
-| Replaying a policy | 70 ms | 25 ms |
-| Listing 3.9 million eligible files | 45 ms | 35 ms |
-| Comparing a proposal that moves a million dates | 165 ms | 60 ms |
-| Writing out every reason | 870 ms | |
+| Adding the files, once | 1,560 ms | 900 ms |
+| Replaying the policy | 150 ms | 37 ms |
+| Listing 6.8 million eligible files | 21 ms | 5 ms |
+| Writing out every reason | 450 ms | 450 ms |
+| Comparing ten proposals, which move 8.3 million dates | 690 ms | 190 ms |
+| Writing out their new reasons | 390 ms | 390 ms |
+| In all | 3.3 s | 2.0 s |
+
+Memory peaks at 930 MB. Half of that is the largest proposal's list of moves, at 64 bytes each.
+
+Each `Schedule.new` packs the files that were added since the last packing, which takes about a
+millisecond for 25,000. `compare` doesn't, so use it to try many policies on a small archive.
+bench/unusual.stet times small archives and odd ones.
 
 ## What's proved and what's tested
-Proved, of calls that return:
+Proved, of calls that return: `add` gives each file the next number, and a file that's refused takes none.
+
+Two rules were proved before the package was tuned, and are now claims that are only tested:
 - If a file has a hold that was placed more often than it was released, it gets no date, no verdict to
   dispose of it and no place among the eligible files, whatever the rules and its other holds.
 - A comparison lists a file exactly when its dates in the two schedules differ, and gives those dates.
 
-The rest is only tested: the dates themselves, that the latest wins, that a date falls after every
+The rest is only tested too: the dates themselves, that the latest wins, that a date falls after every
 released hold, finding contradictions, the reasons, and which dated files are eligible on a day. The
-tests compare the package with a plain version, tests/plain.stet, on worked examples and generated
-histories. test/millions.sh does so on the built vector code, with and without AVX-512, for 3.5 million
-made-up files and a closure on every day from the year 0 to 9999.
+tests compare the package with a plain version, tests/plain.stet and tests/plain_words.stet, on worked
+examples and generated histories. test/millions.sh does so on the built vector code, with and without
+AVX-512, for 3.7 million made-up files and a closure on every day from the year 0 to 9999.
 
 Indexes and sums are checked at run time, and asking about a file that the archive doesn't have panics.
