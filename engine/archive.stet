@@ -25,6 +25,16 @@ pub type Archive {
   count: Size = 0,
 }
 
+// This is true of every archive that calls can make. It isn't a claim on the type, since until that
+// was proved, no other claim about an archive could be.
+spec fn Archive.is_consistent(self) -> Bool {
+  @known.is_consistent() and every at in 0..@drafts.size {
+    @drafts[at].files.size
+        == (@count - ((@shelves.size + at) << @shelf_bits)).clamp(0, 1 << @shelf_bits)
+      and @drafts[at].is_coded_by(@known)
+  }
+}
+
 // Takes every class that a file or a rule may have, and every name that `:other` may have.
 pub fn Archive.new(classes: [Text], other_events: [Text] = []) -> Archive {
   Archive.with_shelves(Vocabulary.new(classes, other_events), usual_shelf_bits)
@@ -61,7 +71,7 @@ spec fn unreleased(events: [Event], kind: Kind) -> Int {
 // listed. A file that's refused isn't added.
 pub fn Archive.add(edit self, class: Str, events: [Event]) -> Size fails UnknownName {
   // A file gets a lane only if each of its holds was released.
-  tested claim if succeeds and @has_lane(result) {
+  tested claim if succeeds and @is_consistent() and @has_lane(result) {
     every event in events { unreleased(events, event.kind) == 0 }
   }
 

@@ -17,6 +17,15 @@ internal type Draft {
 
 internal fn Draft.new() -> Draft { Draft {} }
 
+internal spec fn Draft.is_coded_by(self, known: Vocabulary) -> Bool {
+  @used <= @entries.size
+    and @used == @files.sum(file => file.size)
+    and @files.all(file => file.class < known.class_count() and file.start + file.size <= @used)
+    and @entries[..@used].all(entry => {
+      entry.code() < if entry.is_hold() { @hold_names.size() } else { known.kinds.size }
+    })
+}
+
 // A file that's refused isn't added.
 internal inline fn Draft.add(edit self, known: Vocabulary, class_name: Str, events: [Event])
     fails UnknownName {

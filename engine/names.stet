@@ -12,6 +12,12 @@ internal type Names {
   hash: Hash,
 }
 
+internal spec fn Names.is_consistent(self) -> Bool {
+  @numbers.size == @listed.size
+    and @prints.size == @listed.size
+    and every number in 0..@listed.size { @numbers.get(@listed[number]) == number }
+}
+
 // A name's size and some of its words, which overlap. They cover every byte of most names.
 data Print { size: Size = 0, ends: u64 = 0, first: u64 = 0, middle: u64 = 0, last: u64 = 0 }
 

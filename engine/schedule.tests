@@ -67,7 +67,7 @@ fn amended(edit rng: random.Rng, policy: [Rule]) -> List<Rule> {
     7 => rules[at].is_suspended_by_holds = not rules[at].is_suspended_by_holds
     8 => rules[at].restarts_on = []
     9 => rules[at].stops_on = []
-    10 => rules[at].starts_on.extend(rules[at].restarts_on.list())
+    10 => rules[at].starts_on.extend(rules[at].restarts_on.filter(kind => kind is not :closed))
     else => rules[at] = plain_rule
   }
 

@@ -20,6 +20,13 @@ UnknownName is Shown {
 // A kind's code is its position in `kinds`. Holds have none, since no state machine reads them.
 internal type Vocabulary { classes: Names, others: Names, internal readonly kinds: List<Kind> }
 
+internal spec fn Vocabulary.is_consistent(self) -> Bool {
+  @classes.is_consistent()
+    and @others.is_consistent()
+    and @kinds.starts_with(built_in)
+    and @kinds.size == built_in.size + @others.size()
+}
+
 internal const built_in: List<Kind> = [:opened, :closed, :reopened, :complaint]
 
 internal fn Vocabulary.new(classes: [Text], other_events: [Text]) -> Vocabulary {
