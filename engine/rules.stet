@@ -25,6 +25,8 @@ pub data Rule {
 // Whether two rules give the same dates and reasons for a class that both cover. Every field is
 // named, so that a new one can't be forgotten.
 internal fn Rule.has_same_terms(self, other: Rule) -> Bool {
+  claim result == identical(Rule { ..self, classes: other.classes }, other)
+
   Rule {
     name,
     classes: _,

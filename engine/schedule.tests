@@ -4,6 +4,7 @@ import random
 import ../tests/awkward { File }
 import ../tests/dates { date }
 import ../tests/plain
+import ./history { Kind }
 import ./vocabulary { Vocabulary }
 
 fn small_shelves(edit rng: random.Rng, files: [File]) -> Archive {
@@ -49,6 +50,18 @@ test "files on many shelves match the plain version" (seed: u64) {
     == moves_between(current, expect_plain(comparison.proposed, proposal, files))
 }
 
+// Exchanges "repaid" and "sold", which leaves each of the rule's lists its size.
+fn swap_own_kinds(edit rule: Rule) {
+  rule.starts_on = rule.starts_on.map(swapped)
+  rule.restarts_on = rule.restarts_on.map(swapped)
+  rule.stops_on = rule.stops_on.map(swapped)
+}
+
+fn swapped(kind: Kind) -> Kind {
+  :other(name) = kind else return kind
+  :other(if name == "sold" { "repaid" } else { "sold" })
+}
+
 // Changes one thing about one rule, or adds, drops or moves a rule.
 fn amended(edit rng: random.Rng, policy: [Rule]) -> List<Rule> {
   var rules = copy policy
@@ -56,7 +69,7 @@ fn amended(edit rng: random.Rng, policy: [Rule]) -> List<Rule> {
   if rules.is_empty() { return [fresh] }
   at = rng.below(rules.size)
   plain_rule = Rule { name: rules[at].name, classes: rules[at].classes, keep: rules[at].keep }
-  match rng.below(12) {
+  match rng.below(16) {
     0 => rules.insert(at, fresh)
     1 => rules.remove(at)
     2 => rules.swap(at, 0)
@@ -68,6 +81,11 @@ fn amended(edit rng: random.Rng, policy: [Rule]) -> List<Rule> {
     8 => rules[at].restarts_on = []
     9 => rules[at].stops_on = []
     10 => rules[at].starts_on.extend(rules[at].restarts_on.filter(kind => kind is not :closed))
+    11 => swap_own_kinds(edit rules[at])
+    12 => rules[at].only_if = rules[at].only_if.map(_ => Kind.complaint)
+    13 => rules[at].restarts_on = rules[at].restarts_on.map(_ => rules[at].starts_on[0])
+    14 if rules[at].starts_on.has(:closed) =>
+      rules[at].stops_on = rules[at].stops_on.map(_ => Kind.reopened)
     else => rules[at] = plain_rule
   }
 

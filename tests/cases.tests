@@ -187,6 +187,31 @@ test "a proposal lists the dates that move, appear or vanish, and not a change o
   expect comparison.proposed.verdict(2) == :permanent("Deeds")
 }
 
+// The two dates of a loan that was closed and later repaid, if a proposal moves it.
+fn move_between(current: Rule, proposed: Rule) -> Text {
+  var archive = Archive.new(["loan"], ["repaid"])
+  _ = archive.add("loan", [event("2019-06-30", :closed), event("2021-11-02", :other("repaid"))])
+  schedule = Schedule.new(archive, [current])
+  comparison = schedule.compare([proposed])
+  expect comparison.proposed.verdict(0) == Schedule.new(archive, [proposed]).verdict(0)
+  [move] = comparison.moves else return "no move"
+  "{move.current?.text() else "none"} to {move.proposed?.text() else "none"}"
+}
+
+test "a proposal that puts one event in place of another moves the date" {
+  expect move_between(loans, Rule { ..loans, restarts_on: [:other("repaid")] })
+    == "2025-07-01 to 2027-11-03"
+  expect move_between(loans, Rule { ..loans, starts_on: [:other("repaid")] })
+    == "2025-07-01 to 2027-11-03"
+
+  stoppable = Rule { ..loans, stops_on: [:opened] }
+  expect move_between(stoppable, Rule { ..loans, stops_on: [:other("repaid")] })
+    == "2025-07-01 to none"
+
+  narrow = Rule { ..loans, only_if: [:complaint] }
+  expect move_between(narrow, Rule { ..loans, only_if: [:other("repaid")] }) == "none to 2025-07-01"
+}
+
 test "a bad rule is refused, in a policy or a proposal" {
   archive = Archive.new(["loan"])
   misspelled = Rule { ..loans, classes: ["lone"] }
