@@ -25,12 +25,17 @@ pub type Schedule {
   proposal: List<Rule> = [],
   patches: List<Patch> = [],  // For each shelf, or else empty.
 }
-  tested claim every file in 0..@archive.size() {
+
+// This isn't a claim on the type, since until that was proved, nothing that a schedule calls could
+// be.
+spec fn Schedule.is_consistent(self) -> Bool {
+  (every file in 0..@archive.size() {
     if @outcome(file).due() < outcome.past_calendar { @archive.has_lane(file) }
-  }
-  tested claim every number in 0..@patches.size {
-    @patches[number].covered.is_below(@archive.size() - (number << @archive.shelf_bits))
-  }
+  })
+    and every number in 0..@patches.size {
+      @patches[number].covered.is_below(@archive.size() - (number << @archive.shelf_bits))
+    }
+}
 
 // A replay of the whole archive.
 data Base {
@@ -44,6 +49,7 @@ data Base {
 pub fn Schedule.new(archive: Archive, policy: [Rule]) -> Schedule fails BadRule {
   from archive
   claim if succeeds { identical(result.archive, archive) }
+  tested claim if succeeds { result.is_consistent() }
 
   machines = machine.compile(policy, archive.known)
   last_shelves = archive.last_shelves()
@@ -62,6 +68,7 @@ pub fn Schedule.new(archive: Archive, policy: [Rule]) -> Schedule fails BadRule 
 fn Schedule.under(self, policy: [Rule]) -> Schedule fails BadRule {
   from self
   claim if succeeds { identical(result.archive, @archive) }
+  tested claim if succeeds { result.is_consistent() }
 
   machines = machine.compile(policy, @archive.known)
   is_changed =
