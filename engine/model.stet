@@ -1,0 +1,236 @@
+// What a file's history and a policy mean, one file and one rule at a time. The engine is proved to
+// give these answers. None of it runs, and it must never share a helper with the code.
+//
+// Days are counted from 1970, as the standard library counts them.
+
+part proofs/model
+
+import time { Date, epoch_day }
+import ./calendar { months_after }
+import ./history { Conflict, Contradiction, Event, Kind }
+import ./order
+import ./rules { Period, Rule }
+import ./verdict { Verdict }
+
+// A file as it was given to an archive.
+pub spec data File { class: Text, events: List<Event> }
+
+// Its events in order of date. Those of one day stay as they were listed.
+pub spec fn File.history(self) -> List<Event> {
+  opaque
+
+  claim result.size == @events.size
+
+  order.of(@events.map(event => epoch_day(event.on))).map(at => @events[at])
+}
+
+// How many more times a hold was placed than it was released.
+pub spec fn unreleased(events: [Event], name: [u8]) -> Int {
+  events.count(event => event.kind is :hold_placed(each) and each == name)
+    - events.count(event => event.kind is :hold_released(each) and each == name)
+}
+
+// The order of the events plays no part.
+pub spec fn has_open_hold(events: [Event]) -> Bool {
+  opaque
+  any event in events {
+    event.kind is :hold_placed(name) and unreleased(events, name) > 0
+  }
+}
+
+pub spec fn is_hold(kind: Kind) -> Bool { kind is :hold_placed(_) | :hold_released(_) }
+
+pub spec fn is_closed(events: [Event]) -> Bool {
+  events.count(event => event.kind is :closed) > events.count(event => event.kind is :reopened)
+}
+
+pub spec fn conflict_with(earlier: [Event], kind: Kind) -> Conflict? {
+  match kind {
+    :opened if earlier.any(event => not is_hold(event.kind)) => :already_in_use
+    :closed if is_closed(earlier) => :already_closed
+    :reopened if not is_closed(earlier) => :not_closed
+    :hold_placed(name) if unreleased(earlier, name) > 0 => :already_held
+    :hold_released(name) if unreleased(earlier, name) <= 0 => :not_held
+    else => none
+  }
+}
+
+pub spec fn first_contradiction(history: [Event]) -> Contradiction? {
+  event = history.last() else return none
+  earlier = history[..history.size - 1]
+  if first_contradiction(earlier) is some(first) { return first }
+  Contradiction { event, conflict: try conflict_with(earlier, event.kind) }
+}
+
+// Whether it's for the rules to decide.
+pub spec fn File.is_clear(self) -> Bool {
+  opaque
+  first_contradiction(@history()) is none and not has_open_hold(@history())
+}
+
+// A run of days under at least one hold, including both ends.
+pub spec data Span { first: Int, last: Int }
+
+pub spec fn open_count(events: [Event]) -> Int {
+  events.count(event => event.kind is :hold_placed(_))
+    - events.count(event => event.kind is :hold_released(_))
+}
+
+pub spec fn spans_on_hold(history: [Event]) -> List<Span> {
+  event = history.last() else return []
+  (earlier, day) = (history[..history.size - 1], epoch_day(event.on))
+  spans = spans_on_hold(earlier)
+  if event.kind is :hold_placed(_) {
+    is_in_span = open_count(earlier) > 0 or (spans.last() is some(span) and span.last == day)
+    return if is_in_span { spans } else { spans + [Span { first: day, last: day }] }
+  }
+
+  if event.kind is :hold_released(_) and spans.last() is some(span) {
+    return spans[..spans.size - 1] + [Span { first: span.first, last: day }]
+  }
+
+  spans
+}
+
+pub const before_calendar = -719_529
+pub const past_calendar = 2_932_897
+
+pub spec fn last_day_on_hold(spans: [Span]) -> Int {
+  span = spans.last() else return before_calendar
+  max(last_day_on_hold(spans[..spans.size - 1]), span.last)
+}
+
+// The days on hold that are added to a period. A span counts from the day after the period's start,
+// and only if it began by the period's end, as the earlier spans have moved that.
+pub spec fn suspended_days(spans: [Span], start: Int, end: Int) -> Int {
+  claim result >= 0
+
+  span = spans.last() else return 0
+  (earlier, first) =
+    (suspended_days(spans[..spans.size - 1], start, end), max(span.first, start + 1))
+  if first <= end + earlier { earlier + max(span.last + 1 - first, 0) } else { earlier }
+}
+
+// The latest event that's of one of these kinds.
+pub spec fn last_of(history: [Event], kinds: [Kind]) -> Event? {
+  claim if result is some(event) { kinds.has(event.kind) }
+
+  event = history.last() else return none
+  if kinds.has(event.kind) { event } else { last_of(history[..history.size - 1], kinds) }
+}
+
+pub spec fn stops_of(rule: Rule) -> List<Kind> {
+  if rule.starts_on.has(:closed) { rule.stops_on + [Kind.reopened] } else { rule.stops_on }
+}
+
+// The event that a rule's period runs from, if it has started and hasn't been canceled since.
+pub spec fn start_of(rule: Rule, history: [Event]) -> Event? {
+  decisive = try last_of(history, rule.starts_on + stops_of(rule))
+  if stops_of(rule).has(decisive.kind) { return none }
+  last_of(history, rule.starts_on + rule.restarts_on)
+}
+
+pub spec fn qualifies(rule: Rule, history: [Event]) -> Bool {
+  rule.only_if.is_empty() or last_of(history, rule.only_if) is not none
+}
+
+// The period's last day, if no hold suspends it.
+pub spec fn period_end(keep: Period, start: Date) -> Int {
+  match keep {
+    :days(count) => epoch_day(start) + count
+    :months(count) => months_after(start, count)
+    :years(count) => months_after(start, count * 12)
+    :forever => past_calendar
+  }
+}
+
+// A rule's period, as it runs for one file.
+pub spec data Term { rule: Text, keep: Period, start: Event, suspended_days: Int }
+
+pub spec fn Term.free_from(self) -> Int { period_end(@keep, @start.on) + @suspended_days + 1 }
+
+// What one rule says of one file.
+pub spec type Ruling = no_rule | runs(Term) | waiting(Text, List<Kind>) | permanent(Text)
+
+pub spec fn ruling(rule: Rule, file: File) -> Ruling {
+  opaque
+  if not rule.classes.has(file.class) or not qualifies(rule, file.history()) { return :no_rule }
+  if rule.keep is :forever { return :permanent(rule.name) }
+  start = start_of(rule, file.history()) else return :waiting(rule.name, rule.starts_on)
+  spans = spans_on_hold(file.history())
+  days = suspended_days(spans, epoch_day(start.on), period_end(rule.keep, start.on))
+  :runs(Term {
+    rule: rule.name,
+    keep: rule.keep,
+    start,
+    suspended_days: if rule.is_suspended_by_holds { days } else { 0 },
+  })
+}
+
+// The longer that a ruling keeps its file, the greater this is.
+pub spec fn Ruling.reach(self) -> Int {
+  match self {
+    :no_rule => before_calendar
+    :runs(term) => term.free_from().clamp(before_calendar + 1, past_calendar)
+    :waiting(_, _) => past_calendar + 1
+    :permanent(_) => past_calendar + 2
+  }
+}
+
+// The ruling of the first rule that keeps the file longest.
+pub spec fn longest(policy: [Rule], file: File) -> Ruling {
+  rule = policy.last() else return :no_rule
+  (earlier, own) = (longest(policy[..policy.size - 1], file), ruling(rule, file))
+  if own.reach() > earlier.reach() { own } else { earlier }
+}
+
+// All that's in a Verdict, apart from the list of a held file's holds.
+pub spec type Answer =
+  | contradictory(Contradiction)
+  | held
+  | no_rule
+  | permanent(Text)
+  | waiting(Text, List<Kind>)
+  | past_calendar
+  | dispose(Int, Term, Int?)  // The day, and the last day on hold if that's what set it.
+
+pub spec fn answer(policy: [Rule], file: File) -> Answer {
+  opaque
+  if first_contradiction(file.history()) is some(found) { return :contradictory(found) }
+  if has_open_hold(file.history()) { return :held }
+  answer_from(longest(policy, file), last_day_on_hold(spans_on_hold(file.history())))
+}
+
+pub spec fn answer_from(winner: Ruling, released: Int) -> Answer {
+  match winner {
+    :no_rule => :no_rule
+    :permanent(rule) => :permanent(rule)
+    :waiting(rule, starts_on) => :waiting(rule, starts_on)
+    :runs(_) if max(winner.reach(), released + 1) >= past_calendar => :past_calendar
+    :runs(term) if released >= winner.reach() => :dispose(released + 1, term, released)
+    :runs(term) => :dispose(winner.reach(), term, none)
+  }
+}
+
+// The first day on which the file may be destroyed.
+pub spec fn Answer.day(self) -> Int? {
+  if self is :dispose(day, _, _) { day } else { none }
+}
+
+pub spec fn day_of(date: Date?) -> Int? { epoch_day(try date) }
+
+pub spec fn answer_in(verdict: Verdict) -> Answer {
+  match verdict {
+    :review(:contradiction(found)) => :contradictory(found)
+    :held(_) => :held
+    :review(:no_rule) => :no_rule
+    :permanent(rule) => :permanent(rule)
+    :waiting(wait) => :waiting(wait.rule, wait.starts_on)
+    :review(:past_calendar) => :past_calendar
+    :dispose(it) => :dispose(
+      epoch_day(it.on),
+      Term { rule: it.rule, keep: it.keep, start: it.start, suspended_days: it.suspended_days },
+      day_of(it.hold_released),
+    )
+  }
+}

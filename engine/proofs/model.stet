@@ -1,0 +1,88 @@
+part of model
+
+pub spec fn is_in_order(history: [Event]) -> Bool {
+  every j in 0..history.size {
+    every i in 0..j { epoch_day(history[i].on) <= epoch_day(history[j].on) }
+  }
+}
+
+pub proof fn history_has_the_events(file: File) {
+  claim is_permutation(file.history(), file.events) and is_in_order(file.history())
+
+  unfold file.history()
+  days = file.events.map(event => epoch_day(event.on))
+  order.is_stable(days)
+  permutation_map(order.of(days), range_list(0, days.size), at => file.events[at])
+  prove range_list(0, days.size).map(at => file.events[at]) == file.events
+}
+
+pub proof fn holds_ignore_order(file: File) {
+  claim has_open_hold(file.history()) == has_open_hold(file.events)
+
+  history_has_the_events(file)
+  permutation_has_same_items(file.history(), file.events)
+  prove every name: Text {
+    unreleased(file.history(), name) == unreleased(file.events, name)
+  }
+
+  unfold has_open_hold(file.history())
+  unfold has_open_hold(file.events)
+}
+
+pub proof fn conflict_is_found(history: [Event], at: Int) {
+  require 0 <= at < history.size, conflict_with(history[..at], history[at].kind) is not none
+  claim first_contradiction(history) is not none
+
+  if at < history.size - 1 { conflict_is_found(history[..history.size - 1], at) }
+}
+
+pub proof fn first_contradiction_stays(history: [Event], size: Int) {
+  require 0 <= size <= history.size, first_contradiction(history[..size]) is not none
+  claim first_contradiction(history) == first_contradiction(history[..size])
+
+  if size < history.size { first_contradiction_stays(history[..history.size - 1], size) }
+}
+
+// Returns the position of the rule that wins, or -1.
+pub spec fn winner(policy: [Rule], file: File) -> Int {
+  claim -1 <= result < policy.size
+  claim longest(policy, file) == if result < 0 { :no_rule } else { ruling(policy[result], file) }
+  claim every at, rule in policy {
+    ruling(rule, file).reach() + Int(at < result) <= longest(policy, file).reach()
+  }
+
+  rule = policy.last() else return -1
+  earlier = policy[..policy.size - 1]
+  if ruling(rule, file).reach() > longest(earlier, file).reach() { return earlier.size }
+  winner(earlier, file)
+}
+
+proof fn spans_reach_every_release(history: [Event]) {
+  require is_in_order(history), first_contradiction(history) is none
+
+  spec spans = spans_on_hold(history)
+  claim every event in history {
+    if event.kind is :hold_placed(_) { not spans.is_empty() }
+  }
+
+  claim every event in history {
+    if event.kind is :hold_released(_) {
+      not spans.is_empty() and epoch_day(event.on) <= spans[spans.size - 1].last
+    }
+  }
+
+  if not history.is_empty() { spans_reach_every_release(history[..history.size - 1]) }
+}
+
+pub proof fn day_follows_every_release(policy: [Rule], file: File) {
+  claim if answer(policy, file).day() is some(day) {
+    every event in file.events {
+      if event.kind is :hold_released(_) { epoch_day(event.on) < day }
+    }
+  } by {
+    unfold answer(policy, file)
+    history_has_the_events(file)
+    permutation_has_same_items(file.history(), file.events)
+    spans_reach_every_release(file.history())
+  }
+}
