@@ -28,7 +28,7 @@ pub type Archive {
 // This is true of every archive that calls can make. It isn't a claim on the type, since until that
 // was proved, no other claim about an archive could be.
 spec fn Archive.is_consistent(self) -> Bool {
-  @known.is_consistent() and every at in 0..@drafts.size {
+  every at in 0..@drafts.size {
     @drafts[at].files.size
         == (@count - ((@shelves.size + at) << @shelf_bits)).clamp(0, 1 << @shelf_bits)
       and @drafts[at].is_coded_by(@known)

@@ -6,17 +6,15 @@
 
 internal type Names {
   numbers: Map<Text, Size>,
-  listed: List<Text>,   // For each number.
-  prints: List<Print>,  // For each number.
-  slots: List<u32>,     // Each holds a number.
+  internal readonly listed: List<Text>,  // For each number.
+  prints: List<Print>,                   // For each number.
+  slots: List<u32>,                      // Each holds a number.
   hash: Hash,
 }
-
-internal spec fn Names.is_consistent(self) -> Bool {
-  @numbers.size == @listed.size
-    and @prints.size == @listed.size
-    and every number in 0..@listed.size { @numbers.get(@listed[number]) == number }
-}
+  claim @numbers.size == @listed.size and @prints.size == @listed.size
+  claim every number, name in @listed { @numbers.get(name) == number }
+  claim every name, number in @numbers { number < @listed.size and @listed[number] == name }
+  claim every number, print in @prints { print.size == 0 or is_print_of(print, @listed[number]) }
 
 // A name's size and some of its words, which overlap. They cover every byte of most names.
 data Print { size: Size = 0, ends: u64 = 0, first: u64 = 0, middle: u64 = 0, last: u64 = 0 }
@@ -35,8 +33,13 @@ const most_slot_bits = 18
 
 // Names are numbered from 0 in the order that they first appear.
 internal fn Names.new(names: [Text]) -> Names {
+  claim every name: Text { result.listed.has(name) == names.has(name) }
+
   var numbers = Map<Text, Size>()
-  for name in names {
+  for at, name in names {
+    invariant every number, entry in numbers.entry_list() { entry.value == number }
+    invariant every each: Text { numbers.has(each) == names[..at].has(each) }
+
     if not numbers.has(name) { numbers[name] = numbers.size }
   }
 
@@ -70,10 +73,17 @@ const golden_ratio: u64 = 0x9e37_79b9_7f4a_7c15
 internal fn Names.size(self) -> Size { @numbers.size }
 
 internal inline fn Names.number(self, name: Str) -> Size? {
+  claim if result is some(number) {
+    number < @listed.size and @listed[number] == name
+  } else {
+    not @listed.has(name)
+  }
+
   if name.size >= shortest_printed {
     print = print_of(name)
     number = @slots[@hash.slot_of(print)]
     if @prints.get(number) is some(known) and is_same(known, print) {
+      proof print_covers(print, name, @listed[number])
       if name.size <= longest_covered or @listed[number] == name { return number }
     }
   }
@@ -83,8 +93,34 @@ internal inline fn Names.number(self, name: Str) -> Size? {
 
 const blank = [u8(0); 8]
 
+spec fn is_print_of(print: Print, name: [u8]) -> Bool {
+  name.size >= shortest_printed
+    and print.size == name.size
+    and print.ends & 0xffff_ffff == name.load_le32(0)
+    and print.ends >> 32 == name.load_le32(name.size - 4)
+    and (name.size < 8
+      or (print.first == name.load_le64(0)
+        and print.middle == name.load_le64((name.size - 8) / 2)
+        and print.last == name.load_le64(name.size - 8)))
+}
+
+proof fn print_covers(print: Print, a: [u8], b: [u8]) {
+  require is_print_of(print, a), is_print_of(print, b)
+  claim if a.size <= longest_covered { a == b }
+
+  if a.size >= 8 {
+    loads_same(a, 0, b, 0)
+    loads_same(a, (a.size - 8) / 2, b, (a.size - 8) / 2)
+    loads_same(a, a.size - 8, b, a.size - 8)
+  } else {
+    prove every at in 0..4 { a[at] == b[at] }
+    prove every at in a.size - 4..a.size { a[at] == b[at] }
+  }
+}
+
 inline fn print_of(name: [u8]) -> Print {
   require name.size >= shortest_printed
+  claim is_print_of(result, name)
 
   // The two ends are the whole of a name that's too short for a word.
   long: [u8] = if name.size >= 8 { name } else { blank }
@@ -99,6 +135,8 @@ inline fn print_of(name: [u8]) -> Print {
 }
 
 inline fn is_same(a: Print, b: Print) -> Bool {
+  claim result == (a == b)
+
   words = (a.ends ^ b.ends) | (a.first ^ b.first) | (a.middle ^ b.middle) | (a.last ^ b.last)
   words == 0 and a.size == b.size
 }

@@ -19,28 +19,56 @@ UnknownName is Shown {
 
 // A kind's code is its position in `kinds`. Holds have none, since no state machine reads them.
 internal type Vocabulary { classes: Names, others: Names, internal readonly kinds: List<Kind> }
+  claim @kinds.size == built_in.size + @others.listed.size
+  claim @kinds[0] is :opened
+    and @kinds[1] is :closed
+    and @kinds[2] is :reopened
+    and @kinds[3] is :complaint
+  claim every code in built_in.size..@kinds.size {
+    @kinds[code] is :other(name) and name == @others.listed[code - built_in.size]
+  }
 
-internal spec fn Vocabulary.is_consistent(self) -> Bool {
-  @classes.is_consistent()
-    and @others.is_consistent()
-    and @kinds.starts_with(built_in)
-    and @kinds.size == built_in.size + @others.size()
+internal spec fn Vocabulary.is_class(self, code: Int, name: [u8]) -> Bool {
+  0 <= code < @classes.listed.size and @classes.listed[code] == name
+}
+
+internal spec fn Vocabulary.is_kind(self, code: Int, kind: Kind) -> Bool {
+  0 <= code < @kinds.size and @kinds[code] == kind
+}
+
+internal spec fn Vocabulary.has_class(self, name: Text) -> Bool { @classes.listed.has(name) }
+
+// Whether a file may have this kind of event.
+internal spec fn Vocabulary.has_kind(self, kind: Kind) -> Bool {
+  if kind is :other(name) { @others.listed.has(name) } else { true }
 }
 
 internal const built_in: List<Kind> = [:opened, :closed, :reopened, :complaint]
 
 internal fn Vocabulary.new(classes: [Text], other_events: [Text]) -> Vocabulary {
-  kinds = built_in + Set.of(other_events).map(name => Kind.other(name))
-  Vocabulary { classes: Names.new(classes), others: Names.new(other_events), kinds }
+  claim every name: Text { result.has_class(name) == classes.has(name) }
+  claim every name: Text { result.has_kind(:other(name)) == other_events.has(name) }
+
+  others = Names.new(other_events)
+  kinds = built_in + others.listed.map(name => Kind.other(name))
+  Vocabulary { classes: Names.new(classes), others, kinds }
 }
 
 internal fn Vocabulary.class_count(self) -> Size { @classes.size() }
 
 internal inline fn Vocabulary.class_code(self, name: Str) -> Size fails UnknownName {
+  claim succeeds == @has_class(name)
+  claim if succeeds {
+    @is_class(result, name) and every code: Int { @is_class(code, name) == (code == result) }
+  }
+
   @classes.number(name) else fail UnknownName.class(name)
 }
 
 internal inline fn Vocabulary.other_code(self, name: Str) -> Size fails UnknownName {
+  claim succeeds == @has_kind(:other(name))
+  claim if succeeds { @is_kind(result, :other(name)) }
+
   built_in.size + (@others.number(name) else fail UnknownName.event(name))
 }
 
@@ -51,6 +79,14 @@ internal inline fn built_in_code(kind: Kind) -> Size {
 
 // Returns none for the placing or the release of a hold.
 internal fn Vocabulary.kind_code(self, kind: Kind) -> u32? fails UnknownName {
+  claim if succeeds {
+    (result is none) == (kind is :hold_placed(_) | :hold_released(_))
+  }
+
+  claim if succeeds and result is some(own) {
+    every code in 0..@kinds.size { (@kinds[code] == kind) == (code == own) }
+  }
+
   match kind {
     :opened | :closed | :reopened | :complaint => u32(built_in_code(kind))
     :other(name) => u32(@other_code(name))
