@@ -6,6 +6,7 @@
 import parallel
 import ./draft { Draft }
 import ./history { Event, Kind }
+import ./model { File }
 import ./shelf { Shelf }
 import ./vocabulary { UnknownName, Vocabulary }
 
@@ -23,20 +24,28 @@ pub type Archive {
   internal readonly shelves: List<Shelf> = [],
   drafts: List<Draft>,  // These have the files that come after the shelves'.
   count: Size = 0,
+  internal readonly files: ProofOnly<List<File>> = proof_only([]),  // As they were given.
 }
-
-// This is true of every archive that calls can make. It isn't a claim on the type, since until that
-// was proved, no other claim about an archive could be.
-spec fn Archive.is_consistent(self) -> Bool {
-  every at in 0..@drafts.size {
-    @drafts[at].files.size
-        == (@count - ((@shelves.size + at) << @shelf_bits)).clamp(0, 1 << @shelf_bits)
-      and @drafts[at].is_coded_by(@known)
+  claim @count == @files.size and @drafts.size == drafts_packed_together
+  claim @shelves.size <= @count >> @shelf_bits
+    and @count <= (@shelves.size + @drafts.size) << @shelf_bits
+  claim every number, shelf in @shelves { shelf.given == share(@files, @shelf_bits, number) }
+  claim every at, draft in @drafts {
+    draft.given == share(@files, @shelf_bits, @shelves.size + at) and draft.is_coded_by(@known)
   }
+
+// The files that belong on a shelf.
+internal spec fn share(files: [File], shelf_bits: ShelfBits, number: Int) -> List<File> {
+  first = (number << shelf_bits).clamp(0, files.size)
+  files[first..((number + 1) << shelf_bits).clamp(first, files.size)]
 }
 
 // Takes every class that a file or a rule may have, and every name that `:other` may have.
 pub fn Archive.new(classes: [Text], other_events: [Text] = []) -> Archive {
+  claim result.files.is_empty()
+  claim every name: Text { result.has_class(name) == classes.has(name) }
+  claim every name: Text { result.has_kind(:other(name)) == other_events.has(name) }
+
   Archive.with_shelves(Vocabulary.new(classes, other_events), usual_shelf_bits)
 }
 
@@ -44,7 +53,15 @@ internal fn Archive.with_shelves(take known: Vocabulary, shelf_bits: ShelfBits) 
   Archive { known, shelf_bits, drafts: List.filled(drafts_packed_together, Draft.new()) }
 }
 
-pub fn Archive.size(self) -> Size { @count }
+internal spec fn Archive.has_class(self, name: Text) -> Bool { @known.has_class(name) }
+
+internal spec fn Archive.has_kind(self, kind: Kind) -> Bool { @known.has_kind(kind) }
+
+pub fn Archive.size(self) -> Size {
+  claim result == @files.size
+
+  @count
+}
 
 // A file's shelf, and its position there.
 internal inline fn Archive.locate(self, file: Size) -> (Size, Size) {
@@ -71,25 +88,60 @@ spec fn unreleased(events: [Event], kind: Kind) -> Int {
 // listed. A file that's refused isn't added.
 pub fn Archive.add(edit self, class: Str, events: [Event]) -> Size fails UnknownName {
   // A file gets a lane only if each of its holds was released.
-  tested claim if succeeds and @is_consistent() and @has_lane(result) {
+  tested claim if succeeds and @has_lane(result) {
     every event in events { unreleased(events, event.kind) == 0 }
   }
 
-  claim if succeeds { result == old @count and @count == result + 1 } else { @count == old @count }
+  // A file is refused only for a name that wasn't declared, and earlier files stay as they were.
+  claim succeeds == (@has_class(class) and events.all(event => @has_kind(event.kind)))
+  claim if succeeds {
+    result == old @files.size and @files == old @files + [File { class, events }]
+  } else {
+    @files == old @files
+  }
 
+  claim identical(@known, old @known)
+
+  proof one_more_file(@files, File { class, events }, @shelf_bits)
   @drafts[(@count >> @shelf_bits) - @shelves.size].add(@known, class, events)
+  @files = proof_only(@files + [File { class, events }])
   @count += 1
   if (@count >> @shelf_bits) - @shelves.size == @drafts.size { @pack_drafts() }
   @count - 1
 }
 
-fn Archive.pack_drafts(edit self) {
-  claim @count == old @count
+proof fn one_more_file(files: [File], file: File, bits: ShelfBits) {
+  claim every number: Size {
+    share(files + [file], bits, number)
+      == if number == files.size >> bits {
+        share(files, bits, number) + [file]
+      } else {
+        share(files, bits, number)
+      }
+  } by {
+    cases bits
+  }
+}
 
-  one_each = List.filled_by(@drafts.size + 1, bound => bound)
-  @shelves.append(parallel.map_parts(edit @drafts, one_each, (_, edit part) => {
-    Shelf.pack(edit part[0], @known)
-  }))
+fn Archive.pack_drafts(edit self) {
+  proved require @count >> @shelf_bits == @shelves.size + @drafts.size
+  claim @files == old @files and identical(@known, old @known)
+
+  @shelves.append(pack_each(edit @drafts, @known))
+}
+
+fn pack_each(edit drafts: [Draft], known: Vocabulary) -> List<Shelf> {
+  proved require drafts.all(each => each.is_coded_by(known))
+  claim result.size == drafts.size and drafts.all(each => each.is_empty())
+  claim every at, packed in result { packed.given == (old drafts)[at].given }
+
+  one_each = List.filled_by(drafts.size + 1, bound => bound)
+  parallel.map_parts(edit drafts, one_each, (number, edit part) => {
+    invariant every at in 0..number { drafts[at].is_empty() }
+    invariant every at in number..drafts.size { identical(drafts[at], (old drafts)[at]) }
+
+    Shelf.pack(edit part[0], known)
+  })
 }
 
 // The shelves that come after `shelves`, for the files that are still in drafts.
@@ -99,6 +151,9 @@ internal fn Archive.last_shelves(self) -> List<Shelf> {
 }
 
 fn packed_copy(files: Draft, known: Vocabulary) -> Shelf {
+  proved require files.is_coded_by(known)
+  claim result.given == files.given
+
   var spare = copy files
   Shelf.pack(edit spare, known)
 }

@@ -1,5 +1,3 @@
-import random
-import ../tests/awkward
 import ../tests/dates { event }
 import ./block { EventRow }
 import ./calendar
@@ -73,21 +71,4 @@ test "full drafts are packed together, and the rest wait" {
   }
 
   expect archive.last_shelves().map(each => each.size) == [64, 1]
-}
-
-test "an archive stays consistent as files are added, refused and packed" (seed: u64) {
-  var rng = random.new(seed)
-  var archive = Archive.with_shelves(Vocabulary.new(awkward.classes, ["repaid"]), 6)
-  for file in awkward.files(edit rng, rng.below(600)) {
-    _ = archive.add(file.class, file.events) catch e {
-      expect e == :event("sold")
-      continue
-    }
-
-    if archive.size() % 64 <= 1 {
-      claim archive.is_consistent()
-    }
-  }
-
-  claim archive.is_consistent()
 }

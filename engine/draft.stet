@@ -1,8 +1,9 @@
 // Files whose names have been checked and whose events have been coded, and nothing more.
 
 import ./calendar
-import ./entry { Entry }
+import ./entry { Entry, stand_for }
 import ./history { Event }
+import ./model { File }
 import ./texts { Texts }
 import ./vocabulary { UnknownName, Vocabulary }
 
@@ -13,22 +14,45 @@ internal type Draft {
   internal entries: List<Entry> = [],  // Those from `used` on are spare.
   used: Size = 0,
   internal readonly hold_names: Texts = Texts.new(),
+  internal readonly given: ProofOnly<List<File>> = proof_only([]),  // For each of `files`.
 }
 
-internal fn Draft.new() -> Draft { Draft {} }
+internal fn Draft.new() -> Draft {
+  claim result.is_empty()
 
+  Draft {}
+}
+
+internal spec fn Draft.is_empty(self) -> Bool { @files.is_empty() and @given.is_empty() }
+
+// Whether each file has its own part of `entries`, which stands for the events that it was given.
 internal spec fn Draft.is_coded_by(self, known: Vocabulary) -> Bool {
-  @used <= @entries.size
-    and @used == @files.sum(file => file.size)
-    and @files.all(file => file.class < known.class_count() and file.start + file.size <= @used)
-    and @entries[..@used].all(entry => {
-      entry.code() < if entry.is_hold() { @hold_names.size() } else { known.kinds.size }
+  @files.size == @given.size
+    and (every j in 0..@files.size {
+      every i in 0..j { @files[i].start + @files[i].size <= @files[j].start }
     })
+    and every at, file in @files {
+      file.start + file.size <= min(@used, @entries.size)
+        and known.is_class(file.class, @given[at].class)
+        and stand_for(
+          @entries[file.start..file.start + file.size],
+          @given[at].events,
+          known,
+          @hold_names.items,
+        )
+    }
 }
 
 // A file that's refused isn't added.
 internal inline fn Draft.add(edit self, known: Vocabulary, class_name: Str, events: [Event])
     fails UnknownName {
+  proved require @is_coded_by(known)
+  claim @is_coded_by(known)
+  claim succeeds
+    == (known.has_class(class_name) and events.all(event => known.has_kind(event.kind)))
+  claim @given
+    == if succeeds { old @given + [File { class: class_name, events }] } else { old @given }
+
   class = known.class_code(class_name)
   end = @used + events.size
   if end > @entries.size { @entries.grow_to(end + min(end, 4096), Entry { bits: 0 }) }
@@ -39,14 +63,21 @@ internal inline fn Draft.add(edit self, known: Vocabulary, class_name: Str, even
   }
 
   @files.push(DraftFile { class, start: @used, size: events.size })
+  @given = proof_only(@given + [File { class: class_name, events }])
   @used = end
 }
 
 inline fn code_events(events: [Event], known: Vocabulary, edit out: [Entry], edit hold_names: Texts)
     fails UnknownName {
   require out.size == events.size
+  claim succeeds == events.all(event => known.has_kind(event.kind))
+  claim if succeeds { stand_for(out, events, known, hold_names.items) }
+  claim (old hold_names.items).is_prefix_of(hold_names.items)
 
   for at, event in events {
+    invariant stand_for(out[..at], events[..at], known, hold_names.items)
+    invariant (old hold_names.items).is_prefix_of(hold_names.items)
+
     stamp = calendar.stamp_of(event.on)
     out[at] = if event.kind is :other(name) {
       Entry.of(stamp, known.other_code(name))
@@ -65,7 +96,10 @@ fn code_hold(event: Event, edit hold_names: Texts) -> Entry {
 
 // Keeps the memory, for the next files.
 internal fn Draft.clear(edit self) {
+  claim @is_empty()
+
   @files.clear()
+  @given = proof_only([])
   @hold_names.truncate(0)
   @used = 0
 }

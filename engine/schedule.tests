@@ -50,6 +50,29 @@ test "files on many shelves match the plain version" (seed: u64) {
     == moves_between(current, expect_plain(comparison.proposed, proposal, files))
 }
 
+test "a refused file leaves no trace on those before and after it" (seed: u64) {
+  var rng = random.new(seed), accepted = List<File>()
+  var shelved = Archive.with_shelves(Vocabulary.new(awkward.classes, ["repaid"]), 6)
+  for file in awkward.files(edit rng, rng.below(600)) {
+    _ = shelved.add(file.class, file.events) catch e {
+      expect e == :event("sold")
+      continue
+    }
+
+    accepted.push(file)
+  }
+
+  rule = Rule {
+    name: "All",
+    classes: awkward.classes,
+    keep: :days(9),
+    restarts_on: [:other("repaid")],
+  }
+
+  expect shelved.size() == accepted.size
+  _ = expect_plain(Schedule.new(shelved, [rule]), [rule], accepted)
+}
+
 // Exchanges "repaid" and "sold", which leaves each of the rule's lists its size.
 fn swap_own_kinds(edit rule: Rule) {
   rule.starts_on = rule.starts_on.map(swapped)

@@ -10,6 +10,7 @@ import ./draft { Draft }
 import ./entry { Entry }
 import ./event_store { EventStore }
 import ./history { Contradiction, Hold }
+import ./model { File }
 import ./standing { Reader, Span }
 import ./texts { Texts }
 import ./vocabulary { Vocabulary }
@@ -25,6 +26,7 @@ internal type Shelf {
   internal readonly span_rows: List<SpanRow> = [],
   internal readonly held: List<Held> = [],
   internal readonly contradictory: List<Contradictory> = [],
+  internal readonly given: ProofOnly<List<File>>,
 }
 
 internal spec fn Shelf.has_lane(self, file: Int) -> Bool {
@@ -51,7 +53,11 @@ data Clear { file: u16, span_count: u32, first_span: Size, start: Size, size: Si
 
 // Packs a draft's files, and leaves it empty.
 internal fn Shelf.pack(edit files: Draft, known: Vocabulary) -> Shelf {
-  var shelf = Shelf { size: files.files.size }, reader = Reader.new(known, files.hold_names)
+  proved require files.is_coded_by(known)
+  claim result.given == old files.given and files.is_empty()
+
+  var shelf = Shelf { size: files.files.size, given: files.given }
+  var reader = Reader.new(known, files.hold_names)
   var clear = List<Clear>(), last_seen = List.filled(known.kinds.size, Size(0))
   var longest = 0, event_count = 0
   clear.reserve(shelf.size)

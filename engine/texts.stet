@@ -18,7 +18,11 @@ spec fn start_of(ends: [Size], position: Int) -> Int { ends.get(position - 1) el
 
 internal fn Texts.new() -> Texts { Texts {} }
 
-internal fn Texts.size(self) -> Size { @ends.size }
+internal fn Texts.size(self) -> Size {
+  claim result == @items.size
+
+  @ends.size
+}
 
 // Returns the new text's position.
 internal fn Texts.push(edit self, text: Str) -> Size {
