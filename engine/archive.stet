@@ -136,6 +136,7 @@ fn pack_each(edit drafts: [Draft], known: Vocabulary) -> List<Shelf> {
   claim every at, packed in result { packed.given == (old drafts)[at].given }
 
   one_each = List.filled_by(drafts.size + 1, bound => bound)
+  prove every at in 0..one_each.size { one_each[at] == at }
   parallel.map_parts(edit drafts, one_each, (number, edit part) => {
     invariant every at in 0..number { drafts[at].is_empty() }
     invariant every at in number..drafts.size { identical(drafts[at], (old drafts)[at]) }

@@ -36,6 +36,11 @@ internal spec fn date_at(stamp: Int) -> Date {
 
 internal spec fn is_date(stamp: Int) -> Bool { stamp == stamp_of(date_at(stamp)) }
 
+// Takes a day that's counted from 1970.
+internal spec fn is_stamp_of(stamp: Int, day: Int) -> Bool {
+  is_date(stamp) and epoch_day(date_at(stamp)) == day
+}
+
 // The same day of a later month, or that month's last day, counted from 1970.
 internal spec fn months_after(date: Date, count: Int) -> Int {
   months = date.year * 12 + date.month - 1 + count

@@ -27,6 +27,10 @@ internal spec fn Draft.is_empty(self) -> Bool { @files.is_empty() and @given.is_
 
 // Whether each file has its own part of `entries`, which stands for the events that it was given.
 internal spec fn Draft.is_coded_by(self, known: Vocabulary) -> Bool {
+  opaque
+
+  claim if result { @files.size == @given.size }
+
   @files.size == @given.size
     and (every j in 0..@files.size {
       every i in 0..j { @files[i].start + @files[i].size <= @files[j].start }

@@ -6,7 +6,7 @@
 
 import ./block { Block, Run, SpanRow, lanes }
 import ./calendar
-import ./draft { Draft }
+import ./draft { Draft, DraftFile }
 import ./entry { Entry }
 import ./event_store { EventStore }
 import ./history { Contradiction, Hold }
@@ -51,6 +51,11 @@ internal fn Shelf.prefetch_holds_after(self, at: Size) {
 // A file that gets a lane, with its parts of the draft's entries and of the reader's spans.
 data Clear { file: u16, span_count: u32, first_span: Size, start: Size, size: Size, group: Size }
 
+// Where the entries of the files before this one end.
+spec fn drafted_from(files: [DraftFile], position: Int) -> Int {
+  if files.get(position - 1) is some(last) { last.start + last.size } else { 0 }
+}
+
 // Packs a draft's files, and leaves it empty.
 internal fn Shelf.pack(edit files: Draft, known: Vocabulary) -> Shelf {
   proved require files.is_coded_by(known)
@@ -62,9 +67,14 @@ internal fn Shelf.pack(edit files: Draft, known: Vocabulary) -> Shelf {
   var longest = 0, event_count = 0
   clear.reserve(shelf.size)
   for position, drafted in files.files {
+    invariant reader.is_between_files()
+    invariant every at in drafted_from(files.files, position)..files.entries.size {
+      files.entries[at] == (old files.entries)[at]
+    }
+
     (file, start) = (u16(position), drafted.start)
     edit entries = files.entries[start..start + drafted.size]
-    match take reader.standing_of(edit entries) {
+    match take reader.standing_of(edit entries, proof_only(files.given[position])) {
       :clear(events, spans) => {
         size = drop_repeats(edit entries[..events], edit last_seen)
 

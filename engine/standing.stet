@@ -1,9 +1,14 @@
 // What a file's events settle whatever the rules are: whether they contradict each other, which
 // holds are open, and which days were spent under a hold.
 
+part proofs/standing
+
+import time { epoch_day }
 import ./calendar { Stamp }
-import ./entry { Entry }
+import ./entry { Entry, stand_for }
 import ./history { Conflict, Contradiction, Event, Kind }
+import ./model { File, first_contradiction, has_open_hold }
+import ./order
 import ./texts { Texts }
 import ./vocabulary { Vocabulary, built_in }
 
@@ -16,37 +21,99 @@ internal type Standing = contradictory(Contradiction) | held(List<Entry>) | clea
 
 // Reads the histories in one draft, with no allocation for each.
 internal type Reader {
-  known: read Vocabulary,
-  hold_names: read Texts,
+  internal readonly known: read Vocabulary,
+  internal readonly hold_names: read Texts,
   matters: List<Size>,         // For each of `hold_names`, a number that equal names share.
   is_open: List<Bool>,         // For each matter. They're all false between files.
   placings: List<Entry> = [],  // The current file's.
   // Those of the clear files so far. One file's are in order, and no two of them share a day.
   internal readonly spans: List<Span> = [],
 }
+  claim @matters.size == @hold_names.items.size and @matters.all(matter => matter < @is_open.size)
+  claim every a, name in @hold_names.items {
+    every b, other in @hold_names.items { (@matters[a] == @matters[b]) == (name == other) }
+  }
+
+internal spec fn Reader.is_between_files(self) -> Bool {
+  @placings.is_empty() and every is_open in @is_open { not is_open }
+}
+
+internal spec fn are_spans(spans: [Span], days: [model.Span]) -> Bool {
+  spans.size == days.size and every at, span in spans {
+    calendar.is_stamp_of(span.first, days[at].first)
+      and calendar.is_stamp_of(span.last, days[at].last)
+  }
+}
+
+internal spec fn without_holds(events: [Event]) -> List<Event> {
+  events.filter(event => not model.is_hold(event.kind))
+}
+
+// Whether a standing is this history's, with the entries and the spans that were left for it.
+internal spec fn Reader.has_read(
+  self,
+  standing: Standing,
+  history: [Event],
+  entries: [Entry],
+  first_span: Int,
+) -> Bool {
+  match standing {
+    :contradictory(found) => first_contradiction(history) == found
+    :held(_) => first_contradiction(history) is none and has_open_hold(history)
+    :clear(events, spans) => first_contradiction(history) is none
+      and not has_open_hold(history)
+      and events <= entries.size
+      and stand_for(entries[..events], without_holds(history), @known, @hold_names.items)
+      and 0 <= first_span
+      and first_span + spans == @spans.size
+      and are_spans(@spans[first_span..], model.spans_on_hold(history))
+  }
+}
 
 internal fn Reader.new(known: Vocabulary, hold_names: Texts) -> Reader {
   from known, hold_names
+  claim identical(result.known, known) and identical(result.hold_names, hold_names)
+  claim result.is_between_files()
 
-  var numbers = Map<Str, Size>()
-  matters = List.filled_by(hold_names.size(), at => {
+  var numbers = Map<Str, Size>(), matters = List<Size>()
+  matters.reserve_exact(hold_names.size())
+  for at in 0..hold_names.size() {
+    invariant every number, entry in numbers.entry_list() { entry.value == number }
+    invariant matters.size == at
+      and every done, matter in matters { numbers.get(hold_names.items[done]) == matter }
+
     next = numbers.size
-    Size(numbers.get_or_insert(hold_names.at(at), next))
-  })
+    matters.push(numbers.get_or_insert(hold_names.at(at), next))
+  }
 
   Reader { known, hold_names, matters, is_open: List.filled(numbers.size, false) }
 }
 
 // Returns the first contradiction, or else the open holds, oldest first, or else the days on hold.
 // A clear file's events are left at the front in order of date, without the holds.
-internal inline fn Reader.standing_of(edit self, edit entries: [Entry]) -> Standing {
+internal inline fn Reader.standing_of(
+  edit self,
+  edit entries: [Entry],
+  file: ProofOnly<File>,
+) -> Standing {
+  proved require @is_between_files() and stand_for(entries, file.events, @known, @hold_names.items)
+  claim @has_read(result, file.history(), entries, old @spans.size)
+  claim @is_between_files() and (old @spans).is_prefix_of(@spans)
+
+  proof by_date_is_the_history(entries, file, @known, @hold_names.items)
   var glance = glance_at(entries)
   if not glance.is_in_order {
     sort_by_date(edit entries)
     glance = glance_at(entries)
   }
 
-  if glance.is_simple { :clear(entries.size, 0) } else { @read_closely(edit entries) }
+  prove stand_for(entries, file.history(), @known, @hold_names.items)
+  if not glance.is_simple {
+    return @read_closely(edit entries, proof_only(file.history()))
+  }
+
+  proof simple_history(entries, file.history(), @known, @hold_names.items)
+  :clear(entries.size, 0)
 }
 
 // A simple history has no holds and no contradiction.
@@ -54,8 +121,16 @@ data Glance { is_in_order: Bool, is_simple: Bool }
 
 // This is all that most files need, and it takes no branch on an event.
 inline fn glance_at(entries: [Entry]) -> Glance {
+  claim if result.is_in_order { is_by_date(entries) }
+  claim if result.is_simple { is_simple(entries) }
+
   var previous = 0, gaps = 0, all = Entry { bits: 0 }, life: u32 = 0
-  for entry in entries {
+  for at, entry in entries {
+    invariant if at > 0 { previous == entries[at - 1].stamp() }
+    invariant if gaps >= 0 { is_by_date(entries[..at]) }
+    invariant all.is_hold() or every done in 0..at { not entries[done].is_hold() }
+    invariant life == life_after(entries[..at])
+
     gaps |= Int(entry.stamp()) - previous  // This stays negative once any gap is.
     all.bits |= entry.bits
     life = (life_steps[min(entry.code(), other_use)] >> life) & spoiled
@@ -67,39 +142,82 @@ inline fn glance_at(entries: [Entry]) -> Glance {
 
 // The events of one day stay as they were listed.
 fn sort_by_date(edit entries: [Entry]) {
-  if entries.size > 32 { return entries.sort_by_int(entry => entry.stamp()) }
+  claim entries == by_date(old entries)
+
+  if entries.size > 32 {
+    entries.sort_by_int(entry => entry.stamp())
+    proof stable_sort_is_by_date(entries, old entries)
+    return
+  }
+
   for next in 1..entries.size {
+    invariant entries.is_empty()
+      or (next <= entries.size and entries[..next] == by_date((old entries)[..next]))
+    invariant every later in next..entries.size { entries[later] == (old entries)[later] }
+
     entry = entries[next]
+    spec before = entries
     var at = next
     while at > 0 and entries[at - 1].stamp() > entry.stamp() {
+      invariant 0 <= at <= next
+        and every moved in at..next { before[moved].stamp() > entry.stamp() }
+      invariant every i in 0..entries.size {
+        i == at or entries[i] == if at < i <= next { before[i - 1] } else { before[i] }
+      }
+
       entries[at] = entries[at - 1]
       at -= 1
     }
 
+    proof insertion_is_by_date((old entries)[..next + 1], at)
     entries[at] = entry
   }
 }
 
-fn Reader.read_closely(edit self, edit entries: [Entry]) -> Standing {
+fn Reader.read_closely(
+  edit self,
+  edit entries: [Entry],
+  history: ProofOnly<List<Event>>,
+) -> Standing {
+  proved require @is_between_files() and stand_for(entries, history, @known, @hold_names.items)
+  claim @has_read(result, history, entries, old @spans.size)
+  claim @is_between_files() and (old @spans).is_prefix_of(@spans)
+
   var life = Life.unused, holds = Holds { first_span: @spans.size }, kept = 0
+  proof starts_following(self, holds)
   for at in 0..entries.size {
+    invariant 0 <= kept <= at
+      and every later in at..entries.size { entries[later] == (old entries)[later] }
+    invariant stand_for(entries[..kept], without_holds(history[..at]), @known, @hold_names.items)
+    invariant first_contradiction(history[..at]) is none and is_life_after(life, history[..at])
+    invariant @follows(history[..at], holds) and @can_set_aside()
+    invariant holds.first_span == old @spans.size and (old @spans).is_prefix_of(@spans)
+
     entry = entries[at]
+    spec (earlier, event) = (history[..at], history[at])
+    prove history[..at + 1] == earlier + [event]
+    prove entry.stands_for(event, @known, @hold_names.items)
+    proof if not entry.is_hold() { follows_other_event(self, earlier, event, holds) }
     conflict = if not entry.is_hold() {
       entries[kept] = entry
       kept += 1
       advance(edit life, built_in[min(entry.code(), other_use)])
     } else if entry.is_placing() {
-      @place(entry, edit holds)
+      @place(entry, edit holds, proof_only((earlier, event)))
     } else {
-      @release(entry, edit holds)
+      @release(entry, edit holds, proof_only((earlier, event)))
     }
 
+    prove conflict == model.conflict_with(earlier, event.kind)
     if conflict is some(found) {
+      proof model.first_contradiction_stays(history, at + 1)
       _ = @set_aside(holds)
       return :contradictory(Contradiction { event: @event_of(entry), conflict: found })
     }
   }
 
+  prove history[..entries.size] == history
+  proof count_shows_open_hold(self, old entries, history, holds)
   if holds.open > 0 { return :held(@set_aside(holds)) }
   @placings.clear()
   :clear(kept, @spans.size - holds.first_span)
@@ -108,7 +226,18 @@ fn Reader.read_closely(edit self, edit entries: [Entry]) -> Standing {
 // While a hold is open, the last span has yet to be given its end.
 data Holds { first_span: Size, open: Size = 0 }
 
-inline fn Reader.place(edit self, entry: Entry, edit holds: Holds) -> Conflict? {
+// A file's earlier events, and the one that's being read.
+type Next = ProofOnly<(List<Event>, Event)>
+
+inline fn Reader.place(edit self, entry: Entry, edit holds: Holds, next: Next) -> Conflict? {
+  proved require @follows(next.0, holds) and @can_set_aside()
+  proved require entry.stands_for(next.1, @known, @hold_names.items)
+    and next.1.kind is :hold_placed(_)
+  claim result == model.conflict_with(next.0, next.1.kind)
+  claim @can_set_aside() and if result is none { @follows(next.0 + [next.1], holds) }
+  claim holds.first_span == old holds.first_span
+    and @spans[..holds.first_span] == (old @spans)[..holds.first_span]
+
   if replace(edit @is_open[@matters[entry.code()]], true) { return :already_held }
   on = entry.stamp()
   is_in_span =
@@ -119,7 +248,15 @@ inline fn Reader.place(edit self, entry: Entry, edit holds: Holds) -> Conflict? 
   none
 }
 
-inline fn Reader.release(edit self, entry: Entry, edit holds: Holds) -> Conflict? {
+inline fn Reader.release(edit self, entry: Entry, edit holds: Holds, next: Next) -> Conflict? {
+  proved require @follows(next.0, holds) and @can_set_aside()
+  proved require entry.stands_for(next.1, @known, @hold_names.items)
+    and next.1.kind is :hold_released(_)
+  claim result == model.conflict_with(next.0, next.1.kind)
+  claim @can_set_aside() and if result is none { @follows(next.0 + [next.1], holds) }
+  claim holds.first_span == old holds.first_span
+    and @spans[..holds.first_span] == (old @spans)[..holds.first_span]
+
   if not replace(edit @is_open[@matters[entry.code()]], false) { return :not_held }
   @spans[@spans.size - 1].last = entry.stamp()
   holds.open -= 1
@@ -128,8 +265,13 @@ inline fn Reader.release(edit self, entry: Entry, edit holds: Holds) -> Conflict
 
 // Forgets the current file, and returns the placings of its open holds, oldest first.
 fn Reader.set_aside(edit self, holds: Holds) -> List<Entry> {
+  proved require @can_set_aside()
+  claim @is_between_files() and @spans == (old @spans).first_items(holds.first_span)
+
   var open = List<Entry>()
   while @placings.pop() is some(entry) {
+    invariant @can_set_aside()
+
     if replace(edit @is_open[@matters[entry.code()]], false) { open.push(entry) }
   }
 
@@ -142,6 +284,10 @@ fn Reader.set_aside(edit self, holds: Holds) -> List<Entry> {
 }
 
 fn Reader.event_of(self, entry: Entry) -> Event {
+  claim every event: Event {
+    if entry.stands_for(event, @known, @hold_names.items) { result == event }
+  }
+
   kind: Kind = if not entry.is_hold() {
     @known.kinds[entry.code()]
   } else if entry.is_placing() {

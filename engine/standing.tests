@@ -18,8 +18,9 @@ fn readings(histories: [List<Event>]) -> List<Reading> {
   }
 
   var reader = Reader.new(known, files.hold_names)
-  for file in files.files {
-    found.push(match reader.standing_of(edit files.entries[file.start..file.start + file.size]) {
+  for at, file in files.files {
+    edit entries = files.entries[file.start..file.start + file.size]
+    found.push(match reader.standing_of(edit entries, proof_only(files.given[at])) {
       :contradictory(first) => :contradictory(first)
       :held(placings) => :held(placings.map(entry => {
         Hold {

@@ -1,0 +1,155 @@
+part of standing
+
+spec fn stamps_in(entries: [Entry]) -> List<Int> { entries.map(entry => Int(entry.stamp())) }
+
+spec fn by_date(entries: [Entry]) -> List<Entry> {
+  order.of(stamps_in(entries)).map(at => entries[at])
+}
+
+spec fn is_by_date(entries: [Entry]) -> Bool {
+  every at in 1..entries.size { entries[at - 1].stamp() <= entries[at].stamp() }
+}
+
+proof fn by_date_is_the_history(entries: [Entry], file: File, known: Vocabulary, names: [Text]) {
+  require stand_for(entries, file.events, known, names)
+  claim stand_for(by_date(entries), file.history(), known, names)
+  claim if is_by_date(entries) { by_date(entries) == entries }
+
+  (stamps, days) = (stamps_in(entries), file.events.map(event => epoch_day(event.on)))
+  prove every i in 0..entries.size {
+    every j in 0..entries.size { (stamps[i] > stamps[j]) == (days[i] > days[j]) }
+  } by {
+    calendar.stamps_are_in_order(file.events[j].on, file.events[i].on)
+  }
+
+  order.depends_only_on_comparisons(stamps, days)
+  unfold file.history()
+  if is_by_date(entries) { order.keeps_sorted_keys(stamps) }
+}
+
+proof fn stable_sort_is_by_date(sorted: [Entry], entries: [Entry]) {
+  require sorted.sorted((a, b) => a.stamp() < b.stamp())
+  require keeps_ties(sorted, entries, (a, b) => a.stamp() < b.stamp())
+  claim sorted == by_date(entries)
+
+  positions = order.of(stamps_in(entries))
+  order.is_stable(stamps_in(entries))
+  prove every at in 0..entries.size { positions.count_of(at) == 1 } by {
+    permutation_count_of(positions, range_list(0, entries.size), at)
+    order.range_has_each_once(entries.size, at)
+  }
+
+  keeps_ties_by_indexes(by_date(entries), entries, positions, (a, b) => a.stamp() < b.stamp())
+  stable_sorts_agree(sorted, by_date(entries), entries, (a, b) => a.stamp() < b.stamp())
+}
+
+proof fn insertion_is_by_date(entries: [Entry], at: Int) {
+  require 0 <= at < entries.size
+
+  spec (earlier, last) = (by_date(entries[..entries.size - 1]), entries[entries.size - 1])
+
+  require at == 0 or earlier[at - 1].stamp() <= last.stamp()
+  require every moved in at..earlier.size { earlier[moved].stamp() > last.stamp() }
+
+  claim by_date(entries) == earlier[..at] + [last] + earlier[at..]
+
+  stamps = stamps_in(entries)
+  prove stamps[..earlier.size] == stamps_in(entries[..earlier.size])
+  prove order.place_for(stamps, order.of(stamps[..earlier.size]), earlier.size) == at
+}
+
+// The state that `life_steps` reaches.
+spec fn life_after(entries: [Entry]) -> u32 {
+  claim result is 0 | 8 | 16 | 24
+
+  last = entries.last() else return 0
+  (life_steps[min(last.code(), other_use)] >> life_after(entries[..entries.size - 1])) & spoiled
+}
+
+spec fn is_simple(entries: [Entry]) -> Bool {
+  life_after(entries) != spoiled and every entry in entries { not entry.is_hold() }
+}
+
+spec fn is_life_after(life: Life, events: [Event]) -> Bool {
+  (life is :unused) == events.all(event => model.is_hold(event.kind))
+    and events.count(event => event.kind is :closed)
+        - events.count(event => event.kind is :reopened)
+      == Int(life is :closed)
+}
+
+proof fn simple_life(entries: [Entry], history: [Event], known: Vocabulary, names: [Text]) {
+  require stand_for(entries, history, known, names), is_simple(entries)
+  claim first_contradiction(history) is none and model.spans_on_hold(history).is_empty()
+  claim is_life_after(Life.all[life_after(entries) / 8], history)
+
+  if not entries.is_empty() {
+    last = entries.size - 1
+    simple_life(entries[..last], history[..last], known, names)
+    prove history == history[..last] + [history[last]]
+    cases life_after(entries[..last]), min(entries[last].code(), other_use)
+  }
+}
+
+proof fn simple_history(entries: [Entry], history: [Event], known: Vocabulary, names: [Text]) {
+  require stand_for(entries, history, known, names), is_simple(entries)
+  claim first_contradiction(history) is none and model.spans_on_hold(history).is_empty()
+  claim not has_open_hold(history) and without_holds(history) == history
+
+  simple_life(entries, history, known, names)
+  prove every event in history { not model.is_hold(event.kind) }
+  unfold has_open_hold(history)
+}
+
+// Whether the reader has the holds and the spans that these events leave.
+spec fn Reader.follows(self, events: [Event], holds: Holds) -> Bool {
+  opaque
+
+  claim if result { holds.first_span <= @spans.size }
+
+  (every code, name in @hold_names.items {
+    model.unreleased(events, name) == Int(@is_open[@matters[code]])
+  })
+    and holds.open == model.open_count(events)
+    and holds.open == @is_open.count(is_open => is_open)
+    and holds.first_span + min(holds.open, 1) <= @spans.size
+    and are_spans(@spans[holds.first_span..], model.spans_on_hold(events))
+}
+
+// Whether each open matter has a placing, by which it can be closed again.
+spec fn Reader.can_set_aside(self) -> Bool {
+  every matter, is_open in @is_open {
+    not is_open or any entry in @placings { @matters.get(entry.code()) == matter }
+  }
+}
+
+proof fn starts_following(reader: Reader, holds: Holds) {
+  require reader.is_between_files(), holds.first_span == reader.spans.size, holds.open == 0
+  claim reader.follows([], holds)
+
+  unfold reader.follows([], holds)
+}
+
+proof fn follows_other_event(reader: Reader, earlier: [Event], event: Event, holds: Holds) {
+  require reader.follows(earlier, holds), not model.is_hold(event.kind)
+  claim reader.follows(earlier + [event], holds)
+
+  unfold reader.follows(earlier, holds)
+  unfold reader.follows(earlier + [event], holds)
+}
+
+proof fn count_shows_open_hold(reader: Reader, entries: [Entry], history: [Event], holds: Holds) {
+  require reader.follows(history, holds), reader.can_set_aside()
+  require stand_for(entries, history, reader.known, reader.hold_names.items)
+  claim has_open_hold(history) == (holds.open > 0)
+  claim holds.open > 0 or every is_open in reader.is_open { not is_open }
+  claim are_spans(reader.spans[holds.first_span..], model.spans_on_hold(history))
+
+  unfold reader.follows(history, holds)
+  unfold has_open_hold(history)
+  count_range(reader.is_open, is_open => is_open)
+  prove every name in reader.hold_names.items {
+    if model.unreleased(history, name) > 0 { has_open_hold(history) }
+  } by {
+    count_range(history, event => event.kind is :hold_placed(each) and each == name)
+  }
+}
