@@ -4,6 +4,7 @@
 // lanes wait for another. A lane with no file has no events, and its answer is never read.
 
 import ./calendar { Day, Stamp }
+import ./entry { Entry }
 import ./event_store { Cursor, Extent }
 
 internal const lanes = 16
@@ -16,6 +17,20 @@ internal type Row = [u32; lanes]
 // `kinds` has lane codes. One is 0 if the lane's history has ended, and else its kind's code
 // plus 1.
 internal data EventRow { kinds: Row = [0; lanes], stamps: [Stamp; lanes] = [0; lanes] }
+
+// Whether a lane of these rows has these entries, and then nothing.
+internal spec fn has_entries(rows: [EventRow], lane: Int, entries: [Entry]) -> Bool {
+  0 <= lane < lanes
+    and entries.size <= rows.size
+    and every at, row in rows { row.has_entry(lane, entries.get(at)) }
+}
+
+internal spec fn EventRow.has_entry(self, lane: Int, entry: Entry?) -> Bool {
+  require 0 <= lane < lanes
+
+  own = entry else return @kinds[lane] == 0
+  @kinds[lane] == own.code() + 1 and @stamps[lane] == own.stamp()
+}
 
 // A lane that has run out of spans has day 0, which is before any date.
 internal data SpanRow { firsts: [Day; lanes] = [0; lanes], lasts: [Day; lanes] = [0; lanes] }
