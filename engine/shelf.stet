@@ -6,6 +6,7 @@
 
 import ./block { Block, Run, SpanRow, lanes }
 import ./calendar
+import ./digest
 import ./draft { Draft, DraftFile }
 import ./entry { Entry }
 import ./event_store { EventStore }
@@ -76,7 +77,8 @@ internal fn Shelf.pack(edit files: Draft, known: Vocabulary) -> Shelf {
     edit entries = files.entries[start..start + drafted.size]
     match take reader.standing_of(edit entries, proof_only(files.given[position])) {
       :clear(events, spans) => {
-        size = drop_repeats(edit entries[..events], edit last_seen)
+        spec kept = standing.without_holds(files.given[position].history())
+        size = digest.drop_repeats(edit entries[..events], edit last_seen, proof_only(kept), known)
 
         // Files with spans are kept apart, so that the other blocks have no rows for them.
         group = drafted.class * 2 + Int(spans > 0)
@@ -101,27 +103,6 @@ internal fn Shelf.pack(edit files: Draft, known: Vocabulary) -> Shelf {
   shelf.held.shrink_to_fit()
   files.clear()
   shelf
-}
-
-// A shorter history has too few repeats to be worth a search.
-const long_history = 16
-
-// Keeps only the last entry of each kind in a long history, and returns how many entries are left.
-// `last_seen` is scratch space, with an item for each kind.
-//
-// No machine can tell the difference. Whether its period is running, and from which event, depends
-// only on the last start, the last restart and the last stop, and `only_if` needs just one event.
-inline fn drop_repeats(edit entries: [Entry], edit last_seen: [Size]) -> Size {
-  if entries.size <= long_history { return entries.size }
-  for at, entry in entries { last_seen[entry.code()] = at }
-  var kept = 0
-  for at in 0..entries.size {
-    entry = entries[at]
-    entries[kept] = entry
-    kept += Int(last_seen[entry.code()] == at)
-  }
-
-  kept
 }
 
 fn Shelf.add_held(edit self, file: u16, placings: [Entry], names: Texts) {

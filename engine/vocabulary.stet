@@ -20,6 +20,9 @@ UnknownName is Shown {
 // A kind's code is its position in `kinds`. Holds have none, since no state machine reads them.
 internal type Vocabulary { classes: Names, others: Names, internal readonly kinds: List<Kind> }
   claim @kinds.size == built_in.size + @others.listed.size
+  claim every j in 0..@kinds.size {
+    every i in 0..j { @kinds[i] != @kinds[j] }
+  }
   claim @kinds[0] is :opened
     and @kinds[1] is :closed
     and @kinds[2] is :reopened
