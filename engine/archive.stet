@@ -29,7 +29,9 @@ pub type Archive {
   claim @count == @files.size and @drafts.size == drafts_packed_together
   claim @shelves.size <= @count >> @shelf_bits
     and @count <= (@shelves.size + @drafts.size) << @shelf_bits
-  claim every number, shelf in @shelves { shelf.given == share(@files, @shelf_bits, number) }
+  claim every number, shelf in @shelves {
+    shelf.given == share(@files, @shelf_bits, number) and shelf.is_packed(@known)
+  }
   claim every at, draft in @drafts {
     draft.given == share(@files, @shelf_bits, @shelves.size + at) and draft.is_coded_by(@known)
   }
@@ -133,7 +135,9 @@ fn Archive.pack_drafts(edit self) {
 fn pack_each(edit drafts: [Draft], known: Vocabulary) -> List<Shelf> {
   proved require drafts.all(each => each.is_coded_by(known))
   claim result.size == drafts.size and drafts.all(each => each.is_empty())
-  claim every at, packed in result { packed.given == (old drafts)[at].given }
+  claim every at, packed in result {
+    packed.given == (old drafts)[at].given and packed.is_packed(known)
+  }
 
   one_each = List.filled_by(drafts.size + 1, bound => bound)
   prove every at in 0..one_each.size { one_each[at] == at }
@@ -147,13 +151,18 @@ fn pack_each(edit drafts: [Draft], known: Vocabulary) -> List<Shelf> {
 
 // The shelves that come after `shelves`, for the files that are still in drafts.
 internal fn Archive.last_shelves(self) -> List<Shelf> {
+  claim @count <= (@shelves.size + result.size) << @shelf_bits
+  claim every at, packed in result {
+    packed.given == share(@files, @shelf_bits, @shelves.size + at) and packed.is_packed(@known)
+  }
+
   used = @drafts.count(each => not each.files.is_empty())
   parallel.map(@drafts[..used], each => packed_copy(each, @known))
 }
 
 fn packed_copy(files: Draft, known: Vocabulary) -> Shelf {
   proved require files.is_coded_by(known)
-  claim result.given == files.given
+  claim result.given == files.given and result.is_packed(known)
 
   var spare = copy files
   Shelf.pack(edit spare, known)

@@ -36,9 +36,11 @@ internal spec fn date_at(stamp: Int) -> Date {
 
 internal spec fn is_date(stamp: Int) -> Bool { stamp == stamp_of(date_at(stamp)) }
 
-// Takes a day that's counted from 1970.
+// This day is counted from 1970.
+internal spec fn day_at(stamp: Int) -> Int { epoch_day(date_at(stamp)) }
+
 internal spec fn is_stamp_of(stamp: Int, day: Int) -> Bool {
-  is_date(stamp) and epoch_day(date_at(stamp)) == day
+  is_date(stamp) and day_at(stamp) == day
 }
 
 // The same day of a later month, or that month's last day, counted from 1970.

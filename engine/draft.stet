@@ -47,6 +47,11 @@ internal spec fn Draft.is_coded_by(self, known: Vocabulary) -> Bool {
     }
 }
 
+// Where the entries of the files before this one end.
+internal spec fn Draft.end_before(self, position: Int) -> Int {
+  if @files.get(position - 1) is some(last) { last.start + last.size } else { 0 }
+}
+
 // A file that's refused isn't added.
 internal inline fn Draft.add(edit self, known: Vocabulary, class_name: Str, events: [Event])
     fails UnknownName {

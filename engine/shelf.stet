@@ -4,14 +4,16 @@
 // A file that's on hold or contradicts itself is set aside and gets no lane, so no rule can give it
 // a date.
 
-import ./block { Block, Run, SpanRow, lanes }
+part proofs/shelf
+
+import ./block { Block, Run, SpanRow, has_spans, is_lane_for, lanes }
 import ./calendar
 import ./digest
-import ./draft { Draft, DraftFile }
+import ./draft { Draft }
 import ./entry { Entry }
-import ./event_store { EventStore }
+import ./event_store { Cursor, EventStore }
 import ./history { Contradiction, Hold }
-import ./model { File }
+import ./model { File, first_contradiction, spans_on_hold }
 import ./standing { Reader, Span }
 import ./texts { Texts }
 import ./vocabulary { Vocabulary }
@@ -30,8 +32,83 @@ internal type Shelf {
   internal readonly given: ProofOnly<List<File>>,
 }
 
+// Whether each file is in a lane or is set aside, as its history says that it should be.
+internal spec fn Shelf.is_packed(self, known: Vocabulary) -> Bool {
+  opaque
+
+  claim if result { @size == @given.size }
+
+  @size == @given.size
+    and sets_aside(@held, @contradictory, @given, @size)
+    and @runs.all(run => @has_run(run, known))
+    and every position, file in @given {
+      if file.is_clear() { @has_lane(position) }
+    }
+}
+
 internal spec fn Shelf.has_lane(self, file: Int) -> Bool {
-  @blocks.any(block => block.files[..block.file_count].any(each => each == file))
+  any run in @runs { is_in_run(@blocks, run, file) }
+}
+
+internal spec fn is_in_run(blocks: [Block], run: Run, file: Int) -> Bool {
+  any at in run.first_block..min(run.first_block + run.block_count, blocks.size) {
+    blocks[at].has(file)
+  }
+}
+
+// Whether a run's blocks have their files, in rows that follow each other.
+internal spec fn Shelf.has_run(self, run: Run, known: Vocabulary) -> Bool {
+  run.first_block + run.block_count <= @blocks.size
+    and every at in run.first_block..run.first_block + run.block_count {
+      @has_block(@blocks[at], run.class, known)
+        and is_next(@blocks, run, at, @blocks[at].events.stored.start, @blocks[at].first_span_row)
+    }
+}
+
+internal spec fn Shelf.has_block(self, block: Block, class: Int, known: Vocabulary) -> Bool {
+  end = block.first_span_row + block.span_rows
+  @events.has(block.events)
+    and end <= @span_rows.size
+    and block.is_of(@given, class, @span_rows[block.first_span_row..end], known)
+}
+
+// Whether these rows are the ones that come after those of a run's blocks before `at`.
+internal spec fn is_next(
+  blocks: [Block],
+  run: Run,
+  at: Int,
+  events: Cursor,
+  span_row: Int,
+) -> Bool {
+  if at == run.first_block {
+    return events == run.first_events and span_row == run.first_span_row
+  }
+
+  before = blocks.get(at - 1) else return false
+  events == before.events.stored.end and span_row == before.first_span_row + before.span_rows
+}
+
+// Whether these are just the files before `end` that are on hold, and that contradict themselves.
+internal spec fn sets_aside(
+  held: [Held],
+  contradictory: [Contradictory],
+  given: [File],
+  end: Int,
+) -> Bool {
+  held.all(
+    each => given.get(each.file) is some(file)
+      and first_contradiction(file.history()) is none
+      and not file.is_clear()
+  )
+    and contradictory.all(
+      each => given.get(each.file) is some(file)
+        and first_contradiction(file.history()) == each.found
+    )
+    and every position in 0..min(end, given.size) {
+      given[position].is_clear()
+        or held.any(each => each.file == position)
+        or contradictory.any(each => each.file == position)
+    }
 }
 
 internal inline fn Shelf.blocks_in(self, run: Run) -> [Block] {
@@ -52,15 +129,10 @@ internal fn Shelf.prefetch_holds_after(self, at: Size) {
 // A file that gets a lane, with its parts of the draft's entries and of the reader's spans.
 data Clear { file: u16, span_count: u32, first_span: Size, start: Size, size: Size, group: Size }
 
-// Where the entries of the files before this one end.
-spec fn drafted_from(files: [DraftFile], position: Int) -> Int {
-  if files.get(position - 1) is some(last) { last.start + last.size } else { 0 }
-}
-
 // Packs a draft's files, and leaves it empty.
 internal fn Shelf.pack(edit files: Draft, known: Vocabulary) -> Shelf {
   proved require files.is_coded_by(known)
-  claim result.given == old files.given and files.is_empty()
+  claim result.given == old files.given and result.is_packed(known) and files.is_empty()
 
   var shelf = Shelf { size: files.files.size, given: files.given }
   var reader = Reader.new(known, files.hold_names)
@@ -69,20 +141,28 @@ internal fn Shelf.pack(edit files: Draft, known: Vocabulary) -> Shelf {
   clear.reserve(shelf.size)
   for position, drafted in files.files {
     invariant reader.is_between_files()
-    invariant every at in drafted_from(files.files, position)..files.entries.size {
+      and sets_aside(shelf.held, shelf.contradictory, files.given, position)
+    invariant clear.all(each => each.is_ready(files.given, files.entries, reader.spans, known))
+    invariant clear.all(each => each.start + each.size <= (old files).end_before(position))
+    invariant lists_clear_files(clear, files.given, position)
+    invariant every at in (old files).end_before(position)..files.entries.size {
       files.entries[at] == (old files.entries)[at]
     }
 
     (file, start) = (u16(position), drafted.start)
+    spec given = files.given[position]
+    proof is_still_coded(old files, files.entries, position, known)
+    proof unfold given.is_clear()
     edit entries = files.entries[start..start + drafted.size]
     match take reader.standing_of(edit entries, proof_only(files.given[position])) {
       :clear(events, spans) => {
-        spec kept = standing.without_holds(files.given[position].history())
+        spec kept = standing.without_holds(given.history())
         size = digest.drop_repeats(edit entries[..events], edit last_seen, proof_only(kept), known)
 
         // Files with spans are kept apart, so that the other blocks have no rows for them.
         group = drafted.class * 2 + Int(spans > 0)
         first_span = reader.spans.size - spans
+        proof unfold is_lane_for(given, drafted.class, entries[..size], known)
         clear.push(Clear { file, span_count: u32(spans), first_span, start, size, group })
         longest = max(longest, size)
         event_count += size
@@ -92,17 +172,27 @@ internal fn Shelf.pack(edit files: Draft, known: Vocabulary) -> Shelf {
     }
   }
 
-  clear.sort_by_int(each => each.group * (longest + 1) + longest - each.size)
+  spec unsorted = clear
+  sort_into_groups(edit clear, known.class_count() * 2, longest)
+  proof permutation_has_same_items(clear, unsorted)
   shelf.events = EventStore.new(event_count)
-  for group in clear.chunks_by(each => each.group) {
-    shelf.add_run(group, files.entries, reader.spans)
-  }
+  shelf.add_runs(clear, files.entries, reader.spans, known)
+  proof unfold shelf.is_packed(known)
 
   shelf.blocks.shrink_to_fit()
   shelf.span_rows.shrink_to_fit()
   shelf.held.shrink_to_fit()
   files.clear()
   shelf
+}
+
+// Within a group, the longest histories come first.
+inline fn sort_into_groups(edit clear: [Clear], groups: Size, longest: Size) {
+  require groups * (longest + 1) <= Int.max_value()  // So every key fits.
+  proved require clear.all(each => each.group < groups)
+  claim is_permutation(clear, old clear) and is_longest_first(clear)
+
+  clear.sort_by_int(each => each.group * (longest + 1) + longest - each.size)
 }
 
 fn Shelf.add_held(edit self, file: u16, placings: [Entry], names: Texts) {
@@ -113,16 +203,62 @@ fn Shelf.add_held(edit self, file: u16, placings: [Entry], names: Texts) {
   @held.push(Held { file, holds })
 }
 
-fn Shelf.add_run(edit self, group: [Clear], entries: [Entry], all_spans: [Span]) {
-  @runs.push(Run {
+fn Shelf.add_runs(
+  edit self,
+  clear: [Clear],
+  entries: [Entry],
+  all_spans: [Span],
+  known: Vocabulary,
+) {
+  proved require @runs.is_empty() and is_longest_first(clear)
+  proved require clear.all(each => each.is_ready(@given, entries, all_spans, known))
+  claim @runs.all(run => @has_run(run, known)) and clear.all(each => @has_lane(each.file))
+
+  groups = clear.chunks_by(each => each.group)
+  proof groups_share_out(clear)
+  for at, group in groups {
+    invariant @runs.size == at and every done, run in @runs {
+      @has_run(run, known) and groups[done].all(each => is_in_run(@blocks, run, each.file))
+    }
+
+    spec before = self
+    @add_run(group, entries, all_spans, known)
+    prove every run in before.runs { @has_run(run, known) } by {
+      run_stays(before, self, run, known)
+    }
+  }
+}
+
+fn Shelf.add_run(
+  edit self,
+  group: [Clear],
+  entries: [Entry],
+  all_spans: [Span],
+  known: Vocabulary,
+) {
+  proved require is_group(group)
+    and group.all(each => each.is_ready(@given, entries, all_spans, known))
+  claim @extends(old self) and @runs.size == old @runs.size + 1 and (old @runs).is_prefix_of(@runs)
+  claim @has_run(@runs[@runs.size - 1], known)
+  claim group.all(each => is_in_run(@blocks, @runs[@runs.size - 1], each.file))
+
+  run = Run {
     class: group[0].group / 2,
     first_block: @blocks.size,
     block_count: group.size.ceil_div(lanes),
     first_events: @events.end,
     first_span_row: @span_rows.size,
-  })
+  }
 
-  for first in 0..group.size by lanes {
+  for number in 0..run.block_count {
+    invariant @extends(old self) and @blocks.size == run.first_block + number
+    invariant @has_run(Run { ..run, block_count: number }, known)
+    invariant is_next(@blocks, run, @blocks.size, @events.end, @span_rows.size)
+    invariant every at in 0..min(number * lanes, group.size) {
+      @blocks[run.first_block + at / lanes].has(group[at].file)
+    }
+
+    first = number * lanes
     members = group[first..].first_items(lanes)
 
     // A block's histories are scattered over the draft, so the next block's are fetched meanwhile.
@@ -131,31 +267,103 @@ fn Shelf.add_run(edit self, group: [Clear], entries: [Entry], all_spans: [Span])
       entries.prefetch(member.start + member.size - 1)
     }
 
-    var positions = [u16(0); lanes]
-    var starts: [Size; lanes] = [0; lanes]
-    var sizes: [Size; lanes] = [0; lanes]
-    for lane, member in members {
-      (positions[lane], starts[lane], sizes[lane]) = (member.file, member.start, member.size)
+    spec before = self
+    @add_block(members, entries, all_spans, known)
+    proof run_stays(before, self, Run { ..run, block_count: number }, known)
+  }
+
+  @runs.push(run)
+}
+
+inline fn Shelf.add_block(
+  edit self,
+  members: [Clear],
+  entries: [Entry],
+  all_spans: [Span],
+  known: Vocabulary,
+) {
+  proved require is_group(members) and members.size <= lanes
+  proved require members.all(each => each.is_ready(@given, entries, all_spans, known))
+  claim @extends(old self) and @blocks.size == old @blocks.size + 1
+  claim @blocks.last() is some(added)
+    and @has_block(added, members[0].group / 2, known)
+    and members.all(each => added.has(each.file))
+    and added.events.stored.start == old @events.end
+    and added.events.stored.end == @events.end
+    and added.first_span_row == old @span_rows.size
+    and added.first_span_row + added.span_rows == @span_rows.size
+
+  var positions = [u16(0); lanes]
+  var starts: [Size; lanes] = [0; lanes]
+  var sizes: [Size; lanes] = [0; lanes]
+  for lane, member in members {
+    invariant every k in 0..lanes {
+      if k < lane {
+        positions[k] == members[k].file
+          and starts[k] == members[k].start
+          and sizes[k] == members[k].size
+      } else {
+        starts[k] == 0 and sizes[k] == 0
+      }
     }
 
-    events = @events.add(entries, starts, sizes)
-    span_rows = if members[0].span_count == 0 { 0 } else { @add_spans(members, all_spans) }
-    @blocks.push(Block {
-      files: positions,
-      file_count: u8(members.size),
-      events,
-      span_rows: u32(span_rows),
-    })
+    (positions[lane], starts[lane], sizes[lane]) = (member.file, member.start, member.size)
   }
+
+  events = @events.add(entries, starts, sizes)
+  span_rows = if members[0].span_count == 0 { 0 } else { @add_spans(members, all_spans) }
+  made = Block {
+    files: positions,
+    file_count: u8(members.size),
+    events,
+    span_rows: u32(span_rows),
+    first_span_row: proof_only(old @span_rows.size),
+  }
+
+  proof block_has_members(
+    made,
+    members,
+    entries,
+    all_spans,
+    @span_rows[old @span_rows.size..],
+    @given,
+    known,
+  )
+  @blocks.push(made)
 }
 
 // Returns how many rows they took.
 fn Shelf.add_spans(edit self, members: [Clear], all_spans: [Span]) -> Size {
+  proved require members.size <= lanes and members.all(each => each.has_dates(all_spans))
+  claim (old @span_rows).is_prefix_of(@span_rows)
+    and result == @span_rows.size - old @span_rows.size
+  claim every lane, member in members {
+    has_spans(@span_rows[old @span_rows.size..], lane, member.days(all_spans))
+  }
+
   first = @span_rows.size
   for lane, member in members {
+    invariant (old @span_rows).is_prefix_of(@span_rows)
+    invariant every k in 0..lanes {
+      has_spans(@span_rows[first..], k, if k < lane { members[k].days(all_spans) } else { [] })
+    }
+
     spans = all_spans[member.first_span..member.first_span + member.span_count]
     @span_rows.grow_to(first + spans.size, SpanRow {})
+    spec grown = @span_rows
     for at, span in spans {
+      invariant @span_rows.size == grown.size and (old @span_rows).is_prefix_of(@span_rows)
+      invariant every i in first..grown.size {
+        every k in 0..lanes {
+          if k == lane and i < first + at {
+            @span_rows[i].has_span(k, member.days(all_spans)[i - first])
+          } else {
+            @span_rows[i].firsts[k] == grown[i].firsts[k]
+              and @span_rows[i].lasts[k] == grown[i].lasts[k]
+          }
+        }
+      }
+
       edit row = @span_rows[first + at]
       row.firsts[lane] = calendar.day_of_stamp(span.first)
       row.lasts[lane] = calendar.day_of_stamp(span.last)

@@ -57,7 +57,11 @@ internal fn Vocabulary.new(classes: [Text], other_events: [Text]) -> Vocabulary 
   Vocabulary { classes: Names.new(classes), others, kinds }
 }
 
-internal fn Vocabulary.class_count(self) -> Size { @classes.size() }
+internal fn Vocabulary.class_count(self) -> Size {
+  claim result == @classes.listed.size
+
+  @classes.size()
+}
 
 internal inline fn Vocabulary.class_code(self, name: Str) -> Size fails UnknownName {
   claim succeeds == @has_class(name)
