@@ -4,8 +4,11 @@
 // A machine has four states, made of the bits `applies` and `running`. For each kind of event it
 // has a byte, with a bit for each thing that the event does.
 
+part proofs/machine
+
 import ./calendar { Days, Length, Months }
 import ./history { Kind }
+import ./model { is_hold, stops_of }
 import ./rules { BadRule, Flaw, Period, Rule }
 import ./vocabulary { UnknownName, Vocabulary }
 
@@ -33,6 +36,58 @@ internal data Machine {
   is_suspended_by_holds: Bool,
 }
 
+internal spec fn Effects.of(self, code: u32) -> u32 {
+  match self {
+    :small(bytes) => bytes[code % small_table]
+    :large(words) => words.get(code) else 0
+  }
+}
+
+// Whether it's the machine for this rule.
+internal spec fn Machine.runs(self, rule: Rule, known: Vocabulary) -> Bool {
+  opaque
+  are_effects_of(@effects, rule, known)
+    and @first_state == (if rule.only_if.is_empty() { applies } else { 0 })
+    and is_length_of(@length, rule.keep)
+    and @is_suspended_by_holds == rule.is_suspended_by_holds
+}
+
+internal spec fn covers(rule: Rule, class: Int, known: Vocabulary) -> Bool {
+  any name in rule.classes { known.is_class(class, name) }
+}
+
+// Whether these are the positions of just the rules that cover a class, in order. One that lists
+// the class twice is there twice.
+internal spec fn are_rules_for(
+  positions: [u32],
+  policy: [Rule],
+  class: Int,
+  known: Vocabulary,
+) -> Bool {
+  positions.all(at => at < policy.size and covers(policy[at], class, known))
+    and (every at, rule in policy {
+      if covers(rule, class, known) { positions.any(each => each == at) }
+    })
+    and every j in 0..positions.size {
+      every i in 0..j { positions[i] <= positions[j] }
+    }
+}
+
+internal spec fn are_compiled(
+  by_class: [List<Machine>],
+  policy: [Rule],
+  known: Vocabulary,
+) -> Bool {
+  by_class.size == known.class_count() and every class, machines in by_class {
+    are_rules_for(machines.map(each => each.rule), policy, class, known)
+      and all_run(machines, policy, known)
+  }
+}
+
+internal spec fn all_run(machines: [Machine], policy: [Rule], known: Vocabulary) -> Bool {
+  machines.all(each => each.rule < policy.size and each.runs(policy[each.rule], known))
+}
+
 // The state after an event.
 internal inline fn step(state: u32, effect: u32) -> u32 {
   (state | (effect & qualifies) | ((effect & starts) << 1)) & ~((effect & stops) >> 1)
@@ -45,11 +100,17 @@ internal inline fn begins(state: u32, effect: u32) -> Bool {
 
 // Returns the machines for each class, in the policy's order.
 internal fn compile(policy: [Rule], known: Vocabulary) -> List<List<Machine>> fails BadRule {
+  claim if succeeds { are_compiled(result, policy, known) }
+
   var by_class = List.filled(known.class_count(), List<Machine>())
   for position, rule in policy {
+    invariant are_compiled(by_class, policy[..position], known)
+
     {
       machine = machine_for(rule, position, known)
-      for class in rule.classes { by_class[known.class_code(class)].push(machine) }
+      spec before = by_class
+      add_to_classes(edit by_class, machine, rule.classes, known)
+      proof one_more_rule(before, by_class, policy[..position + 1], machine, known)
     } catch e {
       flaw: Flaw = match e {
         Flaw(found) => found
@@ -63,7 +124,24 @@ internal fn compile(policy: [Rule], known: Vocabulary) -> List<List<Machine>> fa
   by_class
 }
 
+fn add_to_classes(
+  edit by_class: [List<Machine>],
+  machine: Machine,
+  classes: [Text],
+  known: Vocabulary,
+) {
+  claim if succeeds { is_added(old by_class, by_class, machine, classes, known) }
+
+  for at, class in classes {
+    invariant is_added(old by_class, by_class, machine, classes[..at], known)
+
+    by_class[known.class_code(class)].push(machine)
+  }
+}
+
 fn machine_for(rule: Rule, position: Size, known: Vocabulary) -> Machine {
+  claim if succeeds { result.rule == position and result.runs(rule, known) }
+
   // An empty list could be meant as "all of them", and the rule would then keep nothing.
   if rule.classes.is_empty() { fail Flaw.no_classes }
   if rule.starts_on.is_empty() { fail Flaw.no_start }
@@ -86,12 +164,15 @@ fn is_stopped_by(rule: Rule, kind: Kind) -> Bool {
 }
 
 fn effects_for(rule: Rule, known: Vocabulary) -> Effects {
+  claim if succeeds { are_effects_of(result, rule, known) }
+
   var effects = List.filled(max(known.kinds.size + 1, small_table), u32(0))
   mark(edit effects, rule.starts_on, starts, known)
   mark(edit effects, rule.restarts_on, restarts, known)
   mark(edit effects, rule.stops_on, stops, known)
   mark(edit effects, rule.only_if, qualifies, known)
   if is_stopped_by(rule, :reopened) { mark(edit effects, [:reopened], stops, known) }
+  prove every code, kind in known.kinds { effects[code + 1] == effect_of(rule, kind) }
   if effects.size > small_table { return :large(Frozen.of(effects)) }
   var bytes = [u8(0); small_table]
   for code in 0..small_table { bytes[code] = u8(effects[code]) }
@@ -99,12 +180,24 @@ fn effects_for(rule: Rule, known: Vocabulary) -> Effects {
 }
 
 fn mark(edit effects: [u32], kinds: [Kind], effect: u32, known: Vocabulary) {
-  for kind in kinds {
-    effects[1 + (known.kind_code(kind) else fail Flaw.names_a_hold)] |= effect
+  proved require effects.size > known.kinds.size
+  claim if succeeds {
+    kinds.all(kind => not is_hold(kind)) and is_marked(old effects, effects, kinds, effect, known)
+  }
+
+  for at, kind in kinds {
+    invariant kinds[..at].all(each => not is_hold(each))
+      and is_marked(old effects, effects, kinds[..at], effect, known)
+
+    code = known.kind_code(kind) else fail Flaw.names_a_hold
+    proof one_more_mark(old effects, effects, kinds[..at + 1], code, effect, known)
+    effects[1 + code] |= effect
   }
 }
 
 fn length_of(period: Period) -> Length? {
+  claim if succeeds { is_length_of(result, period) }
+
   match period {
     :days(count) => Length { days: Days.of(count) else fail Flaw.period_out_of_range }
     :months(count) => Length { months: Months.of(count) else fail Flaw.period_out_of_range }

@@ -90,9 +90,7 @@ internal fn Vocabulary.kind_code(self, kind: Kind) -> u32? fails UnknownName {
     (result is none) == (kind is :hold_placed(_) | :hold_released(_))
   }
 
-  claim if succeeds and result is some(own) {
-    every code in 0..@kinds.size { (@kinds[code] == kind) == (code == own) }
-  }
+  claim if succeeds and result is some(code) { @is_kind(code, kind) }
 
   match kind {
     :opened | :closed | :reopened | :complaint => u32(built_in_code(kind))
