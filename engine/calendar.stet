@@ -36,6 +36,8 @@ internal spec fn date_at(stamp: Int) -> Date {
 
 internal spec fn is_date(stamp: Int) -> Bool { stamp == stamp_of(date_at(stamp)) }
 
+internal spec fn stamp_past_calendar() -> Int { (months_before_year_0 + 120_000) * 32 }
+
 // This day is counted from 1970.
 internal spec fn day_at(stamp: Int) -> Int { epoch_day(date_at(stamp)) }
 
@@ -82,6 +84,7 @@ internal inline fn date_of_stamp(stamp: Stamp) -> Date {
 // Takes a day up to the year 10,000. It's counted off in centuries, years and months, in turn.
 internal inline fn stamp_of_day(day: Day) -> Stamp {
   require day <= last_day + 366
+  claim if last_day < day <= last_day + 31 { result == stamp_past_calendar() + day - last_day - 1 }
   claim if day_from_1970(-719_528) <= day <= last_day {
     is_date(result) and day_from_1970(epoch_day(date_at(result))) == day
   }

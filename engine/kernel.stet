@@ -1,9 +1,18 @@
 // Runs a class's machines over one block. Each `for k in 0..lanes` becomes vector instructions.
 
-import ./block { EventRow, Row, SpanRow, lanes }
-import ./calendar { Day, Stamp }
+part proofs/kernel, proofs/lane
+
+import time { epoch_day }
+import ./block { EventRow, Row, SpanRow, has_entries, has_spans, is_lane_for, lanes }
+import ./calendar { Day, Stamp, day_from_1970 }
+import ./digest
+import ./entry { Entry, stand_for }
+import ./history { Event }
 import ./machine { Machine, applies, begins, running, small_table, step }
-import ./outcome
+import ./model { File }
+import ./outcome { Grounds }
+import ./rules { Rule }
+import ./vocabulary { Vocabulary }
 
 // What a rule says of a file is one number, and the greatest wins. It's the first day on which the
 // file may go, or else one of these. The last three are the days of the outcomes with those names.
@@ -27,9 +36,21 @@ internal data Findings {
 data Clocks { state: Row, kind: Row, stamp: [Stamp; lanes] }
 
 internal inline fn replay(events: [EventRow], spans: [SpanRow], machines: [Machine]) -> Findings {
+  claim every k in 0..lanes { result.are_for(k, events, spans, machines) }
+
   var latest: [Day; lanes] = [no_rule; lanes], rule: Row = [0; lanes], start_kind: Row = [0; lanes]
   var start: [Stamp; lanes] = [0; lanes], suspended_days: Row = [0; lanes]
-  for machine in machines {
+  for at, machine in machines {
+    invariant every k in 0..lanes {
+      longest_say(machines[..at], events, spans, k) == Say {
+        due: latest[k],
+        rule: rule[k],
+        start_kind: start_kind[k],
+        start: start[k],
+        suspended_days: suspended_days[k],
+      }
+    }
+
     clocks = advance(machine, events)
     (due, suspended) = deadlines(machine, clocks, spans)
     for k in 0..lanes {
@@ -44,7 +65,9 @@ internal inline fn replay(events: [EventRow], spans: [SpanRow], machines: [Machi
 
   // Whatever the rules say, a file can't go until the day after its last hold was released.
   var released: [Day; lanes] = [0; lanes]
-  for span in spans {
+  for at, span in spans {
+    invariant every k in 0..lanes { released[k] == last_released(spans[..at], k) }
+
     for k in 0..lanes { released[k] = max(released[k], span.lasts[k]) }
   }
 
@@ -60,6 +83,11 @@ internal inline fn replay(events: [EventRow], spans: [SpanRow], machines: [Machi
 
 // What one machine says of each file, and how many days on hold it added.
 inline fn deadlines(machine: Machine, clocks: Clocks, spans: [SpanRow]) -> ([Day; lanes], Row) {
+  claim every k in 0..lanes {
+    result.0[k] == due_under(machine, clocks.lane(k), spans, k)
+      and result.1[k] == suspension_under(machine, clocks.stamp[k], spans, k)
+  }
+
   var due: [Day; lanes] = [permanent; lanes], suspended_days: Row = [0; lanes]
   if machine.length is some(length) {
     var end: Row = [0; lanes]
@@ -82,20 +110,34 @@ inline fn deadlines(machine: Machine, clocks: Clocks, spans: [SpanRow]) -> ([Day
 }
 
 inline fn advance(machine: Machine, events: [EventRow]) -> Clocks {
+  claim every k in 0..lanes { result.lane(k) == clock_after(machine, events, k) }
+
   match machine.effects {
     // Every code fits. Its remainder is what lets the table be read by a shuffle.
-    :small(bytes) =>
-      advance_by(machine.first_state, events, code => u32(bytes[Int(code % small_table)]))
+    :small(bytes) => advance_by(machine, events, code => u32(bytes[Int(code % small_table)]))
     :large(words) => {
       effects = words[..]
-      advance_by(machine.first_state, events, code => effects[Int(code)])
+      advance_by(machine, events, code => effects[Int(code)])
     }
   }
 }
 
-inline fn advance_by(first_state: u32, events: [EventRow], effect_of: fn(u32) -> u32) -> Clocks {
-  var state: Row = [first_state; lanes], kind: Row = [0; lanes], stamp: [Stamp; lanes] = [0; lanes]
-  for row in events {
+inline fn advance_by(machine: Machine, events: [EventRow], effect_of: fn(u32) -> u32) -> Clocks {
+  proved require every code: u32 {
+    if effect_of(code) returns effect { effect == machine.effects.of(code) }
+  }
+
+  claim every k in 0..lanes { result.lane(k) == clock_after(machine, events, k) }
+
+  var state: Row = [machine.first_state; lanes]
+  var kind: Row = [0; lanes]
+  var stamp: [Stamp; lanes] = [0; lanes]
+  for at, row in events {
+    invariant every k in 0..lanes {
+      clock_after(machine, events[..at], k)
+        == Clock { state: state[k], kind: kind[k], stamp: stamp[k] }
+    }
+
     var effect: Row = [0; lanes]
     for k in 0..lanes { effect[k] = effect_of(row.kinds[k]) }
     for k in 0..lanes {
@@ -111,10 +153,14 @@ inline fn advance_by(first_state: u32, events: [EventRow], effect_of: fn(u32) ->
 // Counts the days on hold after each lane's period started. A span counts only if it began by the
 // period's end, as the earlier spans have moved it.
 inline fn days_on_hold(stamp: [Stamp; lanes], end: Row, spans: [SpanRow]) -> Row {
+  claim every k in 0..lanes { result[k] == days_counted(spans, k, stamp[k], end[k]) }
+
   var first_counted: Row = [0; lanes], days: Row = [0; lanes]
   for k in 0..lanes { first_counted[k] = calendar.day_of_stamp(stamp[k]) + 1 }
 
-  for span in spans {
+  for at, span in spans {
+    invariant every k in 0..lanes { days[k] == days_counted(spans[..at], k, stamp[k], end[k]) }
+
     for k in 0..lanes {
       first = max(span.firsts[k], first_counted[k])
       after = max(span.lasts[k] + 1, first)

@@ -77,6 +77,8 @@ pub spec fn open_count(events: [Event]) -> Int {
 }
 
 pub spec fn spans_on_hold(history: [Event]) -> List<Span> {
+  claim every span in result { span.last < past_calendar }
+
   event = history.last() else return []
   (earlier, day) = (history[..history.size - 1], epoch_day(event.on))
   spans = spans_on_hold(earlier)
@@ -96,6 +98,8 @@ pub const before_calendar = -719_529
 pub const past_calendar = 2_932_897
 
 pub spec fn last_day_on_hold(spans: [Span]) -> Int {
+  claim result == before_calendar or any span in spans { span.last == result > before_calendar }
+
   span = spans.last() else return before_calendar
   max(last_day_on_hold(spans[..spans.size - 1]), span.last)
 }
@@ -113,7 +117,11 @@ pub spec fn suspended_days(spans: [Span], start: Int, end: Int) -> Int {
 
 // The latest event that's of one of these kinds.
 pub spec fn last_of(history: [Event], kinds: [Kind]) -> Event? {
-  claim if result is some(event) { kinds.has(event.kind) }
+  claim if result is some(event) {
+    kinds.has(event.kind) and history.has(event)
+  } else {
+    every event in history { not kinds.has(event.kind) }
+  }
 
   event = history.last() else return none
   if kinds.has(event.kind) { event } else { last_of(history[..history.size - 1], kinds) }

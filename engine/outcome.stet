@@ -1,6 +1,9 @@
 // What a replay found for each file of a shelf: its date, and all that its reason needs.
 
 import ./calendar { Stamp }
+import ./history { Kind }
+import ./model { Answer }
+import ./rules { Rule }
 import ./subset { Subset }
 
 // A file that has no date has one of these in its place. They're later than any date.
@@ -19,6 +22,42 @@ internal data Grounds {
   suspended_days: u32 = 0,
   place: u16 = 0,              // Its outcome's position on the page, if it's listed there.
   is_outlasted: Bool = false,  // Whether a hold was released after the period had ended.
+}
+
+// Whether a stamp has an answer's date, or else says why it has none.
+internal spec fn is_due_for(due: Stamp, answer: Answer) -> Bool {
+  match answer {
+    :dispose(day, _, _) => due < past_calendar and calendar.is_stamp_of(due, day)
+    :past_calendar => due == past_calendar
+    :waiting(_, _) => due == waiting
+    :permanent(_) => due == permanent
+    :no_rule => due == no_rule
+    :held => due == held
+    :contradictory(_) => due == contradictory
+  }
+}
+
+// Whether they lead to the rest of the answer. A file that was set aside has no grounds.
+internal spec fn Grounds.explain(self, answer: Answer, policy: [Rule], kinds: [Kind]) -> Bool {
+  own = policy.get(@rule)
+  match answer {
+    :dispose(day, term, released) => own is some(rule)
+      and rule.name == term.rule
+      and rule.keep == term.keep
+      and @start == calendar.stamp_of(term.start.on)
+      and kinds.get(@start_kind - 1) == term.start.kind
+      and @suspended_days == term.suspended_days
+      and if released is some(last) {
+        @is_outlasted and last == day - 1 > model.before_calendar
+      } else {
+        not @is_outlasted
+      }
+    :waiting(name, starts_on) =>
+      own is some(rule) and rule.name == name and rule.starts_on == starts_on
+    :permanent(name) => own is some(rule) and rule.name == name
+    :no_rule | :past_calendar => true
+    :held | :contradictory(_) => false
+  }
 }
 
 // `head` has the date's stamp and then ten bits for the rule. `tail` has the start's stamp, nine

@@ -7,6 +7,21 @@ internal proof fn stamps_are_in_order(a: Date, b: Date) {
   time.epoch_day_is_monotonic(a, b)
 }
 
+internal proof fn months_only_go_forward(date: Date, count: Size) {
+  claim months_after(date, count) >= epoch_day(date)
+
+  time.day_number_matches_epoch_day(date)
+  prove every n in 0..count + 1 { months_after(date, n) >= epoch_day(date) } by {
+    if n > 0 { next_month_is_later(date, n - 1) }
+  }
+}
+
+proof fn next_month_is_later(date: Date, count: Size) {
+  claim months_after(date, count + 1) > months_after(date, count)
+
+  cases (date.year * 12 + date.month - 1 + count) % 12
+}
+
 // So the months are counted as the standard library counts them, wherever it has an answer.
 pub proof fn months_match_the_library(date: Date, count: Int) {
   claim if date.plus_months(count) is some(later) { months_after(date, count) == epoch_day(later) }

@@ -86,3 +86,14 @@ pub proof fn day_follows_every_release(policy: [Rule], file: File) {
     spans_reach_every_release(file.history())
   }
 }
+
+// A period's start, an event at a time.
+pub proof fn one_more_event(rule: Rule, history: [Event]) {
+  require not history.is_empty()
+
+  spec (earlier, event) = (start_of(rule, history[..history.size - 1]), history[history.size - 1])
+  spec begins =
+    rule.starts_on.has(event.kind) or (earlier is not none and rule.restarts_on.has(event.kind))
+  claim start_of(rule, history)
+    == if stops_of(rule).has(event.kind) { none } else if begins { event } else { earlier }
+}
