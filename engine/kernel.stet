@@ -7,7 +7,7 @@ import ./block { EventRow, Row, SpanRow, has_entries, has_spans, is_lane_for, la
 import ./calendar { Day, Stamp, day_from_1970 }
 import ./digest
 import ./entry { Entry, stand_for }
-import ./history { Event }
+import ./history { Event, Kind }
 import ./machine { Machine, applies, begins, running, small_table, step }
 import ./model { File }
 import ./outcome { Grounds }

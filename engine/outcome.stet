@@ -1,7 +1,7 @@
 // What a replay found for each file of a shelf: its date, and all that its reason needs.
 
 import ./calendar { Stamp }
-import ./history { Kind }
+import ./history { Contradiction, Kind }
 import ./model { Answer }
 import ./rules { Rule }
 import ./subset { Subset }
@@ -70,6 +70,11 @@ internal const brief_kinds: u32 = 512
 // Holds all the grounds, for a file whose date no hold has moved. It's made for a whole block at
 // once, and then replaced by a listed one if the rule or the kind didn't fit.
 internal inline fn Outcome.brief(due: Stamp, rule: u32, start_kind: u32, start: Stamp) -> Outcome {
+  claim result.due() == due and not result.is_listed()
+  claim if rule < brief_rules and start_kind < brief_kinds {
+    result.grounds([]) == Grounds { rule, start_kind, start }
+  }
+
   Outcome {
     head: (due << 10) | (rule % brief_rules),
     tail: (start << 10) | ((start_kind % brief_kinds) << 1),
@@ -78,6 +83,8 @@ internal inline fn Outcome.brief(due: Stamp, rule: u32, start_kind: u32, start: 
 
 // Points to the file's grounds, or to its holds or its contradiction on its shelf.
 internal inline fn Outcome.listed(due: Stamp, position: Size) -> Outcome {
+  claim result.due() == due and result.is_listed() and result.position() == position
+
   Outcome { head: due << 10, tail: u32(position * 2 + 1) }
 }
 
@@ -88,19 +95,71 @@ internal inline fn Outcome.date_stamp(self) -> Stamp { min(@due(), past_calendar
 
 internal inline fn Outcome.position(self) -> Size { @tail >> 1 }
 
+internal inline fn Outcome.is_listed(self) -> Bool { @tail & 1 != 0 }
+
 internal inline fn Outcome.grounds(self, listed: [Grounds]) -> Grounds {
-  if @tail & 1 != 0 { return listed[@position()] }
+  if @is_listed() { return listed[@position()] }
   Grounds { rule: @head % brief_rules, start_kind: (@tail >> 1) % brief_kinds, start: @tail >> 10 }
 }
 
+// The answers that a page should give, and the lists that its outcomes refer to.
+internal spec data Goal {
+  answers: List<Answer>,
+  policy: List<Rule>,
+  kinds: List<Kind>,
+  contradictions: List<Contradiction>,
+}
+
+// Whether it's the right outcome for this place on a page that has these grounds.
+internal spec fn Outcome.meets(self, goal: Goal, place: Int, listed: [Grounds]) -> Bool {
+  answer = goal.answers.get(place) else return false
+  is_due_for(@due(), answer) and match answer {
+    :held => true
+    :contradictory(found) => goal.contradictions.get(@position()) == found
+    _ if @is_listed() =>
+      listed.get(@position()) is some(own) and own.place == place and own.meet(goal)
+    else => @grounds([]).explain(answer, goal.policy, goal.kinds)
+  }
+}
+
+internal spec fn Grounds.meet(self, goal: Goal) -> Bool {
+  goal.answers.get(@place) is some(answer) and @explain(answer, goal.policy, goal.kinds)
+}
+
 // The outcomes are in order of file.
-internal data Page { outcomes: List<Outcome>, grounds: List<Grounds> = [] }
+internal data Page { outcomes: List<Outcome>, grounds: List<Grounds> = [], goal: ProofOnly<Goal> }
+
+internal spec fn Page.is_right(self, place: Int) -> Bool {
+  @outcomes.get(place) is some(found) and found.meets(@goal, place, @grounds)
+}
+
+// Whether it has the same goal as an earlier page, and has lost none of its right answers.
+internal spec fn Page.improves_on(self, earlier: Page) -> Bool {
+  @goal == earlier.goal
+    and @grounds.all(each => each.meet(@goal))
+    and every place in 0..earlier.outcomes.size {
+      if earlier.is_right(place) { @is_right(place) }
+    }
+}
 
 // Puts the grounds in order of file, as that's how callers read them.
 internal fn Page.sort_grounds(edit self) {
+  proved require @grounds.all(each => each.meet(@goal))
+  claim @improves_on(old self)
+
   @grounds.sort_by_int(each => each.place)
   @grounds.shrink_to_fit()
+  proof permutation_has_same_items(@grounds, old @grounds)
   for at, each in @grounds {
+    invariant every place, now in @outcomes {
+      now.due() == (old @outcomes)[place].due()
+        and if @grounds[..at].any(done => done.place == place) {
+          now.is_listed() and now.position() < at and @grounds[now.position()].place == place
+        } else {
+          now == (old @outcomes)[place]
+        }
+    }
+
     @outcomes[each.place] = Outcome.listed(@outcomes[each.place].due(), at)
   }
 }

@@ -54,7 +54,12 @@ pub fn Schedule.new(archive: Archive, policy: [Rule]) -> Schedule fails BadRule 
   machines = machine.compile(policy, archive.known)
   last_shelves = archive.last_shelves()
   pages = parallel.filled_by(archive.shelves.size + last_shelves.size, number => {
-    replay.page_for(shelf_at(archive.shelves, last_shelves, number), machines)
+    replay.page_for(
+      shelf_at(archive.shelves, last_shelves, number),
+      machines,
+      policy,
+      archive.known,
+    )
   })
 
   rules_by_class = machines.map(list => list.map(each => each.rule))
@@ -74,7 +79,7 @@ fn Schedule.under(self, policy: [Rule]) -> Schedule fails BadRule {
   is_changed =
     List.filled_by(machines.size, class => not @base.has_rules(class, machines[class], policy))
   patches = parallel.filled_by(@base.pages.size, number => {
-    replay.patch_for(@shelf(number), machines, is_changed)
+    replay.patch_for(@shelf(number), machines, is_changed, policy, @archive.known)
   })
 
   Schedule { archive: @archive, base: @base, proposal: copy policy, patches }

@@ -2,7 +2,7 @@ part of kernel
 
 // What the kernel does in one lane, which depends on no other.
 
-type Lane = Int where 0 <= it < lanes
+internal type Lane = Int where 0 <= it < lanes
 
 spec data Clock { state: u32, kind: u32, stamp: Stamp }
 

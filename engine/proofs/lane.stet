@@ -170,7 +170,17 @@ proof fn longest_say_is_the_longest(
   prove own_rules[..last] == machines[..last].map(each => policy[each.rule])
 }
 
-internal spec fn Findings.grounds(self, k: Lane) -> Grounds {
+internal spec fn Findings.give(
+  self,
+  k: Lane,
+  answer: model.Answer,
+  policy: [Rule],
+  kinds: [Kind],
+) -> Bool {
+  outcome.is_due_for(@due[k], answer) and @grounds(k).explain(answer, policy, kinds)
+}
+
+spec fn Findings.grounds(self, k: Lane) -> Grounds {
   Grounds {
     rule: @rule[k],
     start_kind: @start_kind[k],
@@ -194,8 +204,7 @@ internal proof fn findings_are_the_answer(
   require machine.all_run(machines, policy, known)
   require machine.are_rules_for(machines.map(each => each.rule), policy, class, known)
 
-  claim outcome.is_due_for(found.due[k], model.answer(policy, file))
-  claim found.grounds(k).explain(model.answer(policy, file), policy, known.kinds)
+  claim found.give(k, model.answer(policy, file), policy, known.kinds)
 
   positions = machines.map(each => each.rule)
   prove every at, each in machines { policy[each.rule].classes.has(file.class) } by {
