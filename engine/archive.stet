@@ -67,21 +67,9 @@ pub fn Archive.size(self) -> Size {
 
 // A file's shelf, and its position there.
 internal inline fn Archive.locate(self, file: Size) -> (Size, Size) {
+  claim (result.0 << @shelf_bits) + result.1 == file and result.1 < 1 << @shelf_bits
+
   (file >> @shelf_bits, file & ((1 << @shelf_bits) - 1))
-}
-
-internal spec fn Archive.has_lane(self, file: Size) -> Bool {
-  (number, position) = @locate(file)
-  if number < @shelves.size { return @shelves[number].has_lane(position) }
-  packed_copy(@drafts[number - @shelves.size], @known).has_lane(position)
-}
-
-// If this is the placing of a hold, how many more times that hold was placed than it was released.
-// The order of the events plays no part.
-spec fn unreleased(events: [Event], kind: Kind) -> Int {
-  :hold_placed(name) = kind else return 0
-  events.count(event => event.kind == kind)
-    - events.count(event => event.kind == :hold_released(name))
 }
 
 // Adds a file with its whole history, and returns its number. Files are numbered from 0.
@@ -89,11 +77,6 @@ spec fn unreleased(events: [Event], kind: Kind) -> Int {
 // The events may be in any order, but those of one day are taken to have happened as they're
 // listed. A file that's refused isn't added.
 pub fn Archive.add(edit self, class: Str, events: [Event]) -> Size fails UnknownName {
-  // A file gets a lane only if each of its holds was released.
-  tested claim if succeeds and @has_lane(result) {
-    every event in events { unreleased(events, event.kind) == 0 }
-  }
-
   // A file is refused only for a name that wasn't declared, and earlier files stay as they were.
   claim succeeds == (@has_class(class) and events.all(event => @has_kind(event.kind)))
   claim if succeeds {

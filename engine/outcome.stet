@@ -1,5 +1,6 @@
 // What a replay found for each file of a shelf: its date, and all that its reason needs.
 
+import time { Date, epoch_day }
 import ./calendar { Stamp }
 import ./history { Contradiction, Kind }
 import ./model { Answer }
@@ -100,6 +101,24 @@ internal inline fn Outcome.is_listed(self) -> Bool { @tail & 1 != 0 }
 internal inline fn Outcome.grounds(self, listed: [Grounds]) -> Grounds {
   if @is_listed() { return listed[@position()] }
   Grounds { rule: @head % brief_rules, start_kind: (@tail >> 1) % brief_kinds, start: @tail >> 10 }
+}
+
+internal proof fn dates_come_in_order(today: Date) {
+  claim every due: Stamp {
+    (due <= calendar.stamp_of(today))
+        == (due < past_calendar and calendar.day_at(due) <= epoch_day(today))
+      or (due < past_calendar and not calendar.is_date(due))
+  } by {
+    calendar.stamps_are_in_order(today, calendar.date_at(due))
+  }
+}
+
+internal proof fn stamps_tell_days_apart(a: Outcome, for_a: Answer, b: Outcome, for_b: Answer) {
+  require is_due_for(a.due(), for_a), is_due_for(b.due(), for_b)
+  claim (a.date_stamp() == b.date_stamp()) == (for_a.day() == for_b.day())
+
+  calendar.stamps_are_in_order(calendar.date_at(a.due()), calendar.date_at(b.due()))
+  calendar.stamps_are_in_order(calendar.date_at(b.due()), calendar.date_at(a.due()))
 }
 
 // The answers that a page should give, and the lists that its outcomes refer to.

@@ -42,6 +42,7 @@ internal spec fn is_patch_for(
   opaque
   words = patch.covered.words
   patch.page.goal == goal_for(files, members_of(words, files.given), policy, known)
+    and files.given.size <= words.size * 64
     and (every file in 0..words.size * 64 {
       if is_set(words, file) { file < files.given.size }
     })
@@ -123,6 +124,7 @@ internal fn patch_for(
 
 // A bit for each of the shelf's files, which is set if it's in one of these runs.
 inline fn mask_of(files: Shelf, runs: [Run]) -> List<u64> {
+  claim files.size <= result.size * 64
   claim every file: Size {
     is_set(result, file) == runs.any(run => is_in_run(files.blocks, run, file))
   }

@@ -1,18 +1,23 @@
 // The result of replaying an archive under a policy: a date or none for each file, and its reason.
 
+part proofs/schedule
+
 import masks
 import parallel
-import time { Date }
-import ./archive { Archive }
+import time { Date, epoch_day }
+import ./archive { Archive, share }
+import ./bitmap { is_set }
 import ./calendar
 import ./history { Event }
 import ./machine { Machine }
+import ./model { Answer }
 import ./outcome { Grounds, Outcome, Page, Patch }
 import ./replay
 import ./rules { BadRule, Rule }
 import ./selection { files_where, map_set_bits }
 import ./shelf { Shelf }
 import ./verdict { Disposal, Verdict, Wait }
+import ./vocabulary { Vocabulary }
 
 // It borrows its archive. Verdicts are put together only when they're asked for, since they hold
 // text.
@@ -20,21 +25,33 @@ import ./verdict { Disposal, Verdict, Wait }
 // A proposal's schedule shares the base of the one that it was compared with. It has patches for
 // the classes whose rules differ from the base's, and their outcomes name the rules in `proposal`.
 pub type Schedule {
-  archive: read Archive,
+  internal readonly archive: read Archive,
   base: Frozen<Base>,
   proposal: List<Rule> = [],
-  patches: List<Patch> = [],  // For each shelf, or else empty.
+  patches: List<Patch> = [],                        // For each shelf, or else empty.
+  internal readonly policy: ProofOnly<List<Rule>>,  // The one that it was made for.
 }
+  claim @base.is_replay_of(@archive)
+  claim if @patches.is_empty() {
+    @policy == @base.policy or @base.pages.is_empty()
+  } else {
+    @policy == @proposal and @patches.size == @base.pages.size
+  }
+  claim every number, patch in @patches {
+    amends(
+      patch,
+      shelf_at(@archive.shelves, @base.last_shelves, number),
+      @proposal,
+      @base.policy,
+      @archive.known,
+    )
+  }
 
-// This isn't a claim on the type, since until that was proved, nothing that a schedule calls could
-// be.
-spec fn Schedule.is_consistent(self) -> Bool {
-  (every file in 0..@archive.size() {
-    if @outcome(file).due() < outcome.past_calendar { @archive.has_lane(file) }
-  })
-    and every number in 0..@patches.size {
-      @patches[number].covered.is_below(@archive.size() - (number << @archive.shelf_bits))
-    }
+// What the model says of a file, from the history that it was added with and this policy alone.
+internal spec fn Schedule.answer(self, file: Int) -> Answer {
+  require 0 <= file < @archive.files.size
+
+  model.answer(@policy, @archive.files[file])
 }
 
 // A replay of the whole archive.
@@ -48,8 +65,9 @@ data Base {
 // Replays every file's history through the policy's rules, on all cores.
 pub fn Schedule.new(archive: Archive, policy: [Rule]) -> Schedule fails BadRule {
   from archive
-  claim if succeeds { identical(result.archive, archive) }
-  tested claim if succeeds { result.is_consistent() }
+  claim if succeeds {
+    identical(result.archive, archive) and result.policy == policy
+  }
 
   machines = machine.compile(policy, archive.known)
   last_shelves = archive.last_shelves()
@@ -66,14 +84,18 @@ pub fn Schedule.new(archive: Archive, policy: [Rule]) -> Schedule fails BadRule 
   Schedule {
     archive,
     base: Frozen.of(Base { last_shelves, policy: copy policy, rules_by_class, pages }),
+    policy: proof_only(policy),
   }
 }
 
 // The schedule under another policy. Only the classes whose rules differ are replayed.
 fn Schedule.under(self, policy: [Rule]) -> Schedule fails BadRule {
   from self
-  claim if succeeds { identical(result.archive, @archive) }
-  tested claim if succeeds { result.is_consistent() }
+  claim if succeeds {
+    identical(result.archive, @archive)
+      and identical(result.base, @base)
+      and result.policy == policy
+  }
 
   machines = machine.compile(policy, @archive.known)
   is_changed =
@@ -82,11 +104,25 @@ fn Schedule.under(self, policy: [Rule]) -> Schedule fails BadRule {
     replay.patch_for(@shelf(number), machines, is_changed, policy, @archive.known)
   })
 
-  Schedule { archive: @archive, base: @base, proposal: copy policy, patches }
+  prove every number, patch in patches {
+    amends(patch, @shelf(number), policy, @base.policy, @archive.known)
+  } by {
+    patch_amends(patch, @shelf(number), policy, machines, is_changed, @base, @archive.known)
+  }
+
+  Schedule {
+    archive: @archive,
+    base: @base,
+    proposal: copy policy,
+    patches,
+    policy: proof_only(policy),
+  }
 }
 
 // Whether a class has the rules that these machines were compiled from, in the same order.
 fn Base.has_rules(self, class: Size, machines: [Machine], policy: [Rule]) -> Bool {
+  claim if result { @has_same_terms(class, machines, policy) }
+
   own = @rules_by_class[class]
   if own.size != machines.size { return false }
   for at, each in machines {
@@ -113,6 +149,12 @@ data Found { outcome: Outcome, grounds: [Grounds], policy: [Rule] }
 
 inline fn Schedule.find(self, number: Size, position: Size) -> Found {
   from self
+  spec file = (number << @archive.shelf_bits) + position
+  claim if position < 1 << @archive.shelf_bits and file < @archive.size() {
+    result.gives(@answer(file), @shelf(number), @archive.known)
+  } by {
+    outcome_is_found(self, number, position)
+  }
 
   if @patches.get(number) is some(patch) and patch.covered.has(position) {
     page = patch.page
@@ -128,7 +170,18 @@ inline fn Schedule.find(self, number: Size, position: Size) -> Found {
 }
 
 inline fn Schedule.outcome(self, file: Size) -> Outcome {
+  require file < @archive.size()
+  claim never panics
+  claim outcome.is_due_for(result.due(), @answer(file))
+
   (number, position) = @archive.locate(file)
+  proof outcome_is_found(self, number, position)
+  proof if @patches.get(number) is some(patch) {
+    bitmap.rank_in_word(patch.covered.words, position / 64, position % 64)
+    prove patch.covered.has(position) == @is_patched(number, position)
+    prove patch.covered.rank(position) == bitmap.rank(patch.covered.words, position)
+  }
+
   @find(number, position).outcome
 }
 
@@ -139,16 +192,29 @@ inline fn date_in(found: Outcome) -> Date? {
 // The first day on which a file may be destroyed, if it has one.
 pub fn Schedule.date(self, file: Size) -> Date? {
   require file < @archive.size()
-  tested claim if result is not none { @archive.has_lane(file) }
+  claim model.day_of(result) == @answer(file).day()
 
   date_in(@outcome(file))
 }
 
 // The numbers of the files that may be destroyed on this day, in order.
 pub fn Schedule.eligible(self, on: Date) -> List<Size> {
-  tested claim every file in result { @archive.has_lane(file) }
+  // It lists just the files whose dates have come, and each of them once.
+  claim every file in result { file < @archive.size() }
+  claim every file in 0..@archive.size() {
+    result.has(file) == (@answer(file).day() is some(day) and day <= epoch_day(on))
+  }
 
+  claim every j in 0..result.size {
+    every i in 0..j { result[i] < result[j] }
+  }
+
+  proof outcome.dates_come_in_order(on)
   today = calendar.stamp_of(on)
+  prove every file in 0..@archive.size() {
+    (@outcome(file).due() <= today) == (@answer(file).day() is some(day) and day <= epoch_day(on))
+  }
+
   files_where(@archive.size(), file => @outcome(file).due() <= today)
 }
 
@@ -158,7 +224,7 @@ pub fn Schedule.eligible(self, on: Date) -> List<Size> {
 // the copies for a caller that only prints it.
 pub inline fn Schedule.verdict(self, file: Size) -> Verdict {
   require file < @archive.size()
-  tested claim if result is :dispose(_) { @archive.has_lane(file) }
+  claim model.answer_in(result) == @answer(file)
 
   (number, position) = @archive.locate(file)
   found = @find(number, position)
@@ -166,6 +232,7 @@ pub inline fn Schedule.verdict(self, file: Size) -> Verdict {
   if due >= outcome.past_calendar { return @verdict_without_date(number, found) }
   grounds = found.outcome.grounds(found.grounds)
   (on, rule) = (calendar.date_of_stamp(due), found.policy[grounds.rule])
+  proof time.date_round_trip_from_day(epoch_day(on) - 1)
   :dispose(Disposal {
     on,
     rule: rule.name,
@@ -214,24 +281,38 @@ pub data Comparison { proposed: Schedule, moves: List<Move> }
 // Replays the same archive under a proposed policy, and finds the files whose dates would move.
 pub fn Schedule.compare(self, policy: [Rule]) -> Comparison fails BadRule {
   from self
-  tested claim if succeeds {
+  claim if succeeds {
+    identical(result.proposed.archive, @archive) and result.proposed.policy == policy
+  }
+
+  // It lists just the files whose dates differ, with those dates, and each of them once.
+  claim if succeeds {
     every move in result.moves {
-      move.current == @date(move.file)
-        and move.proposed == result.proposed.date(move.file)
+      move.file < @archive.size()
+        and model.day_of(move.current) == @answer(move.file).day()
+        and model.day_of(move.proposed) == result.proposed.answer(move.file).day()
         and move.current != move.proposed
     }
   }
 
-  tested claim if succeeds {
+  claim if succeeds {
     every file in 0..@archive.size() {
-      if @date(file) != result.proposed.date(file) {
+      if @answer(file).day() != result.proposed.answer(file).day() {
         any move in result.moves { move.file == file }
       }
     }
   }
 
+  claim if succeeds {
+    every j in 0..result.moves.size {
+      every i in 0..j { result.moves[i].file < result.moves[j].file }
+    }
+  }
+
   proposed = @under(policy)
   moved = parallel.filled_by(@archive.size().ceil_div(64), word => moved_in(self, proposed, word))
+  prove every file in 0..moved.size * 64 { is_set(moved, file) == has_moved(self, proposed, file) }
+  proof bitmap.members_are_complete(moved)
   moves = map_set_bits(moved, Move { file: 0, current: none, proposed: none }, file => {
     Move { file, current: date_in(@outcome(file)), proposed: date_in(proposed.outcome(file)) }
   })
@@ -242,12 +323,37 @@ pub fn Schedule.compare(self, policy: [Rule]) -> Comparison fails BadRule {
 // A bit for each of 64 files, which is set if its dates differ. The schedules have one base, so
 // only a file that's in a patch can move.
 inline fn moved_in(current: Schedule, proposed: Schedule, word: Size) -> u64 {
+  proved require have_one_base(current, proposed) and word * 64 < current.archive.size()
+  claim every bit in 0..64 {
+    has_bit(result, bit) == has_moved(current, proposed, word * 64 + bit)
+  }
+
   (number, first) = current.archive.locate(word * 64)
   var rest = current.patched(number, first / 64) | proposed.patched(number, first / 64)
+  proof only_patched_files_move(current, proposed, word, rest)
   var moved: u64 = 0
   while rest != 0 {
+    invariant every bit in 0..64 {
+      if has_bit(rest, bit) {
+        word * 64 + bit < current.archive.size() and not has_bit(moved, bit)
+      } else {
+        has_bit(moved, bit) == has_moved(current, proposed, word * 64 + bit)
+      }
+    }
+
     bit = masks.first_set_bit(rest)
     (before, after) = (current.find(number, first + bit), proposed.find(number, first + bit))
+    proof {
+      file = word * 64 + bit
+      outcome.stamps_tell_days_apart(
+        before.outcome,
+        current.answer(file),
+        after.outcome,
+        proposed.answer(file),
+      )
+      set_bit_if(moved, bit, has_moved(current, proposed, file))
+    }
+
     moved |= u64(before.outcome.date_stamp() != after.outcome.date_stamp()) << bit
     rest = masks.clear_first_set_bit(rest)
   }
@@ -256,5 +362,7 @@ inline fn moved_in(current: Schedule, proposed: Schedule, word: Size) -> u64 {
 }
 
 inline fn Schedule.patched(self, number: Size, word: Size) -> u64 {
+  claim every bit in 0..64 { has_bit(result, bit) == @is_patched(number, word * 64 + bit) }
+
   if @patches.get(number) is some(patch) { patch.covered.words[word] } else { 0 }
 }

@@ -38,7 +38,3 @@ internal inline fn Subset.rank(self, file: Size) -> Size {
 
   @before[file / 64] + (@words[file / 64] & ((u64(1) << (file % 64)) - 1)).count_ones()
 }
-
-internal spec fn Subset.is_below(self, end: Int) -> Bool {
-  every file in 0..@words.size * 64 { file < end or not @has(file) }
-}

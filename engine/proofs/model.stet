@@ -97,3 +97,12 @@ pub proof fn one_more_event(rule: Rule, history: [Event]) {
   claim start_of(rule, history)
     == if stops_of(rule).has(event.kind) { none } else if begins { event } else { earlier }
 }
+
+pub proof fn same_rulings_have_one_longest(a: [Rule], b: [Rule], file: File) {
+  require a.size == b.size, every at, rule in a { ruling(rule, file) == ruling(b[at], file) }
+  claim longest(a, file) == longest(b, file)
+
+  if not a.is_empty() {
+    same_rulings_have_one_longest(a[..a.size - 1], b[..b.size - 1], file)
+  }
+}
