@@ -1,0 +1,225 @@
+// The rules that must always hold, stated about the calls that a user makes. They follow from each
+// call's claim that it gives the model's answer, but they say what must never happen, so a mistake
+// that the code and the model shared would show here.
+//
+// `archive.files` has each file as it was given to `add`, and `schedule.policy` has the rules that
+// were given to `Schedule.new` or `compare`.
+
+import time { Date, epoch_day }
+import ./archive { Archive }
+import ./history { Event }
+import ./model { File }
+import ./rules { Rule }
+import ./schedule { Schedule }
+
+spec fn file_in(schedule: Schedule, file: Size) -> File {
+  require file < schedule.archive.size()
+
+  schedule.archive.files[file]
+}
+
+pub proof fn date_and_verdict_agree(schedule: Schedule, file: Size) {
+  require file < schedule.archive.size()
+  claim if schedule.date(file) returns date and schedule.verdict(file) returns verdict {
+    date == verdict.date()
+  }
+
+  every_day_has_one_date()
+}
+
+pub proof fn eligible_files_are_those_whose_date_has_come(
+  schedule: Schedule,
+  file: Size,
+  today: Date,
+) {
+  require file < schedule.archive.size()
+  claim if schedule.eligible(today) returns files and schedule.date(file) returns date {
+    files.has(file) == (date is some(day) and day <= today)
+  }
+
+  days_are_in_order()
+}
+
+// Whatever the rules are, and whatever became of its other holds.
+pub proof fn an_open_hold_keeps_its_file(schedule: Schedule, file: Size, hold: Text, today: Date) {
+  require file < schedule.archive.size()
+
+  spec events = file_in(schedule, file).events
+
+  require events.count(event => event.kind == :hold_placed(hold))
+    > events.count(event => event.kind == :hold_released(hold))
+
+  claim if schedule.date(file) returns date { date is none }
+  claim if schedule.verdict(file) returns verdict {
+    verdict is :held(_) | :review(:contradiction(_))
+  }
+
+  claim if schedule.eligible(today) returns files { not files.has(file) }
+
+  prove model.unreleased(events, hold) > 0
+  count_range(events, event => event.kind == :hold_placed(hold))
+  unfold model.has_open_hold(events)
+  model.holds_ignore_order(file_in(schedule, file))
+  unfold model.answer(schedule.policy, file_in(schedule, file))
+}
+
+// Makes the calls in the order that a user does. Returns whether a file may go today, after any
+// others have been added and packed.
+pub fn may_go_after_more_files(
+  take archive: Archive,
+  class: Str,
+  events: [Event],
+  later: [(Text, List<Event>)],
+  policy: [Rule],
+  today: Date,
+) -> Bool {
+  claim if succeeds and model.has_open_hold(events) { not result }
+
+  file = archive.add(class, events)
+  for (later_class, later_events) in later {
+    invariant archive.files.get(file) == File { class, events }
+
+    _ = archive.add(later_class, later_events) catch _ { continue }
+  }
+
+  proof {
+    model.holds_ignore_order(archive.files[file])
+    unfold model.answer(policy, archive.files[file])
+  }
+
+  Schedule.new(archive, policy).eligible(today).has(file)
+}
+
+pub proof fn a_date_follows_every_release(schedule: Schedule, file: Size) {
+  require file < schedule.archive.size()
+  claim if schedule.date(file) is some(date) {
+    every event in file_in(schedule, file).events {
+      if event.kind is :hold_released(_) { event.on < date }
+    }
+  } by {
+    model.day_follows_every_release(schedule.policy, file_in(schedule, file))
+    days_are_in_order()
+  }
+}
+
+// An event contradicts those before it, in order of date.
+pub proof fn a_contradiction_goes_to_review(schedule: Schedule, file: Size, at: Size) {
+  require file < schedule.archive.size()
+
+  spec history = file_in(schedule, file).history()
+
+  require at < history.size, model.conflict_with(history[..at], history[at].kind) is not none
+
+  claim if schedule.verdict(file) returns verdict { verdict is :review(:contradiction(_)) }
+  claim if schedule.date(file) returns date { date is none }
+
+  model.conflict_is_found(history, at)
+  unfold model.answer(schedule.policy, file_in(schedule, file))
+}
+
+spec fn applies(rule: Rule, file: File) -> Bool {
+  rule.classes.has(file.class)
+    and (rule.only_if.is_empty() or file.events.any(event => rule.only_if.has(event.kind)))
+}
+
+pub proof fn a_file_with_no_rule_gets_no_date(schedule: Schedule, file: Size) {
+  require file < schedule.archive.size()
+  require every rule in schedule.policy { not applies(rule, file_in(schedule, file)) }
+  claim schedule.date(file) is none
+
+  given = file_in(schedule, file)
+  winner = model.winner(schedule.policy, given)
+  if winner >= 0 {
+    ruling_needs_the_rule_to_apply(schedule.policy[winner], given)
+  }
+
+  unfold model.answer(schedule.policy, given)
+}
+
+// No file may go before every rule that applies to it has started and run out.
+pub proof fn the_latest_date_wins(schedule: Schedule, file: Size, at: Size) {
+  require file < schedule.archive.size(), at < schedule.policy.size
+
+  spec (rule, given) = (schedule.policy[at], file_in(schedule, file))
+
+  require applies(rule, given)
+
+  claim if schedule.date(file) is some(date) {
+    rule.keep is not :forever
+      and model.start_of(rule, given.history()) is some(start)
+      and model.period_end(rule.keep, start.on) < epoch_day(date)
+      and model.ruling(rule, given) is :runs(term)
+      and term.free_from() <= epoch_day(date)
+  }
+
+  prove model.winner(schedule.policy, given) < schedule.policy.size
+  ruling_needs_the_rule_to_apply(rule, given)
+  unfold model.ruling(rule, given)
+  unfold model.answer(schedule.policy, given)
+}
+
+pub proof fn a_comparison_lists_just_the_moves(schedule: Schedule, proposal: [Rule], file: Size) {
+  require file < schedule.archive.size()
+  claim if schedule.compare(proposal) returns comparison
+      and Schedule.new(schedule.archive, proposal) returns afresh {
+    (current, proposed) = (schedule.date(file), afresh.date(file))
+    comparison.moves.any(move => move.file == file) == (current != proposed)
+      and comparison.moves.all(
+        move => move.file != file or (move.current == current and move.proposed == proposed)
+      )
+  } by {
+    every_day_has_one_date()
+  }
+}
+
+// The schedule that `compare` proposes is the one that `Schedule.new` would give, whichever classes
+// it skipped.
+//
+// The holds that a `:held` verdict lists are left out. No rule plays a part in them.
+pub proof fn a_proposed_schedule_is_a_new_one(
+  schedule: Schedule,
+  proposal: [Rule],
+  file: Size,
+  today: Date,
+) {
+  require file < schedule.archive.size()
+  claim if schedule.compare(proposal) returns comparison
+      and Schedule.new(schedule.archive, proposal) returns afresh {
+    agree(comparison.proposed, afresh, file, today)
+  }
+
+  every_day_has_one_date()
+}
+
+spec fn agree(a: Schedule, b: Schedule, file: Size, today: Date) -> Bool {
+  file < min(a.archive.size(), b.archive.size())
+    and (if a.date(file) returns one and b.date(file) returns other { one == other })
+    and (if a.eligible(today) returns one and b.eligible(today) returns other {
+      one.has(file) == other.has(file)
+    })
+    and if a.verdict(file) returns one and b.verdict(file) returns other {
+      one == other or (one is :held(_) and other is :held(_))
+    }
+}
+
+proof fn days_are_in_order() {
+  claim every a: Date {
+    every b: Date { (a < b) == (epoch_day(a) < epoch_day(b)) }
+  } by {
+    time.epoch_day_is_monotonic(a, b)
+  }
+}
+
+proof fn every_day_has_one_date() {
+  claim every date: Date { time.date_of_epoch_day(epoch_day(date)) == date } by {
+    time.epoch_day_round_trip(date)
+  }
+}
+
+proof fn ruling_needs_the_rule_to_apply(rule: Rule, file: File) {
+  claim (model.ruling(rule, file) is not :no_rule) == applies(rule, file)
+
+  model.history_has_the_events(file)
+  permutation_has_same_items(file.history(), file.events)
+  unfold model.ruling(rule, file)
+}
