@@ -6,7 +6,9 @@
 import parallel
 import ./draft { Draft }
 import ./history { Event, Kind }
+import ./machine
 import ./model { File }
+import ./rules { Rule }
 import ./shelf { Shelf }
 import ./vocabulary { UnknownName, Vocabulary }
 
@@ -58,6 +60,11 @@ internal fn Archive.with_shelves(take known: Vocabulary, shelf_bits: ShelfBits) 
 internal spec fn Archive.has_class(self, name: Text) -> Bool { @known.has_class(name) }
 
 internal spec fn Archive.has_kind(self, kind: Kind) -> Bool { @known.has_kind(kind) }
+
+// Whether each rule is well formed, and has only names that were declared.
+internal spec fn Archive.accepts(self, policy: [Rule]) -> Bool {
+  policy.all(rule => machine.is_usable(rule, @known))
+}
 
 pub fn Archive.size(self) -> Size {
   claim result == @files.size

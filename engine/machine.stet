@@ -52,6 +52,13 @@ internal spec fn Machine.runs(self, rule: Rule, known: Vocabulary) -> Bool {
     and @is_suspended_by_holds == rule.is_suspended_by_holds
 }
 
+internal spec fn is_usable(rule: Rule, known: Vocabulary) -> Bool {
+  opaque
+  model.is_well_formed(rule)
+    and rule.classes.all(name => known.has_class(name))
+    and model.kinds_in(rule).all(kind => known.has_kind(kind))
+}
+
 internal spec fn covers(rule: Rule, class: Int, known: Vocabulary) -> Bool {
   any name in rule.classes { known.is_class(class, name) }
 }
@@ -100,12 +107,15 @@ internal inline fn begins(state: u32, effect: u32) -> Bool {
 
 // Returns the machines for each class, in the policy's order.
 internal fn compile(policy: [Rule], known: Vocabulary) -> List<List<Machine>> fails BadRule {
+  claim succeeds == policy.all(rule => is_usable(rule, known))
   claim if succeeds { are_compiled(result, policy, known) }
 
   var by_class = List.filled(known.class_count(), List<Machine>())
   for position, rule in policy {
     invariant are_compiled(by_class, policy[..position], known)
+    invariant policy[..position].all(each => is_usable(each, known))
 
+    proof unfold is_usable(rule, known)
     {
       machine = machine_for(rule, position, known)
       spec before = by_class
@@ -130,6 +140,7 @@ fn add_to_classes(
   classes: [Text],
   known: Vocabulary,
 ) {
+  claim succeeds == classes.all(name => known.has_class(name))
   claim if succeeds { is_added(old by_class, by_class, machine, classes, known) }
 
   for at, class in classes {
@@ -140,6 +151,7 @@ fn add_to_classes(
 }
 
 fn machine_for(rule: Rule, position: Size, known: Vocabulary) -> Machine {
+  claim succeeds == (model.is_well_formed(rule) and have_codes(model.kinds_in(rule), known))
   claim if succeeds { result.rule == position and result.runs(rule, known) }
 
   // An empty list could be meant as "all of them", and the rule would then keep nothing.
@@ -164,6 +176,7 @@ fn is_stopped_by(rule: Rule, kind: Kind) -> Bool {
 }
 
 fn effects_for(rule: Rule, known: Vocabulary) -> Effects {
+  claim succeeds == have_codes(model.kinds_in(rule), known)
   claim if succeeds { are_effects_of(result, rule, known) }
 
   var effects = List.filled(max(known.kinds.size + 1, small_table), u32(0))
@@ -181,12 +194,11 @@ fn effects_for(rule: Rule, known: Vocabulary) -> Effects {
 
 fn mark(edit effects: [u32], kinds: [Kind], effect: u32, known: Vocabulary) {
   proved require effects.size > known.kinds.size
-  claim if succeeds {
-    kinds.all(kind => not is_hold(kind)) and is_marked(old effects, effects, kinds, effect, known)
-  }
+  claim succeeds == have_codes(kinds, known)
+  claim if succeeds { is_marked(old effects, effects, kinds, effect, known) }
 
   for at, kind in kinds {
-    invariant kinds[..at].all(each => not is_hold(each))
+    invariant have_codes(kinds[..at], known)
       and is_marked(old effects, effects, kinds[..at], effect, known)
 
     code = known.kind_code(kind) else fail Flaw.names_a_hold

@@ -142,6 +142,24 @@ pub spec fn qualifies(rule: Rule, history: [Event]) -> Bool {
   rule.only_if.is_empty() or last_of(history, rule.only_if) is not none
 }
 
+// Whether a policy may have this rule, apart from the names in it.
+pub spec fn is_well_formed(rule: Rule) -> Bool {
+  not rule.classes.is_empty()
+    and not rule.starts_on.is_empty()
+    and kinds_in(rule).all(kind => not is_hold(kind))
+    and (rule.starts_on + rule.restarts_on).all(kind => not stops_of(rule).has(kind))
+    and match rule.keep {
+      :days(count) => 0 <= count <= 3_652_425
+      :months(count) => 0 <= count <= 120_000
+      :years(count) => 0 <= count <= 10_000
+      :forever => true
+    }
+}
+
+pub spec fn kinds_in(rule: Rule) -> List<Kind> {
+  rule.starts_on + rule.restarts_on + rule.stops_on + rule.only_if
+}
+
 // The period's last day, if no hold suspends it.
 pub spec fn period_end(keep: Period, start: Date) -> Int {
   match keep {

@@ -65,6 +65,7 @@ data Base {
 // Replays every file's history through the policy's rules, on all cores.
 pub fn Schedule.new(archive: Archive, policy: [Rule]) -> Schedule fails BadRule {
   from archive
+  claim succeeds == archive.accepts(policy)
   claim if succeeds {
     identical(result.archive, archive) and result.policy == policy
   }
@@ -91,6 +92,7 @@ pub fn Schedule.new(archive: Archive, policy: [Rule]) -> Schedule fails BadRule 
 // The schedule under another policy. Only the classes whose rules differ are replayed.
 fn Schedule.under(self, policy: [Rule]) -> Schedule fails BadRule {
   from self
+  claim succeeds == @archive.accepts(policy)
   claim if succeeds {
     identical(result.archive, @archive)
       and identical(result.base, @base)
@@ -281,6 +283,7 @@ pub data Comparison { proposed: Schedule, moves: List<Move> }
 // Replays the same archive under a proposed policy, and finds the files whose dates would move.
 pub fn Schedule.compare(self, policy: [Rule]) -> Comparison fails BadRule {
   from self
+  claim succeeds == @archive.accepts(policy)
   claim if succeeds {
     identical(result.proposed.archive, @archive) and result.proposed.policy == policy
   }

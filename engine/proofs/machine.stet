@@ -8,7 +8,11 @@ spec fn effect_of(rule: Rule, kind: Kind) -> u32 {
 }
 
 internal spec fn names_no_hold(rule: Rule) -> Bool {
-  (rule.starts_on + rule.restarts_on + rule.stops_on + rule.only_if).all(kind => not is_hold(kind))
+  model.kinds_in(rule).all(kind => not is_hold(kind))
+}
+
+spec fn have_codes(kinds: [Kind], known: Vocabulary) -> Bool {
+  kinds.all(kind => known.has_kind(kind) and not is_hold(kind))
 }
 
 internal spec fn are_effects_of(effects: Effects, rule: Rule, known: Vocabulary) -> Bool {
