@@ -7,6 +7,7 @@
 
 import time { Date, epoch_day }
 import ./archive { Archive }
+import ./calendar
 import ./history { Event }
 import ./model { File }
 import ./rules { Rule }
@@ -156,6 +157,31 @@ pub proof fn the_latest_date_wins(schedule: Schedule, file: Size, at: Size) {
   ruling_needs_the_rule_to_apply(rule, given)
   unfold model.ruling(rule, given)
   unfold model.answer(schedule.policy, given)
+}
+
+// A period that holds suspend has had just as many days with no hold as it would have had days.
+// They're counted one at a time, from the events as they were given.
+pub proof fn a_suspended_period_is_served_in_full(policy: [Rule], file: File, at: Size) {
+  require at < policy.size, policy[at].is_suspended_by_holds, model.is_well_formed(policy[at])
+  require model.answer(policy, file).day() is not none
+  claim if model.ruling(policy[at], file) is :runs(term) {
+    start = epoch_day(term.start.on)
+    model.free_days(file.events, start, term.free_from() - 1)
+      == model.period_end(term.keep, term.start.on) - start
+  }
+
+  unfold model.answer(policy, file)
+  unfold file.is_clear()
+  unfold model.ruling(policy[at], file)
+  if model.ruling(policy[at], file) is :runs(term) {
+    if term.keep is :months(count) { calendar.months_only_go_forward(term.start.on, count) }
+    if term.keep is :years(count) { calendar.months_only_go_forward(term.start.on, count * 12) }
+    model.suspended_period_is_served(
+      file,
+      epoch_day(term.start.on),
+      model.period_end(term.keep, term.start.on),
+    )
+  }
 }
 
 pub proof fn a_comparison_lists_just_the_moves(schedule: Schedule, proposal: [Rule], file: Size) {

@@ -3,7 +3,7 @@
 //
 // Days are counted from 1970, as the standard library counts them.
 
-part proofs/model
+part proofs/holds, proofs/model
 
 import time { Date, epoch_day }
 import ./calendar { months_after }
