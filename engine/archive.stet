@@ -110,8 +110,6 @@ proof fn one_more_file(files: [File], file: File, bits: ShelfBits) {
       } else {
         share(files, bits, number)
       }
-  } by {
-    cases bits
   }
 }
 
@@ -130,7 +128,6 @@ fn pack_each(edit drafts: [Draft], known: Vocabulary) -> List<Shelf> {
   }
 
   one_each = List.filled_by(drafts.size + 1, bound => bound)
-  prove every at in 0..one_each.size { one_each[at] == at }
   parallel.map_parts(edit drafts, one_each, (number, edit part) => {
     invariant every at in 0..number { drafts[at].is_empty() }
     invariant every at in number..drafts.size { identical(drafts[at], (old drafts)[at]) }

@@ -69,8 +69,6 @@ internal proof fn members_are_complete(words: [u64]) {
       rank(words, position) < members(words).size
         and members(words)[rank(words, position)] == position
     }
-  } by {
-    rank_finds(words, position, words.size * 64)
   }
 }
 

@@ -97,7 +97,6 @@ internal inline fn stamp_of_day(day: Day) -> Stamp {
   proof {
     prove quarter_days == (day * 4 + 3 - century * 146_097) / 4 * 4 + 3
     year_of_day(day, century, year, day_of_year)
-    month_of_day(century * 100 + year, day_of_year, month)
     stamp_from_march(century * 100 + year, month, day_of_year - days_until(month))
   }
 
@@ -128,10 +127,6 @@ internal inline fn period_end(start: Stamp, length: Length) -> u32 {
   proof {
     prove year == months / 12 and century == year / 100
     prove days_before_year == years_in_days(year) and days_in_year == year_length(year)
-    prove days_before_month == days_until(month) by { cases month }
-    prove days_through_month == days_until(month) + march_month_length(year, month) by {
-      cases month
-    }
 
     if is_date(start) { months_from_march(start, length.months, year, month) }
   }

@@ -40,7 +40,6 @@ internal inline fn drop_repeats(
   proved require stand_for(entries, events, known, [])
   claim result <= entries.size and stand_for(entries[..result], shortened(events), known, [])
 
-  proof unfold shortened(events)
   if entries.size <= long_history { return entries.size }
   for at, entry in entries {
     invariant every done in 0..at {
@@ -58,11 +57,7 @@ internal inline fn drop_repeats(
     invariant every later in at..entries.size { entries[later] == (old entries)[later] }
 
     entry = entries[at]
-    prove every other in 0..entries.size {
-      ((old entries)[other].code() == entry.code()) == (events[other].kind == events[at].kind)
-    }
 
-    prove is_repeated(events, at) == (last_seen[entry.code()] != at)
     entries[kept] = entry
     kept += Int(last_seen[entry.code()] == at)
   }
@@ -76,7 +71,6 @@ internal proof fn has_the_same_lasts(history: [Event], kinds: [Kind]) {
 
   events = without_holds(history)
   holds_are_never_last(history, kinds)
-  unfold shortened(events)
   repeats_are_never_last(events, kinds, events.size)
 }
 

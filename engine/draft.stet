@@ -84,9 +84,6 @@ inline fn code_events(events: [Event], known: Vocabulary, edit out: [Entry], edi
   claim (old hold_names.items).is_prefix_of(hold_names.items)
 
   for at, event in events {
-    invariant stand_for(out[..at], events[..at], known, hold_names.items)
-    invariant (old hold_names.items).is_prefix_of(hold_names.items)
-
     stamp = calendar.stamp_of(event.on)
     out[at] = if event.kind is :other(name) {
       Entry.of(stamp, known.other_code(name))

@@ -66,7 +66,6 @@ internal fn EventStore.add(
   for at in 0..sizes[0] {
     invariant firsts.size == at + 1 and firsts[0] == @end.event and firsts[at] == event
     invariant @widths.size == @end.row + at and (old @widths).is_prefix_of(@widths)
-    invariant @kinds.size == old @kinds.size and @offsets.size == old @offsets.size
     invariant @end.event <= event
       and keeps_front(@kinds, old @kinds, @end.event)
       and keeps_front(@offsets, old @offsets, @end.event)
@@ -93,8 +92,7 @@ internal fn EventStore.add(
       width -= 1
     }
 
-    spec (kinds_before, offsets_before, needed_more) =
-      (@kinds, @offsets, needs_more(code_bits, offset_bits))
+    spec needed_more = needs_more(code_bits, offset_bits)
     edit kinds = @kinds[event..event + width]
     edit offsets = @offsets[event..event + width]
     for lane in 0..width {
@@ -107,13 +105,10 @@ internal fn EventStore.add(
       entry = entries[starts[lane] + at]
       (code, offset) = (entry.code() + 1, entry.stamp() - earliest)
       (kinds[lane], offsets[lane]) = (u8.wrap(code), u16.wrap(offset))
-      proof gathers_high_bits(code_bits, offset_bits, code, offset)
       code_bits |= code
       offset_bits |= offset
     }
 
-    prove keeps_front(@kinds, kinds_before, event) and keeps_front(@offsets, offsets_before, event)
-    prove has_low_bits(@kinds, @offsets, event, width, histories, at, earliest)
     @widths.push(u8(width))
     event += width
     spec firsts = firsts + [event]
@@ -149,18 +144,6 @@ fn add_overflow(
   }
 
   for at, width in widths {
-    invariant overflow.size == old overflow.size + at and (old overflow).is_prefix_of(overflow)
-    invariant every row in 0..at {
-      widths[row] <= lanes and every lane in 0..widths[row] {
-        starts[lane] + row < entries.size
-          and is_the_rest(
-            overflow[old overflow.size + row][lane],
-            entries[starts[lane] + row],
-            earliest,
-          )
-      }
-    }
-
     var rest: Row = [0; lanes]
     for lane, start in starts[..width] {
       invariant every done in 0..lane {
@@ -191,13 +174,9 @@ internal inline fn EventStore.unpack(
   claim every lane, history in extent.stored.histories { has_entries(rows, lane, history) }
 
   spec stored = extent.stored
-  proof unfold @has(extent)
   for at, width in @widths[cursor.row..cursor.row + rows.size] {
     invariant cursor.row == stored.start.row and cursor.event == stored.firsts[at]
     invariant cursor.overflow == stored.start.overflow + if extent.overflows { at } else { 0 }
-    invariant every done in 0..at {
-      every lane, history in stored.histories { rows[done].has_entry(lane, history.get(done)) }
-    }
 
     prove @has_row(extent, at)
     kinds = @kinds[cursor.event..cursor.event + lanes]

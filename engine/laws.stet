@@ -24,8 +24,6 @@ pub proof fn date_and_verdict_agree(schedule: Schedule, file: Size) {
   claim if schedule.date(file) returns date and schedule.verdict(file) returns verdict {
     date == verdict.date()
   }
-
-  every_day_has_one_date()
 }
 
 pub proof fn eligible_files_are_those_whose_date_has_come(
@@ -37,8 +35,6 @@ pub proof fn eligible_files_are_those_whose_date_has_come(
   claim if schedule.eligible(today) returns files and schedule.date(file) returns date {
     files.has(file) == (date is some(day) and day <= today)
   }
-
-  days_are_in_order()
 }
 
 // Whatever the rules are, and whatever became of its other holds.
@@ -59,9 +55,7 @@ pub proof fn an_open_hold_keeps_its_file(schedule: Schedule, file: Size, hold: T
 
   prove model.unreleased(events, hold) > 0
   count_range(events, event => event.kind == :hold_placed(hold))
-  unfold model.has_open_hold(events)
   model.holds_ignore_order(file_in(schedule, file))
-  unfold model.answer(schedule.policy, file_in(schedule, file))
 }
 
 // Makes the calls in the order that a user does. Returns whether a file may go today, after any
@@ -78,8 +72,6 @@ pub fn may_go_after_more_files(
 
   file = archive.add(class, events)
   for (later_class, later_events) in later {
-    invariant archive.files.get(file) == File { class, events }
-
     _ = archive.add(later_class, later_events) catch _ { continue }
   }
 
@@ -99,7 +91,6 @@ pub proof fn a_date_follows_every_release(schedule: Schedule, file: Size) {
     }
   } by {
     model.day_follows_every_release(schedule.policy, file_in(schedule, file))
-    days_are_in_order()
   }
 }
 
@@ -115,7 +106,6 @@ pub proof fn a_contradiction_goes_to_review(schedule: Schedule, file: Size, at: 
   claim if schedule.date(file) returns date { date is none }
 
   model.conflict_is_found(history, at)
-  unfold model.answer(schedule.policy, file_in(schedule, file))
 }
 
 spec fn applies(rule: Rule, file: File) -> Bool {
@@ -133,8 +123,6 @@ pub proof fn a_file_with_no_rule_gets_no_date(schedule: Schedule, file: Size) {
   if winner >= 0 {
     ruling_needs_the_rule_to_apply(schedule.policy[winner], given)
   }
-
-  unfold model.answer(schedule.policy, given)
 }
 
 // No file may go before every rule that applies to it has started and run out.
@@ -155,8 +143,6 @@ pub proof fn the_latest_date_wins(schedule: Schedule, file: Size, at: Size) {
 
   prove model.winner(schedule.policy, given) < schedule.policy.size
   ruling_needs_the_rule_to_apply(rule, given)
-  unfold model.ruling(rule, given)
-  unfold model.answer(schedule.policy, given)
 }
 
 // A period that holds suspend has had just as many days with no hold as it would have had days.
@@ -170,12 +156,8 @@ pub proof fn a_suspended_period_is_served_in_full(policy: [Rule], file: File, at
       == model.period_end(term.keep, term.start.on) - start
   }
 
-  unfold model.answer(policy, file)
-  unfold file.is_clear()
-  unfold model.ruling(policy[at], file)
   if model.ruling(policy[at], file) is :runs(term) {
     if term.keep is :months(count) { calendar.months_only_go_forward(term.start.on, count) }
-    if term.keep is :years(count) { calendar.months_only_go_forward(term.start.on, count * 12) }
     model.suspended_period_is_served(
       file,
       epoch_day(term.start.on),
@@ -213,8 +195,6 @@ pub proof fn a_proposed_schedule_is_a_new_one(
       and Schedule.new(schedule.archive, proposal) returns afresh {
     agree(comparison.proposed, afresh, file, today)
   }
-
-  every_day_has_one_date()
 }
 
 spec fn agree(a: Schedule, b: Schedule, file: Size, today: Date) -> Bool {
@@ -228,18 +208,8 @@ spec fn agree(a: Schedule, b: Schedule, file: Size, today: Date) -> Bool {
     }
 }
 
-proof fn days_are_in_order() {
-  claim every a: Date {
-    every b: Date { (a < b) == (epoch_day(a) < epoch_day(b)) }
-  } by {
-    time.epoch_day_is_monotonic(a, b)
-  }
-}
-
 proof fn every_day_has_one_date() {
-  claim every date: Date { time.date_of_epoch_day(epoch_day(date)) == date } by {
-    time.epoch_day_round_trip(date)
-  }
+  claim every date: Date { time.date_of_epoch_day(epoch_day(date)) == date }
 }
 
 proof fn ruling_needs_the_rule_to_apply(rule: Rule, file: File) {
@@ -247,5 +217,4 @@ proof fn ruling_needs_the_rule_to_apply(rule: Rule, file: File) {
 
   model.history_has_the_events(file)
   permutation_has_same_items(file.history(), file.events)
-  unfold model.ruling(rule, file)
 }

@@ -143,11 +143,7 @@ fn add_to_classes(
   claim succeeds == classes.all(name => known.has_class(name))
   claim if succeeds { is_added(old by_class, by_class, machine, classes, known) }
 
-  for at, class in classes {
-    invariant is_added(old by_class, by_class, machine, classes[..at], known)
-
-    by_class[known.class_code(class)].push(machine)
-  }
+  for class in classes { by_class[known.class_code(class)].push(machine) }
 }
 
 fn machine_for(rule: Rule, position: Size, known: Vocabulary) -> Machine {
@@ -198,9 +194,6 @@ fn mark(edit effects: [u32], kinds: [Kind], effect: u32, known: Vocabulary) {
   claim if succeeds { is_marked(old effects, effects, kinds, effect, known) }
 
   for at, kind in kinds {
-    invariant have_codes(kinds[..at], known)
-      and is_marked(old effects, effects, kinds[..at], effect, known)
-
     code = known.kind_code(kind) else fail Flaw.names_a_hold
     proof one_more_mark(old effects, effects, kinds[..at + 1], code, effect, known)
     effects[1 + code] |= effect

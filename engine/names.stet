@@ -107,15 +107,6 @@ spec fn is_print_of(print: Print, name: [u8]) -> Bool {
 proof fn print_covers(print: Print, a: [u8], b: [u8]) {
   require is_print_of(print, a), is_print_of(print, b)
   claim if a.size <= longest_covered { a == b }
-
-  if a.size >= 8 {
-    loads_same(a, 0, b, 0)
-    loads_same(a, (a.size - 8) / 2, b, (a.size - 8) / 2)
-    loads_same(a, a.size - 8, b, a.size - 8)
-  } else {
-    prove every at in 0..4 { a[at] == b[at] }
-    prove every at in a.size - 4..a.size { a[at] == b[at] }
-  }
 }
 
 inline fn print_of(name: [u8]) -> Print {

@@ -69,8 +69,5 @@ internal proof fn range_has_each_once(size: Int, position: Int) {
   require size >= 0
   claim range_list(0, size).count_of(position) == Int(0 <= position < size)
 
-  if size > 0 {
-    range_has_each_once(size - 1, position)
-    prove range_list(0, size) == range_list(0, size - 1) + [size - 1]
-  }
+  if size > 0 { range_has_each_once(size - 1, position) }
 }

@@ -108,17 +108,12 @@ internal proof fn dates_come_in_order(today: Date) {
     (due <= calendar.stamp_of(today))
         == (due < past_calendar and calendar.day_at(due) <= epoch_day(today))
       or (due < past_calendar and not calendar.is_date(due))
-  } by {
-    calendar.stamps_are_in_order(today, calendar.date_at(due))
   }
 }
 
 internal proof fn stamps_tell_days_apart(a: Outcome, for_a: Answer, b: Outcome, for_b: Answer) {
   require is_due_for(a.due(), for_a), is_due_for(b.due(), for_b)
   claim (a.date_stamp() == b.date_stamp()) == (for_a.day() == for_b.day())
-
-  calendar.stamps_are_in_order(calendar.date_at(a.due()), calendar.date_at(b.due()))
-  calendar.stamps_are_in_order(calendar.date_at(b.due()), calendar.date_at(a.due()))
 }
 
 // The answers that a page should give, and the lists that its outcomes refer to.
@@ -168,7 +163,6 @@ internal fn Page.sort_grounds(edit self) {
 
   @grounds.sort_by_int(each => each.place)
   @grounds.shrink_to_fit()
-  proof permutation_has_same_items(@grounds, old @grounds)
   for at, each in @grounds {
     invariant every place, now in @outcomes {
       now.due() == (old @outcomes)[place].due()

@@ -85,9 +85,7 @@ internal fn page_for(
     page.outcomes[each.file] = Outcome.listed(outcome.contradictory, at)
   }
 
-  proof unfold files.is_packed(known)
   replay_runs(files, files.runs, machines, none, edit page, known)
-  proof unfold is_page_for(page, files, policy, known)
   page
 }
 
@@ -118,7 +116,6 @@ internal fn patch_for(
   proof members_have_their_ranks(covered.words, files.given)
   replay_runs(files, runs, machines, covered, edit page, known)
   patch = Patch { covered, page }
-  proof unfold is_patch_for(patch, files, policy, is_changed, known)
   patch
 }
 
@@ -130,11 +127,7 @@ inline fn mask_of(files: Shelf, runs: [Run]) -> List<u64> {
   }
 
   var mask = List.filled(files.size.ceil_div(64), u64(0))
-  for at, run in runs {
-    invariant every file: Size {
-      is_set(mask, file) == runs[..at].any(done => is_in_run(files.blocks, done, file))
-    }
-
+  for run in runs {
     spec before = mask
     for number, each in files.blocks_in(run) {
       invariant every file: Size {
@@ -155,15 +148,7 @@ inline fn add_files(edit mask: [u64], added: Block) {
     is_set(mask, file) == (is_set(old mask, file) or added.has(file))
   }
 
-  for lane, file in added.files[..added.file_count] {
-    invariant every other: Size {
-      is_set(mask, other)
-        == (is_set(old mask, other) or any k in 0..lane { added.files[k] == other })
-    }
-
-    proof set_bit_if(mask.get(file / 64) else 0, file % 64, true)
-    mask[file / 64] |= u64(1) << (file % 64)
-  }
+  for file in added.files[..added.file_count] { mask[file / 64] |= u64(1) << (file % 64) }
 }
 
 // With a subset, the page has outcomes only for the files in it.
@@ -189,10 +174,7 @@ simd fn replay_runs(
   simd.enable_gathers()
 
   var rows = List<EventRow>()
-  for done, run in runs {
-    invariant page.improves_on(old page)
-    invariant runs[..done].all(earlier => has_answered(page, files.blocks, earlier, subset))
-
+  for run in runs {
     spec before = page
     var cursor = run.first_events, span_row = run.first_span_row
     for number, each in files.blocks_in(run) {
@@ -200,8 +182,6 @@ simd fn replay_runs(
         and is_next(files.blocks, run, run.first_block + number, cursor, span_row)
       invariant has_answered(page, files.blocks, Run { ..run, block_count: number }, subset)
 
-      prove identical(each, files.blocks[run.first_block + number])
-        and files.has_block(each, run.class, known)
       rows.grow_to(each.events.rows, EventRow {})
       files.events.unpack(each.events, edit cursor, edit rows[..each.events.rows])
       spans = files.span_rows[span_row..span_row + each.span_rows]
@@ -219,7 +199,6 @@ simd fn replay_runs(
         page.goal.policy,
         known,
       )
-      prove every k in 0..each.file_count { is_in_run(files.blocks, run, each.files[k]) }
       record(found, places[..each.file_count], edit page)
     }
   }
@@ -269,8 +248,6 @@ inline fn record(found: Findings, places: [u16], edit page: Page) {
       }
     }
 
-    invariant places[..k].all(done => done < page.outcomes.size)
-
     page.outcomes[place] = Outcome { head: heads[k], tail: tails[k] }
   }
 
@@ -291,7 +268,6 @@ inline fn record(found: Findings, places: [u16], edit page: Page) {
 
   while rest != 0 {
     invariant page.grounds.all(each => each.meet(page.goal))
-    invariant every k in places.size..64 { not has_bit(rest, k) }
     invariant every place in 0..page.outcomes.size {
       if (old page).is_right(place) or places.any(each => each == place) {
         page.is_right(place) or any k, each in places { each == place and has_bit(rest, k) }

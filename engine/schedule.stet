@@ -180,7 +180,6 @@ inline fn Schedule.outcome(self, file: Size) -> Outcome {
   proof outcome_is_found(self, number, position)
   proof if @patches.get(number) is some(patch) {
     bitmap.rank_in_word(patch.covered.words, position / 64, position % 64)
-    prove patch.covered.has(position) == @is_patched(number, position)
     prove patch.covered.rank(position) == bitmap.rank(patch.covered.words, position)
   }
 
@@ -213,9 +212,6 @@ pub fn Schedule.eligible(self, on: Date) -> List<Size> {
 
   proof outcome.dates_come_in_order(on)
   today = calendar.stamp_of(on)
-  prove every file in 0..@archive.size() {
-    (@outcome(file).due() <= today) == (@answer(file).day() is some(day) and day <= epoch_day(on))
-  }
 
   files_where(@archive.size(), file => @outcome(file).due() <= today)
 }
@@ -354,7 +350,6 @@ inline fn moved_in(current: Schedule, proposed: Schedule, word: Size) -> u64 {
         after.outcome,
         proposed.answer(file),
       )
-      set_bit_if(moved, bit, has_moved(current, proposed, file))
     }
 
     moved |= u64(before.outcome.date_stamp() != after.outcome.date_stamp()) << bit

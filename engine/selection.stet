@@ -82,11 +82,6 @@ inline fn part_bounds(words: [u64]) -> List<Int> {
 
   var bounds: List<Int> = [0]
   for number in 0..words.size.ceil_div(words_in_part) {
-    invariant bounds.size == number + 1
-    invariant every done in 0..number + 1 {
-      bounds[done] == rank(words, min(done * words_in_part, words.size) * 64)
-    }
-
     proof bitmap.rank_of_word(words, number * words_in_part)
     proof bitmap.rank_of_word(words, min((number + 1) * words_in_part, words.size))
     part = words.chunk_up_to(number, words_in_part)

@@ -145,9 +145,6 @@ internal fn Shelf.pack(edit files: Draft, known: Vocabulary) -> Shelf {
     invariant clear.all(each => each.is_ready(files.given, files.entries, reader.spans, known))
     invariant clear.all(each => each.start + each.size <= (old files).end_before(position))
     invariant lists_clear_files(clear, files.given, position)
-    invariant every at in (old files).end_before(position)..files.entries.size {
-      files.entries[at] == (old files.entries)[at]
-    }
 
     (file, start) = (u16(position), drafted.start)
     spec given = files.given[position]
@@ -177,7 +174,6 @@ internal fn Shelf.pack(edit files: Draft, known: Vocabulary) -> Shelf {
   proof permutation_has_same_items(clear, unsorted)
   shelf.events = EventStore.new(event_count)
   shelf.add_runs(clear, files.entries, reader.spans, known)
-  proof unfold shelf.is_packed(known)
 
   shelf.blocks.shrink_to_fit()
   shelf.span_rows.shrink_to_fit()
@@ -254,9 +250,6 @@ fn Shelf.add_run(
     invariant @extends(old self) and @blocks.size == run.first_block + number
     invariant @has_run(Run { ..run, block_count: number }, known)
     invariant is_next(@blocks, run, @blocks.size, @events.end, @span_rows.size)
-    invariant every at in 0..min(number * lanes, group.size) {
-      @blocks[run.first_block + at / lanes].has(group[at].file)
-    }
 
     first = number * lanes
     members = group[first..].first_items(lanes)
@@ -267,9 +260,7 @@ fn Shelf.add_run(
       entries.prefetch(member.start + member.size - 1)
     }
 
-    spec before = self
     @add_block(members, entries, all_spans, known)
-    proof run_stays(before, self, Run { ..run, block_count: number }, known)
   }
 
   @runs.push(run)
@@ -297,16 +288,6 @@ inline fn Shelf.add_block(
   var starts: [Size; lanes] = [0; lanes]
   var sizes: [Size; lanes] = [0; lanes]
   for lane, member in members {
-    invariant every k in 0..lanes {
-      if k < lane {
-        positions[k] == members[k].file
-          and starts[k] == members[k].start
-          and sizes[k] == members[k].size
-      } else {
-        starts[k] == 0 and sizes[k] == 0
-      }
-    }
-
     (positions[lane], starts[lane], sizes[lane]) = (member.file, member.start, member.size)
   }
 

@@ -107,7 +107,6 @@ internal inline fn Reader.standing_of(
     glance = glance_at(entries)
   }
 
-  prove stand_for(entries, file.history(), @known, @hold_names.items)
   if not glance.is_simple {
     return @read_closely(edit entries, proof_only(file.history()))
   }
@@ -127,7 +126,6 @@ inline fn glance_at(entries: [Entry]) -> Glance {
   var previous = 0, gaps = 0, all = Entry { bits: 0 }, life: u32 = 0
   for at, entry in entries {
     invariant if at > 0 { previous == entries[at - 1].stamp() }
-    invariant if gaps >= 0 { is_by_date(entries[..at]) }
     invariant all.is_hold() or every done in 0..at { not entries[done].is_hold() }
     invariant life == life_after(entries[..at])
 
@@ -156,15 +154,8 @@ fn sort_by_date(edit entries: [Entry]) {
     invariant every later in next..entries.size { entries[later] == (old entries)[later] }
 
     entry = entries[next]
-    spec before = entries
     var at = next
     while at > 0 and entries[at - 1].stamp() > entry.stamp() {
-      invariant 0 <= at <= next
-        and every moved in at..next { before[moved].stamp() > entry.stamp() }
-      invariant every i in 0..entries.size {
-        i == at or entries[i] == if at < i <= next { before[i - 1] } else { before[i] }
-      }
-
       entries[at] = entries[at - 1]
       at -= 1
     }

@@ -1,25 +1,9 @@
 part of calendar
 
-internal proof fn stamps_are_in_order(a: Date, b: Date) {
-  claim (stamp_of(a) < stamp_of(b)) == (epoch_day(a) < epoch_day(b))
-  claim (stamp_of(a) < stamp_of(b)) == (a < b)
-
-  time.epoch_day_is_monotonic(a, b)
-}
-
 internal proof fn months_only_go_forward(date: Date, count: Size) {
   claim months_after(date, count) >= epoch_day(date)
 
   time.day_number_matches_epoch_day(date)
-  prove every n in 0..count + 1 { months_after(date, n) >= epoch_day(date) } by {
-    if n > 0 { next_month_is_later(date, n - 1) }
-  }
-}
-
-proof fn next_month_is_later(date: Date, count: Size) {
-  claim months_after(date, count + 1) > months_after(date, count)
-
-  cases (date.year * 12 + date.month - 1 + count) % 12
 }
 
 // So the months are counted as the standard library counts them, wherever it has an answer.
@@ -50,10 +34,6 @@ proof fn in_the_calendar(year: Int, month: Int, day: Int) {
   claim march_month_length(year, month) == time.month_length(months / 12, months % 12 + 1)
   claim years_in_days(year) + days_until(month) + day
     == day_from_1970(time.day_number(months / 12, months % 12 + 1, day + 1) - 719_468)
-
-  prove months / 12 == if month < 10 { year - 400 } else { year - 399 }
-  prove months % 12 == if month < 10 { month + 2 } else { month - 10 }
-  cases month
 }
 
 proof fn months_from_march(start: Stamp, count: Months, year: Int, month: Int) {
@@ -64,9 +44,7 @@ proof fn months_from_march(start: Stamp, count: Months, year: Int, month: Int) {
       + min(start % 32, march_month_length(year, month) - 1)
 
   date = date_at(start)
-  prove date.day == start % 32 + 1
   prove date.year * 12 + date.month - 1 == start / 32 - months_before_year_0
-  in_the_calendar(year, month, min(start % 32, march_month_length(year, month) - 1))
 }
 
 proof fn year_of_day(day: Int, century: Int, year: Int, day_of_year: Int) {
@@ -79,20 +57,6 @@ proof fn year_of_day(day: Int, century: Int, year: Int, day_of_year: Int) {
   claim day == years_in_days(century * 100 + year) + day_of_year
 
   prove 0 <= year < 100
-  prove years_in_days(century * 100 + year)
-    == century * 36_524 + century / 4 + year * 365 + year / 4
-  prove quarter_days / 4 == day - century * 36_524 - century / 4
-  prove day_of_year == quarter_days / 4 - year * 365 - year / 4
-}
-
-proof fn month_of_day(year: Int, day_of_year: Int, month: Int) {
-  require 0 <= day_of_year < year_length(year), month == (day_of_year * 2141 + 1305) / 65_536
-  claim 0 <= month < 12 and days_until(month) == (month * 979 + 18) / 32
-  claim 0 <= day_of_year - days_until(month) < march_month_length(year, month)
-
-  prove 0 <= month < 12
-
-  cases month
 }
 
 proof fn stamp_from_march(year: Int, month: Int, day: Int) {
@@ -103,10 +67,7 @@ proof fn stamp_from_march(year: Int, month: Int, day: Int) {
   claim if day_from_1970(-719_528) <= count <= last_day {
     is_date(stamp) and day_from_1970(epoch_day(date_at(stamp))) == count
   } by {
-    prove 399 <= year <= 10_399
-    prove 0 <= year * 12 + month - months_before_year_0 < 120_000
     in_the_calendar(year, month, day)
-    prove stamp / 32 == year * 12 + month and stamp % 32 == day
     time.day_number_matches_epoch_day(date_at(stamp))
   }
 }

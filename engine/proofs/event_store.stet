@@ -99,12 +99,6 @@ spec fn needs_more(code_bits: Int, offset_bits: Int) -> Bool {
   code_bits >= 256 or offset_bits >= 65_536
 }
 
-proof fn gathers_high_bits(code_bits: Int, offset_bits: u32, code: Size, offset: u32) {
-  require 0 <= code_bits <= Int.max_value()
-  claim code_bits | code >= max(code_bits, code)
-    and offset_bits | offset >= max(offset_bits, offset)
-}
-
 spec fn is_the_rest(rest: u32, entry: Entry, earliest: Stamp) -> Bool {
   rest / 256 == (entry.code() + 1) / 256 and rest % 256 == (entry.stamp() - earliest) / 65_536
 }
@@ -113,7 +107,4 @@ proof fn rest_joins_low_bits(kind: u8, offset: u16, rest: u32, entry: Entry, ear
   require are_low_bits(kind, offset, entry, earliest), is_the_rest(rest, entry, earliest)
   claim u32(kind) | (rest & ~u32(0xff)) == entry.code() + 1
   claim earliest + (u32(offset) | ((rest & 0xff) << 16)) == entry.stamp()
-
-  prove u32(kind) | (rest & ~u32(0xff)) == kind + rest / 256 * 256
-  prove u32(offset) | ((rest & 0xff) << 16) == offset + rest % 256 * 65_536
 }

@@ -49,11 +49,7 @@ proof fn no_hold_is_left_open(history: [Event]) {
   claim open_count(history) == 0
 
   open_holds_are_counted(history)
-  unfold has_open_hold(history)
-  if open_holds(history).first() is some(name) {
-    prove unreleased(history, name) > 0
-    count_range(history, event => event.kind is :hold_placed(each) and each == name)
-  }
+  if open_holds(history).first() is some(name) { prove unreleased(history, name) > 0 }
 }
 
 spec fn is_in_span(spans: [Span], day: Int) -> Bool {
@@ -84,7 +80,6 @@ proof fn spans_have_the_days_on_hold(history: [Event], day: Int) {
   (earlier, event) = (history[..history.size - 1], history[history.size - 1])
   spans_have_the_days_on_hold(earlier, day)
   open_holds_are_counted(history)
-  prove history == earlier + [event]
   if epoch_day(event.on) <= day {
     count_same(
       earlier,
@@ -103,7 +98,6 @@ proof fn spans_have_the_days_on_hold(history: [Event], day: Int) {
 
   prove earlier.count(each => each.kind is :hold_released(_) and epoch_day(each.on) < day)
     <= earlier.count(each => each.kind is :hold_released(_))
-  cases event.kind
 }
 
 spec fn days_in_spans(spans: [Span], start: Int, end: Int) -> Int {
@@ -139,9 +133,7 @@ proof fn suspension_makes_up_for_the_spans(spans: [Span], start: Int, end: Int, 
 
   claim days_in_spans(spans, start, through) == moved_end - end
 
-  if spans.is_empty() {
-    prove every day in start..through + 1 { days_in_spans(spans, start, day) == 0 }
-  } else {
+  if spans.is_empty() {} else {
     one_more_span(spans, start, through)
     suspension_makes_up_for_the_spans(spans[..spans.size - 1], start, end, through)
   }
@@ -154,7 +146,6 @@ pub proof fn suspended_period_is_served(file: File, start: Int, end: Int) {
   claim free_days(file.events, start, moved_end) == end - start
 
   (history, spans) = (file.history(), spans_on_hold(file.history()))
-  unfold file.is_clear()
   history_has_the_events(file)
   no_hold_is_left_open(history)
   spans_have_the_days_on_hold(history, start)

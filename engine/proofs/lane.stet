@@ -35,7 +35,6 @@ proof fn clock_follows_the_rule(
     clock_follows_the_rule(own, rule, rows[..last], k, entries, events, known)
   } else {
     clock_follows_the_rule(own, rule, rows[..last], k, entries[..last], events[..last], known)
-    prove entries[last].stands_for(events[last], known, [])
     machine.steps_by_the_rule(
       own.effects,
       rule,
@@ -55,7 +54,6 @@ proof fn spans_suspend(rows: [SpanRow], k: Lane, spans: [model.Span], start: Sta
 
   if rows.is_empty() { return }
   last = rows.size - 1
-  prove rows[last].has_span(k, spans.get(last))
   spans_suspend(rows[..last], k, spans.first_items(last), start, end)
 }
 
@@ -67,7 +65,6 @@ proof fn spans_end(rows: [SpanRow], k: Lane, spans: [model.Span]) {
 
   if rows.is_empty() { return }
   last = rows.size - 1
-  prove rows[last].has_span(k, spans.get(last))
   spans_end(rows[..last], k, spans.first_items(last))
 }
 
@@ -108,8 +105,6 @@ proof fn digest_has_the_same_clock(rule: Rule, history: [Event]) {
   claim model.qualifies(rule, digest.of(history)) == model.qualifies(rule, history)
 
   digest.has_the_same_lasts(history, rule.starts_on + model.stops_of(rule))
-  digest.has_the_same_lasts(history, rule.starts_on + rule.restarts_on)
-  digest.has_the_same_lasts(history, rule.only_if)
 }
 
 proof fn period_ends_alike(length: calendar.Length, keep: rules.Period, start: time.Date) {
@@ -130,11 +125,8 @@ proof fn say_is_the_ruling(own: Machine, policy: [Rule], source: Source, known: 
   claim say_of(own, events, spans, k).is_ruling(model.ruling(policy[own.rule], file), policy, known)
 
   (rule, history) = (policy[own.rule], file.history())
-  unfold is_lane_for(file, source.class, source.entries, known)
-  unfold own.runs(rule, known)
   clock_follows_the_rule(own, rule, events, k, source.entries, digest.of(history), known)
   digest_has_the_same_clock(rule, history)
-  prove is_clock_of(clock_after(own, events, k), rule, history, known)
   if model.start_of(rule, history) is some(start) and own.length is some(length) {
     period_ends_alike(length, rule.keep, start.on)
     spans_suspend(
@@ -145,8 +137,6 @@ proof fn say_is_the_ruling(own: Machine, policy: [Rule], source: Source, known: 
       model.period_end(rule.keep, start.on),
     )
   }
-
-  unfold model.ruling(rule, file)
 }
 
 proof fn longest_say_is_the_longest(
@@ -167,7 +157,6 @@ proof fn longest_say_is_the_longest(
   last = machines.size - 1
   longest_say_is_the_longest(machines[..last], policy, source, known)
   say_is_the_ruling(machines[last], policy, source, known)
-  prove own_rules[..last] == machines[..last].map(each => policy[each.rule])
 }
 
 internal spec fn Findings.give(
@@ -207,9 +196,6 @@ internal proof fn findings_are_the_answer(
   claim found.give(k, model.answer(policy, file), policy, known.kinds)
 
   positions = machines.map(each => each.rule)
-  prove every at, each in machines { policy[each.rule].classes.has(file.class) } by {
-    prove machine.covers(policy[positions[at]], class, known)
-  }
 
   longest_say_is_the_longest(machines, policy, source, known)
   machine.class_rules_decide(positions, policy, class, known, file)
@@ -217,13 +203,9 @@ internal proof fn findings_are_the_answer(
   spans_end(spans, k, model.spans_on_hold(file.history()))
   (winner, released) =
     (model.longest(policy, file), model.last_day_on_hold(model.spans_on_hold(file.history())))
-  prove model.answer(policy, file) == model.answer_from(winner, released) by {
-    unfold file.is_clear()
-    unfold model.answer(policy, file)
-  }
+  prove model.answer(policy, file) == model.answer_from(winner, released)
 
   prove longest_say(machines, events, spans, k).is_ruling(winner, policy, known)
   prove model.before_calendar <= released < model.past_calendar
   unfold found.are_for(k, events, spans, machines)
-  cases winner
 }

@@ -62,10 +62,6 @@ proof fn one_more_mark(
     known,
   )
 
-  prove every at, kind in known.kinds {
-    kinds.has(kind) == (at == code or kinds[..kinds.size - 1].has(kind))
-  }
-
   prove (before[code + 1] | effect) | effect == before[code + 1] | effect
 }
 
@@ -123,10 +119,6 @@ internal proof fn steps_by_the_rule(
     == ((was_running or rule.starts_on.has(kind)) and not stops_of(rule).has(kind))
 
   prove effect == effect_of(rule, kind)
-  cases rule.starts_on.has(kind),
-    rule.restarts_on.has(kind),
-    stops_of(rule).has(kind),
-    rule.only_if.has(kind)
 }
 
 // A class's rules give a file of that class the ruling that the whole policy does.
@@ -144,13 +136,4 @@ internal proof fn class_rules_decide(
 
   (own, whole) = (model.winner(rules, file), model.winner(policy, file))
   prove own < 0 or rules[own] == policy[positions[own]]
-  if whole >= 0 and model.ruling(policy[whole], file) is not :no_rule {
-    unfold model.ruling(policy[whole], file)
-    prove covers(policy[whole], class, known)
-    prove every at, position in positions {
-      if position == whole { rules[at] == policy[whole] }
-    }
-
-    prove own >= 0 and positions[own] == whole
-  }
 }

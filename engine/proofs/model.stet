@@ -9,10 +9,8 @@ pub spec fn is_in_order(history: [Event]) -> Bool {
 pub proof fn history_has_the_events(file: File) {
   claim is_permutation(file.history(), file.events) and is_in_order(file.history())
 
-  unfold file.history()
   days = file.events.map(event => epoch_day(event.on))
   order.is_stable(days)
-  permutation_map(order.of(days), range_list(0, days.size), at => file.events[at])
   prove range_list(0, days.size).map(at => file.events[at]) == file.events
 }
 
@@ -20,13 +18,6 @@ pub proof fn holds_ignore_order(file: File) {
   claim has_open_hold(file.history()) == has_open_hold(file.events)
 
   history_has_the_events(file)
-  permutation_has_same_items(file.history(), file.events)
-  prove every name: Text {
-    unreleased(file.history(), name) == unreleased(file.events, name)
-  }
-
-  unfold has_open_hold(file.history())
-  unfold has_open_hold(file.events)
 }
 
 pub proof fn conflict_is_found(history: [Event], at: Int) {
@@ -80,9 +71,7 @@ pub proof fn day_follows_every_release(policy: [Rule], file: File) {
       if event.kind is :hold_released(_) { epoch_day(event.on) < day }
     }
   } by {
-    unfold answer(policy, file)
     history_has_the_events(file)
-    permutation_has_same_items(file.history(), file.events)
     spans_reach_every_release(file.history())
   }
 }

@@ -11,8 +11,6 @@ internal proof fn members_have_their_ranks(words: [u64], given: [File]) {
       members_of(words, given).get(bitmap.rank(words, file)) == each
     }
   }
-
-  bitmap.members_are_complete(words)
 }
 
 spec fn place_of(file: Int, subset: read Subset?) -> Int {
@@ -34,38 +32,6 @@ proof fn answers_of_files_set_aside(files: Shelf, policy: [Rule], known: Vocabul
     files.given.get(each.file) is some(file)
       and model.answer(policy, file) == :contradictory(each.found)
   })
-
-  unfold files.is_packed(known)
-  prove every file in files.given {
-    match model.first_contradiction(file.history()) {
-      some(found) => model.answer(policy, file) == :contradictory(found)
-      none => file.is_clear() or model.answer(policy, file) is :held
-    }
-  } by {
-    unfold file.is_clear()
-    unfold model.answer(policy, file)
-  }
-}
-
-proof fn run_has_clear_files(files: Shelf, run: Run, known: Vocabulary) {
-  require files.has_run(run, known)
-  claim every file: Size {
-    if is_in_run(files.blocks, run, file) {
-      files.given.get(file) is some(given)
-        and given.is_clear()
-        and known.is_class(run.class, given.class)
-    }
-  }
-
-  prove every at in run.first_block..run.first_block + run.block_count {
-    every k in 0..min(files.blocks[at].file_count, lanes) {
-      files.given.get(files.blocks[at].files[k]) is some(given)
-        and given.is_clear()
-        and known.is_class(run.class, given.class)
-    }
-  } by {
-    prove files.has_block(files.blocks[at], run.class, known)
-  }
 }
 
 proof fn runs_have_clear_files(files: Shelf, known: Vocabulary) {
@@ -83,12 +49,7 @@ proof fn runs_have_clear_files(files: Shelf, known: Vocabulary) {
           and known.is_class(run.class, given.class)
       }
     }
-  } by {
-    unfold files.is_packed(known)
-    run_has_clear_files(files, run, known)
   }
-
-  unfold files.is_packed(known)
 }
 
 proof fn block_is_answered(
@@ -115,7 +76,6 @@ proof fn block_is_answered(
     given.get(members.files[k]) is some(file)
       and found.give(k, model.answer(policy, file), policy, known.kinds)
   } by {
-    unfold members.is_of(given, class, spans, known)
     source = Source {
       events,
       spans,
@@ -127,8 +87,6 @@ proof fn block_is_answered(
 
     kernel.findings_are_the_answer(found, machines[class], policy, source, known)
   }
-
-  unfold members.is_of(given, class, spans, known)
 }
 
 spec fn brief_in(found: Findings, k: kernel.Lane) -> Outcome {

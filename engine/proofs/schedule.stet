@@ -68,18 +68,9 @@ proof fn same_terms_give_the_same_answer(
 
   claim model.answer(policy, file) == model.answer(base.policy, file)
 
-  unfold base.lists_rules(known)
   own = base.rules_by_class[class]
   machine.class_rules_decide(own, base.policy, class, known, file)
-  machine.class_rules_decide(positions, policy, class, known, file)
   (current, proposed) = (own.map(at => base.policy[at]), positions.map(at => policy[at]))
-  prove every at in 0..own.size {
-    model.ruling(current[at], file) == model.ruling(proposed[at], file)
-  } by {
-    prove machine.covers(current[at], class, known) and machine.covers(proposed[at], class, known)
-    unfold model.ruling(current[at], file)
-    unfold model.ruling(proposed[at], file)
-  }
 
   model.same_rulings_have_one_longest(current, proposed, file)
   unfold model.answer(policy, file)
@@ -104,14 +95,6 @@ proof fn patch_amends(
   claim amends(patch, files, policy, base.policy, known)
 
   prove every file in files.given {
-    file.is_clear() or model.answer(policy, file) == model.answer(base.policy, file)
-  } by {
-    unfold file.is_clear()
-    unfold model.answer(policy, file)
-    unfold model.answer(base.policy, file)
-  }
-
-  prove every file in files.given {
     every class, changed in is_changed {
       if not changed and known.is_class(class, file.class) {
         model.answer(policy, file) == model.answer(base.policy, file)
@@ -120,9 +103,6 @@ proof fn patch_amends(
   } by {
     same_terms_give_the_same_answer(base, class, machines[class], policy, known, file)
   }
-
-  unfold replay.is_patch_for(patch, files, policy, is_changed, known)
-  unfold amends(patch, files, policy, base.policy, known)
 }
 
 spec fn Found.gives(self, answer: Answer, files: Shelf, known: Vocabulary) -> Bool {
@@ -149,8 +129,6 @@ proof fn file_is_on_its_shelf(schedule: Schedule, number: Size, position: Size) 
   claim if files.get((number << bits) + position) is some(file) {
     schedule.shelf(number).given[position] == file
   }
-
-  cases bits
 }
 
 proof fn outcome_is_found(schedule: Schedule, number: Size, position: Size) {
@@ -208,15 +186,6 @@ proof fn unpatched_file_has_the_base_answer(schedule: Schedule, number: Size, po
   }
 
   file_is_on_its_shelf(schedule, number, position)
-  if schedule.patches.get(number) is some(patch) {
-    unfold amends(
-      patch,
-      schedule.shelf(number),
-      schedule.proposal,
-      schedule.base.policy,
-      schedule.archive.known,
-    )
-  }
 }
 
 proof fn only_patched_files_move(current: Schedule, proposed: Schedule, word: Size, patched: u64) {

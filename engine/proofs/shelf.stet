@@ -55,8 +55,6 @@ proof fn is_still_coded(files: Draft, entries: [Entry], position: Int, known: Vo
     known,
     files.hold_names.items,
   )
-
-  unfold files.is_coded_by(known)
 }
 
 spec fn is_longest_first(clear: [Clear]) -> Bool {
@@ -101,13 +99,6 @@ spec fn Shelf.extends(self, earlier: Shelf) -> Bool {
 proof fn run_stays(earlier: Shelf, later: Shelf, run: Run, known: Vocabulary) {
   require later.extends(earlier), earlier.has_run(run, known)
   claim later.has_run(run, known)
-
-  prove every at in run.first_block..run.first_block + run.block_count {
-    later.has_block(earlier.blocks[at], run.class, known)
-  } by {
-    (first, count) = (earlier.blocks[at].first_span_row, earlier.blocks[at].span_rows)
-    prove later.span_rows[first..first + count] == earlier.span_rows[first..first + count]
-  }
 }
 
 proof fn block_has_members(
@@ -133,6 +124,4 @@ proof fn block_has_members(
   prove every member in members {
     member.days(all_spans) == spans_on_hold(given[member.file].history())
   }
-
-  unfold made.is_of(given, members[0].group / 2, rows, known)
 }

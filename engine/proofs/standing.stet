@@ -16,14 +16,8 @@ proof fn by_date_is_the_history(entries: [Entry], file: File, known: Vocabulary,
   claim if is_by_date(entries) { by_date(entries) == entries }
 
   (stamps, days) = (stamps_in(entries), file.events.map(event => epoch_day(event.on)))
-  prove every i in 0..entries.size {
-    every j in 0..entries.size { (stamps[i] > stamps[j]) == (days[i] > days[j]) }
-  } by {
-    calendar.stamps_are_in_order(file.events[j].on, file.events[i].on)
-  }
 
   order.depends_only_on_comparisons(stamps, days)
-  unfold file.history()
   if is_by_date(entries) { order.keeps_sorted_keys(stamps) }
 }
 
@@ -35,7 +29,6 @@ proof fn stable_sort_is_by_date(sorted: [Entry], entries: [Entry]) {
   positions = order.of(stamps_in(entries))
   order.is_stable(stamps_in(entries))
   prove every at in 0..entries.size { positions.count_of(at) == 1 } by {
-    permutation_count_of(positions, range_list(0, entries.size), at)
     order.range_has_each_once(entries.size, at)
   }
 
@@ -55,7 +48,6 @@ proof fn insertion_is_by_date(entries: [Entry], at: Int) {
 
   stamps = stamps_in(entries)
   prove stamps[..earlier.size] == stamps_in(entries[..earlier.size])
-  prove order.place_for(stamps, order.of(stamps[..earlier.size]), earlier.size) == at
 }
 
 // The state that `life_steps` reaches.
@@ -125,16 +117,11 @@ spec fn Reader.can_set_aside(self) -> Bool {
 proof fn starts_following(reader: Reader, holds: Holds) {
   require reader.is_between_files(), holds.first_span == reader.spans.size, holds.open == 0
   claim reader.follows([], holds)
-
-  unfold reader.follows([], holds)
 }
 
 proof fn follows_other_event(reader: Reader, earlier: [Event], event: Event, holds: Holds) {
   require reader.follows(earlier, holds), not model.is_hold(event.kind)
   claim reader.follows(earlier + [event], holds)
-
-  unfold reader.follows(earlier, holds)
-  unfold reader.follows(earlier + [event], holds)
 }
 
 proof fn count_shows_open_hold(reader: Reader, entries: [Entry], history: [Event], holds: Holds) {
@@ -144,12 +131,6 @@ proof fn count_shows_open_hold(reader: Reader, entries: [Entry], history: [Event
   claim holds.open > 0 or every is_open in reader.is_open { not is_open }
   claim are_spans(reader.spans[holds.first_span..], model.spans_on_hold(history))
 
-  unfold reader.follows(history, holds)
   unfold has_open_hold(history)
   count_range(reader.is_open, is_open => is_open)
-  prove every name in reader.hold_names.items {
-    if model.unreleased(history, name) > 0 { has_open_hold(history) }
-  } by {
-    count_range(history, event => event.kind is :hold_placed(each) and each == name)
-  }
 }
