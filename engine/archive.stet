@@ -37,6 +37,7 @@ pub type Archive {
   claim every at, draft in @drafts {
     draft.given == share(@files, @shelf_bits, @shelves.size + at) and draft.is_coded_by(@known)
   }
+  claim every method { (old @files).is_prefix_of(@files) }
 
 // The files that belong on a shelf.
 internal spec fn share(files: [File], shelf_bits: ShelfBits, number: Int) -> List<File> {

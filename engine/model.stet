@@ -1,5 +1,6 @@
 // What a file's history and a policy mean, one file and one rule at a time. The engine is proved to
-// give these answers. None of it runs, and it must never share a helper with the code.
+// give these answers. None of it runs, and it must never call the engine's code, or one slip would
+// change both.
 //
 // Days are counted from 1970, as the standard library counts them.
 
