@@ -69,6 +69,11 @@ pub fn may_go_after_more_files(
   today: Date,
 ) -> Bool {
   claim if succeeds and model.has_open_hold(events) { not result }
+  claim if succeeds {
+    result
+      == (model.answer(policy, File { class, events }).day() is some(day)
+        and day <= epoch_day(today))
+  }
 
   file = archive.add(class, events)
   for (later_class, later_events) in later {
