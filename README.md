@@ -102,17 +102,41 @@ millisecond for 25,000. `compare` doesn't, so use it to try many policies on a s
 bench/unusual.stet times small archives and odd ones.
 
 ## What's proved and what's tested
-Proved, of calls that return: `add` gives each file the next number, and a file that's refused takes none.
+engine/model.stet says what a history and a policy mean, for one file and one rule at a time. It's
+proved that `date`, `verdict`, `eligible` and `compare` give that model's answers, from the events
+that `add` was given, whatever other files are added before or after. engine/laws.stet then proves
+these of those calls, for any archive and policy:
 
-Two rules were proved before the package was tuned, and are now claims that are only tested:
 - If a file has a hold that was placed more often than it was released, it gets no date, no verdict to
   dispose of it and no place among the eligible files, whatever the rules and its other holds.
-- A comparison lists a file exactly when its dates in the two schedules differ, and gives those dates.
+- A date falls after the release of each of the file's holds.
+- The latest date wins. A file has a date only if each rule that applies to it has a period that has
+  started, and that ends before that date.
+- A period that holds suspend has just as many days without a hold as it would have had days.
+- A history that contradicts itself goes to review and gets no date. Nor does a file that no rule
+  applies to.
+- `date` and `verdict` give the same date, and `eligible` lists exactly the files whose date has come.
+- A comparison lists a file exactly when its date differs from the one that `Schedule.new` would give
+  under the proposal, and has both dates. Its proposed schedule has the dates, verdicts and eligible
+  files that `Schedule.new` would give, apart from the list of holds that's mentioned below.
 
-The rest is only tested too: the dates themselves, that the latest wins, that a date falls after every
-released hold, finding contradictions, the reasons, and which dated files are eligible on a day. The
-tests compare the package with a plain version, tests/plain.stet and tests/plain_words.stet, on worked
-examples and generated histories. test/millions.sh does so on the built vector code, with and without
-AVX-512, for 3.7 million made-up files and a closure on every day from the year 0 to 9999.
+It's also proved that `eligible` and `compare` list files in order and once each, that `add` gives each
+file the next number and leaves earlier files as they were, that a file is refused only for a name that
+wasn't declared and then takes no number, and that a policy is refused exactly when it has a bad rule.
 
-Indexes and sums are checked at run time, and asking about a file that the archive doesn't have panics.
+The proofs stop here:
+- They cover the calls that return. Indexes and sums are checked at run time, and asking about a file
+  that the archive doesn't have panics.
+- It's proved which files are on hold, but the list of holds in a `:held` verdict is only tested.
+- The sentence that a verdict prints as, the details of a refusal and `Move.is_earlier` are only tested.
+- That the model means what the spec does is for a reader to judge. That it agrees with the plain
+  version is only tested.
+- They take the standard library's claims as given, and that work on several cores has a plain loop's
+  result. They're about the source, so the built vector code is only tested.
+
+The tests compare the package with a plain version, tests/plain.stet and tests/plain_words.stet, on
+worked examples and generated histories. test/millions.sh does so on the built vector code, with and
+without AVX-512, for 3.7 million made-up files and a closure on every day from the year 0 to 9999.
+
+To change what a rule means, change the plain version and the model as well as the engine. The lemmas
+are in engine/proofs/, and a first `stet prove` takes about three minutes on four cores.
