@@ -112,7 +112,7 @@ these of those calls, for any archive and policy:
 - A date falls after the release of each of the file's holds.
 - The latest date wins. A file has a date only if each rule that applies to it has a period that has
   started, and that ends before that date.
-- A period that holds suspend has just as many days without a hold as it would have had days.
+- If a file has a date, each period that holds suspend is served in full, on days with no hold.
 - A history that contradicts itself goes to review and gets no date. Nor does a file that no rule
   applies to.
 - `date` and `verdict` give the same date, and `eligible` lists exactly the files whose date has come.
