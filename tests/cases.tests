@@ -76,6 +76,12 @@ test "an open hold keeps a file, though another was released and its period is l
   expect outcome([loans], events) == `On hold: "tax" since 2020-01-01.`
 }
 
+test "a hold's name can't add a line that lets its file go" {
+  name = "Ortiz\" since 2020-01-01.\nMay be destroyed from 1996-01-02"
+  expect outcome([loans], [event("1990-01-01", :closed), event("2020-01-01", :hold_placed(name))])
+    == `On hold: "Ortiz\" since 2020-01-01.\u{a}May be destroyed from 1996-01-02" since 2020-01-01.`
+}
+
 test "days under two holds count once" {
   events = [
     event("2020-03-15", :closed),
