@@ -44,6 +44,10 @@ demo/main.stet has more, with holds and a contradictory history:
 | `schedule.eligible(day)` | The files that may be destroyed on that day. |
 | `schedule.compare(rules)` | The schedule under proposed rules, and each file whose date moves, appears or vanishes. |
 
+A reason or a refusal is always one line, with each name in quotation marks. In a name, `"` and `\` get
+a backslash, and a line break or another character that's unsafe to print is written like `\u{a}`. A
+verdict's fields have the names as they were given.
+
 An archive is a snapshot. It knows nothing of a hold that's placed after you add the file, so build
 it afresh before you destroy anything.
 
@@ -84,6 +88,7 @@ time, and the blocks are shared among the cores. A comparison replays only the c
 
 These times are for 10 million files with 80 million events, 200 classes and 150 rules, on an EPYC with
 AVX-512. The reasons are printed one at a time, and about half of their time is the printing.
+Their times leave out the check for names that need escaping, which adds about a tenth.
 
 | Job | One core | Four cores |
 |-|-:|-:|

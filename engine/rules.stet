@@ -1,6 +1,7 @@
 // Retention rules as the caller writes them, and the ways in which one can be refused.
 
 import ./history { Kind }
+import ./quoting { quoted }
 import ./vocabulary { UnknownName }
 
 // Months and years follow the calendar. If the last month is too short, the period ends with it.
@@ -68,6 +69,6 @@ BadRule is Shown {
       :unknown(name) => "{name}"
     }
 
-    "can't use the rule \"{@rule}\": {why}"
+    "can't use the rule {quoted(@rule)}: {why}"
   }
 }

@@ -3,6 +3,7 @@
 import time { Date }
 import ./digits { add_count, add_date }
 import ./history { Contradiction, Event, Hold, Kind }
+import ./quoting { add_quoted, quoted }
 import ./rules { Period }
 
 pub type Verdict =
@@ -39,7 +40,7 @@ pub Verdict is Shown {
     match self {
       :dispose(disposal) => add_disposal(edit out, disposal)
       :held(holds) => add_holds(edit out, holds)
-      :permanent(rule) => out.add("Keep: rule \"{rule}\" keeps it forever")
+      :permanent(rule) => add_permanent(edit out, rule)
       :waiting(wait) => add_wait(edit out, wait)
       :review(problem) => add_problem(edit out, problem)
     }
@@ -54,7 +55,9 @@ const usual_size = 192
 inline fn add_disposal(edit out: Text, disposal: Disposal) {
   out.add("May be destroyed from ")
   add_date(edit out, disposal.on)
-  out.add(": rule \"{disposal.rule}\" keeps it ")
+  out.add(": rule ")
+  add_quoted(edit out, disposal.rule)
+  out.add(" keeps it ")
   add_period(edit out, disposal.keep)
   out.add(" from ")
   add_event(edit out, disposal.start)
@@ -74,13 +77,22 @@ inline fn add_holds(edit out: Text, holds: [Hold]) {
   out.add("On hold: ")
   for at, hold in holds {
     if at > 0 { out.add(", ") }
-    out.add("\"{hold.name}\" since ")
+    add_quoted(edit out, hold.name)
+    out.add(" since ")
     add_date(edit out, hold.since)
   }
 }
 
+inline fn add_permanent(edit out: Text, rule: Str) {
+  out.add("Keep: rule ")
+  add_quoted(edit out, rule)
+  out.add(" keeps it forever")
+}
+
 inline fn add_wait(edit out: Text, wait: Wait) {
-  out.add("Keep: rule \"{wait.rule}\" is waiting for ")
+  out.add("Keep: rule ")
+  add_quoted(edit out, wait.rule)
+  out.add(" is waiting for ")
   for at, kind in wait.starts_on {
     if at > 0 { out.add(" or ") }
     add_kind(edit out, kind)
@@ -130,8 +142,8 @@ inline fn add_kind(edit out: Text, kind: Kind) {
     :closed => out.add("closure")
     :reopened => out.add("reopening")
     :complaint => out.add("a complaint")
-    :other(name) => out.add("\"{name}\"")
-    :hold_placed(name) => out.add("the placing of hold \"{name}\"")
-    :hold_released(name) => out.add("the release of hold \"{name}\"")
+    :other(name) => add_quoted(edit out, name)
+    :hold_placed(name) => out.add("the placing of hold {quoted(name)}")
+    :hold_released(name) => out.add("the release of hold {quoted(name)}")
   }
 }

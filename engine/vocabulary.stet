@@ -5,14 +5,15 @@
 
 import ./history { Kind }
 import ./names { Names }
+import ./quoting { quoted }
 
 pub type UnknownName = class(Text) | event(Text)
 
 UnknownName is Shown {
   fn text(self) -> Text {
     match self {
-      :class(name) => "the archive has no class \"{name}\""
-      :event(name) => "the archive has no event \"{name}\""
+      :class(name) => "the archive has no class {quoted(name)}"
+      :event(name) => "the archive has no event {quoted(name)}"
     }
   }
 }

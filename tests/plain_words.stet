@@ -6,17 +6,17 @@ pub fn reason(verdict: Verdict) -> Text {
   match verdict {
     :dispose(disposal) => "May be destroyed from {disposal.on}: {grounds(disposal)}."
     :held(holds) => "On hold: {holds.map(hold_words).join(", ")}."
-    :permanent(rule) => "Keep: rule \"{rule}\" keeps it forever."
+    :permanent(rule) => "Keep: rule {quoted(rule)} keeps it forever."
     :waiting(wait) => {
       events = wait.starts_on.map(kind_words).join(" or ")
-      "Keep: rule \"{wait.rule}\" is waiting for {events} to start its period."
+      "Keep: rule {quoted(wait.rule)} is waiting for {events} to start its period."
     }
     :review(problem) => "Review: {problem_words(problem)}."
   }
 }
 
 fn grounds(disposal: Disposal) -> Text {
-  var words = "rule \"{disposal.rule}\" keeps it {period_words(disposal.keep)}"
+  var words = "rule {quoted(disposal.rule)} keeps it {period_words(disposal.keep)}"
   words.add(" from {event_words(disposal.start)}")
   if disposal.suspended_days > 0 {
     words.add(", plus {disposal.suspended_days.with_noun("day", "days")} on hold")
@@ -53,7 +53,7 @@ fn period_words(period: Period) -> Text {
   }
 }
 
-fn hold_words(hold: Hold) -> Text { "\"{hold.name}\" since {hold.since}" }
+fn hold_words(hold: Hold) -> Text { "{quoted(hold.name)} since {hold.since}" }
 
 fn event_words(event: Event) -> Text { "{kind_words(event.kind)} on {event.on}" }
 
@@ -63,8 +63,17 @@ fn kind_words(kind: Kind) -> Text {
     :closed => "closure"
     :reopened => "reopening"
     :complaint => "a complaint"
-    :other(name) => "\"{name}\""
-    :hold_placed(name) => "the placing of hold \"{name}\""
-    :hold_released(name) => "the release of hold \"{name}\""
+    :other(name) => quoted(name)
+    :hold_placed(name) => "the placing of hold {quoted(name)}"
+    :hold_released(name) => "the release of hold {quoted(name)}"
   }
+}
+
+fn quoted(name: Str) -> Text {
+  chars = name.replace(`\`, `\\`).replace(`"`, `\"`).char_list()
+  "\"{chars.map(char_words).join("")}\""
+}
+
+fn char_words(char: Char) -> Text {
+  if char.is_unsafe_to_print() { `\u{` + Int(char).to_radix(16, 1) + `}` } else { "{char}" }
 }
