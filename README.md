@@ -117,6 +117,8 @@ these of those calls, for any archive and policy:
 - A date falls after the release of each of the file's holds.
 - The latest date wins. A file has a date only if each rule that applies to it has a period that has
   started, and that ends before that date.
+- Such a rule's whole period lies between the date and each event in its `starts_on` or `restarts_on`.
+- A rule that starts only on closure keeps a file that was never closed, or has been reopened since.
 - If a file has a date, each period that holds suspend is served in full, on days with no hold.
 - A history that contradicts itself goes to review and gets no date. Nor does a file that no rule
   applies to.

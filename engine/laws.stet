@@ -3,7 +3,7 @@
 // that the code and the model shared would show here.
 //
 // `archive.files` has each file as it was given to `add`, and `schedule.policy` has the rules that
-// were given to `Schedule.new` or `compare`.
+// were given to `Schedule.new` or `compare`. Those accept only rules that are well formed.
 
 import time { Date, epoch_day }
 import ./archive { Archive }
@@ -148,6 +148,54 @@ pub proof fn the_latest_date_wins(schedule: Schedule, file: Size, at: Size) {
 
   prove model.winner(schedule.policy, given) < schedule.policy.size
   ruling_needs_the_rule_to_apply(rule, given)
+}
+
+// Whichever event a period runs from, none that could start or restart it is less than a whole
+// period before the file's date.
+pub proof fn a_whole_period_follows_each_start_and_restart(
+  schedule: Schedule,
+  file: Size,
+  at: Size,
+  event: Event,
+) {
+  require file < schedule.archive.size(), at < schedule.policy.size
+
+  spec (rule, given) = (schedule.policy[at], file_in(schedule, file))
+
+  require applies(rule, given), model.is_well_formed(rule), given.events.has(event)
+  require rule.starts_on.has(event.kind) or rule.restarts_on.has(event.kind)
+
+  claim if schedule.date(file) is some(date) {
+    model.period_end(rule.keep, event.on) < epoch_day(date)
+  }
+
+  the_latest_date_wins(schedule, file, at)
+  model.history_has_the_events(given)
+  permutation_has_same_items(given.history(), given.events)
+  model.last_is_latest(given.history(), rule.starts_on + rule.restarts_on)
+  if model.start_of(rule, given.history()) is some(start) {
+    prove event.on <= start.on
+    model.later_start_ends_no_sooner(rule, event.on, start.on)
+  }
+}
+
+// A file is open if it was never closed, or was reopened after each closure.
+pub proof fn a_rule_on_closure_keeps_an_open_file(schedule: Schedule, file: Size, at: Size) {
+  require file < schedule.archive.size(), at < schedule.policy.size
+
+  spec (rule, given) = (schedule.policy[at], file_in(schedule, file))
+
+  require applies(rule, given), rule.starts_on == [:closed]
+  require given.events.count(event => event.kind is :closed)
+    <= given.events.count(event => event.kind is :reopened)
+
+  claim schedule.date(file) is none
+
+  the_latest_date_wins(schedule, file, at)
+  model.history_has_the_events(given)
+  if model.first_contradiction(given.history()) is none {
+    model.runs_only_while_closed(rule, given.history())
+  }
 }
 
 // A period that holds suspend has had just as many days with no hold as it would have had days.

@@ -6,6 +6,11 @@ internal proof fn months_only_go_forward(date: Date, count: Size) {
   time.day_number_matches_epoch_day(date)
 }
 
+internal proof fn months_keep_order(earlier: Date, later: Date, count: Size) {
+  require earlier <= later
+  claim months_after(earlier, count) <= months_after(later, count)
+}
+
 // So the months are counted as the standard library counts them, wherever it has an answer.
 pub proof fn months_match_the_library(date: Date, count: Int) {
   claim if date.plus_months(count) is some(later) { months_after(date, count) == epoch_day(later) }

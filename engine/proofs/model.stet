@@ -95,3 +95,36 @@ pub proof fn same_rulings_have_one_longest(a: [Rule], b: [Rule], file: File) {
     same_rulings_have_one_longest(a[..a.size - 1], b[..b.size - 1], file)
   }
 }
+
+pub proof fn last_is_latest(history: [Event], kinds: [Kind]) {
+  require is_in_order(history)
+  claim if last_of(history, kinds) is some(last) {
+    every event in history {
+      if kinds.has(event.kind) { epoch_day(event.on) <= epoch_day(last.on) }
+    }
+  }
+
+  if not history.is_empty() { last_is_latest(history[..history.size - 1], kinds) }
+}
+
+pub proof fn later_start_ends_no_sooner(rule: Rule, earlier: Date, later: Date) {
+  require is_well_formed(rule), earlier <= later
+  claim period_end(rule.keep, earlier) <= period_end(rule.keep, later)
+
+  if rule.keep is :months(count) { calendar.months_keep_order(earlier, later, count) }
+  if rule.keep is :years(count) { calendar.months_keep_order(earlier, later, count * 12) }
+}
+
+pub proof fn runs_only_while_closed(rule: Rule, history: [Event]) {
+  require rule.starts_on == [:closed], first_contradiction(history) is none
+  claim if start_of(rule, history) is not none { is_closed(history) }
+  claim history.count(event => event.kind is :closed)
+    >= history.count(event => event.kind is :reopened)
+
+  if not history.is_empty() {
+    earlier = history[..history.size - 1]
+    runs_only_while_closed(rule, earlier)
+    one_more_event(rule, history)
+    prove history == earlier + [history[earlier.size]]
+  }
+}
