@@ -127,15 +127,19 @@ these of those calls, for any archive and policy:
   under the proposal, and has both dates. Its proposed schedule has the dates, verdicts and eligible
   files that `Schedule.new` would give, apart from the list of holds that's mentioned below.
 
-It's also proved that `eligible` and `compare` list files in order and once each, that `add` gives each
-file the next number and leaves earlier files as they were, that a file is refused only for a name that
-wasn't declared and then takes no number, and that a policy is refused exactly when it has a bad rule.
+These are proved too:
+
+- `eligible` and `compare` list files in order and once each.
+- A move is earlier exactly when there's a day on which only the proposal would let its file go.
+- `add` gives each file the next number, and leaves earlier files as they were.
+- A file is refused only for a name that wasn't declared, and then takes no number.
+- A policy is refused exactly when it has a bad rule.
 
 The proofs stop here:
 - They cover the calls that return. Indexes and sums are checked at run time, and asking about a file
   that the archive doesn't have panics.
 - It's proved which files are on hold, but the list of holds in a `:held` verdict is only tested.
-- The sentence that a verdict prints as, the details of a refusal and `Move.is_earlier` are only tested.
+- The sentence that a verdict prints as and the details of a refusal are only tested.
 - That the model means what the spec does is for a reader to judge. That it agrees with the plain
   version is only tested.
 - They take the standard library's claims as given, and that work on several cores has a plain loop's

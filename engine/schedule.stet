@@ -268,10 +268,15 @@ pub data Move { file: Size, current: Date?, proposed: Date? }
 
 // Whether the file could go sooner, which includes getting a date when it had none.
 pub fn Move.is_earlier(self) -> Bool {
+  claim result == any day: Date { has_come(@proposed, day) and not has_come(@current, day) }
+
+  prove if @proposed is some(day) { has_come(@proposed, day) }
   proposed = @proposed else return false
   current = @current else return true
   proposed < current
 }
+
+spec fn has_come(date: Date?, today: Date) -> Bool { date is some(day) and day <= today }
 
 // The moves are in order of file. The proposed schedule has the reasons for their new dates.
 pub data Comparison { proposed: Schedule, moves: List<Move> }
