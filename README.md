@@ -132,14 +132,16 @@ These are proved too:
 - `eligible` and `compare` list files in order and once each.
 - A move is earlier exactly when there's a day on which only the proposal would let its file go.
 - `add` gives each file the next number, and leaves earlier files as they were.
-- A file is refused only for a name that wasn't declared, and then takes no number.
-- A policy is refused exactly when it has a bad rule.
+- A file is refused only for a name that wasn't declared, and then takes no number. The refusal has
+  such a name, from that file.
+- A policy is refused exactly when it has a bad rule. The refusal has the name of one, and a flaw
+  that it really has.
 
 The proofs stop here:
 - They cover the calls that return. Indexes and sums are checked at run time, and asking about a file
   that the archive doesn't have panics.
 - It's proved which files are on hold, but the list of holds in a `:held` verdict is only tested.
-- The sentence that a verdict prints as and the details of a refusal are only tested.
+- The sentence that a verdict or a refusal prints as is only tested.
 - That the model means what the spec does is for a reader to judge. That it agrees with the plain
   version is only tested.
 - They take the standard library's claims as given, and that work on several cores has a plain loop's

@@ -87,6 +87,10 @@ internal inline fn Archive.locate(self, file: Size) -> (Size, Size) {
 pub fn Archive.add(edit self, class: Str, events: [Event]) -> Size fails UnknownName {
   // A file is refused only for a name that wasn't declared, and earlier files stay as they were.
   claim succeeds == (@has_class(class) and events.all(event => @has_kind(event.kind)))
+  claim if fails unknown {
+    @known.lacks(unknown, [class], events.map(event => event.kind))
+  }
+
   claim if succeeds {
     result == old @files.size and @files == old @files + [File { class, events }]
   } else {

@@ -59,6 +59,10 @@ internal inline fn Draft.add(edit self, known: Vocabulary, class_name: Str, even
   claim @is_coded_by(known)
   claim succeeds
     == (known.has_class(class_name) and events.all(event => known.has_kind(event.kind)))
+  claim if fails unknown {
+    known.lacks(unknown, [class_name], events.map(event => event.kind))
+  }
+
   claim @given
     == if succeeds { old @given + [File { class: class_name, events }] } else { old @given }
 
@@ -80,6 +84,7 @@ inline fn code_events(events: [Event], known: Vocabulary, edit out: [Entry], edi
     fails UnknownName {
   require out.size == events.size
   claim succeeds == events.all(event => known.has_kind(event.kind))
+  claim if fails unknown { known.lacks(unknown, [], events.map(event => event.kind)) }
   claim if succeeds { stand_for(out, events, known, hold_names.items) }
   claim (old hold_names.items).is_prefix_of(hold_names.items)
 

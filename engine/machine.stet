@@ -59,6 +59,25 @@ internal spec fn is_usable(rule: Rule, known: Vocabulary) -> Bool {
     and model.kinds_in(rule).all(kind => known.has_kind(kind))
 }
 
+// Whether a refusal names one of the policy's rules, and something that's wrong with that rule.
+internal spec fn is_refusal_of(refusal: BadRule, policy: [Rule], known: Vocabulary) -> Bool {
+  opaque
+  any rule in policy {
+    rule.name == refusal.rule and has_flaw(rule, refusal.flaw, known)
+  }
+}
+
+spec fn has_flaw(rule: Rule, flaw: Flaw, known: Vocabulary) -> Bool {
+  match flaw {
+    :no_classes => rule.classes.is_empty()
+    :no_start => rule.starts_on.is_empty()
+    :period_out_of_range => not model.is_in_range(rule.keep)
+    :names_a_hold => model.kinds_in(rule).any(kind => is_hold(kind))
+    :starts_and_stops => (rule.starts_on + rule.restarts_on).any(kind => stops_of(rule).has(kind))
+    :unknown(name) => known.lacks(name, rule.classes, model.kinds_in(rule))
+  }
+}
+
 internal spec fn covers(rule: Rule, class: Int, known: Vocabulary) -> Bool {
   any name in rule.classes { known.is_class(class, name) }
 }
@@ -109,6 +128,7 @@ internal inline fn begins(state: u32, effect: u32) -> Bool {
 internal fn compile(policy: [Rule], known: Vocabulary) -> List<List<Machine>> fails BadRule {
   claim succeeds == policy.all(rule => is_usable(rule, known))
   claim if succeeds { are_compiled(result, policy, known) }
+  claim if fails refusal { is_refusal_of(refusal, policy, known) }
 
   var by_class = List.filled(known.class_count(), List<Machine>())
   for position, rule in policy {
@@ -141,6 +161,7 @@ fn add_to_classes(
   known: Vocabulary,
 ) {
   claim succeeds == classes.all(name => known.has_class(name))
+  claim if fails unknown { known.lacks(unknown, classes, []) }
   claim if succeeds { is_added(old by_class, by_class, machine, classes, known) }
 
   for class in classes { by_class[known.class_code(class)].push(machine) }
@@ -149,6 +170,8 @@ fn add_to_classes(
 fn machine_for(rule: Rule, position: Size, known: Vocabulary) -> Machine {
   claim succeeds == (model.is_well_formed(rule) and have_codes(model.kinds_in(rule), known))
   claim if succeeds { result.rule == position and result.runs(rule, known) }
+  claim if fails Flaw(flaw) { has_flaw(rule, flaw, known) }
+  claim if fails UnknownName(name) { has_flaw(rule, :unknown(name), known) }
 
   // An empty list could be meant as "all of them", and the rule would then keep nothing.
   if rule.classes.is_empty() { fail Flaw.no_classes }
@@ -174,6 +197,8 @@ fn is_stopped_by(rule: Rule, kind: Kind) -> Bool {
 fn effects_for(rule: Rule, known: Vocabulary) -> Effects {
   claim succeeds == have_codes(model.kinds_in(rule), known)
   claim if succeeds { are_effects_of(result, rule, known) }
+  claim if fails Flaw(flaw) { has_flaw(rule, flaw, known) }
+  claim if fails UnknownName(name) { has_flaw(rule, :unknown(name), known) }
 
   var effects = List.filled(max(known.kinds.size + 1, small_table), u32(0))
   mark(edit effects, rule.starts_on, starts, known)
@@ -192,6 +217,8 @@ fn mark(edit effects: [u32], kinds: [Kind], effect: u32, known: Vocabulary) {
   proved require effects.size > known.kinds.size
   claim succeeds == have_codes(kinds, known)
   claim if succeeds { is_marked(old effects, effects, kinds, effect, known) }
+  claim if fails Flaw(flaw) { flaw is :names_a_hold and kinds.any(kind => is_hold(kind)) }
+  claim if fails UnknownName(name) { known.lacks(name, [], kinds) }
 
   for at, kind in kinds {
     code = known.kind_code(kind) else fail Flaw.names_a_hold

@@ -71,6 +71,19 @@ test flaw_in {
   Rule { ..loans, restarts_on: [:reopened] }      => :starts_and_stops
 }
 
+fn why(flaw: Flaw) -> Text {
+  "{BadRule { rule: "Loans", flaw }}".trim_prefix(`can't use the rule "Loans": `)
+}
+
+test why {
+  :no_classes              => "it has no classes"
+  :no_start                => "nothing starts its period"
+  :period_out_of_range     => "its period is negative, or longer than the calendar's 10,000 years"
+  :names_a_hold            => "it lists a hold among its events, but holds apply to every rule"
+  :starts_and_stops        => "the same event both starts and stops its period"
+  :unknown(:class("lone")) => `the archive has no class "lone"`
+}
+
 test "a refusal names the rule" {
   refusal = BadRule { rule: "Loans", flaw: :unknown(:event("repayed")) }
   expect "{refusal}" == `can't use the rule "Loans": the archive has no event "repayed"`

@@ -149,12 +149,16 @@ pub spec fn is_well_formed(rule: Rule) -> Bool {
     and not rule.starts_on.is_empty()
     and kinds_in(rule).all(kind => not is_hold(kind))
     and (rule.starts_on + rule.restarts_on).all(kind => not stops_of(rule).has(kind))
-    and match rule.keep {
-      :days(count) => 0 <= count <= 3_652_425
-      :months(count) => 0 <= count <= 120_000
-      :years(count) => 0 <= count <= 10_000
-      :forever => true
-    }
+    and is_in_range(rule.keep)
+}
+
+pub spec fn is_in_range(keep: Period) -> Bool {
+  match keep {
+    :days(count) => 0 <= count <= 3_652_425
+    :months(count) => 0 <= count <= 120_000
+    :years(count) => 0 <= count <= 10_000
+    :forever => true
+  }
 }
 
 pub spec fn kinds_in(rule: Rule) -> List<Kind> {

@@ -9,7 +9,7 @@ import ./archive { Archive, share }
 import ./bitmap { is_set }
 import ./calendar
 import ./history { Event }
-import ./machine { Machine }
+import ./machine { Machine, is_refusal_of }
 import ./model { Answer }
 import ./outcome { Grounds, Outcome, Page, Patch }
 import ./replay
@@ -66,6 +66,7 @@ data Base {
 pub fn Schedule.new(archive: Archive, policy: [Rule]) -> Schedule fails BadRule {
   from archive
   claim succeeds == archive.accepts(policy)
+  claim if fails refusal { is_refusal_of(refusal, policy, archive.known) }
   claim if succeeds {
     identical(result.archive, archive) and result.policy == policy
   }
@@ -93,6 +94,7 @@ pub fn Schedule.new(archive: Archive, policy: [Rule]) -> Schedule fails BadRule 
 fn Schedule.under(self, policy: [Rule]) -> Schedule fails BadRule {
   from self
   claim succeeds == @archive.accepts(policy)
+  claim if fails refusal { is_refusal_of(refusal, policy, @archive.known) }
   claim if succeeds {
     identical(result.archive, @archive)
       and identical(result.base, @base)
@@ -285,6 +287,7 @@ pub data Comparison { proposed: Schedule, moves: List<Move> }
 pub fn Schedule.compare(self, policy: [Rule]) -> Comparison fails BadRule {
   from self
   claim succeeds == @archive.accepts(policy)
+  claim if fails refusal { is_refusal_of(refusal, policy, @archive.known) }
   claim if succeeds {
     identical(result.proposed.archive, @archive) and result.proposed.policy == policy
   }

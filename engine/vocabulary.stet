@@ -47,6 +47,19 @@ internal spec fn Vocabulary.has_kind(self, kind: Kind) -> Bool {
   if kind is :other(name) { @others.listed.has(name) } else { true }
 }
 
+// Whether it's among these classes or kinds, and wasn't declared.
+internal spec fn Vocabulary.lacks(
+  self,
+  unknown: UnknownName,
+  classes: [Text],
+  kinds: [Kind],
+) -> Bool {
+  match unknown {
+    :class(name) => classes.has(name) and not @has_class(name)
+    :event(name) => kinds.has(:other(name)) and not @has_kind(:other(name))
+  }
+}
+
 internal const built_in: List<Kind> = [:opened, :closed, :reopened, :complaint]
 
 internal fn Vocabulary.new(classes: [Text], other_events: [Text]) -> Vocabulary {
@@ -66,6 +79,7 @@ internal fn Vocabulary.class_count(self) -> Size {
 
 internal inline fn Vocabulary.class_code(self, name: Str) -> Size fails UnknownName {
   claim succeeds == @has_class(name)
+  claim if fails unknown { unknown == :class(name) }
   claim if succeeds {
     @is_class(result, name) and every code: Int { @is_class(code, name) == (code == result) }
   }
@@ -75,6 +89,7 @@ internal inline fn Vocabulary.class_code(self, name: Str) -> Size fails UnknownN
 
 internal inline fn Vocabulary.other_code(self, name: Str) -> Size fails UnknownName {
   claim succeeds == @has_kind(:other(name))
+  claim if fails unknown { unknown == :event(name) }
   claim if succeeds { @is_kind(result, :other(name)) }
 
   built_in.size + (@others.number(name) else fail UnknownName.event(name))
