@@ -114,6 +114,7 @@ these of those calls, for any archive and policy:
 
 - If a file has a hold that was placed more often than it was released, it gets no date, no verdict to
   dispose of it and no place among the eligible files, whatever the rules and its other holds.
+- A `:held` verdict lists just the open holds, oldest first, each with the day of its latest placing.
 - A date falls after the release of each of the file's holds.
 - The latest date wins. A file has a date only if each rule that applies to it has a period that has
   started, and that ends before that date.
@@ -125,7 +126,7 @@ these of those calls, for any archive and policy:
 - `date` and `verdict` give the same date, and `eligible` lists exactly the files whose date has come.
 - A comparison lists a file exactly when its date differs from the one that `Schedule.new` would give
   under the proposal, and has both dates. Its proposed schedule has the dates, verdicts and eligible
-  files that `Schedule.new` would give, apart from the list of holds that's mentioned below.
+  files that `Schedule.new` would give.
 
 These are proved too:
 
@@ -140,7 +141,6 @@ These are proved too:
 The proofs stop here:
 - They cover the calls that return. Indexes and sums are checked at run time, and asking about a file
   that the archive doesn't have panics.
-- It's proved which files are on hold, but the list of holds in a `:held` verdict is only tested.
 - The sentence that a verdict or a refusal prints as is only tested.
 - That the model means what the spec does is for a reader to judge. That it agrees with the plain
   version is only tested.

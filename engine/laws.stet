@@ -8,7 +8,7 @@
 import time { Date, epoch_day }
 import ./archive { Archive }
 import ./calendar
-import ./history { Event }
+import ./history { Event, Hold }
 import ./model { File }
 import ./rules { Rule }
 import ./schedule { Schedule }
@@ -56,6 +56,40 @@ pub proof fn an_open_hold_keeps_its_file(schedule: Schedule, file: Size, hold: T
   prove model.unreleased(events, hold) > 0
   count_range(events, event => event.kind == :hold_placed(hold))
   model.holds_ignore_order(file_in(schedule, file))
+}
+
+pub proof fn a_held_verdict_lists_just_the_open_holds(schedule: Schedule, file: Size) {
+  require file < schedule.archive.size()
+
+  spec given = file_in(schedule, file)
+  claim if schedule.verdict(file) is :held(holds) {
+    model.are_oldest_first(holds)
+      and (every hold in holds { model.last_placed(given.history(), hold.name) == hold.since })
+      and every name: Text {
+        holds.any(hold => hold.name == name) == (model.unreleased(given.events, name) > 0)
+      }
+  }
+
+  history = given.history()
+  model.history_has_the_events(given)
+  unfold model.answer(schedule.policy, given)
+  if model.first_contradiction(history) is none {
+    model.open_holds_are_the_open_ones(history)
+    prove every name: Text {
+      model.unreleased(history, name) == model.unreleased(given.events, name)
+    }
+
+    prove every name: Text {
+      if model.unreleased(history, name) > 0 {
+        model.open_holds(history).any(hold => hold.name == name)
+      }
+    } by {
+      model.open_hold_was_placed(history, name)
+      if model.last_placed(history, name) is some(since) {
+        prove model.is_open(history, Hold { name, since })
+      }
+    }
+  }
 }
 
 // Makes the calls in the order that a user does. Returns whether a file may go today, after any
@@ -235,8 +269,6 @@ pub proof fn a_comparison_lists_just_the_moves(schedule: Schedule, proposal: [Ru
 
 // The schedule that `compare` proposes is the one that `Schedule.new` would give, whichever classes
 // it skipped.
-//
-// The holds that a `:held` verdict lists are left out. No rule plays a part in them.
 pub proof fn a_proposed_schedule_is_a_new_one(
   schedule: Schedule,
   proposal: [Rule],
@@ -256,9 +288,7 @@ spec fn agree(a: Schedule, b: Schedule, file: Size, today: Date) -> Bool {
     and (if a.eligible(today) returns one and b.eligible(today) returns other {
       one.has(file) == other.has(file)
     })
-    and if a.verdict(file) returns one and b.verdict(file) returns other {
-      one == other or (one is :held(_) and other is :held(_))
-    }
+    and if a.verdict(file) returns one and b.verdict(file) returns other { one == other }
 }
 
 proof fn every_day_has_one_date() {

@@ -8,7 +8,7 @@ part proofs/holds, proofs/model
 
 import time { Date, epoch_day }
 import ./calendar { months_after }
-import ./history { Conflict, Contradiction, Event, Kind }
+import ./history { Conflict, Contradiction, Event, Hold, Kind }
 import ./order
 import ./rules { Period, Rule }
 import ./verdict { Verdict }
@@ -61,6 +61,31 @@ pub spec fn first_contradiction(history: [Event]) -> Contradiction? {
   earlier = history[..history.size - 1]
   if first_contradiction(earlier) is some(first) { return first }
   Contradiction { event, conflict: try conflict_with(earlier, event.kind) }
+}
+
+// The holds that haven't been released, oldest first.
+pub spec fn open_holds(history: [Event]) -> List<Hold> {
+  event = history.last() else return []
+  earlier = open_holds(history[..history.size - 1])
+  match event.kind {
+    :hold_placed(name) => with_hold(earlier, Hold { name, since: event.on })
+    :hold_released(name) => earlier.filter(hold => hold.name != name)
+    else => earlier
+  }
+}
+
+spec fn with_hold(holds: [Hold], added: Hold) -> List<Hold> {
+  last = holds.last() else return [added]
+  if comes_before(added, last) {
+    with_hold(holds[..holds.size - 1], added) + [last]
+  } else {
+    holds + [added]
+  }
+}
+
+// Holds of one day are in order of name.
+pub spec fn comes_before(a: Hold, b: Hold) -> Bool {
+  a.since < b.since or (a.since == b.since and a.name < b.name)
 }
 
 // Whether it's for the rules to decide.
@@ -215,10 +240,10 @@ pub spec fn longest(policy: [Rule], file: File) -> Ruling {
   if own.reach() > earlier.reach() { own } else { earlier }
 }
 
-// All that's in a Verdict, apart from the list of a held file's holds.
+// All that's in a Verdict.
 pub spec type Answer =
   | contradictory(Contradiction)
-  | held
+  | held(List<Hold>)
   | no_rule
   | permanent(Text)
   | waiting(Text, List<Kind>)
@@ -228,7 +253,7 @@ pub spec type Answer =
 pub spec fn answer(policy: [Rule], file: File) -> Answer {
   opaque
   if first_contradiction(file.history()) is some(found) { return :contradictory(found) }
-  if has_open_hold(file.history()) { return :held }
+  if has_open_hold(file.history()) { return :held(open_holds(file.history())) }
   answer_from(longest(policy, file), last_day_on_hold(spans_on_hold(file.history())))
 }
 
@@ -253,7 +278,7 @@ pub spec fn day_of(date: Date?) -> Int? { epoch_day(try date) }
 pub spec fn answer_in(verdict: Verdict) -> Answer {
   match verdict {
     :review(:contradiction(found)) => :contradictory(found)
-    :held(_) => :held
+    :held(holds) => :held(holds)
     :review(:no_rule) => :no_rule
     :permanent(rule) => :permanent(rule)
     :waiting(wait) => :waiting(wait.rule, wait.starts_on)

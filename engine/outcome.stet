@@ -2,7 +2,7 @@
 
 import time { Date, epoch_day }
 import ./calendar { Stamp }
-import ./history { Contradiction, Kind }
+import ./history { Contradiction, Hold, Kind }
 import ./model { Answer }
 import ./rules { Rule }
 import ./subset { Subset }
@@ -33,7 +33,7 @@ internal spec fn is_due_for(due: Stamp, answer: Answer) -> Bool {
     :waiting(_, _) => due == waiting
     :permanent(_) => due == permanent
     :no_rule => due == no_rule
-    :held => due == held
+    :held(_) => due == held
     :contradictory(_) => due == contradictory
   }
 }
@@ -57,7 +57,7 @@ internal spec fn Grounds.explain(self, answer: Answer, policy: [Rule], kinds: [K
       own is some(rule) and rule.name == name and rule.starts_on == starts_on
     :permanent(name) => own is some(rule) and rule.name == name
     :no_rule | :past_calendar => true
-    :held | :contradictory(_) => false
+    :held(_) | :contradictory(_) => false
   }
 }
 
@@ -121,6 +121,7 @@ internal spec data Goal {
   answers: List<Answer>,
   policy: List<Rule>,
   kinds: List<Kind>,
+  holds: List<List<Hold>>,
   contradictions: List<Contradiction>,
 }
 
@@ -128,7 +129,7 @@ internal spec data Goal {
 internal spec fn Outcome.meets(self, goal: Goal, place: Int, listed: [Grounds]) -> Bool {
   answer = goal.answers.get(place) else return false
   is_due_for(@due(), answer) and match answer {
-    :held => true
+    :held(holds) => goal.holds.get(@position()) == holds
     :contradictory(found) => goal.contradictions.get(@position()) == found
     _ if @is_listed() =>
       listed.get(@position()) is some(own) and own.place == place and own.meet(goal)

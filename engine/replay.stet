@@ -20,6 +20,7 @@ internal spec fn goal_for(files: Shelf, wanted: [File], policy: [Rule], known: V
     answers: wanted.map(file => model.answer(policy, file)),
     policy,
     kinds: known.kinds,
+    holds: files.held.map(each => each.holds),
     contradictions: files.contradictory.map(each => each.found),
   }
 }

@@ -15,7 +15,6 @@ import ./event_store { Cursor, EventStore }
 import ./history { Contradiction, Hold }
 import ./model { File, first_contradiction, spans_on_hold }
 import ./standing { Reader, Span }
-import ./texts { Texts }
 import ./vocabulary { Vocabulary }
 
 internal data Held { file: u16, holds: List<Hold> }
@@ -99,6 +98,7 @@ internal spec fn sets_aside(
     each => given.get(each.file) is some(file)
       and first_contradiction(file.history()) is none
       and not file.is_clear()
+      and each.holds == model.open_holds(file.history())
   )
     and contradictory.all(
       each => given.get(each.file) is some(file)
@@ -164,7 +164,7 @@ internal fn Shelf.pack(edit files: Draft, known: Vocabulary) -> Shelf {
         longest = max(longest, size)
         event_count += size
       }
-      :held(placings) => shelf.add_held(file, placings, files.hold_names)
+      :held(holds) => shelf.held.push(Held { file, holds })
       :contradictory(found) => shelf.contradictory.push(Contradictory { file, found })
     }
   }
@@ -189,14 +189,6 @@ inline fn sort_into_groups(edit clear: [Clear], groups: Size, longest: Size) {
   claim is_permutation(clear, old clear) and is_longest_first(clear)
 
   clear.sort_by_int(each => each.group * (longest + 1) + longest - each.size)
-}
-
-fn Shelf.add_held(edit self, file: u16, placings: [Entry], names: Texts) {
-  holds = placings.map(entry => {
-    Hold { name: names.at(entry.code()), since: calendar.date_of_stamp(entry.stamp()) }
-  })
-
-  @held.push(Held { file, holds })
 }
 
 fn Shelf.add_runs(

@@ -6,7 +6,7 @@ part proofs/standing
 import time { epoch_day }
 import ./calendar { Stamp }
 import ./entry { Entry, stand_for }
-import ./history { Conflict, Contradiction, Event, Kind }
+import ./history { Conflict, Contradiction, Event, Hold, Kind }
 import ./model { File, first_contradiction, has_open_hold }
 import ./order
 import ./texts { Texts }
@@ -16,8 +16,8 @@ import ./vocabulary { Vocabulary, built_in }
 internal data Span { first: Stamp, last: Stamp }
 
 // A clear file has its number of events apart from holds, and how many spans it added to the
-// reader's. A held one has the entries that placed its open holds.
-internal type Standing = contradictory(Contradiction) | held(List<Entry>) | clear(Size, Size)
+// reader's.
+internal type Standing = contradictory(Contradiction) | held(List<Hold>) | clear(Size, Size)
 
 // Reads the histories in one draft, with no allocation for each.
 internal type Reader {
@@ -59,7 +59,9 @@ internal spec fn Reader.has_read(
 ) -> Bool {
   match standing {
     :contradictory(found) => first_contradiction(history) == found
-    :held(_) => first_contradiction(history) is none and has_open_hold(history)
+    :held(holds) => first_contradiction(history) is none
+      and has_open_hold(history)
+      and holds == model.open_holds(history)
     :clear(events, spans) => first_contradiction(history) is none
       and not has_open_hold(history)
       and events <= entries.size
@@ -182,6 +184,7 @@ fn Reader.read_closely(
     invariant stand_for(entries[..kept], without_holds(history[..at]), @known, @hold_names.items)
     invariant first_contradiction(history[..at]) is none and is_life_after(life, history[..at])
     invariant @follows(history[..at], holds) and @can_set_aside()
+    invariant @has_placings_of(history[..at])
     invariant holds.first_span == old @spans.size and (old @spans).is_prefix_of(@spans)
 
     entry = entries[at]
@@ -209,7 +212,13 @@ fn Reader.read_closely(
 
   prove history[..entries.size] == history
   proof count_shows_open_hold(self, old entries, history, holds)
-  if holds.open > 0 { return :held(@set_aside(holds)) }
+  if holds.open > 0 {
+    proof leaves_the_open_holds(self, old entries, history, holds)
+    open = @set_aside(holds)
+    proof model.open_holds_have_one_order(open, history)
+    return :held(open)
+  }
+
   @placings.clear()
   :clear(kept, @spans.size - holds.first_span)
 }
@@ -224,6 +233,8 @@ inline fn Reader.place(edit self, entry: Entry, edit holds: Holds, next: Next) -
   proved require @follows(next.0, holds) and @can_set_aside()
   proved require entry.stands_for(next.1, @known, @hold_names.items)
     and next.1.kind is :hold_placed(_)
+  proved require @has_placings_of(next.0)
+  claim if result is none { @has_placings_of(next.0 + [next.1]) }
   claim result == model.conflict_with(next.0, next.1.kind)
   claim @can_set_aside() and if result is none { @follows(next.0 + [next.1], holds) }
   claim holds.first_span == old holds.first_span
@@ -254,23 +265,36 @@ inline fn Reader.release(edit self, entry: Entry, edit holds: Holds, next: Next)
   none
 }
 
-// Forgets the current file, and returns the placings of its open holds, oldest first.
-fn Reader.set_aside(edit self, holds: Holds) -> List<Entry> {
+// Forgets the current file, and returns its open holds, oldest first.
+fn Reader.set_aside(edit self, holds: Holds) -> List<Hold> {
   proved require @can_set_aside()
   claim @is_between_files() and @spans == (old @spans).first_items(holds.first_span)
+  claim every hold: Hold { result.has(hold) == (old self).leaves_open(hold) }
+  claim model.are_oldest_first(result)
 
-  var open = List<Entry>()
+  var open = List<Hold>()
   while @placings.pop() is some(entry) {
     invariant @can_set_aside()
+    invariant every hold: Hold {
+      (open.has(hold) or @leaves_open(hold)) == (old self).leaves_open(hold)
+    }
 
-    if replace(edit @is_open[@matters[entry.code()]], false) { open.push(entry) }
+    invariant every j, hold in open {
+      not @is_held(hold.name) and every i in 0..j { open[i].name != hold.name }
+    }
+
+    if replace(edit @is_open[@matters[entry.code()]], false) {
+      open.push(Hold {
+        name: @hold_names.at(entry.code()),
+        since: calendar.date_of_stamp(entry.stamp()),
+      })
+    }
   }
 
   @spans.truncate(holds.first_span)
-  open.sort_with((a, b) => {
-    (a.stamp(), @hold_names.at(a.code())) < (b.stamp(), @hold_names.at(b.code()))
-  })
-
+  spec unsorted = open
+  open.sort_with((a, b) => (a.since, a.name[..]) < (b.since, b.name[..]))
+  proof permutation_has_same_items(open, unsorted)
   open
 }
 

@@ -6,7 +6,7 @@ fn span(first: Str, last: Str) -> Span {
   Span { first: calendar.stamp_of(date(first)), last: calendar.stamp_of(date(last)) }
 }
 
-// A standing, with its holds and spans looked up.
+// A standing, with its spans looked up.
 type Reading = contradictory(Contradiction) | held(List<Hold>) | clear(List<Span>)
 
 // Reads some histories with one reader.
@@ -22,12 +22,7 @@ fn readings(histories: [List<Event>]) -> List<Reading> {
     edit entries = files.entries[file.start..file.start + file.size]
     found.push(match reader.standing_of(edit entries, proof_only(files.given[at])) {
       :contradictory(first) => :contradictory(first)
-      :held(placings) => :held(placings.map(entry => {
-        Hold {
-          name: files.hold_names.at(entry.code()),
-          since: calendar.date_of_stamp(entry.stamp()),
-        }
-      }))
+      :held(holds) => :held(holds)
       :clear(_, spans) => :clear(copy reader.spans.last_items(spans))
     })
   }

@@ -20,9 +20,9 @@ pub spec fn free_days(events: [Event], start: Int, end: Int) -> Int {
 }
 
 // The names of the open holds.
-spec fn open_holds(history: [Event]) -> List<Text> {
+spec fn open_names(history: [Event]) -> List<Text> {
   event = history.last() else return []
-  open = open_holds(history[..history.size - 1])
+  open = open_names(history[..history.size - 1])
   match event.kind {
     :hold_placed(name) => open + [name]
     :hold_released(name) => if open.find(name) is some(at) { open.without(at) } else { open }
@@ -30,16 +30,16 @@ spec fn open_holds(history: [Event]) -> List<Text> {
   }
 }
 
-proof fn open_holds_are_counted(history: [Event]) {
+proof fn open_names_are_counted(history: [Event]) {
   require first_contradiction(history) is none
-  claim open_holds(history).size == open_count(history)
+  claim open_names(history).size == open_count(history)
   claim every name: Text {
-    open_holds(history).count_of(name) == unreleased(history, name)
+    open_names(history).count_of(name) == unreleased(history, name)
   }
 
   if history.is_empty() { return }
   earlier = history[..history.size - 1]
-  open_holds_are_counted(earlier)
+  open_names_are_counted(earlier)
   prove history == earlier + [history[earlier.size]]
   cases history[earlier.size].kind
 }
@@ -48,8 +48,8 @@ proof fn no_hold_is_left_open(history: [Event]) {
   require first_contradiction(history) is none, not has_open_hold(history)
   claim open_count(history) == 0
 
-  open_holds_are_counted(history)
-  if open_holds(history).first() is some(name) { prove unreleased(history, name) > 0 }
+  open_names_are_counted(history)
+  if open_names(history).first() is some(name) { prove unreleased(history, name) > 0 }
 }
 
 spec fn is_in_span(spans: [Span], day: Int) -> Bool {
@@ -79,7 +79,7 @@ proof fn spans_have_the_days_on_hold(history: [Event], day: Int) {
   if history.is_empty() { return }
   (earlier, event) = (history[..history.size - 1], history[history.size - 1])
   spans_have_the_days_on_hold(earlier, day)
-  open_holds_are_counted(history)
+  open_names_are_counted(history)
   if epoch_day(event.on) <= day {
     count_same(
       earlier,

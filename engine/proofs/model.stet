@@ -128,3 +128,63 @@ pub proof fn runs_only_while_closed(rule: Rule, history: [Event]) {
     prove history == earlier + [history[earlier.size]]
   }
 }
+
+// Whether a hold is open, and was last placed on the day that it says.
+pub spec fn is_open(history: [Event], hold: Hold) -> Bool {
+  unreleased(history, hold.name) > 0 and last_placed(history, hold.name) == hold.since
+}
+
+pub spec fn last_placed(history: [Event], name: Text) -> Date? {
+  event = history.last() else return none
+  if event.kind == :hold_placed(name) {
+    event.on
+  } else {
+    last_placed(history[..history.size - 1], name)
+  }
+}
+
+pub proof fn open_hold_was_placed(history: [Event], name: Text) {
+  claim if unreleased(history, name) > 0 { last_placed(history, name) is not none }
+
+  if not history.is_empty() { open_hold_was_placed(history[..history.size - 1], name) }
+}
+
+pub spec fn are_oldest_first(holds: [Hold]) -> Bool {
+  every j in 0..holds.size {
+    every i in 0..j { comes_before(holds[i], holds[j]) }
+  }
+}
+
+proof fn with_hold_keeps_order(holds: [Hold], added: Hold) {
+  require are_oldest_first(holds), not holds.has(added)
+  claim are_oldest_first(with_hold(holds, added))
+  claim every hold: Hold {
+    with_hold(holds, added).has(hold) == (holds.has(hold) or hold == added)
+  }
+
+  if not holds.is_empty() { with_hold_keeps_order(holds[..holds.size - 1], added) }
+}
+
+pub proof fn open_holds_are_the_open_ones(history: [Event]) {
+  require first_contradiction(history) is none
+  claim are_oldest_first(open_holds(history))
+  claim every hold: Hold { open_holds(history).has(hold) == is_open(history, hold) }
+  claim every name: Text { 0 <= unreleased(history, name) <= 1 }
+
+  if history.is_empty() { return }
+  (earlier, event) = (history[..history.size - 1], history[history.size - 1])
+  open_holds_are_the_open_ones(earlier)
+  prove history == earlier + [event]
+  if event.kind is :hold_placed(name) {
+    with_hold_keeps_order(open_holds(earlier), Hold { name, since: event.on })
+  }
+}
+
+pub proof fn open_holds_have_one_order(holds: [Hold], history: [Event]) {
+  require first_contradiction(history) is none, are_oldest_first(holds)
+  require every hold: Hold { holds.has(hold) == is_open(history, hold) }
+  claim holds == open_holds(history)
+
+  open_holds_are_the_open_ones(history)
+  same_members_sorted(holds, open_holds(history), (a, b) => comes_before(a, b))
+}

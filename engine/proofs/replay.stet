@@ -26,7 +26,8 @@ spec fn has_answered(page: Page, blocks: [Block], run: Run, subset: read Subset?
 proof fn answers_of_files_set_aside(files: Shelf, policy: [Rule], known: Vocabulary) {
   require files.is_packed(known)
   claim files.held.all(
-    each => files.given.get(each.file) is some(file) and model.answer(policy, file) is :held
+    each => files.given.get(each.file) is some(file)
+      and model.answer(policy, file) == :held(each.holds)
   )
   claim files.contradictory.all(each => {
     files.given.get(each.file) is some(file)

@@ -107,7 +107,7 @@ proof fn patch_amends(
 
 spec fn Found.gives(self, answer: Answer, files: Shelf, known: Vocabulary) -> Bool {
   outcome.is_due_for(@outcome.due(), answer) and match answer {
-    :held => true
+    :held(holds) => files.held.get(@outcome.position())?.holds == holds
     :contradictory(found) => files.contradictory.get(@outcome.position())?.found == found
     _ if @outcome.is_listed() =>
       @grounds.get(@outcome.position()) is some(own) and own.explain(answer, @policy, known.kinds)

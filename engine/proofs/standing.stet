@@ -134,3 +134,31 @@ proof fn count_shows_open_hold(reader: Reader, entries: [Entry], history: [Event
   unfold has_open_hold(history)
   count_range(reader.is_open, is_open => is_open)
 }
+
+spec fn last_placing(placings: [Entry], names: [Text], name: Text) -> time.Date? {
+  entry = placings.last() else return none
+  if names.get(entry.code()) == name { return calendar.date_at(entry.stamp()) }
+  last_placing(placings[..placings.size - 1], names, name)
+}
+
+spec fn Reader.has_placings_of(self, events: [Event]) -> Bool {
+  every name: Text {
+    last_placing(@placings, @hold_names.items, name) == model.last_placed(events, name)
+  }
+}
+
+spec fn Reader.is_held(self, name: Text) -> Bool {
+  any code, each in @hold_names.items { each == name and @is_open[@matters[code]] }
+}
+
+spec fn Reader.leaves_open(self, hold: Hold) -> Bool {
+  @is_held(hold.name) and last_placing(@placings, @hold_names.items, hold.name) == hold.since
+}
+
+proof fn leaves_the_open_holds(reader: Reader, entries: [Entry], history: [Event], holds: Holds) {
+  require reader.follows(history, holds), reader.has_placings_of(history)
+  require stand_for(entries, history, reader.known, reader.hold_names.items)
+  claim every hold: Hold { reader.leaves_open(hold) == model.is_open(history, hold) }
+
+  unfold reader.follows(history, holds)
+}
