@@ -66,11 +66,6 @@ internal fn EventStore.add(
   for at in 0..sizes[0] {
     invariant firsts.size == at + 1 and firsts[0] == @end.event and firsts[at] == event
     invariant @widths.size == @end.row + at and (old @widths).is_prefix_of(@widths)
-    invariant @end.event <= event
-      and keeps_front(@kinds, old @kinds, @end.event)
-      and keeps_front(@offsets, old @offsets, @end.event)
-    invariant 0 < width <= lanes and every lane in width..lanes { sizes[lane] <= at }
-    invariant code_bits >= 0
     invariant every row in 0..at {
       firsts[row + 1] <= event
         and @widths[@end.row + row] == firsts[row + 1] - firsts[row]

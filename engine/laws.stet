@@ -205,10 +205,8 @@ pub proof fn a_whole_period_follows_each_start_and_restart(
 
   the_latest_date_wins(schedule, file, at)
   model.history_has_the_events(given)
-  permutation_has_same_items(given.history(), given.events)
   model.last_is_latest(given.history(), rule.starts_on + rule.restarts_on)
   if model.start_of(rule, given.history()) is some(start) {
-    prove event.on <= start.on
     model.later_start_ends_no_sooner(rule, event.on, start.on)
   }
 }
@@ -262,8 +260,6 @@ pub proof fn a_comparison_lists_just_the_moves(schedule: Schedule, proposal: [Ru
       and comparison.moves.all(
         move => move.file != file or (move.current == current and move.proposed == proposed)
       )
-  } by {
-    every_day_has_one_date()
   }
 }
 
@@ -291,13 +287,8 @@ spec fn agree(a: Schedule, b: Schedule, file: Size, today: Date) -> Bool {
     and if a.verdict(file) returns one and b.verdict(file) returns other { one == other }
 }
 
-proof fn every_day_has_one_date() {
-  claim every date: Date { time.date_of_epoch_day(epoch_day(date)) == date }
-}
-
 proof fn ruling_needs_the_rule_to_apply(rule: Rule, file: File) {
   claim (model.ruling(rule, file) is not :no_rule) == applies(rule, file)
 
   model.history_has_the_events(file)
-  permutation_has_same_items(file.history(), file.events)
 }

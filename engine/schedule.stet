@@ -182,7 +182,6 @@ inline fn Schedule.outcome(self, file: Size) -> Outcome {
   proof outcome_is_found(self, number, position)
   proof if @patches.get(number) is some(patch) {
     bitmap.rank_in_word(patch.covered.words, position / 64, position % 64)
-    prove patch.covered.rank(position) == bitmap.rank(patch.covered.words, position)
   }
 
   @find(number, position).outcome
@@ -272,7 +271,6 @@ pub data Move { file: Size, current: Date?, proposed: Date? }
 pub fn Move.is_earlier(self) -> Bool {
   claim result == any day: Date { has_come(@proposed, day) and not has_come(@current, day) }
 
-  prove if @proposed is some(day) { has_come(@proposed, day) }
   proposed = @proposed else return false
   current = @current else return true
   proposed < current

@@ -140,6 +140,7 @@ internal fn Shelf.pack(edit files: Draft, known: Vocabulary) -> Shelf {
   var longest = 0, event_count = 0
   clear.reserve(shelf.size)
   for position, drafted in files.files {
+    // Each file so far is either set aside or ready for a lane.
     invariant reader.is_between_files()
       and sets_aside(shelf.held, shelf.contradictory, files.given, position)
     invariant clear.all(each => each.is_ready(files.given, files.entries, reader.spans, known))
@@ -159,7 +160,6 @@ internal fn Shelf.pack(edit files: Draft, known: Vocabulary) -> Shelf {
         // Files with spans are kept apart, so that the other blocks have no rows for them.
         group = drafted.class * 2 + Int(spans > 0)
         first_span = reader.spans.size - spans
-        proof unfold is_lane_for(given, drafted.class, entries[..size], known)
         clear.push(Clear { file, span_count: u32(spans), first_span, start, size, group })
         longest = max(longest, size)
         event_count += size
@@ -169,9 +169,7 @@ internal fn Shelf.pack(edit files: Draft, known: Vocabulary) -> Shelf {
     }
   }
 
-  spec unsorted = clear
   sort_into_groups(edit clear, known.class_count() * 2, longest)
-  proof permutation_has_same_items(clear, unsorted)
   shelf.events = EventStore.new(event_count)
   shelf.add_runs(clear, files.entries, reader.spans, known)
 
@@ -240,7 +238,7 @@ fn Shelf.add_run(
 
   for number in 0..run.block_count {
     invariant @extends(old self) and @blocks.size == run.first_block + number
-    invariant @has_run(Run { ..run, block_count: number }, known)
+    invariant @has_run(Run { ..run, block_count: number }, known)  // The blocks so far make a run.
     invariant is_next(@blocks, run, @blocks.size, @events.end, @span_rows.size)
 
     first = number * lanes

@@ -6,11 +6,6 @@ internal proof fn months_only_go_forward(date: Date, count: Size) {
   time.day_number_matches_epoch_day(date)
 }
 
-internal proof fn months_keep_order(earlier: Date, later: Date, count: Size) {
-  require earlier <= later
-  claim months_after(earlier, count) <= months_after(later, count)
-}
-
 // So the months are counted as the standard library counts them, wherever it has an answer.
 pub proof fn months_match_the_library(date: Date, count: Int) {
   claim if date.plus_months(count) is some(later) { months_after(date, count) == epoch_day(later) }
@@ -47,9 +42,6 @@ proof fn months_from_march(start: Stamp, count: Months, year: Int, month: Int) {
     == years_in_days(year)
       + days_until(month)
       + min(start % 32, march_month_length(year, month) - 1)
-
-  date = date_at(start)
-  prove date.year * 12 + date.month - 1 == start / 32 - months_before_year_0
 }
 
 proof fn year_of_day(day: Int, century: Int, year: Int, day_of_year: Int) {

@@ -55,10 +55,6 @@ internal spec fn parts_of(
   range_list(0, lanes).map(lane => entries[starts[lane]..starts[lane] + sizes[lane]])
 }
 
-spec fn keeps_front<T: Exact>(now: [T], before: [T], end: Int) -> Bool {
-  now.size == before.size and every at in 0..min(end, now.size) { identical(now[at], before[at]) }
-}
-
 spec fn has_low_bits(
   kinds: [u8],
   offsets: [u16],

@@ -80,21 +80,6 @@ proof fn spans_have_the_days_on_hold(history: [Event], day: Int) {
   (earlier, event) = (history[..history.size - 1], history[history.size - 1])
   spans_have_the_days_on_hold(earlier, day)
   open_names_are_counted(history)
-  if epoch_day(event.on) <= day {
-    count_same(
-      earlier,
-      each => each.kind is :hold_placed(_) and epoch_day(each.on) <= day,
-      each => each.kind is :hold_placed(_),
-    )
-  }
-
-  if epoch_day(event.on) < day {
-    count_same(
-      earlier,
-      each => each.kind is :hold_released(_) and epoch_day(each.on) < day,
-      each => each.kind is :hold_released(_),
-    )
-  }
 
   prove earlier.count(each => each.kind is :hold_released(_) and epoch_day(each.on) < day)
     <= earlier.count(each => each.kind is :hold_released(_))

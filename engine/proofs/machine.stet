@@ -133,7 +133,4 @@ internal proof fn class_rules_decide(
 
   spec rules = positions.map(at => policy[at])
   claim model.longest(rules, file) == model.longest(policy, file)
-
-  (own, whole) = (model.winner(rules, file), model.winner(policy, file))
-  prove own < 0 or rules[own] == policy[positions[own]]
 }

@@ -110,9 +110,6 @@ pub proof fn last_is_latest(history: [Event], kinds: [Kind]) {
 pub proof fn later_start_ends_no_sooner(rule: Rule, earlier: Date, later: Date) {
   require is_well_formed(rule), earlier <= later
   claim period_end(rule.keep, earlier) <= period_end(rule.keep, later)
-
-  if rule.keep is :months(count) { calendar.months_keep_order(earlier, later, count) }
-  if rule.keep is :years(count) { calendar.months_keep_order(earlier, later, count * 12) }
 }
 
 pub proof fn runs_only_while_closed(rule: Rule, history: [Event]) {
@@ -121,12 +118,7 @@ pub proof fn runs_only_while_closed(rule: Rule, history: [Event]) {
   claim history.count(event => event.kind is :closed)
     >= history.count(event => event.kind is :reopened)
 
-  if not history.is_empty() {
-    earlier = history[..history.size - 1]
-    runs_only_while_closed(rule, earlier)
-    one_more_event(rule, history)
-    prove history == earlier + [history[earlier.size]]
-  }
+  if not history.is_empty() { runs_only_while_closed(rule, history[..history.size - 1]) }
 }
 
 // Whether a hold is open, and was last placed on the day that it says.

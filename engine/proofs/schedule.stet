@@ -73,8 +73,6 @@ proof fn same_terms_give_the_same_answer(
   (current, proposed) = (own.map(at => base.policy[at]), positions.map(at => policy[at]))
 
   model.same_rulings_have_one_longest(current, proposed, file)
-  unfold model.answer(policy, file)
-  unfold model.answer(base.policy, file)
 }
 
 proof fn patch_amends(
@@ -184,8 +182,6 @@ proof fn unpatched_file_has_the_base_answer(schedule: Schedule, number: Size, po
       and schedule.archive.files.get(file) is some(given) {
     model.answer(schedule.policy, given) == model.answer(schedule.base.policy, given)
   }
-
-  file_is_on_its_shelf(schedule, number, position)
 }
 
 proof fn only_patched_files_move(current: Schedule, proposed: Schedule, word: Size, patched: u64) {

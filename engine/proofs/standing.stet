@@ -159,6 +159,4 @@ proof fn leaves_the_open_holds(reader: Reader, entries: [Entry], history: [Event
   require reader.follows(history, holds), reader.has_placings_of(history)
   require stand_for(entries, history, reader.known, reader.hold_names.items)
   claim every hold: Hold { reader.leaves_open(hold) == model.is_open(history, hold) }
-
-  unfold reader.follows(history, holds)
 }
