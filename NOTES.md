@@ -11,7 +11,20 @@ SPEC.md doesn't settle these, so the answers stand until the owner decides.
 - **Does a complaint restart a period that has already run out?** Yes, since the file still exists.
 - **Can a restart bring a date forward?** By a few days at most, and only if a hold had suspended the
   old period. A restart drops that period, and the new one is served in full, but its months may be
-  shorter or lack a leap day.
+  shorter or lack a leap day. A file that's closed on 2019-06-30, held from then through 2021-06-30 and
+  kept for six years may go on 2027-07-02, or on 2027-07-01 after a complaint on 2020-06-30. The
+  alternative is to keep the later of the two dates.
+- **Can a file that's still open get a date?** Yes, if each of its rules can start on something other
+  than closure. With `starts_on: [:closed, :other("repaid")]` either event is enough, even after a
+  reopening, so "whichever is later" takes two rules. The alternative is that an open file always waits.
+- **Do events that stop a period pair up with those that start it again?** No. If a complaint stops it
+  and "resolved" starts it, then two complaints and one "resolved" give a date. The alternative is to
+  name each matter, as holds do.
+- **What does a closed file wait for, once its period is stopped?** The rule's `starts_on`, so its
+  reason may say that it's waiting for closure, which it can only have by being reopened. The
+  alternative is a reason that names the event that stopped it.
+- **Should the reason for a review mention an open hold?** It gives only the contradiction, so whoever
+  reviews the file isn't told that it's on hold. The alternative is to list its holds too.
 - **Is an event that's recorded twice a contradiction?** A second opening, closure, placing or release
   is, even on the same day.
 
@@ -30,7 +43,6 @@ SPEC.md doesn't settle these, so the answers stand until the owner decides.
 - Only a history's first contradiction is reported.
 - A history needn't have an opening. If it has one, only holds may come before it.
 - Events count whatever their dates, so a hold that's dated in the future already keeps its file.
-- A rule that starts on something other than closure can give a date to a file that's still open.
 - A hold suspends a period only for days after the period's start, and only if it began by the period's end.
 - A day under several holds is added once.
 - A rule is refused if it has no classes or nothing to start it, if its period is negative or over

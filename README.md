@@ -106,6 +106,9 @@ Each `Schedule.new` packs the files that were added since the last packing, whic
 millisecond for 25,000. `compare` doesn't, so use it to try many policies on a small archive.
 bench/unusual.stet times small archives and odd ones.
 
+If you declare 60 or more events of your own, each rule takes four bytes for each of them while it's
+replayed. That's 12 MB for 10,000 rules and 300 events, but 1.6 GB for 20,000 of each.
+
 ## What's proved and what's tested
 engine/model.stet says what a history and a policy mean, for one file and one rule at a time. It's
 proved that `date`, `verdict`, `eligible` and `compare` give that model's answers, from the events
