@@ -70,10 +70,15 @@ fn kind_words(kind: Kind) -> Text {
 }
 
 fn quoted(name: Str) -> Text {
-  chars = name.replace(`\`, `\\`).replace(`"`, `\"`).char_list()
-  "\"{chars.map(char_words).join("")}\""
-}
+  var words = `"`
+  for char in name.chars {
+    match char {
+      '"' => words.add(`\"`)
+      '\\' => words.add(`\\`)
+      _ if char.is_unsafe_to_print() => words.add(`\u{` + Int(char).to_radix(16, 1) + `}`)
+      else => words.push_char(char)
+    }
+  }
 
-fn char_words(char: Char) -> Text {
-  if char.is_unsafe_to_print() { `\u{` + Int(char).to_radix(16, 1) + `}` } else { "{char}" }
+  words + `"`
 }
