@@ -6,14 +6,15 @@ import ./plain
 
 const loans = Rule { name: "Loans", classes: ["loan"], keep: :years(6), restarts_on: [:complaint] }
 
-// Both versions have to give each answer.
+// Both versions have to give each answer, and so does a proposal of the same policy.
 fn judge(policy: [Rule], events: [Event]) -> Verdict {
-  var archive = Archive.new(["loan", "card"], ["repaid"])
+  var archive = Archive.new(["loan", "card"], ["repaid", "resolved"])
   file = archive.add("loan", events)
   schedule = Schedule.new(archive, policy)
   verdict = schedule.verdict(file)
   expect verdict == plain.verdict(policy, "loan", events)
   expect schedule.date(file) == verdict.date()
+  expect Schedule.new(archive, []).compare(policy).proposed.verdict(file) == verdict
   verdict
 }
 
@@ -135,6 +136,56 @@ test "a rule that's still waiting keeps a file that another would let go" {
   repaid = Rule { ..loans, name: "Repaid", starts_on: [:other("repaid")] }
   expect outcome([loans, repaid], [event("1990-01-01", :closed)])
     == `Keep: rule "Repaid" is waiting for "repaid" to start its period.`
+}
+
+const accounts = Rule {
+  name: "Accounts",
+  classes: ["loan"],
+  keep: :years(6),
+  stops_on: [:complaint],
+}
+
+const cards = Rule { ..accounts, name: "Cards", starts_on: [:closed, :other("resolved")] }
+const deeds = Rule { ..accounts, name: "Deeds", starts_on: [:other("repaid")] }
+
+fn reason(rule: Rule, events: [Event]) -> Text { "{judge([rule], events)}" }
+
+test "a card that's in use is kept, though its complaint was resolved long ago" {
+  var events: List<Event> = [
+    event("2010-01-01", :opened),
+    event("2012-03-01", :complaint),
+    event("2012-05-01", :other("resolved")),
+  ]
+
+  var archive = Archive.new(["loan"], ["resolved"])
+  _ = archive.add("loan", events)
+  expect Schedule.new(archive, [cards]).eligible(date("2027-01-09")).is_empty()
+  expect outcome([cards], events)
+    == `Keep: rule "Cards" is waiting for closure to start its period.`
+
+  events.push(event("2020-02-29", :closed))
+  expect reason(cards, events)
+    == `May be destroyed from 2026-03-01: rule "Cards" keeps it for 6 years `
+      + "from closure on 2020-02-29."
+}
+
+test "a loan that was reopened is kept, though it was then repaid" {
+  rule = Rule { ..loans, starts_on: [:closed, :other("repaid")], restarts_on: [] }
+  (closed, repaid) = (event("2015-03-01", :closed), event("2017-01-01", :other("repaid")))
+  expect reason(rule, [closed, event("2016-01-01", :reopened), repaid])
+    == `Keep: rule "Loans" is waiting for closure to start its period.`
+  expect reason(rule, [closed, repaid])
+    == `May be destroyed from 2023-01-02: rule "Loans" keeps it for 6 years `
+      + `from "repaid" on 2017-01-01.`
+}
+
+test "an open file has a date only until a proposal makes its rule start on closure" {
+  var archive = Archive.new(["loan"], ["repaid"])
+  _ = archive.add("loan", [event("2010-01-01", :opened), event("2015-03-01", :other("repaid"))])
+  proposal = Rule { ..deeds, starts_on: [:other("repaid"), :closed] }
+  moves = Schedule.new(archive, [deeds]).compare([proposal]).moves
+  expect moves == [Move { file: 0, current: date("2021-03-02"), proposed: none }]
+  expect not moves[0].is_earlier()
 }
 
 test "a file that no rule applies to goes to review" {
