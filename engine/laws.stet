@@ -211,13 +211,14 @@ pub proof fn a_whole_period_follows_each_start_and_restart(
   }
 }
 
-// A file is open if it was never closed, or was reopened after each closure.
+// Whatever else the rule starts on. A file is open if it was never closed, or was reopened after
+// each closure.
 pub proof fn a_rule_on_closure_keeps_an_open_file(schedule: Schedule, file: Size, at: Size) {
   require file < schedule.archive.size(), at < schedule.policy.size
 
   spec (rule, given) = (schedule.policy[at], file_in(schedule, file))
 
-  require applies(rule, given), rule.starts_on == [:closed]
+  require applies(rule, given), rule.starts_on.has(:closed)
   require given.events.count(event => event.kind is :closed)
     <= given.events.count(event => event.kind is :reopened)
 

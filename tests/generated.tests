@@ -1,7 +1,7 @@
 // The package against the plain version, and against harms that are stated without either's method.
 
 import random
-import retention { Disposal, Event, Move, Rule, Schedule, Verdict }
+import retention { Archive, Disposal, Event, Kind, Move, Rule, Schedule, Verdict }
 import time { Date }
 import ./awkward
 import ./dates { date }
@@ -136,4 +136,58 @@ test "no one rule would keep a file longer than the whole policy does" (seed: u6
         or (alone.date(file) is some(own) and own <= day)
     }
   }
+}
+
+fn is_closed(events: [Event]) -> Bool {
+  events.count(event => event.kind is :closed) > events.count(event => event.kind is :reopened)
+}
+
+fn on_closure_and_more(edit rng: random.Rng) -> Rule {
+  var rule = Rule { name: "Loans", classes: awkward.classes, keep: :days(9) }
+  for kind in [Kind.opened, Kind.complaint, Kind.other("repaid"), Kind.other("sold")] {
+    match rng.below(4) {
+      0 => rule.starts_on.insert(rng.below(2), kind)
+      1 => rule.restarts_on.push(kind)
+      2 => rule.stops_on.push(kind)
+      else => {}
+    }
+  }
+
+  rule
+}
+
+test "a rule that starts on closure keeps each open file, and names closure alone" (seed: u64) {
+  var rng = random.new(seed)
+  files = awkward.files(edit rng, 200)
+  archive = awkward.archive_of(edit rng, files)
+  schedule = Schedule.new(archive, [on_closure_and_more(edit rng)])
+  for number, file in files {
+    verdict = schedule.verdict(number)
+    if is_closed(file.events) or verdict is :held(_) | :review(:contradiction(_)) { continue }
+    expect "{verdict}" == `Keep: rule "Loans" is waiting for closure to start its period.`
+  }
+}
+
+// Each closure is also recorded as "shut", so that a rule can start on it without needing it.
+test "needing closure changes no closed file's date, and brings none forward" (seed: u64) {
+  var rng = random.new(seed), archive = Archive.new(awkward.classes, ["repaid", "sold", "shut"])
+  files = awkward.files(edit rng, 200)
+  for file in files {
+    events = file.events.flat_map(event => {
+      shut = Event { ..event, kind: :other("shut") }
+      if event.kind is :closed { [event, shut].list() } else { [event].list() }
+    })
+
+    _ = archive.add(file.class, events)
+  }
+
+  strict = on_closure_and_more(edit rng)
+  lax = Rule {
+    ..strict,
+    starts_on: strict.starts_on.map(kind => if kind is :closed { :other("shut") } else { kind }),
+    stops_on: strict.stops_on + [Kind.reopened],
+  }
+
+  moves = Schedule.new(archive, [lax]).compare([strict]).moves
+  expect moves.all(move => not is_closed(files[move.file].events) and not move.is_earlier())
 }
