@@ -14,9 +14,6 @@ SPEC.md doesn't settle these, so the answers stand until the owner decides.
   shorter or lack a leap day. A file that's closed on 2019-06-30, held from then through 2021-06-30 and
   kept for six years may go on 2027-07-02, or on 2027-07-01 after a complaint on 2020-06-30. The
   alternative is to keep the later of the two dates.
-- **Can a file that's still open get a date?** Yes, if each of its rules can start on something other
-  than closure. With `starts_on: [:closed, :other("repaid")]` either event is enough, even after a
-  reopening, so "whichever is later" takes two rules. The alternative is that an open file always waits.
 - **Do events that stop a period pair up with those that start it again?** No. If a complaint stops it
   and "resolved" starts it, then two complaints and one "resolved" give a date. The alternative is to
   name each matter, as holds do.
@@ -35,6 +32,7 @@ SPEC.md doesn't settle these, so the answers stand until the owner decides.
 4. A file that no rule applies to never gets a date.
 5. Dates and reasons match the plain version exactly, whatever other files are in the archive.
 6. A proposed policy's report lists every file whose date would move, and no other.
+7. A rule that starts on closure never lets a file go that isn't closed, whatever else it starts on.
 
 ## Other rules
 - If more than one verdict fits a file, it gets the first of these: review for a contradiction, on hold,

@@ -74,6 +74,10 @@ not closed, or if a hold is placed when already open or released when not open.
 A file may go on the day after its longest period ends, and never before the day after its last hold
 is released. A period that would end on a missing day, such as February 30, ends with that month.
 
+A rule that has closure in its `starts_on` keeps a file that was never closed, or has been reopened
+since, and its reason names closure alone. Once the file is closed, any of its starting events counts.
+A rule that doesn't start on closure may give an open file a date.
+
 A rule whose period isn't running keeps the file. So one that starts on a complaint needs
 `only_if: [:complaint]`, or it will keep every file that never had one. `stops_on` doesn't count or
 pair events, so record matters that can overlap as holds.
@@ -81,7 +85,7 @@ pair events, so record matters that can overlap as holds.
 ## Speed
 Adding a file checks its names and codes its events. Every 131,072 files are then packed on up to four
 cores, so an occasional `add` takes a few milliseconds. Files of one class share a block, one in each of
-16 lanes. Each rule becomes a machine of four states, which takes one step for the whole block at a
+16 lanes. Each rule becomes a machine of eight states, which takes one step for the whole block at a
 time, and the blocks are shared among the cores. A comparison replays only the classes whose rules differ.
 
     stet build bench/main.stet -o tmp/bench && tmp/bench > /dev/null

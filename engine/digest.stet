@@ -1,7 +1,8 @@
 // Cuts a long history down to the last event of each kind.
 //
 // No rule can tell the difference. Whether its period is running, and from which event, depends
-// only on the last start, the last restart and the last stop, and `only_if` needs just one event.
+// only on the last start, the last restart and the last stop. Whether the file is closed depends on
+// the last closure and reopening, and `only_if` needs just one event.
 
 import ./entry { Entry, stand_for }
 import ./history { Event, Kind }

@@ -8,7 +8,7 @@ import ./calendar { Day, Stamp, day_from_1970 }
 import ./digest
 import ./entry { Entry, stand_for }
 import ./history { Event, Kind }
-import ./machine { Machine, applies, begins, running, small_table, step }
+import ./machine { Machine, applies, begins, running, small_table, step, triggered }
 import ./model { File }
 import ./outcome { Grounds }
 import ./rules { Rule }
@@ -20,6 +20,9 @@ const no_rule: Day = 0
 const past_calendar: Day = calendar.last_day + 1
 const waiting: Day = past_calendar + 1
 const permanent: Day = waiting + 1
+
+// A machine gives a date only if its state has both of these bits.
+const counting: u32 = running | triggered
 
 // The answer for each of a block's files, with the grounds of the first machine that keeps it
 // longest.
@@ -98,7 +101,7 @@ inline fn deadlines(machine: Machine, clocks: Clocks, spans: [SpanRow]) -> ([Day
 
     for k in 0..lanes {
       day = min(end[k] + suspended_days[k] + 1, past_calendar)
-      due[k] = if clocks.state[k] & running != 0 { day } else { waiting }
+      due[k] = if clocks.state[k] & counting == counting { day } else { waiting }
     }
   }
 

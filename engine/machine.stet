@@ -1,8 +1,8 @@
 // Compiles rules into state machines that a vector lane can run with one lookup and a few bit
 // operations.
 //
-// A machine has four states, made of the bits `applies` and `running`. For each kind of event it
-// has a byte, with a bit for each thing that the event does.
+// A machine's state is made of the bits `applies`, `running` and `triggered`. For each kind of
+// event it has a byte, with a bit for each thing that the event does.
 
 part proofs/machine
 
@@ -17,10 +17,16 @@ const starts: u32 = 1
 const restarts: u32 = 2
 const stops: u32 = 4
 const qualifies: u32 = 8
+const triggers: u32 = 16
+const resets: u32 = 32
 
 // A state's bits line up with those above, so that `step` needs few shifts.
 internal const running: u32 = restarts
 internal const applies: u32 = qualifies
+
+// A period counts only once the file has had one of the rule's triggers. If that's closure, then
+// reopening resets this.
+internal const triggered: u32 = triggers
 
 // A table of this size fits in a vector, and is read many times faster than one in memory.
 internal const small_table = 64
@@ -116,7 +122,8 @@ internal spec fn all_run(machines: [Machine], policy: [Rule], known: Vocabulary)
 
 // The state after an event.
 internal inline fn step(state: u32, effect: u32) -> u32 {
-  (state | (effect & qualifies) | ((effect & starts) << 1)) & ~((effect & stops) >> 1)
+  gained = (effect & (qualifies | triggers)) | ((effect & starts) << 1)
+  (state | gained) & ~((effect & (stops | resets)) >> 1)
 }
 
 // Whether the period now runs from this event.
@@ -205,7 +212,8 @@ fn effects_for(rule: Rule, known: Vocabulary) -> Effects {
   mark(edit effects, rule.restarts_on, restarts, known)
   mark(edit effects, rule.stops_on, stops, known)
   mark(edit effects, rule.only_if, qualifies, known)
-  if is_stopped_by(rule, :reopened) { mark(edit effects, [:reopened], stops, known) }
+  mark(edit effects, rule.triggers(), triggers, known)
+  if rule.starts_on.has(:closed) { mark(edit effects, [:reopened], stops | resets, known) }
   prove every code, kind in known.kinds { effects[code + 1] == effect_of(rule, kind) }
   if effects.size > small_table { return :large(Frozen.of(effects)) }
   var bytes = [u8(0); small_table]

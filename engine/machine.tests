@@ -14,7 +14,7 @@ fn run(rule: Rule, kinds: [Kind]) -> (Bool, Int?) {
     state = step(state, effect)
   }
 
-  (state & applies != 0, if state & running != 0 { start } else { none })
+  (state & applies != 0, if state & running != 0 and state & triggered != 0 { start } else { none })
 }
 
 test "closure starts a period, and reopening cancels it" {
@@ -35,6 +35,15 @@ test "a rule can start and stop on the caller's own events" {
   rule = Rule { ..loans, starts_on: [:other("repaid")], stops_on: [:complaint] }
   expect run(rule, [:closed, :other("repaid"), :reopened]) == (true, 1)
   expect run(rule, [:other("repaid"), :complaint]) == (true, none)
+}
+
+test "a rule that starts on closure has no period while its file is open" {
+  repaid = Kind.other("repaid")
+  rule = Rule { ..loans, starts_on: [:closed, repaid] }
+  expect run(rule, [repaid]) == (true, none)
+  expect run(rule, [repaid, :closed]) == (true, 1)
+  expect run(rule, [:closed, repaid]) == (true, 1)
+  expect run(rule, [:closed, :reopened, repaid]) == (true, none)
 }
 
 test "a period runs even before its rule comes to apply" {

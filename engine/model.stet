@@ -157,6 +157,15 @@ pub spec fn stops_of(rule: Rule) -> List<Kind> {
   if rule.starts_on.has(:closed) { rule.stops_on + [Kind.reopened] } else { rule.stops_on }
 }
 
+// If a rule starts on closure, no other event will do until the file is closed.
+pub spec fn triggers_of(rule: Rule) -> List<Kind> {
+  if rule.starts_on.has(:closed) { [:closed] } else { rule.starts_on }
+}
+
+pub spec fn awaits_closure(rule: Rule, history: [Event]) -> Bool {
+  rule.starts_on.has(:closed) and not is_closed(history)
+}
+
 // The event that a rule's period runs from, if it has started and hasn't been canceled since.
 pub spec fn start_of(rule: Rule, history: [Event]) -> Event? {
   decisive = try last_of(history, rule.starts_on + stops_of(rule))
@@ -212,7 +221,8 @@ pub spec fn ruling(rule: Rule, file: File) -> Ruling {
   opaque
   if not rule.classes.has(file.class) or not qualifies(rule, file.history()) { return :no_rule }
   if rule.keep is :forever { return :permanent(rule.name) }
-  start = start_of(rule, file.history()) else return :waiting(rule.name, rule.starts_on)
+  if awaits_closure(rule, file.history()) { return :waiting(rule.name, [:closed]) }
+  start = start_of(rule, file.history()) else return :waiting(rule.name, triggers_of(rule))
   spans = spans_on_hold(file.history())
   days = suspended_days(spans, epoch_day(start.on), period_end(rule.keep, start.on))
   :runs(Term {

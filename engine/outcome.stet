@@ -54,7 +54,7 @@ internal spec fn Grounds.explain(self, answer: Answer, policy: [Rule], kinds: [K
         not @is_outlasted
       }
     :waiting(name, starts_on) =>
-      own is some(rule) and rule.name == name and rule.starts_on == starts_on
+      own is some(rule) and rule.name == name and model.triggers_of(rule) == starts_on
     :permanent(name) => own is some(rule) and rule.name == name
     :no_rule | :past_calendar => true
     :held(_) | :contradictory(_) => false

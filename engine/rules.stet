@@ -11,7 +11,7 @@ pub data Rule {
   name: Text,
   classes: List<Text>,
   keep: Period,
-  // The period runs from the latest of these events.
+  // The period runs from the latest of these events. If closure is one, the file has to be closed.
   starts_on: List<Kind> = [:closed],
   // These start it over, but only if it has started.
   restarts_on: List<Kind> = [],
@@ -22,6 +22,15 @@ pub data Rule {
   // Whether days under a hold are left out of the period. An open hold keeps a file either way.
   is_suspended_by_holds: Bool = true,
 }
+
+// The events that a file waits for at first. If closure is a starting event, no other will do.
+internal inline fn Rule.triggers(self) -> [Kind] {
+  from self
+
+  if @starts_on.has(:closed) { closure[..] } else { @starts_on[..] }
+}
+
+const closure: List<Kind> = [:closed]
 
 // Whether two rules give the same dates and reasons for a class that both cover. Every field is
 // named, so that a new one can't be forgotten.

@@ -250,7 +250,7 @@ inline fn Schedule.verdict_without_date(self, number: Size, found: Found) -> Ver
   if due == outcome.waiting or due == outcome.permanent {
     rule = found.policy[found.outcome.grounds(found.grounds).rule]
     if due == outcome.permanent { return :permanent(rule.name) }
-    return :waiting(Wait { rule: rule.name, starts_on: rule.starts_on })
+    return :waiting(Wait { rule: rule.name, starts_on: rule.triggers() })
   }
 
   if due == outcome.no_rule { return :review(:no_rule) }

@@ -22,7 +22,8 @@ pub data Disposal {
   hold_released: Date?,  // The last hold's release, if that came after the period ended.
 }
 
-// A rule whose period isn't running, because it hasn't started or has been canceled.
+// A rule whose period isn't running, because it hasn't started or has been canceled. If the rule
+// starts on closure, `starts_on` has closure alone.
 pub data Wait { rule: Text, starts_on: List<Kind> }
 
 pub type Problem = contradiction(Contradiction) | no_rule | past_calendar

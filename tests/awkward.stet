@@ -40,10 +40,10 @@ pub fn policy(edit rng: Rng) -> List<Rule> {
 }
 
 fn rule(edit rng: Rng, name: Str) -> Rule {
-  starts_on: List<Kind> = if rng.chance(0.7) {
-    [:closed]
-  } else {
-    rng.sample(kinds, 1 + rng.below(2))
+  starts_on: List<Kind> = match rng.below(10) {
+    0..=4 => [:closed]
+    5..=6 => [pick(edit rng, kinds[3..]), :closed]
+    else => rng.sample(kinds, 1 + rng.below(2))
   }
 
   restarts_on = rng.sample(kinds, rng.below(3))

@@ -24,6 +24,10 @@ pub fn verdict(policy: [Rule], class: Str, history: [Event]) -> Verdict {
 
   var disposals = List<Disposal?>()
   for rule in rules {
+    if rule.starts_on.has(:closed) and (not is_closed(events) or start_of(rule, events) is none) {
+      return :waiting(Wait { rule: rule.name, starts_on: [:closed] })
+    }
+
     start = start_of(rule, events)
       else return :waiting(Wait { rule: rule.name, starts_on: rule.starts_on })
     disposals.push(disposal_under(rule, start, holds))
