@@ -202,6 +202,39 @@ test "a contradiction goes to review" {
     == "Review: its history has opening on 1991-01-01, when the file was already in use."
 }
 
+test "a review names the file's open hold, until that's released" {
+  closed = event("2015-03-01", :closed)
+  var events: List<Event> = [closed, closed, event("2016-01-01", :hold_placed("Ortiz"))]
+  review = "Review: its history has closure on 2015-03-01, when the file was already closed."
+  expect reason(accounts, events) == review + ` On hold: "Ortiz" since 2016-01-01.`
+  events.push(event("2017-01-01", :hold_released("Ortiz")))
+  expect reason(accounts, events) == review
+}
+
+test "a misspelled release leaves its hold open" {
+  events = [
+    event("2016-01-01", :hold_placed("Ortiz")),
+    event("2017-01-01", :hold_released("Oritz")),
+  ]
+  expect reason(accounts, events)
+    == `Review: its history has the release of hold "Oritz" on 2017-01-01, when that hold wasn't `
+      + `open. On hold: "Ortiz" since 2016-01-01.`
+}
+
+test "in review, a hold is open if it was placed more often than released, or placed last" {
+  events = [
+    event("2015-01-01", :hold_released("tax")),
+    event("2016-06-01", :hold_placed("tax")),
+    event("2016-01-01", :hold_placed("Ortiz")),
+    event("2017-01-01", :hold_placed("Ortiz")),
+    event("2018-01-01", :hold_released("Ortiz")),
+  ]
+
+  expect reason(accounts, events)
+    == `Review: its history has the release of hold "tax" on 2015-01-01, when that hold wasn't `
+      + `open. On hold: "tax" since 2016-06-01, "Ortiz" since 2017-01-01.`
+}
+
 test "a file is eligible from its date on, and not the day before" {
   var archive = Archive.new(["loan"])
   for on in ["2020-03-16", "2020-03-15", "2020-03-14"] {
