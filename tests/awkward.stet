@@ -8,7 +8,7 @@ import time { Date }
 pub data File { class: Text, events: List<Event> }
 
 pub const classes: List<Text> = ["loan", "card", "deed"]
-const hold_names: List<Text> = ["tax", "suit", "audit"]
+pub const hold_names: List<Text> = ["tax", "suit", "audit"]
 
 // The unused names come first. With them, the used ones have the last codes that fit in a vector's
 // table, or just miss it, or have codes that don't fit in a byte.
@@ -103,6 +103,19 @@ pub fn busy_file(edit rng: Rng) -> File {
 
   if rng.chance(0.5) { rng.shuffle(edit days) }
   File { class: pick(edit rng, classes), events: days.flatten() }
+}
+
+// A history with no regard for sense, in which holds are placed and released at random. Most of
+// these contradict themselves, many more than once.
+pub fn muddled_file(edit rng: Rng) -> File {
+  var events = List<Event>()
+  for _ in 0..rng.below(if rng.chance(0.1) { 50 } else { 12 }) {
+    name = pick(edit rng, hold_names)
+    kind = pick(edit rng, [pick(edit rng, kinds), :hold_placed(name), :hold_released(name)])
+    events.push(Event { on: Date { year: 2024, month: 1, day: rng.between(1, 9) }, kind })
+  }
+
+  File { class: pick(edit rng, classes), events }
 }
 
 // Most histories make sense and end with no open hold, so that they reach the lanes.

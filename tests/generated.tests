@@ -98,6 +98,26 @@ test "no file is on hold on its date, or on any later day" (seed: u64) {
   })
 }
 
+fn is_open(events: [Event], name: Str) -> Bool {
+  (placed, released) = (Kind.hold_placed(name), Kind.hold_released(name))
+  own = events.filter(event => event.kind == placed or event.kind == released)
+  own.count(event => event.kind == placed) * 2 > own.size
+    or own.sorted_by(event => event.on).last()?.kind == placed
+}
+
+test "a reason names each open hold once, and no other, however muddled the history" (seed: u64) {
+  var rng = random.new(seed)
+  files = List.filled_by(100, _ => awkward.muddled_file(edit rng))
+  archive = awkward.archive_of(edit rng, files)
+  schedule = Schedule.new(archive, awkward.policy(edit rng))
+  for number, file in files {
+    reason = "{schedule.verdict(number)}"
+    for name in awkward.hold_names {
+      expect reason.count("\"{name}\" since ") == Int(is_open(file.events, name))
+    }
+  }
+}
+
 // Walks through a period a day at a time, and returns its last day.
 fn served_through(disposal: Disposal, days: Int, events: [Event]) -> Date {
   var day = disposal.start.on, served = 0
