@@ -20,8 +20,6 @@ SPEC.md doesn't settle these, so the answers stand until the owner decides.
 - **What does a closed file wait for, once its period is stopped?** The rule's `starts_on`, so its
   reason may say that it's waiting for closure, which it can only have by being reopened. The
   alternative is a reason that names the event that stopped it.
-- **Should the reason for a review mention an open hold?** It gives only the contradiction, so whoever
-  reviews the file isn't told that it's on hold. The alternative is to list its holds too.
 - **Is an event that's recorded twice a contradiction?** A second opening, closure, placing or release
   is, even on the same day.
 
@@ -33,6 +31,7 @@ SPEC.md doesn't settle these, so the answers stand until the owner decides.
 5. Dates and reasons match the plain version exactly, whatever other files are in the archive.
 6. A proposed policy's report lists every file whose date would move, and no other.
 7. A rule that starts on closure never lets a file go that isn't closed, whatever else it starts on.
+8. The reason for a file with an open hold always names that hold, even in review.
 
 ## Other rules
 - If more than one verdict fits a file, it gets the first of these: review for a contradiction, on hold,

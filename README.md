@@ -59,6 +59,11 @@ of one day are taken to have happened as they're listed.
 A file goes to review if it's opened when already in use, closed when already closed or reopened when
 not closed, or if a hold is placed when already open or released when not open.
 
+Its reason then goes on to list any open holds, as a held file's does, and they're in the `holds` of the
+verdict's `Contradiction`. Such a history can be unclear, so here a hold is open if it was placed more
+often than released, or if its latest event is a placing. The whole history counts, including what
+follows the contradiction, and each hold dates from its latest placing.
+
 ## Rules
 | Field | Meaning | Default |
 |-|-|-|

@@ -18,4 +18,7 @@ pub data Hold { name: Text, since: Date }
 // Why an event can't follow the ones before it.
 pub type Conflict = already_in_use | already_closed | not_closed | already_held | not_held
 
-pub data Contradiction { event: Event, conflict: Conflict }
+// A history's first contradiction, and the holds that the whole history leaves open, oldest first.
+// Here a hold is open if it was placed more often than released, or if its latest event is a
+// placing.
+pub data Contradiction { event: Event, conflict: Conflict, holds: List<Hold> = [] }

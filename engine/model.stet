@@ -56,20 +56,28 @@ pub spec fn conflict_with(earlier: [Event], kind: Kind) -> Conflict? {
   }
 }
 
-pub spec fn first_contradiction(history: [Event]) -> Contradiction? {
+pub spec fn first_contradiction(history: [Event]) -> (Event, Conflict)? {
   event = history.last() else return none
   earlier = history[..history.size - 1]
   if first_contradiction(earlier) is some(first) { return first }
-  Contradiction { event, conflict: try conflict_with(earlier, event.kind) }
+  (event, try conflict_with(earlier, event.kind))
 }
 
-// The holds that haven't been released, oldest first.
+pub spec fn is_report_of(found: Contradiction, history: [Event]) -> Bool {
+  first_contradiction(history) == (found.event, found.conflict)
+    and found.holds == open_holds(history)
+}
+
+// The holds that were placed more often than released, or whose latest event is a placing. They're
+// oldest first, and each dates from its latest placing.
 pub spec fn open_holds(history: [Event]) -> List<Hold> {
   event = history.last() else return []
   earlier = open_holds(history[..history.size - 1])
   match event.kind {
-    :hold_placed(name) => with_hold(earlier, Hold { name, since: event.on })
-    :hold_released(name) => earlier.filter(hold => hold.name != name)
+    :hold_placed(name) =>
+      with_hold(earlier.filter(hold => hold.name != name), Hold { name, since: event.on })
+    :hold_released(name) if unreleased(history, name) <= 0 =>
+      earlier.filter(hold => hold.name != name)
     else => earlier
   }
 }
@@ -252,7 +260,7 @@ pub spec fn longest(policy: [Rule], file: File) -> Ruling {
 
 // All that's in a Verdict.
 pub spec type Answer =
-  | contradictory(Contradiction)
+  | contradictory(Event, Conflict, List<Hold>)
   | held(List<Hold>)
   | no_rule
   | permanent(Text)
@@ -262,7 +270,10 @@ pub spec type Answer =
 
 pub spec fn answer(policy: [Rule], file: File) -> Answer {
   opaque
-  if first_contradiction(file.history()) is some(found) { return :contradictory(found) }
+  if first_contradiction(file.history()) is some((event, conflict)) {
+    return :contradictory(event, conflict, open_holds(file.history()))
+  }
+
   if has_open_hold(file.history()) { return :held(open_holds(file.history())) }
   answer_from(longest(policy, file), last_day_on_hold(spans_on_hold(file.history())))
 }
@@ -285,9 +296,13 @@ pub spec fn Answer.day(self) -> Int? {
 
 pub spec fn day_of(date: Date?) -> Int? { epoch_day(try date) }
 
+pub spec fn answer_for(found: Contradiction) -> Answer {
+  :contradictory(found.event, found.conflict, found.holds)
+}
+
 pub spec fn answer_in(verdict: Verdict) -> Answer {
   match verdict {
-    :review(:contradiction(found)) => :contradictory(found)
+    :review(:contradiction(found)) => answer_for(found)
     :held(holds) => :held(holds)
     :review(:no_rule) => :no_rule
     :permanent(rule) => :permanent(rule)

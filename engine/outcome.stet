@@ -34,7 +34,7 @@ internal spec fn is_due_for(due: Stamp, answer: Answer) -> Bool {
     :permanent(_) => due == permanent
     :no_rule => due == no_rule
     :held(_) => due == held
-    :contradictory(_) => due == contradictory
+    :contradictory(_, _, _) => due == contradictory
   }
 }
 
@@ -57,7 +57,7 @@ internal spec fn Grounds.explain(self, answer: Answer, policy: [Rule], kinds: [K
       own is some(rule) and rule.name == name and model.triggers_of(rule) == starts_on
     :permanent(name) => own is some(rule) and rule.name == name
     :no_rule | :past_calendar => true
-    :held(_) | :contradictory(_) => false
+    :held(_) | :contradictory(_, _, _) => false
   }
 }
 
@@ -130,7 +130,8 @@ internal spec fn Outcome.meets(self, goal: Goal, place: Int, listed: [Grounds]) 
   answer = goal.answers.get(place) else return false
   is_due_for(@due(), answer) and match answer {
     :held(holds) => goal.holds.get(@position()) == holds
-    :contradictory(found) => goal.contradictions.get(@position()) == found
+    :contradictory(_, _, _) =>
+      goal.contradictions.get(@position()) is some(found) and model.answer_for(found) == answer
     _ if @is_listed() =>
       listed.get(@position()) is some(own) and own.place == place and own.meet(goal)
     else => @grounds([]).explain(answer, goal.policy, goal.kinds)

@@ -101,8 +101,7 @@ internal spec fn sets_aside(
       and each.holds == model.open_holds(file.history())
   )
     and contradictory.all(
-      each => given.get(each.file) is some(file)
-        and first_contradiction(file.history()) == each.found
+      each => given.get(each.file) is some(file) and model.is_report_of(each.found, file.history())
     )
     and every position in 0..min(end, given.size) {
       given[position].is_clear()

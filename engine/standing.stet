@@ -58,7 +58,7 @@ internal spec fn Reader.has_read(
   first_span: Int,
 ) -> Bool {
   match standing {
-    :contradictory(found) => first_contradiction(history) == found
+    :contradictory(found) => model.is_report_of(found, history)
     :held(holds) => first_contradiction(history) is none
       and has_open_hold(history)
       and holds == model.open_holds(history)
@@ -91,7 +91,7 @@ internal fn Reader.new(known: Vocabulary, hold_names: Texts) -> Reader {
   Reader { known, hold_names, matters, is_open: List.filled(numbers.size, false) }
 }
 
-// Returns the first contradiction, or else the open holds, oldest first, or else the days on hold.
+// Returns the first contradiction and the open holds, or if there are neither, the days on hold.
 // A clear file's events are left at the front in order of date, without the holds.
 internal inline fn Reader.standing_of(
   edit self,
@@ -205,8 +205,9 @@ fn Reader.read_closely(
     prove conflict == model.conflict_with(earlier, event.kind)
     if conflict is some(found) {
       proof model.first_contradiction_stays(history, at + 1)
-      _ = @set_aside(holds)
-      return :contradictory(Contradiction { event: @event_of(entry), conflict: found })
+      @read_past_contradiction(entries[at..])
+      open = @set_aside(holds)
+      return :contradictory(Contradiction { event: @event_of(entry), conflict: found, holds: open })
     }
   }
 
@@ -263,6 +264,21 @@ inline fn Reader.release(edit self, entry: Entry, edit holds: Holds, next: Next)
   @spans[@spans.size - 1].last = entry.stamp()
   holds.open -= 1
   none
+}
+
+// Follows the holds from a file's first contradiction to the end of its history. A hold may now
+// have been placed any number of times more than it was released, or fewer.
+fn Reader.read_past_contradiction(edit self, rest: [Entry]) {
+  var unreleased = Map<Size, Int>()  // For each matter that `rest` has had.
+  for entry in rest {
+    if not entry.is_hold() { continue }
+    matter = @matters[entry.code()]
+    before = unreleased.get(matter) else Int(@is_open[matter])
+    after = if entry.is_placing() { before + 1 } else { before - 1 }
+    unreleased[matter] = after
+    @is_open[matter] = after > 0 or entry.is_placing()
+    if entry.is_placing() { @placings.push(entry) }
+  }
 }
 
 // Forgets the current file, and returns its open holds, oldest first.

@@ -57,8 +57,9 @@ test conflict_in {
 test "the first contradiction is the one that's reported, even under a hold" {
   first = event("2020-02-01", :reopened)
   events = [event("2020-01-01", :hold_placed("a")), first, event("2020-03-01", :opened)]
+  holds: List<Hold> = [Hold { name: "a", since: date("2020-01-01") }]
   expect standing_in(events)
-    == :contradictory(Contradiction { event: first, conflict: :not_closed })
+    == :contradictory(Contradiction { event: first, conflict: :not_closed, holds })
 }
 
 test "releasing one hold leaves the others open" {
@@ -103,7 +104,13 @@ test "a hold that's placed again dates from then" {
 test "one file's holds and spans don't reach the next" {
   (placed, released) =
     (event("2020-01-01", :hold_placed("a")), event("2020-01-01", :hold_released("a")))
-  histories: List<List<Event>> = [[placed], [released], [placed, placed], [placed, released]]
-  (first, second) = (histories[each(0..4)], histories[each(0..4)])
+  histories: List<List<Event>> = [
+    [placed],
+    [released],
+    [placed, placed],
+    [placed, released],
+    [released, placed],
+  ]
+  (first, second) = (histories[each(0..5)], histories[each(0..5)])
   expect readings([first, second])[1] == standing_in(second)
 }

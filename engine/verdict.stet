@@ -117,6 +117,11 @@ inline fn add_problem(edit out: Text, problem: Problem) {
         :already_held => ", when that hold was already open"
         :not_held => ", when that hold wasn't open"
       })
+
+      if not found.holds.is_empty() {
+        out.add(". ")
+        add_holds(edit out, found.holds)
+      }
     }
   }
 }

@@ -1,6 +1,6 @@
 // Worked examples, with dates that were counted by hand.
 
-import retention { Archive, BadRule, Event, Move, Period, Rule, Schedule, Verdict }
+import retention { Archive, BadRule, Event, Hold, Move, Period, Rule, Schedule, Verdict }
 import ./dates { date, event }
 import ./plain
 
@@ -219,6 +219,8 @@ test "a misspelled release leaves its hold open" {
   expect reason(accounts, events)
     == `Review: its history has the release of hold "Oritz" on 2017-01-01, when that hold wasn't `
       + `open. On hold: "Ortiz" since 2016-01-01.`
+  expect judge([accounts], events) is :review(:contradiction(found))
+    and found.holds == [Hold { name: "Ortiz", since: date("2016-01-01") }]
 }
 
 test "in review, a hold is open if it was placed more often than released, or placed last" {

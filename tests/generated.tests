@@ -37,6 +37,17 @@ test "long histories, with many events of each kind, match the plain version" (s
   }
 }
 
+test "muddled histories match the plain version" (seed: u64) {
+  var rng = random.new(seed)
+  policy = awkward.policy(edit rng)
+  files = List.filled_by(100, _ => awkward.muddled_file(edit rng))
+  archive = awkward.archive_of(edit rng, files)
+  schedule = Schedule.new(archive, policy)
+  for number, file in files {
+    expect schedule.verdict(number) == plain.verdict(policy, file.class, file.events)
+  }
+}
+
 test "the generated files reach every kind of verdict" {
   var seen = Set<Text>()
   for seed in 0..20 {

@@ -73,6 +73,7 @@ fn check_awkward_files() {
   var rng = random.new(2)
   for _ in 0..500 {
     var files = awkward.files(edit rng, 1000)
+    for _ in 0..100 { files.push(awkward.muddled_file(edit rng)) }
     (policy, proposal) = (awkward.policy(edit rng), awkward.policy(edit rng))
     archive = awkward.archive_of(edit rng, files)
     files.reverse()
@@ -106,9 +107,12 @@ fn check_long_history() {
 
   var archive = bank.empty_archive()
   (clear, held) = (archive.add("loan", events), archive.add("loan", events[..events.size - 1]))
+  muddled = archive.add("loan", events[..1] + events[..events.size - 1])
   schedule = Schedule.new(archive, bank.policy)
   if schedule.date(clear) != Date.of(2006, 1, 12) { panic("the long history has the wrong date") }
   if schedule.verdict(held) is not :held([_]) { panic("the last of many holds was lost") }
+  :review(:contradiction(found)) = schedule.verdict(muddled) else panic("it was closed twice")
+  if schedule.verdict(held) != :held(found.holds) { panic("a review has the wrong holds") }
 }
 
 fn main() {

@@ -8,7 +8,11 @@ pub fn verdict(policy: [Rule], class: Str, history: [Event]) -> Verdict {
   events = history.sorted_by(event => event.on)
   for at, event in events {
     if conflict_with(events[..at], event) is some(conflict) {
-      return :review(:contradiction(Contradiction { event, conflict }))
+      return :review(:contradiction(Contradiction {
+        event,
+        conflict,
+        holds: holds_in_review(events),
+      }))
     }
   }
 
@@ -72,6 +76,20 @@ fn is_closed(events: [Event]) -> Bool {
 fn is_held(events: [Event], name: Str) -> Bool {
   placed = events.count(event => event.kind is :hold_placed(each) and each == name)
   placed > events.count(event => event.kind is :hold_released(each) and each == name)
+}
+
+// The open holds of a history that contradicts itself, each with the day of its latest placing.
+fn holds_in_review(events: [Event]) -> List<Hold> {
+  var open = List<Hold>()
+  for at, event in events {
+    :hold_placed(name) = event.kind else continue
+    later = events[at + 1..]
+    if later.any(each => each.kind == event.kind) { continue }
+    is_latest = not later.any(each => each.kind == :hold_released(name))
+    if is_held(events, name) or is_latest { open.push(Hold { name, since: event.on }) }
+  }
+
+  open.sorted_by(hold => (hold.since, hold.name[..]))
 }
 
 // Each hold in the order that they were placed, with the date of its release.

@@ -11,6 +11,8 @@ pub fn reason(verdict: Verdict) -> Text {
       events = wait.starts_on.map(kind_words).join(" or ")
       "Keep: rule {quoted(wait.rule)} is waiting for {events} to start its period."
     }
+    :review(:contradiction(found)) if not found.holds.is_empty() =>
+      "Review: {problem_words(:contradiction(found))}. {reason(:held(found.holds))}"
     :review(problem) => "Review: {problem_words(problem)}."
   }
 }

@@ -31,7 +31,7 @@ proof fn answers_of_files_set_aside(files: Shelf, policy: [Rule], known: Vocabul
   )
   claim files.contradictory.all(each => {
     files.given.get(each.file) is some(file)
-      and model.answer(policy, file) == :contradictory(each.found)
+      and model.answer(policy, file) == model.answer_for(each.found)
   })
 }
 

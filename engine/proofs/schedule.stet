@@ -106,7 +106,8 @@ proof fn patch_amends(
 spec fn Found.gives(self, answer: Answer, files: Shelf, known: Vocabulary) -> Bool {
   outcome.is_due_for(@outcome.due(), answer) and match answer {
     :held(holds) => files.held.get(@outcome.position())?.holds == holds
-    :contradictory(found) => files.contradictory.get(@outcome.position())?.found == found
+    :contradictory(_, _, _) => files.contradictory.get(@outcome.position()) is some(each)
+      and model.answer_for(each.found) == answer
     _ if @outcome.is_listed() =>
       @grounds.get(@outcome.position()) is some(own) and own.explain(answer, @policy, known.kinds)
     else => @outcome.grounds([]).explain(answer, @policy, known.kinds)
