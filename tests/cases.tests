@@ -188,6 +188,31 @@ test "an open file has a date only until a proposal makes its rule start on clos
   expect not moves[0].is_earlier()
 }
 
+test "a closed file's reason names the latest event that stopped its period, until it's reopened" {
+  var events: List<Event> = [
+    event("2015-03-01", :closed),
+    event("2016-01-01", :complaint),
+    event("2016-02-01", :complaint),
+  ]
+
+  expect reason(accounts, events)
+    == `Keep: rule "Accounts" was stopped by a complaint on 2016-02-01, and nothing has started it `
+      + "again."
+
+  events.push(event("2017-01-01", :reopened))
+  expect reason(accounts, events)
+    == `Keep: rule "Accounts" is waiting for closure to start its period.`
+}
+
+test "only a period that had started is said to have been stopped" {
+  complaint = event("2014-01-01", :complaint)
+  expect reason(deeds, [complaint])
+    == `Keep: rule "Deeds" is waiting for "repaid" to start its period.`
+  expect reason(deeds, [complaint, event("2013-06-01", :other("repaid"))])
+    == `Keep: rule "Deeds" was stopped by a complaint on 2014-01-01, and nothing has started it `
+      + "again."
+}
+
 test "a file that no rule applies to goes to review" {
   closed = [event("1990-01-01", :closed)]
   expect judge([], closed) == :review(:no_rule)
