@@ -199,6 +199,17 @@ test "a rule that starts on closure keeps each open file, and names closure alon
   }
 }
 
+test "a reason never has a file wait for something that has happened" (seed: u64) {
+  each_verdict(seed, (_, file, verdict) => {
+    if verdict is :waiting(wait) and "{verdict}".contains(" is waiting for ") {
+      for kind in wait.starts_on {
+        has_had = file.events.any(event => event.kind == kind)
+        expect not if kind is :closed { is_closed(file.events) } else { has_had }
+      }
+    }
+  })
+}
+
 // Each closure is also recorded as "shut", so that a rule can start on it without needing it.
 test "needing closure changes no closed file's date, and brings none forward" (seed: u64) {
   var rng = random.new(seed), archive = Archive.new(awkward.classes, ["repaid", "sold", "shut"])
