@@ -17,9 +17,6 @@ SPEC.md doesn't settle these, so the answers stand until the owner decides.
 - **Do events that stop a period pair up with those that start it again?** No. If a complaint stops it
   and "resolved" starts it, then two complaints and one "resolved" give a date. The alternative is to
   name each matter, as holds do.
-- **What does a closed file wait for, once its period is stopped?** The rule's `starts_on`, so its
-  reason may say that it's waiting for closure, which it can only have by being reopened. The
-  alternative is a reason that names the event that stopped it.
 - **Is an event that's recorded twice a contradiction?** A second opening, closure, placing or release
   is, even on the same day.
 

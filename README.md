@@ -84,8 +84,11 @@ since, and its reason names closure alone. Once the file is closed, any of its s
 A rule that doesn't start on closure may give an open file a date.
 
 A rule whose period isn't running keeps the file. So one that starts on a complaint needs
-`only_if: [:complaint]`, or it will keep every file that never had one. `stops_on` doesn't count or
-pair events, so record matters that can overlap as holds.
+`only_if: [:complaint]`, or it will keep every file that never had one. If the period had started, the
+reason names the latest event that stopped it, unless the file is waiting for closure. That event is
+the `stopped_by` of the verdict's `Wait`.
+
+`stops_on` doesn't count or pair events, so record matters that can overlap as holds.
 
 ## Speed
 Adding a file checks its names and codes its events. Every 131,072 files are then packed on up to four

@@ -8,7 +8,7 @@ import ./calendar { Day, Stamp, day_from_1970 }
 import ./digest
 import ./entry { Entry, stand_for }
 import ./history { Event, Kind }
-import ./machine { Machine, applies, begins, running, small_table, step, triggered }
+import ./machine { Machine, applies, running, sets_clock, small_table, step, triggered }
 import ./model { File }
 import ./outcome { Grounds }
 import ./rules { Rule }
@@ -35,7 +35,7 @@ internal data Findings {
   is_outlasted: Row,
 }
 
-// One machine's state in each lane, with the event that last started it.
+// One machine's state in each lane, with the event that last started or stopped it.
 data Clocks { state: Row, kind: Row, stamp: [Stamp; lanes] }
 
 internal inline fn replay(events: [EventRow], spans: [SpanRow], machines: [Machine]) -> Findings {
@@ -59,7 +59,8 @@ internal inline fn replay(events: [EventRow], spans: [SpanRow], machines: [Machi
     for k in 0..lanes {
       wins = due[k] > latest[k]
       rule[k] = if wins { machine.rule } else { rule[k] }
-      start_kind[k] = if wins { clocks.kind[k] } else { start_kind[k] }
+      kind = if clocks.state[k] & triggered != 0 { clocks.kind[k] } else { 0 }
+      start_kind[k] = if wins { kind } else { start_kind[k] }
       start[k] = if wins { clocks.stamp[k] } else { start[k] }
       suspended_days[k] = if wins { suspended[k] } else { suspended_days[k] }
       latest[k] = max(latest[k], due[k])
@@ -144,8 +145,8 @@ inline fn advance_by(machine: Machine, events: [EventRow], effect_of: fn(u32) ->
     var effect: Row = [0; lanes]
     for k in 0..lanes { effect[k] = effect_of(row.kinds[k]) }
     for k in 0..lanes {
-      kind[k] = if begins(state[k], effect[k]) { row.kinds[k] } else { kind[k] }
-      stamp[k] = if begins(state[k], effect[k]) { row.stamps[k] } else { stamp[k] }
+      kind[k] = if sets_clock(state[k], effect[k]) { row.kinds[k] } else { kind[k] }
+      stamp[k] = if sets_clock(state[k], effect[k]) { row.stamps[k] } else { stamp[k] }
       state[k] = step(state[k], effect[k])
     }
   }

@@ -126,9 +126,9 @@ internal inline fn step(state: u32, effect: u32) -> u32 {
   (state | gained) & ~((effect & (stops | resets)) >> 1)
 }
 
-// Whether the period now runs from this event.
-internal inline fn begins(state: u32, effect: u32) -> Bool {
-  effect & (starts | (state & running)) != 0
+// Whether the period now runs from this event, or is stopped by it.
+internal inline fn sets_clock(state: u32, effect: u32) -> Bool {
+  effect & (starts | stops | (state & running)) != 0
 }
 
 // Returns the machines for each class, in the policy's order.

@@ -10,7 +10,7 @@ fn run(rule: Rule, kinds: [Kind]) -> (Bool, Int?) {
   var state = machine.first_state, start = 0
   for position, kind in kinds {
     effect = u32(effects[1 + (known().kind_code(kind) else panic("it isn't a hold"))])
-    if begins(state, effect) { start = position }
+    if sets_clock(state, effect) { start = position }
     state = step(state, effect)
   }
 

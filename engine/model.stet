@@ -181,6 +181,11 @@ pub spec fn start_of(rule: Rule, history: [Event]) -> Event? {
   last_of(history, rule.starts_on + rule.restarts_on)
 }
 
+// The latest stopping event, if the file has had one of the rule's starting events.
+pub spec fn stop_of(rule: Rule, history: [Event]) -> Event? {
+  if last_of(history, rule.starts_on) is none { none } else { last_of(history, stops_of(rule)) }
+}
+
 pub spec fn qualifies(rule: Rule, history: [Event]) -> Bool {
   rule.only_if.is_empty() or last_of(history, rule.only_if) is not none
 }
@@ -223,14 +228,15 @@ pub spec data Term { rule: Text, keep: Period, start: Event, suspended_days: Int
 pub spec fn Term.free_from(self) -> Int { period_end(@keep, @start.on) + @suspended_days + 1 }
 
 // What one rule says of one file.
-pub spec type Ruling = no_rule | runs(Term) | waiting(Text, List<Kind>) | permanent(Text)
+pub spec type Ruling = no_rule | runs(Term) | waiting(Text, List<Kind>, Event?) | permanent(Text)
 
 pub spec fn ruling(rule: Rule, file: File) -> Ruling {
   opaque
   if not rule.classes.has(file.class) or not qualifies(rule, file.history()) { return :no_rule }
   if rule.keep is :forever { return :permanent(rule.name) }
-  if awaits_closure(rule, file.history()) { return :waiting(rule.name, [:closed]) }
-  start = start_of(rule, file.history()) else return :waiting(rule.name, triggers_of(rule))
+  if awaits_closure(rule, file.history()) { return :waiting(rule.name, [:closed], none) }
+  start = start_of(rule, file.history())
+    else return :waiting(rule.name, rule.starts_on, stop_of(rule, file.history()))
   spans = spans_on_hold(file.history())
   days = suspended_days(spans, epoch_day(start.on), period_end(rule.keep, start.on))
   :runs(Term {
@@ -246,7 +252,7 @@ pub spec fn Ruling.reach(self) -> Int {
   match self {
     :no_rule => before_calendar
     :runs(term) => term.free_from().clamp(before_calendar + 1, past_calendar)
-    :waiting(_, _) => past_calendar + 1
+    :waiting(_, _, _) => past_calendar + 1
     :permanent(_) => past_calendar + 2
   }
 }
@@ -264,7 +270,7 @@ pub spec type Answer =
   | held(List<Hold>)
   | no_rule
   | permanent(Text)
-  | waiting(Text, List<Kind>)
+  | waiting(Text, List<Kind>, Event?)
   | past_calendar
   | dispose(Int, Term, Int?)  // The day, and the last day on hold if that's what set it.
 
@@ -282,7 +288,7 @@ pub spec fn answer_from(winner: Ruling, released: Int) -> Answer {
   match winner {
     :no_rule => :no_rule
     :permanent(rule) => :permanent(rule)
-    :waiting(rule, starts_on) => :waiting(rule, starts_on)
+    :waiting(rule, starts_on, stop) => :waiting(rule, starts_on, stop)
     :runs(_) if max(winner.reach(), released + 1) >= past_calendar => :past_calendar
     :runs(term) if released >= winner.reach() => :dispose(released + 1, term, released)
     :runs(term) => :dispose(winner.reach(), term, none)
@@ -306,7 +312,7 @@ pub spec fn answer_in(verdict: Verdict) -> Answer {
     :held(holds) => :held(holds)
     :review(:no_rule) => :no_rule
     :permanent(rule) => :permanent(rule)
-    :waiting(wait) => :waiting(wait.rule, wait.starts_on)
+    :waiting(wait) => :waiting(wait.rule, wait.starts_on, wait.stopped_by)
     :review(:past_calendar) => :past_calendar
     :dispose(it) => :dispose(
       epoch_day(it.on),

@@ -15,7 +15,9 @@ internal const no_rule: Stamp = past_calendar + 3
 internal const held: Stamp = past_calendar + 4
 internal const contradictory: Stamp = past_calendar + 5
 
-// Why a file in a lane has its date. One that's waiting or permanent has only its rule.
+// Why a file in a lane has its date. One that's permanent has only its rule. For one that's
+// waiting, the event is the one that stopped its period, and has the kind 0 if there's none to
+// name.
 internal data Grounds {
   rule: u32,
   start_kind: u32,  // Its lane code.
@@ -30,7 +32,7 @@ internal spec fn is_due_for(due: Stamp, answer: Answer) -> Bool {
   match answer {
     :dispose(day, _, _) => due < past_calendar and calendar.is_stamp_of(due, day)
     :past_calendar => due == past_calendar
-    :waiting(_, _) => due == waiting
+    :waiting(_, _, _) => due == waiting
     :permanent(_) => due == permanent
     :no_rule => due == no_rule
     :held(_) => due == held
@@ -53,8 +55,15 @@ internal spec fn Grounds.explain(self, answer: Answer, policy: [Rule], kinds: [K
       } else {
         not @is_outlasted
       }
-    :waiting(name, starts_on) =>
-      own is some(rule) and rule.name == name and model.triggers_of(rule) == starts_on
+    :waiting(name, starts_on, stop) => own is some(rule)
+      and rule.name == name
+      and if stop is some(event) {
+        starts_on == rule.starts_on
+          and @start == calendar.stamp_of(event.on)
+          and kinds.get(@start_kind - 1) == event.kind
+      } else {
+        starts_on == model.triggers_of(rule) and @start_kind == 0
+      }
     :permanent(name) => own is some(rule) and rule.name == name
     :no_rule | :past_calendar => true
     :held(_) | :contradictory(_, _, _) => false

@@ -236,21 +236,31 @@ pub inline fn Schedule.verdict(self, file: Size) -> Verdict {
     on,
     rule: rule.name,
     keep: rule.keep,
-    start: Event {
-      on: calendar.date_of_stamp(grounds.start),
-      kind: @archive.known.kinds[grounds.start_kind - 1],
-    },
+    start: @event_in(grounds),
     suspended_days: grounds.suspended_days,
     hold_released: if grounds.is_outlasted { on.plus_days(-1) } else { none },
   })
 }
 
+inline fn Schedule.event_in(self, grounds: Grounds) -> Event {
+  Event {
+    on: calendar.date_of_stamp(grounds.start),
+    kind: @archive.known.kinds[grounds.start_kind - 1],
+  }
+}
+
 inline fn Schedule.verdict_without_date(self, number: Size, found: Found) -> Verdict {
   due = found.outcome.due()
   if due == outcome.waiting or due == outcome.permanent {
-    rule = found.policy[found.outcome.grounds(found.grounds).rule]
+    grounds = found.outcome.grounds(found.grounds)
+    rule = found.policy[grounds.rule]
     if due == outcome.permanent { return :permanent(rule.name) }
-    return :waiting(Wait { rule: rule.name, starts_on: rule.triggers() })
+    if grounds.start_kind == 0 {
+      return :waiting(Wait { rule: rule.name, starts_on: rule.triggers() })
+    }
+
+    stopped_by = @event_in(grounds)
+    return :waiting(Wait { rule: rule.name, starts_on: rule.starts_on, stopped_by })
   }
 
   if due == outcome.no_rule { return :review(:no_rule) }

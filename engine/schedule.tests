@@ -157,6 +157,8 @@ test "rules and kinds whose numbers don't fit in an outcome still have their rea
   }
 
   _ = expect_plain(Schedule.new(many, [sold]), [sold], files)
+  stopped = Rule { ..sold, starts_on: [:closed], stops_on: [:other("sold")] }
+  _ = expect_plain(Schedule.new(many, [stopped]), [stopped], files)
 
   unused = List.filled(1023, Rule { name: "Spare", classes: ["spare"], keep: :forever })
   policy = unused + [Rule { ..sold, only_if: [:other("sold")] }] + awkward.policy(edit rng)

@@ -22,9 +22,13 @@ pub data Disposal {
   hold_released: Date?,  // The last hold's release, if that came after the period ended.
 }
 
-// A rule whose period isn't running, because it hasn't started or has been canceled. If the rule
-// starts on closure, `starts_on` has closure alone.
-pub data Wait { rule: Text, starts_on: List<Kind> }
+// A rule whose period isn't running. If it starts on closure and the file is open, then the file is
+// waiting for closure alone, whatever has started or stopped the period.
+pub data Wait {
+  rule: Text,
+  starts_on: List<Kind>,      // The events that would start it.
+  stopped_by: Event? = none,  // The latest stopping event, if the period had started.
+}
 
 pub type Problem = contradiction(Contradiction) | no_rule | past_calendar
 
@@ -93,6 +97,13 @@ inline fn add_permanent(edit out: Text, rule: Str) {
 inline fn add_wait(edit out: Text, wait: Wait) {
   out.add("Keep: rule ")
   add_quoted(edit out, wait.rule)
+  if wait.stopped_by is some(event) {
+    out.add(" was stopped by ")
+    add_event(edit out, event)
+    out.add(", and nothing has started it again")
+    return
+  }
+
   out.add(" is waiting for ")
   for at, kind in wait.starts_on {
     if at > 0 { out.add(" or ") }

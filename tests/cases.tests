@@ -1,6 +1,6 @@
 // Worked examples, with dates that were counted by hand.
 
-import retention { Archive, BadRule, Event, Hold, Move, Period, Rule, Schedule, Verdict }
+import retention { Archive, BadRule, Event, Hold, Move, Period, Rule, Schedule, Verdict, Wait }
 import ./dates { date, event }
 import ./plain
 
@@ -199,6 +199,8 @@ test "a closed file's reason names the latest event that stopped its period, unt
     == `Keep: rule "Accounts" was stopped by a complaint on 2016-02-01, and nothing has started it `
       + "again."
 
+  expect judge([accounts], events) is :waiting(wait) and wait.stopped_by == events[2]
+
   events.push(event("2017-01-01", :reopened))
   expect reason(accounts, events)
     == `Keep: rule "Accounts" is waiting for closure to start its period.`
@@ -211,6 +213,14 @@ test "only a period that had started is said to have been stopped" {
   expect reason(deeds, [complaint, event("2013-06-01", :other("repaid"))])
     == `Keep: rule "Deeds" was stopped by a complaint on 2014-01-01, and nothing has started it `
       + "again."
+}
+
+test "the first rule that's waiting is named, whether or not it was stopped" {
+  events = [event("2015-03-01", :closed), event("2016-01-01", :complaint)]
+  expect judge([loans, deeds, cards], events)
+    == :waiting(Wait { rule: "Deeds", starts_on: deeds.starts_on })
+  expect judge([loans, cards, deeds], events)
+    == :waiting(Wait { rule: "Cards", starts_on: cards.starts_on, stopped_by: events[1] })
 }
 
 test "a file that no rule applies to goes to review" {

@@ -57,14 +57,14 @@ test "the generated files reach every kind of verdict" {
           "suspended {it.suspended_days > 0}, outlasted {it.hold_released is not none}"
         :held(_) => "held"
         :permanent(_) => "permanent"
-        :waiting(_) => "waiting"
+        :waiting(wait) => "waiting, stopped {wait.stopped_by is not none}"
         :review(:contradiction(found)) => "{found.conflict}"
         :review(problem) => "{problem}"
       })
     })
   }
 
-  expect seen.size == 4 + 3 + 5 + 2
+  expect seen.size == 4 + 4 + 5 + 2
 }
 
 test "the eligible files are those whose date has come" (seed: u64) {

@@ -28,12 +28,11 @@ pub fn verdict(policy: [Rule], class: Str, history: [Event]) -> Verdict {
 
   var disposals = List<Disposal?>()
   for rule in rules {
-    if rule.starts_on.has(:closed) and (not is_closed(events) or start_of(rule, events) is none) {
+    if rule.starts_on.has(:closed) and not is_closed(events) {
       return :waiting(Wait { rule: rule.name, starts_on: [:closed] })
     }
 
-    start = start_of(rule, events)
-      else return :waiting(Wait { rule: rule.name, starts_on: rule.starts_on })
+    start = start_of(rule, events) else return :waiting(wait_under(rule, events))
     disposals.push(disposal_under(rule, start, holds))
   }
 
@@ -119,6 +118,12 @@ fn start_of(rule: Rule, events: [Event]) -> Event? {
   }
 
   start
+}
+
+fn wait_under(rule: Rule, events: [Event]) -> Wait {
+  wait = Wait { rule: rule.name, starts_on: rule.starts_on }
+  if not events.any(event => rule.starts_on.has(event.kind)) { return wait }
+  Wait { ..wait, stopped_by: events.last_where(event => rule.stops_on.has(event.kind)) }
 }
 
 // Returns none if the date is past the end of the calendar.

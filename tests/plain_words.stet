@@ -7,6 +7,10 @@ pub fn reason(verdict: Verdict) -> Text {
     :dispose(disposal) => "May be destroyed from {disposal.on}: {grounds(disposal)}."
     :held(holds) => "On hold: {holds.map(hold_words).join(", ")}."
     :permanent(rule) => "Keep: rule {quoted(rule)} keeps it forever."
+    :waiting(wait) if wait.stopped_by is some(stop) => {
+      stopped = "rule {quoted(wait.rule)} was stopped by {event_words(stop)}"
+      "Keep: {stopped}, and nothing has started it again."
+    }
     :waiting(wait) => {
       events = wait.starts_on.map(kind_words).join(" or ")
       "Keep: rule {quoted(wait.rule)} is waiting for {events} to start its period."

@@ -22,6 +22,7 @@ fn sentences_with(name: Str) -> List<Text> {
     [],
     [own],
     [own, :complaint],
+    [:closed, own],
     [:hold_placed(name)],
     [:hold_placed(name), :hold_placed(name)],
     [:hold_released(name)],
@@ -33,7 +34,12 @@ fn sentences_with(name: Str) -> List<Text> {
   }
 
   rule = Rule { name, classes: [name], keep: :years(1), starts_on: [own] }
-  schedule = Schedule.new(archive, [rule, Rule { ..rule, keep: :forever, only_if: [:complaint] }])
+  schedule = Schedule.new(archive, [
+    rule,
+    Rule { ..rule, keep: :forever, only_if: [:complaint] },
+    Rule { ..rule, starts_on: [:closed], stops_on: [own], only_if: [:closed] },
+  ])
+
   refusals = [UnknownName.class(name), UnknownName.event(name)].map(unknown => {
     "{BadRule { rule: name, flaw: :unknown(unknown) }}"
   })

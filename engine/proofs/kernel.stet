@@ -15,7 +15,7 @@ spec fn clock_after(machine: Machine, events: [EventRow], k: Lane) -> Clock {
   (clock, effect) =
     (clock_after(machine, events[..events.size - 1], k), machine.effects.of(row.kinds[k]))
   state = step(clock.state, effect)
-  if begins(clock.state, effect) {
+  if sets_clock(clock.state, effect) {
     return Clock { state, kind: row.kinds[k], stamp: row.stamps[k] }
   }
 
@@ -50,7 +50,7 @@ spec fn say_of(machine: Machine, events: [EventRow], spans: [SpanRow], k: Lane) 
   Say {
     due: due_under(machine, clock, spans, k),
     rule: machine.rule,
-    start_kind: clock.kind,
+    start_kind: if clock.state & triggered != 0 { clock.kind } else { 0 },
     start: clock.stamp,
     suspended_days: suspension_under(machine, clock.stamp, spans, k),
   }

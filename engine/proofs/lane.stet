@@ -93,7 +93,14 @@ spec fn Say.is_ruling(self, ruling: model.Ruling, policy: [Rule], known: Vocabul
       and @start == calendar.stamp_of(term.start.on)
       and known.is_kind(@start_kind - 1, term.start.kind)
       and @suspended_days == term.suspended_days
-    :waiting(name, starts_on) => rule.name == name and rule.starts_on == starts_on
+    :waiting(name, starts_on, stop) => rule.name == name
+      and if stop is some(event) {
+        starts_on == rule.starts_on
+          and @start == calendar.stamp_of(event.on)
+          and known.is_kind(@start_kind - 1, event.kind)
+      } else {
+        starts_on == model.triggers_of(rule) and @start_kind == 0
+      }
     :permanent(name) => rule.name == name
     :no_rule => true
   }

@@ -101,7 +101,7 @@ proof fn one_more_rule(
   }
 }
 
-// What `step` and `begins` do with an event's effect, in the rule's own terms.
+// What `step` and `sets_clock` do with an event's effect, in the rule's own terms.
 internal proof fn steps_by_the_rule(
   effects: Effects,
   rule: Rule,
@@ -112,7 +112,7 @@ internal proof fn steps_by_the_rule(
   require are_effects_of(effects, rule, known), 0 < code <= known.kinds.size
 
   spec (kind, effect, was_running) = (known.kinds[code - 1], effects.of(code), state & running != 0)
-  claim begins(state, effect)
+  claim sets_clock(state, effect)
     == (rule.starts_on.has(kind) or (was_running and rule.restarts_on.has(kind)))
   claim (step(state, effect) & applies != 0) == (state & applies != 0 or rule.only_if.has(kind))
   claim (step(state, effect) & running != 0)
