@@ -24,8 +24,9 @@ const resets: u32 = 32
 internal const running: u32 = restarts
 internal const applies: u32 = qualifies
 
-// A period counts only once the file has had one of the rule's triggers. If that's closure, then
-// reopening resets this.
+// Under a rule that starts on closure, this is set while the file is closed. Under any other, it's
+// set once the file has had a starting event. Without it, a period gives no date and has no stop to
+// name.
 internal const triggered: u32 = triggers
 
 // A table of this size fits in a vector, and is read many times faster than one in memory.
@@ -212,8 +213,13 @@ fn effects_for(rule: Rule, known: Vocabulary) -> Effects {
   mark(edit effects, rule.restarts_on, restarts, known)
   mark(edit effects, rule.stops_on, stops, known)
   mark(edit effects, rule.only_if, qualifies, known)
-  mark(edit effects, rule.triggers(), triggers, known)
-  if rule.starts_on.has(:closed) { mark(edit effects, [:reopened], stops | resets, known) }
+  if rule.starts_on.has(:closed) {
+    mark(edit effects, [:closed], triggers, known)
+    mark(edit effects, [:reopened], stops | resets, known)
+  } else {
+    mark(edit effects, rule.starts_on, triggers, known)
+  }
+
   prove every code, kind in known.kinds { effects[code + 1] == effect_of(rule, kind) }
   if effects.size > small_table { return :large(Frozen.of(effects)) }
   var bytes = [u8(0); small_table]

@@ -23,15 +23,6 @@ pub data Rule {
   is_suspended_by_holds: Bool = true,
 }
 
-// The events that a file waits for at first. If closure is a starting event, no other will do.
-internal inline fn Rule.triggers(self) -> [Kind] {
-  from self
-
-  if @starts_on.has(:closed) { closure[..] } else { @starts_on[..] }
-}
-
-const closure: List<Kind> = [:closed]
-
 // Whether two rules give the same dates and reasons for a class that both cover. Every field is
 // named, so that a new one can't be forgotten.
 internal fn Rule.has_same_terms(self, other: Rule) -> Bool {

@@ -8,7 +8,7 @@ import time { Date, epoch_day }
 import ./archive { Archive, share }
 import ./bitmap { is_set }
 import ./calendar
-import ./history { Event }
+import ./history { Event, Kind }
 import ./machine { Machine, is_refusal_of }
 import ./model { Answer }
 import ./outcome { Grounds, Outcome, Page, Patch }
@@ -255,12 +255,7 @@ inline fn Schedule.verdict_without_date(self, number: Size, found: Found) -> Ver
     grounds = found.outcome.grounds(found.grounds)
     rule = found.policy[grounds.rule]
     if due == outcome.permanent { return :permanent(rule.name) }
-    if grounds.start_kind == 0 {
-      return :waiting(Wait { rule: rule.name, starts_on: rule.triggers() })
-    }
-
-    stopped_by = @event_in(grounds)
-    return :waiting(Wait { rule: rule.name, starts_on: rule.starts_on, stopped_by })
+    return :waiting(@wait_under(rule, grounds))
   }
 
   if due == outcome.no_rule { return :review(:no_rule) }
@@ -273,6 +268,19 @@ inline fn Schedule.verdict_without_date(self, number: Size, found: Found) -> Ver
 
   :review(:contradiction(files.contradictory[at].found))
 }
+
+// Each branch names a whole stored list. One that was chosen or built first would have to be
+// copied.
+inline fn Schedule.wait_under(self, rule: Rule, grounds: Grounds) -> Wait {
+  if grounds.start_kind != 0 {
+    return Wait { rule: rule.name, starts_on: rule.starts_on, stopped_by: @event_in(grounds) }
+  }
+
+  if rule.starts_on.has(:closed) { return Wait { rule: rule.name, starts_on: closure_alone } }
+  Wait { rule: rule.name, starts_on: rule.starts_on }
+}
+
+const closure_alone: List<Kind> = [:closed]
 
 // A file whose date a proposed policy would change. It has no date on a side that's none.
 pub data Move { file: Size, current: Date?, proposed: Date? }
