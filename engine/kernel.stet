@@ -29,8 +29,8 @@ const counting: u32 = running | triggered
 internal data Findings {
   due: [Stamp; lanes],
   rule: Row,
-  start_kind: Row,
-  start: [Stamp; lanes],
+  event_kind: Row,
+  event_stamp: [Stamp; lanes],
   suspended_days: Row,
   is_outlasted: Row,
 }
@@ -41,15 +41,15 @@ data Clocks { state: Row, kind: Row, stamp: [Stamp; lanes] }
 internal inline fn replay(events: [EventRow], spans: [SpanRow], machines: [Machine]) -> Findings {
   claim every k in 0..lanes { result.are_for(k, events, spans, machines) }
 
-  var latest: [Day; lanes] = [no_rule; lanes], rule: Row = [0; lanes], start_kind: Row = [0; lanes]
-  var start: [Stamp; lanes] = [0; lanes], suspended_days: Row = [0; lanes]
+  var latest: [Day; lanes] = [no_rule; lanes], rule: Row = [0; lanes], event_kind: Row = [0; lanes]
+  var event_stamp: [Stamp; lanes] = [0; lanes], suspended_days: Row = [0; lanes]
   for at, machine in machines {
     invariant every k in 0..lanes {
       longest_say(machines[..at], events, spans, k) == Say {
         due: latest[k],
         rule: rule[k],
-        start_kind: start_kind[k],
-        start: start[k],
+        event_kind: event_kind[k],
+        event_stamp: event_stamp[k],
         suspended_days: suspended_days[k],
       }
     }
@@ -60,8 +60,8 @@ internal inline fn replay(events: [EventRow], spans: [SpanRow], machines: [Machi
       wins = due[k] > latest[k]
       rule[k] = if wins { machine.rule } else { rule[k] }
       kind = if clocks.state[k] & triggered != 0 { clocks.kind[k] } else { 0 }
-      start_kind[k] = if wins { kind } else { start_kind[k] }
-      start[k] = if wins { clocks.stamp[k] } else { start[k] }
+      event_kind[k] = if wins { kind } else { event_kind[k] }
+      event_stamp[k] = if wins { clocks.stamp[k] } else { event_stamp[k] }
       suspended_days[k] = if wins { suspended[k] } else { suspended_days[k] }
       latest[k] = max(latest[k], due[k])
     }
@@ -82,7 +82,7 @@ internal inline fn replay(events: [EventRow], spans: [SpanRow], machines: [Machi
     is_outlasted[k] = if latest[k] != no_rule and released[k] >= latest[k] { 1 } else { 0 }
   }
 
-  Findings { due, rule, start_kind, start, suspended_days, is_outlasted }
+  Findings { due, rule, event_kind, event_stamp, suspended_days, is_outlasted }
 }
 
 // What one machine says of each file, and how many days on hold it added.

@@ -20,8 +20,8 @@ internal const contradictory: Stamp = past_calendar + 5
 // name.
 internal data Grounds {
   rule: u32,
-  start_kind: u32,  // Its lane code.
-  start: Stamp,
+  event_kind: u32,  // Its lane code.
+  event_stamp: Stamp,
   suspended_days: u32 = 0,
   place: u16 = 0,              // Its outcome's position on the page, if it's listed there.
   is_outlasted: Bool = false,  // Whether a hold was released after the period had ended.
@@ -47,8 +47,8 @@ internal spec fn Grounds.explain(self, answer: Answer, policy: [Rule], kinds: [K
     :dispose(day, term, released) => own is some(rule)
       and rule.name == term.rule
       and rule.keep == term.keep
-      and @start == calendar.stamp_of(term.start.on)
-      and kinds.get(@start_kind - 1) == term.start.kind
+      and @event_stamp == calendar.stamp_of(term.start.on)
+      and kinds.get(@event_kind - 1) == term.start.kind
       and @suspended_days == term.suspended_days
       and if released is some(last) {
         @is_outlasted and last == day - 1 > model.before_calendar
@@ -59,10 +59,10 @@ internal spec fn Grounds.explain(self, answer: Answer, policy: [Rule], kinds: [K
       and rule.name == name
       and if stop is some(event) {
         starts_on == rule.starts_on
-          and @start == calendar.stamp_of(event.on)
-          and kinds.get(@start_kind - 1) == event.kind
+          and @event_stamp == calendar.stamp_of(event.on)
+          and kinds.get(@event_kind - 1) == event.kind
       } else {
-        starts_on == model.triggers_of(rule) and @start_kind == 0
+        starts_on == model.triggers_of(rule) and @event_kind == 0
       }
     :permanent(name) => own is some(rule) and rule.name == name
     :no_rule | :past_calendar => true
@@ -70,7 +70,7 @@ internal spec fn Grounds.explain(self, answer: Answer, policy: [Rule], kinds: [K
   }
 }
 
-// `head` has the date's stamp and then ten bits for the rule. `tail` has the start's stamp, nine
+// `head` has the date's stamp and then ten bits for the rule. `tail` has the event's stamp, nine
 // bits for its kind and a 0. Or else it has a position in some list, and a 1.
 internal data Outcome { head: u32, tail: u32 }
 
@@ -79,15 +79,20 @@ internal const brief_kinds: u32 = 512
 
 // Holds all the grounds, for a file whose date no hold has moved. It's made for a whole block at
 // once, and then replaced by a listed one if the rule or the kind didn't fit.
-internal inline fn Outcome.brief(due: Stamp, rule: u32, start_kind: u32, start: Stamp) -> Outcome {
+internal inline fn Outcome.brief(
+  due: Stamp,
+  rule: u32,
+  event_kind: u32,
+  event_stamp: Stamp,
+) -> Outcome {
   claim result.due() == due and not result.is_listed()
-  claim if rule < brief_rules and start_kind < brief_kinds {
-    result.grounds([]) == Grounds { rule, start_kind, start }
+  claim if rule < brief_rules and event_kind < brief_kinds {
+    result.grounds([]) == Grounds { rule, event_kind, event_stamp }
   }
 
   Outcome {
     head: (due << 10) | (rule % brief_rules),
-    tail: (start << 10) | ((start_kind % brief_kinds) << 1),
+    tail: (event_stamp << 10) | ((event_kind % brief_kinds) << 1),
   }
 }
 
@@ -109,7 +114,11 @@ internal inline fn Outcome.is_listed(self) -> Bool { @tail & 1 != 0 }
 
 internal inline fn Outcome.grounds(self, listed: [Grounds]) -> Grounds {
   if @is_listed() { return listed[@position()] }
-  Grounds { rule: @head % brief_rules, start_kind: (@tail >> 1) % brief_kinds, start: @tail >> 10 }
+  Grounds {
+    rule: @head % brief_rules,
+    event_kind: (@tail >> 1) % brief_kinds,
+    event_stamp: @tail >> 10,
+  }
 }
 
 internal proof fn dates_come_in_order(today: Date) {

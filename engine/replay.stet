@@ -236,7 +236,7 @@ inline fn record(found: Findings, places: [u16], edit page: Page) {
       Outcome { head: heads[done], tail: tails[done] } == brief_in(found, done)
     }
 
-    brief = Outcome.brief(found.due[k], found.rule[k], found.start_kind[k], found.start[k])
+    brief = Outcome.brief(found.due[k], found.rule[k], found.event_kind[k], found.event_stamp[k])
     (heads[k], tails[k]) = (brief.head, brief.tail)
   }
 
@@ -254,7 +254,7 @@ inline fn record(found: Findings, places: [u16], edit page: Page) {
 
   too_long = masks.bitmask_x16(k => {
     (found.rule[k] >= brief_rules)
-      | (found.start_kind[k] >= brief_kinds)
+      | (found.event_kind[k] >= brief_kinds)
       | ((found.suspended_days[k] | found.is_outlasted[k]) != 0)
   })
 
@@ -280,8 +280,8 @@ inline fn record(found: Findings, places: [u16], edit page: Page) {
     page.grounds.push(Grounds {
       place: places[k],
       rule: found.rule[k],
-      start_kind: found.start_kind[k],
-      start: found.start[k],
+      event_kind: found.event_kind[k],
+      event_stamp: found.event_stamp[k],
       suspended_days: found.suspended_days[k],
       is_outlasted: found.is_outlasted[k] != 0,
     })

@@ -244,8 +244,8 @@ pub inline fn Schedule.verdict(self, file: Size) -> Verdict {
 
 inline fn Schedule.event_in(self, grounds: Grounds) -> Event {
   Event {
-    on: calendar.date_of_stamp(grounds.start),
-    kind: @archive.known.kinds[grounds.start_kind - 1],
+    on: calendar.date_of_stamp(grounds.event_stamp),
+    kind: @archive.known.kinds[grounds.event_kind - 1],
   }
 }
 
@@ -272,7 +272,7 @@ inline fn Schedule.verdict_without_date(self, number: Size, found: Found) -> Ver
 // Each branch names a whole stored list. One that was chosen or built first would have to be
 // copied.
 inline fn Schedule.wait_under(self, rule: Rule, grounds: Grounds) -> Wait {
-  if grounds.start_kind != 0 {
+  if grounds.event_kind != 0 {
     return Wait { rule: rule.name, starts_on: rule.starts_on, stopped_by: @event_in(grounds) }
   }
 

@@ -43,22 +43,22 @@ spec fn due_under(machine: Machine, clock: Clock, spans: [SpanRow], k: Lane) -> 
   min(end + 1, past_calendar)
 }
 
-spec data Say { due: Int, rule: u32, start_kind: u32, start: Stamp, suspended_days: Int }
+spec data Say { due: Int, rule: u32, event_kind: u32, event_stamp: Stamp, suspended_days: Int }
 
 spec fn say_of(machine: Machine, events: [EventRow], spans: [SpanRow], k: Lane) -> Say {
   clock = clock_after(machine, events, k)
   Say {
     due: due_under(machine, clock, spans, k),
     rule: machine.rule,
-    start_kind: if clock.state & triggered != 0 { clock.kind } else { 0 },
-    start: clock.stamp,
+    event_kind: if clock.state & triggered != 0 { clock.kind } else { 0 },
+    event_stamp: clock.stamp,
     suspended_days: suspension_under(machine, clock.stamp, spans, k),
   }
 }
 
 spec fn longest_say(machines: [Machine], events: [EventRow], spans: [SpanRow], k: Lane) -> Say {
   machine = machines.last()
-    else return Say { due: no_rule, rule: 0, start_kind: 0, start: 0, suspended_days: 0 }
+    else return Say { due: no_rule, rule: 0, event_kind: 0, event_stamp: 0, suspended_days: 0 }
   (earlier, own) = (
     longest_say(machines[..machines.size - 1], events, spans, k),
     say_of(machine, events, spans, k),
@@ -85,8 +85,8 @@ internal spec fn Findings.are_for(
     and say == Say {
       due: say.due,
       rule: @rule[k],
-      start_kind: @start_kind[k],
-      start: @start[k],
+      event_kind: @event_kind[k],
+      event_stamp: @event_stamp[k],
       suspended_days: @suspended_days[k],
     }
     and @due[k]

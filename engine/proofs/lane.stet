@@ -90,16 +90,16 @@ spec fn Say.is_ruling(self, ruling: model.Ruling, policy: [Rule], known: Vocabul
   @due == day_from_1970(ruling.reach()) and match ruling {
     :runs(term) => rule.name == term.rule
       and rule.keep == term.keep
-      and @start == calendar.stamp_of(term.start.on)
-      and known.is_kind(@start_kind - 1, term.start.kind)
+      and @event_stamp == calendar.stamp_of(term.start.on)
+      and known.is_kind(@event_kind - 1, term.start.kind)
       and @suspended_days == term.suspended_days
     :waiting(name, starts_on, stop) => rule.name == name
       and if stop is some(event) {
         starts_on == rule.starts_on
-          and @start == calendar.stamp_of(event.on)
-          and known.is_kind(@start_kind - 1, event.kind)
+          and @event_stamp == calendar.stamp_of(event.on)
+          and known.is_kind(@event_kind - 1, event.kind)
       } else {
-        starts_on == model.triggers_of(rule) and @start_kind == 0
+        starts_on == model.triggers_of(rule) and @event_kind == 0
       }
     :permanent(name) => rule.name == name
     :no_rule => true
@@ -179,8 +179,8 @@ internal spec fn Findings.give(
 spec fn Findings.grounds(self, k: Lane) -> Grounds {
   Grounds {
     rule: @rule[k],
-    start_kind: @start_kind[k],
-    start: @start[k],
+    event_kind: @event_kind[k],
+    event_stamp: @event_stamp[k],
     suspended_days: @suspended_days[k],
     is_outlasted: @is_outlasted[k] != 0,
   }

@@ -91,12 +91,12 @@ proof fn block_is_answered(
 }
 
 spec fn brief_in(found: Findings, k: kernel.Lane) -> Outcome {
-  Outcome.brief(found.due[k], found.rule[k], found.start_kind[k], found.start[k])
+  Outcome.brief(found.due[k], found.rule[k], found.event_kind[k], found.event_stamp[k])
 }
 
 spec fn fits_briefly(found: Findings, k: kernel.Lane) -> Bool {
   found.rule[k] < brief_rules
-    and found.start_kind[k] < brief_kinds
+    and found.event_kind[k] < brief_kinds
     and found.suspended_days[k] == 0
     and found.is_outlasted[k] == 0
 }
