@@ -5,7 +5,7 @@ import retention { Disposal, Event, Hold, Kind, Period, Problem, Verdict }
 pub fn reason(verdict: Verdict) -> Text {
   match verdict {
     :dispose(disposal) => "May be destroyed from {disposal.on}: {grounds(disposal)}."
-    :held(holds) => "On hold: {holds.map(hold_words).join(", ")}."
+    :held(holds) => "{holds_words(holds)}."
     :permanent(rule) => "Keep: rule {quoted(rule)} keeps it forever."
     :waiting(wait) if wait.stopped_by is some(stop) => {
       stopped = "rule {quoted(wait.rule)} was stopped by {event_words(stop)}"
@@ -16,7 +16,7 @@ pub fn reason(verdict: Verdict) -> Text {
       "Keep: rule {quoted(wait.rule)} is waiting for {events} to start its period."
     }
     :review(:contradiction(found)) if not found.holds.is_empty() =>
-      "Review: {problem_words(:contradiction(found))}. {reason(:held(found.holds))}"
+      "Review: {problem_words(:contradiction(found))}. {holds_words(found.holds)}."
     :review(problem) => "Review: {problem_words(problem)}."
   }
 }
@@ -58,6 +58,8 @@ fn period_words(period: Period) -> Text {
     :forever => "forever"
   }
 }
+
+fn holds_words(holds: [Hold]) -> Text { "On hold: {holds.map(hold_words).join(", ")}" }
 
 fn hold_words(hold: Hold) -> Text { "{quoted(hold.name)} since {hold.since}" }
 
