@@ -21,9 +21,6 @@ const past_calendar: Day = calendar.last_day + 1
 const waiting: Day = past_calendar + 1
 const permanent: Day = waiting + 1
 
-// A machine gives a date only if its state has both of these bits.
-const counting: u32 = running | triggered
-
 // The answer for each of a block's files, with the grounds of the first machine that keeps it
 // longest.
 internal data Findings {
@@ -102,7 +99,8 @@ inline fn deadlines(machine: Machine, clocks: Clocks, spans: [SpanRow]) -> ([Day
 
     for k in 0..lanes {
       day = min(end[k] + suspended_days[k] + 1, past_calendar)
-      due[k] = if clocks.state[k] & counting == counting { day } else { waiting }
+      is_counting = clocks.state[k] & running != 0 and clocks.state[k] & triggered != 0
+      due[k] = if is_counting { day } else { waiting }
     }
   }
 

@@ -75,6 +75,7 @@ pub proof fn a_held_verdict_lists_just_the_open_holds(schedule: Schedule, file: 
   unfold model.answer(schedule.policy, given)
   if model.first_contradiction(history) is none {
     model.open_holds_are_the_open_ones(history)
+    model.placings_and_releases_alternate(history)
     prove every name: Text {
       model.unreleased(history, name) == model.unreleased(given.events, name)
     }
@@ -226,9 +227,7 @@ pub proof fn a_rule_on_closure_keeps_an_open_file(schedule: Schedule, file: Size
 
   the_latest_date_wins(schedule, file, at)
   model.history_has_the_events(given)
-  if model.first_contradiction(given.history()) is none {
-    model.runs_only_while_closed(rule, given.history())
-  }
+  unfold model.ruling(rule, given)
 }
 
 // A period that holds suspend has had just as many days with no hold as it would have had days.

@@ -205,8 +205,11 @@ fn Reader.read_closely(
     prove conflict == model.conflict_with(earlier, event.kind)
     if conflict is some(found) {
       proof model.first_contradiction_stays(history, at + 1)
-      @read_past_contradiction(entries[at..])
+      proof follows_the_holds(self, earlier, holds)
+      @read_past_contradiction(entries[at..], proof_only(history))
+      proof leaves_the_open_holds(self, old entries, history)
       open = @set_aside(holds)
+      proof model.open_holds_have_one_order(open, history)
       return :contradictory(Contradiction { event: @event_of(entry), conflict: found, holds: open })
     }
   }
@@ -214,7 +217,8 @@ fn Reader.read_closely(
   prove history[..entries.size] == history
   proof count_shows_open_hold(self, old entries, history, holds)
   if holds.open > 0 {
-    proof leaves_the_open_holds(self, old entries, history, holds)
+    proof follows_the_holds(self, history, holds)
+    proof leaves_the_open_holds(self, old entries, history)
     open = @set_aside(holds)
     proof model.open_holds_have_one_order(open, history)
     return :held(open)
@@ -235,9 +239,10 @@ inline fn Reader.place(edit self, entry: Entry, edit holds: Holds, next: Next) -
   proved require entry.stands_for(next.1, @known, @hold_names.items)
     and next.1.kind is :hold_placed(_)
   proved require @has_placings_of(next.0)
-  claim if result is none { @has_placings_of(next.0 + [next.1]) }
+  claim @has_placings_of(if result is none { next.0 + [next.1] } else { next.0 })
   claim result == model.conflict_with(next.0, next.1.kind)
-  claim @can_set_aside() and if result is none { @follows(next.0 + [next.1], holds) }
+  claim @can_set_aside()
+    and @follows(if result is none { next.0 + [next.1] } else { next.0 }, holds)
   claim holds.first_span == old holds.first_span
     and @spans[..holds.first_span] == (old @spans)[..holds.first_span]
 
@@ -256,7 +261,8 @@ inline fn Reader.release(edit self, entry: Entry, edit holds: Holds, next: Next)
   proved require entry.stands_for(next.1, @known, @hold_names.items)
     and next.1.kind is :hold_released(_)
   claim result == model.conflict_with(next.0, next.1.kind)
-  claim @can_set_aside() and if result is none { @follows(next.0 + [next.1], holds) }
+  claim @can_set_aside()
+    and @follows(if result is none { next.0 + [next.1] } else { next.0 }, holds)
   claim holds.first_span == old holds.first_span
     and @spans[..holds.first_span] == (old @spans)[..holds.first_span]
 
@@ -268,9 +274,22 @@ inline fn Reader.release(edit self, entry: Entry, edit holds: Holds, next: Next)
 
 // Follows the holds from a file's first contradiction to the end of its history. A hold may now
 // have been placed any number of times more than it was released, or fewer.
-fn Reader.read_past_contradiction(edit self, rest: [Entry]) {
+fn Reader.read_past_contradiction(edit self, rest: [Entry], history: ProofOnly<List<Event>>) {
+  spec first = history.size - rest.size
+
+  proved require first >= 0 and stand_for(rest, history[first..], @known, @hold_names.items)
+  proved require @has_holds_of(history[..first]) and @has_counts_of(history[..first], Map())
+  proved require @can_set_aside()
+  claim @has_holds_of(history) and @can_set_aside()
+
   var unreleased = Map<Size, Int>()  // For each matter that `rest` has had.
-  for entry in rest {
+  for at, entry in rest {
+    invariant @has_holds_of(history[..first + at]) and @can_set_aside()
+    invariant @has_counts_of(history[..first + at], unreleased)
+
+    spec event = history[first + at]
+    prove history[..first + at + 1] == history[..first + at] + [event]
+    prove entry.stands_for(event, @known, @hold_names.items)
     if not entry.is_hold() { continue }
     matter = @matters[entry.code()]
     before = unreleased.get(matter) else Int(@is_open[matter])

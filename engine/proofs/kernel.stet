@@ -38,7 +38,7 @@ spec fn suspension_under(machine: Machine, start: Stamp, spans: [SpanRow], k: La
 spec fn due_under(machine: Machine, clock: Clock, spans: [SpanRow], k: Lane) -> Int {
   if clock.state & applies == 0 { return no_rule }
   length = machine.length else return permanent
-  if clock.state & running == 0 { return waiting }
+  if clock.state & running == 0 or clock.state & triggered == 0 { return waiting }
   end = calendar.period_end(clock.stamp, length) + suspension_under(machine, clock.stamp, spans, k)
   min(end + 1, past_calendar)
 }

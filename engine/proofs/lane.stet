@@ -4,12 +4,12 @@ part of kernel
 
 spec fn is_clock_of(clock: Clock, rule: Rule, events: [Event], known: Vocabulary) -> Bool {
   (clock.state & applies != 0) == model.qualifies(rule, events)
-    and match model.start_of(rule, events) {
-      some(start) => clock.state & running != 0
-        and clock.stamp == calendar.stamp_of(start.on)
-        and known.is_kind(clock.kind - 1, start.kind)
-      none => clock.state & running == 0
-    }
+    and (clock.state & triggered != 0) == model.is_triggered(rule, events)
+    and (clock.state & running != 0) == (model.start_of(rule, events) is not none)
+    and if (model.start_of(rule, events) else model.last_of(events, model.stops_of(rule)))
+        is some(event) {
+          clock.stamp == calendar.stamp_of(event.on) and known.is_kind(clock.kind - 1, event.kind)
+        }
 }
 
 proof fn clock_follows_the_rule(
@@ -110,7 +110,13 @@ proof fn digest_has_the_same_clock(rule: Rule, history: [Event]) {
   require machine.names_no_hold(rule)
   claim model.start_of(rule, digest.of(history)) == model.start_of(rule, history)
   claim model.qualifies(rule, digest.of(history)) == model.qualifies(rule, history)
+  claim model.is_triggered(rule, digest.of(history)) == model.is_triggered(rule, history)
+  claim model.last_of(digest.of(history), model.stops_of(rule))
+    == model.last_of(history, model.stops_of(rule))
 
+  digest.has_the_same_lasts(history, [:closed, :reopened])
+  digest.has_the_same_lasts(history, rule.starts_on)
+  digest.has_the_same_lasts(history, model.stops_of(rule))
   digest.has_the_same_lasts(history, rule.starts_on + model.stops_of(rule))
 }
 
@@ -134,6 +140,8 @@ proof fn say_is_the_ruling(own: Machine, policy: [Rule], source: Source, known: 
   (rule, history) = (policy[own.rule], file.history())
   clock_follows_the_rule(own, rule, events, k, source.entries, digest.of(history), known)
   digest_has_the_same_clock(rule, history)
+  unfold file.is_clear()
+  model.trigger_tells_waits_apart(rule, history)
   if model.start_of(rule, history) is some(start) and own.length is some(length) {
     period_ends_alike(length, rule.keep, start.on)
     spans_suspend(

@@ -5,6 +5,8 @@ spec fn effect_of(rule: Rule, kind: Kind) -> u32 {
     | (if rule.restarts_on.has(kind) { restarts } else { 0 })
     | (if stops_of(rule).has(kind) { stops } else { 0 })
     | (if rule.only_if.has(kind) { qualifies } else { 0 })
+    | (if model.triggers_of(rule).has(kind) { triggers } else { 0 })
+    | (if model.is_reset_by(rule, kind) { resets } else { 0 })
 }
 
 internal spec fn names_no_hold(rule: Rule) -> Bool {
@@ -113,10 +115,15 @@ internal proof fn steps_by_the_rule(
 
   spec (kind, effect, was_running) = (known.kinds[code - 1], effects.of(code), state & running != 0)
   claim sets_clock(state, effect)
-    == (rule.starts_on.has(kind) or (was_running and rule.restarts_on.has(kind)))
+    == (rule.starts_on.has(kind)
+      or stops_of(rule).has(kind)
+      or (was_running and rule.restarts_on.has(kind)))
   claim (step(state, effect) & applies != 0) == (state & applies != 0 or rule.only_if.has(kind))
   claim (step(state, effect) & running != 0)
     == ((was_running or rule.starts_on.has(kind)) and not stops_of(rule).has(kind))
+  claim (step(state, effect) & triggered != 0)
+    == ((state & triggered != 0 or model.triggers_of(rule).has(kind))
+      and not model.is_reset_by(rule, kind))
 
   prove effect == effect_of(rule, kind)
 }

@@ -112,18 +112,74 @@ pub proof fn later_start_ends_no_sooner(rule: Rule, earlier: Date, later: Date) 
   claim period_end(rule.keep, earlier) <= period_end(rule.keep, later)
 }
 
-pub proof fn runs_only_while_closed(rule: Rule, history: [Event]) {
-  require rule.starts_on == [:closed], first_contradiction(history) is none
-  claim if start_of(rule, history) is not none { is_closed(history) }
-  claim history.count(event => event.kind is :closed)
-    >= history.count(event => event.kind is :reopened)
+// What a machine's bit `triggered` says. It depends only on the last event of each kind.
+pub spec fn is_triggered(rule: Rule, history: [Event]) -> Bool {
+  if rule.starts_on.has(:closed) {
+    was_closed_last(history)
+  } else {
+    last_of(history, rule.starts_on) is not none
+  }
+}
 
-  if not history.is_empty() { runs_only_while_closed(rule, history[..history.size - 1]) }
+spec fn was_closed_last(history: [Event]) -> Bool {
+  last_of(history, [:closed, :reopened]) is some(event) and event.kind is :closed
+}
+
+pub spec fn is_reset_by(rule: Rule, kind: Kind) -> Bool {
+  rule.starts_on.has(:closed) and kind is :reopened
+}
+
+proof fn closures_and_reopenings_alternate(history: [Event]) {
+  require first_contradiction(history) is none
+  claim history.count(event => event.kind is :closed)
+      - history.count(event => event.kind is :reopened)
+    == Int(was_closed_last(history))
+
+  if not history.is_empty() {
+    closures_and_reopenings_alternate(history[..history.size - 1])
+  }
+}
+
+pub proof fn trigger_tells_waits_apart(rule: Rule, history: [Event]) {
+  require first_contradiction(history) is none
+  claim is_triggered(rule, history)
+    == (not awaits_closure(rule, history) and last_of(history, rule.starts_on) is not none)
+  claim if start_of(rule, history) is none {
+    (stop_of(rule, history) is none) == (last_of(history, rule.starts_on) is none)
+  } else {
+    last_of(history, rule.starts_on) is not none
+  }
+
+  closures_and_reopenings_alternate(history)
+}
+
+// Whether a hold was placed more often than released, or its latest event is a placing.
+pub spec fn is_held(history: [Event], name: Text) -> Bool {
+  unreleased(history, name) > 0 or was_placed_last(history, name)
+}
+
+pub spec fn was_placed_last(history: [Event], name: Text) -> Bool {
+  event = history.last() else return false
+  event.kind == :hold_placed(name)
+    or (event.kind != :hold_released(name) and was_placed_last(history[..history.size - 1], name))
+}
+
+// Without a contradiction, the two tests of whether a hold is open agree.
+pub proof fn placings_and_releases_alternate(history: [Event]) {
+  require first_contradiction(history) is none
+  claim every name: Text {
+    unreleased(history, name) == Int(was_placed_last(history, name))
+  }
+
+  if history.is_empty() { return }
+  earlier = history[..history.size - 1]
+  placings_and_releases_alternate(earlier)
+  prove history == earlier + [history[earlier.size]]
 }
 
 // Whether a hold is open, and was last placed on the day that it says.
 pub spec fn is_open(history: [Event], hold: Hold) -> Bool {
-  unreleased(history, hold.name) > 0 and last_placed(history, hold.name) == hold.since
+  is_held(history, hold.name) and last_placed(history, hold.name) == hold.since
 }
 
 pub spec fn last_placed(history: [Event], name: Text) -> Date? {
@@ -136,7 +192,7 @@ pub spec fn last_placed(history: [Event], name: Text) -> Date? {
 }
 
 pub proof fn open_hold_was_placed(history: [Event], name: Text) {
-  claim if unreleased(history, name) > 0 { last_placed(history, name) is not none }
+  claim if is_held(history, name) { last_placed(history, name) is not none }
 
   if not history.is_empty() { open_hold_was_placed(history[..history.size - 1], name) }
 }
@@ -158,22 +214,23 @@ proof fn with_hold_keeps_order(holds: [Hold], added: Hold) {
 }
 
 pub proof fn open_holds_are_the_open_ones(history: [Event]) {
-  require first_contradiction(history) is none
   claim are_oldest_first(open_holds(history))
   claim every hold: Hold { open_holds(history).has(hold) == is_open(history, hold) }
-  claim every name: Text { 0 <= unreleased(history, name) <= 1 }
 
   if history.is_empty() { return }
   (earlier, event) = (history[..history.size - 1], history[history.size - 1])
   open_holds_are_the_open_ones(earlier)
   prove history == earlier + [event]
   if event.kind is :hold_placed(name) {
-    with_hold_keeps_order(open_holds(earlier), Hold { name, since: event.on })
+    with_hold_keeps_order(open_holds(earlier).filter(hold => hold.name != name), Hold {
+      name,
+      since: event.on,
+    })
   }
 }
 
 pub proof fn open_holds_have_one_order(holds: [Hold], history: [Event]) {
-  require first_contradiction(history) is none, are_oldest_first(holds)
+  require are_oldest_first(holds)
   require every hold: Hold { holds.has(hold) == is_open(history, hold) }
   claim holds == open_holds(history)
 

@@ -155,8 +155,36 @@ spec fn Reader.leaves_open(self, hold: Hold) -> Bool {
   @is_held(hold.name) and last_placing(@placings, @hold_names.items, hold.name) == hold.since
 }
 
-proof fn leaves_the_open_holds(reader: Reader, entries: [Entry], history: [Event], holds: Holds) {
-  require reader.follows(history, holds), reader.has_placings_of(history)
+// Whether the reader has the open holds that these events leave, even if they contradict each
+// other.
+spec fn Reader.has_holds_of(self, events: [Event]) -> Bool {
+  @has_placings_of(events) and every code, name in @hold_names.items {
+    model.is_held(events, name) == @is_open[@matters[code]]
+  }
+}
+
+spec fn Reader.has_counts_of(self, events: [Event], unreleased: Map<Size, Int>) -> Bool {
+  every code, name in @hold_names.items {
+    model.unreleased(events, name)
+      == (unreleased.get(@matters[code]) else Int(@is_open[@matters[code]]))
+  }
+}
+
+proof fn follows_the_holds(reader: Reader, events: [Event], holds: Holds) {
+  require reader.follows(events, holds), reader.has_placings_of(events)
+  require first_contradiction(events) is none
+  claim reader.has_holds_of(events) and reader.has_counts_of(events, Map())
+
+  unfold reader.follows(events, holds)
+  model.placings_and_releases_alternate(events)
+}
+
+proof fn leaves_the_open_holds(reader: Reader, entries: [Entry], history: [Event]) {
+  require reader.has_holds_of(history)
   require stand_for(entries, history, reader.known, reader.hold_names.items)
   claim every hold: Hold { reader.leaves_open(hold) == model.is_open(history, hold) }
+
+  prove every hold: Hold { reader.leaves_open(hold) == model.is_open(history, hold) } by {
+    model.open_hold_was_placed(history, hold.name)
+  }
 }
