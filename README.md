@@ -129,12 +129,17 @@ these of those calls, for any archive and policy:
 
 - If a file has a hold that was placed more often than it was released, it gets no date, no verdict to
   dispose of it and no place among the eligible files, whatever the rules and its other holds.
-- A `:held` verdict lists just the open holds, oldest first, each with the day of its latest placing.
+- A `:held` verdict lists just the open holds, oldest first, each with the day of its latest placing. So
+  does a review for a contradiction, where a hold is also open if its latest event is a placing.
 - A date falls after the release of each of the file's holds.
 - The latest date wins. A file has a date only if each rule that applies to it has a period that has
   started, and that ends before that date.
 - Such a rule's whole period lies between the date and each event in its `starts_on` or `restarts_on`.
-- A rule that starts only on closure keeps a file that was never closed, or has been reopened since.
+- If a rule that applies to a file starts on closure, whatever else it starts on, the file gets no date
+  if it was never closed or has been reopened since.
+- A `:waiting` verdict names a rule that applies to the file. It has closure alone if that rule starts
+  on closure and the file is open. Otherwise it has the rule's starting events if the file has had none
+  of them, and if it has had one, the latest stopping event, which no starting event follows.
 - If a file has a date, each period that holds suspend is served in full, on days with no hold.
 - A history that contradicts itself goes to review and gets no date. Nor does a file that no rule
   applies to.

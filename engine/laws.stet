@@ -8,7 +8,7 @@
 import time { Date, epoch_day }
 import ./archive { Archive }
 import ./calendar
-import ./history { Event, Hold }
+import ./history { Event, Kind }
 import ./model { File }
 import ./rules { Rule }
 import ./schedule { Schedule }
@@ -75,21 +75,43 @@ pub proof fn a_held_verdict_lists_just_the_open_holds(schedule: Schedule, file: 
   unfold model.answer(schedule.policy, given)
   if model.first_contradiction(history) is none {
     model.open_holds_are_the_open_ones(history)
+    model.open_holds_have_the_open_names(history)
     model.placings_and_releases_alternate(history)
     prove every name: Text {
       model.unreleased(history, name) == model.unreleased(given.events, name)
     }
+  }
+}
 
-    prove every name: Text {
-      if model.unreleased(history, name) > 0 {
-        model.open_holds(history).any(hold => hold.name == name)
+// Whatever the contradiction is, and wherever it comes in the history.
+pub proof fn a_review_lists_just_the_open_holds(schedule: Schedule, file: Size) {
+  require file < schedule.archive.size()
+
+  spec given = file_in(schedule, file)
+  claim if schedule.verdict(file) is :review(:contradiction(found)) {
+    model.are_oldest_first(found.holds)
+      and (every hold in found.holds {
+        model.last_placed(given.history(), hold.name) == hold.since
+      })
+      and every name: Text {
+        found.holds.any(hold => hold.name == name)
+          == (model.unreleased(given.events, name) > 0
+            or model.was_placed_last(given.history(), name))
       }
-    } by {
-      model.open_hold_was_placed(history, name)
-      if model.last_placed(history, name) is some(since) {
-        prove model.is_open(history, Hold { name, since })
-      }
-    }
+  }
+
+  history = given.history()
+  prove if schedule.verdict(file) is :review(:contradiction(found)) {
+    found.holds == model.open_holds(history)
+  } by {
+    unfold model.answer(schedule.policy, given)
+  }
+
+  model.history_has_the_events(given)
+  model.open_holds_are_the_open_ones(history)
+  model.open_holds_have_the_open_names(history)
+  prove every name: Text {
+    model.unreleased(history, name) == model.unreleased(given.events, name)
   }
 }
 
@@ -230,6 +252,41 @@ pub proof fn a_rule_on_closure_keeps_an_open_file(schedule: Schedule, file: Size
   unfold model.ruling(rule, given)
 }
 
+// It never waits for what has happened, or blames a stop that a start has followed.
+pub proof fn a_wait_says_what_keeps_its_file(schedule: Schedule, file: Size) {
+  require file < schedule.archive.size()
+
+  spec given = file_in(schedule, file)
+  claim if schedule.verdict(file) returns verdict and verdict is :waiting(wait) {
+    any rule in schedule.policy {
+      rule.name == wait.rule
+        and applies(rule, given)
+        and is_true_of(wait.starts_on, wait.stopped_by, rule, given)
+    }
+  }
+
+  unfold model.answer(schedule.policy, given)
+  winner = model.winner(schedule.policy, given)
+  if winner >= 0 and model.first_contradiction(given.history()) is none {
+    waiting_ruling_is_true(schedule.policy[winner], given)
+    ruling_needs_the_rule_to_apply(schedule.policy[winner], given)
+  }
+}
+
+spec fn is_true_of(awaited: [Kind], stopped_by: Event?, rule: Rule, file: File) -> Bool {
+  if rule.starts_on.has(:closed) and not model.is_closed(file.events) {
+    return awaited == [:closed] and stopped_by is none
+  }
+
+  if not file.events.any(event => rule.starts_on.has(event.kind)) {
+    return awaited == rule.starts_on and stopped_by is none
+  }
+
+  stopped_by is some(stop)
+    and rule.stops_on.has(stop.kind)
+    and model.last_of(file.history(), rule.starts_on + rule.stops_on) == stop
+}
+
 // A period that holds suspend has had just as many days with no hold as it would have had days.
 // They're counted one at a time, from the events as they were given.
 pub proof fn a_suspended_period_is_served_in_full(policy: [Rule], file: File, at: Size) {
@@ -291,4 +348,20 @@ proof fn ruling_needs_the_rule_to_apply(rule: Rule, file: File) {
   claim (model.ruling(rule, file) is not :no_rule) == applies(rule, file)
 
   model.history_has_the_events(file)
+}
+
+proof fn waiting_ruling_is_true(rule: Rule, file: File) {
+  require model.first_contradiction(file.history()) is none
+  claim if model.ruling(rule, file) is :waiting(name, awaited, stopped_by) {
+    name == rule.name and is_true_of(awaited, stopped_by, rule, file)
+  }
+
+  history = file.history()
+  unfold model.ruling(rule, file)
+  model.history_has_the_events(file)
+  prove model.is_closed(history) == model.is_closed(file.events)
+  prove file.events.any(event => rule.starts_on.has(event.kind))
+    == (model.last_of(history, rule.starts_on) is not none)
+  model.trigger_tells_waits_apart(rule, history)
+  model.stop_follows_every_start(rule, history)
 }

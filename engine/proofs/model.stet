@@ -153,6 +153,18 @@ pub proof fn trigger_tells_waits_apart(rule: Rule, history: [Event]) {
   closures_and_reopenings_alternate(history)
 }
 
+pub proof fn stop_follows_every_start(rule: Rule, history: [Event]) {
+  claim if is_triggered(rule, history) and start_of(rule, history) is none {
+    last_of(history, stops_of(rule)) is some(stop)
+      and rule.stops_on.has(stop.kind)
+      and last_of(history, rule.starts_on + rule.stops_on) == stop
+  }
+
+  if history.is_empty() { return }
+  stop_follows_every_start(rule, history[..history.size - 1])
+  one_more_event(rule, history)
+}
+
 // Whether a hold was placed more often than released, or its latest event is a placing.
 pub spec fn is_held(history: [Event], name: Text) -> Bool {
   unreleased(history, name) > 0 or was_placed_last(history, name)
@@ -226,6 +238,18 @@ pub proof fn open_holds_are_the_open_ones(history: [Event]) {
       name,
       since: event.on,
     })
+  }
+}
+
+pub proof fn open_holds_have_the_open_names(history: [Event]) {
+  claim every name: Text {
+    open_holds(history).any(hold => hold.name == name) == is_held(history, name)
+  } by {
+    open_holds_are_the_open_ones(history)
+    open_hold_was_placed(history, name)
+    if is_held(history, name) and last_placed(history, name) is some(since) {
+      prove is_open(history, Hold { name, since })
+    }
   }
 }
 
