@@ -88,7 +88,8 @@ A rule whose period isn't running keeps the file. So one that starts on a compla
 reason names the latest event that stopped it, unless the file is waiting for closure. That event is
 the `stopped_by` of the verdict's `Wait`.
 
-`stops_on` doesn't count or pair events, so record matters that can overlap as holds.
+`stops_on` doesn't count or pair events, since a history can't say which complaint a resolution
+answers. So record matters that can overlap as holds.
 
 ## Speed
 Adding a file checks its names and codes its events. Every 131,072 files are then packed on up to four
