@@ -249,7 +249,6 @@ pub proof fn a_rule_on_closure_keeps_an_open_file(schedule: Schedule, file: Size
 
   the_latest_date_wins(schedule, file, at)
   model.history_has_the_events(given)
-  unfold model.ruling(rule, given)
 }
 
 // It never waits for what has happened, or blames a stop that a start has followed.
@@ -357,11 +356,8 @@ proof fn waiting_ruling_is_true(rule: Rule, file: File) {
   }
 
   history = file.history()
-  unfold model.ruling(rule, file)
   model.history_has_the_events(file)
   prove model.is_closed(history) == model.is_closed(file.events)
-  prove file.events.any(event => rule.starts_on.has(event.kind))
-    == (model.last_of(history, rule.starts_on) is not none)
   model.trigger_tells_waits_apart(rule, history)
   model.stop_follows_every_start(rule, history)
 }

@@ -114,6 +114,7 @@ proof fn digest_has_the_same_clock(rule: Rule, history: [Event]) {
   claim model.last_of(digest.of(history), model.stops_of(rule))
     == model.last_of(history, model.stops_of(rule))
 
+  // Each of them depends only on the last event of some kinds.
   digest.has_the_same_lasts(history, [:closed, :reopened])
   digest.has_the_same_lasts(history, rule.starts_on)
   digest.has_the_same_lasts(history, model.stops_of(rule))

@@ -186,7 +186,6 @@ pub proof fn placings_and_releases_alternate(history: [Event]) {
   if history.is_empty() { return }
   earlier = history[..history.size - 1]
   placings_and_releases_alternate(earlier)
-  prove history == earlier + [history[earlier.size]]
 }
 
 // Whether a hold is open, and was last placed on the day that it says.

@@ -175,7 +175,6 @@ proof fn follows_the_holds(reader: Reader, events: [Event], holds: Holds) {
   require first_contradiction(events) is none
   claim reader.has_holds_of(events) and reader.has_counts_of(events, Map())
 
-  unfold reader.follows(events, holds)
   model.placings_and_releases_alternate(events)
 }
 
