@@ -8,14 +8,18 @@ There are none.
 2. No file may go before every rule that applies to it has run out. The latest date wins.
 3. A file whose history contradicts itself goes to review, and gets no date.
 4. A file that no rule applies to goes to review, and never gets a date.
-5. Dates and reasons match the plain version exactly, whatever other files are in the archive.
-6. A proposed policy's report lists every file whose date would move, and no other.
+5. Dates and reasons match the plain version exactly. Of the other files in the archive, only those that
+   a file supports can change its answer.
+6. A proposed policy's report lists every file whose date would move, even if only through a link, and no
+   other.
 7. A rule that starts on closure never lets a file go that isn't closed, whatever else it starts on.
 8. The reason for a file with an open hold always names that hold, even in review.
+9. No file is eligible on a day when a file that it supports isn't, however many links lie between them.
+10. A link never gives a file a date, or makes one earlier.
 
 ## Other rules
-- If more than one verdict fits a file, it gets the first of these: review for a contradiction, on hold,
-  kept forever, waiting, review for a date after 9999, and a date.
+- If more than one verdict fits a file, its own is the first of these: review for a contradiction, on
+  hold, kept forever, waiting, review for a date after 9999, and a date.
 - Of rules that give the same answer, the reason names the first in the policy. All waiting rules count
   as giving the same answer, whether they wait for closure, have never started or were stopped.
 - A rule whose `only_if` isn't met says nothing of a file, so it doesn't keep an open one either.
@@ -37,3 +41,7 @@ There are none.
 - A day under several holds is added once.
 - A rule is refused if it has no classes or nothing to start it, if its period is negative or over
   10,000 years, if it lists a hold among its events, or if one event both starts and stops it.
+- A file on a circle of links never names itself. If it's in review, it names the highest of the others.
+- A link from a file to itself is refused like any other if the archive lacks that number. So is a link
+  with a negative number.
+- A reason or a refusal writes a file's number without commas.
