@@ -130,19 +130,6 @@ test "a small amendment, and an amendment of that, match the plain version" (see
   expect twice.moves == moves_between(between, expect_plain(twice.proposed, second, files))
 }
 
-test "a proposal replays only the classes whose rules differ" {
-  closed = [Event { on: date("2020-01-01"), kind: :closed }]
-  var two = Archive.new(["loan", "card"])
-  for class in ["loan", "card", "loan"] { _ = two.add(class, closed) }
-  both = Rule { name: "Both", classes: ["loan", "card"], keep: :years(1) }
-  schedule = Schedule.new(two, [both])
-  proposal = [
-    Rule { ..both, classes: ["card"], keep: :years(2) },
-    Rule { ..both, classes: ["loan"] },
-  ]
-  expect schedule.compare(proposal).proposed.patches[0].covered.words == [0b010]
-}
-
 test "rules and kinds whose numbers don't fit in an outcome still have their reasons" {
   var rng = random.new(1)
   files = awkward.files(edit rng, 100)

@@ -1,4 +1,4 @@
-part of schedule
+part of own_schedule
 
 spec fn Base.is_replay_of(self, archive: Archive) -> Bool {
   @pages.size == archive.shelves.size + @last_shelves.size
@@ -114,11 +114,11 @@ spec fn Found.gives(self, answer: Answer, files: Shelf, known: Vocabulary) -> Bo
   }
 }
 
-spec fn Schedule.is_patched(self, number: Int, position: Int) -> Bool {
+spec fn OwnSchedule.is_patched(self, number: Int, position: Int) -> Bool {
   @patches.get(number) is some(patch) and is_set(patch.covered.words, position)
 }
 
-proof fn file_is_on_its_shelf(schedule: Schedule, number: Size, position: Size) {
+proof fn file_is_on_its_shelf(schedule: OwnSchedule, number: Size, position: Size) {
   spec (bits, files) = (schedule.archive.shelf_bits, schedule.archive.files)
 
   require position < 1 << bits
@@ -130,7 +130,7 @@ proof fn file_is_on_its_shelf(schedule: Schedule, number: Size, position: Size) 
   }
 }
 
-proof fn outcome_is_found(schedule: Schedule, number: Size, position: Size) {
+proof fn outcome_is_found(schedule: OwnSchedule, number: Size, position: Size) {
   spec (file, known) = ((number << schedule.archive.shelf_bits) + position, schedule.archive.known)
 
   require position < 1 << schedule.archive.shelf_bits, file < schedule.archive.files.size
@@ -164,16 +164,16 @@ proof fn outcome_is_found(schedule: Schedule, number: Size, position: Size) {
   }
 }
 
-spec fn have_one_base(current: Schedule, proposed: Schedule) -> Bool {
+internal spec fn have_one_base(current: OwnSchedule, proposed: OwnSchedule) -> Bool {
   identical(current.archive, proposed.archive) and identical(current.base, proposed.base)
 }
 
-spec fn has_moved(current: Schedule, proposed: Schedule, file: Int) -> Bool {
+internal spec fn has_moved(current: OwnSchedule, proposed: OwnSchedule, file: Int) -> Bool {
   given = current.archive.files.get(file) else return false
   model.answer(current.policy, given).day() != model.answer(proposed.policy, given).day()
 }
 
-proof fn unpatched_file_has_the_base_answer(schedule: Schedule, number: Size, position: Size) {
+proof fn unpatched_file_has_the_base_answer(schedule: OwnSchedule, number: Size, position: Size) {
   spec file = (number << schedule.archive.shelf_bits) + position
 
   require position < 1 << schedule.archive.shelf_bits
@@ -185,7 +185,12 @@ proof fn unpatched_file_has_the_base_answer(schedule: Schedule, number: Size, po
   }
 }
 
-proof fn only_patched_files_move(current: Schedule, proposed: Schedule, word: Size, patched: u64) {
+proof fn only_patched_files_move(
+  current: OwnSchedule,
+  proposed: OwnSchedule,
+  word: Size,
+  patched: u64,
+) {
   require have_one_base(current, proposed), word * 64 < current.archive.files.size
 
   spec (number, first) = (current.archive.locate(word * 64).0, current.archive.locate(word * 64).1)
