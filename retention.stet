@@ -4,6 +4,7 @@ pub module
 
 import ./engine/archive
 import ./engine/history
+import ./engine/links
 import ./engine/rules
 import ./engine/schedule
 import ./engine/verdict
@@ -16,6 +17,7 @@ pub type Hold = history.Hold
 pub type Contradiction = history.Contradiction
 pub type Conflict = history.Conflict
 pub type UnknownName = vocabulary.UnknownName
+pub type UnknownFile = links.UnknownFile
 
 pub type Rule = rules.Rule
 pub type Period = rules.Period

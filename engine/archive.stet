@@ -6,6 +6,7 @@
 import parallel
 import ./draft { Draft }
 import ./history { Event, Kind }
+import ./links { Link, UnknownFile }
 import ./machine
 import ./model { File }
 import ./rules { Rule }
@@ -27,6 +28,7 @@ pub type Archive {
   drafts: List<Draft>,  // These have the files that come after the shelves'.
   count: Size = 0,
   internal readonly files: ProofOnly<List<File>> = proof_only([]),  // As they were given.
+  internal readonly links: List<Link> = [],
 }
   claim @count == @files.size and @drafts.size == drafts_packed_together
   claim @shelves.size <= @count >> @shelf_bits
@@ -37,6 +39,7 @@ pub type Archive {
   claim every at, draft in @drafts {
     draft.given == share(@files, @shelf_bits, @shelves.size + at) and draft.is_coded_by(@known)
   }
+  claim every link in @links { link.supporter < @count and link.supported < @count }
   claim every method { (old @files).is_prefix_of(@files) }
 
 // The files that belong on a shelf.
@@ -47,7 +50,7 @@ internal spec fn share(files: [File], shelf_bits: ShelfBits, number: Int) -> Lis
 
 // Takes every class that a file or a rule may have, and every name that `:other` may have.
 pub fn Archive.new(classes: [Text], other_events: [Text] = []) -> Archive {
-  claim result.files.is_empty()
+  claim result.files.is_empty() and result.links.is_empty()
   claim every name: Text { result.has_class(name) == classes.has(name) }
   claim every name: Text { result.has_kind(:other(name)) == other_events.has(name) }
 
@@ -97,7 +100,7 @@ pub fn Archive.add(edit self, class: Str, events: [Event]) -> Size fails Unknown
     @files == old @files
   }
 
-  claim identical(@known, old @known)
+  claim identical(@known, old @known) and @links == old @links
 
   proof one_more_file(@files, File { class, events }, @shelf_bits)
   @drafts[(@count >> @shelf_bits) - @shelves.size].add(@known, class, events)
@@ -105,6 +108,27 @@ pub fn Archive.add(edit self, class: Str, events: [Event]) -> Size fails Unknown
   @count += 1
   if (@count >> @shelf_bits) - @shelves.size == @drafts.size { @pack_drafts() }
   @count - 1
+}
+
+// Records that one file supports another, so that it's kept for as long as that one is. Both have
+// to have been added. A link that's refused, repeated or from a file to itself changes no answer.
+pub fn Archive.link(edit self, supporter: Int, supported: Int) fails UnknownFile {
+  claim succeeds == (0 <= supporter < @files.size and 0 <= supported < @files.size)
+  claim if fails unknown {
+    unknown.file == if 0 <= supporter < @files.size { supported } else { supporter }
+  }
+
+  claim if succeeds and supporter != supported {
+    @links == old @links + [Link { supporter, supported }]
+  } else {
+    @links == old @links
+  }
+
+  claim @files == old @files and identical(@known, old @known)
+
+  if not 0 <= supporter < @count { fail UnknownFile { file: supporter } }
+  if not 0 <= supported < @count { fail UnknownFile { file: supported } }
+  if supporter != supported { @links.push(Link { supporter, supported }) }
 }
 
 proof fn one_more_file(files: [File], file: File, bits: ShelfBits) {
@@ -120,7 +144,7 @@ proof fn one_more_file(files: [File], file: File, bits: ShelfBits) {
 
 fn Archive.pack_drafts(edit self) {
   proved require @count >> @shelf_bits == @shelves.size + @drafts.size
-  claim @files == old @files and identical(@known, old @known)
+  claim @files == old @files and identical(@known, old @known) and @links == old @links
 
   @shelves.append(pack_each(edit @drafts, @known))
 }

@@ -72,3 +72,20 @@ test "full drafts are packed together, and the rest wait" {
 
   expect archive.last_shelves().map(each => each.size) == [64, 1]
 }
+
+test "a link is refused for a number that the archive lacks, the supporter's first" {
+  var archive = empty()
+  for _ in 0..2 { _ = archive.add("loan", []) }
+  expect archive.link(0, 2) fails UnknownFile { file: 2 }
+  expect archive.link(2, 0) fails UnknownFile { file: 2 }
+  expect archive.link(3, 2) fails UnknownFile { file: 3 }
+  expect archive.link(2, 2) fails UnknownFile { file: 2 }
+  expect archive.link(0, -1) fails UnknownFile { file: -1 }
+  expect archive.link(-1, 2) fails UnknownFile { file: -1 }
+  expect "{UnknownFile { file: 12_345 }}" == "the archive has no file 12345"
+
+  archive.link(1, 1)
+  expect archive.links.is_empty()
+  archive.link(0, archive.add("loan", []))
+  expect archive.links == [Link { supporter: 0, supported: 2 }]
+}

@@ -1,0 +1,9 @@
+// One file's support for another, as a caller gives it.
+
+internal data Link { supporter: Size, supported: Size }
+
+pub data UnknownFile { file: Int }
+
+UnknownFile is Shown {
+  fn text(self) -> Text { "the archive has no file {@file}" }
+}
