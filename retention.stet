@@ -10,6 +10,8 @@ import ./engine/schedule
 import ./engine/verdict
 import ./engine/vocabulary
 
+pub type DisposalDate = verdict.DisposalDate
+
 pub type Archive = archive.Archive
 pub type Event = history.Event
 pub type Kind = history.Kind
@@ -29,6 +31,8 @@ pub type Verdict = verdict.Verdict
 pub type Disposal = verdict.Disposal
 pub type Wait = verdict.Wait
 pub type Problem = verdict.Problem
+pub type Support = verdict.Support
+pub type Keeping = verdict.Keeping
 
 pub type Comparison = schedule.Comparison
 pub type Move = schedule.Move

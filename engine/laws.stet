@@ -48,7 +48,7 @@ pub proof fn an_open_hold_keeps_its_file(schedule: Schedule, file: Size, hold: T
 
   claim if schedule.date(file) returns date { date is none }
   claim if schedule.verdict(file) returns verdict {
-    verdict is :held(_) | :review(:contradiction(_))
+    verdict is :held(_) | :review(:contradiction(_), _)
   }
 
   claim if schedule.eligible(today) returns files { not files.has(file) }
@@ -88,7 +88,7 @@ pub proof fn a_review_lists_just_the_open_holds(schedule: Schedule, file: Size) 
   require file < schedule.archive.size()
 
   spec given = file_in(schedule, file)
-  claim if schedule.verdict(file) is :review(:contradiction(found)) {
+  claim if schedule.verdict(file) is :review(:contradiction(found), _) {
     model.are_oldest_first(found.holds)
       and (every hold in found.holds {
         model.last_placed(given.history(), hold.name) == hold.since
@@ -101,7 +101,7 @@ pub proof fn a_review_lists_just_the_open_holds(schedule: Schedule, file: Size) 
   }
 
   history = given.history()
-  prove if schedule.verdict(file) is :review(:contradiction(found)) {
+  prove if schedule.verdict(file) is :review(:contradiction(found), _) {
     found.holds == model.open_holds(history)
   } by {
     unfold model.answer(schedule.policy, given)
@@ -164,7 +164,7 @@ pub proof fn a_contradiction_goes_to_review(schedule: Schedule, file: Size, at: 
 
   require at < history.size, model.conflict_with(history[..at], history[at].kind) is not none
 
-  claim if schedule.verdict(file) returns verdict { verdict is :review(:contradiction(_)) }
+  claim if schedule.verdict(file) returns verdict { verdict is :review(:contradiction(_), _) }
   claim if schedule.date(file) returns date { date is none }
 
   model.conflict_is_found(history, at)

@@ -306,14 +306,16 @@ pub spec fn answer_for(found: Contradiction) -> Answer {
   :contradictory(found.event, found.conflict, found.holds)
 }
 
-pub spec fn answer_in(verdict: Verdict) -> Answer {
+// The own answer that a verdict has in it, unless links have taken its place.
+pub spec fn answer_in(verdict: Verdict) -> Answer? {
   match verdict {
-    :review(:contradiction(found)) => answer_for(found)
+    :supporting(_) => none
+    :review(:contradiction(found), _) => answer_for(found)
     :held(holds) => :held(holds)
-    :review(:no_rule) => :no_rule
+    :review(:no_rule, _) => :no_rule
     :permanent(rule) => :permanent(rule)
     :waiting(wait) => :waiting(wait.rule, wait.starts_on, wait.stopped_by)
-    :review(:past_calendar) => :past_calendar
+    :review(:past_calendar, _) => :past_calendar
     :dispose(it) => :dispose(
       epoch_day(it.on),
       Term { rule: it.rule, keep: it.keep, start: it.start, suspended_days: it.suspended_days },

@@ -222,15 +222,15 @@ inline fn OwnSchedule.verdict_without_date(self, number: Size, found: Found) -> 
     return :waiting(@wait_under(rule, grounds))
   }
 
-  if due == outcome.no_rule { return :review(:no_rule) }
-  if due == outcome.past_calendar { return :review(:past_calendar) }
+  if due == outcome.no_rule { return :review(:no_rule, none) }
+  if due == outcome.past_calendar { return :review(:past_calendar, none) }
   (files, at) = (@shelf(number), found.outcome.position())
   if due == outcome.held {
     files.prefetch_holds_after(at)
     return :held(files.held[at].holds)
   }
 
-  :review(:contradiction(files.contradictory[at].found))
+  :review(:contradiction(files.contradictory[at].found), none)
 }
 
 // Each branch names a whole stored list. One that was chosen or built first would have to be

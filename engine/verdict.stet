@@ -11,7 +11,8 @@ pub type Verdict =
   | held(List<Hold>)  // The open holds, oldest first.
   | permanent(Text)   // The rule's name.
   | waiting(Wait)
-  | review(Problem)
+  | supporting(Support)        // Links have taken away its own date, or made it later.
+  | review(Problem, Support?)  // It has a Support if it supports any other file.
 
 pub data Disposal {
   on: Date,    // The first day on which the file may be destroyed.
@@ -32,8 +33,27 @@ pub data Wait {
 
 pub type Problem = contradiction(Contradiction) | no_rule | past_calendar
 
+// Of the other files that a file supports, the one that matters most, and why that one is kept.
+pub data Support { file: Size, why: Keeping }
+
+// A file's own verdict in brief. The one that matters most comes first.
+pub type Keeping =
+  | on_hold  // It has an open hold, even if it's in review.
+  | in_review
+  | permanent
+  | waiting
+  | dated(DisposalDate)
+
+// The first day on which a file may be destroyed. It's kept through the day before, so there is
+// one.
+pub type DisposalDate = Date where it.year > 0 or it.month > 1 or it.day > 1
+
 pub fn Verdict.date(self) -> Date? {
-  if self is :dispose(disposal) { disposal.on } else { none }
+  match self {
+    :dispose(disposal) => disposal.on
+    :supporting(support) if support.why is :dated(on) => on
+    else => none
+  }
 }
 
 // A run writes millions of these, so each is written straight into one Text that seldom has to
@@ -47,7 +67,14 @@ pub Verdict is Shown {
       :held(holds) => add_holds(edit out, holds)
       :permanent(rule) => add_permanent(edit out, rule)
       :waiting(wait) => add_wait(edit out, wait)
-      :review(problem) => add_problem(edit out, problem)
+      :supporting(support) => add_supporting(edit out, support)
+      :review(problem, support) => {
+        add_problem(edit out, problem)
+        if support is some(named) {
+          out.add(". It supports ")
+          add_support(edit out, named)
+        }
+      }
     }
 
     out.push('.')
@@ -111,6 +138,33 @@ inline fn add_wait(edit out: Text, wait: Wait) {
   }
 
   out.add(" to start its period")
+}
+
+inline fn add_supporting(edit out: Text, support: Support) {
+  if support.why is :dated(on) {
+    out.add("May be destroyed from ")
+    add_date(edit out, on)
+  } else {
+    out.add("Keep")
+  }
+
+  out.add(": it supports ")
+  add_support(edit out, support)
+}
+
+inline fn add_support(edit out: Text, support: Support) {
+  out.add("file ")
+  out.add_int(support.file)
+  match support.why {
+    :on_hold => out.add(", which is on hold")
+    :in_review => out.add(", which is in review")
+    :permanent => out.add(", which is kept forever")
+    :waiting => out.add(", which has no date yet")
+    :dated(on) => {
+      out.add(", which is kept through ")
+      add_date(edit out, on.plus_days(-1) else panic("it isn't the calendar's first day"))
+    }
+  }
 }
 
 inline fn add_problem(edit out: Text, problem: Problem) {

@@ -118,7 +118,7 @@ test "a restart drops the old period, even if a leap day made that one a day lon
 test "events of one day happen in the order that they're listed" {
   (closed, reopened) = (event("2020-03-15", :closed), event("2020-03-15", :reopened))
   expect judge([loans], [closed, reopened]) is :waiting(_)
-  expect judge([loans], [reopened, closed]) is :review(:contradiction(_))
+  expect judge([loans], [reopened, closed]) is :review(:contradiction(_), none)
 }
 
 test "the latest date wins, and the first rule that gives it is the reason" {
@@ -225,9 +225,9 @@ test "the first rule that's waiting is named, whether or not it was stopped" {
 
 test "a file that no rule applies to goes to review" {
   closed = [event("1990-01-01", :closed)]
-  expect judge([], closed) == :review(:no_rule)
-  expect judge([Rule { ..loans, classes: ["card"] }], closed) == :review(:no_rule)
-  expect judge([Rule { ..loans, only_if: [:complaint] }], closed) == :review(:no_rule)
+  expect judge([], closed) == :review(:no_rule, none)
+  expect judge([Rule { ..loans, classes: ["card"] }], closed) == :review(:no_rule, none)
+  expect judge([Rule { ..loans, only_if: [:complaint] }], closed) == :review(:no_rule, none)
 }
 
 test "a file with no events waits" { expect judge([loans], []) is :waiting(_) }
@@ -254,7 +254,7 @@ test "a misspelled release leaves its hold open" {
   expect reason(accounts, events)
     == `Review: its history has the release of hold "Oritz" on 2017-01-01, when that hold wasn't `
       + `open. On hold: "Ortiz" since 2016-01-01.`
-  expect judge([accounts], events) is :review(:contradiction(found))
+  expect judge([accounts], events) is :review(:contradiction(found), none)
     and found.holds == [Hold { name: "Ortiz", since: date("2016-01-01") }]
 }
 

@@ -58,8 +58,9 @@ test "the generated files reach every kind of verdict" {
         :held(_) => "held"
         :permanent(_) => "permanent"
         :waiting(wait) => "waiting, stopped {wait.stopped_by is not none}"
-        :review(:contradiction(found)) => "{found.conflict}"
-        :review(problem) => "{problem}"
+        :supporting(_) => panic("there are no links")
+        :review(:contradiction(found), _) => "{found.conflict}"
+        :review(problem, _) => "{problem}"
       })
     })
   }
@@ -163,7 +164,7 @@ test "no one rule would keep a file longer than the whole policy does" (seed: u6
     alone = Schedule.new(archive, [rule])
     for file in 0..archive.size() {
       day = whole.date(file) else continue
-      expect alone.verdict(file) == :review(:no_rule)
+      expect alone.verdict(file) == :review(:no_rule, none)
         or (alone.date(file) is some(own) and own <= day)
     }
   }
@@ -194,7 +195,7 @@ test "a rule that starts on closure keeps each open file, and names closure alon
   schedule = Schedule.new(archive, [on_closure_and_more(edit rng)])
   for number, file in files {
     verdict = schedule.verdict(number)
-    if is_closed(file.events) or verdict is :held(_) | :review(:contradiction(_)) { continue }
+    if is_closed(file.events) or verdict is :held(_) | :review(:contradiction(_), none) { continue }
     expect "{verdict}" == `Keep: rule "Loans" is waiting for closure to start its period.`
   }
 }

@@ -111,7 +111,7 @@ fn check_long_history() {
   schedule = Schedule.new(archive, bank.policy)
   if schedule.date(clear) != Date.of(2006, 1, 12) { panic("the long history has the wrong date") }
   if schedule.verdict(held) is not :held([_]) { panic("the last of many holds was lost") }
-  :review(:contradiction(found)) = schedule.verdict(muddled) else panic("it was closed twice")
+  :review(:contradiction(found), none) = schedule.verdict(muddled) else panic("it was closed twice")
   if schedule.verdict(held) != :held(found.holds) { panic("a review has the wrong holds") }
 }
 

@@ -8,11 +8,10 @@ pub fn verdict(policy: [Rule], class: Str, history: [Event]) -> Verdict {
   events = history.sorted_by(event => event.on)
   for at, event in events {
     if conflict_with(events[..at], event) is some(conflict) {
-      return :review(:contradiction(Contradiction {
-        event,
-        conflict,
-        holds: holds_in_review(events),
-      }))
+      return :review(
+        :contradiction(Contradiction { event, conflict, holds: holds_in_review(events) }),
+        none,
+      )
     }
   }
 
@@ -23,7 +22,7 @@ pub fn verdict(policy: [Rule], class: Str, history: [Event]) -> Verdict {
   }
 
   rules = policy.filter(rule => applies(rule, class, events))
-  if rules.is_empty() { return :review(:no_rule) }
+  if rules.is_empty() { return :review(:no_rule, none) }
   if rules.first_where(rule => rule.keep is :forever) is some(rule) { return :permanent(rule.name) }
 
   var disposals = List<Disposal?>()
@@ -42,14 +41,14 @@ pub fn verdict(policy: [Rule], class: Str, history: [Event]) -> Verdict {
 fn latest_of(disposals: [Disposal?], last_release: Date?) -> Verdict {
   var winner: Disposal? = none
   for each in disposals {
-    disposal = each else return :review(:past_calendar)
+    disposal = each else return :review(:past_calendar, none)
     if winner is some(best) and best.on >= disposal.on { continue }
     winner = disposal
   }
 
   latest = winner else panic("at least one rule applies")
   if last_release is some(day) and day >= latest.on {
-    on = day.plus_days(1) else return :review(:past_calendar)
+    on = day.plus_days(1) else return :review(:past_calendar, none)
     return :dispose(Disposal { ..latest, on, hold_released: day })
   }
 

@@ -1,6 +1,6 @@
 // The plain version's wording of a verdict. It uses none of the package's code, and must stay so.
 
-import retention { Disposal, Event, Hold, Kind, Period, Problem, Verdict }
+import retention { Disposal, Event, Hold, Kind, Period, Problem, Support, Verdict }
 
 pub fn reason(verdict: Verdict) -> Text {
   match verdict {
@@ -15,9 +15,14 @@ pub fn reason(verdict: Verdict) -> Text {
       events = wait.starts_on.map(kind_words).join(" or ")
       "Keep: rule {quoted(wait.rule)} is waiting for {events} to start its period."
     }
-    :review(:contradiction(found)) if not found.holds.is_empty() =>
+    :supporting(support) if support.why is :dated(on) =>
+      "May be destroyed from {on}: it supports {support_words(support)}."
+    :supporting(support) => "Keep: it supports {support_words(support)}."
+    :review(problem, some(support)) =>
+      "{reason(:review(problem, none))} It supports {support_words(support)}."
+    :review(:contradiction(found), none) if not found.holds.is_empty() =>
       "Review: {problem_words(:contradiction(found))}. {holds_words(found.holds)}."
-    :review(problem) => "Review: {problem_words(problem)}."
+    :review(problem, none) => "Review: {problem_words(problem)}."
   }
 }
 
@@ -30,6 +35,18 @@ fn grounds(disposal: Disposal) -> Text {
 
   if disposal.hold_released is some(day) { words.add(", and it was on hold through {day}") }
   words
+}
+
+fn support_words(support: Support) -> Text {
+  ending = match support.why {
+    :on_hold => "is on hold"
+    :in_review => "is in review"
+    :permanent => "is kept forever"
+    :waiting => "has no date yet"
+    :dated(on) => "is kept through {on.plus_days(-1) else panic("a date follows a period")}"
+  }
+
+  "file {support.file}, which {ending}"
 }
 
 fn problem_words(problem: Problem) -> Text {
