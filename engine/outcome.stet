@@ -15,6 +15,17 @@ internal const no_rule: Stamp = past_calendar + 3
 internal const held: Stamp = past_calendar + 4
 internal const contradictory: Stamp = past_calendar + 5
 
+// A file's height says how much it matters to those that support it. It's the stamp of its date, or
+// else `waiting`, `permanent`, this for any review with no open hold, or `held`.
+internal const in_review: Stamp = no_rule
+
+internal inline fn is_review(due: Stamp) -> Bool {
+  due == past_calendar or due == no_rule or due == contradictory
+}
+
+// Files with no date all have the same one here.
+internal inline fn date_stamp(due: Stamp) -> Stamp { min(due, past_calendar) }
+
 // Why a file in a lane has its date. One that's permanent has only its rule. For one that's
 // waiting, the event is the one that stopped its period, and has the kind 0 if there's none to
 // name.
@@ -105,9 +116,6 @@ internal inline fn Outcome.listed(due: Stamp, position: Size) -> Outcome {
 
 internal inline fn Outcome.due(self) -> Stamp { @head >> 10 }
 
-// Files with no date all have the same one here.
-internal inline fn Outcome.date_stamp(self) -> Stamp { min(@due(), past_calendar) }
-
 internal inline fn Outcome.position(self) -> Size { @tail >> 1 }
 
 internal inline fn Outcome.is_listed(self) -> Bool { @tail & 1 != 0 }
@@ -131,7 +139,7 @@ internal proof fn dates_come_in_order(today: Date) {
 
 internal proof fn stamps_tell_days_apart(a: Outcome, for_a: Answer, b: Outcome, for_b: Answer) {
   require is_due_for(a.due(), for_a), is_due_for(b.due(), for_b)
-  claim (a.date_stamp() == b.date_stamp()) == (for_a.day() == for_b.day())
+  claim (date_stamp(a.due()) == date_stamp(b.due())) == (for_a.day() == for_b.day())
 }
 
 // The answers that a page should give, and the lists that its outcomes refer to.

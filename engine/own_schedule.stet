@@ -8,7 +8,7 @@ import parallel
 import time { epoch_day }
 import ./archive { Archive, share }
 import ./bitmap { is_set }
-import ./calendar
+import ./calendar { Stamp }
 import ./history { Event, Kind }
 import ./machine { Machine, is_refusal_of }
 import ./model { Answer }
@@ -183,6 +183,20 @@ internal inline fn OwnSchedule.outcome(self, file: Size) -> Outcome {
   @find(number, position).outcome
 }
 
+// Its place in the order that `outcome.in_review` describes.
+internal inline fn OwnSchedule.height(self, file: Size) -> Stamp {
+  require file < @archive.size()
+
+  (number, position) = @archive.locate(file)
+  found = @find(number, position).outcome
+  if found.due() == outcome.contradictory {
+    holds = @shelf(number).contradictory[found.position()].found.holds
+    if not holds.is_empty() { return outcome.held }
+  }
+
+  if outcome.is_review(found.due()) { outcome.in_review } else { found.due() }
+}
+
 // This is inline, and takes each text from where it's stored, so that the compiler can leave out
 // the copies for a caller that only prints it.
 internal inline fn OwnSchedule.verdict(self, file: Size) -> Verdict {
@@ -279,7 +293,8 @@ internal inline fn moved_in(current: OwnSchedule, proposed: OwnSchedule, word: S
       )
     }
 
-    moved |= u64(before.outcome.date_stamp() != after.outcome.date_stamp()) << bit
+    differs = outcome.date_stamp(before.outcome.due()) != outcome.date_stamp(after.outcome.due())
+    moved |= u64(differs) << bit
     rest = masks.clear_first_set_bit(rest)
   }
 

@@ -1,23 +1,29 @@
 // The result of replaying an archive under a policy: a date or none for each file, and its reason.
+// Each file is judged alone, and is then kept for as long as the files that it supports.
 
+import masks
 import parallel
 import time { Date, epoch_day }
 import ./archive { Archive }
 import ./bitmap { is_set }
-import ./calendar
+import ./calendar { Stamp }
 import ./machine { is_refusal_of }
 import ./model { Answer }
-import ./outcome { Outcome }
-import ./own_schedule { OwnSchedule, has_moved, moved_in }
+import ./network { Mark, Network, height_in, no_mark, node_in }
+import ./outcome
+import ./own_schedule { OwnSchedule }
 import ./rules { BadRule, Rule }
 import ./selection { files_where, map_set_bits }
-import ./verdict { Verdict }
+import ./verdict { Keeping, Support, Verdict }
 
-// It borrows its archive.
+// It borrows its archive. A proposal's schedule shares the network of the one that it was compared
+// with.
 pub type Schedule {
   internal readonly archive: read Archive,
   internal readonly policy: ProofOnly<List<Rule>>,  // The one that it was made for.
   own: OwnSchedule,
+  network: Frozen<Network>,
+  highest: List<Mark>,  // For each node, the highest of the others that it supports.
 }
   claim identical(@own.archive, @archive) and @own.policy == @policy
 
@@ -37,15 +43,30 @@ pub fn Schedule.new(archive: Archive, policy: [Rule]) -> Schedule fails BadRule 
     identical(result.archive, archive) and result.policy == policy
   }
 
-  Schedule.of(OwnSchedule.new(archive, policy))
+  own = OwnSchedule.new(archive, policy)
+  Schedule.of(own, Frozen.of(Network.new(archive.links, archive.size())))
 }
 
-fn Schedule.of(take own: OwnSchedule) -> Schedule {
-  Schedule { archive: own.archive, policy: own.policy, own }
+fn Schedule.of(take own: OwnSchedule, take network: Frozen<Network>) -> Schedule {
+  highest = network.highest_supported(parallel.map(network.files, file => own.height(file)))
+  Schedule { archive: own.archive, policy: own.policy, own, network, highest }
 }
 
-inline fn date_in(found: Outcome) -> Date? {
-  if found.due() < outcome.past_calendar { calendar.date_of_stamp(found.due()) } else { none }
+inline fn Schedule.highest_for(self, file: Size) -> Mark? {
+  mark = @highest[try @network.node_of(file)]
+  if mark == no_mark { none } else { mark }
+}
+
+// The stamp of a file's date, or else one that's past the calendar.
+inline fn Schedule.due(self, file: Size) -> Stamp {
+  require file < @archive.size()
+
+  own = @own.outcome(file).due()
+  if @highest_for(file) is some(mark) { max(own, height_in(mark)) } else { own }
+}
+
+inline fn date_at(due: Stamp) -> Date? {
+  if due < outcome.past_calendar { calendar.date_of_stamp(due) } else { none }
 }
 
 // The first day on which a file may be destroyed, if it has one.
@@ -53,7 +74,7 @@ pub fn Schedule.date(self, file: Size) -> Date? {
   require file < @archive.size()
   claim model.day_of(result) == @answer(file).day()
 
-  date_in(@own.outcome(file))
+  date_at(@due(file))
 }
 
 // The numbers of the files that may be destroyed on this day, in order.
@@ -71,7 +92,7 @@ pub fn Schedule.eligible(self, on: Date) -> List<Size> {
   proof outcome.dates_come_in_order(on)
   today = calendar.stamp_of(on)
 
-  files_where(@archive.size(), file => @own.outcome(file).due() <= today)
+  files_where(@archive.size(), file => @due(file) <= today)
 }
 
 // What may be done with a file. It prints as the reason.
@@ -79,7 +100,38 @@ pub inline fn Schedule.verdict(self, file: Size) -> Verdict {
   require file < @archive.size()
   claim model.answer_in(result) == @answer(file)
 
+  support = @support_in_reason(file) else return @own.verdict(file)
+  match @own.verdict(file) {
+    :review(problem, _) => :review(problem, support)
+    else => :supporting(support)
+  }
+}
+
+// The verdict that a file would have if it had no links.
+pub inline fn Schedule.own_verdict(self, file: Size) -> Verdict {
+  require file < @archive.size()
+  claim model.answer_in(result) == @answer(file)
+
   @own.verdict(file)
+}
+
+// A reason names a supported file if that changes its date, or if it's in review.
+inline fn Schedule.support_in_reason(self, file: Size) -> Support? {
+  require file < @archive.size()
+
+  mark = try @highest_for(file)
+  (own, height) = (@own.outcome(file).due(), height_in(mark))
+  is_delayed = own < outcome.past_calendar and own < height
+  if not is_delayed and not outcome.is_review(own) { return none }
+  Support { file: @network.files[node_in(mark)], why: keeping_at(height) }
+}
+
+inline fn keeping_at(height: Stamp) -> Keeping {
+  if height == outcome.held { return :on_hold }
+  if height == outcome.in_review { return :in_review }
+  if height == outcome.permanent { return :permanent }
+  if height == outcome.waiting { return :waiting }
+  :dated(calendar.date_of_stamp(height))
 }
 
 // A file whose date a proposed policy would change. It has no date on a side that's none.
@@ -132,21 +184,26 @@ pub fn Schedule.compare(self, policy: [Rule]) -> Comparison fails BadRule {
     }
   }
 
-  proposed = Schedule.of(@own.under(policy))
-  moved =
-    parallel.filled_by(@archive.size().ceil_div(64), word => moved_in(@own, proposed.own, word))
-  prove every file in 0..moved.size * 64 {
-    is_set(moved, file) == has_moved(@own, proposed.own, file)
-  }
-
+  proposed = Schedule.of(@own.under(policy), @network)
+  moved = parallel.filled_by(@archive.size().ceil_div(64), word => moved_in(self, proposed, word))
   proof bitmap.members_are_complete(moved)
   moves = map_set_bits(moved, Move { file: 0, current: none, proposed: none }, file => {
-    Move {
-      file,
-      current: date_in(@own.outcome(file)),
-      proposed: date_in(proposed.own.outcome(file)),
-    }
+    Move { file, current: date_at(@due(file)), proposed: date_at(proposed.due(file)) }
   })
 
   Comparison { proposed, moves }
+}
+
+// A bit for each of 64 files, which is set if its dates differ. A link can move a file whose rules
+// haven't changed, or keep one still whose rules have.
+inline fn moved_in(current: Schedule, proposed: Schedule, word: Size) -> u64 {
+  if not current.network.has_any_in(word) {
+    return own_schedule.moved_in(current.own, proposed.own, word)
+  }
+
+  masks.bitmask_x64(bit => {
+    file = word * 64 + bit
+    file < current.archive.size()
+      and outcome.date_stamp(current.due(file)) != outcome.date_stamp(proposed.due(file))
+  })
 }
