@@ -81,6 +81,16 @@ pub fn files(edit rng: Rng, count: Size) -> List<File> {
   made
 }
 
+// Most links join near neighbors, so they make chains and circles. Some are repeats, or join a file
+// to itself.
+pub fn links(edit rng: Rng, file_count: Size) -> List<(Int, Int)> {
+  reach = pick(edit rng, [1, 3, 3, file_count])
+  List.filled_by(rng.below(pick(edit rng, [4, file_count, file_count * 2])), _ => {
+    supporter = rng.below(file_count)
+    (supporter, (supporter + rng.between(-reach, reach)).floor_mod(file_count))
+  })
+}
+
 // A long history with no contradiction. Its days are listed in any order, and each has a few
 // events.
 pub fn busy_file(edit rng: Rng) -> File {
