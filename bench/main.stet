@@ -1,5 +1,5 @@
 // Times a large bank's whole run. The reasons go to standard output, and the times to standard
-// error. An argument sets the number of files.
+// error. An argument sets the number of files, and a second the number of links.
 
 import random
 import retention { Archive, Schedule }
@@ -33,11 +33,23 @@ fn add_files(count: Int, edit times: Times) -> Archive {
   archive
 }
 
+// Each joins two files that are chosen at random, which is the worst case for the caches.
+fn add_links(count: Int, edit archive: Archive, edit times: Times) {
+  var rng = random.new(2)
+  start = Clock.monotonic()
+  for _ in 0..count {
+    archive.link(rng.below(archive.size()), rng.below(archive.size()))
+  }
+
+  times.report("link", Clock.monotonic() - start, count, "links")
+}
+
 fn main() {
   count = Env.args().first()?.to_int() else 10_000_000
   policy = large_bank.policy()
   var times = Times {}
-  archive = add_files(count, edit times)
+  var archive = add_files(count, edit times)
+  if Env.args().get(1)?.to_int() is some(links) { add_links(links, edit archive, edit times) }
 
   var start = Clock.monotonic()
   schedule = Schedule.new(archive, policy)
