@@ -74,35 +74,63 @@ internal inline fn node_in(mark: Mark) -> Size { node_limit - 1 - mark % node_li
 // may be the node's own.
 data Leaders { first: Mark = no_mark, second: Mark = no_mark }
 
-// Returns whether the mark is a new leader.
-inline fn Leaders.admit(edit self, mark: Mark) -> Bool {
-  if mark == @first or mark <= @second { return false }
-  self = Leaders { first: max(@first, mark), second: min(@first, mark) }
-  true
+// Whether the mark is a leader already, or is too low to be one.
+inline fn Leaders.cover(self, mark: Mark) -> Bool { mark == @first or mark <= @second }
+
+inline fn Leaders.admitting(self, mark: Mark) -> Leaders {
+  if mark == @first { return self }
+  Leaders { first: max(@first, mark), second: max(@second, min(@first, mark)) }
 }
 
 // For each node, the greatest mark of the other nodes that it supports, or else `no_mark`.
 internal fn Network.highest_supported(self, heights: [Stamp]) -> List<Mark> {
-  var marks = parallel.filled_by(heights.size, node => mark_of(u32(node), heights[node]))
-
-  // Any order would give the same answers. With the greatest first, no node admits more than two,
-  // so no link is followed more than twice.
-  parallel.sort_by_int(edit marks, mark => -mark)
-  var leaders = List.filled(marks.size, Leaders {}), pending = List<Size>()
-  for mark in marks { @spread(mark, edit leaders, edit pending) }
-
+  var leaders =
+    parallel.filled_by(heights.size, node => Leaders { first: mark_of(u32(node), heights[node]) })
+  @sweep(edit leaders)
+  @settle(edit leaders)
   parallel.filled_by(leaders.size, node => {
     found = leaders[node]
     if node_in(found.first) == node { found.second } else { found.first }
   })
 }
 
-// Offers a mark to its own node, and then to the supporters of each node that admits it. `pending`
-// is empty before and after, and is only passed in to be reused.
-inline fn Network.spread(self, mark: Mark, edit leaders: [Leaders], edit pending: List<Size>) {
-  pending.push(node_in(mark))
-  while pending.pop() is some(node) {
-    if not leaders[node].admit(mark) { continue }
-    for edge in @edges[@starts[node]..@starts[node + 1]] { pending.push(edge.supporter) }
+// Passes leaders along each link once. It's only for speed: most links need no more than this, and
+// its reads from memory can overlap, which those of `settle` can't.
+fn Network.sweep(self, edit leaders: [Leaders]) {
+  for edge in @edges {
+    theirs = leaders[edge.supported]
+    leaders[edge.supporter] =
+      leaders[edge.supporter].admitting(theirs.first).admitting(theirs.second)
   }
+}
+
+// A mark that has yet to be passed to a node.
+data Offer { node: u32, mark: Mark }
+
+// Passes leaders along the links until none changes.
+fn Network.settle(self, edit leaders: [Leaders]) {
+  var offers = @offers_due(leaders)
+
+  // Any order would give the same answers. With the greatest taken first, no node admits more than
+  // two, so no link is followed more than twice.
+  parallel.sort_by_int(edit offers, offer => offer.mark)
+  while offers.pop() is some(offer) {
+    (node, mark) = (Int(offer.node), offer.mark)
+    if leaders[node].cover(mark) { continue }
+    leaders[node] = leaders[node].admitting(mark)
+    for edge in @edges[@starts[node]..@starts[node + 1]] {
+      offers.push(Offer { node: edge.supporter, mark })
+    }
+  }
+}
+
+fn Network.offers_due(self, leaders: [Leaders]) -> List<Offer> {
+  var offers = List<Offer>()
+  for edge in @edges {
+    (node, ours, theirs) = (edge.supporter, leaders[edge.supporter], leaders[edge.supported])
+    if not ours.cover(theirs.first) { offers.push(Offer { node, mark: theirs.first }) }
+    if not ours.cover(theirs.second) { offers.push(Offer { node, mark: theirs.second }) }
+  }
+
+  offers
 }
