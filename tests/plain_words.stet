@@ -19,11 +19,17 @@ pub fn reason(verdict: Verdict) -> Text {
       "May be destroyed from {on}: it supports {support_words(support)}."
     :supporting(support) => "Keep: it supports {support_words(support)}."
     :review(problem, some(support)) =>
-      "{reason(:review(problem, none))} It supports {support_words(support)}."
-    :review(:contradiction(found), none) if not found.holds.is_empty() =>
-      "Review: {problem_words(:contradiction(found))}. {holds_words(found.holds)}."
-    :review(problem, none) => "Review: {problem_words(problem)}."
+      "{review_words(problem)} It supports {support_words(support)}."
+    :review(problem, none) => review_words(problem)
   }
+}
+
+fn review_words(problem: Problem) -> Text {
+  if problem is :contradiction(found) and not found.holds.is_empty() {
+    return "Review: {problem_words(problem)}. {holds_words(found.holds)}."
+  }
+
+  "Review: {problem_words(problem)}."
 }
 
 fn grounds(disposal: Disposal) -> Text {
