@@ -11,12 +11,14 @@ const policy: List<Rule> = [
     restarts_on: [:complaint],
   },
   Rule { name: "Deeds", classes: ["mortgage"], keep: :years(12), starts_on: [:other("repaid")] },
+  Rule { name: "Guarantees", classes: ["guarantee"], keep: :years(3) },
 ]
 
 // Claims would be kept a year less, and deeds three years more.
 const proposal: List<Rule> = [
   Rule { ..policy[0], keep: :years(5) },
   Rule { ..policy[1], keep: :years(15) },
+  policy[2],
 ]
 
 data File { id: Text, class: Text, events: List<Event> }
@@ -62,7 +64,15 @@ const files: List<File> = [
     class: "mortgage",
     events: [on("2014-10-01", :other("repaid")), on("2014-12-01", :closed)],
   },
+  File { id: "G-1", class: "guarantee", events: [on("2014-12-01", :closed)] },
 ]
+
+// The first file of each pair supports the second, so it's kept for as long as that one is.
+const links: List<(Text, Text)> = [("G-1", "M-1")]
+
+fn number_of(id: Str) -> Int {
+  files.find_where(file => file.id == id) else panic("the demo's links are between its files")
+}
 
 const today = date("2027-01-09")
 
@@ -76,11 +86,14 @@ fn date_text(day: Date?) -> Text {
 
 fn main() {
   // The archive numbers files as they're added, so a file's number is its position in `files`.
-  var archive = Archive.new(classes: ["account", "mortgage"], other_events: ["repaid"])
+  var archive = Archive.new(classes: ["account", "mortgage", "guarantee"], other_events: ["repaid"])
   for file in files { _ = archive.add(file.class, file.events) }
+  for (supporter, supported) in links { archive.link(number_of(supporter), number_of(supported)) }
 
   schedule = Schedule.new(archive, policy)
-  for number, file in files { Console.print("{file.id}  {schedule.verdict(number)}") }
+  for number, file in files {
+    Console.print("{number}  {file.id}  {schedule.verdict(number)}")
+  }
 
   eligible = schedule.eligible(today).map(number => files[number].id)
   Console.print("\nMay be destroyed on {today}: {eligible.join(", ")}")
