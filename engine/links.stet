@@ -1,6 +1,6 @@
 // One file's support for another, as a caller gives it.
 
-internal data Link { supporter: Size, supported: Size }
+pub data Link { supporter: Size, supported: Size }
 
 pub data UnknownFile { file: Int }
 

@@ -3,8 +3,12 @@
 // Only a file that has a link takes any room here. It's a node, and the nodes are numbered in order
 // of file.
 
+part proofs/network
+
 import parallel
+import ./bitmap { is_set }
 import ./calendar { Stamp }
+import ./link_model { leads_to, supports }
 import ./links { Link }
 import ./selection { map_set_bits }
 import ./subset { Subset }
@@ -13,13 +17,29 @@ import ./subset { Subset }
 data Edge { supporter: u32, supported: u32 }
 
 internal type Network {
-  linked: Subset,  // It has no words if there are no links.
+  linked: Subset,                       // It has no words if there are no links.
   internal readonly files: List<Size>,  // For each node.
-  edges: List<Edge>,  // In order of the node that's supported.
-  starts: List<Size>,  // Where each node's edges begin, and then where the last one's end.
-}
+  edges: List<Edge>,                    // In order of the node that's supported.
+  starts: List<Size>,                   // Where each node's edges begin, and then the last's end.
+  internal readonly links: ProofOnly<List<Link>>,
+} where files.size <= node_limit
+  claim @files == bitmap.members(@linked.words)
+  claim every j in 0..@files.size {
+    every i in 0..j { @files[i] < @files[j] }
+  }
+  claim every edge in @edges { @link_at(edge) is some(link) and @links.has(link) }
+  claim every link in @links {
+    any edge in @edges { @link_at(edge) == link }
+  }
+  claim @starts.size == @files.size + 1
+  claim every node, start in @starts {
+    every at, edge in @edges { (at < start) == (edge.supported < node) }
+  }
 
 internal fn Network.new(links: [Link], file_count: Size) -> Network {
+  proved require every link in links { link.supporter < file_count and link.supported < file_count }
+  claim result.links == links and every file in result.files { file < file_count }
+
   linked = Subset.of(linked_words(links, file_count))
   var edges = parallel.map(links, link => {
     Edge {
@@ -33,12 +53,25 @@ internal fn Network.new(links: [Link], file_count: Size) -> Network {
     Size(edges.partition_point(edge => edge.supported < node))
   })
 
-  Network { files: map_set_bits(linked.words, Size(0), file => file), linked, edges, starts }
+  proof bitmap.members_are_complete(linked.words)
+  files = map_set_bits(linked.words, Size(0), file => file)
+  Network { linked, files, edges, starts, links: proof_only(links) }
 }
 
 fn linked_words(links: [Link], file_count: Size) -> List<u64> {
+  claim every file in 0..result.size * 64 {
+    is_set(result, file) == links.any(link => link.supporter == file or link.supported == file)
+  }
+
+  claim links.is_empty() or file_count <= result.size * 64
+
   var words = List.filled(if links.is_empty() { 0 } else { file_count.ceil_div(64) }, u64(0))
-  for link in links {
+  for at, link in links {
+    invariant every file in 0..words.size * 64 {
+      is_set(words, file)
+        == links[..at].any(each => each.supporter == file or each.supported == file)
+    }
+
     words[link.supporter / 64] |= u64(1) << (link.supporter % 64)
     words[link.supported / 64] |= u64(1) << (link.supported % 64)
   }
@@ -47,11 +80,17 @@ fn linked_words(links: [Link], file_count: Size) -> List<u64> {
 }
 
 internal inline fn Network.node_of(self, file: Size) -> Size? {
+  claim if result is some(node) { @files.get(node) == file } else { not @files.has(file) } by {
+    bitmap.members_are_complete(@linked.words)
+  }
+
   if @has_any_in(file / 64) and @linked.has(file) { @linked.rank(file) } else { none }
 }
 
 // Whether any of a word's 64 files has a link.
 internal inline fn Network.has_any_in(self, word: Size) -> Bool {
+  claim result or every file in @files { file / 64 != word }
+
   word < @linked.words.size and @linked.words[word] != 0
 }
 
@@ -61,6 +100,16 @@ internal type Mark = Int
 
 internal const no_mark: Mark = -1
 const node_limit = 1 << 32
+
+internal spec fn mark_for(node: Int, height: Int) -> Int {
+  height * node_limit + node_limit - 1 - node
+}
+
+internal spec fn node_at(mark: Int) -> Int { node_limit - 1 - mark % node_limit }
+
+internal spec fn is_mark(mark: Int, heights: [Stamp]) -> Bool {
+  mark >= 0 and heights.get(node_at(mark)) == mark / node_limit
+}
 
 inline fn mark_of(node: u32, height: Stamp) -> Mark {
   Int(height) * node_limit + node_limit - 1 - node
@@ -82,12 +131,41 @@ inline fn Leaders.admitting(self, mark: Mark) -> Leaders {
   Leaders { first: max(@first, mark), second: max(@second, min(@first, mark)) }
 }
 
+// Whether it's the greatest mark of the other nodes that a node supports, or else `no_mark`.
+internal spec fn Network.is_highest(self, mark: Int, node: Int, heights: [Stamp]) -> Bool {
+  file = @files.get(node) else return false
+  (mark == no_mark or (@reaches(node, mark, heights) and node_at(mark) != node))
+    and every other, height in heights {
+      if @files.get(other) is some(supported) and supports(@links, file, supported) {
+        mark_for(other, height) <= mark
+      }
+    }
+}
+
 // For each node, the greatest mark of the other nodes that it supports, or else `no_mark`.
 internal fn Network.highest_supported(self, heights: [Stamp]) -> List<Mark> {
+  proved require heights.size == @files.size
+  claim result.size == heights.size
+  claim every node, mark in result { @is_highest(mark, node, heights) }
+
   var leaders =
     parallel.filled_by(heights.size, node => Leaders { first: mark_of(u32(node), heights[node]) })
-  @sweep(edit leaders)
-  @settle(edit leaders)
+  prove every node, found in leaders { @are_fair(node, found, heights) } by {
+    link_model.leads_to_itself(@links, @files[node])
+  }
+
+  @sweep(edit leaders, proof_only(heights))
+  @settle(edit leaders, proof_only(heights))
+  prove every node, found in leaders {
+    @is_highest(
+      if node_at(found.first) == node { found.second } else { found.first },
+      node,
+      heights,
+    )
+  } by {
+    settled_leaders_have_the_highest(self, leaders, heights, node)
+  }
+
   parallel.filled_by(leaders.size, node => {
     found = leaders[node]
     if node_in(found.first) == node { found.second } else { found.first }
@@ -96,9 +174,16 @@ internal fn Network.highest_supported(self, heights: [Stamp]) -> List<Mark> {
 
 // Passes leaders along each link once. It's only for speed: most links need no more than this, and
 // its reads from memory can overlap, which those of `settle` can't.
-fn Network.sweep(self, edit leaders: [Leaders]) {
+fn Network.sweep(self, edit leaders: [Leaders], heights: ProofOnly<List<Stamp>>) {
+  proved require @are_all_fair(leaders, heights)
+  claim @are_all_fair(leaders, heights)
+
   for edge in @edges {
+    invariant @are_all_fair(leaders, heights)
+
     theirs = leaders[edge.supported]
+    proof supporter_reaches(self, edge, theirs.first, heights)
+    proof supporter_reaches(self, edge, theirs.second, heights)
     leaders[edge.supporter] =
       leaders[edge.supporter].admitting(theirs.first).admitting(theirs.second)
   }
@@ -108,26 +193,49 @@ fn Network.sweep(self, edit leaders: [Leaders]) {
 data Offer { node: u32, mark: Mark }
 
 // Passes leaders along the links until none changes.
-fn Network.settle(self, edit leaders: [Leaders]) {
-  var offers = @offers_due(leaders)
+fn Network.settle(self, edit leaders: [Leaders], heights: ProofOnly<List<Stamp>>) {
+  proved require @are_all_fair(leaders, heights)
+  claim @are_all_fair(leaders, heights)
+  claim every edge in @edges { is_passed(edge, leaders, []) }
+
+  var offers = @offers_due(leaders, heights)
 
   // Any order would give the same answers. With the greatest taken first, no node admits more than
   // two, so no link is followed more than twice.
   parallel.sort_by_int(edit offers, offer => offer.mark)
   while offers.pop() is some(offer) {
+    invariant @are_all_fair(leaders, heights)
+    invariant every each in offers { @reaches(each.node, each.mark, heights) }
+    invariant every edge in @edges { is_passed(edge, leaders, offers) }
+
     (node, mark) = (Int(offer.node), offer.mark)
     if leaders[node].cover(mark) { continue }
     leaders[node] = leaders[node].admitting(mark)
-    for edge in @edges[@starts[node]..@starts[node + 1]] {
+    spec earlier = offers
+    edges = @edges[@starts[node]..@starts[node + 1]]
+    for at, edge in edges {
+      invariant offers == earlier + edges[..at].map(each => Offer { node: each.supporter, mark })
+      invariant every each in offers { @reaches(each.node, each.mark, heights) }
+
+      proof supporter_reaches(self, edge, mark, heights)
       offers.push(Offer { node: edge.supporter, mark })
     }
   }
 }
 
-fn Network.offers_due(self, leaders: [Leaders]) -> List<Offer> {
+fn Network.offers_due(self, leaders: [Leaders], heights: ProofOnly<List<Stamp>>) -> List<Offer> {
+  proved require @are_all_fair(leaders, heights)
+  claim every each in result { @reaches(each.node, each.mark, heights) }
+  claim every edge in @edges { is_passed(edge, leaders, result) }
+
   var offers = List<Offer>()
-  for edge in @edges {
+  for at, edge in @edges {
+    invariant every each in offers { @reaches(each.node, each.mark, heights) }
+    invariant every done in @edges[..at] { is_passed(done, leaders, offers) }
+
     (node, ours, theirs) = (edge.supporter, leaders[edge.supporter], leaders[edge.supported])
+    proof supporter_reaches(self, edge, theirs.first, heights)
+    proof supporter_reaches(self, edge, theirs.second, heights)
     if not ours.cover(theirs.first) { offers.push(Offer { node, mark: theirs.first }) }
     if not ours.cover(theirs.second) { offers.push(Offer { node, mark: theirs.second }) }
   }
