@@ -9,6 +9,7 @@ import time { Date, epoch_day }
 import ./archive { Archive }
 import ./calendar
 import ./history { Event, Kind }
+import ./link_model
 import ./model { File }
 import ./rules { Rule }
 import ./schedule { Schedule }
@@ -88,7 +89,7 @@ pub proof fn a_review_lists_just_the_open_holds(schedule: Schedule, file: Size) 
   require file < schedule.archive.size()
 
   spec given = file_in(schedule, file)
-  claim if schedule.verdict(file) is :review(:contradiction(found), _) {
+  claim if schedule.verdict(file) returns verdict and verdict is :review(:contradiction(found), _) {
     model.are_oldest_first(found.holds)
       and (every hold in found.holds {
         model.last_placed(given.history(), hold.name) == hold.since
@@ -101,7 +102,7 @@ pub proof fn a_review_lists_just_the_open_holds(schedule: Schedule, file: Size) 
   }
 
   history = given.history()
-  prove if schedule.verdict(file) is :review(:contradiction(found), _) {
+  prove if schedule.verdict(file) returns verdict and verdict is :review(:contradiction(found), _) {
     found.holds == model.open_holds(history)
   } by {
     unfold model.answer(schedule.policy, given)
@@ -134,10 +135,13 @@ pub fn may_go_after_more_files(
 
   file = archive.add(class, events)
   for (later_class, later_events) in later {
+    invariant every link in archive.links { link.supporter < file }
+
     _ = archive.add(later_class, later_events) catch _ { continue }
   }
 
   proof {
+    link_model.no_link_no_support(archive.links, file)
     model.holds_ignore_order(archive.files[file])
     unfold model.answer(policy, archive.files[file])
   }

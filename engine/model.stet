@@ -284,6 +284,14 @@ pub spec fn answer(policy: [Rule], file: File) -> Answer {
   answer_from(longest(policy, file), last_day_on_hold(spans_on_hold(file.history())))
 }
 
+pub spec fn answers(policy: [Rule], files: [File]) -> List<Answer> {
+  opaque
+
+  claim result.size == files.size and every at, file in files { result[at] == answer(policy, file) }
+
+  files.map(file => answer(policy, file))
+}
+
 pub spec fn answer_from(winner: Ruling, released: Int) -> Answer {
   match winner {
     :no_rule => :no_rule

@@ -107,8 +107,10 @@ internal spec fn mark_for(node: Int, height: Int) -> Int {
 
 internal spec fn node_at(mark: Int) -> Int { node_limit - 1 - mark % node_limit }
 
+internal spec fn height_at(mark: Int) -> Int { mark / node_limit }
+
 internal spec fn is_mark(mark: Int, heights: [Stamp]) -> Bool {
-  mark >= 0 and heights.get(node_at(mark)) == mark / node_limit
+  mark >= 0 and heights.get(node_at(mark)) == height_at(mark)
 }
 
 inline fn mark_of(node: u32, height: Stamp) -> Mark {

@@ -3,6 +3,7 @@
 import time { Date, epoch_day }
 import ./calendar { Stamp }
 import ./history { Contradiction, Hold, Kind }
+import ./link_model
 import ./model { Answer }
 import ./rules { Rule }
 import ./subset { Subset }
@@ -48,6 +49,25 @@ internal spec fn is_due_for(due: Stamp, answer: Answer) -> Bool {
     :no_rule => due == no_rule
     :held(_) => due == held
     :contradictory(_, _, _) => due == contradictory
+  }
+}
+
+internal spec fn is_height_for(height: Int, answer: Answer) -> Bool {
+  match link_model.why(answer) {
+    :dated(day) => 0 <= height < past_calendar and calendar.is_stamp_of(height, day)
+    :waiting => height == waiting
+    :permanent => height == permanent
+    :in_review => height == in_review
+    :on_hold => height == held
+  }
+}
+
+// Whether a stamp has this day, or else is past the calendar.
+internal spec fn is_due_on(due: Stamp, day: Int?) -> Bool {
+  if day is some(known) {
+    due < past_calendar and calendar.is_stamp_of(due, known)
+  } else {
+    due >= past_calendar
   }
 }
 
@@ -137,9 +157,19 @@ internal proof fn dates_come_in_order(today: Date) {
   }
 }
 
-internal proof fn stamps_tell_days_apart(a: Outcome, for_a: Answer, b: Outcome, for_b: Answer) {
-  require is_due_for(a.due(), for_a), is_due_for(b.due(), for_b)
-  claim (date_stamp(a.due()) == date_stamp(b.due())) == (for_a.day() == for_b.day())
+internal proof fn stamps_tell_days_apart(a: Stamp, a_day: Int?, b: Stamp, b_day: Int?) {
+  require is_due_on(a, a_day), is_due_on(b, b_day)
+  claim (date_stamp(a) == date_stamp(b)) == (a_day == b_day)
+}
+
+internal proof fn heights_come_in_order(a: Int, for_a: Answer, b: Int, for_b: Answer) {
+  claim if is_height_for(a, for_a) and is_height_for(b, for_b) {
+    (a < b) == (link_model.height(for_a) < link_model.height(for_b))
+      and (a == b) == (link_model.height(for_a) == link_model.height(for_b))
+  }
+
+  dates_come_in_order(calendar.date_at(a))
+  dates_come_in_order(calendar.date_at(b))
 }
 
 // The answers that a page should give, and the lists that its outcomes refer to.

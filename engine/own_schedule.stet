@@ -10,6 +10,7 @@ import ./archive { Archive, share }
 import ./bitmap { is_set }
 import ./calendar { Stamp }
 import ./history { Event, Kind }
+import ./link_model
 import ./machine { Machine, is_refusal_of }
 import ./model { Answer }
 import ./outcome { Grounds, Outcome, Page, Patch }
@@ -186,6 +187,7 @@ internal inline fn OwnSchedule.outcome(self, file: Size) -> Outcome {
 // Its place in the order that `outcome.in_review` describes.
 internal inline fn OwnSchedule.height(self, file: Size) -> Stamp {
   require file < @archive.size()
+  claim outcome.is_height_for(result, @answer(file))
 
   (number, position) = @archive.locate(file)
   found = @find(number, position).outcome
@@ -201,7 +203,7 @@ internal inline fn OwnSchedule.height(self, file: Size) -> Stamp {
 // the copies for a caller that only prints it.
 internal inline fn OwnSchedule.verdict(self, file: Size) -> Verdict {
   require file < @archive.size()
-  claim model.answer_in(result) == @answer(file)
+  claim link_model.finding_in(result) == :own(@answer(file))
 
   (number, position) = @archive.locate(file)
   found = @find(number, position)
@@ -286,10 +288,10 @@ internal inline fn moved_in(current: OwnSchedule, proposed: OwnSchedule, word: S
     proof {
       file = word * 64 + bit
       outcome.stamps_tell_days_apart(
-        before.outcome,
-        current.answer(file),
-        after.outcome,
-        proposed.answer(file),
+        before.outcome.due(),
+        current.answer(file).day(),
+        after.outcome.due(),
+        proposed.answer(file).day(),
       )
     }
 

@@ -1,15 +1,17 @@
 // The result of replaying an archive under a policy: a date or none for each file, and its reason.
 // Each file is judged alone, and is then kept for as long as the files that it supports.
 
-import masks
+part proofs/schedule
+
 import parallel
 import time { Date, epoch_day }
 import ./archive { Archive }
 import ./bitmap { is_set }
 import ./calendar { Stamp }
+import ./link_model { Finding }
 import ./machine { is_refusal_of }
 import ./model { Answer }
-import ./network { Mark, Network, height_in, no_mark, node_in }
+import ./network { Mark, Network, height_at, height_in, mark_for, no_mark, node_at, node_in }
 import ./outcome
 import ./own_schedule { OwnSchedule }
 import ./rules { BadRule, Rule }
@@ -26,12 +28,21 @@ pub type Schedule {
   highest: List<Mark>,  // For each node, the highest of the others that it supports.
 }
   claim identical(@own.archive, @archive) and @own.policy == @policy
+  claim is_network_of(@network, @archive) and @highest.size == @network.files.size
+  claim every node, file in @network.files {
+    is_mark_for(@highest[node], file, model.answers(@policy, @archive.files), @network)
+  }
 
-// What the model says of a file, from the history that it was added with and this policy alone.
-internal spec fn Schedule.answer(self, file: Int) -> Answer {
+// What the model says of each file, from the history that it was added with and this policy alone.
+internal spec fn Schedule.own_answers(self) -> List<Answer> {
+  model.answers(@policy, @archive.files)
+}
+
+// What the model then makes of a file's links.
+internal spec fn Schedule.finding(self, file: Int) -> Finding {
   require 0 <= file < @archive.files.size
 
-  model.answer(@policy, @archive.files[file])
+  link_model.finding(@own_answers(), @archive.links, file)
 }
 
 // Replays every file's history through the policy's rules, on all cores.
@@ -48,11 +59,27 @@ pub fn Schedule.new(archive: Archive, policy: [Rule]) -> Schedule fails BadRule 
 }
 
 fn Schedule.of(take own: OwnSchedule, take network: Frozen<Network>) -> Schedule {
-  highest = network.highest_supported(parallel.map(network.files, file => own.height(file)))
+  proved require is_network_of(network, own.archive)
+  claim identical(result.own, own) and identical(result.network, network)
+
+  heights = parallel.map(network.files, file => own.height(file))
+  highest = network.highest_supported(heights)
+  spec answers = model.answers(own.policy, own.archive.files)
+  prove are_heights_for(heights, answers, network)
+  prove every node, file in network.files {
+    is_mark_for(highest[node], file, answers, network)
+  } by {
+    highest_mark_is_for_the_highest_file(highest[node], node, heights, own, network)
+  }
+
   Schedule { archive: own.archive, policy: own.policy, own, network, highest }
 }
 
 inline fn Schedule.highest_for(self, file: Size) -> Mark? {
+  claim result != no_mark and is_mark_for(result else no_mark, file, @own_answers(), @network) by {
+    file_without_links_supports_none(self, file)
+  }
+
   mark = @highest[try @network.node_of(file)]
   if mark == no_mark { none } else { mark }
 }
@@ -60,9 +87,12 @@ inline fn Schedule.highest_for(self, file: Size) -> Mark? {
 // The stamp of a file's date, or else one that's past the calendar.
 inline fn Schedule.due(self, file: Size) -> Stamp {
   require file < @archive.size()
+  claim outcome.is_due_on(result, @finding(file).day())
 
   own = @own.outcome(file).due()
-  if @highest_for(file) is some(mark) { max(own, height_in(mark)) } else { own }
+  height = height_in(@highest_for(file) else return own)
+  proof stamps_decide(self, file, own, height)
+  max(own, height)
 }
 
 inline fn date_at(due: Stamp) -> Date? {
@@ -72,7 +102,7 @@ inline fn date_at(due: Stamp) -> Date? {
 // The first day on which a file may be destroyed, if it has one.
 pub fn Schedule.date(self, file: Size) -> Date? {
   require file < @archive.size()
-  claim model.day_of(result) == @answer(file).day()
+  claim model.day_of(result) == @finding(file).day()
 
   date_at(@due(file))
 }
@@ -82,7 +112,7 @@ pub fn Schedule.eligible(self, on: Date) -> List<Size> {
   // It lists just the files whose dates have come, and each of them once.
   claim every file in result { file < @archive.size() }
   claim every file in 0..@archive.size() {
-    result.has(file) == (@answer(file).day() is some(day) and day <= epoch_day(on))
+    result.has(file) == (@finding(file).day() is some(day) and day <= epoch_day(on))
   }
 
   claim every j in 0..result.size {
@@ -98,7 +128,7 @@ pub fn Schedule.eligible(self, on: Date) -> List<Size> {
 // What may be done with a file. It prints as the reason.
 pub inline fn Schedule.verdict(self, file: Size) -> Verdict {
   require file < @archive.size()
-  claim model.answer_in(result) == @answer(file)
+  claim link_model.finding_in(result) == @finding(file)
 
   support = @support_in_reason(file) else return @own.verdict(file)
   match @own.verdict(file) {
@@ -110,7 +140,7 @@ pub inline fn Schedule.verdict(self, file: Size) -> Verdict {
 // The verdict that a file would have if it had no links.
 pub inline fn Schedule.own_verdict(self, file: Size) -> Verdict {
   require file < @archive.size()
-  claim model.answer_in(result) == @answer(file)
+  claim link_model.finding_in(result) == :own(@own_answers()[file])
 
   @own.verdict(file)
 }
@@ -119,8 +149,22 @@ pub inline fn Schedule.own_verdict(self, file: Size) -> Verdict {
 inline fn Schedule.support_in_reason(self, file: Size) -> Support? {
   require file < @archive.size()
 
+  spec answer = @own_answers()[file]
+  claim @finding(file)
+    == if result is some(support) {
+      why = link_model.why_in(support.why)
+      if link_model.is_review(answer) {
+        :review(answer, support.file, why)
+      } else {
+        :supporting(support.file, why)
+      }
+    } else {
+      :own(answer)
+    }
+
   mark = try @highest_for(file)
   (own, height) = (@own.outcome(file).due(), height_in(mark))
+  proof stamps_decide(self, file, own, height)
   is_delayed = own < outcome.past_calendar and own < height
   if not is_delayed and not outcome.is_review(own) { return none }
   Support { file: @network.files[node_in(mark)], why: keeping_at(height) }
@@ -164,15 +208,15 @@ pub fn Schedule.compare(self, policy: [Rule]) -> Comparison fails BadRule {
   claim if succeeds {
     every move in result.moves {
       move.file < @archive.size()
-        and model.day_of(move.current) == @answer(move.file).day()
-        and model.day_of(move.proposed) == result.proposed.answer(move.file).day()
+        and model.day_of(move.current) == @finding(move.file).day()
+        and model.day_of(move.proposed) == result.proposed.finding(move.file).day()
         and move.current != move.proposed
     }
   }
 
   claim if succeeds {
     every file in 0..@archive.size() {
-      if @answer(file).day() != result.proposed.answer(file).day() {
+      if @finding(file).day() != result.proposed.finding(file).day() {
         any move in result.moves { move.file == file }
       }
     }
@@ -186,6 +230,7 @@ pub fn Schedule.compare(self, policy: [Rule]) -> Comparison fails BadRule {
 
   proposed = Schedule.of(@own.under(policy), @network)
   moved = parallel.filled_by(@archive.size().ceil_div(64), word => moved_in(self, proposed, word))
+  prove every file in 0..moved.size * 64 { is_set(moved, file) == has_moved(self, proposed, file) }
   proof bitmap.members_are_complete(moved)
   moves = map_set_bits(moved, Move { file: 0, current: none, proposed: none }, file => {
     Move { file, current: date_at(@due(file)), proposed: date_at(proposed.due(file)) }
@@ -197,13 +242,43 @@ pub fn Schedule.compare(self, policy: [Rule]) -> Comparison fails BadRule {
 // A bit for each of 64 files, which is set if its dates differ. A link can move a file whose rules
 // haven't changed, or keep one still whose rules have.
 inline fn moved_in(current: Schedule, proposed: Schedule, word: Size) -> u64 {
+  proved require own_schedule.have_one_base(current.own, proposed.own)
+  proved require identical(current.network, proposed.network) and word * 64 < current.archive.size()
+  claim every bit in 0..64 {
+    has_bit(result, bit) == has_moved(current, proposed, word * 64 + bit)
+  }
+
   if not current.network.has_any_in(word) {
+    prove every file in word * 64..word * 64 + 64 {
+      has_moved(current, proposed, file) == own_schedule.has_moved(current.own, proposed.own, file)
+    } by {
+      file_without_links_moves_alone(current, proposed, file)
+    }
+
     return own_schedule.moved_in(current.own, proposed.own, word)
   }
 
-  masks.bitmask_x64(bit => {
-    file = word * 64 + bit
-    file < current.archive.size()
-      and outcome.date_stamp(current.due(file)) != outcome.date_stamp(proposed.due(file))
-  })
+  var moved: u64 = 0
+  for bit in 0..min(64, current.archive.size() - word * 64) {
+    invariant every each in 0..64 {
+      has_bit(moved, each) == (each < bit and has_moved(current, proposed, word * 64 + each))
+    }
+
+    moved |= u64(differ_on(current, proposed, word * 64 + bit)) << bit
+  }
+
+  moved
+}
+
+inline fn differ_on(current: Schedule, proposed: Schedule, file: Size) -> Bool {
+  claim result == has_moved(current, proposed, file)
+
+  (before, after) = (current.due(file), proposed.due(file))
+  proof outcome.stamps_tell_days_apart(
+    before,
+    current.finding(file).day(),
+    after,
+    proposed.finding(file).day(),
+  )
+  outcome.date_stamp(before) != outcome.date_stamp(after)
 }

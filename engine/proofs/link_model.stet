@@ -73,3 +73,10 @@ pub proof fn support_takes_links(links: [Link], file: Int, other: Int) {
       or (links.any(link => link.supporter == each) and links.any(link => link.supported == other))
   })
 }
+
+pub proof fn no_link_no_support(links: [Link], file: Int) {
+  require every link in links { link.supporter != file }
+  claim every other: Int { not supports(links, file, other) } by {
+    if supports(links, file, other) { support_takes_links(links, file, other) }
+  }
+}

@@ -106,3 +106,10 @@ proof fn settled_leaders_have_the_highest(
     settled_leaders_cover(network, leaders, heights, node, other)
   }
 }
+
+internal proof fn Network.supports_only_nodes(self, file: Int, other: Int) {
+  require supports(@links, file, other)
+  claim @files.any(each => each == file) and @files.any(each => each == other)
+
+  link_model.support_takes_links(@links, file, other)
+}
