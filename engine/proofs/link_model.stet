@@ -80,3 +80,53 @@ pub proof fn no_link_no_support(links: [Link], file: Int) {
     if supports(links, file, other) { support_takes_links(links, file, other) }
   }
 }
+
+pub proof fn a_link_leads(links: [Link], link: Link) {
+  require links.has(link)
+  claim leads_to(links, link.supporter, link.supported)
+
+  leads_to_itself(links, link.supported)
+  leads_one_further(links, link, link.supported)
+}
+
+pub proof fn support_carries_through(links: [Link], first: Int, second: Int, third: Int) {
+  require leads_to(links, first, second), leads_to(links, second, third)
+  claim leads_to(links, first, third)
+
+  prove every link in links {
+    if leads_to(links, link.supported, third) { leads_to(links, link.supporter, third) }
+  } by {
+    leads_one_further(links, link, third)
+  }
+
+  passes_back_all_the_way(links, first, second, each => leads_to(links, each, third))
+}
+
+// Whether `others` has each link from a file, and from the files that it supports.
+pub spec fn are_kept_from(file: Int, links: [Link], others: [Link]) -> Bool {
+  every link in links {
+    if leads_to(links, file, link.supporter) { others.has(link) }
+  }
+}
+
+pub proof fn kept_links_lead_as_far(file: Int, other: Int, links: [Link], others: [Link]) {
+  require are_kept_from(file, links, others), leads_to(links, file, other)
+  claim leads_to(others, file, other)
+
+  prove every link in links {
+    if leads_to(links, file, link.supporter) {
+      leads_to(links, file, link.supported)
+        and if leads_to(others, link.supported, other) { leads_to(others, link.supporter, other) }
+    }
+  } by {
+    a_link_leads(links, link)
+    support_carries_through(links, file, link.supporter, link.supported)
+    if leads_to(others, link.supported, other) { leads_one_further(others, link, other) }
+  }
+
+  leads_to_itself(links, file)
+  leads_to_itself(others, other)
+  passes_back_all_the_way(links, file, other, each => {
+    not leads_to(links, file, each) or leads_to(others, each, other)
+  })
+}
