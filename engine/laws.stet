@@ -111,9 +111,6 @@ pub proof fn a_review_lists_just_the_open_holds(schedule: Schedule, file: Size) 
   model.history_has_the_events(given)
   model.open_holds_are_the_open_ones(history)
   model.open_holds_have_the_open_names(history)
-  prove every name: Text {
-    model.unreleased(history, name) == model.unreleased(given.events, name)
-  }
 }
 
 // Makes the calls in the order that a user does. Returns whether a file may go today, after any

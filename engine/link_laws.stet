@@ -30,6 +30,8 @@ pub proof fn no_file_goes_before_one_that_it_supports(
   day_is_no_sooner(schedule, file, other)
   source = source_of_day(schedule, other)
   link_model.support_carries_through(links, file, other, source)
+
+  // The other file's date is that of one which this file supports too.
   day_is_no_sooner(schedule, file, source)
 }
 
@@ -94,6 +96,7 @@ pub proof fn only_supported_files_matter(a: Schedule, b: Schedule, file: Size) {
       link_model.kept_links_lead_as_far(file, other, a_links, b_links)
     }
 
+    // The same holds the other way round.
     if supports(b_links, file, other) {
       link_model.kept_links_lead_as_far(file, other, b_links, a_links)
     }
@@ -162,10 +165,5 @@ proof fn day_is_no_sooner(schedule: Schedule, file: Size, other: Size) {
   require other == file or leads_to(schedule.archive.links, file, other)
   claim if schedule.finding(file).day() is some(day) {
     schedule.own_answers()[other].day() is some(own) and own <= day
-  }
-
-  unfold model.answer(schedule.policy, schedule.archive.files[file])
-  if link_model.highest(schedule.own_answers(), schedule.archive.links, file) is some(best) {
-    unfold model.answer(schedule.policy, schedule.archive.files[best])
   }
 }

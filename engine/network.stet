@@ -181,8 +181,6 @@ fn Network.sweep(self, edit leaders: [Leaders], heights: ProofOnly<List<Stamp>>)
   claim @are_all_fair(leaders, heights)
 
   for edge in @edges {
-    invariant @are_all_fair(leaders, heights)
-
     theirs = leaders[edge.supported]
     proof supporter_reaches(self, edge, theirs.first, heights)
     proof supporter_reaches(self, edge, theirs.second, heights)
@@ -231,13 +229,15 @@ fn Network.offers_due(self, leaders: [Leaders], heights: ProofOnly<List<Stamp>>)
   claim every edge in @edges { is_passed(edge, leaders, result) }
 
   var offers = List<Offer>()
-  for at, edge in @edges {
-    invariant every each in offers { @reaches(each.node, each.mark, heights) }
-    invariant every done in @edges[..at] { is_passed(done, leaders, offers) }
-
+  for edge in @edges {
     (node, ours, theirs) = (edge.supporter, leaders[edge.supporter], leaders[edge.supported])
-    proof supporter_reaches(self, edge, theirs.first, heights)
-    proof supporter_reaches(self, edge, theirs.second, heights)
+
+    // The supporter leads to both of them, so it may be offered either.
+    proof {
+      supporter_reaches(self, edge, theirs.first, heights)
+      supporter_reaches(self, edge, theirs.second, heights)
+    }
+
     if not ours.cover(theirs.first) { offers.push(Offer { node, mark: theirs.first }) }
     if not ours.cover(theirs.second) { offers.push(Offer { node, mark: theirs.second }) }
   }

@@ -76,9 +76,7 @@ fn Schedule.of(take own: OwnSchedule, take network: Frozen<Network>) -> Schedule
 }
 
 inline fn Schedule.highest_for(self, file: Size) -> Mark? {
-  claim result != no_mark and is_mark_for(result else no_mark, file, @own_answers(), @network) by {
-    file_without_links_supports_none(self, file)
-  }
+  claim result != no_mark and is_mark_for(result else no_mark, file, @own_answers(), @network)
 
   mark = @highest[try @network.node_of(file)]
   if mark == no_mark { none } else { mark }
@@ -274,11 +272,5 @@ inline fn differ_on(current: Schedule, proposed: Schedule, file: Size) -> Bool {
   claim result == has_moved(current, proposed, file)
 
   (before, after) = (current.due(file), proposed.due(file))
-  proof outcome.stamps_tell_days_apart(
-    before,
-    current.finding(file).day(),
-    after,
-    proposed.finding(file).day(),
-  )
   outcome.date_stamp(before) != outcome.date_stamp(after)
 }

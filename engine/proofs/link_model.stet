@@ -5,11 +5,7 @@ proof fn chain_leads(links: [Link], file: Int, other: Int, steps: Steps) {
   claim leads_to(links, file, other)
 }
 
-pub proof fn leads_to_itself(links: [Link], file: Int) {
-  claim leads_to(links, file, file)
-
-  chain_leads(links, file, file, Steps { count: 0 })
-}
+pub proof fn leads_to_itself(links: [Link], file: Int) { claim leads_to(links, file, file) }
 
 pub proof fn leads_one_further(links: [Link], link: Link, other: Int) {
   require links.has(link), leads_to(links, link.supported, other)
@@ -76,16 +72,13 @@ pub proof fn support_takes_links(links: [Link], file: Int, other: Int) {
 
 pub proof fn no_link_no_support(links: [Link], file: Int) {
   require every link in links { link.supporter != file }
-  claim every other: Int { not supports(links, file, other) } by {
-    if supports(links, file, other) { support_takes_links(links, file, other) }
-  }
+  claim every other: Int { not supports(links, file, other) }
 }
 
 pub proof fn a_link_leads(links: [Link], link: Link) {
   require links.has(link)
   claim leads_to(links, link.supporter, link.supported)
 
-  leads_to_itself(links, link.supported)
   leads_one_further(links, link, link.supported)
 }
 
@@ -121,11 +114,8 @@ pub proof fn kept_links_lead_as_far(file: Int, other: Int, links: [Link], others
   } by {
     a_link_leads(links, link)
     support_carries_through(links, file, link.supporter, link.supported)
-    if leads_to(others, link.supported, other) { leads_one_further(others, link, other) }
   }
 
-  leads_to_itself(links, file)
-  leads_to_itself(others, other)
   passes_back_all_the_way(links, file, other, each => {
     not leads_to(links, file, each) or leads_to(others, each, other)
   })

@@ -69,9 +69,6 @@ proof fn settled_leaders_cover(
   claim leaders[node].covers(mark_for(other, heights[other]))
 
   mark = mark_for(other, heights[other])
-  prove every edge in network.edges {
-    if leaders[edge.supported].covers(mark) { leaders[edge.supporter].covers(mark) }
-  }
 
   link_model.passes_back_all_the_way(
     network.links,

@@ -36,7 +36,6 @@ proof fn highest_mark_is_for_the_highest_file(
   if link_model.highest(own, network.links, file) is some(best) {
     network.supports_only_nodes(file, best)
     if network.files.find_where(each => each == best) is some(other) {
-      prove mark_for(other, heights[other]) <= mark
       named = node_at(mark)
       outcome.heights_come_in_order(
         heights[other],
@@ -51,10 +50,6 @@ proof fn highest_mark_is_for_the_highest_file(
 proof fn file_without_links_supports_none(schedule: Schedule, file: Size) {
   spec (own, network) = (schedule.own_answers(), schedule.network)
   claim network.files.has(file) or link_model.highest(own, network.links, file) is none
-
-  if link_model.highest(own, network.links, file) is some(best) {
-    network.supports_only_nodes(file, best)
-  }
 }
 
 // For a file with a date of its own, the stamps tell whether the highest file outlasts it.
@@ -87,5 +82,5 @@ proof fn file_without_links_moves_alone(current: Schedule, proposed: Schedule, f
     == own_schedule.has_moved(current.own, proposed.own, file)
 
   file_without_links_supports_none(current, file)
-  file_without_links_supports_none(proposed, file)
+  file_without_links_supports_none(proposed, file)  // So it has its own date on both sides.
 }
