@@ -29,7 +29,7 @@ May be destroyed from 2027-11-03: rule "Claims" keeps it for 6 years from a comp
 May be destroyed from 2026-11-03: rule "Claims" keeps it for 5 years from a complaint on 2021-11-02.
 ```
 
-demo/main.stet has more, with holds and a contradictory history:
+demo/main.stet has more, with holds, a contradictory history and a link:
 
     stet build demo/main.stet -o tmp/demo && tmp/demo
 
@@ -38,9 +38,11 @@ demo/main.stet has more, with holds and a contradictory history:
 |-|-|
 | `Archive.new(classes, other_events)` | Declares the classes of file and your own kinds of event. Any other name in a file or a rule is refused, so a misspelling can't let a file go early. |
 | `archive.add(class, events)` | Adds a file with its **whole** history, and returns its number, from 0. |
+| `archive.link(supporter, supported)` | Keeps the first file for as long as the second. A number that the archive lacks is refused with an `UnknownFile`. |
 | `Schedule.new(archive, rules)` | Replays every file. One archive can serve any number of policies. |
 | `schedule.date(file)` | The first day on which the file may be destroyed, or none. |
-| `schedule.verdict(file)` | `:dispose`, `:held`, `:permanent`, `:waiting` or `:review`, with the details. It prints as the reason. |
+| `schedule.verdict(file)` | `:dispose`, `:held`, `:permanent`, `:waiting`, `:supporting` or `:review`, with the details. It prints as the reason. |
+| `schedule.own_verdict(file)` | The verdict that the file would have with no links. |
 | `schedule.eligible(day)` | The files that may be destroyed on that day. |
 | `schedule.compare(rules)` | The schedule under proposed rules, and each file whose date moves, appears or vanishes. |
 
@@ -91,6 +93,38 @@ the `stopped_by` of the verdict's `Wait`.
 `stops_on` doesn't count or pair events, since a history can't say which complaint a resolution
 answers. So record matters that can overlap as holds.
 
+## Links
+A file may support many others, and be supported by many. Support carries through, so if A supports B
+and B supports C, then A supports C. Circles are allowed, and make files go together. The order of links
+doesn't matter, and a repeated link, or one from a file to itself, changes nothing.
+
+A file's own verdict and own date are what its history and the rules give it. Its date is the latest of
+the own dates of itself and all the files that it supports, and it has none if any of those has none.
+Being supported does nothing to a file, and events and days on hold don't pass along a link. `eligible`
+and `compare` follow these dates.
+
+If links take away a file's own date or make it later, its verdict is `:supporting(support)`. So a file
+with a date may not be `:dispose`, and `verdict.date()` covers both. A file in review stays there, as
+`:review(problem, support)`, whose support is none unless it supports another file. Every other file has
+its own verdict.
+
+```text
+Keep: it supports file 7, which is on hold.
+May be destroyed from 2031-01-01: it supports file 7, which is kept through 2030-12-31.
+Review: no rule applies to it. It supports file 7, which is on hold.
+```
+
+`support.file` is the supported file whose own verdict is highest in this table. Among dates the latest
+wins, and any tie goes to the lowest number.
+
+| Its own verdict | `support.why` | Ending |
+|-|-|-|
+| Has an open hold, even in review | `:on_hold` | which is on hold |
+| Any other review | `:in_review` | which is in review |
+| Kept forever | `:permanent` | which is kept forever |
+| Waiting | `:waiting` | which has no date yet |
+| A date | `:dated(date)` | which is kept through the day before that date |
+
 ## Speed
 Adding a file checks its names and codes its events. Every 131,072 files are then packed on up to four
 cores, so an occasional `add` takes a few milliseconds. Files of one class share a block, one in each of
@@ -115,6 +149,12 @@ Their times leave out the check for names that need escaping, which adds about a
 
 Memory peaks at 930 MB. Half of that is the largest proposal's list of moves, at 64 bytes each.
 
+Those times are with no links. Only files that have links cost more, and each policy or proposal follows
+all the links again, mostly on one core. With five million links between random files, the replay takes
+0.9 s, each proposal 0.6 s, and memory peaks at 1.2 GB. Run `tmp/bench 10000000 5000000` to time that. A
+chain, a circle or a star of a million files takes from 0.05 to 0.5 s a policy. Linked files are counted
+in 32 bits, so `Schedule.new` panics if there are more than four billion of them.
+
 Each `Schedule.new` packs the files that were added since the last packing, which takes about a
 millisecond for 25,000. `compare` doesn't, so use it to try many policies on a small archive.
 bench/unusual.stet times small archives and odd ones.
@@ -123,10 +163,10 @@ If you declare 60 or more events of your own, each rule takes four bytes for eac
 replayed. That's 12 MB for 10,000 rules and 300 events, but 1.6 GB for 20,000 of each.
 
 ## What's proved and what's tested
-engine/model.stet says what a history and a policy mean, for one file and one rule at a time. It's
-proved that `date`, `verdict`, `eligible` and `compare` give that model's answers, from the events
-that `add` was given, whatever other files are added before or after. engine/laws.stet then proves
-these of those calls, for any archive and policy:
+engine/model.stet says what a history and a policy mean, for one file and one rule at a time, and
+engine/link_model.stet says what links mean. It's proved that `date`, `verdict`, `own_verdict`,
+`eligible` and `compare` give that model's answers, from the events that `add` was given and the links
+that `link` was. engine/laws.stet then proves these of those calls, for any archive, links and policy:
 
 - If a file has a hold that was placed more often than it was released, it gets no date, no verdict to
   dispose of it and no place among the eligible files, whatever the rules and its other holds.
@@ -149,6 +189,18 @@ these of those calls, for any archive and policy:
   under the proposal, and has both dates. Its proposed schedule has the dates, verdicts and eligible
   files that `Schedule.new` would give.
 
+engine/link_laws.stet proves these:
+
+- No file is eligible on a day when a file that it supports isn't.
+- A file's date is the latest of the own dates of itself and the files that it supports. It has none just
+  when one of those has none.
+- More links never give a file a date, or make one earlier.
+- Under one policy, a file's verdict depends only on itself, the files that it supports and the links from
+  those. The links' order and repeats don't matter.
+- A file in review stays there with the same problem, and names a file just when it supports another. Any
+  other file has its own verdict, unless its date isn't its own.
+- A file that's named is the highest of those supported, and `why` is true of its own verdict.
+
 These are proved too:
 
 - `eligible` and `compare` list files in order and once each.
@@ -156,21 +208,26 @@ These are proved too:
 - `add` gives each file the next number, and leaves earlier files as they were.
 - A file is refused only for a name that wasn't declared, and then takes no number. The refusal has
   such a name, from that file.
+- A link is refused exactly when the archive lacks one of its numbers, and then changes nothing. The
+  refusal has that number, or the supporter's if both are lacking.
 - A policy is refused exactly when it has a bad rule. The refusal has the name of one, and a flaw
   that it really has.
 
 The proofs stop here:
 - They cover the calls that return. Indexes and sums are checked at run time, and asking about a file
   that the archive doesn't have panics.
+- That following the links ends, and ends quickly, is only tested.
 - The sentence that a verdict or a refusal prints as is only tested.
 - That the model means what the spec does is for a reader to judge. That it agrees with the plain
   version is only tested.
 - They take the standard library's claims as given, and that work on several cores has a plain loop's
   result. They're about the source, so the built vector code is only tested.
 
-The tests compare the package with a plain version, tests/plain.stet and tests/plain_words.stet, on
-worked examples and generated histories. test/millions.sh does so on the built vector code, with and
-without AVX-512, for 3.7 million made-up files and a closure on every day from the year 0 to 9999.
+The tests compare the package with a plain version, in tests/plain.stet, plain_links.stet and
+plain_words.stet, on worked examples and on generated histories and links. test/millions.sh does so on
+the built vector code, with and without AVX-512, for 3.7 million made-up files and a closure on every day
+from the year 0 to 9999. test/large_links.sh checks chains, circles and stars of a million files, and ten
+million files with five million links.
 
-To change what a rule means, change the plain version and the model as well as the engine. The lemmas
+To change what a rule or a link means, change the plain version and the model as well as the engine. The lemmas
 are in engine/proofs/, and a first `stet prove` takes about three minutes on four cores.
