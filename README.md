@@ -78,7 +78,7 @@ follows the contradiction, and each hold dates from its latest placing.
 | `only_if` | If there are any, the rule applies only to files that have had one | `[]` |
 | `is_suspended_by_holds` | Whether days on hold are added to the period | `true` |
 
-A file may go on the day after its longest period ends, and never before the day after its last hold
+A file's own date is the day after its longest period ends, and never before the day after its last hold
 is released. A period that would end on a missing day, such as February 30, ends with that month.
 
 A rule that has closure in its `starts_on` keeps a file that was never closed, or has been reopened
@@ -151,9 +151,9 @@ Memory peaks at 930 MB. Half of that is the largest proposal's list of moves, at
 
 Those times are with no links. Only files that have links cost more, and each policy or proposal follows
 all the links again, mostly on one core. With five million links between random files, the replay takes
-0.9 s, each proposal 0.6 s, and memory peaks at 1.2 GB. Run `tmp/bench 10000000 5000000` to time that. A
-chain, a circle or a star of a million files takes from 0.05 to 0.5 s a policy. Linked files are counted
-in 32 bits, so `Schedule.new` panics if there are more than four billion of them.
+about a second, each proposal 0.6 to 0.9 s, and memory peaks at 1.2 GB. `tmp/bench 10000000 5000000` times
+that. A chain, a circle or a star of a million files takes from 0.05 to 0.5 s a policy. Linked files are
+counted in 32 bits, so `Schedule.new` panics if there are more than four billion of them.
 
 Each `Schedule.new` packs the files that were added since the last packing, which takes about a
 millisecond for 25,000. `compare` doesn't, so use it to try many policies on a small archive.
