@@ -10,7 +10,7 @@ import ./model { last_of }
 import ./standing { without_holds }
 import ./vocabulary { Vocabulary }
 
-// A shorter history has too few repeats to be worth a search.
+// A shorter history has too little to lose to be worth a search.
 const long_history = 16
 
 // The events that a file's lane has.
@@ -21,18 +21,18 @@ internal spec fn shortened(events: [Event]) -> List<Event> {
   if events.size <= long_history { events } else { lasts_before(events, events.size) }
 }
 
-spec fn is_repeated(events: [Event], at: Int) -> Bool {
+spec fn is_superseded(events: [Event], at: Int) -> Bool {
   0 <= at and any later in at + 1..events.size { events[later].kind == events[at].kind }
 }
 
 spec fn lasts_before(events: [Event], end: Int) -> List<Event> {
   event = events.get(end - 1) else return []
   earlier = lasts_before(events, end - 1)
-  if is_repeated(events, end - 1) { earlier } else { earlier + [event] }
+  if is_superseded(events, end - 1) { earlier } else { earlier + [event] }
 }
 
 // Returns how many entries are left. `last_seen` is scratch space, with an item for each kind.
-internal inline fn drop_repeats(
+internal inline fn shorten(
   edit entries: [Entry],
   edit last_seen: [Size],
   events: ProofOnly<List<Event>>,
@@ -72,7 +72,7 @@ internal proof fn has_the_same_lasts(history: [Event], kinds: [Kind]) {
 
   events = without_holds(history)
   holds_are_never_last(history, kinds)
-  repeats_are_never_last(events, kinds, events.size)
+  superseded_are_never_last(events, kinds, events.size)
 }
 
 proof fn holds_are_never_last(history: [Event], kinds: [Kind]) {
@@ -82,13 +82,13 @@ proof fn holds_are_never_last(history: [Event], kinds: [Kind]) {
   if not history.is_empty() { holds_are_never_last(history[..history.size - 1], kinds) }
 }
 
-proof fn repeats_are_never_last(events: [Event], kinds: [Kind], end: Int) {
+proof fn superseded_are_never_last(events: [Event], kinds: [Kind], end: Int) {
   require 0 <= end <= events.size,
     every later in end..events.size { not kinds.has(events[later].kind) }
   decreases end
   claim last_of(lasts_before(events, end), kinds) == last_of(events[..end], kinds)
 
   if end > 0 and not kinds.has(events[end - 1].kind) {
-    repeats_are_never_last(events, kinds, end - 1)
+    superseded_are_never_last(events, kinds, end - 1)
   }
 }

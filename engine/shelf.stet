@@ -154,7 +154,7 @@ internal fn Shelf.pack(edit files: Draft, known: Vocabulary) -> Shelf {
     match take reader.standing_of(edit entries, proof_only(files.given[position])) {
       :clear(events, spans) => {
         spec kept = standing.without_holds(given.history())
-        size = digest.drop_repeats(edit entries[..events], edit last_seen, proof_only(kept), known)
+        size = digest.shorten(edit entries[..events], edit last_seen, proof_only(kept), known)
 
         // Files with spans are kept apart, so that the other blocks have no rows for them.
         group = drafted.class * 2 + Int(spans > 0)
