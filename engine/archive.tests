@@ -39,9 +39,12 @@ test "a lane holds its events in order of date, without the holds" {
 
 test "a long history keeps only the last event of each kind" {
   var archive = empty()
-  (complaint, repaid) = (event("2020-01-01", :complaint), event("2020-01-01", :other("repaid")))
-  _ = archive.add("loan", [complaint, repaid].repeat(50) + [complaint])
-  expect first_history(archive) == [repaid, complaint]
+  events = List.filled_by(101, at => {
+    event("{1900 + at}-01-01", if at % 2 == 0 { :complaint } else { :other("repaid") })
+  })
+
+  _ = archive.add("loan", events)
+  expect first_history(archive) == events[99..]
 }
 
 test "a file that's on hold or contradicts itself gets no lane" {

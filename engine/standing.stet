@@ -9,6 +9,7 @@ import ./entry { Entry, stand_for }
 import ./history { Conflict, Contradiction, Event, Hold, Kind }
 import ./model { File, first_contradiction, has_open_hold }
 import ./order
+import ./repeats { Mark, Slots }
 import ./texts { Texts }
 import ./vocabulary { Vocabulary, built_in }
 
@@ -26,6 +27,7 @@ internal type Reader {
   matters: List<Size>,         // For each of `hold_names`, a number that equal names share.
   is_open: List<Bool>,         // For each matter. They're all false between files.
   placings: List<Entry> = [],  // The current file's.
+  marks: List<Mark> = [],      // Scratch space, for finding repeats.
   // Those of the clear files so far. One file's are in order, and no two of them share a day.
   internal readonly spans: List<Span> = [],
 }
@@ -92,7 +94,7 @@ internal fn Reader.new(known: Vocabulary, hold_names: Texts) -> Reader {
 }
 
 // Returns the first contradiction and the open holds, or if there are neither, the days on hold.
-// A clear file's events are left at the front in order of date, without the holds.
+// A clear file's events are left at the front in order of date, without the holds or repeats.
 internal inline fn Reader.standing_of(
   edit self,
   edit entries: [Entry],
@@ -109,35 +111,53 @@ internal inline fn Reader.standing_of(
     glance = glance_at(entries)
   }
 
-  if not glance.is_simple {
-    return @read_closely(edit entries, proof_only(file.history()))
+  var size = entries.size
+  if glance.shares_a_day {
+    size = @drop_repeats(edit entries)
+    glance = glance_at(entries[..size])
   }
 
-  proof simple_history(entries, file.history(), @known, @hold_names.items)
-  :clear(entries.size, 0)
+  if not glance.is_simple {
+    return @read_closely(edit entries[..size], proof_only(file.history()))
+  }
+
+  proof simple_history(entries[..size], file.history(), @known, @hold_names.items)
+  :clear(size, 0)
 }
 
-// A simple history has no holds and no contradiction.
-data Glance { is_in_order: Bool, is_simple: Bool }
+// Returns how many entries are left.
+fn Reader.drop_repeats(edit self, edit entries: [Entry]) -> Size {
+  slots = Slots { kind_count: @known.kinds.size, matters: @matters }
+  @marks.grow_to(slots.kind_count + @is_open.size * 2, Mark {})
+  repeats.drop(edit entries, edit @marks, slots)
+}
+
+// A simple history has no holds and no contradiction. One that's in order can have repeats only if
+// an event shares a day with the one before it.
+data Glance { is_in_order: Bool, shares_a_day: Bool, is_simple: Bool }
 
 // This is all that most files need, and it takes no branch on an event.
 inline fn glance_at(entries: [Entry]) -> Glance {
   claim if result.is_in_order { is_by_date(entries) }
   claim if result.is_simple { is_simple(entries) }
 
-  var previous = 0, gaps = 0, all = Entry { bits: 0 }, life: u32 = 0
+  var previous = 0, least_gap = 1, all = Entry { bits: 0 }, life: u32 = 0
   for at, entry in entries {
     invariant if at > 0 { previous == entries[at - 1].stamp() }
     invariant all.is_hold() or every done in 0..at { not entries[done].is_hold() }
     invariant life == life_after(entries[..at])
 
-    gaps |= Int(entry.stamp()) - previous  // This stays negative once any gap is.
+    least_gap = min(least_gap, Int(entry.stamp()) - previous)
     all.bits |= entry.bits
     life = (life_steps[min(entry.code(), other_use)] >> life) & spoiled
     previous = entry.stamp()
   }
 
-  Glance { is_in_order: gaps >= 0, is_simple: not all.is_hold() and life != spoiled }
+  Glance {
+    is_in_order: least_gap >= 0,
+    shares_a_day: least_gap <= 0,
+    is_simple: not all.is_hold() and life != spoiled,
+  }
 }
 
 // The events of one day stay as they were listed.

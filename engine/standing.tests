@@ -32,9 +32,10 @@ fn readings(histories: [List<Event>]) -> List<Reading> {
 
 fn standing_in(events: [Event]) -> Reading { readings([copy events])[0] }
 
-// The conflict in these events, if they all happen on one day.
+// The conflict in these events, if they happen a day apart.
 fn conflict_in(kinds: [Kind]) -> Conflict? {
-  :contradictory(found) = standing_in(kinds.map(kind => event("2020-01-01", kind))) else return none
+  events = List.filled_by(kinds.size, at => event("2020-01-0{at + 1}", kinds[at]))
+  :contradictory(found) = standing_in(events) else return none
   found.conflict
 }
 
@@ -52,6 +53,26 @@ test conflict_in {
   [:closed, :reopened, :reopened]          => :not_closed
   [:hold_placed("a"), :hold_placed("a")]   => :already_held
   [:hold_placed("a"), :hold_released("b")] => :not_held
+}
+
+fn conflict_in_one_day(kinds: [Kind]) -> Conflict? {
+  :contradictory(found) = standing_in(kinds.map(kind => event("2020-01-01", kind))) else return none
+  found.conflict
+}
+
+test conflict_in_one_day {
+  [:opened, :closed, :complaint, :reopened, :closed] => none
+  [:hold_placed("a"), :opened]                       => none
+  [:hold_placed("a"), :hold_released("a"), :hold_placed("a")] => none
+  [:opened, :opened]                                 => none
+  [:closed, :other("repaid"), :closed]               => none
+  [:closed, :reopened, :reopened]                    => none
+  [:hold_placed("a"), :hold_placed("a")]             => none
+  [:hold_placed("a"), :hold_released("a"), :hold_released("a")] => none
+  [:complaint, :opened]                              => :already_in_use
+  [:closed, :opened]                                 => :already_in_use
+  [:reopened, :closed, :reopened]                    => :not_closed
+  [:hold_placed("a"), :hold_released("b")]           => :not_held
 }
 
 test "the first contradiction is the one that's reported, even under a hold" {
@@ -108,9 +129,11 @@ test "one file's holds and spans don't reach the next" {
     [placed],
     [released],
     [placed, placed],
+    [placed, event("2020-01-02", :hold_placed("a"))],
+    [placed, released, placed],
     [placed, released],
     [released, placed],
   ]
-  (first, second) = (histories[each(0..5)], histories[each(0..5)])
+  (first, second) = (histories[each(0..7)], histories[each(0..7)])
   expect readings([first, second])[1] == standing_in(second)
 }

@@ -100,8 +100,11 @@ pub fn busy_file(edit rng: Rng) -> File {
     var events = List<Event>()
     for _ in 0..rng.between(1, 4) {
       var kind = pick(edit rng, kinds[2..])
-      if kind is :reopened {
-        if not is_closed { kind = :closed }
+      if kind is :reopened and not is_closed { kind = :closed }
+      if kind is :closed | :reopened {
+        // A repeat would be ignored, and the next day's closure or reopening would be a
+        // contradiction.
+        if events.has(Event { on, kind }) { continue }
         is_closed = not is_closed
       }
 

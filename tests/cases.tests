@@ -238,8 +238,12 @@ test "a contradiction goes to review" {
 }
 
 test "a review names the file's open hold, until that's released" {
-  closed = event("2015-03-01", :closed)
-  var events: List<Event> = [closed, closed, event("2016-01-01", :hold_placed("Ortiz"))]
+  var events: List<Event> = [
+    event("2015-02-28", :closed),
+    event("2015-03-01", :closed),
+    event("2016-01-01", :hold_placed("Ortiz")),
+  ]
+
   review = "Review: its history has closure on 2015-03-01, when the file was already closed."
   expect reason(accounts, events) == review + ` On hold: "Ortiz" since 2016-01-01.`
   events.push(event("2017-01-01", :hold_released("Ortiz")))

@@ -96,7 +96,22 @@ test "a proposal moves just the files that the plain version dates differently" 
   expect Schedule.new(archive, policy).compare(proposal).moves == expected
 }
 
-fn is_on_hold(events: [Event], day: Date) -> Bool {
+fn first_listings(listed: [Event]) -> List<Event> {
+  var firsts = List<Event>()
+  for event in listed { firsts.push_unique(event) }
+  firsts
+}
+
+// Which of two kinds a history has last.
+fn latest(events: [Event], a: Kind, b: Kind) -> Kind? {
+  events
+    .filter(event => event.kind == a or event.kind == b)
+    .sorted_by(event => event.on)
+    .last()?.kind
+}
+
+fn is_on_hold(listed: [Event], day: Date) -> Bool {
+  events = first_listings(listed)
   placed = events.count(event => event.kind is :hold_placed(_) and event.on <= day)
   placed > events.count(event => event.kind is :hold_released(_) and event.on < day)
 }
@@ -110,11 +125,12 @@ test "no file is on hold on its date, or on any later day" (seed: u64) {
   })
 }
 
-fn is_open(events: [Event], name: Str) -> Bool {
+fn is_open(listed: [Event], name: Str) -> Bool {
   (placed, released) = (Kind.hold_placed(name), Kind.hold_released(name))
-  own = events.filter(event => event.kind == placed or event.kind == released)
+  own = first_listings(listed).filter(event => event.kind == placed or event.kind == released)
   own.count(event => event.kind == placed) * 2 > own.size
-    or own.sorted_by(event => event.on).last()?.kind == placed
+    or latest(own, placed, released) == placed
+    or latest(listed, placed, released) == placed
 }
 
 test "a reason names each open hold once, and no other, however muddled the history" (seed: u64) {
@@ -170,8 +186,10 @@ test "no one rule would keep a file longer than the whole policy does" (seed: u6
   }
 }
 
-fn is_closed(events: [Event]) -> Bool {
+fn is_closed(listed: [Event]) -> Bool {
+  events = first_listings(listed)
   events.count(event => event.kind is :closed) > events.count(event => event.kind is :reopened)
+    and latest(listed, :closed, :reopened) == :closed
 }
 
 fn on_closure_and_more(edit rng: random.Rng) -> Rule {

@@ -101,13 +101,17 @@ fn check_long_history() {
   var events: List<Event> = [Event { on: closed, kind: :closed }]
   for n in 0..250_000 {
     events.push(Event { on: placed, kind: :hold_placed("case {n}") })
-    events.grow_by(2, Event { on: closed, kind: :complaint })
+    for back in [2 * n, 2 * n + 1] {
+      events.push(Event { on: Date.from_day_number(closed.day_number() - back), kind: :complaint })
+    }
+
     events.push(Event { on: released, kind: :hold_released("case {n}") })
   }
 
   var archive = bank.empty_archive()
   (clear, held) = (archive.add("loan", events), archive.add("loan", events[..events.size - 1]))
-  muddled = archive.add("loan", events[..1] + events[..events.size - 1])
+  again = Event { on: placed, kind: :closed }
+  muddled = archive.add("loan", events[..events.size - 1] + [again])
   schedule = Schedule.new(archive, bank.policy)
   if schedule.date(clear) != Date.of(2006, 1, 12) { panic("the long history has the wrong date") }
   if schedule.verdict(held) is not :held([_]) { panic("the last of many holds was lost") }

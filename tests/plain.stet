@@ -1,11 +1,11 @@
 // The plain version, which the package has to match: one file and one rule at a time, with the
 // standard library's calendar. It uses the package's types and none of its code, and must stay so.
 
-import retention { Conflict, Contradiction, Disposal, Event, Hold, Rule, Verdict, Wait }
+import retention { Conflict, Contradiction, Disposal, Event, Hold, Kind, Rule, Verdict, Wait }
 import time { Date }
 
 pub fn verdict(policy: [Rule], class: Str, history: [Event]) -> Verdict {
-  events = history.sorted_by(event => event.on)
+  events = without_repeats(history).sorted_by(event => event.on)
   for at, event in events {
     if conflict_with(events[..at], event) is some(conflict) {
       return :review(
@@ -36,6 +36,32 @@ pub fn verdict(policy: [Rule], class: Str, history: [Event]) -> Verdict {
   }
 
   latest_of(disposals, holds.filter_map(((_, released)) => released).max())
+}
+
+// Keeps each event's first listing. A repeat counts only if the file would otherwise lose the
+// placing or the reopening that its history ends with.
+pub fn without_repeats(listed: [Event]) -> List<Event> {
+  var kept = List<Event>()
+  for event in listed {
+    if not kept.has(event) or (ends_with(listed, event) and not ends_with(kept, event)) {
+      kept.push(event)
+    }
+  }
+
+  kept
+}
+
+// Whether it's a placing that's the latest event of its hold, or a reopening that's the latest of
+// the closures and reopenings.
+fn ends_with(events: [Event], event: Event) -> Bool {
+  opposite: Kind = match event.kind {
+    :hold_placed(name) => :hold_released(name)
+    :reopened => :closed
+    else => return false
+  }
+
+  related = events.filter(each => each.kind == event.kind or each.kind == opposite)
+  related.sorted_by(each => each.on).last() == event
 }
 
 fn latest_of(disposals: [Disposal?], last_release: Date?) -> Verdict {
