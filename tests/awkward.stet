@@ -131,6 +131,20 @@ pub fn muddled_file(edit rng: Rng) -> File {
   File { class: pick(edit rng, classes), events }
 }
 
+// A history as it might be put together from a few extracts, which may overlap or stop partway
+// through a day.
+pub fn from_extracts(edit rng: Rng, file: File) -> File {
+  var events = List<Event>(), covered = 0
+  while covered < file.events.size {
+    (first, end) = (rng.between(0, covered), rng.between(covered, file.events.size))
+    events.extend(file.events[first..end])
+    covered = end
+  }
+
+  end = rng.between(0, covered)
+  File { ..file, events: events + file.events[rng.between(0, end)..end] }
+}
+
 // Most histories make sense and end with no open hold, so that they reach the lanes.
 fn history(edit rng: Rng) -> List<Event> {
   var on = Date.parse(pick(edit rng, eras)) else panic("an era is a date")

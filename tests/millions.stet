@@ -74,6 +74,7 @@ fn check_awkward_files() {
   for _ in 0..500 {
     var files = awkward.files(edit rng, 1000)
     for _ in 0..100 { files.push(awkward.muddled_file(edit rng)) }
+    for at in 0..100 { files.push(awkward.from_extracts(edit rng, files[at])) }
     (policy, proposal) = (awkward.policy(edit rng), awkward.policy(edit rng))
     archive = awkward.archive_of(edit rng, files)
     files.reverse()

@@ -1,0 +1,84 @@
+// Histories with repeats against the plain version, the ticket's words and the harms.
+
+import random { Rng }
+import retention { Archive, Event, Kind, Rule, Schedule, Verdict }
+import ./awkward { File }
+import ./dates { event }
+import ./plain
+import ./plain_words
+
+fn files_with_repeats(edit rng: Rng) -> List<File> {
+  var files = awkward.files(edit rng, 60)
+  for _ in 0..30 { files.push(awkward.muddled_file(edit rng)) }
+  for _ in 0..2 { files.push(awkward.busy_file(edit rng)) }
+  files.map(file => awkward.from_extracts(edit rng, file))
+}
+
+fn verdicts(archive: Archive, policy: [Rule]) -> List<Verdict> {
+  schedule = Schedule.new(archive, policy)
+  List.filled_by(archive.size(), file => schedule.verdict(file))
+}
+
+test "histories from extracts that overlap match the plain version" (seed: u64) {
+  var rng = random.new(seed)
+  (policy, files) = (awkward.policy(edit rng), files_with_repeats(edit rng))
+  for number, verdict in verdicts(awkward.archive_of(edit rng, files), policy) {
+    expected = plain.verdict(policy, files[number].class, files[number].events)
+    expect verdict == expected and "{verdict}" == plain_words.reason(expected)
+  }
+}
+
+test "a history that's listed twice over gets the same verdict" (seed: u64) {
+  var rng = random.new(seed)
+  (policy, once) = (awkward.policy(edit rng), files_with_repeats(edit rng))
+  twice = once.map(file => File { ..file, events: file.events.repeat(2) })
+  expect verdicts(awkward.archive_of(edit rng, twice), policy)
+    == verdicts(awkward.archive_of(edit rng, once), policy)
+}
+
+// Every history of up to six events, each of one of two kinds and on one of two days, in order of
+// date. They all follow a closure.
+fn short_histories(a: Kind, b: Kind) -> List<List<Event>> {
+  var all = List<List<Event>>()
+  for size in 0..=6 {
+    for choices in 0..1 << size {
+      for on_first_day in 0..=size {
+        rest = List.filled_by(size, at => {
+          day = if at < on_first_day { "2020-01-01" } else { "2020-01-02" }
+          event(day, if (choices >> at) & 1 == 0 { a } else { b })
+        })
+
+        all.push([event("2019-06-30", :closed)].list() + rest)
+      }
+    }
+  }
+
+  all
+}
+
+fn first_listings(listed: [Event]) -> List<Event> {
+  var firsts = List<Event>()
+  for each in listed { firsts.push_unique(each) }
+  firsts
+}
+
+test "repeats are ignored, unless that would let a file go that was last held or reopened" {
+  (keeps, frees) =
+    each((Kind.hold_placed("a"), Kind.hold_released("a")), (Kind.reopened, Kind.closed))
+  policy = [Rule { name: "Loans", classes: ["loan"], keep: :years(6) }]
+  for events in short_histories(keeps, frees) {
+    var archive = Archive.new(["loan"])
+    _ = archive.add("loan", events)
+    _ = archive.add("loan", first_listings(events))
+    [found, ignoring] = verdicts(archive, policy) else panic("two files were added")
+    if events.last()?.kind != keeps {
+      expect found == ignoring
+    } else if keeps is :reopened {
+      expect found.date() is none and (found == ignoring or ignoring.date() is not none)
+    } else {
+      naming = "\"a\" since {events[events.size - 1].on}"
+      expect found.date() is none and "{found}".contains(naming)
+      expect found == ignoring or not "{ignoring}".contains(naming)
+    }
+  }
+}
