@@ -3,7 +3,8 @@
 // that the code and the model shared would show here.
 //
 // `archive.files` has each file as it was given to `add`, and `schedule.policy` has the rules that
-// were given to `Schedule.new` or `compare`. Those accept only rules that are well formed.
+// were given to `Schedule.new` or `compare`. Those accept only rules that are well formed. A law
+// that counts events counts those in the file's `history`, since repeats are ignored.
 
 import time { Date, epoch_day }
 import ./archive { Archive }
@@ -42,7 +43,7 @@ pub proof fn eligible_files_are_those_whose_date_has_come(
 pub proof fn an_open_hold_keeps_its_file(schedule: Schedule, file: Size, hold: Text, today: Date) {
   require file < schedule.archive.size()
 
-  spec events = file_in(schedule, file).events
+  spec events = file_in(schedule, file).history()
 
   require events.count(event => event.kind == :hold_placed(hold))
     > events.count(event => event.kind == :hold_released(hold))
@@ -56,7 +57,7 @@ pub proof fn an_open_hold_keeps_its_file(schedule: Schedule, file: Size, hold: T
 
   prove model.unreleased(events, hold) > 0
   count_range(events, event => event.kind == :hold_placed(hold))
-  model.holds_ignore_order(file_in(schedule, file))
+  unfold model.has_open_hold(events)
 }
 
 pub proof fn a_held_verdict_lists_just_the_open_holds(schedule: Schedule, file: Size) {
@@ -67,7 +68,7 @@ pub proof fn a_held_verdict_lists_just_the_open_holds(schedule: Schedule, file: 
     model.are_oldest_first(holds)
       and (every hold in holds { model.last_placed(given.history(), hold.name) == hold.since })
       and every name: Text {
-        holds.any(hold => hold.name == name) == (model.unreleased(given.events, name) > 0)
+        holds.any(hold => hold.name == name) == (model.unreleased(given.history(), name) > 0)
       }
   }
 
@@ -78,9 +79,6 @@ pub proof fn a_held_verdict_lists_just_the_open_holds(schedule: Schedule, file: 
     model.open_holds_are_the_open_ones(history)
     model.open_holds_have_the_open_names(history)
     model.placings_and_releases_alternate(history)
-    prove every name: Text {
-      model.unreleased(history, name) == model.unreleased(given.events, name)
-    }
   }
 }
 
@@ -96,7 +94,7 @@ pub proof fn a_review_lists_just_the_open_holds(schedule: Schedule, file: Size) 
       })
       and every name: Text {
         found.holds.any(hold => hold.name == name)
-          == (model.unreleased(given.events, name) > 0
+          == (model.unreleased(given.history(), name) > 0
             or model.was_placed_last(given.history(), name))
       }
   }
@@ -123,7 +121,7 @@ pub fn may_go_after_more_files(
   policy: [Rule],
   today: Date,
 ) -> Bool {
-  claim if succeeds and model.has_open_hold(events) { not result }
+  claim if succeeds and model.has_open_hold(File { class, events }.history()) { not result }
   claim if succeeds {
     result
       == (model.answer(policy, File { class, events }).day() is some(day)
@@ -139,7 +137,6 @@ pub fn may_go_after_more_files(
 
   proof {
     link_model.no_link_no_support(archive.links, file)
-    model.holds_ignore_order(archive.files[file])
     unfold model.answer(policy, archive.files[file])
   }
 
@@ -243,8 +240,8 @@ pub proof fn a_rule_on_closure_keeps_an_open_file(schedule: Schedule, file: Size
   spec (rule, given) = (schedule.policy[at], file_in(schedule, file))
 
   require applies(rule, given), rule.starts_on.has(:closed)
-  require given.events.count(event => event.kind is :closed)
-    <= given.events.count(event => event.kind is :reopened)
+  require given.history().count(event => event.kind is :closed)
+    <= given.history().count(event => event.kind is :reopened)
 
   claim schedule.date(file) is none
 
@@ -274,7 +271,7 @@ pub proof fn a_wait_says_what_keeps_its_file(schedule: Schedule, file: Size) {
 }
 
 spec fn is_true_of(awaited: [Kind], stopped_by: Event?, rule: Rule, file: File) -> Bool {
-  if rule.starts_on.has(:closed) and not model.is_closed(file.events) {
+  if rule.starts_on.has(:closed) and not model.is_closed(file.history()) {
     return awaited == [:closed] and stopped_by is none
   }
 
@@ -288,13 +285,13 @@ spec fn is_true_of(awaited: [Kind], stopped_by: Event?, rule: Rule, file: File) 
 }
 
 // A period that holds suspend has had just as many days with no hold as it would have had days.
-// They're counted one at a time, from the events as they were given.
+// They're counted one at a time, from the history's events.
 pub proof fn a_suspended_period_is_served_in_full(policy: [Rule], file: File, at: Size) {
   require at < policy.size, policy[at].is_suspended_by_holds, model.is_well_formed(policy[at])
   require model.answer(policy, file).day() is not none
   claim if model.ruling(policy[at], file) is :runs(term) {
     start = epoch_day(term.start.on)
-    model.free_days(file.events, start, term.free_from() - 1)
+    model.free_days(file.history(), start, term.free_from() - 1)
       == model.period_end(term.keep, term.start.on) - start
   }
 
@@ -358,7 +355,6 @@ proof fn waiting_ruling_is_true(rule: Rule, file: File) {
 
   history = file.history()
   model.history_has_the_events(file)
-  prove model.is_closed(history) == model.is_closed(file.events)
   model.trigger_tells_waits_apart(rule, history)
   model.stop_follows_every_start(rule, history)
 }

@@ -4,7 +4,7 @@
 //
 // Days are counted from 1970, as the standard library counts them.
 
-part proofs/holds, proofs/model
+part proofs/history, proofs/holds, proofs/model
 
 import time { Date, epoch_day }
 import ./calendar { months_after }
@@ -16,13 +16,59 @@ import ./verdict { Verdict }
 // A file as it was given to an archive.
 pub spec data File { class: Text, events: List<Event> }
 
-// Its events in order of date. Those of one day stay as they were listed.
 pub spec fn File.history(self) -> List<Event> {
   opaque
 
-  claim result.size == @events.size
+  claim result.size <= @events.size
 
-  order.of(@events.map(event => epoch_day(event.on))).map(at => @events[at])
+  by_date(without_repeats(@events, @events))
+}
+
+// Those of one day stay as they were listed.
+pub spec fn by_date(events: [Event]) -> List<Event> {
+  opaque
+
+  claim result.size == events.size
+
+  order.of(events.map(event => epoch_day(event.on))).map(at => events[at])
+}
+
+// Each event's first listing, from the `whole` of a file's events or from some of them. A repeat
+// counts only if it has the last word, and what has counted so far leaves it undone.
+pub spec fn without_repeats(events: [Event], whole: [Event]) -> List<Event> {
+  claim result.size <= events.size
+  claim every event: Event { result.has(event) == events.has(event) }
+
+  event = events.last() else return []
+  earlier = events[..events.size - 1]
+  kept = without_repeats(earlier, whole)
+  counts = not earlier.has(event) or (has_last_word(whole, event) and is_undone(kept, event))
+  if counts { kept + [event] } else { kept }
+}
+
+// Only what keeps a file can be undone, so no other repeat ever counts.
+pub spec fn undoes(later: Kind, kind: Kind) -> Bool {
+  match kind {
+    :hold_placed(name) => later is :hold_released(each) and each == name
+    :reopened => later is :closed
+    else => false
+  }
+}
+
+// Whether an event of its own day undoes it, after its last listing.
+pub spec fn is_undone(events: [Event], event: Event) -> Bool {
+  last = events.last() else return false
+  last != event
+    and ((last.on == event.on and undoes(last.kind, event.kind))
+      or is_undone(events[..events.size - 1], event))
+}
+
+// Whether it's left standing on its own day, and no later day has it again or undoes it.
+pub spec fn has_last_word(events: [Event], event: Event) -> Bool {
+  not is_undone(events, event) and every each in events {
+    epoch_day(each.on) <= epoch_day(event.on)
+      or (each.kind != event.kind and not undoes(each.kind, event.kind))
+  }
 }
 
 // How many more times a hold was placed than it was released.

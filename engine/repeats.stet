@@ -4,8 +4,14 @@
 // dropping the second placing would let the file go under an open hold. The same goes for a file
 // that's reopened, closed and reopened.
 
+part proofs/repeats
+
 import ./calendar { Stamp }
-import ./entry { Entry }
+import ./entry { Entry, stand_for }
+import ./history { Event }
+import ./model { without_repeats }
+import ./texts { Texts }
+import ./vocabulary { Vocabulary }
 
 // What's known of one kind of event in the current file. Each hold has two kinds of its own.
 internal data Mark {
@@ -19,6 +25,8 @@ internal data Mark {
 internal data Slots { kind_count: Size, matters: [Size] }
 
 inline fn Slots.of(self, entry: Entry) -> Size {
+  claim result == slot_in(self, entry)
+
   if not entry.is_hold() { return entry.code() }
   @kind_count + @matters[entry.code()] * 2 + Int(entry.is_placing())
 }
@@ -30,8 +38,30 @@ inline fn undoes_next_slot(entry: Entry) -> Bool {
 const closure = 1
 
 // Returns how many entries are left. `marks` is scratch space, with an item for each slot.
-internal fn drop(edit entries: [Entry], edit marks: [Mark], slots: Slots) -> Size {
-  for entry in entries {
+internal fn drop(
+  edit entries: [Entry],
+  edit marks: [Mark],
+  slots: Slots,
+  listed: ProofOnly<List<Event>>,
+  known: Vocabulary,
+  hold_names: Texts,
+) -> Size {
+  spec names = hold_names.items
+
+  proved require stand_for(entries, listed, known, names) and model.is_in_order(listed)
+  proved require slots.are_for(known, names)
+  claim result <= entries.size
+    and stand_for(entries[..result], without_repeats(listed, listed), known, names)
+
+  proof slots_tell_kinds_apart(entries, listed, slots, known, names)
+  for at, entry in entries {
+    invariant every done in 0..at {
+      marks.get(slot_in(slots, entries[done])) is some(mark)
+        and mark.kept_on is none
+        and (mark.last_word == entries[done].stamp())
+          == model.has_last_word(listed[..at], listed[done])
+    }
+
     slot = slots.of(entry)
     marks[slot] = Mark { last_word: entry.stamp() }
     if undoes_next_slot(entry) { marks[slot + 1].last_word = none }
@@ -39,6 +69,14 @@ internal fn drop(edit entries: [Entry], edit marks: [Mark], slots: Slots) -> Siz
 
   var kept = 0
   for at in 0..entries.size {
+    invariant 0 <= kept <= at
+      and stand_for(entries[..kept], without_repeats(listed[..at], listed), known, names)
+    invariant every later in at..entries.size { entries[later] == (old entries)[later] }
+    invariant every later in at..entries.size {
+      marks.get(slot_in(slots, (old entries)[later])) is some(mark)
+        and mark.is_true_of(listed[later], (old entries)[later].stamp(), listed[..at], listed)
+    }
+
     entry = entries[at]
     (slot, on) = (slots.of(entry), entry.stamp())
     mark = marks[slot]

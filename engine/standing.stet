@@ -104,7 +104,8 @@ internal inline fn Reader.standing_of(
   claim @has_read(result, file.history(), entries, old @spans.size)
   claim @is_between_files() and (old @spans).is_prefix_of(@spans)
 
-  proof by_date_is_the_history(entries, file, @known, @hold_names.items)
+  spec listed = model.by_date(file.events)
+  proof by_date_is_the_models(entries, file, @known, @hold_names.items)
   var glance = glance_at(entries)
   if not glance.is_in_order {
     sort_by_date(edit entries)
@@ -112,11 +113,15 @@ internal inline fn Reader.standing_of(
   }
 
   var size = entries.size
+  prove stand_for(entries, listed, @known, @hold_names.items)
+  proof model.sorting_may_come_first(file)
+  proof if not glance.shares_a_day { model.all_count_without_repeats(listed, listed) }
   if glance.shares_a_day {
-    size = @drop_repeats(edit entries)
+    size = @drop_repeats(edit entries, proof_only(listed))
     glance = glance_at(entries[..size])
   }
 
+  prove stand_for(entries[..size], file.history(), @known, @hold_names.items)
   if not glance.is_simple {
     return @read_closely(edit entries[..size], proof_only(file.history()))
   }
@@ -126,10 +131,19 @@ internal inline fn Reader.standing_of(
 }
 
 // Returns how many entries are left.
-fn Reader.drop_repeats(edit self, edit entries: [Entry]) -> Size {
+fn Reader.drop_repeats(edit self, edit entries: [Entry], listed: ProofOnly<List<Event>>) -> Size {
+  proved require stand_for(entries, listed, @known, @hold_names.items) and model.is_in_order(listed)
+  claim result <= entries.size
+    and stand_for(
+      entries[..result],
+      model.without_repeats(listed, listed),
+      @known,
+      @hold_names.items,
+    )
+
   slots = Slots { kind_count: @known.kinds.size, matters: @matters }
   @marks.grow_to(slots.kind_count + @is_open.size * 2, Mark {})
-  repeats.drop(edit entries, edit @marks, slots)
+  repeats.drop(edit entries, edit @marks, slots, listed, @known, @hold_names)
 }
 
 // A simple history has no holds and no contradiction. One that's in order can have repeats only if
@@ -139,11 +153,13 @@ data Glance { is_in_order: Bool, shares_a_day: Bool, is_simple: Bool }
 // This is all that most files need, and it takes no branch on an event.
 inline fn glance_at(entries: [Entry]) -> Glance {
   claim if result.is_in_order { is_by_date(entries) }
+  claim result.shares_a_day or are_days_apart(entries)
   claim if result.is_simple { is_simple(entries) }
 
   var previous = 0, least_gap = 1, all = Entry { bits: 0 }, life: u32 = 0
   for at, entry in entries {
     invariant if at > 0 { previous == entries[at - 1].stamp() }
+    invariant least_gap <= 0 or are_days_apart(entries[..at])
     invariant all.is_hold() or every done in 0..at { not entries[done].is_hold() }
     invariant life == life_after(entries[..at])
 

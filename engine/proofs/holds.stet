@@ -128,20 +128,20 @@ pub proof fn suspended_period_is_served(file: File, start: Int, end: Int) {
   require file.is_clear(), start <= end
 
   spec moved_end = end + suspended_days(spans_on_hold(file.history()), start, end)
-  claim free_days(file.events, start, moved_end) == end - start
+  claim free_days(file.history(), start, moved_end) == end - start
 
   (history, spans) = (file.history(), spans_on_hold(file.history()))
   history_has_the_events(file)
   no_hold_is_left_open(history)
   spans_have_the_days_on_hold(history, start)
   prove every day in start..moved_end + 1 {
-    is_on_hold(file.events, day) == is_in_span(spans, day)
+    is_on_hold(history, day) == is_in_span(spans, day)
   } by {
     spans_have_the_days_on_hold(history, day)
   }
 
   prove every day in start..moved_end + 1 {
-    free_days(file.events, start, day) == day - start - days_in_spans(spans, start, day)
+    free_days(history, start, day) == day - start - days_in_spans(spans, start, day)
   }
 
   suspension_makes_up_for_the_spans(spans, start, end, moved_end)

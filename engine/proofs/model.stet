@@ -6,20 +6,6 @@ pub spec fn is_in_order(history: [Event]) -> Bool {
   }
 }
 
-pub proof fn history_has_the_events(file: File) {
-  claim is_permutation(file.history(), file.events) and is_in_order(file.history())
-
-  days = file.events.map(event => epoch_day(event.on))
-  order.is_stable(days)
-  prove range_list(0, days.size).map(at => file.events[at]) == file.events
-}
-
-pub proof fn holds_ignore_order(file: File) {
-  claim has_open_hold(file.history()) == has_open_hold(file.events)
-
-  history_has_the_events(file)
-}
-
 pub proof fn conflict_is_found(history: [Event], at: Int) {
   require 0 <= at < history.size, conflict_with(history[..at], history[at].kind) is not none
   claim first_contradiction(history) is not none

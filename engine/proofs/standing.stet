@@ -10,15 +10,21 @@ spec fn is_by_date(entries: [Entry]) -> Bool {
   every at in 1..entries.size { entries[at - 1].stamp() <= entries[at].stamp() }
 }
 
-proof fn by_date_is_the_history(entries: [Entry], file: File, known: Vocabulary, names: [Text]) {
+proof fn by_date_is_the_models(entries: [Entry], file: File, known: Vocabulary, names: [Text]) {
   require stand_for(entries, file.events, known, names)
-  claim stand_for(by_date(entries), file.history(), known, names)
+  claim stand_for(by_date(entries), model.by_date(file.events), known, names)
   claim if is_by_date(entries) { by_date(entries) == entries }
 
   (stamps, days) = (stamps_in(entries), file.events.map(event => epoch_day(event.on)))
 
   order.depends_only_on_comparisons(stamps, days)
   if is_by_date(entries) { order.keeps_sorted_keys(stamps) }
+}
+
+spec fn are_days_apart(entries: [Entry]) -> Bool {
+  every j in 0..entries.size {
+    every i in 0..j { entries[i].stamp() < entries[j].stamp() }
+  }
 }
 
 proof fn stable_sort_is_by_date(sorted: [Entry], entries: [Entry]) {

@@ -1,0 +1,190 @@
+part of model
+
+// Why repeats may be dropped before or after sorting. Both work on each day by itself.
+
+spec fn on_day(events: [Event], day: Date) -> List<Event> {
+  events.filter(event => event.on == day)
+}
+
+pub proof fn by_date_has_the_events(events: [Event]) {
+  claim is_permutation(by_date(events), events) and is_in_order(by_date(events))
+
+  days = events.map(event => epoch_day(event.on))
+  order.is_stable(days)
+  prove range_list(0, days.size).map(at => events[at]) == events
+}
+
+pub proof fn history_has_the_events(file: File) {
+  claim every event: Event { file.history().has(event) == file.events.has(event) }
+  claim is_in_order(file.history())
+
+  kept = without_repeats(file.events, file.events)
+  by_date_has_the_events(kept)
+  permutation_has_same_items(file.history(), kept)
+}
+
+// The last event goes in ahead of just those that are on later days.
+proof fn one_more_by_date(events: [Event]) {
+  require not events.is_empty()
+
+  spec (sorted, event) = (by_date(events[..events.size - 1]), events[events.size - 1])
+  spec at = place_of_last(events)
+  claim by_date(events) == sorted[..at] + [event] + sorted[at..]
+  claim every later in at..sorted.size { sorted[later].on != event.on }
+
+  days = events.map(each => epoch_day(each.on))
+  prove days[..sorted.size] == events[..sorted.size].map(each => epoch_day(each.on))
+}
+
+spec fn place_of_last(events: [Event]) -> Int {
+  require not events.is_empty()
+
+  days = events.map(each => epoch_day(each.on))
+  order.place_for(days, order.of(days[..days.size - 1]), days.size - 1)
+}
+
+proof fn sorting_keeps_each_day(events: [Event], day: Date) {
+  claim on_day(by_date(events), day) == on_day(events, day)
+
+  if events.is_empty() { return }
+  (earlier, event) = (events[..events.size - 1], events[events.size - 1])
+  (sorted, at) = (by_date(earlier), place_of_last(events))
+  sorting_keeps_each_day(earlier, day)
+  one_more_by_date(events)
+  prove events == earlier + [event] and sorted == sorted[..at] + sorted[at..]
+  filter_join(sorted[..at], sorted[at..], each => each.on == day)
+  filter_join(sorted[..at] + [event], sorted[at..], each => each.on == day)
+  if event.on == day { filter_none(sorted[at..], each => each.on == day) }
+}
+
+proof fn days_make_the_history(a: [Event], b: [Event]) {
+  require is_in_order(a), is_in_order(b), every day: Date { on_day(a, day) == on_day(b, day) }
+  claim a == b
+
+  if a.last() is some(last) { prove on_day(b, last.on).has(last) }
+  if b.last() is some(last) { prove on_day(a, last.on).has(last) }
+  if a.is_empty() or b.is_empty() { return }
+  (a_rest, b_rest, last) = (a[..a.size - 1], b[..b.size - 1], a[a.size - 1])
+  prove b[b.size - 1].on == last.on
+  prove a == a_rest + [last] and b == b_rest + [b[b.size - 1]]
+  prove on_day(a, last.on).last() == last
+  prove b[b.size - 1] == last
+  prove every day: Date { on_day(a_rest, day) == on_day(b_rest, day) } by {
+    prove on_day(a, day) == on_day(a_rest, day) + on_day([last], day)
+    prove on_day(b, day) == on_day(b_rest, day) + on_day([last], day)
+  }
+
+  days_make_the_history(a_rest, b_rest)
+}
+
+proof fn only_its_day_undoes_it(events: [Event], event: Event) {
+  claim is_undone(on_day(events, event.on), event) == is_undone(events, event)
+
+  if events.is_empty() { return }
+  earlier = events[..events.size - 1]
+  only_its_day_undoes_it(earlier, event)
+  prove events == earlier + [events[earlier.size]]
+}
+
+proof fn sorting_keeps_the_last_word(events: [Event], event: Event) {
+  claim has_last_word(by_date(events), event) == has_last_word(events, event)
+
+  by_date_has_the_events(events)
+  permutation_has_same_items(by_date(events), events)
+  sorting_keeps_each_day(events, event.on)
+  only_its_day_undoes_it(events, event)
+  only_its_day_undoes_it(by_date(events), event)
+}
+
+proof fn repeats_go_day_by_day(events: [Event], whole: [Event], day: Date) {
+  claim on_day(without_repeats(events, whole), day) == without_repeats(on_day(events, day), whole)
+
+  if events.is_empty() { return }
+  (earlier, event) = (events[..events.size - 1], events[events.size - 1])
+  repeats_go_day_by_day(earlier, whole, day)
+  only_its_day_undoes_it(without_repeats(earlier, whole), event)
+  prove events == earlier + [event]
+}
+
+proof fn only_last_words_matter(events: [Event], a: [Event], b: [Event]) {
+  require every event: Event { has_last_word(a, event) == has_last_word(b, event) }
+  claim without_repeats(events, a) == without_repeats(events, b)
+
+  if not events.is_empty() { only_last_words_matter(events[..events.size - 1], a, b) }
+}
+
+proof fn dropping_repeats_keeps_order(events: [Event], whole: [Event]) {
+  require is_in_order(events)
+  claim is_in_order(without_repeats(events, whole))
+
+  if not events.is_empty() {
+    dropping_repeats_keeps_order(events[..events.size - 1], whole)
+  }
+}
+
+pub proof fn sorting_may_come_first(file: File) {
+  spec sorted = by_date(file.events)
+  claim is_in_order(sorted) and file.history() == without_repeats(sorted, sorted)
+
+  (events, kept) = (file.events, without_repeats(file.events, file.events))
+  by_date_has_the_events(events)
+  by_date_has_the_events(kept)
+  prove every event: Event { has_last_word(sorted, event) == has_last_word(events, event) } by {
+    sorting_keeps_the_last_word(events, event)
+  }
+
+  only_last_words_matter(sorted, sorted, events)
+  dropping_repeats_keeps_order(sorted, events)
+  prove every day: Date {
+    on_day(by_date(kept), day) == on_day(without_repeats(sorted, events), day)
+  } by {
+    sorting_keeps_each_day(kept, day)
+    sorting_keeps_each_day(events, day)
+    repeats_go_day_by_day(events, events, day)
+    repeats_go_day_by_day(sorted, events, day)
+  }
+
+  days_make_the_history(by_date(kept), without_repeats(sorted, events))
+}
+
+pub proof fn all_count_without_repeats(events: [Event], whole: [Event]) {
+  require every j in 0..events.size {
+    every i in 0..j { events[i] != events[j] }
+  }
+
+  claim without_repeats(events, whole) == events
+
+  if not events.is_empty() { all_count_without_repeats(events[..events.size - 1], whole) }
+}
+
+// A placing or a reopening that has the last word as the events were listed has it in the history.
+pub proof fn the_last_word_counts(file: File, event: Event, undoing: Kind) {
+  require file.events.has(event), has_last_word(file.events, event), undoes(undoing, event.kind)
+  claim last_of(file.history(), [event.kind, undoing]) == event
+
+  kept = without_repeats(file.events, file.events)
+  last_word_is_not_left_undone(file.events, file.events, event)
+  prove has_last_word(kept, event)
+  sorting_keeps_the_last_word(kept, event)
+  history_has_the_events(file)
+  last_word_is_last(file.history(), event, undoing)
+}
+
+proof fn last_word_is_not_left_undone(events: [Event], whole: [Event], event: Event) {
+  require has_last_word(whole, event), not is_undone(events, event)
+  claim not is_undone(without_repeats(events, whole), event)
+
+  if events.last() is some(last) and last != event {
+    last_word_is_not_left_undone(events[..events.size - 1], whole, event)
+  }
+}
+
+proof fn last_word_is_last(history: [Event], event: Event, undoing: Kind) {
+  require is_in_order(history), history.has(event), has_last_word(history, event)
+  require undoes(undoing, event.kind)
+  claim last_of(history, [event.kind, undoing]) == event
+
+  if history[history.size - 1] != event {
+    last_word_is_last(history[..history.size - 1], event, undoing)
+  }
+}
