@@ -168,7 +168,7 @@ pub proof fn a_contradiction_goes_to_review(schedule: Schedule, file: Size, at: 
   model.conflict_is_found(history, at)
 }
 
-spec fn applies(rule: Rule, file: File) -> Bool {
+internal spec fn applies(rule: Rule, file: File) -> Bool {
   rule.classes.has(file.class)
     and (rule.only_if.is_empty() or file.events.any(event => rule.only_if.has(event.kind)))
 }

@@ -188,3 +188,86 @@ proof fn last_word_is_last(history: [Event], event: Event, undoing: Kind) {
     last_word_is_last(history[..history.size - 1], event, undoing)
   }
 }
+
+pub proof fn nothing_undoes_it(events: [Event], event: Event) {
+  require every each in events { each.on != event.on or not undoes(each.kind, event.kind) }
+  claim not is_undone(events, event)
+
+  if not events.is_empty() { nothing_undoes_it(events[..events.size - 1], event) }
+}
+
+pub proof fn repeats_are_dropped(events: [Event], whole: [Event], event: Event) {
+  claim without_repeats(events, whole).count_of(event) == Int(events.has(event))
+    or (event.kind is :hold_placed(_) | :reopened and has_last_word(whole, event))
+
+  if events.is_empty() { return }
+  earlier = events[..events.size - 1]
+  repeats_are_dropped(earlier, whole, event)
+  if event.kind is not (:hold_placed(_) | :reopened) {
+    nothing_undoes_it(without_repeats(earlier, whole), event)
+  }
+}
+
+// Only what follows an event's last listing can leave it undone.
+proof fn earlier_listings_undo_nothing(earlier: [Event], events: [Event], event: Event) {
+  claim is_undone(earlier + events, event)
+    == (is_undone(events, event) or (not events.has(event) and is_undone(earlier, event)))
+
+  if events.is_empty() { return }
+  earlier_listings_undo_nothing(earlier, events[..events.size - 1], event)
+  prove (earlier + events)[..earlier.size + events.size - 1] == earlier + events[..events.size - 1]
+}
+
+proof fn second_listing_adds_nothing(events: [Event], size: Int) {
+  require 0 <= size <= events.size
+  decreases size
+  claim without_repeats(events + events[..size], events) == without_repeats(events, events)
+
+  if size == 0 { return }
+  event = events[size - 1]
+  second_listing_adds_nothing(events, size - 1)
+  if has_last_word(events, event) { last_word_is_not_left_undone(events, events, event) }
+  prove (events + events[..size])[..events.size + size - 1] == events + events[..size - 1]
+}
+
+pub proof fn twice_over_is_one_history(file: File) {
+  claim File { ..file, events: file.events + file.events }.history() == file.history()
+
+  (once, twice) = (file.events, file.events + file.events)
+  prove every event: Event { has_last_word(twice, event) == has_last_word(once, event) } by {
+    earlier_listings_undo_nothing(once, once, event)
+  }
+
+  only_last_words_matter(twice, twice, once)
+  second_listing_adds_nothing(once, once.size)
+}
+
+pub proof fn one_history_has_one_answer(policy: [Rule], a: File, b: File) {
+  require a.class == b.class, a.history() == b.history()
+  claim longest(policy, a) == longest(policy, b) and answer(policy, a) == answer(policy, b)
+
+  if policy.last() is some(rule) {
+    one_history_has_one_answer(policy[..policy.size - 1], a, b)
+    prove ruling(rule, a) == ruling(rule, b)
+  }
+}
+
+pub proof fn placed_last_is_the_last_of(history: [Event], name: Text) {
+  claim was_placed_last(history, name)
+    == (last_of(history, [:hold_placed(name), :hold_released(name)]) is some(last)
+      and last.kind == :hold_placed(name))
+
+  if not history.is_empty() {
+    placed_last_is_the_last_of(history[..history.size - 1], name)
+  }
+}
+
+pub proof fn reopened_last_is_not_closed(history: [Event]) {
+  require first_contradiction(history) is none
+  require last_of(history, [:reopened, :closed]) is some(last) and last.kind is :reopened
+  claim not is_closed(history)
+
+  prove last_of(history, [:reopened, :closed]) == last_of(history, [:closed, :reopened])
+
+  closures_and_reopenings_alternate(history)
+}
