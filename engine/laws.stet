@@ -73,7 +73,6 @@ pub proof fn a_held_verdict_lists_just_the_open_holds(schedule: Schedule, file: 
   }
 
   history = given.history()
-  model.history_has_the_events(given)
   unfold model.answer(schedule.policy, given)
   if model.first_contradiction(history) is none {
     model.open_holds_are_the_open_ones(history)
@@ -102,11 +101,8 @@ pub proof fn a_review_lists_just_the_open_holds(schedule: Schedule, file: Size) 
   history = given.history()
   prove if schedule.verdict(file) returns verdict and verdict is :review(:contradiction(found), _) {
     found.holds == model.open_holds(history)
-  } by {
-    unfold model.answer(schedule.policy, given)
   }
 
-  model.history_has_the_events(given)
   model.open_holds_are_the_open_ones(history)
   model.open_holds_have_the_open_names(history)
 }
@@ -246,7 +242,6 @@ pub proof fn a_rule_on_closure_keeps_an_open_file(schedule: Schedule, file: Size
   claim schedule.date(file) is none
 
   the_latest_date_wins(schedule, file, at)
-  model.history_has_the_events(given)
 }
 
 // It never waits for what has happened, or blames a stop that a start has followed.

@@ -95,8 +95,6 @@ proof fn is_not_undone(events: [Event], at: Int, latest: Event, undoing: Kind) {
 
   if at < events.size - 1 {
     is_not_undone(events[..events.size - 1], at, latest, undoing)
-  } else if latest != events[at] {
-    model.nothing_undoes_it(events, latest)
   }
 }
 
@@ -137,7 +135,7 @@ pub proof fn a_hold_that_was_placed_last_keeps_its_file(
   unfold model.answer(schedule.policy, given)
 }
 
-// So is this.
+// This too is about the events as they were listed.
 pub proof fn a_rule_on_closure_keeps_a_file_that_was_reopened_last(
   schedule: Schedule,
   file: Size,
@@ -160,6 +158,4 @@ pub proof fn a_rule_on_closure_keeps_a_file_that_was_reopened_last(
     model.reopened_last_is_not_closed(history)
     laws.a_rule_on_closure_keeps_an_open_file(schedule, file, rule)
   }
-
-  unfold model.answer(schedule.policy, given)
 }

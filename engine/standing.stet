@@ -113,7 +113,6 @@ internal inline fn Reader.standing_of(
   }
 
   var size = entries.size
-  prove stand_for(entries, listed, @known, @hold_names.items)
   proof model.sorting_may_come_first(file)
   proof if not glance.shares_a_day { model.all_count_without_repeats(listed, listed) }
   if glance.shares_a_day {
@@ -121,7 +120,6 @@ internal inline fn Reader.standing_of(
     glance = glance_at(entries[..size])
   }
 
-  prove stand_for(entries[..size], file.history(), @known, @hold_names.items)
   if not glance.is_simple {
     return @read_closely(edit entries[..size], proof_only(file.history()))
   }
@@ -159,7 +157,6 @@ inline fn glance_at(entries: [Entry]) -> Glance {
   var previous = 0, least_gap = 1, all = Entry { bits: 0 }, life: u32 = 0
   for at, entry in entries {
     invariant if at > 0 { previous == entries[at - 1].stamp() }
-    invariant least_gap <= 0 or are_days_apart(entries[..at])
     invariant all.is_hold() or every done in 0..at { not entries[done].is_hold() }
     invariant life == life_after(entries[..at])
 

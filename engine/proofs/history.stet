@@ -20,7 +20,6 @@ pub proof fn history_has_the_events(file: File) {
 
   kept = without_repeats(file.events, file.events)
   by_date_has_the_events(kept)
-  permutation_has_same_items(file.history(), kept)
 }
 
 // The last event goes in ahead of just those that are on later days.
@@ -31,9 +30,6 @@ proof fn one_more_by_date(events: [Event]) {
   spec at = place_of_last(events)
   claim by_date(events) == sorted[..at] + [event] + sorted[at..]
   claim every later in at..sorted.size { sorted[later].on != event.on }
-
-  days = events.map(each => epoch_day(each.on))
-  prove days[..sorted.size] == events[..sorted.size].map(each => epoch_day(each.on))
 }
 
 spec fn place_of_last(events: [Event]) -> Int {
@@ -51,7 +47,6 @@ proof fn sorting_keeps_each_day(events: [Event], day: Date) {
   (sorted, at) = (by_date(earlier), place_of_last(events))
   sorting_keeps_each_day(earlier, day)
   one_more_by_date(events)
-  prove events == earlier + [event] and sorted == sorted[..at] + sorted[at..]
   filter_join(sorted[..at], sorted[at..], each => each.on == day)
   filter_join(sorted[..at] + [event], sorted[at..], each => each.on == day)
   if event.on == day { filter_none(sorted[at..], each => each.on == day) }
@@ -66,13 +61,6 @@ proof fn days_make_the_history(a: [Event], b: [Event]) {
   if a.is_empty() or b.is_empty() { return }
   (a_rest, b_rest, last) = (a[..a.size - 1], b[..b.size - 1], a[a.size - 1])
   prove b[b.size - 1].on == last.on
-  prove a == a_rest + [last] and b == b_rest + [b[b.size - 1]]
-  prove on_day(a, last.on).last() == last
-  prove b[b.size - 1] == last
-  prove every day: Date { on_day(a_rest, day) == on_day(b_rest, day) } by {
-    prove on_day(a, day) == on_day(a_rest, day) + on_day([last], day)
-    prove on_day(b, day) == on_day(b_rest, day) + on_day([last], day)
-  }
 
   days_make_the_history(a_rest, b_rest)
 }
@@ -83,17 +71,14 @@ proof fn only_its_day_undoes_it(events: [Event], event: Event) {
   if events.is_empty() { return }
   earlier = events[..events.size - 1]
   only_its_day_undoes_it(earlier, event)
-  prove events == earlier + [events[earlier.size]]
 }
 
 proof fn sorting_keeps_the_last_word(events: [Event], event: Event) {
   claim has_last_word(by_date(events), event) == has_last_word(events, event)
 
   by_date_has_the_events(events)
-  permutation_has_same_items(by_date(events), events)
   sorting_keeps_each_day(events, event.on)
   only_its_day_undoes_it(events, event)
-  only_its_day_undoes_it(by_date(events), event)
 }
 
 proof fn repeats_go_day_by_day(events: [Event], whole: [Event], day: Date) {
@@ -104,13 +89,6 @@ proof fn repeats_go_day_by_day(events: [Event], whole: [Event], day: Date) {
   repeats_go_day_by_day(earlier, whole, day)
   only_its_day_undoes_it(without_repeats(earlier, whole), event)
   prove events == earlier + [event]
-}
-
-proof fn only_last_words_matter(events: [Event], a: [Event], b: [Event]) {
-  require every event: Event { has_last_word(a, event) == has_last_word(b, event) }
-  claim without_repeats(events, a) == without_repeats(events, b)
-
-  if not events.is_empty() { only_last_words_matter(events[..events.size - 1], a, b) }
 }
 
 proof fn dropping_repeats_keeps_order(events: [Event], whole: [Event]) {
@@ -128,19 +106,18 @@ pub proof fn sorting_may_come_first(file: File) {
 
   (events, kept) = (file.events, without_repeats(file.events, file.events))
   by_date_has_the_events(events)
-  by_date_has_the_events(kept)
   prove every event: Event { has_last_word(sorted, event) == has_last_word(events, event) } by {
     sorting_keeps_the_last_word(events, event)
   }
 
-  only_last_words_matter(sorted, sorted, events)
   dropping_repeats_keeps_order(sorted, events)
   prove every day: Date {
     on_day(by_date(kept), day) == on_day(without_repeats(sorted, events), day)
   } by {
+    // Either way, a day has its own events as they were listed, less their repeats.
     sorting_keeps_each_day(kept, day)
-    sorting_keeps_each_day(events, day)
     repeats_go_day_by_day(events, events, day)
+    sorting_keeps_each_day(events, day)
     repeats_go_day_by_day(sorted, events, day)
   }
 
@@ -166,7 +143,6 @@ pub proof fn the_last_word_counts(file: File, event: Event, undoing: Kind) {
   last_word_is_not_left_undone(file.events, file.events, event)
   prove has_last_word(kept, event)
   sorting_keeps_the_last_word(kept, event)
-  history_has_the_events(file)
   last_word_is_last(file.history(), event, undoing)
 }
 
@@ -189,7 +165,7 @@ proof fn last_word_is_last(history: [Event], event: Event, undoing: Kind) {
   }
 }
 
-pub proof fn nothing_undoes_it(events: [Event], event: Event) {
+proof fn nothing_undoes_it(events: [Event], event: Event) {
   require every each in events { each.on != event.on or not undoes(each.kind, event.kind) }
   claim not is_undone(events, event)
 
@@ -215,7 +191,6 @@ proof fn earlier_listings_undo_nothing(earlier: [Event], events: [Event], event:
 
   if events.is_empty() { return }
   earlier_listings_undo_nothing(earlier, events[..events.size - 1], event)
-  prove (earlier + events)[..earlier.size + events.size - 1] == earlier + events[..events.size - 1]
 }
 
 proof fn second_listing_adds_nothing(events: [Event], size: Int) {
@@ -227,7 +202,6 @@ proof fn second_listing_adds_nothing(events: [Event], size: Int) {
   event = events[size - 1]
   second_listing_adds_nothing(events, size - 1)
   if has_last_word(events, event) { last_word_is_not_left_undone(events, events, event) }
-  prove (events + events[..size])[..events.size + size - 1] == events + events[..size - 1]
 }
 
 pub proof fn twice_over_is_one_history(file: File) {
@@ -238,7 +212,6 @@ pub proof fn twice_over_is_one_history(file: File) {
     earlier_listings_undo_nothing(once, once, event)
   }
 
-  only_last_words_matter(twice, twice, once)
   second_listing_adds_nothing(once, once.size)
 }
 
