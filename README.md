@@ -66,6 +66,21 @@ verdict's `Contradiction`. Such a history can be unclear, so here a hold is open
 often than released, or if its latest event is a placing. The whole history counts, including what
 follows the contradiction, and each hold dates from its latest placing.
 
+## Repeats
+An event is a repeat if one that's listed earlier for the same file has the same day and kind, and for a
+hold or an event of your own, the same name. It needn't come straight after that one. Events on different
+days are never repeats, so two closures a day apart go to review.
+
+Repeats are ignored, and the first listing keeps its place among that day's events. So a repeat is no
+contradiction, no reason mentions it, and you can put a history together from extracts that overlap.
+
+There's one exception, so that no file goes while it's held or open. If a hold is placed, released and
+placed again on one day, and that placing is its latest event, the hold stays open. Likewise a file stays
+open if it's reopened, closed and reopened on one day, and that's the latest of its closures and reopenings.
+
+Anything else that really happens twice in a day counts once. So a file that's closed, reopened and closed
+on one day is taken to be open.
+
 ## Rules
 | Field | Meaning | Default |
 |-|-|-|
@@ -149,7 +164,11 @@ Their times leave out the check for names that need escaping, which adds about a
 
 Memory peaks at 930 MB. Half of that is the largest proposal's list of moves, at 64 bytes each.
 
-Those times are with no links. Only files that have links cost more, and each policy or proposal follows
+Only a file with two events on one day is searched for repeats. With every history listed twice over,
+adding takes about twice as long and memory is about the same. One file with a million events, each listed
+twice, takes from 0.05 to 0.5 s.
+
+The table's times are with no links. Only files that have links cost more, and each policy or proposal follows
 all the links again, mostly on one core. With five million links between random files, the replay takes
 about a second, each proposal 0.6 to 0.9 s, and memory peaks at 1.2 GB. `tmp/bench 10000000 5000000` times
 that. A chain, a circle or a star of a million files takes from 0.05 to 0.5 s a policy. Linked files are
@@ -166,7 +185,8 @@ replayed. That's 12 MB for 10,000 rules and 300 events, but 1.6 GB for 20,000 of
 engine/model.stet says what a history and a policy mean, for one file and one rule at a time, and
 engine/link_model.stet says what links mean. It's proved that `date`, `verdict`, `own_verdict`,
 `eligible` and `compare` give that model's answers, from the events that `add` was given and the links
-that `link` was. engine/laws.stet then proves these of those calls, for any archive, links and policy:
+that `link` was. engine/laws.stet then proves these of those calls, for any archive, links and policy. Where
+they count events, they leave out the repeats that are ignored.
 
 - If a file has a hold that was placed more often than it was released, it gets no date, no verdict to
   dispose of it and no place among the eligible files, whatever the rules and its other holds.
@@ -201,6 +221,17 @@ engine/link_laws.stet proves these:
   other file has its own verdict, unless its date isn't its own.
 - A file that's named is the highest of those supported, and `why` is true of its own verdict.
 
+engine/repeat_laws.stet proves these:
+
+- Listing any of an archive's histories twice over changes no file's date or verdict.
+- In a history with no repeats, every event counts, in order of date and then as listed.
+- Each event counts exactly once, unless it's a placing or a reopening that nothing follows for that hold,
+  or among the closures and reopenings.
+- If a hold's latest event is a placing, repeat or not, its file gets no date and isn't eligible, and its
+  verdict lists that hold.
+- If the latest of a file's closures and reopenings is a reopening, repeat or not, and a rule that applies
+  to it starts on closure, it gets no date.
+
 These are proved too:
 
 - `eligible` and `compare` list files in order and once each.
@@ -225,9 +256,10 @@ The proofs stop here:
 
 The tests compare the package with a plain version, in tests/plain.stet, plain_links.stet and
 plain_words.stet, on worked examples and on generated histories and links. test/millions.sh does so on
-the built vector code, with and without AVX-512, for 3.7 million made-up files and a closure on every day
+the built vector code, with and without AVX-512, for 3.8 million made-up files and a closure on every day
 from the year 0 to 9999. test/large_links.sh checks chains, circles and stars of a million files, and ten
-million files with five million links.
+million files with five million links. test/large_repeats.sh checks histories of a million events that
+are each listed twice.
 
 To change what a rule or a link means, change the plain version and the model as well as the engine. The lemmas
-are in engine/proofs/, and a first `stet prove` takes about three minutes on four cores.
+are in engine/proofs/, and a first `stet prove` takes about four minutes on four cores.
