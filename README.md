@@ -255,9 +255,9 @@ The proofs stop here:
   result. They're about the source, so the built vector code is only tested.
 
 The tests compare the package with a plain version, in tests/plain.stet, plain_links.stet and
-plain_words.stet, on worked examples and on generated histories and links. test/millions.sh does so on
-the built vector code, with and without AVX-512, for 3.8 million made-up files and a closure on every day
-from the year 0 to 9999. test/large_links.sh checks chains, circles and stars of a million files, and ten
+plain_words.stet, on worked examples and on generated histories and links. test/millions.sh and
+millions_no_avx512.sh do so on the built vector code, for 3.8 million made-up files and a closure on every
+day from the year 0 to 9999. test/large_links.sh checks chains, circles and stars of a million files, and ten
 million files with five million links. test/large_repeats.sh checks histories of a million events that
 are each listed twice.
 
