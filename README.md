@@ -185,8 +185,13 @@ replayed. That's 12 MB for 10,000 rules and 300 events, but 1.6 GB for 20,000 of
 engine/model.stet says what a history and a policy mean, for one file and one rule at a time, and
 engine/link_model.stet says what links mean. It's proved that `date`, `verdict`, `own_verdict`,
 `eligible` and `compare` give that model's answers, from the events that `add` was given and the links
-that `link` was. engine/laws.stet then proves these of those calls, for any archive, links and policy. Where
-they count events, they leave out the repeats that are ignored.
+that `link` was.
+
+The rules below are about a history as it's listed, once its repeats are ignored. They can't protect an
+event that really happened twice in one day. If a second complaint is taken for a repeat, it stops no
+period, and if a second hold of the same name is, one release ends both. Either can let a file go.
+
+engine/laws.stet proves these, for any archive, links and policy:
 
 - If a file has a hold that was placed more often than it was released, it gets no date, no verdict to
   dispose of it and no place among the eligible files, whatever the rules and its other holds.
@@ -195,12 +200,14 @@ they count events, they leave out the repeats that are ignored.
 - A date falls after the release of each of the file's holds.
 - The latest date wins. A file has a date only if each rule that applies to it has a period that has
   started, and that ends before that date.
-- Such a rule's whole period lies between the date and each event in its `starts_on` or `restarts_on`.
+- For each rule that applies, a file's date is at least a whole period after every event that's in the
+  rule's `starts_on` or `restarts_on`.
 - If a rule that applies to a file starts on closure, whatever else it starts on, the file gets no date
   if it was never closed or has been reopened since.
-- A `:waiting` verdict names a rule that applies to the file. It has closure alone if that rule starts
-  on closure and the file is open. Otherwise it has the rule's starting events if the file has had none
-  of them, and if it has had one, the latest stopping event, which no starting event follows.
+- A `:waiting` verdict names a rule that applies to the file, and gives the first of these that's true:
+  - The rule starts on closure, and the file is open.
+  - The file has had none of the rule's starting events.
+  - An event stopped the period, and nothing has started it since. The verdict names the latest such event.
 - If a file has a date, each period that holds suspend is served in full, on days with no hold.
 - A history that contradicts itself goes to review and gets no date. Nor does a file that no rule
   applies to.
@@ -219,18 +226,24 @@ engine/link_laws.stet proves these:
   those. The links' order and repeats don't matter.
 - A file in review stays there with the same problem, and names a file just when it supports another. Any
   other file has its own verdict, unless its date isn't its own.
-- A file that's named is the highest of those supported, and `why` is true of its own verdict.
+- When a verdict names a supported file, it's the one that comes highest in the table under Links, and
+  `why` is true of that file's own verdict.
 
 engine/repeat_laws.stet proves these:
 
-- Listing any of an archive's histories twice over changes no file's date or verdict.
+- Listing a whole history twice over changes no file's date or verdict.
 - In a history with no repeats, every event counts, in order of date and then as listed.
-- Each event counts exactly once, unless it's a placing or a reopening that nothing follows for that hold,
-  or among the closures and reopenings.
+- Each event counts exactly once. The only ones that may count again are a placing that's its hold's latest
+  event, and a reopening that's the latest of the closures and reopenings.
 - If a hold's latest event is a placing, repeat or not, its file gets no date and isn't eligible, and its
   verdict lists that hold.
 - If the latest of a file's closures and reopenings is a reopening, repeat or not, and a rule that applies
   to it starts on closure, it gets no date.
+
+Within a day, "latest" means listed last, so repeating just part of a day can change an answer. If a hold
+is placed, released and placed on one day, and an older extract then repeats only the placing and the
+release, the hold counts as released and the file can go. The same goes for a reopening. So list
+overlapping extracts oldest first.
 
 These are proved too:
 
