@@ -11,6 +11,16 @@ const claims = Rule {
   restarts_on: [:complaint],
 }
 
+const resolved = Kind.other("resolved")
+
+const complaints = Rule {
+  name: "Complaints",
+  classes: ["loan"],
+  keep: :years(6),
+  starts_on: [:closed, resolved],
+  stops_on: [:complaint],
+}
+
 // Both versions have to give each reason, and so does the history listed twice over.
 fn reason_under(rule: Rule, events: [Event]) -> Text {
   var archive = Archive.new(["loan"], ["repaid", "resolved"])
@@ -106,7 +116,7 @@ test "the first listing keeps its place among that day's events" {
 }
 
 test "an event of the caller's own is a repeat only if its name is the same" {
-  (repaid, resolved) = (Kind.other("repaid"), Kind.other("resolved"))
+  repaid = Kind.other("repaid")
   rule = Rule { ..claims, starts_on: [repaid, resolved] }
   expect reason_under(rule, all_on("2019-06-30", [repaid, resolved, repaid]))
     == `May be destroyed from 2025-07-01: rule "Claims" keeps it for 6 years `
@@ -138,4 +148,61 @@ test "a repeated placing or reopening is ignored if it isn't the last word" {
   reopenings = all_on("2019-01-01", [:reopened, :closed, :reopened])
   expect reason(reopenings + [event("2018-01-01", :closed), event("2019-02-01", :reopened), closed])
     == from_closure
+}
+
+// The reason under "Complaints", for a loan that has these events after its closure.
+fn after_closure(events: [Event]) -> Text { reason_under(complaints, [closed].list() + events) }
+
+fn on_closing_day(kinds: [Kind]) -> Text { reason_under(complaints, all_on("2019-06-30", kinds)) }
+
+fn stopped_on(day: Str) -> Text {
+  `Keep: rule "Complaints" was stopped by a complaint on `
+    + "{day}, and nothing has started it again."
+}
+
+const six_years = `rule "Complaints" keeps it for 6 years from `
+const undisputed = "May be destroyed from 2025-07-01: {six_years}closure on 2019-06-30."
+
+test "a second complaint in one day stops the period again" {
+  disputed = all_on("2020-01-06", [:complaint, resolved, :complaint])
+  expect after_closure(disputed) == stopped_on("2020-01-06")
+  expect after_closure(disputed + [event("2020-01-06", resolved)])
+    == "May be destroyed from 2026-01-07: {six_years}\"resolved\" on 2020-01-06."
+}
+
+test "a second complaint in one day keeps the files that support its own" {
+  var archive = Archive.new(["loan"], ["resolved"])
+  supporter = archive.add("loan", [event("2015-03-01", :closed)])
+  disputed = [closed].list() + all_on("2020-01-06", [:complaint, resolved, :complaint])
+  archive.link(supporter, archive.add("loan", disputed))
+  schedule = Schedule.new(archive, [complaints])
+  expect "{schedule.verdict(0)}" == "Keep: it supports file 1, which has no date yet."
+  expect schedule.eligible(date("2027-01-09")).is_empty()
+
+  proposed = date("2026-01-07")
+  expect schedule.compare([Rule { ..complaints, restarts_on: [:complaint], stops_on: [] }]).moves
+    == [Move { file: 0, current: none, proposed }, Move { file: 1, current: none, proposed }]
+}
+
+test "a hold that's placed again on the day of its release isn't forgotten" {
+  again = all_on("2021-01-01", [placed, released, placed])
+  expect after_closure(again) == `On hold: "Ortiz" since 2021-01-01.`
+  expect after_closure(again + [event("2021-02-01", placed), event("2021-03-01", released)])
+    == `Review: its history has the placing of hold "Ortiz" on 2021-02-01, when that hold was `
+      + `already open. On hold: "Ortiz" since 2021-02-01.`
+}
+
+test "a file that's closed, reopened and closed on one day has its date" {
+  expect on_closing_day([:closed, :reopened, :closed]) == undisputed
+}
+
+test "a hold that's placed or released twice in one day can end" {
+  events = each(
+    [event("2021-01-01", placed)].list() + all_on("2021-01-10", [released, placed, released]),
+    all_on("2021-01-01", [placed, released, placed]) + [event("2021-01-10", released)],
+    all_on("2021-01-01", [placed, placed]) + [event("2021-01-10", released)],
+  )
+
+  expect after_closure(events)
+    == "May be destroyed from 2025-07-11: {six_years}closure on 2019-06-30, plus 10 days on hold."
 }
