@@ -30,6 +30,29 @@ pub proof fn listing_histories_twice_changes_nothing(once: Schedule, twice: Sche
 
 spec fn twice_over(file: File) -> File { File { ..file, events: file.events + file.events } }
 
+// Whether no event contradicts those before it, with each listing taken for an event of its own.
+spec fn is_sound(events: [Event]) -> Bool {
+  event = events.last() else return true
+  earlier = events[..events.size - 1]
+  closures =
+    earlier.count(each => each.kind is :closed) - earlier.count(each => each.kind is :reopened)
+  is_sound(earlier) and match event.kind {
+    :opened => earlier.all(each => model.is_hold(each.kind))
+    :closed => closures <= 0
+    :reopened => closures > 0
+    :hold_placed(name) => model.unreleased(earlier, name) <= 0
+    :hold_released(name) => model.unreleased(earlier, name) > 0
+    :complaint | :other(_) => true
+  }
+}
+
+// Nothing that could really have happened is lost, or taken for a contradiction.
+pub proof fn in_a_sound_history_every_listing_counts(file: File) {
+  require is_sound(model.by_date(file.events))
+  claim file.history() == model.by_date(file.events)
+  claim model.first_contradiction(file.history()) is none
+}
+
 // The rest of the model reads only this history, which is all that it was before repeats were
 // ignored.
 pub proof fn with_no_repeats_every_event_counts(file: File) {

@@ -118,6 +118,33 @@ pub fn busy_file(edit rng: Rng) -> File {
   File { class: pick(edit rng, classes), events: days.flatten() }
 }
 
+// A history with no contradiction, in which things often happen more than once in a day.
+pub fn hectic_file(edit rng: Rng) -> File {
+  var events = List<Event>(), day = 1
+  if rng.chance(0.5) {
+    events.push(Event { on: Date { year: 2024, month: 1, day }, kind: :opened })
+  }
+
+  pairs: List<(Kind, Kind)> = [(Kind.closed, Kind.reopened)].list()
+    + hold_names[..rng.below(3)].map(name => (Kind.hold_placed(name), Kind.hold_released(name)))
+  for _ in 0..rng.below(30) {
+    if rng.chance(0.15) { day += 1 }
+    (begins, ends) = pick(edit rng, pairs)
+    has_begun = events.count(each => each.kind == begins) > events.count(each => each.kind == ends)
+    kind = if rng.chance(0.4) {
+      pick(edit rng, kinds[3..])
+    } else if has_begun {
+      ends
+    } else {
+      begins
+    }
+
+    events.push(Event { on: Date { year: 2024, month: 1, day }, kind })
+  }
+
+  File { class: pick(edit rng, classes), events }
+}
+
 // A history with no regard for sense, in which holds are placed and released at random. Most of
 // these contradict themselves, many more than once.
 pub fn muddled_file(edit rng: Rng) -> File {

@@ -28,6 +28,16 @@ test "histories from extracts that overlap match the plain version" (seed: u64) 
   }
 }
 
+test "every listing counts, in a history that doesn't contradict itself" (seed: u64) {
+  var rng = random.new(seed)
+  (policy, files) =
+    (awkward.policy(edit rng), List.filled_by(100, _ => awkward.hectic_file(edit rng)))
+  for number, verdict in verdicts(awkward.archive_of(edit rng, files), policy) {
+    expect verdict == plain.counting_all(policy, files[number].class, files[number].events)
+    expect verdict is not :review(:contradiction(_), _)
+  }
+}
+
 test "a history that's listed twice over gets the same verdict" (seed: u64) {
   var rng = random.new(seed)
   (policy, once) = (awkward.policy(edit rng), files_with_repeats(edit rng))

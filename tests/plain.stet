@@ -5,7 +5,12 @@ import retention { Conflict, Contradiction, Disposal, Event, Hold, Kind, Rule, V
 import time { Date }
 
 pub fn verdict(policy: [Rule], class: Str, history: [Event]) -> Verdict {
-  events = without_repeats(history).sorted_by(event => event.on)
+  counting_all(policy, class, without_repeats(history))
+}
+
+// The verdict if every listing counts, with no thought for repeats.
+pub fn counting_all(policy: [Rule], class: Str, history: [Event]) -> Verdict {
+  events = history.sorted_by(event => event.on)
   for at, event in events {
     if conflict_with(events[..at], event) is some(conflict) {
       return :review(
