@@ -1,18 +1,7 @@
 # Notes
 
 ## Open questions about the spec
-Both come from the ticket on repeats, and from something that really happens twice in one day.
-
-- **Should a hold that's placed, released and placed again on one day stay open?** The ticket calls the
-  second placing a repeat, but ignoring it would let the file go under an open hold, against rules 1
-  and 8. A file that's reopened, closed and reopened would go too, against rule 7. Those rules win, so
-  such a last placing or reopening counts. The price is that a file is also kept if it was only a repeat,
-  from an extract that stopped partway through that day.
-- **Should other events that recur within a day count too?** They're ignored, as the ticket says. So a
-  file that's closed, reopened and closed on one day is now open, and a hold that's released, placed and
-  released is too. If a hold is placed, released and placed on one day and released on a later one, the
-  file now goes to review. And if a complaint stops a period and "resolved" starts it, then a complaint,
-  "resolved" and a complaint on one day now give a date, where the file used to wait.
+None.
 
 ## Rules that must always hold
 1. A file with any open hold is never eligible, even when another hold has been released.
@@ -27,8 +16,10 @@ Both come from the ticket on repeats, and from something that really happens twi
 8. The reason for a file with an open hold always names that hold, even in review.
 9. No file is eligible on a day when a file that it supports isn't, however many links lie between them.
 10. A link never gives a file a date, or makes one earlier.
-11. A history that's listed twice over gets the same date and reason as when it's listed once.
-12. In a history with no repeats, every event counts.
+11. Listing any stretch of a history again, straight after itself, changes no date or reason. That covers
+    a whole history twice over, and overlapping extracts that are listed oldest first.
+12. A history that doesn't contradict itself as it's listed gets the date and reason that counting every
+    listing gives. So does one with no repeats.
 
 ## Other rules
 - If more than one verdict fits a file, its own is the first of these: review for a contradiction, on
@@ -45,8 +36,6 @@ Both come from the ticket on repeats, and from something that really happens twi
   go on 2027-07-02, or on 2027-07-01 after a complaint on 2020-06-30.
 - Stopping events aren't paired with starting ones. If a complaint stops a period and "resolved" starts
   it, then two complaints and one "resolved" give a date.
-- A last placing or reopening that counts though it's a repeat takes the place of its first listing after
-  the release or closure. Every rule sees that reopening, even one that doesn't start on closure.
 - Only a history's first contradiction is reported.
 - A history needn't have an opening. If it has one, only holds may come before it.
 - Events count whatever their dates, so a hold that's dated in the future already keeps its file.

@@ -86,7 +86,7 @@ internal inline fn Archive.locate(self, file: Size) -> (Size, Size) {
 // Adds a file with its whole history, and returns its number. Files are numbered from 0.
 //
 // The events may be in any order, but those of one day are taken to have happened as they're
-// listed. Repeats are ignored, as README.md says. A file that's refused isn't added.
+// listed. A repeat is no contradiction, as README.md says. A file that's refused isn't added.
 pub fn Archive.add(edit self, class: Str, events: [Event]) -> Size fails UnknownName {
   // A file is refused only for a name that wasn't declared, and earlier files stay as they were.
   claim succeeds == (@has_class(class) and events.all(event => @has_kind(event.kind)))

@@ -4,7 +4,7 @@
 //
 // `archive.files` has each file as it was given to `add`, and `schedule.policy` has the rules that
 // were given to `Schedule.new` or `compare`. Those accept only rules that are well formed. A law
-// that counts events counts those in the file's `history`, since repeats are ignored.
+// that counts events counts those in the file's `history`, since some repeats are ignored.
 
 import time { Date, epoch_day }
 import ./archive { Archive }
@@ -156,7 +156,7 @@ pub proof fn a_contradiction_goes_to_review(schedule: Schedule, file: Size, at: 
 
   spec history = file_in(schedule, file).history()
 
-  require at < history.size, model.conflict_with(history[..at], history[at].kind) is not none
+  require at < history.size, model.conflict_with(history[..at], history[at]) is not none
 
   claim if schedule.verdict(file) returns verdict { verdict is :review(:contradiction(_), _) }
   claim if schedule.date(file) returns date { date is none }
@@ -236,8 +236,11 @@ pub proof fn a_rule_on_closure_keeps_an_open_file(schedule: Schedule, file: Size
   spec (rule, given) = (schedule.policy[at], file_in(schedule, file))
 
   require applies(rule, given), rule.starts_on.has(:closed)
-  require given.history().count(event => event.kind is :closed)
-    <= given.history().count(event => event.kind is :reopened)
+  require every position, event in given.history() {
+    if event.kind is :closed {
+      given.history()[position..].any(later => later.kind is :reopened)
+    }
+  }
 
   claim schedule.date(file) is none
 

@@ -21,7 +21,7 @@ pub spec fn File.history(self) -> List<Event> {
 
   claim result.size <= @events.size
 
-  by_date(without_repeats(@events, @events))
+  counted(by_date(@events))
 }
 
 // Those of one day stay as they were listed.
@@ -33,41 +33,26 @@ pub spec fn by_date(events: [Event]) -> List<Event> {
   order.of(events.map(event => epoch_day(event.on))).map(at => events[at])
 }
 
-// Each event's first listing, from the `whole` of a file's events or from some of them. A repeat
-// counts only if it has the last word, and what has counted so far leaves it undone.
-pub spec fn without_repeats(events: [Event], whole: [Event]) -> List<Event> {
+// The listings that count, of those that are in order of date.
+pub spec fn counted(events: [Event]) -> List<Event> {
   claim result.size <= events.size
   claim every event: Event { result.has(event) == events.has(event) }
 
   event = events.last() else return []
   earlier = events[..events.size - 1]
-  kept = without_repeats(earlier, whole)
-  counts = not earlier.has(event) or (has_last_word(whole, event) and is_undone(kept, event))
-  if counts { kept + [event] } else { kept }
+  if is_ignored(earlier, event) { counted(earlier) } else { counted(earlier) + [event] }
 }
 
-// Only what keeps a file can be undone, so no other repeat ever counts.
-pub spec fn undoes(later: Kind, kind: Kind) -> Bool {
+pub spec fn is_ignored(earlier: [Event], event: Event) -> Bool {
+  last_of(earlier, series_of(event.kind)) == event
+}
+
+// An event is ignored if the previous one of these kinds is the same, on the same day.
+pub spec fn series_of(kind: Kind) -> List<Kind> {
   match kind {
-    :hold_placed(name) => later is :hold_released(each) and each == name
-    :reopened => later is :closed
-    else => false
-  }
-}
-
-// Whether an event of its own day undoes it, after its last listing.
-pub spec fn is_undone(events: [Event], event: Event) -> Bool {
-  last = events.last() else return false
-  last != event
-    and ((last.on == event.on and undoes(last.kind, event.kind))
-      or is_undone(events[..events.size - 1], event))
-}
-
-// Whether it's left standing on its own day, and no later day has it again or undoes it.
-pub spec fn has_last_word(events: [Event], event: Event) -> Bool {
-  not is_undone(events, event) and every each in events {
-    epoch_day(each.on) <= epoch_day(event.on)
-      or (each.kind != event.kind and not undoes(each.kind, event.kind))
+    :opened => [:opened]
+    :hold_placed(name) | :hold_released(name) => [:hold_placed(name), :hold_released(name)]
+    else => []
   }
 }
 
@@ -88,12 +73,14 @@ pub spec fn has_open_hold(events: [Event]) -> Bool {
 pub spec fn is_hold(kind: Kind) -> Bool { kind is :hold_placed(_) | :hold_released(_) }
 
 pub spec fn is_closed(events: [Event]) -> Bool {
-  events.count(event => event.kind is :closed) > events.count(event => event.kind is :reopened)
+  last_of(events, [:closed, :reopened]) is some(event) and event.kind is :closed
 }
 
-pub spec fn conflict_with(earlier: [Event], kind: Kind) -> Conflict? {
-  match kind {
-    :opened if earlier.any(event => not is_hold(event.kind)) => :already_in_use
+pub spec fn conflict_with(earlier: [Event], event: Event) -> Conflict? {
+  // A closure or a reopening that follows its like on the same day leaves the file as it is.
+  if last_of(earlier, [:closed, :reopened]) == event { return none }
+  match event.kind {
+    :opened if earlier.any(each => not is_hold(each.kind)) => :already_in_use
     :closed if is_closed(earlier) => :already_closed
     :reopened if not is_closed(earlier) => :not_closed
     :hold_placed(name) if unreleased(earlier, name) > 0 => :already_held
@@ -106,7 +93,7 @@ pub spec fn first_contradiction(history: [Event]) -> (Event, Conflict)? {
   event = history.last() else return none
   earlier = history[..history.size - 1]
   if first_contradiction(earlier) is some(first) { return first }
-  (event, try conflict_with(earlier, event.kind))
+  (event, try conflict_with(earlier, event))
 }
 
 pub spec fn is_report_of(found: Contradiction, history: [Event]) -> Bool {

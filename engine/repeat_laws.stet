@@ -16,16 +16,6 @@ pub proof fn listing_histories_twice_changes_nothing(once: Schedule, twice: Sche
 
   claim if once.date(file) returns one and twice.date(file) returns other { one == other }
   claim if once.verdict(file) returns one and twice.verdict(file) returns other { one == other }
-
-  prove every at, given in once.archive.files {
-    model.answer(once.policy, given) == model.answer(once.policy, twice.archive.files[at])
-  } by {
-    model.twice_over_is_one_history(given)
-    model.one_history_has_one_answer(once.policy, given, twice_over(given))
-  }
-
-  prove once.own_answers() == twice.own_answers()
-  prove once.finding(file) == twice.finding(file)
 }
 
 spec fn twice_over(file: File) -> File { File { ..file, events: file.events + file.events } }
@@ -53,8 +43,7 @@ pub proof fn in_a_sound_history_every_listing_counts(file: File) {
   claim model.first_contradiction(file.history()) is none
 }
 
-// The rest of the model reads only this history, which is all that it was before repeats were
-// ignored.
+// The rest of the model reads only this history.
 pub proof fn with_no_repeats_every_event_counts(file: File) {
   require every j in 0..file.events.size {
     every i in 0..j { file.events[i] != file.events[j] }
@@ -62,18 +51,16 @@ pub proof fn with_no_repeats_every_event_counts(file: File) {
 
   claim file.history() == model.by_date(file.events) and is_permutation(file.history(), file.events)
 
-  model.all_count_without_repeats(file.events, file.events)
+  model.all_count_without_repeats(model.by_date(file.events))
   model.by_date_has_the_events(file.events)
 }
 
-// The exception is only for a placing or a reopening that nothing undoes afterward.
-pub proof fn an_event_counts_once(file: File, event: Event) {
-  require file.events.has(event)
-  claim file.history().count_of(event) == 1
-    or (event.kind is :hold_placed(_) | :reopened and model.has_last_word(file.events, event))
-
-  model.repeats_are_dropped(file.events, file.events, event)
-  model.by_date_has_the_events(model.without_repeats(file.events, file.events))
+// Only an opening, a placing or a release may count less often than it's listed.
+pub proof fn every_event_counts(file: File, event: Event) {
+  spec (listings, counts) = (file.events.count_of(event), file.history().count_of(event))
+  claim min(listings, 1) <= counts <= listings
+  claim if event.kind is :opened { counts <= 1 }
+  claim counts == listings or event.kind is :opened | :hold_placed(_) | :hold_released(_)
 }
 
 // Whether every event of this kind happened before the one that's listed at `at`.
@@ -85,40 +72,11 @@ spec fn all_precede(events: [Event], kind: Kind, at: Int) -> Bool {
   }
 }
 
-// Returns the latest event of that kind, which is the one that has the last word.
-spec fn latest_like(events: [Event], first: Event) -> Event {
-  claim result.kind == first.kind and first.on <= result.on
-  claim result == first or events.has(result)
-  claim every event in events { event.kind != first.kind or event.on <= result.on }
-
-  event = events.last() else return first
-  earlier = latest_like(events[..events.size - 1], first)
-  if event.kind == first.kind and earlier.on < event.on { event } else { earlier }
-}
-
 proof fn is_last_in_history(file: File, at: Int, undoing: Kind) {
   require 0 <= at < file.events.size, all_precede(file.events, undoing, at)
 
   spec kind = file.events[at].kind
-
-  require model.undoes(undoing, kind)
-
   claim model.last_of(file.history(), [kind, undoing]) is some(last) and last.kind == kind
-
-  latest = latest_like(file.events, file.events[at])
-  is_not_undone(file.events, at, latest, undoing)
-  model.the_last_word_counts(file, latest, undoing)
-}
-
-proof fn is_not_undone(events: [Event], at: Int, latest: Event, undoing: Kind) {
-  require 0 <= at < events.size, all_precede(events, undoing, at)
-  require latest.kind == events[at].kind, events[at].on <= latest.on
-  require model.undoes(undoing, latest.kind)
-  claim not model.is_undone(events, latest)
-
-  if at < events.size - 1 {
-    is_not_undone(events[..events.size - 1], at, latest, undoing)
-  }
 }
 
 // This is about the events as they were listed, so it holds whichever of them are repeats.
@@ -178,7 +136,6 @@ pub proof fn a_rule_on_closure_keeps_a_file_that_was_reopened_last(
   history = given.history()
   is_last_in_history(given, at, :closed)
   if model.first_contradiction(history) is none {
-    model.reopened_last_is_not_closed(history)
     laws.a_rule_on_closure_keeps_an_open_file(schedule, file, rule)
   }
 }

@@ -9,7 +9,7 @@ import ./entry { Entry, stand_for }
 import ./history { Conflict, Contradiction, Event, Hold, Kind }
 import ./model { File, first_contradiction, has_open_hold }
 import ./order
-import ./repeats { Mark, Slots }
+import ./repeats { Mark }
 import ./texts { Texts }
 import ./vocabulary { Vocabulary, built_in }
 
@@ -27,7 +27,7 @@ internal type Reader {
   matters: List<Size>,         // For each of `hold_names`, a number that equal names share.
   is_open: List<Bool>,         // For each matter. They're all false between files.
   placings: List<Entry> = [],  // The current file's.
-  marks: List<Mark> = [],      // Scratch space, for finding repeats.
+  marks: List<Mark?> = [],     // Scratch space, for finding repeats.
   // Those of the clear files so far. One file's are in order, and no two of them share a day.
   internal readonly spans: List<Span> = [],
 }
@@ -94,7 +94,8 @@ internal fn Reader.new(known: Vocabulary, hold_names: Texts) -> Reader {
 }
 
 // Returns the first contradiction and the open holds, or if there are neither, the days on hold.
-// A clear file's events are left at the front in order of date, without the holds or repeats.
+// A clear file's events are left at the front in order of date, without those that are ignored
+// or are about holds.
 internal inline fn Reader.standing_of(
   edit self,
   edit entries: [Entry],
@@ -112,40 +113,29 @@ internal inline fn Reader.standing_of(
     glance = glance_at(entries)
   }
 
+  if glance.is_simple {
+    proof simple_history(entries, listed, @known, @hold_names.items)
+    return :clear(entries.size, 0)
+  }
+
   var size = entries.size
-  proof model.sorting_may_come_first(file)
-  proof if not glance.shares_a_day { model.all_count_without_repeats(listed, listed) }
-  if glance.shares_a_day {
-    size = @drop_repeats(edit entries, proof_only(listed))
-    glance = glance_at(entries[..size])
-  }
-
-  if not glance.is_simple {
-    return @read_closely(edit entries[..size], proof_only(file.history()))
-  }
-
-  proof simple_history(entries[..size], file.history(), @known, @hold_names.items)
-  :clear(size, 0)
+  proof if not glance.shares_a_day { model.all_count_without_repeats(listed) }
+  if glance.shares_a_day { size = @drop_repeats(edit entries, proof_only(listed)) }
+  @read_closely(edit entries[..size], proof_only(file.history()))
 }
 
 // Returns how many entries are left.
 fn Reader.drop_repeats(edit self, edit entries: [Entry], listed: ProofOnly<List<Event>>) -> Size {
-  proved require stand_for(entries, listed, @known, @hold_names.items) and model.is_in_order(listed)
+  proved require stand_for(entries, listed, @known, @hold_names.items)
   claim result <= entries.size
-    and stand_for(
-      entries[..result],
-      model.without_repeats(listed, listed),
-      @known,
-      @hold_names.items,
-    )
+    and stand_for(entries[..result], model.counted(listed), @known, @hold_names.items)
 
-  slots = Slots { kind_count: @known.kinds.size, matters: @matters }
-  @marks.grow_to(slots.kind_count + @is_open.size * 2, Mark {})
-  repeats.drop(edit entries, edit @marks, slots, listed, @known, @hold_names)
+  @marks.grow_to(1 + @is_open.size, none)
+  repeats.drop(edit entries, edit @marks, @matters, listed, @known, @hold_names)
 }
 
-// A simple history has no holds and no contradiction. One that's in order can have repeats only if
-// an event shares a day with the one before it.
+// A simple history has no holds, and no contradiction even if each listing is an event of its own.
+// One that's in order can have repeats only if an event shares a day with the one before it.
 data Glance { is_in_order: Bool, shares_a_day: Bool, is_simple: Bool }
 
 // This is all that most files need, and it takes no branch on an event.
@@ -210,6 +200,7 @@ fn Reader.read_closely(
   claim @is_between_files() and (old @spans).is_prefix_of(@spans)
 
   var life = Life.unused, holds = Holds { first_span: @spans.size }, kept = 0
+  var last_turn: Entry? = none  // The latest closure or reopening.
   proof starts_following(self, holds)
   for at in 0..entries.size {
     invariant 0 <= kept <= at
@@ -228,14 +219,16 @@ fn Reader.read_closely(
     conflict = if not entry.is_hold() {
       entries[kept] = entry
       kept += 1
-      advance(edit life, built_in[min(entry.code(), other_use)])
+      kind = built_in[min(entry.code(), other_use)]
+      is_turn_again = kind is :closed | :reopened and replace(edit last_turn, entry) == entry
+      if is_turn_again { none } else { advance(edit life, kind) }
     } else if entry.is_placing() {
       @place(entry, edit holds, proof_only((earlier, event)))
     } else {
       @release(entry, edit holds, proof_only((earlier, event)))
     }
 
-    prove conflict == model.conflict_with(earlier, event.kind)
+    prove conflict == model.conflict_with(earlier, event)
     if conflict is some(found) {
       proof model.first_contradiction_stays(history, at + 1)
       proof follows_the_holds(self, earlier, holds)
@@ -273,7 +266,7 @@ inline fn Reader.place(edit self, entry: Entry, edit holds: Holds, next: Next) -
     and next.1.kind is :hold_placed(_)
   proved require @has_placings_of(next.0)
   claim @has_placings_of(if result is none { next.0 + [next.1] } else { next.0 })
-  claim result == model.conflict_with(next.0, next.1.kind)
+  claim result == model.conflict_with(next.0, next.1)
   claim @can_set_aside()
     and @follows(if result is none { next.0 + [next.1] } else { next.0 }, holds)
   claim holds.first_span == old holds.first_span
@@ -293,7 +286,7 @@ inline fn Reader.release(edit self, entry: Entry, edit holds: Holds, next: Next)
   proved require @follows(next.0, holds) and @can_set_aside()
   proved require entry.stands_for(next.1, @known, @hold_names.items)
     and next.1.kind is :hold_released(_)
-  claim result == model.conflict_with(next.0, next.1.kind)
+  claim result == model.conflict_with(next.0, next.1)
   claim @can_set_aside()
     and @follows(if result is none { next.0 + [next.1] } else { next.0 }, holds)
   claim holds.first_span == old holds.first_span

@@ -101,13 +101,7 @@ pub fn busy_file(edit rng: Rng) -> File {
     for _ in 0..rng.between(1, 4) {
       var kind = pick(edit rng, kinds[2..])
       if kind is :reopened and not is_closed { kind = :closed }
-      if kind is :closed | :reopened {
-        // A repeat would be ignored, and the next day's closure or reopening would be a
-        // contradiction.
-        if events.has(Event { on, kind }) { continue }
-        is_closed = not is_closed
-      }
-
+      if kind is :closed | :reopened { is_closed = not is_closed }
       events.push(Event { on, kind })
     }
 

@@ -96,10 +96,13 @@ test "a proposal moves just the files that the plain version dates differently" 
   expect Schedule.new(archive, policy).compare(proposal).moves == expected
 }
 
-fn first_listings(listed: [Event]) -> List<Event> {
-  var firsts = List<Event>()
-  for event in listed { firsts.push_unique(event) }
-  firsts
+// A hold's placings and releases, less each that's the same as the one before it.
+fn events_of_hold(listed: [Event], name: Str) -> List<Event> {
+  var own = listed
+    .filter(event => event.kind == :hold_placed(name) or event.kind == :hold_released(name))
+    .sorted_by(event => event.on)
+  own.dedup()
+  own
 }
 
 // Which of two kinds a history has last.
@@ -111,7 +114,7 @@ fn latest(events: [Event], a: Kind, b: Kind) -> Kind? {
 }
 
 fn is_on_hold(listed: [Event], day: Date) -> Bool {
-  events = first_listings(listed)
+  events = awkward.hold_names.flat_map(name => events_of_hold(listed, name))
   placed = events.count(event => event.kind is :hold_placed(_) and event.on <= day)
   placed > events.count(event => event.kind is :hold_released(_) and event.on < day)
 }
@@ -127,9 +130,8 @@ test "no file is on hold on its date, or on any later day" (seed: u64) {
 
 fn is_open(listed: [Event], name: Str) -> Bool {
   (placed, released) = (Kind.hold_placed(name), Kind.hold_released(name))
-  own = first_listings(listed).filter(event => event.kind == placed or event.kind == released)
+  own = events_of_hold(listed, name)
   own.count(event => event.kind == placed) * 2 > own.size
-    or latest(own, placed, released) == placed
     or latest(listed, placed, released) == placed
 }
 
@@ -186,11 +188,7 @@ test "no one rule would keep a file longer than the whole policy does" (seed: u6
   }
 }
 
-fn is_closed(listed: [Event]) -> Bool {
-  events = first_listings(listed)
-  events.count(event => event.kind is :closed) > events.count(event => event.kind is :reopened)
-    and latest(listed, :closed, :reopened) == :closed
-}
+fn is_closed(listed: [Event]) -> Bool { latest(listed, :closed, :reopened) == :closed }
 
 fn on_closure_and_more(edit rng: random.Rng) -> Rule {
   var rule = Rule { name: "Loans", classes: awkward.classes, keep: :days(9) }

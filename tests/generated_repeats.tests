@@ -66,29 +66,19 @@ fn short_histories(a: Kind, b: Kind) -> List<List<Event>> {
   all
 }
 
-fn first_listings(listed: [Event]) -> List<Event> {
-  var firsts = List<Event>()
-  for each in listed { firsts.push_unique(each) }
-  firsts
-}
-
-test "repeats are ignored, unless that would let a file go that was last held or reopened" {
+test "an event that's listed twice running counts once, and the last word keeps a file" {
   (keeps, frees) =
     each((Kind.hold_placed("a"), Kind.hold_released("a")), (Kind.reopened, Kind.closed))
   policy = [Rule { name: "Loans", classes: ["loan"], keep: :years(6) }]
   for events in short_histories(keeps, frees) {
-    var archive = Archive.new(["loan"])
+    var archive = Archive.new(["loan"]), changes = copy events
     _ = archive.add("loan", events)
-    _ = archive.add("loan", first_listings(events))
-    [found, ignoring] = verdicts(archive, policy) else panic("two files were added")
-    if events.last()?.kind != keeps {
-      expect found == ignoring
-    } else if keeps is :reopened {
-      expect found.date() is none and (found == ignoring or ignoring.date() is not none)
-    } else {
-      naming = "\"a\" since {events[events.size - 1].on}"
-      expect found.date() is none and "{found}".contains(naming)
-      expect found == ignoring or not "{ignoring}".contains(naming)
+    changes.dedup()
+    found = verdicts(archive, policy)[0]
+    expect found == plain.counting_all(policy, "loan", changes)
+    if events.last() is some(last) and last.kind == keeps {
+      expect found.date() is none
+      expect keeps is :reopened or "{found}".contains("\"a\" since {last.on}")
     }
   }
 }

@@ -5,12 +5,25 @@ import retention { Conflict, Contradiction, Disposal, Event, Hold, Kind, Rule, V
 import time { Date }
 
 pub fn verdict(policy: [Rule], class: Str, history: [Event]) -> Verdict {
-  counting_all(policy, class, without_repeats(history))
+  listed = history.sorted_by(event => event.on)
+  var changes = List<Event>(), seen = List<Event>()
+  for at, event in listed {
+    is_change = not changes_nothing(listed[..at], event)
+    if is_change { changes.push(event) }
+    if is_change or event.kind is :closed | :reopened { seen.push(event) }
+  }
+
+  verdict_from(policy, class, changes, seen)
 }
 
 // The verdict if every listing counts, with no thought for repeats.
 pub fn counting_all(policy: [Rule], class: Str, history: [Event]) -> Verdict {
-  events = history.sorted_by(event => event.on)
+  listed = history.sorted_by(event => event.on)
+  verdict_from(policy, class, listed, listed)
+}
+
+// The `events` say whether the file is closed or held, and the rules' periods follow what's `seen`.
+fn verdict_from(policy: [Rule], class: Str, events: [Event], seen: [Event]) -> Verdict {
   for at, event in events {
     if conflict_with(events[..at], event) is some(conflict) {
       return :review(
@@ -36,37 +49,26 @@ pub fn counting_all(policy: [Rule], class: Str, history: [Event]) -> Verdict {
       return :waiting(Wait { rule: rule.name, starts_on: [:closed] })
     }
 
-    start = start_of(rule, events) else return :waiting(wait_under(rule, events))
+    start = start_of(rule, seen) else return :waiting(wait_under(rule, seen))
     disposals.push(disposal_under(rule, start, holds))
   }
 
   latest_of(disposals, holds.filter_map(((_, released)) => released).max())
 }
 
-// Keeps each event's first listing. A repeat counts only if the file would otherwise lose the
-// placing or the reopening that its history ends with.
-pub fn without_repeats(listed: [Event]) -> List<Event> {
-  var kept = List<Event>()
-  for event in listed {
-    if not kept.has(event) or (ends_with(listed, event) and not ends_with(kept, event)) {
-      kept.push(event)
-    }
-  }
-
-  kept
-}
-
-// Whether it's a placing that's the latest event of its hold, or a reopening that's the latest of
-// the closures and reopenings.
-fn ends_with(events: [Event], event: Event) -> Bool {
+// Whether it's a repeated opening, or a repeat whose opposite hasn't come since it was last listed.
+fn changes_nothing(earlier: [Event], event: Event) -> Bool {
+  at = earlier.find_last_where(each => each == event) else return false
   opposite: Kind = match event.kind {
-    :hold_placed(name) => :hold_released(name)
+    :opened => return true
+    :closed => :reopened
     :reopened => :closed
-    else => return false
+    :hold_placed(name) => :hold_released(name)
+    :hold_released(name) => :hold_placed(name)
+    :complaint | :other(_) => return false
   }
 
-  related = events.filter(each => each.kind == event.kind or each.kind == opposite)
-  related.sorted_by(each => each.on).last() == event
+  not earlier[at..].any(each => each.kind == opposite)
 }
 
 fn latest_of(disposals: [Disposal?], last_release: Date?) -> Verdict {

@@ -107,20 +107,22 @@ test "an undeclared name is refused, however often it's listed" {
   expect archive.add("loan", all_on("2019-06-30", [:other("x"), :other("x")])) fails :event("x")
 }
 
-test "the first listing keeps its place among that day's events" {
-  expect reason(all_on("2019-06-30", [:complaint, :closed, :complaint])) == from_closure
-  expect reason(all_on("2019-06-30", [:closed, :reopened, :closed])) == awaits_closure
+test "each listing has its place among that day's events" {
+  expect reason(all_on("2019-06-30", [:complaint, :closed, :complaint]))
+    == `May be destroyed from 2025-07-01: rule "Claims" keeps it for 6 years `
+      + "from a complaint on 2019-06-30."
+  expect reason(all_on("2019-06-30", [:closed, :reopened, :closed])) == from_closure
   expect reason(
     [event("2019-01-01", placed)].list() + all_on("2019-06-30", [released, placed, released])
-  ) == `On hold: "Ortiz" since 2019-06-30.`
+  ) == awaits_closure
 }
 
-test "an event of the caller's own is a repeat only if its name is the same" {
+test "an event of the caller's own counts each time" {
   repaid = Kind.other("repaid")
   rule = Rule { ..claims, starts_on: [repaid, resolved] }
   expect reason_under(rule, all_on("2019-06-30", [repaid, resolved, repaid]))
     == `May be destroyed from 2025-07-01: rule "Claims" keeps it for 6 years `
-      + `from "resolved" on 2019-06-30.`
+      + `from "repaid" on 2019-06-30.`
 }
 
 test "a hold whose latest event is a placing stays open, though that placing is a repeat" {
@@ -136,18 +138,18 @@ test "a file that was last reopened stays open, though that reopening is a repea
     == awaits_closure
 }
 
-test "a repeated placing or reopening is ignored if it isn't the last word" {
+test "a repeated placing or reopening counts even if it isn't the last word" {
   expect reason(all_on("2019-06-30", [:closed, placed, released, placed, released])) == from_closure
 
   again = all_on("2019-06-01", [placed, released, placed])
   expect reason(again + [event("2019-06-02", placed), event("2019-06-03", released), closed])
-    == from_closure
-  expect reason(again + [event("2019-06-03", released), closed])
-    == `Review: its history has the release of hold "Ortiz" on 2019-06-03, when that hold wasn't open.`
+    == `Review: its history has the placing of hold "Ortiz" on 2019-06-02, when that hold was `
+      + `already open. On hold: "Ortiz" since 2019-06-02.`
+  expect reason(again + [event("2019-06-03", released), closed]) == from_closure
 
   reopenings = all_on("2019-01-01", [:reopened, :closed, :reopened])
   expect reason(reopenings + [event("2018-01-01", :closed), event("2019-02-01", :reopened), closed])
-    == from_closure
+    == "Review: its history has reopening on 2019-02-01, when the file wasn't closed."
 }
 
 // The reason under "Complaints", for a loan that has these events after its closure.
@@ -205,4 +207,37 @@ test "a hold that's placed or released twice in one day can end" {
 
   expect after_closure(events)
     == "May be destroyed from 2025-07-11: {six_years}closure on 2019-06-30, plus 10 days on hold."
+}
+
+test "a repeated opening is ignored, and no rule sees it" {
+  expect on_closing_day([:opened, :closed, :opened]) == undisputed
+  rule = Rule { ..complaints, stops_on: [:opened] }
+  expect reason_under(rule, all_on("2019-06-30", [:opened, :closed, :opened])) == undisputed
+}
+
+test "the rules see a repeated closure or reopening in its later place" {
+  expect on_closing_day([:complaint, :closed, :complaint, :closed]) == undisputed
+  expect on_closing_day([:complaint, :closed, :complaint]) == stopped_on("2019-06-30")
+  expect on_closing_day([:closed, :complaint, :closed, :complaint]) == stopped_on("2019-06-30")
+
+  rule = Rule { ..complaints, starts_on: [:reopened] }
+  reopenings = all_on("2020-01-06", [:reopened, :complaint, :reopened])
+  expect reason_under(rule, [closed].list() + reopenings)
+    == "May be destroyed from 2026-01-07: {six_years}reopening on 2020-01-06."
+}
+
+test "one reopening undoes a repeated closure, and one closure a repeated reopening" {
+  expect reason([closed, closed, event("2020-01-06", :reopened)]) == awaits_closure
+  expect reason(all_on("2019-06-30", [:closed, :reopened, :reopened, :closed])) == from_closure
+}
+
+test "a contradiction keeps its first place, and a review doesn't count ignored placings" {
+  muddled = all_on("2020-01-06", [:hold_released("tax"), :closed, :reopened])
+  holds = all_on("2021-01-01", [placed, placed]) + [event("2021-01-10", released)]
+  expect after_closure(muddled + holds)
+    == `Review: its history has the release of hold "tax" on 2020-01-06, when that hold wasn't open.`
+  expect after_closure(all_on("2020-01-06", [:closed, :hold_released("tax"), :closed]))
+    == "Review: its history has closure on 2020-01-06, when the file was already closed."
+  expect on_closing_day([:closed, :opened, :closed])
+    == "Review: its history has opening on 2019-06-30, when the file was already in use."
 }

@@ -7,7 +7,7 @@ pub spec fn is_in_order(history: [Event]) -> Bool {
 }
 
 pub proof fn conflict_is_found(history: [Event], at: Int) {
-  require 0 <= at < history.size, conflict_with(history[..at], history[at].kind) is not none
+  require 0 <= at < history.size, conflict_with(history[..at], history[at]) is not none
   claim first_contradiction(history) is not none
 
   if at < history.size - 1 { conflict_is_found(history[..history.size - 1], at) }
@@ -101,33 +101,17 @@ pub proof fn later_start_ends_no_sooner(rule: Rule, earlier: Date, later: Date) 
 // What a machine's bit `triggered` says. It depends only on the last event of each kind.
 pub spec fn is_triggered(rule: Rule, history: [Event]) -> Bool {
   if rule.starts_on.has(:closed) {
-    was_closed_last(history)
+    is_closed(history)
   } else {
     last_of(history, rule.starts_on) is not none
   }
-}
-
-spec fn was_closed_last(history: [Event]) -> Bool {
-  last_of(history, [:closed, :reopened]) is some(event) and event.kind is :closed
 }
 
 pub spec fn is_reset_by(rule: Rule, kind: Kind) -> Bool {
   rule.starts_on.has(:closed) and kind is :reopened
 }
 
-proof fn closures_and_reopenings_alternate(history: [Event]) {
-  require first_contradiction(history) is none
-  claim history.count(event => event.kind is :closed)
-      - history.count(event => event.kind is :reopened)
-    == Int(was_closed_last(history))
-
-  if not history.is_empty() {
-    closures_and_reopenings_alternate(history[..history.size - 1])
-  }
-}
-
 pub proof fn trigger_tells_waits_apart(rule: Rule, history: [Event]) {
-  require first_contradiction(history) is none
   claim is_triggered(rule, history)
     == (not awaits_closure(rule, history) and last_of(history, rule.starts_on) is not none)
   claim if start_of(rule, history) is none {
@@ -135,8 +119,6 @@ pub proof fn trigger_tells_waits_apart(rule: Rule, history: [Event]) {
   } else {
     last_of(history, rule.starts_on) is not none
   }
-
-  closures_and_reopenings_alternate(history)
 }
 
 pub proof fn stop_follows_every_start(rule: Rule, history: [Event]) {
