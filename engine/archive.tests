@@ -47,6 +47,13 @@ test "a long history keeps only the last event of each kind" {
   expect first_history(archive) == events[99..]
 }
 
+test "a repeat takes no room in a lane, however short the history" {
+  var archive = empty()
+  events = [event("2020-01-01", :closed), event("2020-01-01", :complaint)]
+  _ = archive.add("loan", events.repeat(2))
+  expect first_history(archive) == events
+}
+
 test "a file that's on hold or contradicts itself gets no lane" {
   var archive = empty()
   _ = archive.add("loan", [event("2020-01-01", :hold_placed("a"))])

@@ -1,4 +1,4 @@
-// Cuts a long history down to the last event of each kind.
+// Cuts a history down to the last event of each kind, so a repeat takes no room in a lane.
 //
 // No rule can tell the difference. Whether its period is running, and from which event, depends
 // only on the last start, the last restart and the last stop. Whether the file is closed depends on
@@ -10,15 +10,12 @@ import ./model { last_of }
 import ./standing { without_holds }
 import ./vocabulary { Vocabulary }
 
-// A shorter history has too little to lose to be worth a search.
-const long_history = 16
-
 // The events that a file's lane has.
 internal spec fn of(history: [Event]) -> List<Event> { shortened(without_holds(history)) }
 
 internal spec fn shortened(events: [Event]) -> List<Event> {
   opaque
-  if events.size <= long_history { events } else { lasts_before(events, events.size) }
+  lasts_before(events, events.size)
 }
 
 spec fn is_superseded(events: [Event], at: Int) -> Bool {
@@ -41,7 +38,6 @@ internal inline fn shorten(
   proved require stand_for(entries, events, known, [])
   claim result <= entries.size and stand_for(entries[..result], shortened(events), known, [])
 
-  if entries.size <= long_history { return entries.size }
   for at, entry in entries {
     invariant every done in 0..at {
       entries[done].code() < last_seen.size
