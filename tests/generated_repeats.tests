@@ -10,6 +10,7 @@ import ./plain_words
 fn files_with_repeats(edit rng: Rng) -> List<File> {
   var files = awkward.files(edit rng, 60)
   for _ in 0..30 { files.push(awkward.muddled_file(edit rng)) }
+  for _ in 0..20 { files.push(awkward.hectic_file(edit rng)) }
   for _ in 0..2 { files.push(awkward.busy_file(edit rng)) }
   files.map(file => awkward.from_extracts(edit rng, file))
 }
@@ -44,6 +45,57 @@ test "a history that's listed twice over gets the same verdict" (seed: u64) {
   twice = once.map(file => File { ..file, events: file.events.repeat(2) })
   expect verdicts(awkward.archive_of(edit rng, twice), policy)
     == verdicts(awkward.archive_of(edit rng, once), policy)
+}
+
+fn with_stretch_twice(events: [Event], first: Size, end: Size) -> List<Event> {
+  events[..end].list() + events[first..]
+}
+
+test "any stretch may be listed again, straight after itself" (seed: u64) {
+  var rng = random.new(seed)
+  (policy, once) = (awkward.policy(edit rng), files_with_repeats(edit rng))
+  twice = once.map(file => {
+    end = rng.between(0, file.events.size)
+    File { ..file, events: with_stretch_twice(file.events, rng.between(0, end), end) }
+  })
+
+  expect verdicts(awkward.archive_of(edit rng, twice), policy)
+    == verdicts(awkward.archive_of(edit rng, once), policy)
+}
+
+test "so may any stretch of any four events on one day, whatever came before them" {
+  kinds: List<Kind> = [
+    :opened,
+    :closed,
+    :reopened,
+    :complaint,
+    :hold_placed("a"),
+    :hold_released("a"),
+  ]
+  before = each(kinds[..0], kinds[1..2], kinds[4..5]).map(kind => event("2019-06-30", kind))
+  (start, stop) =
+    each((Kind.closed, Kind.complaint), (Kind.reopened, Kind.closed), (Kind.complaint, Kind.opened))
+  policy = [
+    Rule {
+      name: "Loans",
+      classes: ["loan"],
+      keep: :years(6),
+      starts_on: [start],
+      stops_on: [stop],
+    },
+  ]
+  for choices in 0..6.pow(4) {
+    events = before + List.filled_by(4, at => event("2020-01-01", kinds[choices / 6.pow(at) % 6]))
+    var archive = Archive.new(["loan"])
+    for end in before.size..=events.size {
+      for first in before.size..=end {
+        _ = archive.add("loan", with_stretch_twice(events, first, end))
+      }
+    }
+
+    expected = plain.verdict(policy, "loan", events)
+    expect verdicts(archive, policy).all(verdict => verdict == expected)
+  }
 }
 
 // Every history of up to six events, each of one of two kinds and on one of two days, in order of

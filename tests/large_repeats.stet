@@ -59,6 +59,12 @@ fn check_shapes() {
     at => on(0, hold_event(at, 5)),
     it => has_holds(it, million / 5),
   )
+  check_shape("one hold, all day", at => on(0, hold_event(at, million)), it => goes_on(it, 1))
+  check_shape(
+    "reopened and closed, all day",
+    at => on(0, if at % 2 == 0 { :reopened } else { :closed }),
+    it => goes_on(it, 1),
+  )
 }
 
 // These are on many shelves, and have every kind of verdict.
