@@ -245,6 +245,17 @@ pub proof fn a_rule_on_closure_keeps_an_open_file(schedule: Schedule, file: Size
   claim schedule.date(file) is none
 
   the_latest_date_wins(schedule, file, at)
+  closed_file_has_a_last_closure(given.history())
+}
+
+proof fn closed_file_has_a_last_closure(history: [Event]) {
+  claim if model.is_closed(history) {
+    any at, event in history {
+      event.kind is :closed and not history[at..].any(later => later.kind is :reopened)
+    }
+  }
+
+  if not history.is_empty() { closed_file_has_a_last_closure(history[..history.size - 1]) }
 }
 
 // It never waits for what has happened, or blames a stop that a start has followed.

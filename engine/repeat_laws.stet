@@ -4,6 +4,7 @@ import time { Date }
 import ./history { Event, Kind }
 import ./laws
 import ./model { File }
+import ./order
 import ./schedule { Schedule }
 
 // Any of an archive's files may be listed twice over, and links may lead to them.
@@ -41,6 +42,25 @@ pub proof fn in_a_sound_history_every_listing_counts(file: File) {
   require is_sound(model.by_date(file.events))
   claim file.history() == model.by_date(file.events)
   claim model.first_contradiction(file.history()) is none
+
+  sound_events_all_count(model.by_date(file.events))
+  unfold file.history()
+}
+
+proof fn sound_events_all_count(events: [Event]) {
+  require is_sound(events)
+  claim model.counted(events) == events and model.first_contradiction(events) is none
+  claim events.count(each => each.kind is :closed) - events.count(each => each.kind is :reopened)
+    == Int(model.is_closed(events))
+
+  if events.is_empty() { return }
+  (earlier, event) = (events[..events.size - 1], events[events.size - 1])
+  sound_events_all_count(earlier)
+  prove events == earlier + [event]
+  model.placings_and_releases_alternate(earlier)
+  if event.kind is :hold_placed(name) | :hold_released(name) {
+    model.placed_last_is_the_last_of(earlier, name)
+  }
 }
 
 // The rest of the model reads only this history.
@@ -61,6 +81,10 @@ pub proof fn every_event_counts(file: File, event: Event) {
   claim min(listings, 1) <= counts <= listings
   claim if event.kind is :opened { counts <= 1 }
   claim counts == listings or event.kind is :opened | :hold_placed(_) | :hold_released(_)
+
+  model.by_date_has_the_events(file.events)
+  model.repeats_are_counted(model.by_date(file.events), event)
+  unfold file.history()
 }
 
 // Whether every event of this kind happened before the one that's listed at `at`.
@@ -72,11 +96,30 @@ spec fn all_precede(events: [Event], kind: Kind, at: Int) -> Bool {
   }
 }
 
-proof fn is_last_in_history(file: File, at: Int, undoing: Kind) {
-  require 0 <= at < file.events.size, all_precede(file.events, undoing, at)
+proof fn sorting_keeps_it_last(events: [Event], at: Int, undoing: Kind, kinds: [Kind]) {
+  require 0 <= at < events.size, all_precede(events, undoing, at)
+  require kinds.has(events[at].kind), kinds.all(kind => kind == events[at].kind or kind == undoing)
+  claim model.last_of(model.by_date(events), kinds) is some(last) and last.kind == events[at].kind
 
-  spec kind = file.events[at].kind
-  claim model.last_of(file.history(), [kind, undoing]) is some(last) and last.kind == kind
+  days = events.map(event => time.epoch_day(event.on))
+  order.is_stable(days)
+  order.range_has_each_once(events.size, at)
+  place = order.of(days).find(at) else return
+  unfold model.by_date(events)
+  nothing_later_undoes_it(model.by_date(events), place, kinds)
+}
+
+proof fn nothing_later_undoes_it(events: [Event], at: Int, kinds: [Kind]) {
+  require 0 <= at < events.size, kinds.has(events[at].kind)
+  require every later in at..events.size {
+    events[later].kind == events[at].kind or not kinds.has(events[later].kind)
+  }
+
+  claim model.last_of(events, kinds) is some(last) and last.kind == events[at].kind
+
+  if at < events.size - 1 {
+    nothing_later_undoes_it(events[..events.size - 1], at, kinds)
+  }
 }
 
 // This is about the events as they were listed, so it holds whichever of them are repeats.
@@ -105,7 +148,10 @@ pub proof fn a_hold_that_was_placed_last_keeps_its_file(
   }
 
   history = given.history()
-  is_last_in_history(given, at, :hold_released(hold))
+  kinds = model.series_of(:hold_placed(hold))
+  sorting_keeps_it_last(given.events, at, :hold_released(hold), kinds)
+  model.counting_keeps_the_last(model.by_date(given.events), kinds)
+  unfold given.history()
   model.placed_last_is_the_last_of(history, hold)
   model.open_holds_have_the_open_names(history)
   if model.first_contradiction(history) is none {
@@ -133,9 +179,8 @@ pub proof fn a_rule_on_closure_keeps_a_file_that_was_reopened_last(
 
   claim schedule.date(file) is none
 
-  history = given.history()
-  is_last_in_history(given, at, :closed)
-  if model.first_contradiction(history) is none {
-    laws.a_rule_on_closure_keeps_an_open_file(schedule, file, rule)
-  }
+  sorting_keeps_it_last(given.events, at, :closed, [:closed, :reopened])
+  model.counting_keeps_the_last(model.by_date(given.events), [:closed, :reopened])
+  unfold given.history()
+  laws.the_latest_date_wins(schedule, file, rule)
 }

@@ -42,12 +42,27 @@ internal fn drop(
   proved require stand_for(entries, listed, known, names) and are_matters_of(matters, names)
   claim result <= entries.size and stand_for(entries[..result], counted(listed), known, names)
 
-  for entry in entries {
+  proof slots_tell_series_apart(entries, listed, matters, known, names)
+  for at, entry in entries {
+    invariant every done in 0..at {
+      if slot_in(entries[done], matters) is some(slot) { slot < marks.size and marks[slot] is none }
+    }
+
     if slot_of(entry, matters) is some(slot) { marks[slot] = none }
   }
 
   var kept = 0
   for at in 0..entries.size {
+    invariant 0 <= kept <= at and stand_for(entries[..kept], counted(listed[..at]), known, names)
+    invariant every later in at..entries.size { entries[later] == (old entries)[later] }
+    invariant every later in at..entries.size {
+      if slot_in((old entries)[later], matters) is some(slot) {
+        slot < marks.size
+          and (marks[slot] == mark_of((old entries)[later]))
+            == model.is_ignored(listed[..at], listed[later])
+      }
+    }
+
     entry = entries[at]
     if slot_of(entry, matters) is some(slot) {
       if marks[slot] == mark_of(entry) { continue }

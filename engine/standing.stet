@@ -113,6 +113,7 @@ internal inline fn Reader.standing_of(
     glance = glance_at(entries)
   }
 
+  proof unfold file.history()
   if glance.is_simple {
     proof simple_history(entries, listed, @known, @hold_names.items)
     return :clear(entries.size, 0)
@@ -207,6 +208,7 @@ fn Reader.read_closely(
       and every later in at..entries.size { entries[later] == (old entries)[later] }
     invariant stand_for(entries[..kept], without_holds(history[..at]), @known, @hold_names.items)
     invariant first_contradiction(history[..at]) is none and is_life_after(life, history[..at])
+    invariant @is_last_turn(last_turn, history[..at])
     invariant @follows(history[..at], holds) and @can_set_aside()
     invariant @has_placings_of(history[..at])
     invariant holds.first_span == old @spans.size and (old @spans).is_prefix_of(@spans)

@@ -82,6 +82,46 @@ pub proof fn all_count_without_repeats(events: [Event]) {
   if not events.is_empty() { all_count_without_repeats(events[..events.size - 1]) }
 }
 
+pub proof fn repeats_are_counted(events: [Event], event: Event) {
+  require is_in_order(events)
+
+  spec (listings, counts) = (events.count_of(event), counted(events).count_of(event))
+  claim min(listings, 1) <= counts <= listings
+  claim if event.kind is :opened { counts <= 1 }
+  claim counts == listings or not series_of(event.kind).is_empty()
+
+  if events.is_empty() { return }
+  earlier = events[..events.size - 1]
+  repeats_are_counted(earlier, event)
+  last_is_latest(earlier, series_of(event.kind))
+  prove events == earlier + [events[earlier.size]]
+}
+
+proof fn last_of_fewer(events: [Event], kinds: [Kind], fewer: [Kind]) {
+  require every kind in fewer { kinds.has(kind) }
+  claim if last_of(events, kinds) is some(last) and fewer.has(last.kind) {
+    last_of(events, fewer) == last
+  }
+
+  if not events.is_empty() { last_of_fewer(events[..events.size - 1], kinds, fewer) }
+}
+
+// An ignored event was already the last of its series.
+pub proof fn counting_keeps_the_last(events: [Event], kinds: [Kind]) {
+  require every kind in kinds {
+    series_of(kind).is_empty() or kinds.all(other => series_of(kind).has(other))
+  }
+
+  claim last_of(counted(events), kinds) == last_of(events, kinds)
+
+  if events.is_empty() { return }
+  (earlier, event) = (events[..events.size - 1], events[events.size - 1])
+  counting_keeps_the_last(earlier, kinds)
+  if is_ignored(earlier, event) and kinds.has(event.kind) {
+    last_of_fewer(earlier, series_of(event.kind), kinds)
+  }
+}
+
 pub proof fn placed_last_is_the_last_of(history: [Event], name: Text) {
   claim was_placed_last(history, name)
     == (last_of(history, [:hold_placed(name), :hold_released(name)]) is some(last)

@@ -70,15 +70,19 @@ spec fn is_simple(entries: [Entry]) -> Bool {
 
 spec fn is_life_after(life: Life, events: [Event]) -> Bool {
   (life is :unused) == events.all(event => model.is_hold(event.kind))
-    and events.count(event => event.kind is :closed)
-        - events.count(event => event.kind is :reopened)
-      == Int(life is :closed)
+    and (life is :closed) == model.is_closed(events)
+}
+
+spec fn Reader.is_last_turn(self, turn: Entry?, events: [Event]) -> Bool {
+  event = model.last_of(events, [:closed, :reopened]) else return turn is none
+  turn is some(entry) and entry.stands_for(event, @known, @hold_names.items)
 }
 
 proof fn simple_life(entries: [Entry], history: [Event], known: Vocabulary, names: [Text]) {
   require stand_for(entries, history, known, names), is_simple(entries)
   claim first_contradiction(history) is none and model.spans_on_hold(history).is_empty()
   claim is_life_after(Life.all[life_after(entries) / 8], history)
+  claim model.counted(history) == history
 
   if not entries.is_empty() {
     last = entries.size - 1
@@ -92,6 +96,7 @@ proof fn simple_history(entries: [Entry], history: [Event], known: Vocabulary, n
   require stand_for(entries, history, known, names), is_simple(entries)
   claim first_contradiction(history) is none and model.spans_on_hold(history).is_empty()
   claim not has_open_hold(history) and without_holds(history) == history
+  claim model.counted(history) == history
 
   simple_life(entries, history, known, names)
   prove every event in history { not model.is_hold(event.kind) }
