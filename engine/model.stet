@@ -4,7 +4,7 @@
 //
 // Days are counted from 1970, as the standard library counts them.
 
-part proofs/history, proofs/holds, proofs/model
+part proofs/history, proofs/holds, proofs/model, proofs/stretches
 
 import time { Date, epoch_day }
 import ./calendar { months_after }

@@ -5,21 +5,52 @@ import ./history { Event, Kind }
 import ./laws
 import ./model { File }
 import ./order
+import ./rules { Rule }
 import ./schedule { Schedule }
 
-// Any of an archive's files may be listed twice over, and links may lead to them.
-pub proof fn listing_histories_twice_changes_nothing(once: Schedule, twice: Schedule, file: Size) {
+// Any of an archive's files may have a stretch twice, and links may lead to them.
+pub proof fn listing_a_stretch_again_changes_nothing(once: Schedule, twice: Schedule, file: Size) {
   require once.policy == twice.policy, once.archive.links == twice.archive.links
   require file < once.archive.size(), once.archive.size() == twice.archive.size()
   require every at, given in once.archive.files {
-    twice.archive.files[at] == given or twice.archive.files[at] == twice_over(given)
+    has_stretch_twice(twice.archive.files[at], given)
   }
 
   claim if once.date(file) returns one and twice.date(file) returns other { one == other }
   claim if once.verdict(file) returns one and twice.verdict(file) returns other { one == other }
+
+  prove every at, given in once.archive.files {
+    model.answer(once.policy, given) == model.answer(once.policy, twice.archive.files[at])
+  } by {
+    stretch_changes_no_answer(once.policy, given, twice.archive.files[at])
+  }
+
+  prove once.own_answers() == twice.own_answers()
+  prove once.finding(file) == twice.finding(file)
 }
 
-spec fn twice_over(file: File) -> File { File { ..file, events: file.events + file.events } }
+// The stretch may be empty, or the whole history. It's where two extracts overlap, if the older one
+// stops at `end` and the newer begins at `first`.
+spec fn has_stretch_twice(twice: File, once: File) -> Bool {
+  twice.class == once.class and any end in 0..once.events.size + 1 {
+    any first in 0..end + 1 { twice.events == once.events[..end] + once.events[first..] }
+  }
+}
+
+proof fn stretch_changes_no_answer(policy: [Rule], once: File, twice: File) {
+  require policy.all(rule => model.is_well_formed(rule)), has_stretch_twice(twice, once)
+  claim model.answer(policy, once) == model.answer(policy, twice)
+
+  prove every end in 0..once.events.size + 1 {
+    every first in 0..end + 1 {
+      if twice.events == once.events[..end] + once.events[first..] {
+        model.answer(policy, once) == model.answer(policy, twice)
+      }
+    }
+  } by {
+    model.a_stretch_may_come_twice(policy, once, twice, first, end)
+  }
+}
 
 // Whether no event contradicts those before it, with each listing taken for an event of its own.
 spec fn is_sound(events: [Event]) -> Bool {

@@ -28,6 +28,7 @@ pub type Schedule {
   highest: List<Mark>,  // For each node, the highest of the others that it supports.
 }
   claim identical(@own.archive, @archive) and @own.policy == @policy
+  claim @policy.all(rule => model.is_well_formed(rule))
   claim is_network_of(@network, @archive) and @highest.size == @network.files.size
   claim every node, file in @network.files {
     is_mark_for(@highest[node], file, model.answers(@policy, @archive.files), @network)
@@ -59,8 +60,12 @@ pub fn Schedule.new(archive: Archive, policy: [Rule]) -> Schedule fails BadRule 
 }
 
 fn Schedule.of(take own: OwnSchedule, take network: Frozen<Network>) -> Schedule {
-  proved require is_network_of(network, own.archive)
+  proved require is_network_of(network, own.archive) and own.archive.accepts(own.policy)
   claim identical(result.own, own) and identical(result.network, network)
+
+  prove every rule in own.policy { model.is_well_formed(rule) } by {
+    unfold machine.is_usable(rule, own.archive.known)
+  }
 
   heights = parallel.map(network.files, file => own.height(file))
   highest = network.highest_supported(heights)

@@ -2,8 +2,8 @@ part of model
 
 // What sorting a history and ignoring some of its repeats leave as it was.
 
-spec fn on_day(events: [Event], day: Date) -> List<Event> {
-  events.filter(event => event.on == day)
+spec fn on_day(events: [Event], day: Int) -> List<Event> {
+  events.filter(event => epoch_day(event.on) == day)
 }
 
 pub proof fn by_date_has_the_events(events: [Event]) {
@@ -39,7 +39,7 @@ spec fn place_of_last(events: [Event]) -> Int {
   order.place_for(days, order.of(days[..days.size - 1]), days.size - 1)
 }
 
-proof fn sorting_keeps_each_day(events: [Event], day: Date) {
+proof fn sorting_keeps_each_day(events: [Event], day: Int) {
   claim on_day(by_date(events), day) == on_day(events, day)
 
   if events.is_empty() { return }
@@ -47,17 +47,17 @@ proof fn sorting_keeps_each_day(events: [Event], day: Date) {
   (sorted, at) = (by_date(earlier), place_of_last(events))
   sorting_keeps_each_day(earlier, day)
   one_more_by_date(events)
-  filter_join(sorted[..at], sorted[at..], each => each.on == day)
-  filter_join(sorted[..at] + [event], sorted[at..], each => each.on == day)
-  if event.on == day { filter_none(sorted[at..], each => each.on == day) }
+  filter_join(sorted[..at], sorted[at..], each => epoch_day(each.on) == day)
+  filter_join(sorted[..at] + [event], sorted[at..], each => epoch_day(each.on) == day)
+  if epoch_day(event.on) == day { filter_none(sorted[at..], each => epoch_day(each.on) == day) }
 }
 
 proof fn days_make_the_history(a: [Event], b: [Event]) {
-  require is_in_order(a), is_in_order(b), every day: Date { on_day(a, day) == on_day(b, day) }
+  require is_in_order(a), is_in_order(b), every day: Int { on_day(a, day) == on_day(b, day) }
   claim a == b
 
-  if a.last() is some(last) { prove on_day(b, last.on).has(last) }
-  if b.last() is some(last) { prove on_day(a, last.on).has(last) }
+  if a.last() is some(last) { prove on_day(b, epoch_day(last.on)).has(last) }
+  if b.last() is some(last) { prove on_day(a, epoch_day(last.on)).has(last) }
   if a.is_empty() or b.is_empty() { return }
   (a_rest, b_rest, last) = (a[..a.size - 1], b[..b.size - 1], a[a.size - 1])
   prove b[b.size - 1].on == last.on
