@@ -364,6 +364,5 @@ proof fn waiting_ruling_is_true(rule: Rule, file: File) {
 
   history = file.history()
   model.history_has_the_events(file)
-  model.trigger_tells_waits_apart(rule, history)
   model.stop_follows_every_start(rule, history)
 }

@@ -75,7 +75,6 @@ pub proof fn in_a_sound_history_every_listing_counts(file: File) {
   claim model.first_contradiction(file.history()) is none
 
   sound_events_all_count(model.by_date(file.events))
-  unfold file.history()
 }
 
 proof fn sound_events_all_count(events: [Event]) {
@@ -87,7 +86,6 @@ proof fn sound_events_all_count(events: [Event]) {
   if events.is_empty() { return }
   (earlier, event) = (events[..events.size - 1], events[events.size - 1])
   sound_events_all_count(earlier)
-  prove events == earlier + [event]
   model.placings_and_releases_alternate(earlier)
   if event.kind is :hold_placed(name) | :hold_released(name) {
     model.placed_last_is_the_last_of(earlier, name)
@@ -115,7 +113,6 @@ pub proof fn every_event_counts(file: File, event: Event) {
 
   model.by_date_has_the_events(file.events)
   model.repeats_are_counted(model.by_date(file.events), event)
-  unfold file.history()
 }
 
 // Whether every event of this kind happened before the one that's listed at `at`.
@@ -212,6 +209,5 @@ pub proof fn a_rule_on_closure_keeps_a_file_that_was_reopened_last(
 
   sorting_keeps_it_last(given.events, at, :closed, [:closed, :reopened])
   model.counting_keeps_the_last(model.by_date(given.events), [:closed, :reopened])
-  unfold given.history()
   laws.the_latest_date_wins(schedule, file, rule)
 }

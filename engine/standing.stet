@@ -113,7 +113,6 @@ internal inline fn Reader.standing_of(
     glance = glance_at(entries)
   }
 
-  proof unfold file.history()
   if glance.is_simple {
     proof simple_history(entries, listed, @known, @hold_names.items)
     return :clear(entries.size, 0)

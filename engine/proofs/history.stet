@@ -48,7 +48,6 @@ proof fn sorting_keeps_each_day(events: [Event], day: Int) {
   sorting_keeps_each_day(earlier, day)
   one_more_by_date(events)
   filter_join(sorted[..at], sorted[at..], each => epoch_day(each.on) == day)
-  filter_join(sorted[..at] + [event], sorted[at..], each => epoch_day(each.on) == day)
   if epoch_day(event.on) == day { filter_none(sorted[at..], each => epoch_day(each.on) == day) }
 }
 

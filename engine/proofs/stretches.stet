@@ -4,8 +4,7 @@ part of model
 // in that each day has a stretch twice running. Its second listing is all repeats, which settle
 // nothing new, and it ends with the same events as the first.
 
-// Whether two lists in order of date have the same events, and the same last one of any two
-// kinds.
+// Whether two lists have the same events, and the same last one of any two kinds.
 spec fn end_alike(a: [Event], b: [Event]) -> Bool {
   opaque
   (every event: Event { a.has(event) == b.has(event) }) and every x: Kind {
@@ -17,7 +16,6 @@ proof fn same_last(a: [Event], b: [Event], kinds: [Kind]) {
   require end_alike(a, b)
   claim last_of(a, kinds) == last_of(b, kinds)
 
-  unfold end_alike(a, b)
   if last_of(a, kinds) is some(x) and last_of(b, kinds) is some(y) {
     last_of_fewer(a, kinds, [x.kind, y.kind])
     last_of_fewer(b, kinds, [x.kind, y.kind])
@@ -41,26 +39,6 @@ spec fn are_alike(a: [Event], b: [Event]) -> Bool {
   end_alike(a, b) and settle_alike(counted(a), counted(b))
 }
 
-proof fn alike_carries_over(a: [Event], b: [Event], c: [Event]) {
-  require are_alike(a, b), are_alike(b, c)
-  claim are_alike(a, c)
-
-  unfold end_alike(a, b)
-  unfold end_alike(b, c)
-  unfold end_alike(a, c)
-  unfold settle_alike(counted(a), counted(b))
-  unfold settle_alike(counted(b), counted(c))
-  unfold settle_alike(counted(a), counted(c))
-}
-
-proof fn last_placed_is_the_last_of(history: [Event], name: Text) {
-  claim last_placed(history, name) == last_of(history, [:hold_placed(name)])?.on
-
-  if not history.is_empty() {
-    last_placed_is_the_last_of(history[..history.size - 1], name)
-  }
-}
-
 proof fn counting_keeps_a_holds_last(events: [Event], name: Text) {
   claim was_placed_last(counted(events), name)
     == (last_of(events, series_of(:hold_placed(name))) is some(last)
@@ -68,9 +46,6 @@ proof fn counting_keeps_a_holds_last(events: [Event], name: Text) {
   claim last_placed(counted(events), name) == last_of(events, [:hold_placed(name)])?.on
 
   counting_keeps_the_last(events, series_of(:hold_placed(name)))
-  counting_keeps_the_last(events, [:hold_placed(name)])
-  placed_last_is_the_last_of(counted(events), name)
-  last_placed_is_the_last_of(counted(events), name)
 }
 
 spec fn have_one_state(a: [Event], b: [Event]) -> Bool {
@@ -87,16 +62,13 @@ proof fn alike_is_one_state(a: [Event], b: [Event]) {
   require are_alike(a, b)
   claim have_one_state(counted(a), counted(b))
 
-  unfold end_alike(a, b)
   unfold settle_alike(counted(a), counted(b))
   same_last(a, b, [:closed, :reopened])
   counting_keeps_the_last(a, [:closed, :reopened])
-  counting_keeps_the_last(b, [:closed, :reopened])
   prove every name: Text {
     was_placed_last(counted(a), name) == was_placed_last(counted(b), name)
       and last_placed(counted(a), name) == last_placed(counted(b), name)
   } by {
-    same_last(a, b, series_of(:hold_placed(name)))
     same_last(a, b, [:hold_placed(name)])
     counting_keeps_a_holds_last(a, name)
     counting_keeps_a_holds_last(b, name)
@@ -131,8 +103,6 @@ proof fn one_more_ends_alike(a: [Event], b: [Event], event: Event) {
   claim end_alike(a + [event], b + [event]) and is_ignored(a, event) == is_ignored(b, event)
 
   same_last(a, b, series_of(event.kind))
-  unfold end_alike(a, b)
-  unfold end_alike(a + [event], b + [event])
 }
 
 proof fn what_follows_keeps_them_alike(a: [Event], b: [Event], rest: [Event]) {
@@ -145,7 +115,6 @@ proof fn what_follows_keeps_them_alike(a: [Event], b: [Event], rest: [Event]) {
   alike_is_one_state(a + most, b + most)
   one_more_ends_alike(a + most, b + most, event)
   one_more_settles_alike(counted(a + most), counted(b + most), event)
-  prove a + rest == (a + most) + [event] and b + rest == (b + most) + [event]
 }
 
 // A repeat is no contradiction, and adds no day on hold.
@@ -167,10 +136,7 @@ proof fn a_repeat_settles_nothing(history: [Event], event: Event) {
     prove conflict_with(history, event) is none
     spans_reach_every_release(history)
     spans_have_the_days_on_hold(history, 0)
-    prove spans_on_hold(history + [event]) == spans_on_hold(history)
   }
-
-  unfold settle_alike(history, history + [event])
 }
 
 proof fn repeats_settle_nothing(events: [Event], repeats: [Event], day: Int) {
@@ -183,7 +149,6 @@ proof fn repeats_settle_nothing(events: [Event], repeats: [Event], day: Int) {
   most = repeats[..repeats.size - 1]
   history = counted(events + most)
   repeats_settle_nothing(events, most, day)
-  prove events + repeats == (events + most) + [event]
   if is_ignored(events + most, event) { return }
   counting_keeps_order(events + most)
   counting_keeps_the_last(events + most, series_of(event.kind))
@@ -210,10 +175,7 @@ proof fn one_days_stretch_may_come_twice(before: [Event], stretch: [Event], day:
     }
   } by {
     last_of_both(before, stretch, [x, y])
-    last_of_both(before + stretch, stretch, [x, y])
   }
-
-  unfold end_alike(before + stretch, before + stretch + stretch)
 }
 
 // The events up to a day, sorted a day at a time.
@@ -235,9 +197,6 @@ proof fn through_keeps_each_day(events: [Event], last: Int, day: Int) {
 
   through_keeps_each_day(events, last - 1, day)
   filter_join(through(events, last - 1), on_day(events, last), event => epoch_day(event.on) == day)
-  if day != last {
-    filter_none(on_day(events, last), event => epoch_day(event.on) == day)
-  }
 }
 
 proof fn sorting_goes_day_by_day(events: [Event], last: Int) {
@@ -252,7 +211,6 @@ proof fn sorting_goes_day_by_day(events: [Event], last: Int) {
   } by {
     sorting_keeps_each_day(events, day)
     through_keeps_each_day(events, last, day)
-    if day > last { filter_none(events, event => epoch_day(event.on) == day) }
   }
 
   days_make_the_history(by_date(events), through(events, last))
@@ -260,8 +218,6 @@ proof fn sorting_goes_day_by_day(events: [Event], last: Int) {
 
 proof fn days_join(a: [Event], b: [Event], day: Int) {
   claim on_day(a + b, day) == on_day(a, day) + on_day(b, day)
-
-  filter_join(a, b, event => epoch_day(event.on) == day)
 }
 
 proof fn each_days_stretch_may_come_twice(
@@ -275,26 +231,20 @@ proof fn each_days_stretch_may_come_twice(
   spec (once, twice) = (before + stretch + after, before + stretch + stretch + after)
   claim are_alike(through(once, day), through(twice, day))
 
-  if day <= before_calendar {
-    unfold end_alike(through(once, day), through(twice, day))
-    unfold settle_alike(counted(through(once, day)), counted(through(twice, day)))
-    return
-  }
+  if day <= before_calendar { return }
 
   each_days_stretch_may_come_twice(before, stretch, after, day - 1)
   (a, b) = (through(once, day - 1), through(twice, day - 1))
   (early, own, late) = (on_day(before, day), on_day(stretch, day), on_day(after, day))
+
+  // The two stay alike up to this day's stretch, through its second listing, and after it.
   what_follows_keeps_them_alike(a, b, early)
   what_follows_keeps_them_alike(a + early, b + early, own)
   one_days_stretch_may_come_twice(b + early, own, day)
-  alike_carries_over(a + early + own, b + early + own, b + early + own + own)
   what_follows_keeps_them_alike(a + early + own, b + early + own + own, late)
   days_join(before, stretch, day)
-  days_join(before + stretch, after, day)
   days_join(before + stretch, stretch, day)
   days_join(before + stretch + stretch, after, day)
-  prove through(once, day) == a + early + own + late
-  prove through(twice, day) == b + early + own + own + late
 }
 
 // Without a contradiction, the opening that counts comes before all else that a rule can see.
@@ -314,7 +264,6 @@ proof fn rules_see_alike(a: [Event], b: [Event], kinds: [Kind]) {
   claim last_of(counted(a), kinds) == last_of(counted(b), kinds)
 
   same_last(a, b, [:opened])
-  same_last(a, b, kinds.filter(kind => kind is not :opened))
   only_an_opening_may_move(a, kinds)
   only_an_opening_may_move(b, kinds)
 }
@@ -353,8 +302,6 @@ proof fn one_state_has_one_list_of_holds(a: [Event], b: [Event]) {
 
   open_holds_are_the_open_ones(a)
   open_holds_have_one_order(open_holds(a), b)
-  unfold has_open_hold(a)
-  unfold has_open_hold(b)
 }
 
 proof fn alike_has_one_answer(policy: [Rule], a: File, b: File) {
@@ -362,13 +309,9 @@ proof fn alike_has_one_answer(policy: [Rule], a: File, b: File) {
   require a.class == b.class, are_alike(by_date(a.events), by_date(b.events))
   claim answer(policy, a) == answer(policy, b)
 
-  unfold settle_alike(counted(by_date(a.events)), counted(by_date(b.events)))
   alike_is_one_state(by_date(a.events), by_date(b.events))
-  prove a.history() == counted(by_date(a.events)) and b.history() == counted(by_date(b.events))
   one_state_has_one_list_of_holds(a.history(), b.history())
   if first_contradiction(a.history()) is none { alike_has_one_longest(policy, a, b) }
-  unfold answer(policy, a)
-  unfold answer(policy, b)
 }
 
 pub proof fn a_stretch_may_come_twice(policy: [Rule], a: File, b: File, first: Int, end: Int) {
@@ -377,9 +320,8 @@ pub proof fn a_stretch_may_come_twice(policy: [Rule], a: File, b: File, first: I
   claim answer(policy, a) == answer(policy, b)
 
   (before, stretch, after) = (a.events[..first], a.events[first..end], a.events[end..])
-  prove a.events == before + stretch + after and b.events == before + stretch + stretch + after
   each_days_stretch_may_come_twice(before, stretch, after, past_calendar)
-  sorting_goes_day_by_day(a.events, past_calendar)
+  sorting_goes_day_by_day(a.events, past_calendar)  // Those days make up each sorted history.
   sorting_goes_day_by_day(b.events, past_calendar)
   alike_has_one_answer(policy, a, b)
 }
