@@ -34,8 +34,6 @@ None.
   one, that can bring the date forward by a few days, since the new months may be shorter or lack a leap
   day. A file that's closed on 2019-06-30, held from then through 2021-06-30 and kept for six years may
   go on 2027-07-02, or on 2027-07-01 after a complaint on 2020-06-30.
-- Stopping events aren't paired with starting ones. If a complaint stops a period and "resolved" starts
-  it, then two complaints and one "resolved" give a date.
 - Only a history's first contradiction is reported.
 - A history needn't have an opening. If it has one, only holds may come before it.
 - Events count whatever their dates, so a hold that's dated in the future already keeps its file.

@@ -71,15 +71,33 @@ An event is a repeat if one that's listed earlier for the same file has the same
 hold or an event of your own, the same name. It needn't come straight after that one. Events on different
 days are never repeats, so two closures a day apart go to review.
 
-Repeats are ignored, and the first listing keeps its place among that day's events. So a repeat is no
-contradiction, no reason mentions it, and you can put a history together from extracts that overlap.
+Every listing counts, in its place among that day's events. So a file that's closed, reopened and closed
+on one day is closed. But a repeat is never a contradiction, so there are three exceptions:
 
-There's one exception, so that no file goes while it's held or open. If a hold is placed, released and
-placed again on one day, and that placing is its latest event, the hold stays open. Likewise a file stays
-open if it's reopened, closed and reopened on one day, and that's the latest of its closures and reopenings.
+- A repeated opening is ignored.
+- A placing or a release is ignored if that hold's previous event is the same, on the same day. It's left
+  out of a review's count of placings and releases too.
+- If a file's previous closure or reopening was a closure on the same day, another closure just leaves it
+  closed. The rules still see that closure in its later place. Likewise for a reopening after a reopening.
 
-Anything else that really happens twice in a day counts once. So a file that's closed, reopened and closed
-on one day is taken to be open.
+**Give each matter a hold name of its own.** Two holds that are placed on one day under one name count as
+one, and a single release ends both.
+
+You can put a history together from extracts that overlap, since listing any stretch again, straight after
+itself, changes no date or reason. **Overlapping extracts must be listed oldest first.** A history can't
+show whether a day's last listing really happened again, or came from an older extract that was listed
+last, so it's believed. Nothing goes to review, and a file can go too soon or be kept for good:
+
+| What happened that day | An older extract, listed last | The file is taken to be |
+|-|-|-|
+| A hold was placed, released and placed | Placed, released | Released, so it can go |
+| Closed, reopened | Closed | Closed, so it can go |
+| "resolved", a complaint | "resolved" | Resolved, so it can go |
+| Reopened, closed | Reopened | Open, so it can go under a rule that starts on reopening and stops on closure |
+| A hold was placed and released | Placed | On hold |
+
+Each extract also needs all of the events in its stretch. One that leaves out a kind of event can change a
+day's order in the same way, even if it's the newer one.
 
 ## Rules
 | Field | Meaning | Default |
@@ -98,15 +116,44 @@ is released. A period that would end on a missing day, such as February 30, ends
 
 A rule that has closure in its `starts_on` keeps a file that was never closed, or has been reopened
 since, and its reason names closure alone. Once the file is closed, any of its starting events counts.
-A rule that doesn't start on closure may give an open file a date.
+A rule that doesn't start on closure may give a date to a file that's open or has been reopened, and the
+reason won't mention that.
 
 A rule whose period isn't running keeps the file. So one that starts on a complaint needs
 `only_if: [:complaint]`, or it will keep every file that never had one. If the period had started, the
 reason names the latest event that stopped it, unless the file is waiting for closure. That event is
 the `stopped_by` of the verdict's `Wait`.
 
+**Any starting event ends a stop.** If one rule starts on closure or "resolved", and stops on a complaint,
+then closure ends the stop too. So a loan with a complaint before its closure gets a date, though that
+complaint was never resolved, and so does one that's reopened and closed after a complaint. To keep a
+loan until its complaint is resolved, use two rules:
+
+```stet
+policy = [
+  Rule { name: "Loans", classes: ["loan"], keep: :years(6) },
+  Rule {
+    name: "Disputes",
+    classes: ["loan"],
+    keep: :years(6),
+    starts_on: [:other("resolved")],
+    stops_on: [:complaint],
+    only_if: [:complaint],
+  },
+]
+```
+
+A loan that's closed on 2019-06-30 then reads as follows with the closure alone, with a complaint on
+2019-06-01, and once that's "resolved" on 2020-01-06.
+
+```text
+May be destroyed from 2025-07-01: rule "Loans" keeps it for 6 years from closure on 2019-06-30.
+Keep: rule "Disputes" is waiting for "resolved" to start its period.
+May be destroyed from 2026-01-07: rule "Disputes" keeps it for 6 years from "resolved" on 2020-01-06.
+```
+
 `stops_on` doesn't count or pair events, since a history can't say which complaint a resolution
-answers. So record matters that can overlap as holds.
+answers. One "resolved" answers every complaint before it. So record matters that can overlap as holds.
 
 ## Links
 A file may support many others, and be supported by many. Support carries through, so if A supports B
@@ -140,6 +187,9 @@ wins, and any tie goes to the lowest number.
 | Waiting | `:waiting` | which has no date yet |
 | A date | `:dated(date)` | which is kept through the day before that date |
 
+"Kept through" comes from the other file's own date. On a circle of links, a file in review keeps the
+others too, so those words in its reason don't mean that the other file may go. Ask for that file's `date`.
+
 ## Speed
 Adding a file checks its names and codes its events. Every 131,072 files are then packed on up to four
 cores, so an occasional `add` takes a few milliseconds. Files of one class share a block, one in each of
@@ -164,9 +214,9 @@ Their times leave out the check for names that need escaping, which adds about a
 
 Memory peaks at 930 MB. Half of that is the largest proposal's list of moves, at 64 bytes each.
 
-Only a file with two events on one day is searched for repeats. With every history listed twice over,
-adding takes about twice as long and memory is about the same. One file with a million events, each listed
-twice, takes from 0.05 to 0.5 s.
+A lane keeps only the last event of each kind, so repeats take no room there. With every history listed
+twice over, adding takes about twice as long and memory is about the same. One file with a million events,
+each listed twice, takes up to 0.5 s.
 
 The table's times are with no links. Only files that have links cost more, and each policy or proposal follows
 all the links again, mostly on one core. With five million links between random files, the replay takes
@@ -187,9 +237,9 @@ engine/link_model.stet says what links mean. It's proved that `date`, `verdict`,
 `eligible` and `compare` give that model's answers, from the events that `add` was given and the links
 that `link` was.
 
-The rules below are about a history as it's listed, once its repeats are ignored. They can't protect an
-event that really happened twice in one day. If a second complaint is taken for a repeat, it stops no
-period, and if a second hold of the same name is, one release ends both. Either can let a file go.
+The rules below are about a history as it's listed, less the openings, placings and releases that are
+ignored. They can't tell that extracts were listed in the wrong order, or that two matters share a hold's
+name. Either can let a file go.
 
 engine/laws.stet proves these, for any archive, links and policy:
 
@@ -231,19 +281,19 @@ engine/link_laws.stet proves these:
 
 engine/repeat_laws.stet proves these:
 
-- Listing a whole history twice over changes no file's date or verdict.
-- In a history with no repeats, every event counts, in order of date and then as listed.
-- Each event counts exactly once. The only ones that may count again are a placing that's its hold's latest
-  event, and a reopening that's the latest of the closures and reopenings.
+- Listing any stretch of a history again, straight after itself, changes no file's date or verdict. That
+  covers a whole history twice over, and extracts that overlap and are listed oldest first.
+- If a history doesn't contradict itself when each listing is taken for an event of its own, then every
+  listing counts, in order of date and then as listed, and no contradiction is found.
+- In a history with no repeats, every event counts, in that order too.
+- Each event counts at least once, and an opening only once. Apart from openings, placings and releases,
+  each counts as often as it's listed.
 - If a hold's latest event is a placing, repeat or not, its file gets no date and isn't eligible, and its
   verdict lists that hold.
 - If the latest of a file's closures and reopenings is a reopening, repeat or not, and a rule that applies
   to it starts on closure, it gets no date.
 
-Within a day, "latest" means listed last, so repeating just part of a day can change an answer. If a hold
-is placed, released and placed on one day, and an older extract then repeats only the placing and the
-release, the hold counts as released and the file can go. The same goes for a reopening. So list
-overlapping extracts oldest first.
+Within a day, "latest" means listed last.
 
 These are proved too:
 

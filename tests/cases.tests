@@ -169,6 +169,31 @@ test "a card that's in use is kept, though its complaint was resolved long ago" 
       + "from closure on 2020-02-29."
 }
 
+test "closure ends a stop like any other starting event, unless complaints have their own rule" {
+  (complaint, closed) = (event("2019-06-01", :complaint), event("2019-06-30", :closed))
+  resolved = event("2020-01-06", :other("resolved"))
+  on_closure = Rule { ..loans, restarts_on: [] }
+  on_either = Rule { ..on_closure, starts_on: [:closed, resolved.kind], stops_on: [:complaint] }
+  expect outcome([on_either], [complaint, closed]) == "2025-07-01"
+
+  disputes = Rule {
+    ..on_either,
+    name: "Disputes",
+    starts_on: [resolved.kind],
+    only_if: [:complaint],
+  }
+
+  policy = [on_closure, disputes]
+  expect "{judge(policy, [complaint, closed])}"
+    == `Keep: rule "Disputes" is waiting for "resolved" to start its period.`
+  expect "{judge(policy, [complaint, closed, resolved])}"
+    == `May be destroyed from 2026-01-07: rule "Disputes" keeps it for 6 years `
+      + `from "resolved" on 2020-01-06.`
+  expect "{judge(policy, [closed])}"
+    == `May be destroyed from 2025-07-01: rule "Loans" keeps it for 6 years `
+      + "from closure on 2019-06-30."
+}
+
 test "a loan that was reopened is kept, though it was then repaid" {
   rule = Rule { ..loans, starts_on: [:closed, :other("repaid")], restarts_on: [] }
   (closed, repaid) = (event("2015-03-01", :closed), event("2017-01-01", :other("repaid")))

@@ -241,3 +241,19 @@ test "a contradiction keeps its first place, and a review doesn't count ignored 
   expect on_closing_day([:closed, :opened, :closed])
     == "Review: its history has opening on 2019-06-30, when the file was already in use."
 }
+
+// README.md warns of each of these.
+test "a day's last listing is believed, even if it came from an older extract" {
+  stale = all_on("2021-01-01", [placed, released])
+  expect after_closure(stale + [event("2021-01-01", placed)] + stale)
+    == "May be destroyed from 2025-07-02: {six_years}closure on 2019-06-30, plus 1 day on hold."
+  expect after_closure(stale + stale[..1]) == `On hold: "Ortiz" since 2021-01-01.`
+  expect on_closing_day([:closed, :reopened, :closed]) == undisputed
+  expect after_closure(all_on("2020-01-06", [resolved, :complaint, resolved]))
+    == "May be destroyed from 2026-01-07: {six_years}\"resolved\" on 2020-01-06."
+
+  rule = Rule { ..complaints, starts_on: [:reopened], stops_on: [:closed] }
+  reopenings = all_on("2020-01-06", [:reopened, :closed, :reopened])
+  expect reason_under(rule, [closed].list() + reopenings)
+    == "May be destroyed from 2026-01-07: {six_years}reopening on 2020-01-06."
+}
