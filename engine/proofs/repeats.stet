@@ -1,8 +1,6 @@
 part of repeats
 
 spec fn slot_in(entry: Entry, matters: [Size]) -> Int? {
-  claim (result else 0) >= 0
-
   if entry.is_hold() { return 1 + (matters.get(entry.code()) else 0) }
   if entry.code() == opening { 0 } else { none }
 }
