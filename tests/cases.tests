@@ -1,22 +1,10 @@
 // Worked examples, with dates that were counted by hand.
 
-import retention { Archive, BadRule, Event, Hold, Move, Period, Rule, Schedule, Verdict, Wait }
+import retention { Archive, BadRule, Event, Hold, Move, Period, Rule, Schedule, Wait }
 import ./dates { date, event }
-import ./plain
+import ./examples { judge, reason }
 
 const loans = Rule { name: "Loans", classes: ["loan"], keep: :years(6), restarts_on: [:complaint] }
-
-// Both versions have to give each answer, and so does a proposal of the same policy.
-fn judge(policy: [Rule], events: [Event]) -> Verdict {
-  var archive = Archive.new(["loan", "card"], ["repaid", "resolved"])
-  file = archive.add("loan", events)
-  schedule = Schedule.new(archive, policy)
-  verdict = schedule.verdict(file)
-  expect verdict == plain.verdict(policy, "loan", events)
-  expect schedule.date(file) == verdict.date()
-  expect Schedule.new(archive, []).compare(policy).proposed.verdict(file) == verdict
-  verdict
-}
 
 // The disposal date, or else the reason that there's none.
 fn outcome(policy: [Rule], events: [Event]) -> Text {
@@ -92,7 +80,7 @@ test "days under two holds count once" {
     event("2021-01-10", :hold_released("suit")),
   ]
 
-  expect "{judge([loans], events)}"
+  expect reason([loans], events)
     == `May be destroyed from 2026-03-26: rule "Loans" keeps it `
       + "for 6 years from closure on 2020-03-15, plus 10 days on hold."
 }
@@ -148,8 +136,6 @@ const accounts = Rule {
 const cards = Rule { ..accounts, name: "Cards", starts_on: [:closed, :other("resolved")] }
 const deeds = Rule { ..accounts, name: "Deeds", starts_on: [:other("repaid")] }
 
-fn reason(rule: Rule, events: [Event]) -> Text { "{judge([rule], events)}" }
-
 test "a card that's in use is kept, though its complaint was resolved long ago" {
   var events: List<Event> = [
     event("2010-01-01", :opened),
@@ -164,7 +150,7 @@ test "a card that's in use is kept, though its complaint was resolved long ago" 
     == `Keep: rule "Cards" is waiting for closure to start its period.`
 
   events.push(event("2020-02-29", :closed))
-  expect reason(cards, events)
+  expect reason([cards], events)
     == `May be destroyed from 2026-03-01: rule "Cards" keeps it for 6 years `
       + "from closure on 2020-02-29."
 }
@@ -184,12 +170,12 @@ test "closure ends a stop like any other starting event, unless complaints have 
   }
 
   policy = [on_closure, disputes]
-  expect "{judge(policy, [complaint, closed])}"
+  expect reason(policy, [complaint, closed])
     == `Keep: rule "Disputes" is waiting for "resolved" to start its period.`
-  expect "{judge(policy, [complaint, closed, resolved])}"
+  expect reason(policy, [complaint, closed, resolved])
     == `May be destroyed from 2026-01-07: rule "Disputes" keeps it for 6 years `
       + `from "resolved" on 2020-01-06.`
-  expect "{judge(policy, [closed])}"
+  expect reason(policy, [closed])
     == `May be destroyed from 2025-07-01: rule "Loans" keeps it for 6 years `
       + "from closure on 2019-06-30."
 }
@@ -197,9 +183,9 @@ test "closure ends a stop like any other starting event, unless complaints have 
 test "a loan that was reopened is kept, though it was then repaid" {
   rule = Rule { ..loans, starts_on: [:closed, :other("repaid")], restarts_on: [] }
   (closed, repaid) = (event("2015-03-01", :closed), event("2017-01-01", :other("repaid")))
-  expect reason(rule, [closed, event("2016-01-01", :reopened), repaid])
+  expect reason([rule], [closed, event("2016-01-01", :reopened), repaid])
     == `Keep: rule "Loans" is waiting for closure to start its period.`
-  expect reason(rule, [closed, repaid])
+  expect reason([rule], [closed, repaid])
     == `May be destroyed from 2023-01-02: rule "Loans" keeps it for 6 years `
       + `from "repaid" on 2017-01-01.`
 }
@@ -220,22 +206,22 @@ test "a closed file's reason names the latest event that stopped its period, unt
     event("2016-02-01", :complaint),
   ]
 
-  expect reason(accounts, events)
+  expect reason([accounts], events)
     == `Keep: rule "Accounts" was stopped by a complaint on 2016-02-01, and nothing has started it `
       + "again."
 
   expect judge([accounts], events) is :waiting(wait) and wait.stopped_by == events[2]
 
   events.push(event("2017-01-01", :reopened))
-  expect reason(accounts, events)
+  expect reason([accounts], events)
     == `Keep: rule "Accounts" is waiting for closure to start its period.`
 }
 
 test "only a period that had started is said to have been stopped" {
   complaint = event("2014-01-01", :complaint)
-  expect reason(deeds, [complaint])
+  expect reason([deeds], [complaint])
     == `Keep: rule "Deeds" is waiting for "repaid" to start its period.`
-  expect reason(deeds, [complaint, event("2013-06-01", :other("repaid"))])
+  expect reason([deeds], [complaint, event("2013-06-01", :other("repaid"))])
     == `Keep: rule "Deeds" was stopped by a complaint on 2014-01-01, and nothing has started it `
       + "again."
 }
@@ -270,9 +256,9 @@ test "a review names the file's open hold, until that's released" {
   ]
 
   review = "Review: its history has closure on 2015-03-01, when the file was already closed."
-  expect reason(accounts, events) == review + ` On hold: "Ortiz" since 2016-01-01.`
+  expect reason([accounts], events) == review + ` On hold: "Ortiz" since 2016-01-01.`
   events.push(event("2017-01-01", :hold_released("Ortiz")))
-  expect reason(accounts, events) == review
+  expect reason([accounts], events) == review
 }
 
 test "a misspelled release leaves its hold open" {
@@ -280,7 +266,7 @@ test "a misspelled release leaves its hold open" {
     event("2016-01-01", :hold_placed("Ortiz")),
     event("2017-01-01", :hold_released("Oritz")),
   ]
-  expect reason(accounts, events)
+  expect reason([accounts], events)
     == `Review: its history has the release of hold "Oritz" on 2017-01-01, when that hold wasn't `
       + `open. On hold: "Ortiz" since 2016-01-01.`
   expect judge([accounts], events) is :review(:contradiction(found), none)
@@ -296,7 +282,7 @@ test "in review, a hold is open if it was placed more often than released, or pl
     event("2018-01-01", :hold_released("Ortiz")),
   ]
 
-  expect reason(accounts, events)
+  expect reason([accounts], events)
     == `Review: its history has the release of hold "tax" on 2015-01-01, when that hold wasn't `
       + `open. On hold: "tax" since 2016-06-01, "Ortiz" since 2017-01-01.`
 }

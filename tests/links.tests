@@ -1,8 +1,9 @@
 // Worked examples of files that support others.
 
-import retention { Archive, Kind, Move, Rule, Schedule, Support, UnknownFile }
+import retention { Kind, Move, Rule, Schedule, Support, UnknownFile }
 import ./awkward { File }
 import ./dates { date, event }
+import ./examples { archive_of, reasons }
 
 const loans = Rule { name: "Loans", classes: ["loan"], keep: :years(6) }
 const guarantees = Rule { name: "Guarantees", classes: ["guarantee"], keep: :years(3) }
@@ -19,27 +20,11 @@ fn after(file: File, on: Str, kind: Kind) -> File {
   File { ..file, events: file.events + [event(on, kind)] }
 }
 
-fn archive_of(files: [File], links: [(Int, Int)]) -> Archive {
-  var archive = Archive.new(["loan", "guarantee", "deed", "memo"])
-  for file in files { _ = archive.add(file.class, file.events) }
-  for (supporter, supported) in links { archive.link(supporter, supported) }
-  archive
-}
-
-fn reasons(files: [File], links: [(Int, Int)]) -> List<Text> {
-  archive = archive_of(files, links)
-  schedule = Schedule.new(archive, policy)
-  List.filled_by(files.size, file => {
-    expect schedule.date(file) == schedule.verdict(file).date()
-    "{schedule.verdict(file)}"
-  })
-}
-
 const kept_with_loan =
   "May be destroyed from 2026-03-01: it supports file 1, which is kept through 2026-02-28."
 
 test "a guarantee is kept for as long as its loan" {
-  expect reasons([guarantee, loan], [(0, 1)])[0] == kept_with_loan
+  expect reasons(policy, [guarantee, loan], [(0, 1)])[0] == kept_with_loan
 
   archive = archive_of([guarantee, loan], [(0, 1)])
   schedule = Schedule.new(archive, policy)
@@ -50,28 +35,34 @@ test "a guarantee is kept for as long as its loan" {
 }
 
 test "being supported does nothing to a file, and nor does supporting one that goes sooner" {
-  expect reasons([guarantee, loan], [(1, 0)]) == reasons([guarantee, loan], [])
+  expect reasons(policy, [guarantee, loan], [(1, 0)]) == reasons(policy, [guarantee, loan], [])
 }
 
 test "a hold on a loan keeps its guarantee" {
   held = after(loan, "2021-01-01", :hold_placed("Ortiz"))
-  expect reasons([guarantee, held], [(0, 1)])[0] == "Keep: it supports file 1, which is on hold."
+  expect reasons(policy, [guarantee, held], [(0, 1)])[0]
+    == "Keep: it supports file 1, which is on hold."
   expect Schedule.new(archive_of([guarantee, held], [(0, 1)]), policy).date(0) is none
 
   released = after(held, "2021-01-10", :hold_released("Ortiz"))
-  expect reasons([guarantee, released], [(0, 1)])[0]
+  expect reasons(policy, [guarantee, released], [(0, 1)])[0]
     == "May be destroyed from 2026-03-11: it supports file 1, which is kept through 2026-03-10."
 }
 
 test "support carries through" {
   waiting = "Keep: it supports file 2, which has no date yet."
-  expect reasons([guarantee, guarantee, open_loan], [(0, 1), (1, 2)])[..2] == [waiting, waiting]
+  expect reasons(policy, [guarantee, guarantee, open_loan], [(0, 1), (1, 2)])[..2]
+    == [waiting, waiting]
 }
 
 // The first file supports this many of the others.
 fn reason_among_many(count: Size) -> Text {
   muddled = after(after(loan, "2020-03-01", :closed), "2021-01-01", :hold_placed("Ortiz"))
-  reasons([guarantee, open_loan, deed, memo, muddled], List.filled_by(count, at => (0, at + 1)))[0]
+  reasons(
+    policy,
+    [guarantee, open_loan, deed, memo, muddled],
+    List.filled_by(count, at => (0, at + 1)),
+  )[0]
 }
 
 test reason_among_many {
@@ -85,18 +76,18 @@ test "a tie goes to the lowest number, whichever kinds of review or hold they ar
   twice = after(loan, "2020-03-01", :closed)
   too_late = File { class: "loan", events: [event("9999-01-01", :closed)] }
   reviews = [twice, too_late, memo]
-  expect reasons([guarantee, reviews[each(0..3)], reviews[each(0..3)]], [(0, 2), (0, 1)])[0]
+  expect reasons(policy, [guarantee, reviews[each(0..3)], reviews[each(0..3)]], [(0, 2), (0, 1)])[0]
     == "Keep: it supports file 1, which is in review."
 
   holds = [loan, twice].map(file => after(file, "2021-01-01", :hold_placed("Ortiz")))
-  expect reasons([guarantee, holds[each(0..2)], holds[each(0..2)]], [(0, 2), (0, 1)])[0]
+  expect reasons(policy, [guarantee, holds[each(0..2)], holds[each(0..2)]], [(0, 2), (0, 1)])[0]
     == "Keep: it supports file 1, which is on hold."
 }
 
 test "files on a circle go together, and one with the latest date keeps its own reason" {
   files = [guarantee, File { ..loan, events: [event("2020-02-28", :closed)] }, loan]
   circle = [(0, 2), (2, 1), (1, 0)]
-  expect reasons(files, circle) == [kept_with_loan] + reasons(files, [])[1..]
+  expect reasons(policy, files, circle) == [kept_with_loan] + reasons(policy, files, [])[1..]
 
   archive = archive_of(files, circle)
   expect Schedule.new(archive, policy).date(each(0..3)) == date("2026-03-01")
@@ -104,16 +95,17 @@ test "files on a circle go together, and one with the latest date keeps its own 
 
 test "a file in review stays there, and says what it supports" {
   review = "Review: no rule applies to it. It supports file 1, which is kept through 2026-02-28."
-  expect reasons([memo, loan], [(0, 1)])[0] == review
+  expect reasons(policy, [memo, loan], [(0, 1)])[0] == review
   expect Schedule.new(archive_of([memo, loan], [(0, 1)]), policy).date(0) is none
-  expect reasons([memo, loan], [(0, 1), (1, 0)])
+  expect reasons(policy, [memo, loan], [(0, 1), (1, 0)])
     == [review, "Keep: it supports file 0, which is in review."]
 }
 
 test "a file that has no date of its own, and isn't in review, has its own reason" {
   held = after(guarantee, "2016-01-01", :hold_placed("tax"))
-  expect reasons([held, loan], [(0, 1)])[0] == `On hold: "tax" since 2016-01-01.`
-  expect reasons([open_loan, deed, held], [(0, 1), (1, 2)]) == reasons([open_loan, deed, held], [])
+  expect reasons(policy, [held, loan], [(0, 1)])[0] == `On hold: "tax" since 2016-01-01.`
+  expect reasons(policy, [open_loan, deed, held], [(0, 1), (1, 2)])
+    == reasons(policy, [open_loan, deed, held], [])
 }
 
 test "a supported file may have the calendar's first date or its last" {

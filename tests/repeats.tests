@@ -2,7 +2,7 @@
 
 import retention { Archive, Event, Kind, Move, Rule, Schedule }
 import ./dates { date, event }
-import ./plain
+import ./examples
 
 const claims = Rule {
   name: "Claims",
@@ -21,19 +21,7 @@ const complaints = Rule {
   stops_on: [:complaint],
 }
 
-// Both versions have to give each reason, and so does the history listed twice over.
-fn reason_under(rule: Rule, events: [Event]) -> Text {
-  var archive = Archive.new(["loan"], ["repaid", "resolved"])
-  (once, twice) = (archive.add("loan", events), archive.add("loan", events.repeat(2)))
-  schedule = Schedule.new(archive, [rule])
-  verdict = schedule.verdict(once)
-  expect verdict == plain.verdict([rule], "loan", events) and verdict == schedule.verdict(twice)
-  expect schedule.date(once) == verdict.date()
-  expect schedule.eligible(date("9999-12-31")).is_empty() == (verdict.date() is none)
-  "{verdict}"
-}
-
-fn reason(events: [Event]) -> Text { reason_under(claims, events) }
+fn reason(events: [Event]) -> Text { examples.reason([claims], events) }
 
 fn all_on(day: Str, kinds: [Kind]) -> List<Event> { kinds.map(kind => event(day, kind)) }
 
@@ -120,7 +108,7 @@ test "each listing has its place among that day's events" {
 test "an event of the caller's own counts each time" {
   repaid = Kind.other("repaid")
   rule = Rule { ..claims, starts_on: [repaid, resolved] }
-  expect reason_under(rule, all_on("2019-06-30", [repaid, resolved, repaid]))
+  expect examples.reason([rule], all_on("2019-06-30", [repaid, resolved, repaid]))
     == `May be destroyed from 2025-07-01: rule "Claims" keeps it for 6 years `
       + `from "repaid" on 2019-06-30.`
 }
@@ -153,9 +141,13 @@ test "a repeated placing or reopening counts even if it isn't the last word" {
 }
 
 // The reason under "Complaints", for a loan that has these events after its closure.
-fn after_closure(events: [Event]) -> Text { reason_under(complaints, [closed].list() + events) }
+fn after_closure(events: [Event]) -> Text {
+  examples.reason([complaints], [closed].list() + events)
+}
 
-fn on_closing_day(kinds: [Kind]) -> Text { reason_under(complaints, all_on("2019-06-30", kinds)) }
+fn on_closing_day(kinds: [Kind]) -> Text {
+  examples.reason([complaints], all_on("2019-06-30", kinds))
+}
 
 fn stopped_on(day: Str) -> Text {
   `Keep: rule "Complaints" was stopped by a complaint on `
@@ -212,7 +204,7 @@ test "a hold that's placed or released twice in one day can end" {
 test "a repeated opening is ignored, and no rule sees it" {
   expect on_closing_day([:opened, :closed, :opened]) == undisputed
   rule = Rule { ..complaints, stops_on: [:opened] }
-  expect reason_under(rule, all_on("2019-06-30", [:opened, :closed, :opened])) == undisputed
+  expect examples.reason([rule], all_on("2019-06-30", [:opened, :closed, :opened])) == undisputed
 }
 
 test "the rules see a repeated closure or reopening in its later place" {
@@ -222,7 +214,7 @@ test "the rules see a repeated closure or reopening in its later place" {
 
   rule = Rule { ..complaints, starts_on: [:reopened] }
   reopenings = all_on("2020-01-06", [:reopened, :complaint, :reopened])
-  expect reason_under(rule, [closed].list() + reopenings)
+  expect examples.reason([rule], [closed].list() + reopenings)
     == "May be destroyed from 2026-01-07: {six_years}reopening on 2020-01-06."
 }
 
@@ -254,6 +246,6 @@ test "a day's last listing is believed, even if it came from an older extract" {
 
   rule = Rule { ..complaints, starts_on: [:reopened], stops_on: [:closed] }
   reopenings = all_on("2020-01-06", [:reopened, :closed, :reopened])
-  expect reason_under(rule, [closed].list() + reopenings)
+  expect examples.reason([rule], [closed].list() + reopenings)
     == "May be destroyed from 2026-01-07: {six_years}reopening on 2020-01-06."
 }
