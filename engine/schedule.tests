@@ -2,52 +2,19 @@
 
 import random
 import ../tests/awkward { File }
-import ../tests/dates { date }
-import ../tests/plain
+import ../tests/samples { Sample }
 import ./history { Kind }
 import ./vocabulary { Vocabulary }
 
-fn small_shelves(edit rng: random.Rng, files: [File]) -> Archive {
-  var made =
-    Archive.with_shelves(Vocabulary.new(awkward.classes, awkward.other_events(edit rng)), 6)
-  for file in files { _ = made.add(file.class, file.events) }
-  made
-}
-
-// Returns the plain version's dates.
-fn expect_plain(schedule: Schedule, policy: [Rule], files: [File]) -> List<Date?> {
-  expected = files.map(file => plain.verdict(policy, file.class, file.events))
-  today = date("2024-02-01")
-  var eligible = List<Size>()
-  for file, each in expected {
-    expect schedule.verdict(file) == each and schedule.date(file) == each.date()
-    if each.date() is some(day) and day <= today { eligible.push(file) }
-  }
-
-  expect schedule.eligible(today) == eligible
-  expected.map(each => each.date())
-}
-
-fn moves_between(current: [Date?], proposed: [Date?]) -> List<Move> {
-  List
-    .filled_by(current.size, file => Move {
-      file,
-      current: current[file],
-      proposed: proposed[file],
-    })
-    .filter(move => move.current != move.proposed)
+fn small_shelves(given: Sample) -> Archive {
+  given.added_to(Archive.with_shelves(Vocabulary.new(given.classes, given.other_events), 6))
 }
 
 test "files on many shelves match the plain version" (seed: u64) {
   var rng = random.new(seed)
-  files = awkward.files(edit rng, [255, 256, 257, 320, 600][rng.below(5)])
-  (policy, proposal) = (awkward.policy(edit rng), awkward.policy(edit rng))
-  shelved = small_shelves(edit rng, files)
-  schedule = Schedule.new(shelved, policy)
-  comparison = schedule.compare(proposal)
-  current = expect_plain(schedule, policy, files)
-  expect comparison.moves
-    == moves_between(current, expect_plain(comparison.proposed, proposal, files))
+  count = [255, 256, 257, 320, 600][rng.below(5)]
+  given = Sample.draw(edit rng, count, awkward.file)
+  given.expect_plain(small_shelves(given), [awkward.policy(edit rng)])
 }
 
 test "a refused file leaves no trace on those before and after it" (seed: u64) {
@@ -70,7 +37,7 @@ test "a refused file leaves no trace on those before and after it" (seed: u64) {
   }
 
   expect shelved.size() == accepted.size
-  _ = expect_plain(Schedule.new(shelved, [rule]), [rule], accepted)
+  Sample { policy: [rule], files: accepted, other_events: ["repaid"] }.expect_plain(shelved)
 }
 
 // Exchanges "repaid" and "sold", which leaves each of the rule's lists its size.
@@ -117,25 +84,17 @@ fn amended(edit rng: random.Rng, policy: [Rule]) -> List<Rule> {
 
 test "a small amendment, and an amendment of that, match the plain version" (seed: u64) {
   var rng = random.new(seed)
-  files = awkward.files(edit rng, 150)
-  policy = awkward.policy(edit rng)
-  first = amended(edit rng, policy)
-  second = amended(edit rng, if rng.chance(0.5) { first } else { policy })
-  shelved = small_shelves(edit rng, files)
-  schedule = Schedule.new(shelved, policy)
-  once = schedule.compare(first)
-  twice = once.proposed.compare(second)
-  between = expect_plain(once.proposed, first, files)
-  expect once.moves == moves_between(expect_plain(schedule, policy, files), between)
-  expect twice.moves == moves_between(between, expect_plain(twice.proposed, second, files))
+  given = Sample.draw(edit rng, 150, awkward.file)
+  first = amended(edit rng, given.policy)
+  second = amended(edit rng, if rng.chance(0.5) { first } else { given.policy })
+  given.expect_plain(small_shelves(given), [first, second])
 }
 
 test "rules and kinds whose numbers don't fit in an outcome still have their reasons" {
   var rng = random.new(1)
-  files = awkward.files(edit rng, 100)
-  others = List.filled_by(600, n => "spare {n}") + awkward.other_events(edit rng)
-  var many = Archive.new(awkward.classes + ["spare"], others)
-  for file in files { _ = many.add(file.class, file.events) }
+  given = Sample.draw(edit rng, 100, awkward.file)
+  others = List.filled_by(600, n => "spare {n}") + given.other_events
+  many = given.added_to(Archive.new(given.classes + ["spare"], others))
   sold = Rule {
     name: "Sold",
     classes: awkward.classes,
@@ -143,11 +102,11 @@ test "rules and kinds whose numbers don't fit in an outcome still have their rea
     starts_on: [:other("sold")],
   }
 
-  _ = expect_plain(Schedule.new(many, [sold]), [sold], files)
+  given.under([sold]).expect_plain(many)
   stopped = Rule { ..sold, starts_on: [:closed], stops_on: [:other("sold")] }
-  _ = expect_plain(Schedule.new(many, [stopped]), [stopped], files)
+  given.under([stopped]).expect_plain(many)
 
   unused = List.filled(1023, Rule { name: "Spare", classes: ["spare"], keep: :forever })
-  policy = unused + [Rule { ..sold, only_if: [:other("sold")] }] + awkward.policy(edit rng)
-  _ = expect_plain(Schedule.new(many, policy), policy, files)
+  policy = unused + [Rule { ..sold, only_if: [:other("sold")] }] + given.policy
+  given.under(policy).expect_plain(many)
 }

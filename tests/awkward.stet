@@ -72,13 +72,12 @@ fn period(edit rng: Rng) -> Period {
   }
 }
 
-pub fn files(edit rng: Rng, count: Size) -> List<File> {
-  var made = List<File>()
-  for _ in 0..count {
-    made.push(File { class: pick(edit rng, classes), events: history(edit rng) })
-  }
+pub fn file(edit rng: Rng) -> File {
+  File { class: pick(edit rng, classes), events: history(edit rng) }
+}
 
-  made
+pub fn files(edit rng: Rng, count: Size) -> List<File> {
+  List.filled_by(count, _ => file(edit rng))
 }
 
 // Most links join near neighbors, so they make chains and circles. Some are repeats, or join a file

@@ -1,57 +1,36 @@
 // The package against the plain version, and against harms that are stated without either's method.
 
 import random
-import retention { Archive, Disposal, Event, Kind, Move, Rule, Schedule, Verdict }
+import retention { Archive, Disposal, Event, Kind, Rule, Schedule, Verdict }
 import time { Date }
 import ./awkward
-import ./dates { date }
-import ./plain
-import ./plain_words
+import ./samples { Sample }
 
 // Calls `inspect` on each of a few hundred files under a random policy.
-fn each_verdict(seed: u64, inspect: fn([Rule], awkward.File, Verdict)) {
-  var rng = random.new(seed)
-  policy = awkward.policy(edit rng)
-  files = awkward.files(edit rng, 300)
-  archive = awkward.archive_of(edit rng, files)
-  schedule = Schedule.new(archive, policy)
-  for number, file in files { inspect(policy, file, schedule.verdict(number)) }
+fn each_verdict(seed: u64, inspect: fn(awkward.File, Verdict)) {
+  given = Sample.from_seed(seed, 300, awkward.file)
+  for number, verdict in given.verdicts() { inspect(given.files[number], verdict) }
 }
 
-test "dates and reasons match the plain version" (seed: u64) {
-  each_verdict(seed, (policy, file, verdict) => {
-    expected = plain.verdict(policy, file.class, file.events)
-    expect verdict == expected
-    expect "{verdict}" == plain_words.reason(expected)
-  })
+test "dates, reasons and the eligible files match the plain version" (seed: u64) {
+  given = Sample.from_seed(seed, 300, awkward.file)
+  given.expect_plain(given.archive())
 }
 
 test "long histories, with many events of each kind, match the plain version" (seed: u64) {
-  var rng = random.new(seed)
-  policy = awkward.policy(edit rng)
-  files = List.filled_by(20, _ => awkward.busy_file(edit rng))
-  archive = awkward.archive_of(edit rng, files)
-  schedule = Schedule.new(archive, policy)
-  for number, file in files {
-    expect schedule.verdict(number) == plain.verdict(policy, file.class, file.events)
-  }
+  given = Sample.from_seed(seed, 20, awkward.busy_file)
+  given.expect_plain(given.archive())
 }
 
 test "muddled histories match the plain version" (seed: u64) {
-  var rng = random.new(seed)
-  policy = awkward.policy(edit rng)
-  files = List.filled_by(100, _ => awkward.muddled_file(edit rng))
-  archive = awkward.archive_of(edit rng, files)
-  schedule = Schedule.new(archive, policy)
-  for number, file in files {
-    expect schedule.verdict(number) == plain.verdict(policy, file.class, file.events)
-  }
+  given = Sample.from_seed(seed, 100, awkward.muddled_file)
+  given.expect_plain(given.archive())
 }
 
 test "the generated files reach every kind of verdict" {
   var seen = Set<Text>()
   for seed in 0..20 {
-    each_verdict(u64(seed), (_, _, verdict) => {
+    each_verdict(u64(seed), (_, verdict) => {
       seen.add(match verdict {
         :dispose(it) =>
           "suspended {it.suspended_days > 0}, outlasted {it.hold_released is not none}"
@@ -68,32 +47,10 @@ test "the generated files reach every kind of verdict" {
   expect seen.size == 4 + 4 + 5 + 2
 }
 
-test "the eligible files are those whose date has come" (seed: u64) {
-  var rng = random.new(seed)
-  files = awkward.files(edit rng, 300)
-  archive = awkward.archive_of(edit rng, files)
-  schedule = Schedule.new(archive, awkward.policy(edit rng))
-  today = date("2024-02-01")
-  expected = List
-    .filled_by(300, file => file)
-    .filter(file => schedule.verdict(file).date() is some(day) and day <= today)
-  expect schedule.eligible(today) == expected
-}
-
 test "a proposal moves just the files that the plain version dates differently" (seed: u64) {
   var rng = random.new(seed)
-  policy = awkward.policy(edit rng)
-  proposal = policy[1..] + awkward.policy(edit rng)[..1]
-  files = awkward.files(edit rng, 300)
-  var expected = List<Move>()
-  for number, file in files {
-    current = plain.verdict(policy, file.class, file.events).date()
-    proposed = plain.verdict(proposal, file.class, file.events).date()
-    if current != proposed { expected.push(Move { file: number, current, proposed }) }
-  }
-
-  archive = awkward.archive_of(edit rng, files)
-  expect Schedule.new(archive, policy).compare(proposal).moves == expected
+  given = Sample.draw(edit rng, 300, awkward.file)
+  given.expect_plain(given.archive(), [given.policy[1..] + awkward.policy(edit rng)[..1]])
 }
 
 // A hold's placings and releases, less each that's the same as the one before it.
@@ -120,7 +77,7 @@ fn is_on_hold(listed: [Event], day: Date) -> Bool {
 }
 
 test "no file is on hold on its date, or on any later day" (seed: u64) {
-  each_verdict(seed, (_, file, verdict) => {
+  each_verdict(seed, (file, verdict) => {
     if verdict.date() is some(day) {
       expect not is_on_hold(file.events, day)
       expect file.events.all(event => event.on < day or not is_on_hold(file.events, event.on))
@@ -136,14 +93,11 @@ fn is_open(listed: [Event], name: Str) -> Bool {
 }
 
 test "a reason names each open hold once, and no other, however muddled the history" (seed: u64) {
-  var rng = random.new(seed)
-  files = List.filled_by(100, _ => awkward.muddled_file(edit rng))
-  archive = awkward.archive_of(edit rng, files)
-  schedule = Schedule.new(archive, awkward.policy(edit rng))
-  for number, file in files {
-    reason = "{schedule.verdict(number)}"
+  given = Sample.from_seed(seed, 100, awkward.muddled_file)
+  for number, verdict in given.verdicts() {
+    (reason, events) = ("{verdict}", given.files[number].events)
     for name in awkward.hold_names {
-      expect reason.count("\"{name}\" since ") == Int(is_open(file.events, name))
+      expect reason.count("\"{name}\" since ") == Int(is_open(events, name))
     }
   }
 }
@@ -160,25 +114,20 @@ fn served_through(disposal: Disposal, days: Int, events: [Event]) -> Date {
 }
 
 test "a suspended period is served in full, on days with no hold" (seed: u64, days: u8) {
-  var rng = random.new(seed)
-  files = awkward.files(edit rng, 100)
-  archive = awkward.archive_of(edit rng, files)
   rule = Rule { name: "Loans", classes: ["loan"], keep: :days(days), restarts_on: [:complaint] }
-  schedule = Schedule.new(archive, [rule])
-  for number, file in files {
-    :dispose(disposal) = schedule.verdict(number) else continue
-    end = served_through(disposal, days, file.events)
+  given = Sample.from_seed(seed, 100, awkward.file).under([rule])
+  for number, verdict in given.verdicts() {
+    :dispose(disposal) = verdict else continue
+    end = served_through(disposal, days, given.files[number].events)
     expect disposal.on == max(end, disposal.hold_released else end).plus_days(1)
   }
 }
 
 test "no one rule would keep a file longer than the whole policy does" (seed: u64) {
-  var rng = random.new(seed)
-  policy = awkward.policy(edit rng)
-  files = awkward.files(edit rng, 200)
-  archive = awkward.archive_of(edit rng, files)
-  whole = Schedule.new(archive, policy)
-  for rule in policy {
+  given = Sample.from_seed(seed, 200, awkward.file)
+  archive = given.archive()
+  whole = Schedule.new(archive, given.policy)
+  for rule in given.policy {
     alone = Schedule.new(archive, [rule])
     for file in 0..archive.size() {
       day = whole.date(file) else continue
@@ -206,18 +155,16 @@ fn on_closure_and_more(edit rng: random.Rng) -> Rule {
 
 test "a rule that starts on closure keeps each open file, and names closure alone" (seed: u64) {
   var rng = random.new(seed)
-  files = awkward.files(edit rng, 200)
-  archive = awkward.archive_of(edit rng, files)
-  schedule = Schedule.new(archive, [on_closure_and_more(edit rng)])
-  for number, file in files {
-    verdict = schedule.verdict(number)
-    if is_closed(file.events) or verdict is :held(_) | :review(:contradiction(_), none) { continue }
+  given = Sample.draw(edit rng, 200, awkward.file).under([on_closure_and_more(edit rng)])
+  for number, verdict in given.verdicts() {
+    if is_closed(given.files[number].events) { continue }
+    if verdict is :held(_) | :review(:contradiction(_), none) { continue }
     expect "{verdict}" == `Keep: rule "Loans" is waiting for closure to start its period.`
   }
 }
 
 test "a reason never has a file wait for something that has happened" (seed: u64) {
-  each_verdict(seed, (_, file, verdict) => {
+  each_verdict(seed, (file, verdict) => {
     if verdict is :waiting(wait) and "{verdict}".contains(" is waiting for ") {
       for kind in wait.starts_on {
         has_had = file.events.any(event => event.kind == kind)

@@ -1,14 +1,10 @@
 // Random links, against the plain version and against harms that are stated without its method.
 
 import random { Rng }
-import retention { Archive, Move, Rule, Schedule, Verdict }
-import time { Date }
-import ./awkward { File }
+import retention { Rule, Schedule }
+import ./awkward
 import ./plain
-import ./plain_links
-import ./plain_words
-
-data Sample { files: List<File>, links: List<(Int, Int)>, policy: List<Rule> }
+import ./samples { Sample }
 
 // Few awkward files have dates, so half of the samples take most of their files from those that do.
 // Files are drawn with repeats, which makes ties.
@@ -20,40 +16,13 @@ fn sample(edit rng: Rng) -> Sample {
 
   var pool = awkward.files(edit rng, 60) + List.filled_by(5, _ => awkward.muddled_file(edit rng))
   if rng.chance(0.5) {
-    pool = pool[..2] + pool.filter(file => own_verdict(policy, file).date() is not none)
+    pool = pool[..2]
+      + pool.filter(file => plain.verdict(policy, file.class, file.events).date() is not none)
   }
 
   files = List.filled_by(rng.between(1, 150), _ => pool[rng.below(pool.size)])
-  Sample { links: awkward.links(edit rng, files.size), files, policy }
-}
-
-fn own_verdict(policy: [Rule], file: File) -> Verdict {
-  plain.verdict(policy, file.class, file.events)
-}
-
-fn Sample.archive(self, edit rng: Rng) -> Archive {
-  var made = awkward.archive_of(edit rng, @files)
-  for (supporter, supported) in @links { made.link(supporter, supported) }
-  made
-}
-
-fn Sample.verdicts(self, edit rng: Rng) -> List<Verdict> {
-  archive = @archive(edit rng)
-  schedule = Schedule.new(archive, @policy)
-  List.filled_by(@files.size, file => schedule.verdict(file))
-}
-
-// Returns the plain version's dates.
-fn Sample.expect_plain(self, schedule: Schedule, policy: [Rule]) -> List<Date?> {
-  own = @files.map(file => own_verdict(policy, file))
-  expected = plain_links.verdicts(own, @links)
-  for file, verdict in expected {
-    expect schedule.verdict(file) == verdict and schedule.own_verdict(file) == own[file]
-    expect "{schedule.verdict(file)}" == plain_words.reason(verdict)
-    expect schedule.date(file) == verdict.date()
-  }
-
-  expected.map(verdict => verdict.date())
+  links = awkward.links(edit rng, files.size)
+  Sample { policy, files, links, other_events: awkward.other_events(edit rng) }
 }
 
 test "linked files match the plain version, under a proposal and a proposal of that" (seed: u64) {
@@ -61,25 +30,13 @@ test "linked files match the plain version, under a proposal and a proposal of t
   given = sample(edit rng)
   first = given.policy[1..] + awkward.policy(edit rng)[..1]
   second = given.policy + awkward.policy(edit rng)[..1]
-  archive = given.archive(edit rng)
-  schedule = Schedule.new(archive, given.policy)
-  once = schedule.compare(first)
-  twice = once.proposed.compare(second)
-  between = given.expect_plain(once.proposed, first)
-  expect once.moves == moves(given.expect_plain(schedule, given.policy), between)
-  expect twice.moves == moves(between, given.expect_plain(twice.proposed, second))
-}
-
-fn moves(before: [Date?], after: [Date?]) -> List<Move> {
-  List
-    .filled_by(before.size, file => Move { file, current: before[file], proposed: after[file] })
-    .filter(move => move.current != move.proposed)
+  given.expect_plain(given.archive(), [first, second])
 }
 
 test "the samples reach every ending, both in review and out of it" {
   var rng = random.new(1), seen = Set<Text>()
   for _ in 0..40 {
-    for verdict in sample(edit rng).verdicts(edit rng) {
+    for verdict in sample(edit rng).verdicts() {
       if verdict is :supporting(support) | :review(_, some(support)) {
         seen.add("{verdict.name} {support.why.name}")
       }
@@ -92,7 +49,7 @@ test "the samples reach every ending, both in review and out of it" {
 test "no file is eligible on a day when a file that it supports isn't" (seed: u64) {
   var rng = random.new(seed)
   given = sample(edit rng)
-  archive = given.archive(edit rng)
+  archive = given.archive()
   schedule = Schedule.new(archive, given.policy)
   for (supporter, supported) in given.links {
     day = schedule.date(supporter) else continue
@@ -106,8 +63,8 @@ test "more links never give a file a date, or make one earlier" (seed: u64) {
   var rng = random.new(seed)
   more = sample(edit rng)
   fewer = Sample { ..more, links: more.links[..rng.between(0, more.links.size)] }
-  before = fewer.verdicts(edit rng)
-  for file, verdict in more.verdicts(edit rng) {
+  before = fewer.verdicts()
+  for file, verdict in more.verdicts() {
     if verdict.date() is some(day) { expect before[file].date() is some(sooner) and sooner <= day }
   }
 }
@@ -117,7 +74,7 @@ test "the order of links doesn't matter, and nor do repeats" (seed: u64) {
   given = sample(edit rng)
   var links = given.links + given.links[..given.links.size / 2]
   rng.shuffle(edit links)
-  expect Sample { ..given, links }.verdicts(edit rng) == given.verdicts(edit rng)
+  expect Sample { ..given, links }.verdicts() == given.verdicts()
 }
 
 // No link leads from the first files to the rest, so none of them supports one of those.
@@ -127,10 +84,10 @@ test "only the files that a file supports can change its answer" (seed: u64) {
   count = rng.between(0, given.files.size)
   whole = Sample { ..given, links: given.links.filter(link => link.0 >= count or link.1 < count) }
   alone = Sample {
+    ..whole,
     files: whole.files[..count],
     links: whole.links.filter(link => link.0 < count),
-    policy: whole.policy,
   }
 
-  expect whole.verdicts(edit rng)[..count] == alone.verdicts(edit rng)
+  expect whole.verdicts()[..count] == alone.verdicts()
 }

@@ -1,50 +1,45 @@
 // Histories with repeats against the plain version, the ticket's words and the harms.
 
 import random { Rng }
-import retention { Archive, Event, Kind, Rule, Schedule, Verdict }
+import retention { Event, Kind, Rule, Verdict }
 import ./awkward { File }
 import ./dates { event }
 import ./plain
-import ./plain_words
+import ./samples { Sample }
 
-fn files_with_repeats(edit rng: Rng) -> List<File> {
-  var files = awkward.files(edit rng, 60)
-  for _ in 0..30 { files.push(awkward.muddled_file(edit rng)) }
-  for _ in 0..20 { files.push(awkward.hectic_file(edit rng)) }
-  for _ in 0..2 { files.push(awkward.busy_file(edit rng)) }
-  files.map(file => awkward.from_extracts(edit rng, file))
-}
-
-fn verdicts(archive: Archive, policy: [Rule]) -> List<Verdict> {
-  schedule = Schedule.new(archive, policy)
-  List.filled_by(archive.size(), file => schedule.verdict(file))
+fn sample_with_repeats(edit rng: Rng) -> Sample {
+  var given = Sample.draw(edit rng, 60, awkward.file)
+  for _ in 0..30 { given.files.push(awkward.muddled_file(edit rng)) }
+  for _ in 0..20 { given.files.push(awkward.hectic_file(edit rng)) }
+  for _ in 0..2 { given.files.push(awkward.busy_file(edit rng)) }
+  Sample { ..given, files: given.files.map(file => awkward.from_extracts(edit rng, file)) }
 }
 
 test "histories from extracts that overlap match the plain version" (seed: u64) {
   var rng = random.new(seed)
-  (policy, files) = (awkward.policy(edit rng), files_with_repeats(edit rng))
-  for number, verdict in verdicts(awkward.archive_of(edit rng, files), policy) {
-    expected = plain.verdict(policy, files[number].class, files[number].events)
-    expect verdict == expected and "{verdict}" == plain_words.reason(expected)
-  }
+  given = sample_with_repeats(edit rng)
+  given.expect_plain(given.archive())
 }
 
 test "every listing counts, in a history that doesn't contradict itself" (seed: u64) {
-  var rng = random.new(seed)
-  (policy, files) =
-    (awkward.policy(edit rng), List.filled_by(100, _ => awkward.hectic_file(edit rng)))
-  for number, verdict in verdicts(awkward.archive_of(edit rng, files), policy) {
-    expect verdict == plain.counting_all(policy, files[number].class, files[number].events)
+  given = Sample.from_seed(seed, 100, awkward.hectic_file)
+  for number, verdict in given.verdicts() {
+    file = given.files[number]
+    expect verdict == plain.counting_all(given.policy, file.class, file.events)
     expect verdict is not :review(:contradiction(_), _)
   }
 }
 
 test "a history that's listed twice over gets the same verdict" (seed: u64) {
   var rng = random.new(seed)
-  (policy, once) = (awkward.policy(edit rng), files_with_repeats(edit rng))
-  twice = once.map(file => File { ..file, events: file.events.repeat(2) })
-  expect verdicts(awkward.archive_of(edit rng, twice), policy)
-    == verdicts(awkward.archive_of(edit rng, once), policy)
+  given = sample_with_repeats(edit rng)
+  expect given.listed_twice_over().verdicts() == given.verdicts()
+}
+
+// The verdict on a loan with each of these histories.
+fn verdicts(policy: [Rule], histories: [List<Event>]) -> List<Verdict> {
+  files = histories.map(events => File { class: "loan", events })
+  Sample { policy: copy policy, files, other_events: [] }.verdicts()
 }
 
 fn with_stretch_twice(events: [Event], first: Size, end: Size) -> List<Event> {
@@ -53,14 +48,13 @@ fn with_stretch_twice(events: [Event], first: Size, end: Size) -> List<Event> {
 
 test "any stretch may be listed again, straight after itself" (seed: u64) {
   var rng = random.new(seed)
-  (policy, once) = (awkward.policy(edit rng), files_with_repeats(edit rng))
-  twice = once.map(file => {
+  once = sample_with_repeats(edit rng)
+  files = once.files.map(file => {
     end = rng.between(0, file.events.size)
     File { ..file, events: with_stretch_twice(file.events, rng.between(0, end), end) }
   })
 
-  expect verdicts(awkward.archive_of(edit rng, twice), policy)
-    == verdicts(awkward.archive_of(edit rng, once), policy)
+  expect Sample { ..once, files }.verdicts() == once.verdicts()
 }
 
 test "so may any stretch of any four events on one day, whatever came before them" {
@@ -86,15 +80,13 @@ test "so may any stretch of any four events on one day, whatever came before the
   ]
   for choices in 0..6.pow(4) {
     events = before + List.filled_by(4, at => event("2020-01-01", kinds[choices / 6.pow(at) % 6]))
-    var archive = Archive.new(["loan"])
+    var histories = List<List<Event>>()
     for end in before.size..=events.size {
-      for first in before.size..=end {
-        _ = archive.add("loan", with_stretch_twice(events, first, end))
-      }
+      for first in before.size..=end { histories.push(with_stretch_twice(events, first, end)) }
     }
 
     expected = plain.verdict(policy, "loan", events)
-    expect verdicts(archive, policy).all(verdict => verdict == expected)
+    expect verdicts(policy, histories).all(verdict => verdict == expected)
   }
 }
 
@@ -123,10 +115,9 @@ test "an event that's listed twice running counts once, and the last word keeps 
     each((Kind.hold_placed("a"), Kind.hold_released("a")), (Kind.reopened, Kind.closed))
   policy = [Rule { name: "Loans", classes: ["loan"], keep: :years(6) }]
   for events in short_histories(keeps, frees) {
-    var archive = Archive.new(["loan"]), changes = copy events
-    _ = archive.add("loan", events)
+    var changes = copy events
     changes.dedup()
-    found = verdicts(archive, policy)[0]
+    found = verdicts(policy, [events])[0]
     expect found == plain.counting_all(policy, "loan", changes)
     if events.last() is some(last) and last.kind == keeps {
       expect found.date() is none

@@ -1,5 +1,6 @@
 // Some files with their links and a policy, and the checks that hold for any of those.
 
+import random { Rng }
 import retention { Archive, Move, Rule, Schedule, Verdict }
 import time { Date }
 import ./awkward { File }
@@ -14,6 +15,19 @@ pub data Sample {
   links: List<(Int, Int)> = [],
   classes: List<Text> = awkward.classes,
   other_events: List<Text>,
+}
+
+// An awkward policy, and `count` files from `next`.
+pub fn Sample.draw(edit rng: Rng, count: Size, next: fn(edit Rng) -> File) -> Sample {
+  policy = awkward.policy(edit rng)
+  files = List.filled_by(count, _ => next(edit rng))
+  Sample { policy, files, other_events: awkward.other_events(edit rng) }
+}
+
+// The same, for a test that draws nothing else.
+pub fn Sample.from_seed(seed: u64, count: Size, next: fn(edit Rng) -> File) -> Sample {
+  var rng = random.new(seed)
+  Sample.draw(edit rng, count, next)
 }
 
 pub fn Sample.archive(self) -> Archive { @added_to(Archive.new(@classes, @other_events)) }
