@@ -4,7 +4,7 @@ import random { Rng }
 import retention { Archive, Event, Kind, Rule, Schedule }
 import time { Date }
 import ../tests/awkward { File }
-import ../tests/bank
+import ../tests/small_bank
 
 const today = Date { year: 2027, month: 1, day: 9 }
 
@@ -26,22 +26,22 @@ fn timed<E>(job: Str, work: fn() -> Int fails E) {
 
 fn small_archives() {
   var rng = random.new(1)
-  files = List.filled_by(20_000, _ => bank.file(edit rng))
+  files = List.filled_by(20_000, _ => small_bank.file(edit rng))
   timed("20,000 runs on five files", () => {
     var total = 0
     for _ in 0..20_000 {
-      total += run(bank.empty_archive(), files[..5], bank.policy, bank.proposal)
+      total += run(small_bank.empty_archive(), files[..5], small_bank.policy, small_bank.proposal)
     }
 
     total
   })
 
-  var archive = bank.empty_archive()
+  var archive = small_bank.empty_archive()
   for file in files { _ = archive.add(file.class, file.events) }
   timed("100 schedules of 20,000 files", () => {
     var total = 0
     for _ in 0..100 {
-      total += Schedule.new(archive, bank.policy).eligible(today).size
+      total += Schedule.new(archive, small_bank.policy).eligible(today).size
     }
 
     total
@@ -92,7 +92,7 @@ fn many_holds() {
 
   timed(
     "500,000 files with holds",
-    () => run(bank.empty_archive(), files, bank.policy, bank.proposal),
+    () => run(small_bank.empty_archive(), files, small_bank.policy, small_bank.proposal),
   )
   Console.print("  {files.size} files")
 }

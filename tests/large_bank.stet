@@ -1,5 +1,6 @@
 // A made-up large bank, for timing a whole run: 200 classes of which a dozen hold most files, 40
-// kinds of event of its own, 3,000 legal matters, 150 rules and ten proposals.
+// kinds of event of its own, 3,000 legal matters, 150 rules and ten proposals. The plain
+// version is slow under so many rules, so most of the files that it judges are small_bank.stet's.
 
 import random { Rng }
 import retention { Archive, Event, Kind, Period, Rule }

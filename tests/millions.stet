@@ -5,7 +5,7 @@ import random
 import retention { Archive, Event, Move, Rule, Schedule }
 import time { Date }
 import ../tests/awkward { File }
-import ../tests/bank
+import ./small_bank
 import ../tests/large_bank
 import ../tests/plain
 import ../tests/plain_words
@@ -43,14 +43,14 @@ fn check_file(schedule: Schedule, policy: [Rule], number: Size, file: File) -> D
 }
 
 fn check_bank() {
-  var rng = random.new(1), archive = bank.empty_archive()
+  var rng = random.new(1), archive = small_bank.empty_archive()
   for _ in 0..3_000_000 {
-    file = bank.file(edit rng)
+    file = small_bank.file(edit rng)
     _ = archive.add(file.class, file.events)
   }
 
   rng = random.new(1)
-  check(archive, bank.policy, bank.proposal, () => bank.file(edit rng))
+  check(archive, small_bank.policy, small_bank.proposal, () => small_bank.file(edit rng))
 }
 
 // This has many classes and long histories, and proposals that leave most classes alone.
@@ -85,7 +85,7 @@ fn check_awkward_files() {
 // One file is closed on each day of the calendar.
 fn check_every_day() {
   days = Date { year: 0, month: 1, day: 1 }.through(Date { year: 9999, month: 12, day: 31 })
-  var archive = bank.empty_archive(), at = 0
+  var archive = small_bank.empty_archive(), at = 0
   for on in days { _ = archive.add("loan", [Event { on, kind: :closed }]) }
   short = Rule { name: "Short", classes: ["loan"], keep: :months(1) }
   check(archive, [short], [Rule { ..short, keep: :months(1201) }], () => {
@@ -109,11 +109,11 @@ fn check_long_history() {
     events.push(Event { on: released, kind: :hold_released("case {n}") })
   }
 
-  var archive = bank.empty_archive()
+  var archive = small_bank.empty_archive()
   (clear, held) = (archive.add("loan", events), archive.add("loan", events[..events.size - 1]))
   again = Event { on: placed, kind: :closed }
   muddled = archive.add("loan", events[..events.size - 1] + [again])
-  schedule = Schedule.new(archive, bank.policy)
+  schedule = Schedule.new(archive, small_bank.policy)
   if schedule.date(clear) != Date.of(2006, 1, 12) { panic("the long history has the wrong date") }
   if schedule.verdict(held) is not :held([_]) { panic("the last of many holds was lost") }
   :review(:contradiction(found), none) = schedule.verdict(muddled) else panic("it was closed twice")

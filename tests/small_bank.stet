@@ -1,4 +1,6 @@
-// A made-up bank, with files and rules of an ordinary sort, for timing the package at full size.
+// A made-up small bank, with four classes, four rules and short histories. It's for jobs that
+// large_bank.stet would make too slow: the plain version can judge millions of these files, and
+// bench/unusual.stet can set up thousands of these archives.
 
 import random { Rng }
 import retention { Archive, Event, Kind, Rule }
