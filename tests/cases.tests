@@ -85,6 +85,24 @@ test "days under two holds count once" {
       + "for 6 years from closure on 2020-03-15, plus 10 days on hold."
 }
 
+test "a hold that comes after the period has ended keeps its file through its release" {
+  events = [
+    event("2010-03-15", :closed),
+    event("2020-01-01", :hold_placed("Ortiz")),
+    event("2020-06-30", :hold_released("Ortiz")),
+  ]
+
+  expect reason([loans], events)
+    == `May be destroyed from 2020-07-01: rule "Loans" keeps it for 6 years `
+      + "from closure on 2010-03-15, and it was on hold through 2020-06-30."
+}
+
+test "holds of one day are listed by name, with capitals first" {
+  events = ["tax", "audit", "Ortiz"].map(name => event("2021-01-01", :hold_placed(name)))
+  expect reason([loans], events)
+    == `On hold: "Ortiz" since 2021-01-01, "audit" since 2021-01-01, "tax" since 2021-01-01.`
+}
+
 test "a complaint restarts the period, in whatever order the events are listed" {
   events = [event("2022-05-01", :complaint), event("2010-03-15", :closed)]
   expect outcome([loans], events) == "2028-05-02"
@@ -101,6 +119,23 @@ test "a restart drops the old period, even if a leap day made that one a day lon
   expect outcome([rule], events) == "2021-07-02"
   events.push(event("2020-06-30", :complaint))
   expect outcome([rule], events) == "2021-07-01"
+}
+
+test "a restart during a hold adds only the days on hold that follow it" {
+  var events: List<Event> = [
+    event("2019-06-30", :closed),
+    event("2019-06-30", :hold_placed("Ortiz")),
+    event("2021-06-30", :hold_released("Ortiz")),
+  ]
+
+  expect reason([loans], events)
+    == `May be destroyed from 2027-07-02: rule "Loans" keeps it for 6 years `
+      + "from closure on 2019-06-30, plus 731 days on hold."
+
+  events.push(event("2020-06-30", :complaint))
+  expect reason([loans], events)
+    == `May be destroyed from 2027-07-01: rule "Loans" keeps it for 6 years `
+      + "from a complaint on 2020-06-30, plus 365 days on hold."
 }
 
 test "events of one day happen in the order that they're listed" {
@@ -124,6 +159,35 @@ test "a rule that's still waiting keeps a file that another would let go" {
   repaid = Rule { ..loans, name: "Repaid", starts_on: [:other("repaid")] }
   expect outcome([loans, repaid], [event("1990-01-01", :closed)])
     == `Keep: rule "Repaid" is waiting for "repaid" to start its period.`
+}
+
+const on_repayment = Rule {
+  name: "Repaid",
+  classes: ["loan"],
+  keep: :years(6),
+  starts_on: [:other("repaid")],
+}
+
+test "a hold outranks keeping forever, which outranks waiting, which outranks a date after 9999" {
+  forever = Rule { name: "Deeds", classes: ["loan"], keep: :forever }
+  (closed, placed) = (event("9999-01-01", :closed), event("2021-01-01", :hold_placed("Ortiz")))
+  expect reason([loans], [closed]) == too_late
+  expect reason([loans, on_repayment], [closed])
+    == `Keep: rule "Repaid" is waiting for "repaid" to start its period.`
+  expect reason([loans, on_repayment, forever], [closed]) == `Keep: rule "Deeds" keeps it forever.`
+  expect reason([loans, on_repayment, forever], [closed, placed])
+    == `On hold: "Ortiz" since 2021-01-01.`
+}
+
+test "a rule doesn't keep an open file until its only_if is met" {
+  policy = [Rule { ..loans, only_if: [:complaint] }, on_repayment]
+  var events: List<Event> = [event("2010-01-01", :opened), event("2015-01-01", :other("repaid"))]
+  expect reason(policy, events)
+    == `May be destroyed from 2021-01-02: rule "Repaid" keeps it for 6 years `
+      + `from "repaid" on 2015-01-01.`
+
+  events.push(event("2016-01-01", :complaint))
+  expect reason(policy, events) == `Keep: rule "Loans" is waiting for closure to start its period.`
 }
 
 const accounts = Rule {
@@ -359,4 +423,32 @@ test "a bad rule is refused, in a policy or a proposal" {
   misspelled = Rule { ..loans, classes: ["lone"] }
   expect Schedule.new(archive, [misspelled]) fails BadRule { rule: "Loans", .. }
   expect Schedule.new(archive, [loans]).compare([misspelled]) fails BadRule { rule: "Loans", .. }
+}
+
+fn refusal_of_file(class: Str, events: [Event]) -> Text {
+  var archive = Archive.new(["loan"], ["repaid"])
+  _ = archive.add(class, events) catch e { return "{e}" }
+  "not refused"
+}
+
+test "a file's refusal names its class, or else the first unknown event as they're listed" {
+  (sold, lost) = (event("2021-01-01", :other("sold")), event("2020-01-01", :other("lost")))
+  expect refusal_of_file("lone", [sold]) == `the archive has no class "lone"`
+  expect refusal_of_file("loan", [sold, lost]) == `the archive has no event "sold"`
+}
+
+fn refusal_of_policy(policy: [Rule]) -> Text {
+  archive = Archive.new(["loan"], ["repaid"])
+  _ = Schedule.new(archive, policy) catch e { return "{e}" }
+  "not refused"
+}
+
+test "a policy's refusal names its first bad rule, and a bad period before an unknown class" {
+  policy = [
+    Rule { name: "A", classes: ["lone"], keep: :years(-1) },
+    Rule { name: "B", classes: [], keep: :years(6) },
+  ]
+
+  expect refusal_of_policy(policy)
+    == `can't use the rule "A": its period is negative, or longer than the calendar's 10,000 years`
 }

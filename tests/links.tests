@@ -49,6 +49,21 @@ test "a hold on a loan keeps its guarantee" {
     == "May be destroyed from 2026-03-11: it supports file 1, which is kept through 2026-03-10."
 }
 
+test "a hold on a file does nothing to one that it supports" {
+  rules = [Rule { ..loans, restarts_on: [:complaint] }]
+  held = after(File { ..guarantee, class: "loan" }, "2016-01-01", :hold_placed("Ortiz"))
+  supported = File { class: "loan", events: [event("2019-06-30", :closed)] }
+  own = `May be destroyed from 2025-07-01: rule "Loans" keeps it for 6 years `
+    + "from closure on 2019-06-30."
+  expect reasons(rules, [held, supported], [(0, 1)]) == [`On hold: "Ortiz" since 2016-01-01.`, own]
+
+  released = after(held, "2016-01-10", :hold_released("Ortiz"))
+  expect reasons(rules, [released, supported], [(0, 1)]) == [
+    "May be destroyed from 2025-07-01: it supports file 1, which is kept through 2025-06-30.",
+    own,
+  ]
+}
+
 test "support carries through" {
   waiting = "Keep: it supports file 2, which has no date yet."
   expect reasons(policy, [guarantee, guarantee, open_loan], [(0, 1), (1, 2)])[..2]
