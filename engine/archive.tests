@@ -37,7 +37,7 @@ test "a lane holds its events in order of date, without the holds" {
   expect first_history(archive) == [repaid, closed]
 }
 
-test "a long history keeps only the last event of each kind" {
+test "a lane keeps only the last event of each kind" {
   var archive = empty()
   events = List.filled_by(101, at => {
     event("{1900 + at}-01-01", if at % 2 == 0 { :complaint } else { :other("repaid") })
@@ -47,7 +47,7 @@ test "a long history keeps only the last event of each kind" {
   expect first_history(archive) == events[99..]
 }
 
-test "a repeat takes no room in a lane, however short the history" {
+test "a repeat takes no room in a lane" {
   var archive = empty()
   events = [event("2020-01-01", :closed), event("2020-01-01", :complaint)]
   _ = archive.add("loan", events.repeat(2))

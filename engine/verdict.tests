@@ -36,7 +36,7 @@ test "a date's reason says what holds did to it" {
 }
 
 fn reason_without_date(verdict: Verdict) -> Text {
-  if verdict.date() is not none { panic("only a disposal has a date") }
+  expect verdict.date() is none
   "{verdict}"
 }
 

@@ -1,4 +1,5 @@
-// Histories with repeats against the plain version, the ticket's words and the harms.
+// Histories with repeats, against the plain version and against harms that are stated without its
+// method.
 
 import random { Rng }
 import retention { Event, Kind, Rule, Verdict }
@@ -57,7 +58,7 @@ test "any stretch may be listed again, straight after itself" (seed: u64) {
   expect Sample { ..once, files }.verdicts() == once.verdicts()
 }
 
-test "so may any stretch of any four events on one day, whatever came before them" {
+test "any stretch of any four events on one day may be listed again, whatever came before them" {
   kinds: List<Kind> = [
     :opened,
     :closed,
@@ -110,16 +111,27 @@ fn short_histories(a: Kind, b: Kind) -> List<List<Event>> {
   all
 }
 
-test "an event that's listed twice running counts once, and the last word keeps a file" {
-  (keeps, frees) =
-    each((Kind.hold_placed("a"), Kind.hold_released("a")), (Kind.reopened, Kind.closed))
-  policy = [Rule { name: "Loans", classes: ["loan"], keep: :years(6) }]
+const on_closure: List<Rule> = [Rule { name: "Loans", classes: ["loan"], keep: :years(6) }]
+
+// A kind of event that keeps a file, and the one that undoes it.
+fn each_opposites() -> (Kind, Kind) {
+  each((Kind.hold_placed("a"), Kind.hold_released("a")), (Kind.reopened, Kind.closed))
+}
+
+test "a placing, release, closure or reopening that's listed twice running changes no verdict" {
+  (keeps, frees) = each_opposites()
   for events in short_histories(keeps, frees) {
     var changes = copy events
     changes.dedup()
-    found = verdicts(policy, [events])[0]
-    expect found == plain.counting_all(policy, "loan", changes)
+    expect verdicts(on_closure, [events])[0] == plain.counting_all(on_closure, "loan", changes)
+  }
+}
+
+test "a file whose latest event is a placing or a reopening is kept, even if that's a repeat" {
+  (keeps, frees) = each_opposites()
+  for events in short_histories(keeps, frees) {
     if events.last() is some(last) and last.kind == keeps {
+      found = verdicts(on_closure, [events])[0]
       expect found.date() is none
       expect keeps is :reopened or "{found}".contains("\"a\" since {last.on}")
     }

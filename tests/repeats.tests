@@ -1,55 +1,171 @@
-// Worked examples of events that are listed more than once.
+// Worked examples of events that are listed more than once, in the order of README.md's rules.
 
 import retention { Archive, Event, Kind, Move, Rule, Schedule }
+import ./awkward { File }
 import ./dates { date, event }
-import ./examples
-
-const claims = Rule {
-  name: "Claims",
-  classes: ["loan"],
-  keep: :years(6),
-  restarts_on: [:complaint],
-}
-
-const resolved = Kind.other("resolved")
-
-const complaints = Rule {
-  name: "Complaints",
-  classes: ["loan"],
-  keep: :years(6),
-  starts_on: [:closed, resolved],
-  stops_on: [:complaint],
-}
-
-fn reason(events: [Event]) -> Text { examples.reason([claims], events) }
-
-fn all_on(day: Str, kinds: [Kind]) -> List<Event> { kinds.map(kind => event(day, kind)) }
+import ./examples { archive_of }
 
 const opened = event("2010-01-01", :opened)
 const closed = event("2019-06-30", :closed)
 
-const from_closure =
-  `May be destroyed from 2025-07-01: rule "Claims" keeps it for 6 years from closure on 2019-06-30.`
-
-const awaits_closure = `Keep: rule "Claims" is waiting for closure to start its period.`
-
 const placed = Kind.hold_placed("Ortiz")
 const released = Kind.hold_released("Ortiz")
+const resolved = Kind.other("resolved")
 
-test "a closure or an opening that's listed again is ignored" {
+// These differ only in what a complaint and its resolution do.
+const loans = Rule { name: "Loans", classes: ["loan"], keep: :years(6) }
+const restarting = Rule { ..loans, restarts_on: [:complaint] }
+const stopping = Rule { ..loans, starts_on: [:closed, resolved], stops_on: [:complaint] }
+
+fn reason_under(rule: Rule, events: [Event]) -> Text { examples.reason([rule], events) }
+
+// The reason for a history with no complaint, which both of those rules have to give.
+fn reason(events: [Event]) -> Text {
+  expect reason_under(restarting, events) == reason_under(stopping, events)
+  reason_under(restarting, events)
+}
+
+fn all_on(day: Str, kinds: [Kind]) -> List<Event> { kinds.map(kind => event(day, kind)) }
+
+fn on_closing_day(kinds: [Kind]) -> List<Event> { all_on("2019-06-30", kinds) }
+
+fn after_closure(events: [Event]) -> List<Event> { [closed].list() + events }
+
+fn goes(on: Str, start: Str) -> Text {
+  "May be destroyed from {on}: rule \"Loans\" keeps it for 6 years from {start}."
+}
+
+fn stopped_on(day: Str) -> Text {
+  "Keep: rule \"Loans\" was stopped by a complaint on {day}, and nothing has started it again."
+}
+
+const from_closure = goes("2025-07-01", "closure on 2019-06-30")
+const after_ten_days_on_hold = goes("2025-07-11", "closure on 2019-06-30, plus 10 days on hold")
+const awaits_closure = `Keep: rule "Loans" is waiting for closure to start its period.`
+const on_hold = `On hold: "Ortiz" since 2021-01-01.`
+
+const closed_again =
+  "Review: its history has closure on 2019-07-01, when the file was already closed."
+
+// What a repeat is.
+
+test "events on different days aren't repeats" {
+  next_day = event("2019-07-01", :closed)
+  expect reason([closed, next_day]) == closed_again
+  expect reason([closed, closed, next_day]) == closed_again
+}
+
+test "holds with different names aren't repeats" {
+  expect reason(after_closure(all_on("2021-01-01", [placed, placed, :hold_placed("tax")])))
+    == `On hold: "Ortiz" since 2021-01-01, "tax" since 2021-01-01.`
+}
+
+test "a repeat needn't come straight after its first listing" {
+  events = on_closing_day([:opened, :closed, :opened, :closed])
+    + all_on("2021-11-02", [:complaint, :complaint])
+  expect reason_under(restarting, events) == goes("2027-11-03", "a complaint on 2021-11-02")
+}
+
+// Every listing counts, in its place among that day's events.
+
+const disputed_again = all_on("2020-01-06", [:complaint, resolved, :complaint])
+
+test "a complaint counts each time that it's listed" {
+  around_closure = on_closing_day([:complaint, :closed, :complaint])
+  expect reason_under(restarting, around_closure) == goes("2025-07-01", "a complaint on 2019-06-30")
+  expect reason_under(stopping, around_closure) == stopped_on("2019-06-30")
+  expect reason_under(stopping, after_closure(disputed_again)) == stopped_on("2020-01-06")
+}
+
+test "an event of the caller's own counts each time that it's listed" {
+  expect reason_under(stopping, after_closure(disputed_again + [event("2020-01-06", resolved)]))
+    == goes("2026-01-07", `"resolved" on 2020-01-06`)
+
+  repaid = Kind.other("repaid")
+  rule = Rule { ..restarting, starts_on: [repaid, resolved] }
+  expect reason_under(rule, on_closing_day([repaid, resolved, repaid]))
+    == goes("2025-07-01", `"repaid" on 2019-06-30`)
+}
+
+test "a file that's closed, reopened and closed on one day is closed" {
+  expect reason(on_closing_day([:closed, :reopened, :closed])) == from_closure
+}
+
+test "a file that's reopened, closed and reopened on one day is open" {
+  reopenings = all_on("2020-01-01", [:reopened, :closed, :reopened])
+  expect reason(after_closure(reopenings)) == awaits_closure
+  expect reason(reopenings + [closed, event("2020-02-01", :reopened), event("2020-06-30", :closed)])
+    == "Review: its history has reopening on 2020-02-01, when the file wasn't closed."
+}
+
+test "a hold that's placed, released and placed on one day is open until it's next released" {
+  again = after_closure(all_on("2021-01-01", [placed, released, placed]))
+  expect reason(again) == on_hold
+  expect reason(again + [event("2019-07-01", :closed)]) == "{closed_again} {on_hold}"
+  expect reason(again + [event("2021-02-01", placed), event("2021-03-01", released)])
+    == `Review: its history has the placing of hold "Ortiz" on 2021-02-01, when that hold was `
+      + `already open. On hold: "Ortiz" since 2021-02-01.`
+
+  expect reason(again + [event("2021-01-10", released)]) == after_ten_days_on_hold
+  expect reason(
+    all_on("2019-06-01", [placed, released, placed]) + [event("2019-06-03", released), closed]
+  ) == from_closure
+}
+
+test "a hold that's released, placed and released on one day has ended" {
+  again = [event("2021-01-01", placed)].list() + all_on("2021-01-10", [released, placed, released])
+  expect reason(again) == awaits_closure
+  expect reason(after_closure(again)) == after_ten_days_on_hold
+  expect reason(on_closing_day([:closed, placed, released, placed, released])) == from_closure
+}
+
+// A repeat is never a contradiction, so there are three exceptions.
+
+test "a repeated opening is ignored, and no rule sees it" {
+  expect reason([opened, opened, closed]) == from_closure
+
+  around_closure = on_closing_day([:opened, :closed, :opened])
+  expect reason(around_closure) == from_closure
+  expect reason_under(Rule { ..stopping, stops_on: [:opened] }, around_closure) == from_closure
+}
+
+test "a placing that repeats its hold's previous event is ignored, even in a review's count" {
+  hold = all_on("2021-01-01", [placed, placed]) + [event("2021-01-10", released)]
+  expect reason(after_closure(hold)) == after_ten_days_on_hold
+
+  muddled = all_on("2020-01-06", [:hold_released("tax"), :closed, :reopened])
+  expect reason(after_closure(muddled + hold))
+    == `Review: its history has the release of hold "tax" on 2020-01-06, when that hold wasn't open.`
+}
+
+test "a closure or a reopening that repeats the previous one leaves the file as it is" {
   expect reason([opened, closed, closed]) == from_closure
   expect reason([opened, closed, closed, closed]) == from_closure
-  expect reason([opened, opened, closed]) == from_closure
+  expect reason([closed, closed, event("2020-01-06", :reopened)]) == awaits_closure
+  expect reason(on_closing_day([:closed, :reopened, :reopened, :closed])) == from_closure
 }
 
-test "two closures a day apart go to review" {
-  next_day = event("2019-07-01", :closed)
-  review = "Review: its history has closure on 2019-07-01, when the file was already closed."
-  expect reason([closed, next_day]) == review
-  expect reason([closed, closed, next_day]) == review
+test "the rules see a repeated closure or reopening in its later place" {
+  expect reason_under(stopping, on_closing_day([:complaint, :closed, :complaint, :closed]))
+    == from_closure
+  expect reason_under(stopping, on_closing_day([:closed, :complaint, :closed, :complaint]))
+    == stopped_on("2019-06-30")
+
+  reopenings = after_closure(all_on("2020-01-06", [:reopened, :complaint, :reopened]))
+  expect reason_under(Rule { ..stopping, starts_on: [:reopened] }, reopenings)
+    == goes("2026-01-07", "reopening on 2020-01-06")
 }
 
-test "a whole extract may follow another" {
+test "a contradiction keeps its place among repeats" {
+  expect reason(after_closure(all_on("2020-01-06", [:closed, :hold_released("tax"), :closed])))
+    == "Review: its history has closure on 2020-01-06, when the file was already closed."
+  expect reason(on_closing_day([:closed, :opened, :closed]))
+    == "Review: its history has opening on 2019-06-30, when the file was already in use."
+}
+
+// Extracts that overlap.
+
+test "a whole extract may be listed again" {
   extract = [
     opened,
     event("2020-02-29", :closed),
@@ -58,194 +174,58 @@ test "a whole extract may follow another" {
   ]
 
   expect reason(extract.repeat(2))
-    == `May be destroyed from 2026-03-11: rule "Claims" keeps it for 6 years `
-      + "from closure on 2020-02-29, plus 10 days on hold."
+    == goes("2026-03-11", "closure on 2020-02-29, plus 10 days on hold")
 }
 
-test "a repeat needn't come straight after its first listing, even within a day" {
-  events = all_on("2019-06-30", [:opened, :closed, :opened, :closed])
-    + all_on("2021-11-02", [:complaint, :complaint])
-  expect reason(events)
-    == `May be destroyed from 2027-11-03: rule "Claims" keeps it for 6 years `
-      + "from a complaint on 2021-11-02."
+// These are the rows of README.md's warning. Its other row is the file that's closed, reopened and
+// closed, above.
+test "a day's last listing is believed, even if it came from an older extract" {
+  stale = all_on("2021-01-01", [placed, released])
+  expect reason(after_closure(stale + [event("2021-01-01", placed)] + stale))
+    == goes("2025-07-02", "closure on 2019-06-30, plus 1 day on hold")
+  expect reason(after_closure(stale + stale[..1])) == on_hold
+
+  resolutions = after_closure(all_on("2020-01-06", [resolved, :complaint, resolved]))
+  expect reason_under(stopping, resolutions) == goes("2026-01-07", `"resolved" on 2020-01-06`)
+
+  reopenings = after_closure(all_on("2020-01-06", [:reopened, :closed, :reopened]))
+  expect reason_under(Rule { ..loans, starts_on: [:reopened], stops_on: [:closed] }, reopenings)
+    == goes("2026-01-07", "reopening on 2020-01-06")
 }
 
-test "a hold's placing is a repeat only if its name is the same" {
-  expect reason([closed].list() + all_on("2021-01-01", [placed, placed, :hold_placed("tax")]))
-    == `On hold: "Ortiz" since 2021-01-01, "tax" since 2021-01-01.`
+// The package's other calls.
+
+// File 0 could go in 2021, but it supports a loan that has these events.
+fn with_supporter(events: [Event]) -> Archive {
+  supporter = File { class: "loan", events: [event("2015-03-01", :closed)] }
+  archive_of([supporter, File { class: "loan", events: copy events }], [(0, 1)])
 }
 
-test "links, the eligible files and comparisons follow the new answers" {
-  var archive = Archive.new(["loan"])
-  supporter = archive.add("loan", [event("2015-03-01", :closed)])
-  archive.link(supporter, archive.add("loan", [opened, closed, closed]))
-  schedule = Schedule.new(archive, [claims])
+test "a file with a repeated closure passes its date along a link, and moves under a proposal" {
+  archive = with_supporter([opened, closed, closed])
+  schedule = Schedule.new(archive, [restarting])
   expect "{schedule.verdict(0)}"
     == "May be destroyed from 2025-07-01: it supports file 1, which is kept through 2025-06-30."
   expect schedule.eligible(date("2025-06-30")).is_empty()
   expect schedule.eligible(date("2025-07-01")) == [0, 1]
 
   (current, proposed) = (date("2025-07-01"), date("2026-07-01"))
-  expect schedule.compare([Rule { ..claims, keep: :years(7) }]).moves
+  expect schedule.compare([Rule { ..restarting, keep: :years(7) }]).moves
     == [Move { file: 0, current, proposed }, Move { file: 1, current, proposed }]
 }
 
-test "an undeclared name is refused, however often it's listed" {
-  var archive = Archive.new(["loan"])
-  expect archive.add("loan", all_on("2019-06-30", [:other("x"), :other("x")])) fails :event("x")
-}
-
-test "each listing has its place among that day's events" {
-  expect reason(all_on("2019-06-30", [:complaint, :closed, :complaint]))
-    == `May be destroyed from 2025-07-01: rule "Claims" keeps it for 6 years `
-      + "from a complaint on 2019-06-30."
-  expect reason(all_on("2019-06-30", [:closed, :reopened, :closed])) == from_closure
-  expect reason(
-    [event("2019-01-01", placed)].list() + all_on("2019-06-30", [released, placed, released])
-  ) == awaits_closure
-}
-
-test "an event of the caller's own counts each time" {
-  repaid = Kind.other("repaid")
-  rule = Rule { ..claims, starts_on: [repaid, resolved] }
-  expect examples.reason([rule], all_on("2019-06-30", [repaid, resolved, repaid]))
-    == `May be destroyed from 2025-07-01: rule "Claims" keeps it for 6 years `
-      + `from "repaid" on 2019-06-30.`
-}
-
-test "a hold whose latest event is a placing stays open, though that placing is a repeat" {
-  again = all_on("2021-01-01", [placed, released, placed])
-  expect reason([closed].list() + again) == `On hold: "Ortiz" since 2021-01-01.`
-  expect reason(again + [closed, event("2019-07-01", :closed)])
-    == "Review: its history has closure on 2019-07-01, when the file was already closed. "
-      + `On hold: "Ortiz" since 2021-01-01.`
-}
-
-test "a file that was last reopened stays open, though that reopening is a repeat" {
-  expect reason([closed].list() + all_on("2020-01-01", [:reopened, :closed, :reopened]))
-    == awaits_closure
-}
-
-test "a repeated placing or reopening counts even if it isn't the last word" {
-  expect reason(all_on("2019-06-30", [:closed, placed, released, placed, released])) == from_closure
-
-  again = all_on("2019-06-01", [placed, released, placed])
-  expect reason(again + [event("2019-06-02", placed), event("2019-06-03", released), closed])
-    == `Review: its history has the placing of hold "Ortiz" on 2019-06-02, when that hold was `
-      + `already open. On hold: "Ortiz" since 2019-06-02.`
-  expect reason(again + [event("2019-06-03", released), closed]) == from_closure
-
-  reopenings = all_on("2019-01-01", [:reopened, :closed, :reopened])
-  expect reason(reopenings + [event("2018-01-01", :closed), event("2019-02-01", :reopened), closed])
-    == "Review: its history has reopening on 2019-02-01, when the file wasn't closed."
-}
-
-// The reason under "Complaints", for a loan that has these events after its closure.
-fn after_closure(events: [Event]) -> Text {
-  examples.reason([complaints], [closed].list() + events)
-}
-
-fn on_closing_day(kinds: [Kind]) -> Text {
-  examples.reason([complaints], all_on("2019-06-30", kinds))
-}
-
-fn stopped_on(day: Str) -> Text {
-  `Keep: rule "Complaints" was stopped by a complaint on `
-    + "{day}, and nothing has started it again."
-}
-
-const six_years = `rule "Complaints" keeps it for 6 years from `
-const undisputed = "May be destroyed from 2025-07-01: {six_years}closure on 2019-06-30."
-
-test "a second complaint in one day stops the period again" {
-  disputed = all_on("2020-01-06", [:complaint, resolved, :complaint])
-  expect after_closure(disputed) == stopped_on("2020-01-06")
-  expect after_closure(disputed + [event("2020-01-06", resolved)])
-    == "May be destroyed from 2026-01-07: {six_years}\"resolved\" on 2020-01-06."
-}
-
 test "a second complaint in one day keeps the files that support its own" {
-  var archive = Archive.new(["loan"], ["resolved"])
-  supporter = archive.add("loan", [event("2015-03-01", :closed)])
-  disputed = [closed].list() + all_on("2020-01-06", [:complaint, resolved, :complaint])
-  archive.link(supporter, archive.add("loan", disputed))
-  schedule = Schedule.new(archive, [complaints])
+  archive = with_supporter(after_closure(disputed_again))
+  schedule = Schedule.new(archive, [stopping])
   expect "{schedule.verdict(0)}" == "Keep: it supports file 1, which has no date yet."
   expect schedule.eligible(date("2027-01-09")).is_empty()
 
   proposed = date("2026-01-07")
-  expect schedule.compare([Rule { ..complaints, restarts_on: [:complaint], stops_on: [] }]).moves
+  expect schedule.compare([Rule { ..stopping, restarts_on: [:complaint], stops_on: [] }]).moves
     == [Move { file: 0, current: none, proposed }, Move { file: 1, current: none, proposed }]
 }
 
-test "a hold that's placed again on the day of its release isn't forgotten" {
-  again = all_on("2021-01-01", [placed, released, placed])
-  expect after_closure(again) == `On hold: "Ortiz" since 2021-01-01.`
-  expect after_closure(again + [event("2021-02-01", placed), event("2021-03-01", released)])
-    == `Review: its history has the placing of hold "Ortiz" on 2021-02-01, when that hold was `
-      + `already open. On hold: "Ortiz" since 2021-02-01.`
-}
-
-test "a file that's closed, reopened and closed on one day has its date" {
-  expect on_closing_day([:closed, :reopened, :closed]) == undisputed
-}
-
-test "a hold that's placed or released twice in one day can end" {
-  events = each(
-    [event("2021-01-01", placed)].list() + all_on("2021-01-10", [released, placed, released]),
-    all_on("2021-01-01", [placed, released, placed]) + [event("2021-01-10", released)],
-    all_on("2021-01-01", [placed, placed]) + [event("2021-01-10", released)],
-  )
-
-  expect after_closure(events)
-    == "May be destroyed from 2025-07-11: {six_years}closure on 2019-06-30, plus 10 days on hold."
-}
-
-test "a repeated opening is ignored, and no rule sees it" {
-  expect on_closing_day([:opened, :closed, :opened]) == undisputed
-  rule = Rule { ..complaints, stops_on: [:opened] }
-  expect examples.reason([rule], all_on("2019-06-30", [:opened, :closed, :opened])) == undisputed
-}
-
-test "the rules see a repeated closure or reopening in its later place" {
-  expect on_closing_day([:complaint, :closed, :complaint, :closed]) == undisputed
-  expect on_closing_day([:complaint, :closed, :complaint]) == stopped_on("2019-06-30")
-  expect on_closing_day([:closed, :complaint, :closed, :complaint]) == stopped_on("2019-06-30")
-
-  rule = Rule { ..complaints, starts_on: [:reopened] }
-  reopenings = all_on("2020-01-06", [:reopened, :complaint, :reopened])
-  expect examples.reason([rule], [closed].list() + reopenings)
-    == "May be destroyed from 2026-01-07: {six_years}reopening on 2020-01-06."
-}
-
-test "one reopening undoes a repeated closure, and one closure a repeated reopening" {
-  expect reason([closed, closed, event("2020-01-06", :reopened)]) == awaits_closure
-  expect reason(all_on("2019-06-30", [:closed, :reopened, :reopened, :closed])) == from_closure
-}
-
-test "a contradiction keeps its first place, and a review doesn't count ignored placings" {
-  muddled = all_on("2020-01-06", [:hold_released("tax"), :closed, :reopened])
-  holds = all_on("2021-01-01", [placed, placed]) + [event("2021-01-10", released)]
-  expect after_closure(muddled + holds)
-    == `Review: its history has the release of hold "tax" on 2020-01-06, when that hold wasn't open.`
-  expect after_closure(all_on("2020-01-06", [:closed, :hold_released("tax"), :closed]))
-    == "Review: its history has closure on 2020-01-06, when the file was already closed."
-  expect on_closing_day([:closed, :opened, :closed])
-    == "Review: its history has opening on 2019-06-30, when the file was already in use."
-}
-
-// README.md warns of each of these.
-test "a day's last listing is believed, even if it came from an older extract" {
-  stale = all_on("2021-01-01", [placed, released])
-  expect after_closure(stale + [event("2021-01-01", placed)] + stale)
-    == "May be destroyed from 2025-07-02: {six_years}closure on 2019-06-30, plus 1 day on hold."
-  expect after_closure(stale + stale[..1]) == `On hold: "Ortiz" since 2021-01-01.`
-  expect on_closing_day([:closed, :reopened, :closed]) == undisputed
-  expect after_closure(all_on("2020-01-06", [resolved, :complaint, resolved]))
-    == "May be destroyed from 2026-01-07: {six_years}\"resolved\" on 2020-01-06."
-
-  rule = Rule { ..complaints, starts_on: [:reopened], stops_on: [:closed] }
-  reopenings = all_on("2020-01-06", [:reopened, :closed, :reopened])
-  expect examples.reason([rule], [closed].list() + reopenings)
-    == "May be destroyed from 2026-01-07: {six_years}reopening on 2020-01-06."
+test "an undeclared name is refused, however often it's listed" {
+  var archive = Archive.new(["loan"])
+  expect archive.add("loan", on_closing_day([:other("x"), :other("x")])) fails :event("x")
 }
