@@ -1,7 +1,8 @@
 // An event as one number, which is quick to store, move and compare.
 
 import ./calendar { Stamp }
-import ./history { Event }
+import ./history { Event, Kind }
+import ./texts { Texts }
 import ./vocabulary { Vocabulary }
 
 // From the top, it has the date's stamp, two bits that mark the placing and the release of a hold,
@@ -56,3 +57,20 @@ internal inline fn Entry.code(self) -> Code { Int(@bits & (placed_bit - 1)) }
 internal inline fn Entry.is_hold(self) -> Bool { @bits & (placed_bit | released_bit) != 0 }
 
 internal inline fn Entry.is_placing(self) -> Bool { @bits & placed_bit != 0 }
+
+// The event that it was coded from.
+internal fn Entry.event(self, known: Vocabulary, hold_names: Texts) -> Event {
+  claim every event: Event {
+    if @stands_for(event, known, hold_names.items) { result == event }
+  }
+
+  kind: Kind = if not @is_hold() {
+    known.kinds[@code()]
+  } else if @is_placing() {
+    :hold_placed(hold_names.at(@code()))
+  } else {
+    :hold_released(hold_names.at(@code()))
+  }
+
+  Event { on: calendar.date_of_stamp(@stamp()), kind }
+}

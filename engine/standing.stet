@@ -3,13 +3,13 @@
 
 part proofs/standing
 
-import time { epoch_day }
+import time
 import ./calendar { Stamp }
 import ./entry { Entry, stand_for }
 import ./history { Conflict, Contradiction, Event, Hold, Kind }
 import ./model { File, first_contradiction, has_open_hold }
-import ./order
 import ./repeats { Mark }
+import ./sorting { is_by_date }
 import ./texts { Texts }
 import ./vocabulary { Vocabulary, built_in }
 
@@ -106,10 +106,10 @@ internal inline fn Reader.standing_of(
   claim @is_between_files() and (old @spans).is_prefix_of(@spans)
 
   spec listed = model.by_date(file.events)
-  proof by_date_is_the_models(entries, file, @known, @hold_names.items)
+  proof sorting.by_date_is_the_models(entries, file, @known, @hold_names.items)
   var glance = glance_at(entries)
   if not glance.is_in_order {
-    sort_by_date(edit entries)
+    sorting.sort_by_date(edit entries)
     glance = glance_at(entries)
   }
 
@@ -163,33 +163,6 @@ inline fn glance_at(entries: [Entry]) -> Glance {
   }
 }
 
-// The events of one day stay as they were listed.
-fn sort_by_date(edit entries: [Entry]) {
-  claim entries == by_date(old entries)
-
-  if entries.size > 32 {
-    entries.sort_by_int(entry => entry.stamp())
-    proof stable_sort_is_by_date(entries, old entries)
-    return
-  }
-
-  for next in 1..entries.size {
-    invariant entries.is_empty()
-      or (next <= entries.size and entries[..next] == by_date((old entries)[..next]))
-    invariant every later in next..entries.size { entries[later] == (old entries)[later] }
-
-    entry = entries[next]
-    var at = next
-    while at > 0 and entries[at - 1].stamp() > entry.stamp() {
-      entries[at] = entries[at - 1]
-      at -= 1
-    }
-
-    proof insertion_is_by_date((old entries)[..next + 1], at)
-    entries[at] = entry
-  }
-}
-
 fn Reader.read_closely(
   edit self,
   edit entries: [Entry],
@@ -237,7 +210,11 @@ fn Reader.read_closely(
       proof leaves_the_open_holds(self, old entries, history)
       open = @set_aside(holds)
       proof model.open_holds_have_one_order(open, history)
-      return :contradictory(Contradiction { event: @event_of(entry), conflict: found, holds: open })
+      return :contradictory(Contradiction {
+        event: entry.event(@known, @hold_names),
+        conflict: found,
+        holds: open,
+      })
     }
   }
 
@@ -358,22 +335,6 @@ fn Reader.set_aside(edit self, holds: Holds) -> List<Hold> {
   open.sort_with((a, b) => (a.since, a.name[..]) < (b.since, b.name[..]))
   proof permutation_has_same_items(open, unsorted)
   open
-}
-
-fn Reader.event_of(self, entry: Entry) -> Event {
-  claim every event: Event {
-    if entry.stands_for(event, @known, @hold_names.items) { result == event }
-  }
-
-  kind: Kind = if not entry.is_hold() {
-    @known.kinds[entry.code()]
-  } else if entry.is_placing() {
-    :hold_placed(@hold_names.at(entry.code()))
-  } else {
-    :hold_released(@hold_names.at(entry.code()))
-  }
-
-  Event { on: calendar.date_of_stamp(entry.stamp()), kind }
 }
 
 type Life = unused | open | closed
