@@ -1,6 +1,10 @@
 // Takes the repeats that are ignored out of a history that's in order of date, in two passes and
-// with no search. Those are the openings, placings and releases that only say again what the one
-// before them did.
+// with no search. Every listing counts, with three exceptions:
+//
+// 1. A repeated opening is dropped here.
+// 2. So is a placing or a release that only says again what that hold's previous event did.
+// 3. A closure or a reopening that repeats the previous one stays, since the rules have to see it
+//    in its later place. `Life.advance` in life.stet keeps it from being a contradiction.
 
 part proofs/repeats
 

@@ -6,12 +6,14 @@ part proofs/standing
 import time
 import ./calendar { Stamp }
 import ./entry { Entry, stand_for }
-import ./history { Conflict, Contradiction, Event, Hold, Kind }
+import ./glance { glance_at }
+import ./history { Conflict, Contradiction, Event, Hold }
+import ./life { Life }
 import ./model { File, first_contradiction, has_open_hold }
 import ./repeats { Mark }
-import ./sorting { is_by_date }
+import ./sorting
 import ./texts { Texts }
-import ./vocabulary { Vocabulary, built_in }
+import ./vocabulary { Vocabulary }
 
 // A run of days under at least one hold, including both ends.
 internal data Span { first: Stamp, last: Stamp }
@@ -107,20 +109,20 @@ internal inline fn Reader.standing_of(
 
   spec listed = model.by_date(file.events)
   proof sorting.by_date_is_the_models(entries, file, @known, @hold_names.items)
-  var glance = glance_at(entries)
-  if not glance.is_in_order {
+  var seen = glance_at(entries)
+  if not seen.is_in_order {
     sorting.sort_by_date(edit entries)
-    glance = glance_at(entries)
+    seen = glance_at(entries)
   }
 
-  if glance.is_simple {
-    proof simple_history(entries, listed, @known, @hold_names.items)
+  if seen.is_simple {
+    proof glance.simple_history(entries, listed, @known, @hold_names.items)
     return :clear(entries.size, 0)
   }
 
   var size = entries.size
-  proof if not glance.shares_a_day { model.all_count_without_repeats(listed) }
-  if glance.shares_a_day { size = @drop_repeats(edit entries, proof_only(listed)) }
+  proof if not seen.shares_a_day { model.all_count_without_repeats(listed) }
+  if seen.shares_a_day { size = @drop_repeats(edit entries, proof_only(listed)) }
   @read_closely(edit entries[..size], proof_only(file.history()))
 }
 
@@ -134,35 +136,6 @@ fn Reader.drop_repeats(edit self, edit entries: [Entry], listed: ProofOnly<List<
   repeats.drop(edit entries, edit @marks, @matters, listed, @known, @hold_names)
 }
 
-// A simple history has no holds, and no contradiction even if each listing is an event of its own.
-// One that's in order can have repeats only if an event shares a day with the one before it.
-data Glance { is_in_order: Bool, shares_a_day: Bool, is_simple: Bool }
-
-// This is all that most files need, and it takes no branch on an event.
-inline fn glance_at(entries: [Entry]) -> Glance {
-  claim if result.is_in_order { is_by_date(entries) }
-  claim result.shares_a_day or are_days_apart(entries)
-  claim if result.is_simple { is_simple(entries) }
-
-  var previous = 0, least_gap = 1, all = Entry { bits: 0 }, life: u32 = 0
-  for at, entry in entries {
-    invariant if at > 0 { previous == entries[at - 1].stamp() }
-    invariant all.is_hold() or every done in 0..at { not entries[done].is_hold() }
-    invariant life == life_after(entries[..at])
-
-    least_gap = min(least_gap, Int(entry.stamp()) - previous)
-    all.bits |= entry.bits
-    life = (life_steps[min(entry.code(), other_use)] >> life) & spoiled
-    previous = entry.stamp()
-  }
-
-  Glance {
-    is_in_order: least_gap >= 0,
-    shares_a_day: least_gap <= 0,
-    is_simple: not all.is_hold() and life != spoiled,
-  }
-}
-
 fn Reader.read_closely(
   edit self,
   edit entries: [Entry],
@@ -172,15 +145,13 @@ fn Reader.read_closely(
   claim @has_read(result, history, entries, old @spans.size)
   claim @is_between_files() and (old @spans).is_prefix_of(@spans)
 
-  var life = Life.unused, holds = Holds { first_span: @spans.size }, kept = 0
-  var last_turn: Entry? = none  // The latest closure or reopening.
+  var life = Life {}, holds = Holds { first_span: @spans.size }, kept = 0
   proof starts_following(self, holds)
   for at in 0..entries.size {
     invariant 0 <= kept <= at
       and every later in at..entries.size { entries[later] == (old entries)[later] }
     invariant stand_for(entries[..kept], without_holds(history[..at]), @known, @hold_names.items)
-    invariant first_contradiction(history[..at]) is none and is_life_after(life, history[..at])
-    invariant @is_last_turn(last_turn, history[..at])
+    invariant first_contradiction(history[..at]) is none and life.is_after(history[..at], @known)
     invariant @follows(history[..at], holds) and @can_set_aside()
     invariant @has_placings_of(history[..at])
     invariant holds.first_span == old @spans.size and (old @spans).is_prefix_of(@spans)
@@ -193,9 +164,7 @@ fn Reader.read_closely(
     conflict = if not entry.is_hold() {
       entries[kept] = entry
       kept += 1
-      kind = built_in[min(entry.code(), other_use)]
-      is_turn_again = kind is :closed | :reopened and replace(edit last_turn, entry) == entry
-      if is_turn_again { none } else { advance(edit life, kind) }
+      life.advance(entry)
     } else if entry.is_placing() {
       @place(entry, edit holds, proof_only((earlier, event)))
     } else {
@@ -335,36 +304,4 @@ fn Reader.set_aside(edit self, holds: Holds) -> List<Hold> {
   open.sort_with((a, b) => (a.since, a.name[..]) < (b.since, b.name[..]))
   proof permutation_has_same_items(open, unsorted)
   open
-}
-
-type Life = unused | open | closed
-
-// Old files often have no record of their opening, so any event shows that a file is in use. Holds
-// don't come here, since one on a customer can be older than the file.
-inline fn advance(edit life: Life, kind: Kind) -> Conflict? {
-  if kind is :opened and life != :unused { return :already_in_use }
-  if kind is :closed and life == :closed { return :already_closed }
-  if kind is :reopened and life != :closed { return :not_closed }
-  stays_closed = life == :closed and kind is not :reopened
-  life = if kind is :closed or stays_closed { :closed } else { :open }
-  none
-}
-
-// The code of a complaint. The caller's own kinds come after it, and do the same to a file's life.
-const other_use = 3
-
-// `advance` as a table, with a word for each code up to `other_use`. A state is the shift that
-// reaches its byte of the word, and that byte is the next state. No event leads out of `spoiled`.
-const life_steps: [u32; 4] = [life_step(0), life_step(1), life_step(2), life_step(other_use)]
-const spoiled: u32 = 24
-
-fn life_step(code: Size) -> u32 {
-  var word = spoiled << spoiled
-  for before in Life.all {
-    var life = before
-    next = if advance(edit life, built_in[code]) is none { u32(Int(life) * 8) } else { spoiled }
-    word |= next << (Int(before) * 8)
-  }
-
-  word
 }

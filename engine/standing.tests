@@ -1,6 +1,6 @@
 import ../tests/dates { date, event }
 import ./draft { Draft }
-import ./history { Event, Hold }
+import ./history { Event, Hold, Kind }
 
 fn span(first: Str, last: Str) -> Span {
   Span { first: calendar.stamp_of(date(first)), last: calendar.stamp_of(date(last)) }

@@ -1,58 +1,5 @@
 part of standing
 
-spec fn are_days_apart(entries: [Entry]) -> Bool {
-  every j in 0..entries.size {
-    every i in 0..j { entries[i].stamp() < entries[j].stamp() }
-  }
-}
-
-// The state that `life_steps` reaches.
-spec fn life_after(entries: [Entry]) -> u32 {
-  claim result is 0 | 8 | 16 | 24
-
-  last = entries.last() else return 0
-  (life_steps[min(last.code(), other_use)] >> life_after(entries[..entries.size - 1])) & spoiled
-}
-
-spec fn is_simple(entries: [Entry]) -> Bool {
-  life_after(entries) != spoiled and every entry in entries { not entry.is_hold() }
-}
-
-spec fn is_life_after(life: Life, events: [Event]) -> Bool {
-  (life is :unused) == events.all(event => model.is_hold(event.kind))
-    and (life is :closed) == model.is_closed(events)
-}
-
-spec fn Reader.is_last_turn(self, turn: Entry?, events: [Event]) -> Bool {
-  event = model.last_of(events, [:closed, :reopened]) else return turn is none
-  turn is some(entry) and entry.stands_for(event, @known, @hold_names.items)
-}
-
-proof fn simple_life(entries: [Entry], history: [Event], known: Vocabulary, names: [Text]) {
-  require stand_for(entries, history, known, names), is_simple(entries)
-  claim first_contradiction(history) is none and model.spans_on_hold(history).is_empty()
-  claim is_life_after(Life.all[life_after(entries) / 8], history)
-  claim model.counted(history) == history
-
-  if not entries.is_empty() {
-    last = entries.size - 1
-    simple_life(entries[..last], history[..last], known, names)
-    prove history == history[..last] + [history[last]]
-    cases life_after(entries[..last]), min(entries[last].code(), other_use)
-  }
-}
-
-proof fn simple_history(entries: [Entry], history: [Event], known: Vocabulary, names: [Text]) {
-  require stand_for(entries, history, known, names), is_simple(entries)
-  claim first_contradiction(history) is none and model.spans_on_hold(history).is_empty()
-  claim not has_open_hold(history) and without_holds(history) == history
-  claim model.counted(history) == history
-
-  simple_life(entries, history, known, names)
-  prove every event in history { not model.is_hold(event.kind) }
-  unfold has_open_hold(history)
-}
-
 // Whether the reader has the holds and the spans that these events leave.
 spec fn Reader.follows(self, events: [Event], holds: Holds) -> Bool {
   opaque
