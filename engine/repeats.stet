@@ -11,8 +11,8 @@ part proofs/repeats
 import ./calendar { Stamp }
 import ./entry { Entry, stand_for }
 import ./history { Event }
+import ./matters { Matters }
 import ./model { counted }
-import ./texts { Texts }
 import ./vocabulary { Vocabulary }
 
 // The current file's previous opening, or the previous event of one of its holds.
@@ -23,10 +23,10 @@ inline fn mark_of(entry: Entry) -> Mark {
 }
 
 // Openings have the first slot, and each matter has one of the rest. No other event is ignored.
-inline fn slot_of(entry: Entry, matters: [Size]) -> Size? {
+inline fn slot_of(entry: Entry, matters: Matters) -> Size? {
   claim result == slot_in(entry, matters)
 
-  if entry.is_hold() { return 1 + matters[entry.code()] }
+  if entry.is_hold() { return 1 + matters.of(entry) }
   if entry.code() == opening { 0 } else { none }
 }
 
@@ -36,17 +36,16 @@ const opening = 0
 internal fn drop(
   edit entries: [Entry],
   edit marks: [Mark?],
-  matters: [Size],
+  matters: Matters,
   listed: ProofOnly<List<Event>>,
   known: Vocabulary,
-  hold_names: Texts,
 ) -> Size {
-  spec names = hold_names.items
+  spec names = matters.names.items
 
-  proved require stand_for(entries, listed, known, names) and are_matters_of(matters, names)
+  proved require stand_for(entries, listed, known, names)
   claim result <= entries.size and stand_for(entries[..result], counted(listed), known, names)
 
-  proof slots_tell_series_apart(entries, listed, matters, known, names)
+  proof slots_tell_series_apart(entries, listed, matters, known)
   for at, entry in entries {
     invariant every done in 0..at {
       if slot_in(entries[done], matters) is some(slot) { slot < marks.size and marks[slot] is none }

@@ -9,6 +9,7 @@ import ./entry { Entry, stand_for }
 import ./glance { glance_at }
 import ./history { Conflict, Contradiction, Event, Hold }
 import ./life { Life }
+import ./matters { Matters }
 import ./model { File, first_contradiction, has_open_hold }
 import ./repeats { Mark }
 import ./sorting
@@ -26,17 +27,14 @@ internal type Standing = contradictory(Contradiction) | held(List<Hold>) | clear
 internal type Reader {
   internal readonly known: read Vocabulary,
   internal readonly hold_names: read Texts,
-  matters: List<Size>,         // For each of `hold_names`, a number that equal names share.
+  matters: Matters,
   is_open: List<Bool>,         // For each matter. They're all false between files.
   placings: List<Entry> = [],  // The current file's.
   marks: List<Mark?> = [],     // Scratch space, for finding repeats.
   // Those of the clear files so far. One file's are in order, and no two of them share a day.
   internal readonly spans: List<Span> = [],
 }
-  claim @matters.size == @hold_names.items.size and @matters.all(matter => matter < @is_open.size)
-  claim every a, name in @hold_names.items {
-    every b, other in @hold_names.items { (@matters[a] == @matters[b]) == (name == other) }
-  }
+  claim identical(@matters.names, @hold_names) and @is_open.size == @matters.count
 
 internal spec fn Reader.is_between_files(self) -> Bool {
   @placings.is_empty() and every is_open in @is_open { not is_open }
@@ -81,18 +79,8 @@ internal fn Reader.new(known: Vocabulary, hold_names: Texts) -> Reader {
   claim identical(result.known, known) and identical(result.hold_names, hold_names)
   claim result.is_between_files()
 
-  var numbers = Map<Str, Size>(), matters = List<Size>()
-  matters.reserve_exact(hold_names.size())
-  for at in 0..hold_names.size() {
-    invariant every number, entry in numbers.entry_list() { entry.value == number }
-    invariant matters.size == at
-      and every done, matter in matters { numbers.get(hold_names.items[done]) == matter }
-
-    next = numbers.size
-    matters.push(numbers.get_or_insert(hold_names.at(at), next))
-  }
-
-  Reader { known, hold_names, matters, is_open: List.filled(numbers.size, false) }
+  matters = Matters.new(hold_names)
+  Reader { known, hold_names, is_open: List.filled(matters.count, false), matters }
 }
 
 // Returns the first contradiction and the open holds, or if there are neither, the days on hold.
@@ -133,7 +121,7 @@ fn Reader.drop_repeats(edit self, edit entries: [Entry], listed: ProofOnly<List<
     and stand_for(entries[..result], model.counted(listed), @known, @hold_names.items)
 
   @marks.grow_to(1 + @is_open.size, none)
-  repeats.drop(edit entries, edit @marks, @matters, listed, @known, @hold_names)
+  repeats.drop(edit entries, edit @marks, @matters, listed, @known)
 }
 
 fn Reader.read_closely(
@@ -219,7 +207,7 @@ inline fn Reader.place(edit self, entry: Entry, edit holds: Holds, next: Next) -
   claim holds.first_span == old holds.first_span
     and @spans[..holds.first_span] == (old @spans)[..holds.first_span]
 
-  if replace(edit @is_open[@matters[entry.code()]], true) { return :already_held }
+  if replace(edit @is_open[@matters.of(entry)], true) { return :already_held }
   on = entry.stamp()
   is_in_span =
     holds.open > 0 or (@spans[holds.first_span..].last() is some(span) and span.last == on)
@@ -239,7 +227,7 @@ inline fn Reader.release(edit self, entry: Entry, edit holds: Holds, next: Next)
   claim holds.first_span == old holds.first_span
     and @spans[..holds.first_span] == (old @spans)[..holds.first_span]
 
-  if not replace(edit @is_open[@matters[entry.code()]], false) { return :not_held }
+  if not replace(edit @is_open[@matters.of(entry)], false) { return :not_held }
   @spans[@spans.size - 1].last = entry.stamp()
   holds.open -= 1
   none
@@ -264,7 +252,7 @@ fn Reader.read_past_contradiction(edit self, rest: [Entry], history: ProofOnly<L
     prove history[..first + at + 1] == history[..first + at] + [event]
     prove entry.stands_for(event, @known, @hold_names.items)
     if not entry.is_hold() { continue }
-    matter = @matters[entry.code()]
+    matter = @matters.of(entry)
     before = unreleased.get(matter) else Int(@is_open[matter])
     after = if entry.is_placing() { before + 1 } else { before - 1 }
     unreleased[matter] = after
@@ -291,7 +279,7 @@ fn Reader.set_aside(edit self, holds: Holds) -> List<Hold> {
       not @is_held(hold.name) and every i in 0..j { open[i].name != hold.name }
     }
 
-    if replace(edit @is_open[@matters[entry.code()]], false) {
+    if replace(edit @is_open[@matters.of(entry)], false) {
       open.push(Hold {
         name: @hold_names.at(entry.code()),
         since: calendar.date_of_stamp(entry.stamp()),

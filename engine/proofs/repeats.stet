@@ -1,24 +1,17 @@
 part of repeats
 
-spec fn slot_in(entry: Entry, matters: [Size]) -> Int? {
-  if entry.is_hold() { return 1 + (matters.get(entry.code()) else 0) }
+spec fn slot_in(entry: Entry, matters: Matters) -> Int? {
+  if entry.is_hold() { return 1 + (matters.numbers.get(entry.code()) else 0) }
   if entry.code() == opening { 0 } else { none }
-}
-
-spec fn are_matters_of(matters: [Size], names: [Text]) -> Bool {
-  matters.size == names.size and every a, name in names {
-    every b, other in names { (matters[a] == matters[b]) == (name == other) }
-  }
 }
 
 proof fn slots_tell_series_apart(
   entries: [Entry],
   events: [Event],
-  matters: [Size],
+  matters: Matters,
   known: Vocabulary,
-  names: [Text],
 ) {
-  require stand_for(entries, events, known, names), are_matters_of(matters, names)
+  require stand_for(entries, events, known, matters.names.items)
   claim every i, a in entries {
     (slot_in(a, matters) is none) == model.series_of(events[i].kind).is_empty()
   }

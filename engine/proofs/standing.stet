@@ -7,7 +7,7 @@ spec fn Reader.follows(self, events: [Event], holds: Holds) -> Bool {
   claim if result { holds.first_span <= @spans.size }
 
   (every code, name in @hold_names.items {
-    model.unreleased(events, name) == Int(@is_open[@matters[code]])
+    model.unreleased(events, name) == Int(@is_open[@matters.numbers[code]])
   })
     and holds.open == model.open_count(events)
     and holds.open == @is_open.count(is_open => is_open)
@@ -18,7 +18,7 @@ spec fn Reader.follows(self, events: [Event], holds: Holds) -> Bool {
 // Whether each open matter has a placing, by which it can be closed again.
 spec fn Reader.can_set_aside(self) -> Bool {
   every matter, is_open in @is_open {
-    not is_open or any entry in @placings { @matters.get(entry.code()) == matter }
+    not is_open or any entry in @placings { @matters.numbers.get(entry.code()) == matter }
   }
 }
 
@@ -56,7 +56,7 @@ spec fn Reader.has_placings_of(self, events: [Event]) -> Bool {
 }
 
 spec fn Reader.is_held(self, name: Text) -> Bool {
-  any code, each in @hold_names.items { each == name and @is_open[@matters[code]] }
+  any code, each in @hold_names.items { each == name and @is_open[@matters.numbers[code]] }
 }
 
 spec fn Reader.leaves_open(self, hold: Hold) -> Bool {
@@ -67,14 +67,14 @@ spec fn Reader.leaves_open(self, hold: Hold) -> Bool {
 // other.
 spec fn Reader.has_holds_of(self, events: [Event]) -> Bool {
   @has_placings_of(events) and every code, name in @hold_names.items {
-    model.is_held(events, name) == @is_open[@matters[code]]
+    model.is_held(events, name) == @is_open[@matters.numbers[code]]
   }
 }
 
 spec fn Reader.has_counts_of(self, events: [Event], unreleased: Map<Size, Int>) -> Bool {
   every code, name in @hold_names.items {
     model.unreleased(events, name)
-      == (unreleased.get(@matters[code]) else Int(@is_open[@matters[code]]))
+      == (unreleased.get(@matters.numbers[code]) else Int(@is_open[@matters.numbers[code]]))
   }
 }
 
