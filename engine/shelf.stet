@@ -13,8 +13,9 @@ import ./draft { Draft }
 import ./entry { Entry }
 import ./event_store { Cursor, EventStore }
 import ./history { Contradiction, Hold }
+import ./hold_tracker { Span }
 import ./model { File, first_contradiction, spans_on_hold }
-import ./standing { Reader, Span }
+import ./standing { Reader }
 import ./vocabulary { Vocabulary }
 
 internal data Held { file: u16, holds: List<Hold> }
@@ -140,9 +141,11 @@ internal fn Shelf.pack(edit files: Draft, known: Vocabulary) -> Shelf {
   clear.reserve(shelf.size)
   for position, drafted in files.files {
     // Each file so far is either set aside or ready for a lane.
-    invariant reader.is_between_files()
+    invariant reader.holds.is_between_files()
       and sets_aside(shelf.held, shelf.contradictory, files.given, position)
-    invariant clear.all(each => each.is_ready(files.given, files.entries, reader.spans, known))
+    invariant clear.all(
+      each => each.is_ready(files.given, files.entries, reader.holds.spans, known)
+    )
     invariant clear.all(each => each.start + each.size <= (old files).end_before(position))
     invariant lists_clear_files(clear, files.given, position)
 
@@ -158,7 +161,7 @@ internal fn Shelf.pack(edit files: Draft, known: Vocabulary) -> Shelf {
 
         // Files with spans are kept apart, so that the other blocks have no rows for them.
         group = drafted.class * 2 + Int(spans > 0)
-        first_span = reader.spans.size - spans
+        first_span = reader.holds.spans.size - spans
         clear.push(Clear { file, span_count: u32(spans), first_span, start, size, group })
         longest = max(longest, size)
         event_count += size
@@ -170,7 +173,7 @@ internal fn Shelf.pack(edit files: Draft, known: Vocabulary) -> Shelf {
 
   sort_into_groups(edit clear, known.class_count() * 2, longest)
   shelf.events = EventStore.new(event_count)
-  shelf.add_runs(clear, files.entries, reader.spans, known)
+  shelf.add_runs(clear, files.entries, reader.holds.spans, known)
 
   shelf.blocks.shrink_to_fit()
   shelf.span_rows.shrink_to_fit()

@@ -1,6 +1,8 @@
 import ../tests/dates { date, event }
+import ./calendar
 import ./draft { Draft }
-import ./history { Event, Hold, Kind }
+import ./history { Conflict, Kind }
+import ./hold_tracker { Span }
 
 fn span(first: Str, last: Str) -> Span {
   Span { first: calendar.stamp_of(date(first)), last: calendar.stamp_of(date(last)) }
@@ -23,7 +25,7 @@ fn readings(histories: [List<Event>]) -> List<Reading> {
     found.push(match reader.standing_of(edit entries, proof_only(files.given[at])) {
       :contradictory(first) => :contradictory(first)
       :held(holds) => :held(holds)
-      :clear(_, spans) => :clear(copy reader.spans.last_items(spans))
+      :clear(_, spans) => :clear(copy reader.holds.spans.last_items(spans))
     })
   }
 

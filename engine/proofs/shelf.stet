@@ -28,7 +28,7 @@ spec fn Clear.is_ready(
     and is_lane_for(file, @group / 2, entries[@start..@start + @size], known)
     and @group % 2 == Int(@span_count > 0)
     and @first_span + @span_count <= all_spans.size
-    and standing.are_spans(
+    and hold_tracker.are_spans(
       all_spans[@first_span..@first_span + @span_count],
       spans_on_hold(file.history()),
     )
