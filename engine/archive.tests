@@ -23,7 +23,8 @@ fn first_history(archive: Archive) -> List<Event> {
   var rows = List.filled(extent.rows, EventRow {}), cursor = copy packed.runs[0].first_events
   packed.events.unpack(extent, edit cursor, edit rows)
   rows.map(row => {
-    Event { on: calendar.date_of_stamp(row.stamps[0]), kind: archive.known.kinds[row.kinds[0] - 1] }
+    kind = archive.known.kinds[vocabulary.from_lane_code(row.kinds[0])]
+    Event { on: calendar.date_of_stamp(row.stamps[0]), kind }
   })
 }
 

@@ -8,7 +8,7 @@ import ./digest
 import ./entry { Entry, stand_for }
 import ./event_store { Cursor, Extent }
 import ./model { File, Span, spans_on_hold }
-import ./vocabulary { Vocabulary }
+import ./vocabulary { Vocabulary, lane_code_of, no_event }
 
 internal const lanes = 16
 
@@ -17,9 +17,8 @@ internal type Row = [u32; lanes]
 // One event of each file, and one span on hold of each file. The ranges of a Stamp and a Day are
 // what let the kernel do its arithmetic with no tests for overflow.
 //
-// `kinds` has lane codes. One is 0 if the lane's history has ended, and else its kind's code
-// plus 1.
-internal data EventRow { kinds: Row = [0; lanes], stamps: [Stamp; lanes] = [0; lanes] }
+// `kinds` has lane codes. One is `no_event` if the lane's history has ended.
+internal data EventRow { kinds: Row = [no_event; lanes], stamps: [Stamp; lanes] = [0; lanes] }
 
 // Whether a lane of these rows has these entries, and then nothing.
 internal spec fn has_entries(rows: [EventRow], lane: Int, entries: [Entry]) -> Bool {
@@ -31,8 +30,8 @@ internal spec fn has_entries(rows: [EventRow], lane: Int, entries: [Entry]) -> B
 internal spec fn EventRow.has_entry(self, lane: Int, entry: Entry?) -> Bool {
   require 0 <= lane < lanes
 
-  own = entry else return @kinds[lane] == 0
-  @kinds[lane] == own.code() + 1 and @stamps[lane] == own.stamp()
+  own = entry else return @kinds[lane] == no_event
+  @kinds[lane] == lane_code_of(own.code()) and @stamps[lane] == own.stamp()
 }
 
 // A lane that has run out of spans has day 0, which is before any date.

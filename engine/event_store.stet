@@ -8,6 +8,7 @@ part proofs/event_store
 import ./block { EventRow, Row, has_entries, lanes }
 import ./calendar { Stamp }
 import ./entry { Entry }
+import ./vocabulary { lane_code_of, no_event, to_lane_code }
 
 // A position in each of the store's lists.
 internal data Cursor { row: Size = 0, event: Size = 0, overflow: Size = 0 }
@@ -98,7 +99,7 @@ internal fn EventStore.add(
       }
 
       entry = entries[starts[lane] + at]
-      (code, offset) = (entry.code() + 1, entry.stamp() - earliest)
+      (code, offset) = (to_lane_code(entry.code()), entry.stamp() - earliest)
       (kinds[lane], offsets[lane]) = (u8.wrap(code), u16.wrap(offset))
       code_bits |= code
       offset_bits |= offset
@@ -147,7 +148,8 @@ fn add_overflow(
       }
 
       entry = entries[start + at]
-      rest[lane] = (u32(entry.code() + 1) & ~u32(0xff)) | ((entry.stamp() - earliest) >> 16)
+      rest[lane] =
+        (u32(to_lane_code(entry.code())) & ~u32(0xff)) | ((entry.stamp() - earliest) >> 16)
     }
 
     overflow.push(rest)
@@ -190,7 +192,7 @@ internal inline fn EventStore.unpack(
     }
 
     for k in 0..lanes {
-      codes[k] = if lane_numbers[k] < u32(width) { codes[k] } else { 0 }
+      codes[k] = if lane_numbers[k] < u32(width) { codes[k] } else { no_event }
       later[k] = if lane_numbers[k] < u32(width) { later[k] } else { 0 }
     }
 

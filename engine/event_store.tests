@@ -15,9 +15,10 @@ fn expect_round_trip(blocks: [List<List<Entry>>]) {
     for lane in 0..lanes {
       for at, row in rows {
         if at >= sizes[lane] {
-          expect row.kinds[lane] == 0
+          expect row.kinds[lane] == no_event
         } else {
-          expect Entry.of(row.stamps[lane], row.kinds[lane] - 1) == histories[lane][at]
+          expect Entry.of(row.stamps[lane], vocabulary.from_lane_code(row.kinds[lane]))
+            == histories[lane][at]
         }
       }
     }

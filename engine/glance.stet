@@ -3,11 +3,11 @@
 part proofs/glance
 
 import ./entry { Entry, stand_for }
-import ./history { Event }
-import ./life { Stage, other_use }
+import ./history { Event, Kind }
+import ./life { Stage }
 import ./model { first_contradiction, has_open_hold }
 import ./sorting { is_by_date }
-import ./vocabulary { Vocabulary, built_in }
+import ./vocabulary { Vocabulary, broad_code, broad_kinds }
 
 // A simple history has no holds, and no contradiction even if each listing is an event of its own.
 // One that's in order can have repeats only if an event shares a day with the one before it.
@@ -27,7 +27,7 @@ internal inline fn glance_at(entries: [Entry]) -> Glance {
 
     least_gap = min(least_gap, Int(entry.stamp()) - previous)
     all.bits |= entry.bits
-    state = (steps[min(entry.code(), other_use)] >> state) & spoiled
+    state = (steps[broad_code(entry.code())] >> state) & spoiled
     previous = entry.stamp()
   }
 
@@ -38,17 +38,16 @@ internal inline fn glance_at(entries: [Entry]) -> Glance {
   }
 }
 
-// `life.next_stage` as a table, with a word for each code up to `other_use`. A state is the shift
-// that reaches its byte of the word, and that byte is the next state. No event leads out of
-// `spoiled`.
-const steps: [u32; 4] = [step_for(0), step_for(1), step_for(2), step_for(other_use)]
+// `life.next_stage` as a table, with a word for each of `broad_kinds`. A state is the shift that
+// reaches its byte of the word, and that byte is the next state. No event leads out of `spoiled`.
+const steps: List<u32> = broad_kinds.map(step_for)
 const spoiled: u32 = 24
 
-fn step_for(code: Size) -> u32 {
+fn step_for(kind: Kind) -> u32 {
   var word = spoiled << spoiled
   for before in Stage.all {
     var stage = before
-    conflict = life.next_stage(edit stage, built_in[code])
+    conflict = life.next_stage(edit stage, kind)
     next = if conflict is none { u32(Int(stage) * 8) } else { spoiled }
     word |= next << (Int(before) * 8)
   }

@@ -12,7 +12,7 @@ import ./machine { Machine, applies, running, sets_clock, small_table, step, tri
 import ./model { File }
 import ./outcome { Grounds }
 import ./rules { Rule }
-import ./vocabulary { Vocabulary }
+import ./vocabulary { Vocabulary, code_of, no_event }
 
 // What a rule says of a file is one number, and the greatest wins. It's the first day on which the
 // file may go, or else one of these. The last three are the days of the outcomes with those names.
@@ -38,7 +38,8 @@ data Clocks { state: Row, kind: Row, stamp: [Stamp; lanes] }
 internal inline fn replay(events: [EventRow], spans: [SpanRow], machines: [Machine]) -> Findings {
   claim every k in 0..lanes { result.are_for(k, events, spans, machines) }
 
-  var latest: [Day; lanes] = [no_rule; lanes], rule: Row = [0; lanes], event_kind: Row = [0; lanes]
+  var latest: [Day; lanes] = [no_rule; lanes], rule: Row = [0; lanes]
+  var event_kind: Row = [no_event; lanes]
   var event_stamp: [Stamp; lanes] = [0; lanes], suspended_days: Row = [0; lanes]
   for at, machine in machines {
     invariant every k in 0..lanes {
@@ -56,7 +57,7 @@ internal inline fn replay(events: [EventRow], spans: [SpanRow], machines: [Machi
     for k in 0..lanes {
       wins = due[k] > latest[k]
       rule[k] = if wins { machine.rule } else { rule[k] }
-      kind = if clocks.state[k] & triggered != 0 { clocks.kind[k] } else { 0 }
+      kind = if clocks.state[k] & triggered != 0 { clocks.kind[k] } else { no_event }
       event_kind[k] = if wins { kind } else { event_kind[k] }
       event_stamp[k] = if wins { clocks.stamp[k] } else { event_stamp[k] }
       suspended_days[k] = if wins { suspended[k] } else { suspended_days[k] }
@@ -132,7 +133,7 @@ inline fn advance_by(machine: Machine, events: [EventRow], effect_of: fn(u32) ->
   claim every k in 0..lanes { result.lane(k) == clock_after(machine, events, k) }
 
   var state: Row = [machine.first_state; lanes]
-  var kind: Row = [0; lanes]
+  var kind: Row = [no_event; lanes]
   var stamp: [Stamp; lanes] = [0; lanes]
   for at, row in events {
     invariant every k in 0..lanes {

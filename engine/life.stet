@@ -4,12 +4,9 @@
 import ./entry { Entry }
 import ./history { Conflict, Event, Kind }
 import ./model
-import ./vocabulary { Vocabulary, built_in }
+import ./vocabulary { Vocabulary, broad_code, broad_kinds }
 
 internal type Stage = unused | open | closed
-
-// The code of a complaint. The caller's own kinds come after it, and do the same to a file's life.
-internal const other_use = 3
 
 // The conflict in an event, if each listing is taken for an event of its own. Old files often have
 // no record of their opening, so any event shows that a file is in use.
@@ -41,7 +38,7 @@ internal spec fn Life.is_after(self, events: [Event], known: Vocabulary) -> Bool
 
 // Takes the next event of a history that repeats.stet has been through.
 internal inline fn Life.advance(edit self, entry: Entry) -> Conflict? {
-  kind = built_in[min(entry.code(), other_use)]
+  kind = broad_kinds[broad_code(entry.code())]
   if kind is :closed | :reopened {
     // This is the third of the exceptions that repeats.stet lists. A closure or a reopening that
     // repeats the previous one leaves the file as it is.

@@ -10,7 +10,7 @@ import ./calendar { Days, Length, Months }
 import ./history { Kind }
 import ./model { is_hold, stops_of }
 import ./rules { BadRule, Flaw, Period, Rule }
-import ./vocabulary { UnknownName, Vocabulary }
+import ./vocabulary { UnknownName, Vocabulary, code_of, lane_code_of, no_event, to_lane_code }
 
 // What an event does.
 const starts: u32 = 1
@@ -208,7 +208,7 @@ fn effects_for(rule: Rule, known: Vocabulary) -> Effects {
   claim if fails Flaw(flaw) { has_flaw(rule, flaw, known) }
   claim if fails UnknownName(name) { has_flaw(rule, :unknown(name), known) }
 
-  var effects = List.filled(max(known.kinds.size + 1, small_table), u32(0))
+  var effects = List.filled(max(known.lane_code_count(), small_table), u32(0))
   mark(edit effects, rule.starts_on, starts, known)
   mark(edit effects, rule.restarts_on, restarts, known)
   mark(edit effects, rule.stops_on, stops, known)
@@ -220,7 +220,7 @@ fn effects_for(rule: Rule, known: Vocabulary) -> Effects {
     mark(edit effects, rule.starts_on, triggers, known)
   }
 
-  prove every code, kind in known.kinds { effects[code + 1] == effect_of(rule, kind) }
+  prove every code, kind in known.kinds { effects[lane_code_of(code)] == effect_of(rule, kind) }
   if effects.size > small_table { return :large(Frozen.of(effects)) }
   var bytes = [u8(0); small_table]
   for code in 0..small_table { bytes[code] = u8(effects[code]) }
@@ -228,7 +228,7 @@ fn effects_for(rule: Rule, known: Vocabulary) -> Effects {
 }
 
 fn mark(edit effects: [u32], kinds: [Kind], effect: u32, known: Vocabulary) {
-  proved require effects.size > known.kinds.size
+  proved require effects.size >= lane_code_of(known.kinds.size)
   claim succeeds == have_codes(kinds, known)
   claim if succeeds { is_marked(old effects, effects, kinds, effect, known) }
   claim if fails Flaw(flaw) { flaw is :names_a_hold and kinds.any(kind => is_hold(kind)) }
@@ -237,7 +237,7 @@ fn mark(edit effects: [u32], kinds: [Kind], effect: u32, known: Vocabulary) {
   for at, kind in kinds {
     code = known.kind_code(kind) else fail Flaw.names_a_hold
     proof one_more_mark(old effects, effects, kinds[..at + 1], code, effect, known)
-    effects[1 + code] |= effect
+    effects[to_lane_code(code)] |= effect
   }
 }
 

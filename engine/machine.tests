@@ -9,7 +9,8 @@ fn run(rule: Rule, kinds: [Kind]) -> (Bool, Int?) {
   :small(effects) = machine.effects else panic("there are few kinds")
   var state = machine.first_state, start = 0
   for position, kind in kinds {
-    effect = u32(effects[1 + (known().kind_code(kind) else panic("it isn't a hold"))])
+    code = known().kind_code(kind) else panic("it isn't a hold")
+    effect = u32(effects[to_lane_code(code)])
     if sets_clock(state, effect) { start = position }
     state = step(state, effect)
   }

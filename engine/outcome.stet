@@ -7,6 +7,7 @@ import ./link_model
 import ./model { Answer }
 import ./rules { Rule }
 import ./subset { Subset }
+import ./vocabulary { code_of, no_event }
 
 // A file that has no date has one of these in its place. They're later than any date.
 internal const past_calendar: Stamp = calendar.stamp_of_day(calendar.last_day + 1)
@@ -28,8 +29,8 @@ internal inline fn is_review(due: Stamp) -> Bool {
 internal inline fn date_stamp(due: Stamp) -> Stamp { min(due, past_calendar) }
 
 // Why a file in a lane has its date. One that's permanent has only its rule. For one that's
-// waiting, the event is the one that stopped its period, and has the kind 0 if there's none to
-// name.
+// waiting, the event is the one that stopped its period, and its kind is `no_event` if there's
+// none to name.
 internal data Grounds {
   rule: u32,
   event_kind: u32,  // Its lane code.
@@ -79,7 +80,7 @@ internal spec fn Grounds.explain(self, answer: Answer, policy: [Rule], kinds: [K
       and rule.name == term.rule
       and rule.keep == term.keep
       and @event_stamp == calendar.stamp_of(term.start.on)
-      and kinds.get(@event_kind - 1) == term.start.kind
+      and kinds.get(code_of(@event_kind)) == term.start.kind
       and @suspended_days == term.suspended_days
       and if released is some(last) {
         @is_outlasted and last == day - 1 > model.before_calendar
@@ -91,9 +92,9 @@ internal spec fn Grounds.explain(self, answer: Answer, policy: [Rule], kinds: [K
       and if stop is some(event) {
         starts_on == rule.starts_on
           and @event_stamp == calendar.stamp_of(event.on)
-          and kinds.get(@event_kind - 1) == event.kind
+          and kinds.get(code_of(@event_kind)) == event.kind
       } else {
-        starts_on == model.triggers_of(rule) and @event_kind == 0
+        starts_on == model.triggers_of(rule) and @event_kind == no_event
       }
     :permanent(name) => own is some(rule) and rule.name == name
     :no_rule | :past_calendar => true

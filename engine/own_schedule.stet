@@ -18,7 +18,7 @@ import ./replay
 import ./rules { BadRule, Rule }
 import ./shelf { Shelf }
 import ./verdict { Disposal, Verdict, Wait }
-import ./vocabulary { Vocabulary }
+import ./vocabulary { Vocabulary, from_lane_code, no_event }
 
 // It borrows its archive. Verdicts are put together only when they're asked for, since they hold
 // text.
@@ -225,7 +225,7 @@ internal inline fn OwnSchedule.verdict(self, file: Size) -> Verdict {
 inline fn OwnSchedule.event_in(self, grounds: Grounds) -> Event {
   Event {
     on: calendar.date_of_stamp(grounds.event_stamp),
-    kind: @archive.known.kinds[grounds.event_kind - 1],
+    kind: @archive.known.kinds[from_lane_code(grounds.event_kind)],
   }
 }
 
@@ -252,7 +252,7 @@ inline fn OwnSchedule.verdict_without_date(self, number: Size, found: Found) -> 
 // Each branch names a whole stored list. One that was chosen or built first would have to be
 // copied.
 inline fn OwnSchedule.wait_under(self, rule: Rule, grounds: Grounds) -> Wait {
-  if grounds.event_kind != 0 {
+  if grounds.event_kind != no_event {
     return Wait { rule: rule.name, starts_on: rule.starts_on, stopped_by: @event_in(grounds) }
   }
 

@@ -13,7 +13,7 @@ import ./entry { Entry, stand_for }
 import ./history { Event }
 import ./matters { Matters }
 import ./model { counted }
-import ./vocabulary { Vocabulary }
+import ./vocabulary { Vocabulary, opening_code }
 
 // The current file's previous opening, or the previous event of one of its holds.
 internal data Mark { on: Stamp, is_placing: Bool }
@@ -27,10 +27,8 @@ inline fn slot_of(entry: Entry, matters: Matters) -> Size? {
   claim result == slot_in(entry, matters)
 
   if entry.is_hold() { return 1 + matters.of(entry) }
-  if entry.code() == opening { 0 } else { none }
+  if entry.code() == opening_code { 0 } else { none }
 }
-
-const opening = 0
 
 // Returns how many entries are left. `marks` is scratch space, with an item for each slot.
 internal fn drop(

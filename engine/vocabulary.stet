@@ -2,6 +2,9 @@
 //
 // They're declared ahead of time so that a misspelling is refused. Otherwise a rule that restarts
 // on "repayed" would never restart, and its files would go early.
+//
+// No other module knows which number a kind has. To build in another kind, give it a case in
+// history.stet, and add it here wherever `:complaint` is.
 
 import ./history { Kind }
 import ./names { Names }
@@ -17,6 +20,34 @@ UnknownName is Shown {
     }
   }
 }
+
+// These have the first codes, and the caller's own kinds follow.
+internal const built_in: List<Kind> = [:opened, :closed, :reopened, :complaint]
+
+// This is a sum, since a `match` would be a jump that's seldom predicted.
+internal inline fn built_in_code(kind: Kind) -> Size {
+  Int(kind is :closed) + 2 * Int(kind is :reopened) + 3 * Int(kind is :complaint)
+}
+
+internal const opening_code = built_in_code(:opened)
+
+// For code that treats all of the caller's own kinds alike. The last of these stands for them.
+internal const broad_kinds: List<Kind> = built_in + [Kind.other("")]
+
+// A kind's position in `broad_kinds`.
+internal inline fn broad_code(code: Size) -> Size { min(code, built_in.size) }
+
+// A vector lane has a lane code for each event, which leaves this free for when there's none.
+internal const no_event: u32 = 0
+
+internal inline fn to_lane_code(code: Size) -> Int { code + 1 }
+
+internal inline fn from_lane_code(lane_code: u32) -> u32 { lane_code - 1 }
+
+// The same two for claims, which mustn't rely on the code that they check.
+internal spec fn lane_code_of(code: Int) -> Int { code + 1 }
+
+internal spec fn code_of(lane_code: Int) -> Int { lane_code - 1 }
 
 // A kind's code is its position in `kinds`. Holds have none, since no state machine reads them.
 internal type Vocabulary { classes: Names, others: Names, internal readonly kinds: List<Kind> }
@@ -60,8 +91,6 @@ internal spec fn Vocabulary.lacks(
   }
 }
 
-internal const built_in: List<Kind> = [:opened, :closed, :reopened, :complaint]
-
 internal fn Vocabulary.new(classes: [Text], other_events: [Text]) -> Vocabulary {
   claim every name: Text { result.has_class(name) == classes.has(name) }
   claim every name: Text { result.has_kind(:other(name)) == other_events.has(name) }
@@ -76,6 +105,9 @@ internal fn Vocabulary.class_count(self) -> Size {
 
   @classes.size()
 }
+
+// This includes `no_event`.
+internal inline fn Vocabulary.lane_code_count(self) -> Int { to_lane_code(@kinds.size) }
 
 internal inline fn Vocabulary.class_code(self, name: Str) -> Size fails UnknownName {
   claim succeeds == @has_class(name)
@@ -93,11 +125,6 @@ internal inline fn Vocabulary.other_code(self, name: Str) -> Size fails UnknownN
   claim if succeeds { @is_kind(result, :other(name)) }
 
   built_in.size + (@others.number(name) else fail UnknownName.event(name))
-}
-
-// This is a sum, since a `match` would be a jump that's seldom predicted.
-internal inline fn built_in_code(kind: Kind) -> Size {
-  Int(kind is :closed) + 2 * Int(kind is :reopened) + 3 * Int(kind is :complaint)
 }
 
 // Returns none for the placing or the release of a hold.

@@ -5,6 +5,15 @@ test "each kind's code leads back to it, even if a name was declared twice" {
   expect known.kind_code(:hold_placed("repaid")) is none
 }
 
+test "each kind has a lane code of its own, which leads back to it and isn't `no_event`" {
+  known = Vocabulary.new([], ["repaid", "sold"])
+  for code in 0..known.kinds.size {
+    lane_code = u32(to_lane_code(code))
+    expect lane_code != no_event and lane_code < known.lane_code_count()
+    expect from_lane_code(lane_code) == code
+  }
+}
+
 test "classes are numbered without gaps" {
   known = Vocabulary.new(["loan", "loan", "card"], [])
   expect known.class_count() == 2

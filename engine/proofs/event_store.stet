@@ -77,12 +77,12 @@ spec fn has_low_bits(
 
 spec fn are_low_bits(kind: u8, offset: u16, entry: Entry, earliest: Stamp) -> Bool {
   entry.stamp() >= earliest
-    and kind == (entry.code() + 1) % 256
+    and kind == lane_code_of(entry.code()) % 256
     and offset == (entry.stamp() - earliest) % 65_536
 }
 
 spec fn fits(entry: Entry, earliest: Stamp) -> Bool {
-  entry.code() + 1 < 256 and entry.stamp() - earliest < 65_536
+  lane_code_of(entry.code()) < 256 and entry.stamp() - earliest < 65_536
 }
 
 spec fn is_narrow(histories: [List<Entry>], at: Int, earliest: Stamp) -> Bool {
@@ -96,11 +96,12 @@ spec fn needs_more(code_bits: Int, offset_bits: Int) -> Bool {
 }
 
 spec fn is_the_rest(rest: u32, entry: Entry, earliest: Stamp) -> Bool {
-  rest / 256 == (entry.code() + 1) / 256 and rest % 256 == (entry.stamp() - earliest) / 65_536
+  rest / 256 == lane_code_of(entry.code()) / 256
+    and rest % 256 == (entry.stamp() - earliest) / 65_536
 }
 
 proof fn rest_joins_low_bits(kind: u8, offset: u16, rest: u32, entry: Entry, earliest: Stamp) {
   require are_low_bits(kind, offset, entry, earliest), is_the_rest(rest, entry, earliest)
-  claim u32(kind) | (rest & ~u32(0xff)) == entry.code() + 1
+  claim u32(kind) | (rest & ~u32(0xff)) == lane_code_of(entry.code())
   claim earliest + (u32(offset) | ((rest & 0xff) << 16)) == entry.stamp()
 }

@@ -11,7 +11,8 @@ spec fn state_after(entries: [Entry]) -> u32 {
   claim result is 0 | 8 | 16 | 24
 
   last = entries.last() else return 0
-  (steps[min(last.code(), other_use)] >> state_after(entries[..entries.size - 1])) & spoiled
+  (steps[min(last.code(), broad_kinds.size - 1)] >> state_after(entries[..entries.size - 1]))
+    & spoiled
 }
 
 internal spec fn is_simple(entries: [Entry]) -> Bool {
@@ -28,7 +29,7 @@ proof fn simple_life(entries: [Entry], history: [Event], known: Vocabulary, name
     last = entries.size - 1
     simple_life(entries[..last], history[..last], known, names)
     prove history == history[..last] + [history[last]]
-    cases state_after(entries[..last]), min(entries[last].code(), other_use)
+    cases state_after(entries[..last]), min(entries[last].code(), broad_kinds.size - 1)
   }
 }
 

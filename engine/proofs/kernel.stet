@@ -11,7 +11,7 @@ spec fn Clocks.lane(self, k: Lane) -> Clock {
 }
 
 spec fn clock_after(machine: Machine, events: [EventRow], k: Lane) -> Clock {
-  row = events.last() else return Clock { state: machine.first_state, kind: 0, stamp: 0 }
+  row = events.last() else return Clock { state: machine.first_state, kind: no_event, stamp: 0 }
   (clock, effect) =
     (clock_after(machine, events[..events.size - 1], k), machine.effects.of(row.kinds[k]))
   state = step(clock.state, effect)
@@ -50,15 +50,21 @@ spec fn say_of(machine: Machine, events: [EventRow], spans: [SpanRow], k: Lane) 
   Say {
     due: due_under(machine, clock, spans, k),
     rule: machine.rule,
-    event_kind: if clock.state & triggered != 0 { clock.kind } else { 0 },
+    event_kind: if clock.state & triggered != 0 { clock.kind } else { no_event },
     event_stamp: clock.stamp,
     suspended_days: suspension_under(machine, clock.stamp, spans, k),
   }
 }
 
 spec fn longest_say(machines: [Machine], events: [EventRow], spans: [SpanRow], k: Lane) -> Say {
-  machine = machines.last()
-    else return Say { due: no_rule, rule: 0, event_kind: 0, event_stamp: 0, suspended_days: 0 }
+  machine = machines.last() else return Say {
+    due: no_rule,
+    rule: 0,
+    event_kind: no_event,
+    event_stamp: 0,
+    suspended_days: 0,
+  }
+
   (earlier, own) = (
     longest_say(machines[..machines.size - 1], events, spans, k),
     say_of(machine, events, spans, k),

@@ -8,7 +8,8 @@ spec fn is_clock_of(clock: Clock, rule: Rule, events: [Event], known: Vocabulary
     and (clock.state & running != 0) == (model.start_of(rule, events) is not none)
     and if (model.start_of(rule, events) else model.last_of(events, model.stops_of(rule)))
         is some(event) {
-          clock.stamp == calendar.stamp_of(event.on) and known.is_kind(clock.kind - 1, event.kind)
+          clock.stamp == calendar.stamp_of(event.on)
+            and known.is_kind(code_of(clock.kind), event.kind)
         }
 }
 
@@ -91,15 +92,15 @@ spec fn Say.is_ruling(self, ruling: model.Ruling, policy: [Rule], known: Vocabul
     :runs(term) => rule.name == term.rule
       and rule.keep == term.keep
       and @event_stamp == calendar.stamp_of(term.start.on)
-      and known.is_kind(@event_kind - 1, term.start.kind)
+      and known.is_kind(code_of(@event_kind), term.start.kind)
       and @suspended_days == term.suspended_days
     :waiting(name, starts_on, stop) => rule.name == name
       and if stop is some(event) {
         starts_on == rule.starts_on
           and @event_stamp == calendar.stamp_of(event.on)
-          and known.is_kind(@event_kind - 1, event.kind)
+          and known.is_kind(code_of(@event_kind), event.kind)
       } else {
-        starts_on == model.triggers_of(rule) and @event_kind == 0
+        starts_on == model.triggers_of(rule) and @event_kind == no_event
       }
     :permanent(name) => rule.name == name
     :no_rule => true

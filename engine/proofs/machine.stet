@@ -18,8 +18,10 @@ spec fn have_codes(kinds: [Kind], known: Vocabulary) -> Bool {
 }
 
 internal spec fn are_effects_of(effects: Effects, rule: Rule, known: Vocabulary) -> Bool {
-  names_no_hold(rule) and effects.of(0) == 0 and every code, kind in known.kinds {
-    if u32.of(code + 1) is some(lane_code) { effects.of(lane_code) == effect_of(rule, kind) }
+  names_no_hold(rule) and effects.of(no_event) == 0 and every code, kind in known.kinds {
+    if u32.of(lane_code_of(code)) is some(lane_code) {
+      effects.of(lane_code) == effect_of(rule, kind)
+    }
   }
 }
 
@@ -42,7 +44,11 @@ spec fn is_marked(
 ) -> Bool {
   after.size == before.size and every at, was in before {
     after[at]
-      == if known.kinds.get(at - 1) is some(kind) and kinds.has(kind) { was | effect } else { was }
+      == if known.kinds.get(code_of(at)) is some(kind) and kinds.has(kind) {
+        was | effect
+      } else {
+        was
+      }
   }
 }
 
@@ -55,16 +61,16 @@ proof fn one_more_mark(
   known: Vocabulary,
 ) {
   require kinds.size > 0, is_marked(before, after, kinds[..kinds.size - 1], effect, known)
-  require known.is_kind(code, kinds[kinds.size - 1]), code + 1 < after.size
+  require known.is_kind(code, kinds[kinds.size - 1]), lane_code_of(code) < after.size
   claim is_marked(
     before,
-    after.with_item_at(code + 1, after[code + 1] | effect),
+    after.with_item_at(lane_code_of(code), after[lane_code_of(code)] | effect),
     kinds,
     effect,
     known,
   )
 
-  prove (before[code + 1] | effect) | effect == before[code + 1] | effect
+  prove (before[lane_code_of(code)] | effect) | effect == before[lane_code_of(code)] | effect
 }
 
 spec fn is_added(
@@ -111,9 +117,10 @@ internal proof fn steps_by_the_rule(
   state: u32,
   code: u32,
 ) {
-  require are_effects_of(effects, rule, known), 0 < code <= known.kinds.size
+  require are_effects_of(effects, rule, known), 0 <= code_of(code) < known.kinds.size
 
-  spec (kind, effect, was_running) = (known.kinds[code - 1], effects.of(code), state & running != 0)
+  spec (kind, effect, was_running) =
+    (known.kinds[code_of(code)], effects.of(code), state & running != 0)
   claim sets_clock(state, effect)
     == (rule.starts_on.has(kind)
       or stops_of(rule).has(kind)

@@ -2,7 +2,7 @@ part of repeats
 
 spec fn slot_in(entry: Entry, matters: Matters) -> Int? {
   if entry.is_hold() { return 1 + (matters.numbers.get(entry.code()) else 0) }
-  if entry.code() == opening { 0 } else { none }
+  if entry.code() == opening_code { 0 } else { none }
 }
 
 proof fn slots_tell_series_apart(
