@@ -209,15 +209,15 @@ fn effects_for(rule: Rule, known: Vocabulary) -> Effects {
   claim if fails UnknownName(name) { has_flaw(rule, :unknown(name), known) }
 
   var effects = List.filled(max(known.lane_code_count(), small_table), u32(0))
-  mark(edit effects, rule.starts_on, starts, known)
-  mark(edit effects, rule.restarts_on, restarts, known)
-  mark(edit effects, rule.stops_on, stops, known)
-  mark(edit effects, rule.only_if, qualifies, known)
+  add_effect(edit effects, rule.starts_on, starts, known)
+  add_effect(edit effects, rule.restarts_on, restarts, known)
+  add_effect(edit effects, rule.stops_on, stops, known)
+  add_effect(edit effects, rule.only_if, qualifies, known)
   if rule.starts_on.has(:closed) {
-    mark(edit effects, [:closed], triggers, known)
-    mark(edit effects, [:reopened], stops | resets, known)
+    add_effect(edit effects, [:closed], triggers, known)
+    add_effect(edit effects, [:reopened], stops | resets, known)
   } else {
-    mark(edit effects, rule.starts_on, triggers, known)
+    add_effect(edit effects, rule.starts_on, triggers, known)
   }
 
   prove every code, kind in known.kinds { effects[lane_code_of(code)] == effect_of(rule, kind) }
@@ -227,16 +227,16 @@ fn effects_for(rule: Rule, known: Vocabulary) -> Effects {
   :small(bytes)
 }
 
-fn mark(edit effects: [u32], kinds: [Kind], effect: u32, known: Vocabulary) {
+fn add_effect(edit effects: [u32], kinds: [Kind], effect: u32, known: Vocabulary) {
   proved require effects.size >= lane_code_of(known.kinds.size)
   claim succeeds == have_codes(kinds, known)
-  claim if succeeds { is_marked(old effects, effects, kinds, effect, known) }
+  claim if succeeds { has_added_effect(old effects, effects, kinds, effect, known) }
   claim if fails Flaw(flaw) { flaw is :names_a_hold and kinds.any(kind => is_hold(kind)) }
   claim if fails UnknownName(name) { known.lacks(name, [], kinds) }
 
   for at, kind in kinds {
     code = known.kind_code(kind) else fail Flaw.names_a_hold
-    proof one_more_mark(old effects, effects, kinds[..at + 1], code, effect, known)
+    proof one_more_kind(old effects, effects, kinds[..at + 1], code, effect, known)
     effects[to_lane_code(code)] |= effect
   }
 }

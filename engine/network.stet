@@ -94,64 +94,70 @@ internal inline fn Network.has_any_in(self, word: Size) -> Bool {
   word < @linked.words.size and @linked.words[word] != 0
 }
 
-// A node and its height in one number. The greater mark has the greater height, or else the lower
-// node.
-internal type Mark = Int
+// A node that could be the highest, with its height, in one number. The greater candidate has the
+// greater height, or else the lower node.
+internal type Candidate = Int
 
-internal const no_mark: Mark = -1
+internal const no_candidate: Candidate = -1
 const node_limit = 1 << 32
 
-internal spec fn mark_for(node: Int, height: Int) -> Int {
+internal spec fn candidate_for(node: Int, height: Int) -> Int {
   height * node_limit + node_limit - 1 - node
 }
 
-internal spec fn node_at(mark: Int) -> Int { node_limit - 1 - mark % node_limit }
+internal spec fn node_at(candidate: Int) -> Int { node_limit - 1 - candidate % node_limit }
 
-internal spec fn height_at(mark: Int) -> Int { mark / node_limit }
+internal spec fn height_at(candidate: Int) -> Int { candidate / node_limit }
 
-internal spec fn is_mark(mark: Int, heights: [Stamp]) -> Bool {
-  mark >= 0 and heights.get(node_at(mark)) == height_at(mark)
+internal spec fn is_candidate(candidate: Int, heights: [Stamp]) -> Bool {
+  candidate >= 0 and heights.get(node_at(candidate)) == height_at(candidate)
 }
 
-inline fn mark_of(node: u32, height: Stamp) -> Mark {
+inline fn candidate_of(node: u32, height: Stamp) -> Candidate {
   Int(height) * node_limit + node_limit - 1 - node
 }
 
-internal inline fn height_in(mark: Mark) -> Stamp { u32(mark / node_limit) }
+internal inline fn height_in(candidate: Candidate) -> Stamp { u32(candidate / node_limit) }
 
-internal inline fn node_in(mark: Mark) -> Size { node_limit - 1 - mark % node_limit }
+internal inline fn node_in(candidate: Candidate) -> Size { node_limit - 1 - candidate % node_limit }
 
-// The two greatest marks among a node and those that it supports. One wouldn't do, since the first
-// may be the node's own.
-data Leaders { first: Mark = no_mark, second: Mark = no_mark }
+// The two greatest candidates among a node and those that it supports. One wouldn't do, since the
+// first may be the node's own.
+data Leaders { first: Candidate = no_candidate, second: Candidate = no_candidate }
 
-// Whether the mark is a leader already, or is too low to be one.
-inline fn Leaders.cover(self, mark: Mark) -> Bool { mark == @first or mark <= @second }
-
-inline fn Leaders.admitting(self, mark: Mark) -> Leaders {
-  if mark == @first { return self }
-  Leaders { first: max(@first, mark), second: max(@second, min(@first, mark)) }
+// Whether the candidate is a leader already, or is too low to be one.
+inline fn Leaders.cover(self, candidate: Candidate) -> Bool {
+  candidate == @first or candidate <= @second
 }
 
-// Whether it's the greatest mark of the other nodes that a node supports, or else `no_mark`.
-internal spec fn Network.is_highest(self, mark: Int, node: Int, heights: [Stamp]) -> Bool {
+inline fn Leaders.admitting(self, candidate: Candidate) -> Leaders {
+  if candidate == @first { return self }
+  Leaders { first: max(@first, candidate), second: max(@second, min(@first, candidate)) }
+}
+
+// Whether it's the greatest candidate of the other nodes that a node supports, or else
+// `no_candidate`.
+internal spec fn Network.is_highest(self, candidate: Int, node: Int, heights: [Stamp]) -> Bool {
   file = @files.get(node) else return false
-  (mark == no_mark or (@reaches(node, mark, heights) and node_at(mark) != node))
+  (candidate == no_candidate or (@reaches(node, candidate, heights) and node_at(candidate) != node))
     and every other, height in heights {
       if @files.get(other) is some(supported) and supports(@links, file, supported) {
-        mark_for(other, height) <= mark
+        candidate_for(other, height) <= candidate
       }
     }
 }
 
-// For each node, the greatest mark of the other nodes that it supports, or else `no_mark`.
-internal fn Network.highest_supported(self, heights: [Stamp]) -> List<Mark> {
+// For each node, the greatest candidate of the other nodes that it supports, or else
+// `no_candidate`.
+internal fn Network.highest_supported(self, heights: [Stamp]) -> List<Candidate> {
   proved require heights.size == @files.size
   claim result.size == heights.size
-  claim every node, mark in result { @is_highest(mark, node, heights) }
+  claim every node, candidate in result { @is_highest(candidate, node, heights) }
 
-  var leaders =
-    parallel.filled_by(heights.size, node => Leaders { first: mark_of(u32(node), heights[node]) })
+  var leaders = parallel.filled_by(heights.size, node => Leaders {
+    first: candidate_of(u32(node), heights[node]),
+  })
+
   prove every node, found in leaders { @are_fair(node, found, heights) } by {
     link_model.leads_to_itself(@links, @files[node])
   }
@@ -189,8 +195,8 @@ fn Network.sweep(self, edit leaders: [Leaders], heights: ProofOnly<List<Stamp>>)
   }
 }
 
-// A mark that has yet to be passed to a node.
-data Offer { node: u32, mark: Mark }
+// A candidate that has yet to be passed to a node.
+data Offer { node: u32, candidate: Candidate }
 
 // Passes leaders along the links until none changes.
 fn Network.settle(self, edit leaders: [Leaders], heights: ProofOnly<List<Stamp>>) {
@@ -202,30 +208,31 @@ fn Network.settle(self, edit leaders: [Leaders], heights: ProofOnly<List<Stamp>>
 
   // Any order would give the same answers. With the greatest taken first, no node admits more than
   // two, so no link is followed more than twice.
-  parallel.sort_by_int(edit offers, offer => offer.mark)
+  parallel.sort_by_int(edit offers, offer => offer.candidate)
   while offers.pop() is some(offer) {
     invariant @are_all_fair(leaders, heights)
-    invariant every each in offers { @reaches(each.node, each.mark, heights) }
+    invariant every each in offers { @reaches(each.node, each.candidate, heights) }
     invariant every edge in @edges { is_passed(edge, leaders, offers) }
 
-    (node, mark) = (Int(offer.node), offer.mark)
-    if leaders[node].cover(mark) { continue }
-    leaders[node] = leaders[node].admitting(mark)
+    (node, candidate) = (Int(offer.node), offer.candidate)
+    if leaders[node].cover(candidate) { continue }
+    leaders[node] = leaders[node].admitting(candidate)
     spec earlier = offers
     edges = @edges[@starts[node]..@starts[node + 1]]
     for at, edge in edges {
-      invariant offers == earlier + edges[..at].map(each => Offer { node: each.supporter, mark })
-      invariant every each in offers { @reaches(each.node, each.mark, heights) }
+      invariant offers
+        == earlier + edges[..at].map(each => Offer { node: each.supporter, candidate })
+      invariant every each in offers { @reaches(each.node, each.candidate, heights) }
 
-      proof supporter_reaches(self, edge, mark, heights)
-      offers.push(Offer { node: edge.supporter, mark })
+      proof supporter_reaches(self, edge, candidate, heights)
+      offers.push(Offer { node: edge.supporter, candidate })
     }
   }
 }
 
 fn Network.offers_due(self, leaders: [Leaders], heights: ProofOnly<List<Stamp>>) -> List<Offer> {
   proved require @are_all_fair(leaders, heights)
-  claim every each in result { @reaches(each.node, each.mark, heights) }
+  claim every each in result { @reaches(each.node, each.candidate, heights) }
   claim every edge in @edges { is_passed(edge, leaders, result) }
 
   var offers = List<Offer>()
@@ -238,8 +245,8 @@ fn Network.offers_due(self, leaders: [Leaders], heights: ProofOnly<List<Stamp>>)
       supporter_reaches(self, edge, theirs.second, heights)
     }
 
-    if not ours.cover(theirs.first) { offers.push(Offer { node, mark: theirs.first }) }
-    if not ours.cover(theirs.second) { offers.push(Offer { node, mark: theirs.second }) }
+    if not ours.cover(theirs.first) { offers.push(Offer { node, candidate: theirs.first }) }
+    if not ours.cover(theirs.second) { offers.push(Offer { node, candidate: theirs.second }) }
   }
 
   offers

@@ -2,12 +2,12 @@
 fn highest(heights: [Stamp], pairs: [(Size, Size)]) -> List<Size?> {
   links = pairs.map(((supporter, supported)) => Link { supporter, supported })
   network = Network.new(links, heights.size)
-  marks = network.highest_supported(network.files.map(file => heights[file]))
+  candidates = network.highest_supported(network.files.map(file => heights[file]))
   List.filled_by(heights.size, file => {
-    mark = marks[try network.node_of(file)]
-    if mark == no_mark { return none }
-    named = network.files[node_in(mark)]
-    expect height_in(mark) == heights[named]
+    candidate = candidates[try network.node_of(file)]
+    if candidate == no_candidate { return none }
+    named = network.files[node_in(candidate)]
+    expect height_in(candidate) == heights[named]
     named
   })
 }

@@ -16,10 +16,10 @@ import ./model { counted }
 import ./vocabulary { Vocabulary, opening_code }
 
 // The current file's previous opening, or the previous event of one of its holds.
-internal data Mark { on: Stamp, is_placing: Bool }
+internal data Sighting { on: Stamp, is_placing: Bool }
 
-inline fn mark_of(entry: Entry) -> Mark {
-  Mark { on: entry.stamp(), is_placing: entry.is_placing() }
+inline fn sighting_of(entry: Entry) -> Sighting {
+  Sighting { on: entry.stamp(), is_placing: entry.is_placing() }
 }
 
 // Openings have the first slot, and each matter has one of the rest. No other event is ignored.
@@ -30,10 +30,10 @@ inline fn slot_of(entry: Entry, matters: Matters) -> Size? {
   if entry.code() == opening_code { 0 } else { none }
 }
 
-// Returns how many entries are left. `marks` is scratch space, with an item for each slot.
+// Returns how many entries are left. `sightings` is scratch space, with an item for each slot.
 internal fn drop(
   edit entries: [Entry],
-  edit marks: [Mark?],
+  edit sightings: [Sighting?],
   matters: Matters,
   listed: ProofOnly<List<Event>>,
   known: Vocabulary,
@@ -46,10 +46,12 @@ internal fn drop(
   proof slots_tell_series_apart(entries, listed, matters, known)
   for at, entry in entries {
     invariant every done in 0..at {
-      if slot_in(entries[done], matters) is some(slot) { slot < marks.size and marks[slot] is none }
+      if slot_in(entries[done], matters) is some(slot) {
+        slot < sightings.size and sightings[slot] is none
+      }
     }
 
-    if slot_of(entry, matters) is some(slot) { marks[slot] = none }
+    if slot_of(entry, matters) is some(slot) { sightings[slot] = none }
   }
 
   var kept = 0
@@ -58,16 +60,16 @@ internal fn drop(
     invariant every later in at..entries.size { entries[later] == (old entries)[later] }
     invariant every later in at..entries.size {
       if slot_in((old entries)[later], matters) is some(slot) {
-        slot < marks.size
-          and (marks[slot] == mark_of((old entries)[later]))
+        slot < sightings.size
+          and (sightings[slot] == sighting_of((old entries)[later]))
             == model.is_ignored(listed[..at], listed[later])
       }
     }
 
     entry = entries[at]
     if slot_of(entry, matters) is some(slot) {
-      if marks[slot] == mark_of(entry) { continue }
-      marks[slot] = mark_of(entry)
+      if sightings[slot] == sighting_of(entry) { continue }
+      sightings[slot] = sighting_of(entry)
     }
 
     entries[kept] = entry

@@ -11,7 +11,9 @@ import ./calendar { Stamp }
 import ./link_model { Finding }
 import ./machine { is_refusal_of }
 import ./model { Answer }
-import ./network { Mark, Network, height_at, height_in, mark_for, no_mark, node_at, node_in }
+import ./network {
+  Candidate, Network, height_at, height_in, candidate_for, no_candidate, node_at, node_in,
+}
 import ./outcome
 import ./own_schedule { OwnSchedule }
 import ./rules { BadRule, Rule }
@@ -25,13 +27,13 @@ pub type Schedule {
   internal readonly policy: ProofOnly<List<Rule>>,  // The one that it was made for.
   own: OwnSchedule,
   network: Frozen<Network>,
-  highest: List<Mark>,  // For each node, the highest of the others that it supports.
+  highest: List<Candidate>,  // For each node, the highest of the others that it supports.
 }
   claim identical(@own.archive, @archive) and @own.policy == @policy
   claim @policy.all(rule => model.is_well_formed(rule))
   claim is_network_of(@network, @archive) and @highest.size == @network.files.size
   claim every node, file in @network.files {
-    is_mark_for(@highest[node], file, model.answers(@policy, @archive.files), @network)
+    is_candidate_for(@highest[node], file, model.answers(@policy, @archive.files), @network)
   }
 
 // What the model says of each file, from the history that it was added with and this policy alone.
@@ -72,19 +74,20 @@ fn Schedule.of(take own: OwnSchedule, take network: Frozen<Network>) -> Schedule
   spec answers = model.answers(own.policy, own.archive.files)
   prove are_heights_for(heights, answers, network)
   prove every node, file in network.files {
-    is_mark_for(highest[node], file, answers, network)
+    is_candidate_for(highest[node], file, answers, network)
   } by {
-    highest_mark_is_for_the_highest_file(highest[node], node, heights, own, network)
+    highest_candidate_is_for_the_highest_file(highest[node], node, heights, own, network)
   }
 
   Schedule { archive: own.archive, policy: own.policy, own, network, highest }
 }
 
-inline fn Schedule.highest_for(self, file: Size) -> Mark? {
-  claim result != no_mark and is_mark_for(result else no_mark, file, @own_answers(), @network)
+inline fn Schedule.highest_for(self, file: Size) -> Candidate? {
+  claim result != no_candidate
+    and is_candidate_for(result else no_candidate, file, @own_answers(), @network)
 
-  mark = @highest[try @network.node_of(file)]
-  if mark == no_mark { none } else { mark }
+  candidate = @highest[try @network.node_of(file)]
+  if candidate == no_candidate { none } else { candidate }
 }
 
 // The stamp of a file's date, or else one that's past the calendar.
@@ -165,12 +168,12 @@ inline fn Schedule.support_in_reason(self, file: Size) -> Support? {
       :own(answer)
     }
 
-  mark = try @highest_for(file)
-  (own, height) = (@own.outcome(file).due(), height_in(mark))
+  candidate = try @highest_for(file)
+  (own, height) = (@own.outcome(file).due(), height_in(candidate))
   proof stamps_decide(self, file, own, height)
   is_delayed = own < outcome.past_calendar and own < height
   if not is_delayed and not outcome.is_review(own) { return none }
-  Support { file: @network.files[node_in(mark)], why: keeping_at(height) }
+  Support { file: @network.files[node_in(candidate)], why: keeping_at(height) }
 }
 
 inline fn keeping_at(height: Stamp) -> Keeping {

@@ -10,7 +10,7 @@ import ./hold_tracker { HoldTracker, are_spans }
 import ./life { Life }
 import ./matters { Matters }
 import ./model { File, first_contradiction, has_open_hold }
-import ./repeats { Mark }
+import ./repeats { Sighting }
 import ./sorting
 import ./texts { Texts }
 import ./vocabulary { Vocabulary }
@@ -23,7 +23,7 @@ internal type Standing = contradictory(Contradiction) | held(List<Hold>) | clear
 internal type Reader {
   internal readonly known: read Vocabulary,
   internal readonly holds: HoldTracker,
-  marks: List<Mark?> = [],  // Scratch space, for finding repeats.
+  sightings: List<Sighting?> = [],  // Scratch space, for finding repeats.
 }
 
 internal spec fn without_holds(events: [Event]) -> List<Event> {
@@ -99,8 +99,8 @@ fn Reader.drop_repeats(edit self, edit entries: [Entry], listed: ProofOnly<List<
   claim result <= entries.size
     and stand_for(entries[..result], model.counted(listed), @known, @holds.names())
 
-  @marks.grow_to(1 + @holds.matters.count, none)
-  repeats.drop(edit entries, edit @marks, @holds.matters, listed, @known)
+  @sightings.grow_to(1 + @holds.matters.count, none)
+  repeats.drop(edit entries, edit @sightings, @holds.matters, listed, @known)
 }
 
 fn Reader.read_closely(

@@ -1,4 +1,5 @@
-// Some of a shelf's files, as a bit for each. A file's rank is how many of them come before it.
+// Some of the files of a shelf or of a whole archive, as a bit for each. A file's rank is how many
+// of them come before it.
 
 import ./bitmap
 

@@ -35,7 +35,7 @@ internal spec fn is_length_of(length: Length?, period: Period) -> Bool {
   }
 }
 
-spec fn is_marked(
+spec fn has_added_effect(
   before: [u32],
   after: [u32],
   kinds: [Kind],
@@ -52,7 +52,7 @@ spec fn is_marked(
   }
 }
 
-proof fn one_more_mark(
+proof fn one_more_kind(
   before: [u32],
   after: [u32],
   kinds: [Kind],
@@ -60,9 +60,9 @@ proof fn one_more_mark(
   effect: u32,
   known: Vocabulary,
 ) {
-  require kinds.size > 0, is_marked(before, after, kinds[..kinds.size - 1], effect, known)
+  require kinds.size > 0, has_added_effect(before, after, kinds[..kinds.size - 1], effect, known)
   require known.is_kind(code, kinds[kinds.size - 1]), lane_code_of(code) < after.size
-  claim is_marked(
+  claim has_added_effect(
     before,
     after.with_item_at(lane_code_of(code), after[lane_code_of(code)] | effect),
     kinds,

@@ -4,53 +4,53 @@ spec fn Network.link_at(self, edge: Edge) -> Link? {
   Link { supporter: try @files.get(edge.supporter), supported: try @files.get(edge.supported) }
 }
 
-// Whether it's the mark of a node that this one leads to.
-spec fn Network.reaches(self, node: Int, mark: Int, heights: [Stamp]) -> Bool {
-  is_mark(mark, heights)
+// Whether the candidate is a node that this one leads to.
+spec fn Network.reaches(self, node: Int, candidate: Int, heights: [Stamp]) -> Bool {
+  is_candidate(candidate, heights)
     and @files.get(node) is some(file)
-    and @files.get(node_at(mark)) is some(other)
+    and @files.get(node_at(candidate)) is some(other)
     and leads_to(@links, file, other)
 }
 
-// Whether a node has only leaders that it leads to, and has weighed its own mark.
+// Whether a node has only leaders that it leads to, and has weighed itself.
 spec fn Network.are_fair(self, node: Int, found: Leaders, heights: [Stamp]) -> Bool {
   @reaches(node, found.first, heights)
-    and (found.second == no_mark or @reaches(node, found.second, heights))
+    and (found.second == no_candidate or @reaches(node, found.second, heights))
     and found.second < found.first
     and heights.get(node) is some(height)
-    and found.covers(mark_for(node, height))
+    and found.covers(candidate_for(node, height))
 }
 
 spec fn Network.are_all_fair(self, leaders: [Leaders], heights: [Stamp]) -> Bool {
   leaders.size == @files.size and every node, found in leaders { @are_fair(node, found, heights) }
 }
 
-spec fn Leaders.covers(self, mark: Int) -> Bool { mark == @first or mark <= @second }
+spec fn Leaders.covers(self, candidate: Int) -> Bool { candidate == @first or candidate <= @second }
 
 // Whether an edge's supporter has weighed both leaders of the other node, or is about to.
 spec fn is_passed(edge: Edge, leaders: [Leaders], offers: [Offer]) -> Bool {
   leaders.get(edge.supporter) is some(ours)
     and leaders.get(edge.supported) is some(theirs)
     and (ours.covers(theirs.first)
-      or offers.has(Offer { node: edge.supporter, mark: theirs.first }))
+      or offers.has(Offer { node: edge.supporter, candidate: theirs.first }))
     and (ours.covers(theirs.second)
-      or offers.has(Offer { node: edge.supporter, mark: theirs.second }))
+      or offers.has(Offer { node: edge.supporter, candidate: theirs.second }))
 }
 
-proof fn supporter_reaches(network: Network, edge: Edge, mark: Int, heights: [Stamp]) {
+proof fn supporter_reaches(network: Network, edge: Edge, candidate: Int, heights: [Stamp]) {
   require network.edges.has(edge)
-  claim if network.reaches(edge.supported, mark, heights) {
-    network.reaches(edge.supporter, mark, heights)
+  claim if network.reaches(edge.supported, candidate, heights) {
+    network.reaches(edge.supporter, candidate, heights)
   }
 
-  if network.reaches(edge.supported, mark, heights) and network.link_at(edge) is some(link) {
-    link_model.leads_one_further(network.links, link, network.files[node_at(mark)])
+  if network.reaches(edge.supported, candidate, heights) and network.link_at(edge) is some(link) {
+    link_model.leads_one_further(network.links, link, network.files[node_at(candidate)])
   }
 }
 
-spec fn Network.has_weighed(self, file: Int, mark: Int, leaders: [Leaders]) -> Bool {
+spec fn Network.has_weighed(self, file: Int, candidate: Int, leaders: [Leaders]) -> Bool {
   every node, found in leaders {
-    if @files.get(node) == file { found.covers(mark) }
+    if @files.get(node) == file { found.covers(candidate) }
   }
 }
 
@@ -66,15 +66,15 @@ proof fn settled_leaders_cover(
   require 0 <= node < leaders.size, 0 <= other < leaders.size
   require leads_to(network.links, network.files[node], network.files[other])
 
-  claim leaders[node].covers(mark_for(other, heights[other]))
+  claim leaders[node].covers(candidate_for(other, heights[other]))
 
-  mark = mark_for(other, heights[other])
+  candidate = candidate_for(other, heights[other])
 
   link_model.passes_back_all_the_way(
     network.links,
     network.files[node],
     network.files[other],
-    file => network.has_weighed(file, mark, leaders),
+    file => network.has_weighed(file, candidate, leaders),
   )
 }
 
@@ -97,7 +97,7 @@ proof fn settled_leaders_have_the_highest(
 
   prove every other, height in heights {
     if leads_to(network.links, network.files[node], network.files[other]) {
-      found.covers(mark_for(other, height))
+      found.covers(candidate_for(other, height))
     }
   } by {
     settled_leaders_cover(network, leaders, heights, node, other)

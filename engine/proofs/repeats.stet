@@ -20,7 +20,9 @@ proof fn slots_tell_series_apart(
     every j, b in entries {
       is_shared = slot_in(a, matters) is not none and slot_in(a, matters) == slot_in(b, matters)
       is_shared == model.series_of(events[j].kind).has(events[i].kind)
-        and if is_shared { (mark_of(a) == mark_of(b)) == (events[i] == events[j]) }
+        and if is_shared {
+          (sighting_of(a) == sighting_of(b)) == (events[i] == events[j])
+        }
     }
   }
 }

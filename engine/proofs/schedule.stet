@@ -4,12 +4,12 @@ spec fn is_network_of(network: Network, archive: Archive) -> Bool {
   network.links == archive.links and every file in network.files { file < archive.files.size }
 }
 
-// Whether a mark has the number and the height of the file that the model finds highest.
-spec fn is_mark_for(mark: Int, file: Int, own: [Answer], network: Network) -> Bool {
-  best = link_model.highest(own, network.links, file) else return mark == no_mark
-  mark >= 0
-    and network.files.get(node_at(mark)) == best
-    and outcome.is_height_for(height_at(mark), own[best])
+// Whether a candidate has the number and the height of the file that the model finds highest.
+spec fn is_candidate_for(candidate: Int, file: Int, own: [Answer], network: Network) -> Bool {
+  best = link_model.highest(own, network.links, file) else return candidate == no_candidate
+  candidate >= 0
+    and network.files.get(node_at(candidate)) == best
+    and outcome.is_height_for(height_at(candidate), own[best])
 }
 
 spec fn are_heights_for(heights: [Stamp], own: [Answer], network: Network) -> Bool {
@@ -18,8 +18,8 @@ spec fn are_heights_for(heights: [Stamp], own: [Answer], network: Network) -> Bo
   }
 }
 
-proof fn highest_mark_is_for_the_highest_file(
-  mark: Int,
+proof fn highest_candidate_is_for_the_highest_file(
+  candidate: Int,
   node: Int,
   heights: [Stamp],
   alone: OwnSchedule,
@@ -28,15 +28,15 @@ proof fn highest_mark_is_for_the_highest_file(
   spec own = model.answers(alone.policy, alone.archive.files)
 
   require are_heights_for(heights, own, network), 0 <= node < heights.size
-  require network.is_highest(mark, node, heights)
+  require network.is_highest(candidate, node, heights)
 
   spec file = network.files[node]
-  claim is_mark_for(mark, file, own, network)
+  claim is_candidate_for(candidate, file, own, network)
 
   if link_model.highest(own, network.links, file) is some(best) {
     network.supports_only_nodes(file, best)
     if network.files.find_where(each => each == best) is some(other) {
-      named = node_at(mark)
+      named = node_at(candidate)
       outcome.heights_come_in_order(
         heights[other],
         own[best],
