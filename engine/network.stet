@@ -7,7 +7,7 @@ part proofs/network
 
 import parallel
 import ./bitmap { is_set }
-import ./calendar { Stamp }
+import ./heights { Height }
 import ./link_model { leads_to, supports }
 import ./links { Link }
 import ./selection { map_set_bits }
@@ -109,15 +109,17 @@ internal spec fn node_at(candidate: Int) -> Int { node_limit - 1 - candidate % n
 
 internal spec fn height_at(candidate: Int) -> Int { candidate / node_limit }
 
-internal spec fn is_candidate(candidate: Int, heights: [Stamp]) -> Bool {
-  candidate >= 0 and heights.get(node_at(candidate)) == height_at(candidate)
+internal spec fn is_candidate(candidate: Int, heights: [Height]) -> Bool {
+  candidate >= 0
+    and heights.get(node_at(candidate)) is some(height)
+    and Int(height) == height_at(candidate)
 }
 
-inline fn candidate_of(node: u32, height: Stamp) -> Candidate {
+inline fn candidate_of(node: u32, height: Height) -> Candidate {
   Int(height) * node_limit + node_limit - 1 - node
 }
 
-internal inline fn height_in(candidate: Candidate) -> Stamp { u32(candidate / node_limit) }
+internal inline fn height_in(candidate: Candidate) -> Height { Height(candidate / node_limit) }
 
 internal inline fn node_in(candidate: Candidate) -> Size { node_limit - 1 - candidate % node_limit }
 
@@ -137,19 +139,19 @@ inline fn Leaders.admitting(self, candidate: Candidate) -> Leaders {
 
 // Whether it's the greatest candidate of the other nodes that a node supports, or else
 // `no_candidate`.
-internal spec fn Network.is_highest(self, candidate: Int, node: Int, heights: [Stamp]) -> Bool {
+internal spec fn Network.is_highest(self, candidate: Int, node: Int, heights: [Height]) -> Bool {
   file = @files.get(node) else return false
   (candidate == no_candidate or (@reaches(node, candidate, heights) and node_at(candidate) != node))
     and every other, height in heights {
       if @files.get(other) is some(supported) and supports(@links, file, supported) {
-        candidate_for(other, height) <= candidate
+        candidate_for(other, Int(height)) <= candidate
       }
     }
 }
 
 // For each node, the greatest candidate of the other nodes that it supports, or else
 // `no_candidate`.
-internal fn Network.highest_supported(self, heights: [Stamp]) -> List<Candidate> {
+internal fn Network.highest_supported(self, heights: [Height]) -> List<Candidate> {
   proved require heights.size == @files.size
   claim result.size == heights.size
   claim every node, candidate in result { @is_highest(candidate, node, heights) }
@@ -182,7 +184,7 @@ internal fn Network.highest_supported(self, heights: [Stamp]) -> List<Candidate>
 
 // Passes leaders along each link once. It's only for speed: most links need no more than this, and
 // its reads from memory can overlap, which those of `settle` can't.
-fn Network.sweep(self, edit leaders: [Leaders], heights: ProofOnly<List<Stamp>>) {
+fn Network.sweep(self, edit leaders: [Leaders], heights: ProofOnly<List<Height>>) {
   proved require @are_all_fair(leaders, heights)
   claim @are_all_fair(leaders, heights)
 
@@ -199,7 +201,7 @@ fn Network.sweep(self, edit leaders: [Leaders], heights: ProofOnly<List<Stamp>>)
 data Offer { node: u32, candidate: Candidate }
 
 // Passes leaders along the links until none changes.
-fn Network.settle(self, edit leaders: [Leaders], heights: ProofOnly<List<Stamp>>) {
+fn Network.settle(self, edit leaders: [Leaders], heights: ProofOnly<List<Height>>) {
   proved require @are_all_fair(leaders, heights)
   claim @are_all_fair(leaders, heights)
   claim every edge in @edges { is_passed(edge, leaders, []) }
@@ -230,7 +232,7 @@ fn Network.settle(self, edit leaders: [Leaders], heights: ProofOnly<List<Stamp>>
   }
 }
 
-fn Network.offers_due(self, leaders: [Leaders], heights: ProofOnly<List<Stamp>>) -> List<Offer> {
+fn Network.offers_due(self, leaders: [Leaders], heights: ProofOnly<List<Height>>) -> List<Offer> {
   proved require @are_all_fair(leaders, heights)
   claim every each in result { @reaches(each.node, each.candidate, heights) }
   claim every edge in @edges { is_passed(edge, leaders, result) }

@@ -1,5 +1,5 @@
 // For each file, the highest of the others that it supports.
-fn highest(heights: [Stamp], pairs: [(Size, Size)]) -> List<Size?> {
+fn highest(heights: [Height], pairs: [(Size, Size)]) -> List<Size?> {
   links = pairs.map(((supporter, supported)) => Link { supporter, supported })
   network = Network.new(links, heights.size)
   candidates = network.highest_supported(network.files.map(file => heights[file]))

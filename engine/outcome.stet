@@ -3,23 +3,18 @@
 import time { Date, epoch_day }
 import ./calendar { Stamp }
 import ./history { Contradiction, Hold, Kind }
-import ./link_model
 import ./model { Answer }
 import ./rules { Rule }
 import ./subset { Subset }
 import ./vocabulary { code_of, no_event }
 
-// A file that has no date has one of these in its place. They're later than any date.
+// A file's due stamp is the stamp of its date, or else one of these. They're later than any date.
 internal const past_calendar: Stamp = calendar.stamp_of_day(calendar.last_day + 1)
 internal const waiting: Stamp = past_calendar + 1
 internal const permanent: Stamp = past_calendar + 2
 internal const no_rule: Stamp = past_calendar + 3
 internal const held: Stamp = past_calendar + 4
 internal const contradictory: Stamp = past_calendar + 5
-
-// A file's height says how much it matters to those that support it. It's the stamp of its date, or
-// else `waiting`, `permanent`, this for any review with no open hold, or `held`.
-internal const in_review: Stamp = no_rule
 
 internal inline fn is_review(due: Stamp) -> Bool {
   due == past_calendar or due == no_rule or due == contradictory
@@ -50,16 +45,6 @@ internal spec fn is_due_for(due: Stamp, answer: Answer) -> Bool {
     :no_rule => due == no_rule
     :held(_) => due == held
     :contradictory(_, _, _) => due == contradictory
-  }
-}
-
-internal spec fn is_height_for(height: Int, answer: Answer) -> Bool {
-  match link_model.why(answer) {
-    :dated(day) => 0 <= height < past_calendar and calendar.is_stamp_of(height, day)
-    :waiting => height == waiting
-    :permanent => height == permanent
-    :in_review => height == in_review
-    :on_hold => height == held
   }
 }
 
@@ -161,16 +146,6 @@ internal proof fn dates_come_in_order(today: Date) {
 internal proof fn stamps_tell_days_apart(a: Stamp, a_day: Int?, b: Stamp, b_day: Int?) {
   require is_due_on(a, a_day), is_due_on(b, b_day)
   claim (date_stamp(a) == date_stamp(b)) == (a_day == b_day)
-}
-
-internal proof fn heights_come_in_order(a: Int, for_a: Answer, b: Int, for_b: Answer) {
-  claim if is_height_for(a, for_a) and is_height_for(b, for_b) {
-    (a < b) == (link_model.height(for_a) < link_model.height(for_b))
-      and (a == b) == (link_model.height(for_a) == link_model.height(for_b))
-  }
-
-  dates_come_in_order(calendar.date_at(a))
-  dates_come_in_order(calendar.date_at(b))
 }
 
 // The answers that a page should give, and the lists that its outcomes refer to.

@@ -8,7 +8,8 @@ import parallel
 import time { epoch_day }
 import ./archive { Archive, share }
 import ./bitmap { is_set }
-import ./calendar { Stamp }
+import ./calendar
+import ./heights { Height, is_height_for }
 import ./history { Event, Kind }
 import ./link_model
 import ./machine { Machine, is_refusal_of }
@@ -184,19 +185,18 @@ internal inline fn OwnSchedule.outcome(self, file: Size) -> Outcome {
   @find(number, position).outcome
 }
 
-// Its place in the order that `outcome.in_review` describes.
-internal inline fn OwnSchedule.height(self, file: Size) -> Stamp {
+internal inline fn OwnSchedule.height(self, file: Size) -> Height {
   require file < @archive.size()
-  claim outcome.is_height_for(result, @answer(file))
+  claim is_height_for(Int(result), @answer(file))
 
   (number, position) = @archive.locate(file)
   found = @find(number, position).outcome
   if found.due() == outcome.contradictory {
     holds = @shelf(number).contradictory[found.position()].found.holds
-    if not holds.is_empty() { return outcome.held }
+    if not holds.is_empty() { return heights.on_hold }
   }
 
-  if outcome.is_review(found.due()) { outcome.in_review } else { found.due() }
+  Height.from_due(found.due())
 }
 
 // This is inline, and takes each text from where it's stored, so that the compiler can leave out

@@ -8,6 +8,7 @@ import time { Date, epoch_day }
 import ./archive { Archive }
 import ./bitmap { is_set }
 import ./calendar { Stamp }
+import ./heights { Height, heights_come_in_order, is_height_for }
 import ./link_model { Finding }
 import ./machine { is_refusal_of }
 import ./model { Answer }
@@ -18,7 +19,7 @@ import ./outcome
 import ./own_schedule { OwnSchedule }
 import ./rules { BadRule, Rule }
 import ./selection { files_where, map_set_bits }
-import ./verdict { Keeping, Support, Verdict }
+import ./verdict { Support, Verdict }
 
 // It borrows its archive. A proposal's schedule shares the network of the one that it was compared
 // with.
@@ -98,7 +99,7 @@ inline fn Schedule.due(self, file: Size) -> Stamp {
   own = @own.outcome(file).due()
   height = height_in(@highest_for(file) else return own)
   proof stamps_decide(self, file, own, height)
-  max(own, height)
+  height.passed_to(own)
 }
 
 inline fn date_at(due: Stamp) -> Date? {
@@ -171,17 +172,8 @@ inline fn Schedule.support_in_reason(self, file: Size) -> Support? {
   candidate = try @highest_for(file)
   (own, height) = (@own.outcome(file).due(), height_in(candidate))
   proof stamps_decide(self, file, own, height)
-  is_delayed = own < outcome.past_calendar and own < height
-  if not is_delayed and not outcome.is_review(own) { return none }
-  Support { file: @network.files[node_in(candidate)], why: keeping_at(height) }
-}
-
-inline fn keeping_at(height: Stamp) -> Keeping {
-  if height == outcome.held { return :on_hold }
-  if height == outcome.in_review { return :in_review }
-  if height == outcome.permanent { return :permanent }
-  if height == outcome.waiting { return :waiting }
-  :dated(calendar.date_of_stamp(height))
+  if not height.delays(own) and not outcome.is_review(own) { return none }
+  Support { file: @network.files[node_in(candidate)], why: height.keeping() }
 }
 
 // A file whose date a proposed policy would change. It has no date on a side that's none.

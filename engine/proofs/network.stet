@@ -5,7 +5,7 @@ spec fn Network.link_at(self, edge: Edge) -> Link? {
 }
 
 // Whether the candidate is a node that this one leads to.
-spec fn Network.reaches(self, node: Int, candidate: Int, heights: [Stamp]) -> Bool {
+spec fn Network.reaches(self, node: Int, candidate: Int, heights: [Height]) -> Bool {
   is_candidate(candidate, heights)
     and @files.get(node) is some(file)
     and @files.get(node_at(candidate)) is some(other)
@@ -13,15 +13,15 @@ spec fn Network.reaches(self, node: Int, candidate: Int, heights: [Stamp]) -> Bo
 }
 
 // Whether a node has only leaders that it leads to, and has weighed itself.
-spec fn Network.are_fair(self, node: Int, found: Leaders, heights: [Stamp]) -> Bool {
+spec fn Network.are_fair(self, node: Int, found: Leaders, heights: [Height]) -> Bool {
   @reaches(node, found.first, heights)
     and (found.second == no_candidate or @reaches(node, found.second, heights))
     and found.second < found.first
     and heights.get(node) is some(height)
-    and found.covers(candidate_for(node, height))
+    and found.covers(candidate_for(node, Int(height)))
 }
 
-spec fn Network.are_all_fair(self, leaders: [Leaders], heights: [Stamp]) -> Bool {
+spec fn Network.are_all_fair(self, leaders: [Leaders], heights: [Height]) -> Bool {
   leaders.size == @files.size and every node, found in leaders { @are_fair(node, found, heights) }
 }
 
@@ -37,7 +37,7 @@ spec fn is_passed(edge: Edge, leaders: [Leaders], offers: [Offer]) -> Bool {
       or offers.has(Offer { node: edge.supporter, candidate: theirs.second }))
 }
 
-proof fn supporter_reaches(network: Network, edge: Edge, candidate: Int, heights: [Stamp]) {
+proof fn supporter_reaches(network: Network, edge: Edge, candidate: Int, heights: [Height]) {
   require network.edges.has(edge)
   claim if network.reaches(edge.supported, candidate, heights) {
     network.reaches(edge.supporter, candidate, heights)
@@ -57,7 +57,7 @@ spec fn Network.has_weighed(self, file: Int, candidate: Int, leaders: [Leaders])
 proof fn settled_leaders_cover(
   network: Network,
   leaders: [Leaders],
-  heights: [Stamp],
+  heights: [Height],
   node: Int,
   other: Int,
 ) {
@@ -66,9 +66,9 @@ proof fn settled_leaders_cover(
   require 0 <= node < leaders.size, 0 <= other < leaders.size
   require leads_to(network.links, network.files[node], network.files[other])
 
-  claim leaders[node].covers(candidate_for(other, heights[other]))
+  claim leaders[node].covers(candidate_for(other, Int(heights[other])))
 
-  candidate = candidate_for(other, heights[other])
+  candidate = candidate_for(other, Int(heights[other]))
 
   link_model.passes_back_all_the_way(
     network.links,
@@ -81,7 +81,7 @@ proof fn settled_leaders_cover(
 proof fn settled_leaders_have_the_highest(
   network: Network,
   leaders: [Leaders],
-  heights: [Stamp],
+  heights: [Height],
   node: Int,
 ) {
   require network.are_all_fair(leaders, heights), heights.size == leaders.size
@@ -97,7 +97,7 @@ proof fn settled_leaders_have_the_highest(
 
   prove every other, height in heights {
     if leads_to(network.links, network.files[node], network.files[other]) {
-      found.covers(candidate_for(other, height))
+      found.covers(candidate_for(other, Int(height)))
     }
   } by {
     settled_leaders_cover(network, leaders, heights, node, other)

@@ -9,19 +9,19 @@ spec fn is_candidate_for(candidate: Int, file: Int, own: [Answer], network: Netw
   best = link_model.highest(own, network.links, file) else return candidate == no_candidate
   candidate >= 0
     and network.files.get(node_at(candidate)) == best
-    and outcome.is_height_for(height_at(candidate), own[best])
+    and is_height_for(height_at(candidate), own[best])
 }
 
-spec fn are_heights_for(heights: [Stamp], own: [Answer], network: Network) -> Bool {
+spec fn are_heights_for(heights: [Height], own: [Answer], network: Network) -> Bool {
   heights.size == network.files.size and every node, file in network.files {
-    own.get(file) is some(answer) and outcome.is_height_for(heights[node], answer)
+    own.get(file) is some(answer) and is_height_for(Int(heights[node]), answer)
   }
 }
 
 proof fn highest_candidate_is_for_the_highest_file(
   candidate: Int,
   node: Int,
-  heights: [Stamp],
+  heights: [Height],
   alone: OwnSchedule,
   network: Network,
 ) {
@@ -37,10 +37,10 @@ proof fn highest_candidate_is_for_the_highest_file(
     network.supports_only_nodes(file, best)
     if network.files.find_where(each => each == best) is some(other) {
       named = node_at(candidate)
-      outcome.heights_come_in_order(
-        heights[other],
+      heights_come_in_order(
+        Int(heights[other]),
         own[best],
-        heights[named],
+        Int(heights[named]),
         own[network.files[named]],
       )
     }
@@ -53,20 +53,20 @@ proof fn file_without_links_supports_none(schedule: Schedule, file: Size) {
 }
 
 // For a file with a date of its own, the stamps tell whether the highest file outlasts it.
-proof fn stamps_decide(schedule: Schedule, file: Size, due: Stamp, height: Stamp) {
+proof fn stamps_decide(schedule: Schedule, file: Size, due: Stamp, height: Height) {
   spec own = schedule.own_answers()
 
   require file < own.size, outcome.is_due_for(due, own[file])
 
   claim if own[file].day() is some(day)
       and link_model.highest(own, schedule.archive.links, file) is some(best)
-      and outcome.is_height_for(height, own[best]) {
-    (due < height) == (day < link_model.height(own[best]))
-      and (due == height) == (day == link_model.height(own[best]))
+      and is_height_for(Int(height), own[best]) {
+    (due < Int(height)) == (day < link_model.height(own[best]))
+      and (due == Int(height)) == (day == link_model.height(own[best]))
   }
 
   if link_model.highest(own, schedule.archive.links, file) is some(best) {
-    outcome.heights_come_in_order(due, own[file], height, own[best])
+    heights_come_in_order(due, own[file], Int(height), own[best])
   }
 }
 
