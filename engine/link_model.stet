@@ -30,6 +30,13 @@ pub spec fn supports(links: [Link], file: Int, other: Int) -> Bool {
   file != other and leads_to(links, file, other)
 }
 
+// Whether `others` has each link from a file, and from the files that it supports.
+pub spec fn are_kept_from(file: Int, links: [Link], others: [Link]) -> Bool {
+  every link in links {
+    if leads_to(links, file, link.supporter) { others.has(link) }
+  }
+}
+
 pub spec fn is_review(own: Answer) -> Bool {
   own is :contradictory(_, _, _) | :no_rule | :past_calendar
 }

@@ -2,7 +2,8 @@
 // give these answers. None of it runs, and it must never call the engine's code, or one slip would
 // change both.
 //
-// Days are counted from 1970, as the standard library counts them.
+// This file has every term that the laws share, and its parts in proofs/ have only what the proofs
+// need. Days are counted from 1970, as the standard library counts them.
 
 part proofs/history, proofs/holds, proofs/model, proofs/stretches
 
@@ -362,5 +363,52 @@ pub spec fn answer_in(verdict: Verdict) -> Answer? {
       Term { rule: it.rule, keep: it.keep, start: it.start, suspended_days: it.suspended_days },
       day_of(it.hold_released),
     )
+  }
+}
+
+// The terms below play no part in an answer. The laws use them to say what's true of one.
+
+// Whether the latest of a hold's events is a placing.
+pub spec fn was_placed_last(history: [Event], name: Text) -> Bool {
+  event = history.last() else return false
+  event.kind == :hold_placed(name)
+    or (event.kind != :hold_released(name) and was_placed_last(history[..history.size - 1], name))
+}
+
+// Whether a hold was placed more often than released, or its latest event is a placing.
+pub spec fn is_held(history: [Event], name: Text) -> Bool {
+  unreleased(history, name) > 0 or was_placed_last(history, name)
+}
+
+// The day of a hold's latest placing.
+pub spec fn last_placed(history: [Event], name: Text) -> Date? {
+  event = history.last() else return none
+  if event.kind == :hold_placed(name) {
+    event.on
+  } else {
+    last_placed(history[..history.size - 1], name)
+  }
+}
+
+pub spec fn are_oldest_first(holds: [Hold]) -> Bool {
+  every j in 0..holds.size {
+    every i in 0..j { comes_before(holds[i], holds[j]) }
+  }
+}
+
+// A hold covers the day of its placing and the day of its release.
+pub spec fn is_on_hold(events: [Event], day: Int) -> Bool {
+  events.count(event => event.kind is :hold_placed(_) and epoch_day(event.on) <= day)
+    > events.count(event => event.kind is :hold_released(_) and epoch_day(event.on) < day)
+}
+
+// How many days had no hold, of those after `start` and through `end`.
+pub spec fn free_days(events: [Event], start: Int, end: Int) -> Int {
+  decreases end - start
+
+  if end <= start {
+    0
+  } else {
+    free_days(events, start, end - 1) + Int(not is_on_hold(events, end))
   }
 }

@@ -2,23 +2,6 @@ part of model
 
 // Why a suspended period has as many days without a hold as its rule asks for.
 
-// A hold covers the day of its placing and the day of its release.
-pub spec fn is_on_hold(events: [Event], day: Int) -> Bool {
-  events.count(event => event.kind is :hold_placed(_) and epoch_day(event.on) <= day)
-    > events.count(event => event.kind is :hold_released(_) and epoch_day(event.on) < day)
-}
-
-// How many days had no hold, of those after `start` and through `end`.
-pub spec fn free_days(events: [Event], start: Int, end: Int) -> Int {
-  decreases end - start
-
-  if end <= start {
-    0
-  } else {
-    free_days(events, start, end - 1) + Int(not is_on_hold(events, end))
-  }
-}
-
 // The names of the open holds.
 spec fn open_names(history: [Event]) -> List<Text> {
   event = history.last() else return []

@@ -95,13 +95,6 @@ pub proof fn support_carries_through(links: [Link], first: Int, second: Int, thi
   passes_back_all_the_way(links, first, second, each => leads_to(links, each, third))
 }
 
-// Whether `others` has each link from a file, and from the files that it supports.
-pub spec fn are_kept_from(file: Int, links: [Link], others: [Link]) -> Bool {
-  every link in links {
-    if leads_to(links, file, link.supporter) { others.has(link) }
-  }
-}
-
 pub proof fn kept_links_lead_as_far(file: Int, other: Int, links: [Link], others: [Link]) {
   require are_kept_from(file, links, others), leads_to(links, file, other)
   claim leads_to(others, file, other)

@@ -133,17 +133,6 @@ pub proof fn stop_follows_every_start(rule: Rule, history: [Event]) {
   one_more_event(rule, history)
 }
 
-// Whether a hold was placed more often than released, or its latest event is a placing.
-pub spec fn is_held(history: [Event], name: Text) -> Bool {
-  unreleased(history, name) > 0 or was_placed_last(history, name)
-}
-
-pub spec fn was_placed_last(history: [Event], name: Text) -> Bool {
-  event = history.last() else return false
-  event.kind == :hold_placed(name)
-    or (event.kind != :hold_released(name) and was_placed_last(history[..history.size - 1], name))
-}
-
 // Without a contradiction, the two tests of whether a hold is open agree.
 pub proof fn placings_and_releases_alternate(history: [Event]) {
   require first_contradiction(history) is none
@@ -161,25 +150,10 @@ pub spec fn is_open(history: [Event], hold: Hold) -> Bool {
   is_held(history, hold.name) and last_placed(history, hold.name) == hold.since
 }
 
-pub spec fn last_placed(history: [Event], name: Text) -> Date? {
-  event = history.last() else return none
-  if event.kind == :hold_placed(name) {
-    event.on
-  } else {
-    last_placed(history[..history.size - 1], name)
-  }
-}
-
 pub proof fn open_hold_was_placed(history: [Event], name: Text) {
   claim if is_held(history, name) { last_placed(history, name) is not none }
 
   if not history.is_empty() { open_hold_was_placed(history[..history.size - 1], name) }
-}
-
-pub spec fn are_oldest_first(holds: [Hold]) -> Bool {
-  every j in 0..holds.size {
-    every i in 0..j { comes_before(holds[i], holds[j]) }
-  }
 }
 
 proof fn with_hold_keeps_order(holds: [Hold], added: Hold) {
