@@ -5,6 +5,11 @@
 // `archive.files` has each file as it was given to `add`, and `schedule.policy` has the rules that
 // were given to `Schedule.new` or `compare`. Those accept only rules that are well formed. A law
 // that counts events counts those in the file's `history`, since some repeats are ignored.
+//
+// A law says that its `claim` lines are true whenever its `require` lines are. Any lines after
+// those are only its proof. Its terms are defined in this file or in model.stet.
+
+part proofs/laws
 
 import time { Date, epoch_day }
 import ./archive { Archive }
@@ -12,6 +17,7 @@ import ./calendar
 import ./history { Event, Kind }
 import ./link_model
 import ./model { File }
+import ./order
 import ./rules { Rule }
 import ./schedule { Schedule }
 
@@ -39,7 +45,9 @@ pub proof fn eligible_files_are_those_whose_date_has_come(
   }
 }
 
-// Whatever the rules are, and whatever became of its other holds.
+// A hold can be open in two ways, and neither covers the other. This law is for one that was placed
+// more often than released, even if a release came last. It holds whatever the rules are, and
+// whatever became of the file's other holds.
 pub proof fn an_open_hold_keeps_its_file(schedule: Schedule, file: Size, hold: Text, today: Date) {
   require file < schedule.archive.size()
 
@@ -58,6 +66,57 @@ pub proof fn an_open_hold_keeps_its_file(schedule: Schedule, file: Size, hold: T
   prove model.unreleased(events, hold) > 0
   count_range(events, event => event.kind == :hold_placed(hold))
   unfold model.has_open_hold(events)
+}
+
+// This one is for a hold whose latest event is a placing, even if it was released just as often. It
+// goes by the events as they were listed, so it would also catch a model that ignored the wrong
+// repeat.
+pub proof fn a_hold_that_was_placed_last_keeps_its_file(
+  schedule: Schedule,
+  file: Size,
+  hold: Text,
+  at: Size,
+  today: Date,
+) {
+  require file < schedule.archive.size()
+
+  spec given = file_in(schedule, file)
+
+  require at < given.events.size, given.events[at].kind == :hold_placed(hold)
+  require all_precede(given.events, :hold_released(hold), at)
+
+  claim if schedule.date(file) returns date { date is none }
+  claim if schedule.eligible(today) returns files { not files.has(file) }
+  claim if schedule.verdict(file) returns verdict {
+    match verdict {
+      :held(holds) => holds.any(each => each.name == hold)
+      :review(:contradiction(found), _) => found.holds.any(each => each.name == hold)
+      else => false
+    }
+  }
+
+  history = given.history()
+  kinds = model.series_of(:hold_placed(hold))
+  sorting_keeps_it_last(given.events, at, :hold_released(hold), kinds)
+  model.counting_keeps_the_last(model.by_date(given.events), kinds)
+  unfold given.history()
+  model.placed_last_is_the_last_of(history, hold)
+  model.open_holds_have_the_open_names(history)
+  if model.first_contradiction(history) is none {
+    model.placings_and_releases_alternate(history)
+    prove model.has_open_hold(history) by { unfold model.has_open_hold(history) }
+  }
+
+  unfold model.answer(schedule.policy, given)
+}
+
+// Whether every event of this kind happened before the one that's listed at `at`.
+spec fn all_precede(events: [Event], kind: Kind, at: Int) -> Bool {
+  require 0 <= at < events.size
+
+  every other, event in events {
+    event.kind != kind or event.on < events[at].on or (event.on == events[at].on and other < at)
+  }
 }
 
 pub proof fn a_held_verdict_lists_just_the_open_holds(schedule: Schedule, file: Size) {
@@ -107,9 +166,9 @@ pub proof fn a_review_lists_just_the_open_holds(schedule: Schedule, file: Size) 
   model.open_holds_have_the_open_names(history)
 }
 
-// Makes the calls in the order that a user does. Returns whether a file may go today, after any
-// others have been added and packed.
-pub fn may_go_after_more_files(
+// Makes the calls in the order that a user does, and returns whether the first file may go today.
+// That depends on its own history alone, whatever files are added and packed after it.
+pub fn later_files_never_change_whether_a_file_may_go(
   take archive: Archive,
   class: Str,
   events: [Event],
@@ -164,7 +223,7 @@ pub proof fn a_contradiction_goes_to_review(schedule: Schedule, file: Size, at: 
   model.conflict_is_found(history, at)
 }
 
-internal spec fn applies(rule: Rule, file: File) -> Bool {
+spec fn applies(rule: Rule, file: File) -> Bool {
   rule.classes.has(file.class)
     and (rule.only_if.is_empty() or file.events.any(event => rule.only_if.has(event.kind)))
 }
@@ -229,7 +288,8 @@ pub proof fn a_whole_period_follows_each_start_and_restart(
 }
 
 // Whatever else the rule starts on. A file is open if it was never closed, or was reopened after
-// each closure.
+// each closure. Only this law covers one that was never closed, but it trusts the model's
+// `history`.
 pub proof fn a_rule_on_closure_keeps_an_open_file(schedule: Schedule, file: Size, at: Size) {
   require file < schedule.archive.size(), at < schedule.policy.size
 
@@ -248,14 +308,27 @@ pub proof fn a_rule_on_closure_keeps_an_open_file(schedule: Schedule, file: Size
   closed_file_has_a_last_closure(given.history())
 }
 
-proof fn closed_file_has_a_last_closure(history: [Event]) {
-  claim if model.is_closed(history) {
-    any at, event in history {
-      event.kind is :closed and not history[at..].any(later => later.kind is :reopened)
-    }
-  }
+// This one goes by the events as they were listed, so it would also catch a model that ignored a
+// repeated reopening, or sorted it ahead of that day's closure.
+pub proof fn a_rule_on_closure_keeps_a_file_that_was_reopened_last(
+  schedule: Schedule,
+  file: Size,
+  rule: Size,
+  at: Size,
+) {
+  require file < schedule.archive.size(), rule < schedule.policy.size
 
-  if not history.is_empty() { closed_file_has_a_last_closure(history[..history.size - 1]) }
+  spec given = file_in(schedule, file)
+
+  require applies(schedule.policy[rule], given), schedule.policy[rule].starts_on.has(:closed)
+  require at < given.events.size, given.events[at].kind is :reopened
+  require all_precede(given.events, :closed, at)
+
+  claim schedule.date(file) is none
+
+  sorting_keeps_it_last(given.events, at, :closed, [:closed, :reopened])
+  model.counting_keeps_the_last(model.by_date(given.events), [:closed, :reopened])
+  the_latest_date_wins(schedule, file, rule)
 }
 
 // It never waits for what has happened, or blames a stop that a start has followed.
@@ -279,6 +352,7 @@ pub proof fn a_wait_says_what_keeps_its_file(schedule: Schedule, file: Size) {
   }
 }
 
+// Whether these are the events that the rule is waiting for, and the one that stopped its period.
 spec fn is_true_of(awaited: [Kind], stopped_by: Event?, rule: Rule, file: File) -> Bool {
   if rule.starts_on.has(:closed) and not model.is_closed(file.history()) {
     return awaited == [:closed] and stopped_by is none
@@ -348,21 +422,4 @@ spec fn agree(a: Schedule, b: Schedule, file: Size, today: Date) -> Bool {
       one.has(file) == other.has(file)
     })
     and if a.verdict(file) returns one and b.verdict(file) returns other { one == other }
-}
-
-proof fn ruling_needs_the_rule_to_apply(rule: Rule, file: File) {
-  claim (model.ruling(rule, file) is not :no_rule) == applies(rule, file)
-
-  model.history_has_the_events(file)
-}
-
-proof fn waiting_ruling_is_true(rule: Rule, file: File) {
-  require model.first_contradiction(file.history()) is none
-  claim if model.ruling(rule, file) is :waiting(name, awaited, stopped_by) {
-    name == rule.name and is_true_of(awaited, stopped_by, rule, file)
-  }
-
-  history = file.history()
-  model.history_has_the_events(file)
-  model.stop_follows_every_start(rule, history)
 }

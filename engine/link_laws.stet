@@ -2,6 +2,8 @@
 //
 // `archive.links` has each link that was accepted, apart from those from a file to itself.
 
+part proofs/link_laws
+
 import time { Date }
 import ./link_model { are_kept_from, leads_to, supports }
 import ./links { Link }
@@ -55,6 +57,19 @@ pub proof fn a_date_is_some_own_date(schedule: Schedule, file: Size) {
   claim if schedule.date(file) returns date and schedule.own_verdict(source) returns own {
     date == own.date()
   }
+}
+
+// The file whose own date, or lack of one, a file gets.
+spec fn source_of_day(schedule: Schedule, file: Size) -> Int {
+  require file < schedule.archive.size()
+  claim 0 <= result < schedule.archive.size()
+      and leads_to(schedule.archive.links, file, result) by {
+    link_model.leads_to_itself(schedule.archive.links, file)
+  }
+
+  claim schedule.finding(file).day() == schedule.own_answers()[result].day()
+
+  if schedule.finding(file) is :supporting(named, _) { named } else { file }
 }
 
 spec fn is_no_sooner(date: Date?, other: Date?) -> Bool {
@@ -144,26 +159,5 @@ spec fn is_true_of(why: Keeping, own: Verdict) -> Bool {
     :permanent => own is :permanent(_)
     :waiting => own is :waiting(_)
     :dated(on) => own is :dispose(disposal) and disposal.on == on
-  }
-}
-
-// The file whose own date, or lack of one, a file gets.
-spec fn source_of_day(schedule: Schedule, file: Size) -> Int {
-  require file < schedule.archive.size()
-  claim 0 <= result < schedule.archive.size()
-      and leads_to(schedule.archive.links, file, result) by {
-    link_model.leads_to_itself(schedule.archive.links, file)
-  }
-
-  claim schedule.finding(file).day() == schedule.own_answers()[result].day()
-
-  if schedule.finding(file) is :supporting(named, _) { named } else { file }
-}
-
-proof fn day_is_no_sooner(schedule: Schedule, file: Size, other: Size) {
-  require file < schedule.archive.size(), other < schedule.archive.size()
-  require other == file or leads_to(schedule.archive.links, file, other)
-  claim if schedule.finding(file).day() is some(day) {
-    schedule.own_answers()[other].day() is some(own) and own <= day
   }
 }
