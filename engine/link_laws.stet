@@ -29,7 +29,7 @@ pub proof fn no_file_goes_before_one_that_it_supports(
     link_model.a_link_leads(links, Link { supporter: file, supported: other })
   }
 
-  day_is_no_sooner(schedule, file, other)
+  day_is_no_sooner(schedule, file, other)  // So the other file has a date of its own.
   source = source_of_day(schedule, other)
   link_model.support_carries_through(links, file, other, source)
 

@@ -232,6 +232,7 @@ inline fn record(found: Findings, places: [u16], edit page: Page) {
 
   var heads: Row = [0; lanes], tails: Row = [0; lanes]
   for k in 0..lanes {
+    // The two rows have the halves of each lane's brief outcome.
     invariant every done in 0..k {
       Outcome { head: heads[done], tail: tails[done] } == brief_in(found, done)
     }

@@ -95,6 +95,4 @@ proof fn follows_the_holds(tracker: HoldTracker, events: [Event]) {
 proof fn leaves_the_open_holds(tracker: HoldTracker, history: [Event]) {
   require tracker.has_holds_of(history)
   claim every hold: Hold { tracker.leaves_open(hold) == model.is_open(history, hold) }
-
-  held_names_are_known(tracker, history)
 }

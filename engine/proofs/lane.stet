@@ -28,7 +28,6 @@ proof fn clock_follows_the_rule(
   decreases rows.size
   claim is_clock_of(clock_after(own, rows, k), rule, events, known)
 
-  unfold own.runs(rule, known)
   if rows.is_empty() { return }
   last = rows.size - 1
   prove rows[last].has_entry(k, entries.get(last))
@@ -117,9 +116,9 @@ proof fn digest_has_the_same_clock(rule: Rule, history: [Event]) {
 
   // Each of them depends only on the last event of some kinds.
   digest.has_the_same_lasts(history, [:closed, :reopened])
-  digest.has_the_same_lasts(history, rule.starts_on)
+  digest.has_the_same_lasts(history, rule.starts_on)  // Whether it ever started.
   digest.has_the_same_lasts(history, model.stops_of(rule))
-  digest.has_the_same_lasts(history, rule.starts_on + model.stops_of(rule))
+  digest.has_the_same_lasts(history, rule.starts_on + model.stops_of(rule))  // Whether it runs.
 }
 
 proof fn period_ends_alike(length: calendar.Length, keep: rules.Period, start: time.Date) {

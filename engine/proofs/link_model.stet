@@ -105,7 +105,7 @@ pub proof fn kept_links_lead_as_far(file: Int, other: Int, links: [Link], others
         and if leads_to(others, link.supported, other) { leads_to(others, link.supporter, other) }
     }
   } by {
-    a_link_leads(links, link)
+    a_link_leads(links, link)  // So what leads to its supporter leads one file further.
     support_carries_through(links, file, link.supporter, link.supported)
   }
 

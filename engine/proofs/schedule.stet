@@ -81,6 +81,6 @@ proof fn file_without_links_moves_alone(current: Schedule, proposed: Schedule, f
   claim has_moved(current, proposed, file)
     == own_schedule.has_moved(current.own, proposed.own, file)
 
-  file_without_links_supports_none(current, file)
-  file_without_links_supports_none(proposed, file)  // So it has its own date on both sides.
+  file_without_links_supports_none(current, file)   // So it has its own date now,
+  file_without_links_supports_none(proposed, file)  // and under the proposal.
 }

@@ -69,7 +69,6 @@ proof fn alike_is_one_state(a: [Event], b: [Event]) {
     was_placed_last(counted(a), name) == was_placed_last(counted(b), name)
       and last_placed(counted(a), name) == last_placed(counted(b), name)
   } by {
-    same_last(a, b, [:hold_placed(name)])
     counting_keeps_a_holds_last(a, name)
     counting_keeps_a_holds_last(b, name)
   }
@@ -153,7 +152,6 @@ proof fn repeats_settle_nothing(events: [Event], repeats: [Event], day: Int) {
   counting_keeps_order(events + most)
   counting_keeps_the_last(events + most, series_of(event.kind))
   a_repeat_settles_nothing(history, event)
-  unfold settle_alike(counted(events), history)
   unfold settle_alike(history, history + [event])
 }
 
