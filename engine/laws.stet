@@ -45,9 +45,9 @@ pub proof fn eligible_files_are_those_whose_date_has_come(
   }
 }
 
-// A hold can be open in two ways, and neither covers the other. This law is for one that was placed
-// more often than released, even if a release came last. It holds whatever the rules are, and
-// whatever became of the file's other holds.
+// A hold can be open in either of two ways, so each has a law. This is for one that was placed more
+// often than released, even if a release came last. It's true whatever the rules are, and whatever
+// became of the file's other holds.
 pub proof fn an_open_hold_keeps_its_file(schedule: Schedule, file: Size, hold: Text, today: Date) {
   require file < schedule.archive.size()
 
