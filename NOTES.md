@@ -25,7 +25,6 @@ None.
   hold, kept forever, waiting, review for a date after 9999, and a date.
 - Of rules that give the same answer, the reason names the first in the policy. All waiting rules count
   as giving the same answer, whether they wait for closure, have never started or were stopped.
-- A rule whose `only_if` isn't met says nothing of a file, so it doesn't keep an open one either.
 - A restart drops the old period, even one that has run out, and the new one is served in full. If a hold
   had suspended the old one, that can bring the date forward by a few days, since the new months may be
   shorter or lack a leap day.
